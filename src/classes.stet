@@ -1,0 +1,45 @@
+// The list of classes, which the coordinator keeps.
+import calls { Edit }
+import unicode
+import server/backend { User }
+import ./access
+import ./roll { Class, ClassId, ClassName, Room }
+import ./state { State }
+
+pub data ClassDetails { name: ClassName, room: Room }
+pub data ListedClass { key id: ClassId, details: ClassDetails }
+
+fn details_of(class: Class) -> ClassDetails { ClassDetails { name: class.name, room: class.room } }
+
+export query list(user: User, db: State) -> List<ListedClass> {
+  pass = access.staff_pass(user, :volunteer)
+  access.classes(db, pass).map(class => ListedClass { id: class.id, details: details_of(class) })
+}
+
+export mutation add(user: User, edit db: State, details: ClassDetails) -> ClassId {
+  pass = access.staff_pass(user, :coordinator)
+  id = ClassId(db.new_id())
+  save(edit db, pass, id, details)
+  id
+}
+
+export mutation update(
+  user: User,
+  edit db: State,
+  id: ClassId,
+  change: Edit<ClassDetails>,
+) -> ClassDetails {
+  pass = access.staff_pass(user, :coordinator)
+  details = change.over(details_of(access.class(db, pass, id)))
+  save(edit db, pass, id, details)
+  details
+}
+
+fn save(edit db: State, pass: access.StaffPass, id: ClassId, details: ClassDetails) {
+  name_key = unicode.name_key(details.name)
+  if access.classes(db, pass).any(it => it.id != id and unicode.name_key(it.name) == name_key) {
+    fail calls.invalid("There's already a class with that name.", field: "name")
+  }
+
+  db.classes.put(id, Class { id, name: details.name, room: details.room })
+}
