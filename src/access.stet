@@ -3,6 +3,7 @@
 import calls
 import extra/text_order
 import server/backend { User }
+import ./course { Topic, TopicId }
 import ./roles { Role }
 import ./roll { Class, ClassId }
 import ./state { State }
@@ -21,6 +22,14 @@ pub fn staff_pass(user: User, least: Role) -> StaffPass {
 
   if user.role < least.rank() { fail calls.forbidden("Only a {least.name} can do that.") }
   StaffPass { user_id: user.id, rank: user.role }
+}
+
+// ## The course
+
+pub fn topics(db: State, _pass: StaffPass) -> List<Topic> { db.topics }
+
+pub fn topic(db: State, _pass: StaffPass, id: TopicId) -> Topic {
+  db.topics.first_where(it => it.id == id) else fail calls.not_found("That topic has been removed.")
 }
 
 // ## Classes

@@ -7,6 +7,7 @@ import ./classes
 import ./people
 import ./reset
 import ./state { database }
+import ./topics
 
 pub fn config() -> http.Config {
   http.Config {
@@ -20,6 +21,7 @@ pub fn add(edit router: backend.Router) {
   classes.add_routes(edit router)
   people.add_routes(edit router)
   reset.add_routes(edit router)
+  topics.add_routes(edit router)
   backend.add_sign_out(edit router, database)
   router.background(() => account_mail.send_links(database))
 }

@@ -3,6 +3,7 @@
 import server/members
 import server/saved_state
 import server/store
+import ./course { Topic }
 import ./roles { Role }
 import ./roll { Class, ClassId }
 
@@ -13,6 +14,7 @@ pub type UserName = Text
 pub type State {
   // By account id. Show these to others, and not email addresses.
   pub names: store.Table<Text, UserName> = store.Table(),
+  pub topics: List<Topic> = [],
   pub classes: store.Table<ClassId, Class> = store.Table(),
   last_id: Int = 0,
 }
@@ -45,15 +47,22 @@ pub State is saved_state.Stored {
   // This runs after every change, whichever mutation made it. If a rule is broken, nothing is
   // saved. `stet prove` shows that no mutation can break one that has a `proved require`.
   fn rules(before: State, after: State, edit tx: saved_state.Tx) {
-    State { names, classes, last_id: _ } = after
+    State { names, topics, classes, last_id: _ } = after
     is_coordinator = tx.role >= Role.coordinator.rank()
 
     only_own_name = names.all_changes(before.names, (member_id, _, _) => member_id == tx.user_id)
     tx.guard_rule("only a coordinator sets someone else's name", only_own_name or is_coordinator)
 
-    same_setup = classes.all_changes(before.classes, (_, _, _) => false)
+    same_setup = topics == before.topics and classes.all_changes(before.classes, (_, _, _) => false)
     kept_setup =
       tx.keeps_rule("only a coordinator sets up the center", is_coordinator or same_setup)
     proved require kept_setup
+  }
+
+  // These hold of all the rows, so a new release also tests them on the rows that it starts with.
+  fn invariants(before: State, after: State, edit checks: saved_state.Checks) {
+    is_in_order = after.topics == before.topics or course.is_in_order(after.topics)
+    kept_order = checks.keeps_rule("a topic comes after everything that it needs", is_in_order)
+    proved require kept_order
   }
 }

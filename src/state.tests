@@ -1,10 +1,12 @@
 // These tests break each rule on purpose. The mutations never do, so nothing else would notice if a
 // rule were weakened or removed.
 
+import ./course { topic }
+
 const oak = Class { id: ClassId(1), name: "Oak", room: "Room 1" }
 
 fn small_center() -> State {
-  var center = State {}
+  var center = State { topics: [topic(1), topic(2, [1])] }
   center.classes.insert(oak.id, oak)
   center
 }
@@ -30,4 +32,9 @@ test "only a coordinator sets someone else's name" {
 
 test "only a coordinator sets up the center" {
   expect who_may(db => db.classes.put(oak.id, Class { ..oak, room: "Hall" })) == [:coordinator]
+  expect who_may(db => db.topics.push(topic(3))) == [:coordinator]
+}
+
+test "a topic comes after everything that it needs" {
+  expect who_may(db => db.topics.reverse()).is_empty()
 }

@@ -3,6 +3,7 @@ import calls { CallError }
 import site
 import ./account_screen
 import ./classes_screen
+import ./course_screen
 import ./home_screen
 import ./layout { VisitorScreen }
 import ./people_screen

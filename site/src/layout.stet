@@ -43,6 +43,7 @@ pub view Screen(children: view()) in Shell { <main class="flow">children()</main
 pub view SetupScreen(children: view()) in Screen {
   <h1>"Setup"</h1>
   <nav class="subnav" aria-label="Setup">
+    <NavLink to="/setup/course">"Course"</NavLink>
     <NavLink to="/setup/classes">"Classes"</NavLink>
     <NavLink to="/setup/accounts">"Accounts"</NavLink>
   </nav>

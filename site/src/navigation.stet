@@ -11,7 +11,7 @@ pub view TopBar(me: Me) {
     if me.role is not :learner {
       <nav aria-label="Main">
         if me.role is :coordinator {
-          <NavLink to="/setup/classes" section="/setup">
+          <NavLink to="/setup/course" section="/setup">
             <Icon name={icons.settings}/>"Setup"
           </NavLink>
         }

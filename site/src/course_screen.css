@@ -1,0 +1,3 @@
+.topic-row { display: flex; flex: 1; align-items: center; gap: .25rem; min-width: 0 }
+.topic-row > div { display: grid; flex: 1 }
+.topic-row small { color: var(--muted-foreground) }

@@ -1,0 +1,49 @@
+import test_tabs { css }
+import server/scenarios { TestClient }
+import ./account { signed_in }
+import ./main { play }
+
+fn titles(staff: TestClient) -> List<Text> {
+  staff.send(Server.topics.list()).map(it => Text(it.details.title))
+}
+
+test "a coordinator adds, edits and removes topics" with scenarios, test_tabs {
+  play(() => {
+    tab = signed_in("admin").open_tab("/setup/course")
+    tab.type("New topic", "Division")
+    tab.click("Add topic")
+    tab.type("New topic", "Fractions")
+    tab.click("Division")
+    tab.click("Add topic")
+    expect tab.texts(css(".topic-row small")) == ["Needs nothing first", "Needs Division"]
+
+    tab.click("Edit Fractions")
+    tab.type("Title", "Halves")
+    tab.click(css("dialog input[type=checkbox]"))
+    tab.click("Save")
+    tab.click("Remove Division")
+    tab.click("Remove it")
+    expect tab.texts(css(".topic-row strong")) == ["Halves"]
+  })
+}
+
+test "no move, edit or removal leaves a topic ahead of one that it needs" with scenarios {
+  play(() => {
+    admin = signed_in("admin")
+    division = admin.send(Server.topics.add(TopicDetails { title: "Division" }))
+    fractions =
+      admin.send(Server.topics.add(TopicDetails { title: "Fractions", needs: [division] }))
+    money = admin.send(Server.topics.add(TopicDetails { title: "Money" }))
+
+    expect admin.send(Server.topics.move(division, none)) fails e
+      and e.message == "Fractions needs Division, so it has to come after it."
+    first = copy admin.send(Server.topics.list())[0]
+    circle = Edit.of(first.details, TopicDetails { title: "Division", needs: [fractions] })
+    expect admin.send(Server.topics.update(division, circle)) fails e and e.kind is :invalid
+    expect admin.send(Server.topics.remove(Seen.of(first))) fails e
+      and e.message == "Division can't be removed, since Fractions needs it."
+
+    admin.send(Server.topics.move(money, fractions))
+    expect titles(admin) == ["Division", "Money", "Fractions"]
+  })
+}
