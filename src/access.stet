@@ -3,14 +3,15 @@
 import calls
 import extra/text_order
 import server/backend { User }
+import server/private_rows { Private, Reader }
 import ./course { Topic, TopicId }
 import ./roles { Role }
-import ./roll { Class, ClassId }
+import ./roll { Class, ClassId, Learner, LearnerId }
 import ./state { State }
 
 // Shows that the caller works at the center. Only this module can make one, so an export can't read
 // the center's records without asking.
-pub check StaffPass { user_id: Text, rank: Int }
+pub check StaffPass { user_id: Text, rank: Int, reader: Reader }
 
 // Refuses anyone whose role is below `least`, and every learner.
 pub fn staff_pass(user: User, least: Role) -> StaffPass {
@@ -21,7 +22,11 @@ pub fn staff_pass(user: User, least: Role) -> StaffPass {
   }
 
   if user.role < least.rank() { fail calls.forbidden("Only a {least.name} can do that.") }
-  StaffPass { user_id: user.id, rank: user.role }
+  StaffPass { user_id: user.id, rank: user.role, reader: private_rows.read_as(state.center) }
+}
+
+fn open<T: Copy>(stored: Private<T>, reader: Reader) -> T {
+  stored.read(reader) else panic("the center owns every private row")
 }
 
 // ## The course
@@ -42,4 +47,16 @@ pub fn classes(db: State, _pass: StaffPass) -> List<Class> {
 
 pub fn class(db: State, _pass: StaffPass, id: ClassId) -> Class {
   db.classes.get(id) else fail calls.not_found("That class has been removed.")
+}
+
+// ## Learners
+
+pub fn learners(db: State, pass: StaffPass) -> List<Learner> {
+  var found = db.learners.all().map(row => open(row.value(), pass.reader))
+  text_order.sort_by(edit found, learner => learner.name)
+  found
+}
+
+pub fn learner(db: State, pass: StaffPass, id: LearnerId) -> Learner {
+  open(db.learners.get(id) else fail calls.not_found("There's no such learner."), pass.reader)
 }

@@ -31,7 +31,7 @@ test "only a coordinator can tell what someone's email address is" with scenario
 const for_everyone = "/_calls/account/* /_calls/reset/* /_calls/session /_calls/sign_out"
 
 const for_volunteers = """
-  {for_everyone} /_calls/classes/list /_calls/topics/list
+  {for_everyone} /_calls/classes/list /_calls/learners/list /_calls/topics/list
   """
 
 const for_tutors = """
@@ -40,6 +40,7 @@ const for_tutors = """
 
 const staff_only: List<Text> = [
   "/_calls/classes/*",
+  "/_calls/learners/*",
   "/_calls/people/*",
   "/_calls/topics/*",
 ]

@@ -4,8 +4,6 @@ import ./roles
 import ./roles { Role }
 import ./state { database, State }
 
-pub type UserName = state.UserName
-
 pub fn name_of(db: State, user_id: Str) -> Text { db.names.get(user_id) else "" }
 
 pub data Me { name: Text, role: Role }

@@ -1,5 +1,5 @@
 // The list of classes, which the coordinator keeps.
-import calls { Edit }
+import calls { Edit, Seen }
 import unicode
 import server/backend { User }
 import ./access
@@ -33,6 +33,18 @@ export mutation update(
   details = change.over(details_of(access.class(db, pass, id)))
   save(edit db, pass, id, details)
   details
+}
+
+export mutation remove(user: User, edit db: State, seen: Seen<ListedClass>) {
+  pass = access.staff_pass(user, :coordinator)
+  id = seen.value.id
+  class = access.class(db, pass, id)
+  seen.check_unchanged(ListedClass { id, details: details_of(class) })
+  if access.learners(db, pass).any(learner => learner.class_id == id) {
+    fail calls.invalid("Move {class.name}'s learners to another class first.")
+  }
+
+  db.classes.remove(id)
 }
 
 fn save(edit db: State, pass: access.StaffPass, id: ClassId, details: ClassDetails) {

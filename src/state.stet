@@ -1,21 +1,31 @@
 // What the server saves, and the rules that it follows. Rows are held in memory, and each change is
 // synced to a log on disk before the reply is sent.
 import server/members
+import server/private_rows { Private }
 import server/saved_state
 import server/store
 import ./course { Topic }
 import ./roles { Role }
-import ./roll { Class, ClassId }
+import ./roll { Class, ClassId, Learner, LearnerId, PersonName }
 
-// A form shows the message that follows each `where`.
-pub type UserName = Text
-  where not it.is_blank() and it.char_count() <= 100, "Enter a name of up to 100 characters."
+// The owner of every private row. access.stet decides who may look inside them.
+pub const center = "center"
+
+pub data LearnerIndexes { account: store.Index<Text> }
+
+pub LearnerIndexes is store.Indexes<LearnerId, Private<Learner>> {
+  fn add_keys(edit self, _id: LearnerId, stored: Private<Learner>) {
+    if stored.read_for_index(@account).account_id is some(id) { @account.add_unique(id) }
+  }
+}
 
 pub type State {
   // By account id. Show these to others, and not email addresses.
-  pub names: store.Table<Text, UserName> = store.Table(),
+  pub names: store.Table<Text, PersonName> = store.Table(),
   pub topics: List<Topic> = [],
   pub classes: store.Table<ClassId, Class> = store.Table(),
+  pub learners: store.Table<LearnerId, Private<Learner>, store.InMemory, LearnerIndexes> =
+    store.Table(),
   last_id: Int = 0,
 }
 
@@ -23,6 +33,10 @@ pub type State {
 pub fn State.new_id(edit self) -> Int {
   @last_id += 1
   @last_id
+}
+
+pub fn State.put_learner(edit self, learner: Learner) {
+  @learners.put(learner.id, Private(center, learner))
 }
 
 pub State is store.Tables
@@ -47,16 +61,22 @@ pub State is saved_state.Stored {
   // This runs after every change, whichever mutation made it. If a rule is broken, nothing is
   // saved. `stet prove` shows that no mutation can break one that has a `proved require`.
   fn rules(before: State, after: State, edit tx: saved_state.Tx) {
-    State { names, topics, classes, last_id: _ } = after
+    State { names, topics, classes, learners, last_id: _ } = after
     is_coordinator = tx.role >= Role.coordinator.rank()
 
     only_own_name = names.all_changes(before.names, (member_id, _, _) => member_id == tx.user_id)
     tx.guard_rule("only a coordinator sets someone else's name", only_own_name or is_coordinator)
 
-    same_setup = topics == before.topics and classes.all_changes(before.classes, (_, _, _) => false)
+    same_setup = topics == before.topics
+      and classes.all_changes(before.classes, (_, _, _) => false)
+      and learners.all_changes(before.learners, (_, _, _) => false)
     kept_setup =
       tx.keeps_rule("only a coordinator sets up the center", is_coordinator or same_setup)
     proved require kept_setup
+
+    nobody_removed = learners.all_changes(before.learners, (_, _, row) => row is not none)
+    kept_learners = tx.keeps_rule("a learner is never removed", nobody_removed)
+    proved require kept_learners
   }
 
   // These hold of all the rows, so a new release also tests them on the rows that it starts with.

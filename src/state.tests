@@ -4,11 +4,13 @@
 import ./course { topic }
 
 const oak = Class { id: ClassId(1), name: "Oak", room: "Room 1" }
+const bo = Learner { id: LearnerId(1), name: "Bo", class_id: oak.id }
 
 fn small_center() -> State {
-  var center = State { topics: [topic(1), topic(2, [1])] }
-  center.classes.insert(oak.id, oak)
-  center
+  var db = State { topics: [topic(1), topic(2, [1])] }
+  db.classes.insert(oak.id, oak)
+  db.put_learner(bo)
+  db
 }
 
 // Returns whether the rules let Ann, in this role, make an edit to the small center.
@@ -33,7 +35,10 @@ test "only a coordinator sets someone else's name" {
 test "only a coordinator sets up the center" {
   expect who_may(db => db.classes.put(oak.id, Class { ..oak, room: "Hall" })) == [:coordinator]
   expect who_may(db => db.topics.push(topic(3))) == [:coordinator]
+  expect who_may(db => db.put_learner(Learner { ..bo, account_id: "ann" })) == [:coordinator]
 }
+
+test "a learner is never removed" { expect who_may(db => db.learners.remove(bo.id)).is_empty() }
 
 test "a topic comes after everything that it needs" {
   expect who_may(db => db.topics.reverse()).is_empty()

@@ -1,6 +1,7 @@
 // A user's own account.
 import ../../src/account
-import ./layout { Field, Screen }
+import ./forms { Field }
+import ./layout { Screen }
 
 view AccountScreen() at "/account" in Screen {
   var is_changed = false

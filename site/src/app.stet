@@ -6,6 +6,7 @@ import ./classes_screen
 import ./course_screen
 import ./home_screen
 import ./layout { VisitorScreen }
+import ./learners_screen
 import ./people_screen
 import ./reset_screens
 import ./sign_in { SignInForm }

@@ -1,8 +1,10 @@
-// Where the coordinator adds and edits classes.
+// Where the coordinator adds, edits and removes classes.
+import calls
 import editing { Draft }
 import widgets/dialog
 import ../../src/classes { ListedClass }
-import ./layout { Field, SetupScreen }
+import ./forms { DialogButtons, Field }
+import ./layout { SetupScreen }
 
 view ClassesScreen() at "/setup/classes" in SetupScreen {
   live listed = await Server.classes.list()
@@ -30,12 +32,23 @@ view ClassesScreen() at "/setup/classes" in SetupScreen {
 }
 
 view ClassRow(item: ListedClass) {
+  live name = item.details.name
+  live decision = calls.deciding_on(item)
   var is_editing = false
 
   <li>
-    <div><strong>{item.details.name}</strong><small>{item.details.room}</small></div>
-    <button class="ghost" aria-label="Edit {item.details.name}" on.click={@is_editing = true}>
-      "Edit"
+    <div><strong>{@name}</strong><small>{item.details.room}</small></div>
+    <button class="ghost" aria-label="Edit {@name}" on.click={@is_editing = true}>"Edit"</button>
+    <button
+      class="ghost"
+      aria-label="Remove {@name}"
+      on.click={
+        if await dialog.confirm("Remove {@name}?", accept: "Remove it", is_destructive: true) {
+          await Server.classes.remove(@decision.seen)
+        }
+      }
+    >
+      "Remove"
     </button>
     if @is_editing {
       <ClassEditor item={item} on.close={@is_editing = false}/>
@@ -58,10 +71,7 @@ view ClassEditor(item: ListedClass, on.close) {
       <h2>"Edit class"</h2>
       <Field label="Name" value={edit @draft.name} required/>
       <Field label="Room" value={edit @draft.room} required/>
-      <footer>
-        <button type="button" on.click={on.close()}>"Cancel"</button>
-        <button class="primary">"Save"</button>
-      </footer>
+      <DialogButtons on.cancel={on.close()}/>
     </form>
   </dialog.Dialog>
 }

@@ -10,6 +10,7 @@ pub view TopBar(me: Me) {
     <a class="brand" href="/"><Icon name={icons.moon_star}/>"Catch-Up Log"</a>
     if me.role is not :learner {
       <nav aria-label="Main">
+        <NavLink to="/learners"><Icon name={icons.users}/>"Learners"</NavLink>
         if me.role is :coordinator {
           <NavLink to="/setup/course" section="/setup">
             <Icon name={icons.settings}/>"Setup"

@@ -4,7 +4,8 @@ import extra/data_table { DataTable }
 import widgets/menus
 import ../../src/people { Person }
 import ../../src/roles { Role }
-import ./layout { Field, SetupScreen }
+import ./forms { Field }
+import ./layout { SetupScreen }
 
 view PeopleScreen() at "/setup/accounts" in SetupScreen {
   live everyone = await Server.people.list()

@@ -1,7 +1,8 @@
 // A form that asks for a link by email, and the form that a reset link or an invitation opens.
 import router
 import ../../src/reset
-import ./layout { Field, VisitorScreen }
+import ./forms { Field }
+import ./layout { VisitorScreen }
 
 view ForgotPassword() at "/forgot-password" in VisitorScreen {
   var is_sent = false

@@ -2,7 +2,7 @@
 import editing { Draft }
 import widgets/dialog
 import ../../src/topics { ListedTopic, TopicDetails }
-import ./layout { Field }
+import ./forms { DialogButtons, Field }
 
 pub view NewTopicForm(earlier: [ListedTopic]) {
   var draft = Draft<TopicDetails>.blank()
@@ -37,10 +37,7 @@ pub view TopicEditor(topic: ListedTopic, earlier: [ListedTopic], on.close) {
       <h2>"Edit topic"</h2>
       <Field label="Title" value={edit @draft.title} required/>
       <TopicFields topic={edit @draft} earlier={earlier}/>
-      <footer>
-        <button type="button" on.click={on.close()}>"Cancel"</button>
-        <button class="primary">"Save"</button>
-      </footer>
+      <DialogButtons on.cancel={on.close()}/>
     </form>
   </dialog.Dialog>
 }

@@ -1,0 +1,57 @@
+// The staff's list of learners.
+import icons { Icon }
+import extra/data_table { DataTable }
+import ../../src/account
+import ../../src/classes
+import ../../src/learners
+import ../../src/roll { LearnerId }
+import ./layout { Screen }
+import ./learner_forms { LearnerEditor, NewLearnerDialog }
+
+view LearnersScreen() at "/learners" in Screen {
+  live me = await Server.account.me()
+  live listed = await Server.learners.list()
+  live class_list = await Server.classes.list()
+  live columns = [
+    data_table.column("details.name", "Name"),
+    data_table.column("class_name", "Class", filter: true),
+    data_table.actions_column("Actions"),
+  ]
+  live table = data_table.table(@listed, learner => "{learner.id}", @columns)
+  var is_adding = false
+  var edited_id: LearnerId? = none
+
+  <title>"Learners"</title>
+  <header>
+    <h1>"Learners"</h1>
+    if @me.role is :coordinator {
+      if @class_list.is_empty() {
+        <a class="button primary" href="/setup/classes">"Add a class first"</a>
+      } else {
+        <button class="primary" on.click={@is_adding = true}>"Add a learner"</button>
+      }
+    }
+  </header>
+  <DataTable table={@table} label="Learners" empty="There are no learners yet.">
+    view cell(learner, field) {
+      match field {
+        "actions" => if @me.role is :coordinator {
+          <button
+            class="ghost icon"
+            aria-label="Edit {learner.details.name}"
+            on.click={@edited_id = learner.id}
+          >
+            <Icon name={icons.pencil}/>
+          </button>
+        }
+        else => "{@table.cell_text(learner, field)}"
+      }
+    }
+  </DataTable>
+  if @is_adding {
+    <NewLearnerDialog choices={@class_list} on.close={@is_adding = false}/>
+  }
+  if @listed.first_where(it => it.id == @edited_id) is some(learner) {
+    <LearnerEditor learner={learner} choices={@class_list} on.close={@edited_id = none}/>
+  }
+}

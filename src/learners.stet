@@ -1,0 +1,61 @@
+// The list of learners, which staff read and the coordinator keeps.
+import calls { Edit }
+import fields
+import unicode
+import server/backend { User }
+import ./access { StaffPass }
+import ./roll { Class, ClassId, Learner, LearnerId, PersonName }
+import ./state { State }
+
+pub data LearnerDetails { name: PersonName, class_id: ClassId? }
+
+pub data ListedLearner { key id: LearnerId, details: LearnerDetails, class_name: Text }
+
+pub ListedLearner is fields.Fields
+
+fn details_of(learner: Learner) -> LearnerDetails {
+  LearnerDetails { name: learner.name, class_id: learner.class_id }
+}
+
+export query list(user: User, db: State) -> List<ListedLearner> {
+  pass = access.staff_pass(user, :volunteer)
+  classes = access.classes(db, pass)
+  access.learners(db, pass).map(learner => ListedLearner {
+    id: learner.id,
+    details: details_of(learner),
+    class_name: learner.class_in(classes)?.name else "Withdrawn",
+  })
+}
+
+export mutation add(user: User, edit db: State, details: LearnerDetails) -> LearnerId {
+  pass = access.staff_pass(user, :coordinator)
+  id = LearnerId(db.new_id())
+  save(edit db, pass, Learner { id, name: details.name, class_id: details.class_id })
+  id
+}
+
+export mutation update(
+  user: User,
+  edit db: State,
+  id: LearnerId,
+  change: Edit<LearnerDetails>,
+) -> LearnerDetails {
+  pass = access.staff_pass(user, :coordinator)
+  saved = access.learner(db, pass, id)
+  details = change.over(details_of(saved))
+  save(edit db, pass, Learner { ..saved, name: details.name, class_id: details.class_id })
+  details
+}
+
+fn save(edit db: State, pass: StaffPass, learner: Learner) {
+  if learner.class_id is some(class_id) { _ = access.class(db, pass, class_id) }
+
+  // Tutors go by names, so two learners who shared one would get each other's entries.
+  name_key = unicode.name_key(learner.name)
+  others = access.learners(db, pass).filter(it => it.id != learner.id)
+  if others.any(it => unicode.name_key(it.name) == name_key) {
+    fail calls.invalid("Another learner has that name. Add something to tell them apart.")
+  }
+
+  db.put_learner(learner)
+}
