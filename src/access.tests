@@ -42,6 +42,7 @@ const staff_only: List<Text> = [
   "/_calls/classes/*",
   "/_calls/learners/*",
   "/_calls/people/*",
+  "/_calls/time_zone/*",
   "/_calls/topics/*",
 ]
 

@@ -8,6 +8,7 @@ import ./learners
 import ./people
 import ./reset
 import ./state { database }
+import ./time_zone
 import ./topics
 
 pub fn config() -> http.Config {
@@ -23,6 +24,7 @@ pub fn add(edit router: backend.Router) {
   learners.add_routes(edit router)
   people.add_routes(edit router)
   reset.add_routes(edit router)
+  time_zone.add_routes(edit router)
   topics.add_routes(edit router)
   backend.add_sign_out(edit router, database)
   router.background(() => account_mail.send_links(database))

@@ -4,6 +4,7 @@ import server/members
 import server/private_rows { Private }
 import server/saved_state
 import server/store
+import ./center_clock { CenterClock }
 import ./course { Topic }
 import ./roles { Role }
 import ./roll { Class, ClassId, Learner, LearnerId, PersonName }
@@ -22,12 +23,15 @@ pub LearnerIndexes is store.Indexes<LearnerId, Private<Learner>> {
 pub type State {
   // By account id. Show these to others, and not email addresses.
   pub names: store.Table<Text, PersonName> = store.Table(),
+  pub zone_name: Text = "UTC",
   pub topics: List<Topic> = [],
   pub classes: store.Table<ClassId, Class> = store.Table(),
   pub learners: store.Table<LearnerId, Private<Learner>, store.InMemory, LearnerIndexes> =
     store.Table(),
   last_id: Int = 0,
 }
+
+pub fn State.clock(self) -> CenterClock { CenterClock(@zone_name) }
 
 // An id is never used again, so a screen that's out of date can't reach the wrong row.
 pub fn State.new_id(edit self) -> Int {
@@ -61,13 +65,14 @@ pub State is saved_state.Stored {
   // This runs after every change, whichever mutation made it. If a rule is broken, nothing is
   // saved. `stet prove` shows that no mutation can break one that has a `proved require`.
   fn rules(before: State, after: State, edit tx: saved_state.Tx) {
-    State { names, topics, classes, learners, last_id: _ } = after
+    State { names, zone_name, topics, classes, learners, last_id: _ } = after
     is_coordinator = tx.role >= Role.coordinator.rank()
 
     only_own_name = names.all_changes(before.names, (member_id, _, _) => member_id == tx.user_id)
     tx.guard_rule("only a coordinator sets someone else's name", only_own_name or is_coordinator)
 
-    same_setup = topics == before.topics
+    same_setup = zone_name == before.zone_name
+      and topics == before.topics
       and classes.all_changes(before.classes, (_, _, _) => false)
       and learners.all_changes(before.learners, (_, _, _) => false)
     kept_setup =

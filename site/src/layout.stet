@@ -4,6 +4,7 @@ import widgets/toasts
 import ../../src/account
 import ./navigation { NavLink, TopBar }
 import ./sign_in { SignInAgain }
+import ./time_zone_screen { TimeZoneWarning }
 
 // Goes around every screen.
 pub view Layout(children: view()) {
@@ -46,6 +47,8 @@ pub view SetupScreen(children: view()) in Screen {
     <NavLink to="/setup/course">"Course"</NavLink>
     <NavLink to="/setup/classes">"Classes"</NavLink>
     <NavLink to="/setup/accounts">"Accounts"</NavLink>
+    <NavLink to="/setup/time-zone">"Time zone"</NavLink>
   </nav>
+  <TimeZoneWarning/>
   children()
 }
