@@ -17,8 +17,8 @@ import ./people
 import ./routes
 import ./state { database }
 
-// Nothing can look inside a private row without going through access.stet.
-claim never uses private_rows.read_as except [access.staff_pass]
+// No export can look inside a private row without going through access.stet.
+claim never uses private_rows.read_as except [access.staff_pass, state.State.rules]
 
 fn main() {
   system.private_file_modes()  // so that this machine's other users can't read what it saves

@@ -1,11 +1,13 @@
 // What the server saves, and the rules that it follows. Rows are held in memory, and each change is
 // synced to a log on disk before the reply is sent.
+import time { Date }
 import server/members
-import server/private_rows { Private }
+import server/private_rows { Private, Reader }
 import server/saved_state
 import server/store
 import ./center_clock { CenterClock }
-import ./course { Topic }
+import ./course { Topic, TopicId }
+import ./entries { Correction, Entry, Event }
 import ./roles { Role }
 import ./roll { Class, ClassId, Learner, LearnerId, PersonName }
 
@@ -20,6 +22,28 @@ pub LearnerIndexes is store.Indexes<LearnerId, Private<Learner>> {
   }
 }
 
+// `learner` finds only movements, and `topic` only teaching.
+pub data EntryIndexes {
+  evening: store.Index<Date>,
+  learner: store.Index<LearnerId>,
+  topic: store.Index<TopicId>,
+  replaces: store.Index<Int>,
+}
+
+pub EntryIndexes is store.Indexes<Int, Private<Entry>> {
+  fn add_keys(edit self, _number: Int, stored: Private<Entry>) {
+    entry = stored.read_for_index(@evening)
+    @evening.add(entry.evening)
+    match entry.event {
+      :movement(moved) => @learner.add(moved.learner_id)
+      :teaching(taught) => @topic.add(taught.topic_id)
+    }
+
+    // No entry can be corrected twice, since this key is unique.
+    if entry.replaces() is some(number) { @replaces.add_unique(number) }
+  }
+}
+
 pub type State {
   // By account id. Show these to others, and not email addresses.
   pub names: store.Table<Text, PersonName> = store.Table(),
@@ -28,6 +52,7 @@ pub type State {
   pub classes: store.Table<ClassId, Class> = store.Table(),
   pub learners: store.Table<LearnerId, Private<Learner>, store.InMemory, LearnerIndexes> =
     store.Table(),
+  pub log: store.Table<Int, Private<Entry>, store.InMemory, EntryIndexes> = store.Table(),
   last_id: Int = 0,
 }
 
@@ -41,6 +66,37 @@ pub fn State.new_id(edit self) -> Int {
 
 pub fn State.put_learner(edit self, learner: Learner) {
   @learners.put(learner.id, Private(center, learner))
+}
+
+// Adds an entry in the caller's name, and returns its number.
+pub fn State.append(
+  edit self,
+  tx: saved_state.Tx,
+  evening: Date,
+  event: Event,
+  correction: Correction? = none,
+) -> Int {
+  number = @log.size() + 1
+  entry = Entry { number, evening, event, author_id: tx.user_id, logged_at: tx.now, correction }
+  @log.insert(number, Private(center, entry))
+  number
+}
+
+// Whether every learner, class and topic that the event names exists.
+pub fn State.knows(self, event: Event) -> Bool {
+  match event {
+    :movement(moved) => @learners.has(moved.learner_id)
+    :teaching(taught) => @topics.any(topic => topic.id == taught.topic_id)
+      and (taught.class_id.map(id => @classes.has(id)) else true)
+      and taught.learner_ids.all(id => @learners.has(id))
+  }
+}
+
+pub fn State.is_in_future(self, evening: Date, event: Event, now: Moment) -> Bool {
+  match event {
+    :movement(moved) => moved.at > now
+    :teaching(_) => evening > @clock().evening_of(now)
+  }
 }
 
 pub State is store.Tables
@@ -65,7 +121,9 @@ pub State is saved_state.Stored {
   // This runs after every change, whichever mutation made it. If a rule is broken, nothing is
   // saved. `stet prove` shows that no mutation can break one that has a `proved require`.
   fn rules(before: State, after: State, edit tx: saved_state.Tx) {
-    State { names, zone_name, topics, classes, learners, last_id: _ } = after
+    State { names, zone_name, topics, classes, learners, log, last_id: _ } = after
+    is_volunteer = tx.role >= Role.volunteer.rank()
+    is_tutor = tx.role >= Role.tutor.rank()
     is_coordinator = tx.role >= Role.coordinator.rank()
 
     only_own_name = names.all_changes(before.names, (member_id, _, _) => member_id == tx.user_id)
@@ -82,6 +140,44 @@ pub State is saved_state.Stored {
     nobody_removed = learners.all_changes(before.learners, (_, _, row) => row is not none)
     kept_learners = tx.keeps_rule("a learner is never removed", nobody_removed)
     proved require kept_learners
+
+    only_grows = log.all_old_rows(before.log, _ => false)
+    kept_log = tx.keeps_rule("no entry is ever changed or removed", only_grows)
+    proved require kept_log
+
+    reader = private_rows.read_as(center)
+    is_signed = all_new_entries(before, after, reader, entry => {
+      entry.author_id == tx.user_id and entry.logged_at == tx.now
+    })
+
+    kept_signed = tx.keeps_rule("an entry says who logged it and when", is_signed)
+    proved require kept_signed
+
+    suits_role = all_new_entries(before, after, reader, entry => {
+      is_tutor or (is_volunteer and entry.event.is_catch_up())
+    })
+
+    kept_roles = tx.keeps_rule("a volunteer logs only catch-ups, and a learner nothing", suits_role)
+    proved require kept_roles
+
+    is_known = all_new_entries(before, after, reader, entry => after.knows(entry.event))
+    tx.guard_rule("an entry names only learners, classes and topics that exist", is_known)
+
+    has_happened = all_new_entries(before, after, reader, entry => {
+      not after.is_in_future(entry.evening, entry.event, tx.now)
+    })
+
+    tx.guard_rule("nothing is logged before it happens", has_happened)
+
+    corrects_fairly = all_new_entries(before, after, reader, entry => {
+      number = entry.replaces() else return true
+      stored = log.get(number) else return false
+      original = stored.read(reader) else return false
+      is_own_catch_up = original.author_id == tx.user_id and original.event.is_catch_up()
+      number < entry.number and entry.can_replace(original) and (is_tutor or is_own_catch_up)
+    })
+
+    tx.guard_rule("a correction replaces a like entry that its author may correct", corrects_fairly)
   }
 
   // These hold of all the rows, so a new release also tests them on the rows that it starts with.
@@ -90,4 +186,16 @@ pub State is saved_state.Stored {
     kept_order = checks.keeps_rule("a topic comes after everything that it needs", is_in_order)
     proved require kept_order
   }
+}
+
+inline fn all_new_entries(
+  before: State,
+  after: State,
+  reader: Reader,
+  rule: fn(Entry) -> Bool,
+) -> Bool {
+  after.log.all_changes(before.log, (_, _, row) => {
+    stored = row else return true
+    stored.read(reader) is some(entry) and rule(entry)
+  })
 }

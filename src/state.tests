@@ -2,6 +2,7 @@
 // rule were weakened or removed.
 
 import ./course { topic }
+import ./entries { entry, moved, taught }
 
 const oak = Class { id: ClassId(1), name: "Oak", room: "Room 1" }
 const bo = Learner { id: LearnerId(1), name: "Bo", class_id: oak.id }
@@ -10,8 +11,13 @@ fn small_center() -> State {
   var db = State { topics: [topic(1), topic(2, [1])] }
   db.classes.insert(oak.id, oak)
   db.put_learner(bo)
+  db.force(entry(1, moved(1, :arrived)))
+  db.force(entry(2, taught(1, none, [1])))
+  db.force(Entry { ..entry(3, taught(2, none, [1])), author_id: "cy" })
   db
 }
+
+fn State.force(edit self, added: Entry) { @log.put(added.number, Private(center, added)) }
 
 // Returns whether the rules let Ann, in this role, make an edit to the small center.
 fn is_allowed(role: Role, make_edit: fn(edit State)) -> Bool {
@@ -43,4 +49,49 @@ test "a learner is never removed" { expect who_may(db => db.learners.remove(bo.i
 
 test "a topic comes after everything that it needs" {
   expect who_may(db => db.topics.reverse()).is_empty()
+}
+
+test "no entry is ever changed or removed" {
+  expect who_may(db => db.log.remove(1)).is_empty()
+  expect who_may(db => db.force(entry(1, moved(1, :left)))).is_empty()
+}
+
+test "an entry says who logged it and when" {
+  honest = entry(4, moved(1, :left))
+  expect who_may(db => db.force(Entry { ..honest, author_id: "cy" })).is_empty()
+  expect who_may(db => db.force(Entry { ..honest, logged_at: Moment.epoch() - 1h })).is_empty()
+}
+
+test "a volunteer logs only catch-ups, and a learner nothing" {
+  expect who_may(db => db.force(entry(4, taught(1, none, [1]))))
+    == [:volunteer, :tutor, :coordinator]
+  for_tutors = each(taught(1, 1, [1]), moved(1, :left))
+  expect who_may(db => db.force(entry(4, for_tutors))) == [:tutor, :coordinator]
+}
+
+test "an entry names only learners, classes and topics that exist" {
+  unknown = each(moved(9, :left), taught(9, 1, [1]), taught(1, 9, [1]), taught(1, 1, [1, 9]))
+  expect who_may(db => db.force(entry(4, unknown))).is_empty()
+}
+
+test "nothing is logged before it happens" {
+  expect who_may(db => db.force(entry(4, moved(1, :left, minute: 1)))).is_empty()
+  tomorrow = time.date(Moment.epoch() + 24h)
+  expect who_may(db => db.force(Entry { ..entry(4, taught(1, 1, [1])), evening: tomorrow }))
+    .is_empty()
+}
+
+test "a volunteer corrects only their own catch-ups" {
+  catch_up = taught(1, none, [1])
+  expect is_allowed(:volunteer, db => db.force(entry(4, catch_up, replaces: 2)))
+  expect who_may(db => db.force(entry(4, catch_up, replaces: 3))) == [:tutor, :coordinator]
+}
+
+test "a correction replaces an earlier entry of the same kind" {
+  expect is_allowed(:tutor, db => db.force(entry(4, moved(1, :left), replaces: 1)))
+  unlike = entry(4, moved(1, :left), replaces: each(2, 4, 9))
+  expect who_may(db => db.force(unlike)).is_empty()
+  yesterday = time.date(Moment.epoch() - 24h)
+  shifted = Entry { ..entry(4, moved(1, :left), replaces: 1), evening: yesterday }
+  expect who_may(db => db.force(shifted)).is_empty()
 }
