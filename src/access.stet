@@ -1,10 +1,12 @@
 // Who may see and do what. Queries and mutations get their rows from these functions, and don't
 // test the user themselves.
 import calls
+import time { Date }
 import extra/text_order
 import server/backend { User }
 import server/private_rows { Private, Reader }
 import ./course { Topic, TopicId }
+import ./entries { Entry }
 import ./roles { Role }
 import ./roll { Class, ClassId, Learner, LearnerId }
 import ./state { State }
@@ -59,4 +61,11 @@ pub fn learners(db: State, pass: StaffPass) -> List<Learner> {
 
 pub fn learner(db: State, pass: StaffPass, id: LearnerId) -> Learner {
   open(db.learners.get(id) else fail calls.not_found("There's no such learner."), pass.reader)
+}
+
+// ## The log
+
+// Returns them in the order that they were logged.
+pub fn entries_on(db: State, pass: StaffPass, evening: Date) -> List<Entry> {
+  db.log.all_with_key(it => it.evening, evening).map(row => open(row.value(), pass.reader))
 }

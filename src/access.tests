@@ -32,16 +32,18 @@ const for_everyone = "/_calls/account/* /_calls/reset/* /_calls/session /_calls/
 
 const for_volunteers = """
   {for_everyone} /_calls/classes/list /_calls/learners/list /_calls/topics/list
+  /_calls/register/tonight
   """
 
 const for_tutors = """
-  {for_volunteers}
+  {for_volunteers} /_calls/register/*
   """
 
 const staff_only: List<Text> = [
   "/_calls/classes/*",
   "/_calls/learners/*",
   "/_calls/people/*",
+  "/_calls/register/*",
   "/_calls/time_zone/*",
   "/_calls/topics/*",
 ]

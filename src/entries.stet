@@ -60,12 +60,8 @@ pub spec fn counts(log: [Entry], entry: Entry) -> Bool {
 
 // Returns the entries that count.
 pub fn standing(log: [Entry]) -> List<Entry> {
-  claim every entry: Entry { result.has(entry) == (log.has(entry) and counts(log, entry)) }
+  claim result == log.filter(entry => counts(log, entry))
 
-  var replaced = Set<Int>()
-  for entry in log {
-    if entry.replaces() is some(number) { replaced.add(number) }
-  }
-
+  replaced = Set.of(log.filter_map(entry => entry.replaces()))
   log.filter(entry => not entry.is_strike_out() and not replaced.has(entry.number))
 }

@@ -6,6 +6,7 @@ import ./account_mail
 import ./classes
 import ./learners
 import ./people
+import ./register
 import ./reset
 import ./state { database }
 import ./time_zone
@@ -23,6 +24,7 @@ pub fn add(edit router: backend.Router) {
   classes.add_routes(edit router)
   learners.add_routes(edit router)
   people.add_routes(edit router)
+  register.add_routes(edit router)
   reset.add_routes(edit router)
   time_zone.add_routes(edit router)
   topics.add_routes(edit router)

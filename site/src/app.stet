@@ -8,6 +8,7 @@ import ./home_screen
 import ./layout { VisitorScreen }
 import ./learners_screen
 import ./people_screen
+import ./register_screen
 import ./reset_screens
 import ./sign_in { SignInForm }
 import ./time_zone_screen

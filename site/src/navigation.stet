@@ -10,6 +10,9 @@ pub view TopBar(me: Me) {
     <a class="brand" href="/"><Icon name={icons.moon_star}/>"Catch-Up Log"</a>
     if me.role is not :learner {
       <nav aria-label="Main">
+        if me.role is not :volunteer {
+          <NavLink to="/register"><Icon name={icons.clipboard_check}/>"Register"</NavLink>
+        }
         <NavLink to="/learners"><Icon name={icons.users}/>"Learners"</NavLink>
         if me.role is :coordinator {
           <NavLink to="/setup/course" section="/setup">

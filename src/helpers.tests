@@ -1,0 +1,53 @@
+// A small center for scenes to play in.
+import server/scenarios { TestClient }
+import ./account { signed_in }
+import ./classes { ClassDetails }
+import ./course { Title, TopicId }
+import ./learners { LearnerDetails }
+import ./main { play }
+import ./people { invited }
+import ./register
+import ./roll { ClassId, ClassName, LearnerId, PersonName, Room }
+import ./topics { TopicDetails }
+
+// Tina is a tutor. The maps give ids by name.
+pub data Center {
+  admin: TestClient,
+  tina: TestClient,
+  topic: Map<Text, TopicId> = Map(),
+  class: Map<Text, ClassId> = Map(),
+  learner: Map<Text, LearnerId> = Map(),
+}
+
+pub fn at_center(scene: fn(Center)) { play(() => scene(small_center())) }
+
+pub fn small_center() -> Center {
+  var center = Center { admin: signed_in("admin"), tina: invited("tina", :tutor).0 }
+  center.add_topic("Money", [])
+  center.add_topic("Division", [])
+  center.add_topic("Time", [])
+  center.add_topic("Fractions", ["Division"])
+  center.add_topic("Percentages", ["Fractions"])
+  center.add_class("Elm", "Room 1", ["Ann", "Bo", "Cy"])
+  center.add_class("Oak", "Room 2", ["Di", "Ed"])
+  center
+}
+
+fn Center.add_topic(edit self, title: Title, needs: [Text]) {
+  details = TopicDetails { title, needs: needs.map(it => @topic[it]) }
+  @topic[title] = @admin.send(Server.topics.add(details))
+}
+
+fn Center.add_class(edit self, name: ClassName, room: Room, members: [PersonName]) {
+  class_id = @admin.send(Server.classes.add(ClassDetails { name, room }))
+  @class[name] = class_id
+  for member in members {
+    @learner[member] = @admin.send(Server.learners.add(LearnerDetails { name: member, class_id }))
+  }
+}
+
+pub fn Center.arrive(self, names: [Text]) {
+  for name in names { _ = @tina.send(Server.register.arrive(@learner[name])) }
+}
+
+pub fn Center.leave(self, name: Str) { _ = @tina.send(Server.register.leave(@learner[name])) }

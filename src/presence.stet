@@ -1,0 +1,61 @@
+// Works out who is in the building from one evening's arrivals and departures.
+import ./entries { Entry, Movement }
+import ./roll { LearnerId }
+
+// Returns the movements that count, in the order that they were logged.
+pub fn movements(log: [Entry]) -> List<Movement> {
+  entries.standing(log).filter_map(entry => match entry.event {
+    :movement(moved) => some(moved)
+    :teaching(_) => none
+  })
+}
+
+// Returns the movement that happened last. Of two at the same instant, that's the one logged later.
+pub fn latest(evening: [Movement], id: LearnerId) -> Movement? {
+  claim (result is none) == every moved in evening { moved.learner_id != id }
+  claim if result is some(last) {
+    evening.has(last)
+      and last.learner_id == id
+      and every other in evening { other.learner_id != id or other.at <= last.at }
+  }
+
+  var found: Movement? = none
+  for moved in evening {
+    if moved.learner_id == id and (found?.at else moved.at) <= moved.at { found = moved }
+  }
+
+  found
+}
+
+pub fn is_here(evening: [Movement], id: LearnerId) -> Bool {
+  // Nobody is here who never arrived, or who has left since.
+  claim if result {
+    any arrival in evening {
+      arrival.learner_id == id
+        and arrival.direction == :arrived
+        and every other in evening { other.learner_id != id or other.at <= arrival.at }
+    }
+  }
+
+  // Everyone is here who arrived after they last left, however many tutors logged it.
+  claim every arrival in evening {
+    if arrival.learner_id == id and arrival.direction == :arrived and every other in evening {
+      other.learner_id != id or other.direction == :arrived or other.at < arrival.at
+    } {
+      result
+    }
+  }
+
+  latest(evening, id)?.direction == :arrived
+}
+
+// Returns a learner's comings and goings in order. One that was logged twice appears once, at the
+// earlier time.
+pub fn comings_and_goings(evening: [Movement], id: LearnerId) -> List<Movement> {
+  var found = List<Movement>()
+  for moved in evening.filter(it => it.learner_id == id).sorted_by(it => it.at) {
+    if found.last()?.direction != moved.direction { found.push(moved) }
+  }
+
+  found
+}

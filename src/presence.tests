@@ -1,0 +1,31 @@
+import ./entries { entry, moved }
+
+test "it's the time of a movement that matters, and not when it was logged" {
+  evening =
+    movements([entry(1, moved(1, :left, minute: 50)), entry(2, moved(1, :arrived, minute: 5))])
+  expect not is_here(evening, LearnerId(1))
+}
+
+test "an arrival that's logged twice appears once, and one departure ends it" {
+  evening = movements([
+    entry(1, moved(1, :arrived, minute: 5)),
+    entry(2, moved(1, :arrived, minute: 6)),
+    entry(3, moved(1, :left, minute: 50)),
+  ])
+
+  expect comings_and_goings(evening, LearnerId(1)) == [evening[0], evening[2]]
+  expect is_here(evening[..2], LearnerId(1)) and not is_here(evening, LearnerId(1))
+}
+
+test "the register and the board agree on who is here" (
+  steps: List<(Bool, entries.Direction, u8)>,
+) {
+  evening = steps.map(((is_ann, direction, minute)) => Movement {
+    learner_id: LearnerId(if is_ann { 1 } else { 2 }),
+    direction,
+    at: Moment.epoch() + 1m * (minute % 4),  // Few times, so that there are ties.
+  })
+
+  on_register = comings_and_goings(evening, LearnerId(1)).last()?.direction == :arrived
+  expect is_here(evening, LearnerId(1)) == on_register
+}

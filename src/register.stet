@@ -1,0 +1,89 @@
+// Tonight's register, in which tutors log who has arrived and who has left.
+import calls
+import time { Date, TimeOfDay }
+import server/backend { Now, Tx, User }
+import ./access { StaffPass }
+import ./center_clock { CenterClock }
+import ./entries { Direction, Movement }
+import ./presence
+import ./roll { ClassId, LearnerId }
+import ./state { State }
+
+pub type Whereabouts = not_arrived | here(since: TimeOfDay) | left(at: TimeOfDay)
+
+pub data RegisterRow { key id: LearnerId, name: Text, whereabouts: Whereabouts }
+pub data Sheet { key id: ClassId, name: Text, rows: List<RegisterRow> }
+pub data Register { evening: Date, sheets: List<Sheet> }
+
+export query tonight(user: User, db: State, now: Now) -> Register {
+  pass = access.staff_pass(user, :volunteer)
+  clock = db.clock()
+  evening = clock.evening_of(now)
+  movements = presence.movements(access.entries_on(db, pass, evening))
+  learners = access.learners(db, pass)
+  sheets = access.classes(db, pass).map(class => Sheet {
+    id: class.id,
+    name: class.name,
+    rows: learners.filter(it => it.class_id == class.id).map(learner => RegisterRow {
+      id: learner.id,
+      name: learner.name,
+      whereabouts: whereabouts(clock, movements, learner.id),
+    }),
+  })
+
+  Register { evening, sheets }
+}
+
+fn whereabouts(clock: CenterClock, movements: [Movement], id: LearnerId) -> Whereabouts {
+  moves = presence.comings_and_goings(movements, id)
+  last = moves.last() else return :not_arrived
+  match last.direction {
+    :arrived => :here(clock.time_of(last.at))
+    :left => :left(clock.time_of(last.at))
+  }
+}
+
+// An arrival that another tutor has logged already is saved too. It counts for nothing more, but if
+// the first entry is struck out as a slip, the second still shows that the learner was seen.
+//
+// `is_back` says that the tutor's screen showed the learner as having left. Without it, a screen
+// that's out of date could put someone who has gone home back in the building.
+export mutation arrive(
+  user: User,
+  edit db: State,
+  edit tx: Tx,
+  id: LearnerId,
+  is_back: Bool = false,
+) -> Int {
+  pass = access.staff_pass(user, :tutor)
+  learner = access.learner(db, pass, id)
+  if learner.class_id is none {
+    fail calls.invalid("{learner.name} has withdrawn from the course.")
+  }
+
+  if last_direction(db, pass, tx.now, id) == :left and not is_back {
+    fail calls.invalid("{learner.name} has already come and gone. If they're back, press Back in.")
+  }
+
+  log_movement(edit db, tx, id, :arrived)
+}
+
+export mutation leave(user: User, edit db: State, edit tx: Tx, id: LearnerId) -> Int {
+  pass = access.staff_pass(user, :tutor)
+  learner = access.learner(db, pass, id)
+  if last_direction(db, pass, tx.now, id) is none {
+    fail calls.invalid("Nobody has logged {learner.name} arriving tonight.")
+  }
+
+  log_movement(edit db, tx, id, :left)
+}
+
+fn last_direction(db: State, pass: StaffPass, now: Moment, id: LearnerId) -> Direction? {
+  logged = access.entries_on(db, pass, db.clock().evening_of(now))
+  presence.latest(presence.movements(logged), id)?.direction
+}
+
+fn log_movement(edit db: State, tx: Tx, learner_id: LearnerId, direction: Direction) -> Int {
+  moved = Movement { learner_id, direction, at: tx.now }
+  db.append(tx, db.clock().evening_of(tx.now), :movement(moved))
+}

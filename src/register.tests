@@ -1,0 +1,55 @@
+import test_tabs { css }
+import server/scenarios { becomes_true, wait }
+import ./helpers { Center, at_center }
+import ./people { invited }
+import ./time_zone
+
+fn ann_is(center: Center) -> Whereabouts {
+  center.tina.send(Server.register.tonight()).sheets[0].rows[0].whereabouts
+}
+
+test "a tutor logs people in, out and back in, and another sees it" with scenarios, test_tabs {
+  at_center(center => {
+    (tab, other) = (center.tina.open_tab("/register"), center.admin.open_tab("/register"))
+    for name in ["Ann", "Bo"] { tab.click("{name} arrived") }
+    wait(30m)
+    tab.click("Ann left")
+    expect tab.texts(css(".whereabouts"))
+      == ["Left at 9:30 AM", "Here since 9:00 AM", "Not here yet"]
+    expect becomes_true(5s, () => other.texts(css("[role=tab]")) == ["Elm 1 of 3", "Oak 0 of 2"])
+
+    wait(10m)
+    tab.click("Ann is back in")
+    expect tab.texts(css(".whereabouts"))[0] == "Here since 9:40 AM"
+  })
+}
+
+test "a screen that's out of date can't bring back someone who has left" with scenarios {
+  at_center(center => {
+    center.arrive(["Ann"])
+    center.leave("Ann")
+    expect center.admin.send(Server.register.arrive(center.learner["Ann"])) fails e
+      and e.message == "Ann has already come and gone. If they're back, press Back in."
+  })
+}
+
+test "the building empties at midnight in the center's zone, and not in UTC" with scenarios {
+  at_center(center => {
+    _ = center.admin.send(Server.time_zone.update(calls.Edit.of("UTC", "America/Chicago")))
+    center.arrive(["Ann"])  // It's 3 in the morning there.
+    wait(20h)
+    expect ann_is(center) is :here(_)
+    wait(1h)
+    expect ann_is(center) is :not_arrived
+    expect center.tina.send(Server.register.leave(center.learner["Ann"])) fails e
+      and e.message == "Nobody has logged Ann arriving tonight."
+  })
+}
+
+test "a volunteer can't take the register" with scenarios {
+  at_center(center => {
+    (val, _) = invited("val", :volunteer)
+    expect val.send(Server.register.arrive(center.learner["Ann"])) fails e
+      and e.message == "Only a tutor can do that."
+  })
+}
