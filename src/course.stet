@@ -32,14 +32,58 @@ pub fn first_out_of_order(topics: [Topic]) -> (TopicId, TopicId)? {
   none
 }
 
+spec fn has_unique_ids(topics: [Topic]) -> Bool {
+  every at in 0..topics.size {
+    every earlier in 0..at { topics[earlier].id != topics[at].id }
+  }
+}
+
+spec fn never_looks_ahead(topics: [Topic]) -> Bool {
+  every at in 0..topics.size {
+    every later in at..topics.size { not topics[at].needs.has(topics[later].id) }
+  }
+}
+
 // Returns all that a lesson depends on: its prerequisites, theirs, and so on.
-pub fn prerequisites(topics: [Topic], lesson: TopicId) -> Set<TopicId> {
-  var found = Set<TopicId>()
+pub fn prerequisites(topics: [Topic], lesson: TopicId) -> List<TopicId> {
+  // Nothing that the lesson depends on is left out.
+  claim if is_in_order(topics) and has_unique_ids(topics) {
+    every topic in topics {
+      if topic.id == lesson or result.has(topic.id) {
+        every need in topic.needs { result.has(need) }
+      }
+    }
+  }
+
+  // Nothing else is put in.
+  claim every id in result {
+    any topic in topics {
+      topic.needs.has(id) and (topic.id == lesson or result.has(topic.id))
+    }
+  }
+
+  spec is_sound = never_looks_ahead(topics)
+  prove if is_in_order(topics) and has_unique_ids(topics) { is_sound }
+  var found = List<TopicId>()
 
   // A topic only needs earlier ones, so one pass from the end finds them all.
-  for topic in reverse topics {
+  for at, topic in reverse topics {
+    invariant if is_sound {
+      every later in at..topics.size {
+        if topics[later].id == lesson or found.has(topics[later].id) {
+          every need in topics[later].needs { found.has(need) }
+        }
+      }
+    }
+
+    invariant every id in found {
+      any other in topics {
+        other.needs.has(id) and (other.id == lesson or found.has(other.id))
+      }
+    }
+
     if topic.id != lesson and not found.has(topic.id) { continue }
-    for need in topic.needs { found.add(need) }
+    found += topic.needs.filter(need => not found.has(need))
   }
 
   found

@@ -9,7 +9,7 @@ test "a topic can't need itself, a later topic or one that isn't in the course" 
 
 test "a lesson depends on its prerequisites and on theirs, but not on every earlier topic" {
   topics = [topic(1), topic(2), topic(3, [1]), topic(4, [3]), topic(5, [4, 2])]
-  expect prerequisites(topics, TopicId(4)) == Set.of([TopicId(1), TopicId(3)])
+  expect prerequisites(topics, TopicId(4)) == [TopicId(3), TopicId(1)]
   expect prerequisites(topics, TopicId(5)).size == 4
   expect prerequisites(topics, TopicId(2)).size == 0
 }
