@@ -29,3 +29,32 @@
   text-decoration: none;
 }
 .subnav a[aria-current] { border-color: var(--primary); color: var(--foreground) }
+
+.eyebrow {
+  color: var(--muted-foreground);
+  font-size: .75rem;
+  font-weight: 600;
+  letter-spacing: .08em;
+  text-transform: uppercase;
+}
+
+/* Forms */
+.field-pair { display: grid; grid-template-columns: repeat(auto-fit, minmax(11rem, 1fr)); gap: 1rem }
+.picker { display: grid; gap: .4rem }
+.ticks { display: grid; grid-template-columns: repeat(auto-fill, minmax(12rem, 1fr)); gap: .5rem }
+.tick { width: auto; padding: .65rem .75rem; border: 1px solid var(--border); border-radius: var(--radius) }
+.tick:has(:checked) { border-color: var(--primary); background: color-mix(in srgb, var(--primary) 9%, transparent) }
+
+/* A gap is blue on every screen, and amber if the next lesson depends on it. */
+:root {
+  --gap-color: light-dark(#075985, #5cc8ff);
+  --urgent-color: light-dark(#8a4500, #ffb938);
+}
+.badges { display: flex; flex-wrap: wrap; gap: .25rem }
+.badges:empty { display: none }
+.badge.gap {
+  border-color: transparent;
+  background: color-mix(in srgb, currentColor 12%, transparent);
+  color: var(--gap-color);
+}
+.badge.gap.urgent { background: light-dark(#ffe9bd, #ffb93826); color: var(--urgent-color) }

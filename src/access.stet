@@ -7,6 +7,7 @@ import server/backend { User }
 import server/private_rows { Private, Reader }
 import ./course { Topic, TopicId }
 import ./entries { Entry }
+import ./gaps { Progress }
 import ./roles { Role }
 import ./roll { Class, ClassId, Learner, LearnerId }
 import ./state { State }
@@ -68,4 +69,11 @@ pub fn learner(db: State, pass: StaffPass, id: LearnerId) -> Learner {
 // Returns them in the order that they were logged.
 pub fn entries_on(db: State, pass: StaffPass, evening: Date) -> List<Entry> {
   db.log.all_with_key(it => it.evening, evening).map(row => open(row.value(), pass.reader))
+}
+
+pub fn progress(db: State, pass: StaffPass) -> Progress { progress_for(db, pass.reader) }
+
+fn progress_for(db: State, reader: Reader) -> Progress {
+  all_teaching = db.log.all_by(it => it.topic).map(row => open(row.value(), reader))
+  Progress(db.topics, db.plans.all().to_map(), all_teaching)
 }

@@ -32,11 +32,11 @@ const for_everyone = "/_calls/account/* /_calls/reset/* /_calls/session /_calls/
 
 const for_volunteers = """
   {for_everyone} /_calls/classes/list /_calls/learners/list /_calls/topics/list
-  /_calls/register/tonight
+  /_calls/register/tonight /_calls/teaching/log_catch_up
   """
 
 const for_tutors = """
-  {for_volunteers} /_calls/register/*
+  {for_volunteers} /_calls/register/* /_calls/teaching/*
   """
 
 const staff_only: List<Text> = [
@@ -44,6 +44,7 @@ const staff_only: List<Text> = [
   "/_calls/learners/*",
   "/_calls/people/*",
   "/_calls/register/*",
+  "/_calls/teaching/*",
   "/_calls/time_zone/*",
   "/_calls/topics/*",
 ]

@@ -44,7 +44,12 @@ export mutation remove(user: User, edit db: State, seen: Seen<ListedClass>) {
     fail calls.invalid("Move {class.name}'s learners to another class first.")
   }
 
+  if db.has_had_lessons(id) {
+    fail calls.invalid("{class.name} can't be removed, since it's in the log.")
+  }
+
   db.classes.remove(id)
+  db.plans.remove(id)
 }
 
 fn save(edit db: State, pass: access.StaffPass, id: ClassId, details: ClassDetails) {

@@ -8,6 +8,7 @@ import ./main { play }
 import ./people { invited }
 import ./register
 import ./roll { ClassId, ClassName, LearnerId, PersonName, Room }
+import ./teaching
 import ./topics { TopicDetails }
 
 // Tina is a tutor. The maps give ids by name.
@@ -51,3 +52,10 @@ pub fn Center.arrive(self, names: [Text]) {
 }
 
 pub fn Center.leave(self, name: Str) { _ = @tina.send(Server.register.leave(@learner[name])) }
+
+// Logs a lesson, and returns its entry's number.
+pub fn Center.teach(self, class: Str, topic: Str, names: [Text]) -> Int {
+  @tina.send(
+    Server.teaching.log_lesson(@class[class], @topic[topic], names.map(it => @learner[it]))
+  )
+}

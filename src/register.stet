@@ -4,15 +4,18 @@ import time { Date, TimeOfDay }
 import server/backend { Now, Tx, User }
 import ./access { StaffPass }
 import ./center_clock { CenterClock }
+import ./course { TopicId }
 import ./entries { Direction, Movement }
+import ./gaps { Gap, Progress }
 import ./presence
 import ./roll { ClassId, LearnerId }
 import ./state { State }
 
 pub type Whereabouts = not_arrived | here(since: TimeOfDay) | left(at: TimeOfDay)
 
-pub data RegisterRow { key id: LearnerId, name: Text, whereabouts: Whereabouts }
-pub data Sheet { key id: ClassId, name: Text, rows: List<RegisterRow> }
+pub data RegisterRow { key id: LearnerId, name: Text, whereabouts: Whereabouts, gaps: List<Gap> }
+pub data ClassTopic { key id: TopicId, title: Text, is_covered: Bool, is_next: Bool }
+pub data Sheet { key id: ClassId, name: Text, rows: List<RegisterRow>, topics: List<ClassTopic> }
 pub data Register { evening: Date, sheets: List<Sheet> }
 
 export query tonight(user: User, db: State, now: Now) -> Register {
@@ -21,6 +24,7 @@ export query tonight(user: User, db: State, now: Now) -> Register {
   evening = clock.evening_of(now)
   movements = presence.movements(access.entries_on(db, pass, evening))
   learners = access.learners(db, pass)
+  progress = access.progress(db, pass)
   sheets = access.classes(db, pass).map(class => Sheet {
     id: class.id,
     name: class.name,
@@ -28,10 +32,22 @@ export query tonight(user: User, db: State, now: Now) -> Register {
       id: learner.id,
       name: learner.name,
       whereabouts: whereabouts(clock, movements, learner.id),
+      gaps: progress.gaps_of(learner),
     }),
+    topics: class_topics(progress, class.id),
   })
 
   Register { evening, sheets }
+}
+
+fn class_topics(progress: Progress, class_id: ClassId) -> List<ClassTopic> {
+  next_id = progress.next_lesson(class_id)?.id
+  progress.topics.map(topic => ClassTopic {
+    id: topic.id,
+    title: topic.title,
+    is_covered: progress.has_covered(class_id, topic.id),
+    is_next: topic.id == next_id,
+  })
 }
 
 fn whereabouts(clock: CenterClock, movements: [Movement], id: LearnerId) -> Whereabouts {

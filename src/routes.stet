@@ -9,6 +9,7 @@ import ./people
 import ./register
 import ./reset
 import ./state { database }
+import ./teaching
 import ./time_zone
 import ./topics
 
@@ -26,6 +27,7 @@ pub fn add(edit router: backend.Router) {
   people.add_routes(edit router)
   register.add_routes(edit router)
   reset.add_routes(edit router)
+  teaching.add_routes(edit router)
   time_zone.add_routes(edit router)
   topics.add_routes(edit router)
   backend.add_sign_out(edit router, database)

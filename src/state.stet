@@ -22,11 +22,12 @@ pub LearnerIndexes is store.Indexes<LearnerId, Private<Learner>> {
   }
 }
 
-// `learner` finds only movements, and `topic` only teaching.
+// `learner` finds only movements, `topic` only teaching, and `class` only lessons.
 pub data EntryIndexes {
   evening: store.Index<Date>,
   learner: store.Index<LearnerId>,
   topic: store.Index<TopicId>,
+  class: store.Index<ClassId>,
   replaces: store.Index<Int>,
 }
 
@@ -36,7 +37,10 @@ pub EntryIndexes is store.Indexes<Int, Private<Entry>> {
     @evening.add(entry.evening)
     match entry.event {
       :movement(moved) => @learner.add(moved.learner_id)
-      :teaching(taught) => @topic.add(taught.topic_id)
+      :teaching(taught) => {
+        @topic.add(taught.topic_id)
+        if taught.class_id is some(class_id) { @class.add(class_id) }
+      }
     }
 
     // No entry can be corrected twice, since this key is unique.
@@ -50,6 +54,7 @@ pub type State {
   pub zone_name: Text = "UTC",
   pub topics: List<Topic> = [],
   pub classes: store.Table<ClassId, Class> = store.Table(),
+  pub plans: store.Table<ClassId, TopicId> = store.Table(),  // the next lessons that tutors chose
   pub learners: store.Table<LearnerId, Private<Learner>, store.InMemory, LearnerIndexes> =
     store.Table(),
   pub log: store.Table<Int, Private<Entry>, store.InMemory, EntryIndexes> = store.Table(),
@@ -81,6 +86,10 @@ pub fn State.append(
   @log.insert(number, Private(center, entry))
   number
 }
+
+// These two also count entries that have been corrected, since those are still shown.
+pub fn State.has_taught(self, id: TopicId) -> Bool { @log.count_by(it => it.topic, id) > 0 }
+pub fn State.has_had_lessons(self, id: ClassId) -> Bool { @log.count_by(it => it.class, id) > 0 }
 
 // Whether every learner, class and topic that the event names exists.
 pub fn State.knows(self, event: Event) -> Bool {
@@ -121,7 +130,7 @@ pub State is saved_state.Stored {
   // This runs after every change, whichever mutation made it. If a rule is broken, nothing is
   // saved. `stet prove` shows that no mutation can break one that has a `proved require`.
   fn rules(before: State, after: State, edit tx: saved_state.Tx) {
-    State { names, zone_name, topics, classes, learners, log, last_id: _ } = after
+    State { names, zone_name, topics, classes, plans, learners, log, last_id: _ } = after
     is_volunteer = tx.role >= Role.volunteer.rank()
     is_tutor = tx.role >= Role.tutor.rank()
     is_coordinator = tx.role >= Role.coordinator.rank()
@@ -136,6 +145,19 @@ pub State is saved_state.Stored {
     kept_setup =
       tx.keeps_rule("only a coordinator sets up the center", is_coordinator or same_setup)
     proved require kept_setup
+
+    same_plans = plans.all_changes(before.plans, (_, _, _) => false)
+    kept_plans = tx.keeps_rule("only a tutor chooses a next lesson", is_tutor or same_plans)
+    proved require kept_plans
+
+    keeps_logged = before.topics.all(
+      topic => topics.any(it => it.id == topic.id) or not after.has_taught(topic.id)
+    )
+      and classes.all_changes(
+        before.classes,
+        (id, _, row) => row is not none or not after.has_had_lessons(id),
+      )
+    tx.guard_rule("a topic or a class that's in the log is never removed", keeps_logged)
 
     nobody_removed = learners.all_changes(before.learners, (_, _, row) => row is not none)
     kept_learners = tx.keeps_rule("a learner is never removed", nobody_removed)

@@ -11,6 +11,7 @@ fn small_center() -> State {
   var db = State { topics: [topic(1), topic(2, [1])] }
   db.classes.insert(oak.id, oak)
   db.put_learner(bo)
+  db.force(entry(0, taught(1, 1, [1])))
   db.force(entry(1, moved(1, :arrived)))
   db.force(entry(2, taught(1, none, [1])))
   db.force(Entry { ..entry(3, taught(2, none, [1])), author_id: "cy" })
@@ -84,7 +85,8 @@ test "nothing is logged before it happens" {
 test "a volunteer corrects only their own catch-ups" {
   catch_up = taught(1, none, [1])
   expect is_allowed(:volunteer, db => db.force(entry(4, catch_up, replaces: 2)))
-  expect who_may(db => db.force(entry(4, catch_up, replaces: 3))) == [:tutor, :coordinator]
+  not_theirs = each(0, 3)
+  expect who_may(db => db.force(entry(4, catch_up, replaces: not_theirs))) == [:tutor, :coordinator]
 }
 
 test "a correction replaces an earlier entry of the same kind" {
@@ -94,4 +96,13 @@ test "a correction replaces an earlier entry of the same kind" {
   yesterday = time.date(Moment.epoch() - 24h)
   shifted = Entry { ..entry(4, moved(1, :left), replaces: 1), evening: yesterday }
   expect who_may(db => db.force(shifted)).is_empty()
+}
+
+test "only a tutor chooses a next lesson" {
+  expect who_may(db => db.plans.put(oak.id, TopicId(2))) == [:tutor, :coordinator]
+}
+
+test "a topic or a class that's in the log is never removed" {
+  expect who_may(db => db.topics.truncate(1)).is_empty()
+  expect who_may(db => db.classes.remove(oak.id)).is_empty()
 }

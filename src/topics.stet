@@ -56,6 +56,10 @@ export mutation remove(user: User, edit db: State, seen: Seen<ListedTopic>) {
   pass = access.staff_pass(user, :coordinator)
   topic = access.topic(db, pass, seen.value.id)
   seen.check_unchanged(listed(topic))
+  if db.has_taught(topic.id) {
+    fail calls.invalid("{topic.title} can't be removed, since it's in the log.")
+  }
+
   others = access.topics(db, pass).filter(it => it.id != topic.id)
   if others.first_where(it => it.needs.has(topic.id)) is some(later) {
     fail calls.invalid("{topic.title} can't be removed, since {later.title} needs it.")

@@ -6,7 +6,9 @@ import widgets/tabs
 import ../../src/account
 import ../../src/register { RegisterRow, Sheet }
 import ../../src/roll { ClassId }
+import ./gap_badge { GapBadges }
 import ./layout { Screen }
+import ./lesson_panel { LessonPanel }
 
 // A tutor who comes back from another screen finds the class that they left.
 var last_class: ClassId? = none
@@ -14,6 +16,7 @@ var last_class: ClassId? = none
 view RegisterScreen(edit class: ClassId? = none) at "/register" in Screen {
   live me = await Server.account.me()
   live tonight = await Server.register.tonight()
+  live may_log = @me.role is not :volunteer
   live sheets = @tonight.sheets
   live wanted = if @class is none { @last_class } else { @class }
   live shown = @sheets.find_where(it => it.id == @wanted) else 0
@@ -39,10 +42,11 @@ view RegisterScreen(edit class: ClassId? = none) at "/register" in Screen {
         if sheet.rows.is_empty() { <p class="empty">"Nobody is in this class yet."</p> }
         <ul class="list">
           for row in sheet.rows {
-            <LearnerRow row={row} may_log={@me.role is not :volunteer}/>
+            <LearnerRow row={row} may_log={@may_log}/>
           }
         </ul>
       </div>
+      <LessonPanel sheet={sheet} tonight={@tonight} may_log={@may_log}/>
     </tabs.Panel>
   } else {
     <p class="empty">"The coordinator hasn't added any classes yet."</p>
@@ -67,6 +71,7 @@ view LearnerRow(row: RegisterRow, may_log: Bool) {
           :left(at) => "Left at {locale.time(at)}"
         }
       </small>
+      <GapBadges gaps={row.gaps}/>
     </div>
     if may_log { <DoorButtons row={row}/> }
   </li>

@@ -1,0 +1,74 @@
+// Logging which topic was taught to whom, in a lesson or a catch-up.
+import calls
+import time { Date }
+import server/backend { Tx, User }
+import ./access { StaffPass }
+import ./course { TopicId }
+import ./entries { Teaching }
+import ./roll { ClassId, LearnerId }
+import ./state { State }
+
+// The evening may be an earlier one, for a lesson that nobody logged at the time. Some of the
+// learners may have sat in from other classes.
+export mutation log_lesson(
+  user: User,
+  edit db: State,
+  edit tx: Tx,
+  class_id: ClassId,
+  topic_id: TopicId,
+  learner_ids: List<LearnerId>,
+  evening: Date? = none,
+) -> Int {
+  pass = access.staff_pass(user, :tutor)
+  log(edit db, tx, pass, evening, Teaching { topic_id, class_id, learner_ids })
+}
+
+export mutation log_catch_up(
+  user: User,
+  edit db: State,
+  edit tx: Tx,
+  topic_id: TopicId,
+  learner_ids: List<LearnerId>,
+) -> Int {
+  pass = access.staff_pass(user, :volunteer)
+  log(edit db, tx, pass, none, Teaching { topic_id, class_id: none, learner_ids })
+}
+
+fn log(edit db: State, tx: Tx, pass: StaffPass, chosen_evening: Date?, taught: Teaching) -> Int {
+  evening = chosen_evening else db.clock().evening_of(tx.now)
+  check_valid(db, pass, tx.now, evening, taught)
+  db.append(tx, evening, :teaching(taught))
+}
+
+pub fn check_valid(db: State, pass: StaffPass, now: Moment, evening: Date, taught: Teaching) {
+  if taught.learner_ids.is_empty() {
+    fail calls.invalid("Choose at least one person who was taught.")
+  }
+
+  if Set.of(taught.learner_ids).size < taught.learner_ids.size {
+    fail calls.invalid("Someone is listed twice.")
+  }
+
+  if db.is_in_future(evening, :teaching(taught), now) {
+    fail calls.invalid("That evening hasn't come yet.")
+  }
+
+  _ = access.topic(db, pass, taught.topic_id)
+  if taught.class_id is some(class_id) { _ = access.class(db, pass, class_id) }
+  for learner_id in taught.learner_ids { _ = access.learner(db, pass, learner_id) }
+}
+
+export mutation choose_next_lesson(
+  user: User,
+  edit db: State,
+  class_id: ClassId,
+  topic_id: TopicId,
+) {
+  pass = access.staff_pass(user, :tutor)
+  (class, topic) = (access.class(db, pass, class_id), access.topic(db, pass, topic_id))
+  if access.progress(db, pass).has_covered(class_id, topic_id) {
+    fail calls.invalid("{class.name} has already covered {topic.title}.")
+  }
+
+  db.plans.put(class_id, topic_id)
+}

@@ -1,0 +1,80 @@
+import calls { Seen }
+import test_tabs { css }
+import server/scenarios
+import ./helpers { at_center }
+import ./people { invited }
+import ./classes
+import ./topics
+
+test "a lesson goes to whoever is here, and leaves gaps for the rest" with scenarios, test_tabs {
+  at_center(center => {
+    center.arrive(["Ann", "Bo"])
+    center.leave("Bo")
+    tab = center.tina.open_tab("/register")
+    tab.click("Log a lesson")
+    tab.type("From other classes", "Di")
+    tab.click(css("[role=option]", text: "Di"))
+    tab.click("Log for 2 people")
+    expect tab.texts(css("li:has(.gap) strong")) == ["Bo", "Cy"]
+    expect tab.texts(css(".gap")) == ["Money", "Money"]
+    expect tab.texts(css("aside h2")) == ["Division"] and tab.is_visible("1 of 5 topics covered")
+
+    // Di only sat in, so her own class still has that lesson to come.
+    tab.click("Oak 0 of 2")
+    expect tab.texts(css("aside h2")) == ["Money"] and tab.count(css(".gap")) == 0
+  })
+}
+
+test "choosing the next lesson shows who isn't ready for it" with scenarios, test_tabs {
+  at_center(center => {
+    _ = center.teach("Elm", "Division", ["Ann", "Cy"])
+    tab = center.tina.open_tab("/register")
+    expect tab.count(css(".gap.urgent")) == 0
+    tab.click("Change the next lesson")
+    tab.click("Percentages")
+    expect tab.texts(css("aside h2")) == ["Percentages"]
+    expect tab.texts(css("li:has(.gap.urgent) strong")) == ["Bo"]
+    expect tab.is_visible("Bo missed something that it builds on.")
+  })
+}
+
+test "teaching that can't have happened is refused, with the reason" with scenarios {
+  at_center(center => {
+    (elm, money, ann) = (center.class["Elm"], center.topic["Money"], center.learner["Ann"])
+    (call, reason) = each(
+      (Server.teaching.log_lesson(elm, money, []), "Choose at least one person who was taught."),
+      (
+        Server.teaching.log_lesson(elm, money, [ann], Date.of(2027, 3, 2)),
+        "That evening hasn't come yet.",
+      ),
+      (Server.teaching.log_lesson(ClassId(99), money, [ann]), "That class has been removed."),
+      (Server.teaching.log_catch_up(money, [ann, ann]), "Someone is listed twice."),
+      (Server.teaching.log_catch_up(money, [LearnerId(99)]), "There's no such learner."),
+      (Server.teaching.log_catch_up(TopicId(99), [ann]), "That topic has been removed."),
+    )
+
+    expect center.tina.send(call) fails e and e.message == reason
+  })
+}
+
+test "a volunteer can log a catch-up, but not a lesson or a plan" with scenarios {
+  at_center(center => {
+    (val, _) = invited("val", :volunteer)
+    (elm, money, ann) = (center.class["Elm"], center.topic["Money"], center.learner["Ann"])
+    expect val.send(Server.teaching.log_lesson(elm, money, [ann])) fails e and e.kind is :forbidden
+    expect val.send(Server.teaching.choose_next_lesson(elm, money)) fails e and e.kind is :forbidden
+    expect val.send(Server.teaching.log_catch_up(money, [ann])) == 1
+  })
+}
+
+test "a topic or a class that's in the log can't be removed" with scenarios {
+  at_center(center => {
+    admin = center.admin
+    ash = admin.send(Server.classes.add(classes.ClassDetails { name: "Ash", room: "Hall" }))
+    _ = admin.send(Server.teaching.log_lesson(ash, center.topic["Money"], [center.learner["Ann"]]))
+    expect admin.send(Server.topics.remove(Seen.of(admin.send(Server.topics.list())[0]))) fails e
+      and e.message == "Money can't be removed, since it's in the log."
+    expect admin.send(Server.classes.remove(Seen.of(admin.send(Server.classes.list())[0]))) fails e
+      and e.message == "Ash can't be removed, since it's in the log."
+  })
+}
