@@ -44,6 +44,7 @@ const staff_only: List<Text> = [
   "/_calls/learners/*",
   "/_calls/people/*",
   "/_calls/register/*",
+  "/_calls/sample/*",
   "/_calls/teaching/*",
   "/_calls/time_zone/*",
   "/_calls/topics/*",

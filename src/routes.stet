@@ -8,6 +8,7 @@ import ./learners
 import ./people
 import ./register
 import ./reset
+import ./sample
 import ./state { database }
 import ./teaching
 import ./time_zone
@@ -27,6 +28,7 @@ pub fn add(edit router: backend.Router) {
   people.add_routes(edit router)
   register.add_routes(edit router)
   reset.add_routes(edit router)
+  sample.add_routes(edit router)
   teaching.add_routes(edit router)
   time_zone.add_routes(edit router)
   topics.add_routes(edit router)
