@@ -3,8 +3,9 @@ import calls
 import time { Date, TimeOfDay }
 import server/backend { Tx, User }
 import ./access
+import ./center_clock { CenterClock }
 import ./course { Topic, TopicId }
-import ./entries { Correction, Direction, Event, Movement, Teaching }
+import ./entries { Direction, Event, Movement, Teaching }
 import ./roll { Class, ClassId, Learner, LearnerId }
 import ./sample_data { SampleClass, SampleLearner, SampleTopic }
 import ./state { State }
@@ -34,16 +35,7 @@ export mutation load(
   if not with_people { return }
 
   add_people(edit db, edit ids)
-  tonight = db.clock().evening_of(tx.now)
-  for class in SampleClass.all {
-    for position, topic in SampleTopic.all[..class.lessons] {
-      days_ago = (class.lessons - position) * 7 / 2  // The center opens twice a week.
-      evening = tonight.plus_days(-days_ago) else panic("that's only weeks ago")
-      log_past_lesson(edit db, tx, ids, evening, class, topic)
-    }
-  }
-
-  log_tonight(edit db, tx, ids, tonight)
+  db.append_all(tx, history(ids, db.clock(), tx.now))
 }
 
 fn is_empty(db: State) -> Bool {
@@ -99,47 +91,52 @@ fn add_people(edit db: State, edit ids: SampleIds) {
   }
 }
 
-fn log_past_lesson(
-  edit db: State,
-  tx: Tx,
-  ids: SampleIds,
-  evening: Date,
-  class: SampleClass,
-  topic: SampleTopic,
-) {
-  opening = db.clock().moment_of(evening, TimeOfDay { hour: 18, minute: 0, second: 0, ms: 0 })
-  came = sample_data.learners.filter(it => it.class == class and not it.missed.has(topic))
-  for turn, learner in came {
-    _ = db.append(tx, evening, ids.moved(learner, :arrived, opening + 2m * turn + 1m * Int(topic)))
+// Returns each event with its evening, oldest first.
+fn history(ids: SampleIds, clock: CenterClock, now: Moment) -> List<(Date, Event)> {
+  tonight = clock.evening_of(now)
+  var events = List<(Date, Event)>()
+  for class in SampleClass.all {
+    for position, topic in SampleTopic.all[..class.lessons] {
+      days_ago = (class.lessons - position) * 7 / 2  // The center opens twice a week.
+      evening = tonight.plus_days(-days_ago) else panic("that's only weeks ago")
+      opening = clock.moment_of(evening, TimeOfDay { hour: 18, minute: 0, second: 0, ms: 0 })
+      events += past_lesson(ids, opening, class, topic).map(event => (evening, event))
+    }
   }
 
-  _ = db.append(tx, evening, ids.taught(topic, class, came))
-  for turn, learner in came {
-    _ = db.append(tx, evening, ids.moved(learner, :left, opening + 2h + 1m * turn))
-  }
+  midnight = clock.moment_of(tonight, TimeOfDay.from_ms_since_midnight(0))
+  events += tonight_so_far(ids, max(midnight, now - 50m), now).map(event => (tonight, event))
+  events.sorted_by(((evening, _)) => evening)
 }
 
-// Tonight has had its arrivals, one slip that was struck out, one catch-up and one early leaver.
-fn log_tonight(edit db: State, tx: Tx, ids: SampleIds, tonight: Date) {
-  midnight = db.clock().moment_of(tonight, TimeOfDay.from_ms_since_midnight(0))
-  for turn, learner in sample_data.learners.filter(it => it.tonight is not :away) {
-    at = max(midnight, tx.now - 50m + 1m * turn)
-    _ = db.append(tx, tonight, ids.moved(learner, :arrived, at))
+fn past_lesson(
+  ids: SampleIds,
+  opening: Moment,
+  class: SampleClass,
+  topic: SampleTopic,
+) -> List<Event> {
+  came = sample_data.learners.filter(it => it.class == class and not it.missed.has(topic))
+  var events = List<Event>()
+  for turn, learner in came {
+    events.push(ids.moved(learner, :arrived, opening + 2m * turn + 1m * Int(topic)))
   }
 
-  if sample_data.learners.first_where(it => it.tonight is :away) is some(absent) {
-    slip = ids.moved(absent, :arrived, tx.now)
-    replaces = db.append(tx, tonight, slip)
-    _ = db.append(tx, tonight, slip, Correction {
-      replaces,
-      reason: "Tapped the wrong name",
-      is_strike_out: true,
-    })
+  events.push(ids.taught(topic, class, came))
+  for turn, learner in came {
+    events.push(ids.moved(learner, :left, opening + 2h + 1m * turn))
   }
 
-  caught_up = sample_data.learners.filter(it => it.missed.has(:adding))
-  _ = db.append(tx, tonight, ids.taught(:adding, none, caught_up))
-  for learner in sample_data.learners.filter(it => it.tonight is :gone_home) {
-    _ = db.append(tx, tonight, ids.moved(learner, :left, tx.now))
+  events
+}
+
+// Tonight has had its arrivals, one catch-up and one early leaver.
+fn tonight_so_far(ids: SampleIds, opening: Moment, now: Moment) -> List<Event> {
+  everyone = sample_data.learners
+  var events = List<Event>()
+  for turn, learner in everyone.filter(it => it.tonight is not :away) {
+    events.push(ids.moved(learner, :arrived, min(now, opening + 1m * turn)))
   }
+
+  events.push(ids.taught(:adding, none, everyone.filter(it => it.missed.has(:adding))))
+  events + everyone.filter(it => it.tonight is :gone_home).map(it => ids.moved(it, :left, now))
 }

@@ -87,6 +87,22 @@ pub fn State.append(
   number
 }
 
+pub fn State.append_all(edit self, tx: saved_state.Tx, events: [(Date, Event)]) {
+  spec earlier = @log
+  for (evening, event) in events {
+    // The proof that each entry says who logged it needs this.
+    invariant every number: Int {
+      identical(@log.row(number), earlier.row(number))
+        or (@log.row(number) is some(stored)
+          and stored.read(private_rows.read_as(center)) is some(entry)
+          and entry.author_id == tx.user_id
+          and entry.logged_at == tx.now)
+    }
+
+    _ = @append(tx, evening, event)
+  }
+}
+
 // These two also count entries that have been corrected, since those are still shown.
 pub fn State.has_taught(self, id: TopicId) -> Bool { @log.count_by(it => it.topic, id) > 0 }
 pub fn State.has_had_lessons(self, id: ClassId) -> Bool { @log.count_by(it => it.class, id) > 0 }
