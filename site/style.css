@@ -58,3 +58,7 @@
   color: var(--gap-color);
 }
 .badge.gap.urgent { background: light-dark(#ffe9bd, #ffb93826); color: var(--urgent-color) }
+
+/* The panels on the board */
+.board-panel { padding: 1em 1.25em; border: 1px solid #1c2638; border-radius: .7em; background-color: #0b111d }
+.board-panel .eyebrow { font-size: .8em }

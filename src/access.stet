@@ -71,9 +71,11 @@ pub fn entries_on(db: State, pass: StaffPass, evening: Date) -> List<Entry> {
   db.log.all_with_key(it => it.evening, evening).map(row => open(row.value(), pass.reader))
 }
 
-pub fn progress(db: State, pass: StaffPass) -> Progress { progress_for(db, pass.reader) }
+// Returns every lesson and catch-up that has ever been logged, with their corrections.
+pub fn all_teaching(db: State, pass: StaffPass) -> List<Entry> {
+  db.log.all_by(it => it.topic).map(row => open(row.value(), pass.reader))
+}
 
-fn progress_for(db: State, reader: Reader) -> Progress {
-  all_teaching = db.log.all_by(it => it.topic).map(row => open(row.value(), reader))
-  Progress(db.topics, db.plans.all().to_map(), all_teaching)
+pub fn progress(db: State, pass: StaffPass) -> Progress {
+  db.progress_after(all_teaching(db, pass))
 }

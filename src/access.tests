@@ -32,7 +32,7 @@ const for_everyone = "/_calls/account/* /_calls/reset/* /_calls/session /_calls/
 
 const for_volunteers = """
   {for_everyone} /_calls/classes/list /_calls/learners/list /_calls/topics/list
-  /_calls/register/tonight /_calls/teaching/log_catch_up
+  /_calls/board/tonight /_calls/register/tonight /_calls/teaching/log_catch_up
   """
 
 const for_tutors = """
@@ -40,6 +40,7 @@ const for_tutors = """
   """
 
 const staff_only: List<Text> = [
+  "/_calls/board/*",
   "/_calls/classes/*",
   "/_calls/learners/*",
   "/_calls/people/*",

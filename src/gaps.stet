@@ -111,6 +111,10 @@ pub fn Progress.next_lesson(self, class_id: ClassId) -> Topic? {
   to_come.first_where(topic => topic.id == @plans.get(class_id)) else try to_come.first()
 }
 
+pub fn Progress.next_title(self, class_id: ClassId) -> Text? {
+  @next_lesson(class_id).map(it => Text(it.title))
+}
+
 // Whether the learner's next lesson depends on this topic, directly or through others.
 pub fn Progress.needs_next(self, learner: Learner, topic_id: TopicId) -> Bool {
   class_id = learner.class_id else return false
@@ -127,6 +131,10 @@ pub fn Progress.status(self, learner: Learner, topic_id: TopicId) -> Status {
   if @has_received(learner.id, topic_id) { return :received }
   if not @has_gap(learner, topic_id) { return :to_come }
   if @needs_next(learner, topic_id) { :urgent_gap } else { :gap }
+}
+
+pub fn Progress.gap_count(self, learner: Learner) -> Int {
+  @topics.count(topic => @has_gap(learner, topic.id))
 }
 
 pub data Gap { key topic_id: TopicId, title: Text, is_urgent: Bool }

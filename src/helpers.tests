@@ -59,3 +59,21 @@ pub fn Center.teach(self, class: Str, topic: Str, names: [Text]) -> Int {
     Server.teaching.log_lesson(@class[class], @topic[topic], names.map(it => @learner[it]))
   )
 }
+
+// Logs some earlier lessons, and has everyone but Cy arrive. Elm's next lesson is then Fractions,
+// which needs Division, and Oak's is Time, which needs nothing. These are the gaps:
+//
+//              Elm           Oak
+//   Money      Ann, Bo, Cy   Di
+//   Division   Bo, Cy        Ed
+//   Time       Ann, Cy
+//
+// Entries 1 to 5 are the lessons, and 6 to 9 are the arrivals of Ann, Bo, Di and Ed.
+pub fn Center.start_evening(self) {
+  _ = @teach("Elm", "Money", ["Ed"])
+  _ = @teach("Elm", "Division", ["Ann"])
+  _ = @teach("Elm", "Time", ["Bo"])
+  _ = @teach("Oak", "Money", ["Ed"])
+  _ = @teach("Oak", "Division", ["Di"])
+  @arrive(["Ann", "Bo", "Di", "Ed"])
+}

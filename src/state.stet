@@ -8,6 +8,7 @@ import server/store
 import ./center_clock { CenterClock }
 import ./course { Topic, TopicId }
 import ./entries { Correction, Entry, Event }
+import ./gaps { Progress }
 import ./roles { Role }
 import ./roll { Class, ClassId, Learner, LearnerId, PersonName }
 
@@ -62,6 +63,10 @@ pub type State {
 }
 
 pub fn State.clock(self) -> CenterClock { CenterClock(@zone_name) }
+
+pub fn State.progress_after(self, log: [Entry]) -> Progress {
+  Progress(@topics, @plans.all().to_map(), log)
+}
 
 // An id is never used again, so a screen that's out of date can't reach the wrong row.
 pub fn State.new_id(edit self) -> Int {

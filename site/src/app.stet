@@ -2,6 +2,7 @@
 import calls { CallError }
 import site
 import ./account_screen
+import ./board_screen
 import ./classes_screen
 import ./course_screen
 import ./home_screen

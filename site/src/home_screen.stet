@@ -11,7 +11,7 @@ view Home() at "/" in Screen {
 
   match @me.role {
     :learner => <h1>"Good evening, {@me.name}"</h1>
-    :volunteer => <Redirect to="/learners"/>
+    :volunteer => <Redirect to="/board"/>
     :tutor => <Redirect to="/register"/>
     :coordinator => <CoordinatorHome/>
   }
@@ -26,7 +26,7 @@ view CoordinatorHome() {
 
   match @is_new {
     some(true) => <Welcome/>
-    some(false) => <Redirect to="/learners"/>
+    some(false) => <Redirect to="/board"/>
     none => {}
   }
 }

@@ -1,4 +1,5 @@
 // The frames that go around the screens.
+import router
 import widgets/dialog
 import widgets/toasts
 import ../../src/account
@@ -32,7 +33,7 @@ pub view Shell(children: view()) in Layout {
 
   task live { await Server.follow_changes() }
 
-  <div class="shell">
+  <div class="shell" class.dark={router.url.starts_with("/board")}>
     <TopBar me={@me}/>
     children()
   </div>

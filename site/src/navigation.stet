@@ -10,6 +10,7 @@ pub view TopBar(me: Me) {
     <a class="brand" href="/"><Icon name={icons.moon_star}/>"Catch-Up Log"</a>
     if me.role is not :learner {
       <nav aria-label="Main">
+        <NavLink to="/board"><Icon name={icons.radar}/>"Board"</NavLink>
         if me.role is not :volunteer {
           <NavLink to="/register"><Icon name={icons.clipboard_check}/>"Register"</NavLink>
         }

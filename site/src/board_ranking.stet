@@ -1,0 +1,63 @@
+// The board's ranking: the most useful group in full, and then the ones that follow it.
+import icons { Icon }
+import ../../src/suggestions { Suggestion }
+
+// Nobody scrolls a screen on the wall, so the queue stops at what fits.
+const queue_length = 6
+
+pub view TopSuggestion(top: Suggestion) {
+  <section class="board-panel top" class.urgent={top.is_urgent} aria-label="Teach next">
+    <header>
+      <div>
+        <p class="why">
+          if top.is_urgent {
+            <Icon name={icons.zap}/>
+            "Teach next: a lesson depends on it"
+          } else {
+            "Teach next: the most missed"
+          }
+        </p>
+        <h2 class="topic">{top.title}</h2>
+      </div>
+      <p class="count"><strong class="size">"{top.size}"</strong> "missed it"</p>
+    </header>
+    <div class="shares">
+      for share in top.shares {
+        <div class="share">
+          <h3>"{share.name}, {share.room}"</h3>
+          <ul>
+            for name in share.names { <li>{name}</li> }
+          </ul>
+          if share.needed_for is some(lesson) { <p>"Needed for {lesson}"</p> }
+        </div>
+      }
+    </div>
+  </section>
+}
+
+pub view Queue(rest: [Suggestion]) {
+  live shown = rest[..min(rest.size, queue_length)]
+
+  <section class="board-panel queue">
+    <h2 class="eyebrow">"After that"</h2>
+    <ol>
+      for place, next in @shown {
+        <li class.urgent={next.is_urgent}>
+          <span class="place">"{place + 2}"</span>
+          <div>
+            <strong class="topic">{next.title}</strong>
+            if next.is_urgent {
+              <span class="why"><Icon name={icons.zap}/>"Needed next"</span>
+            }
+            <p class="names">{next.shares.flat_map(share => share.names).join(", ")}</p>
+          </div>
+          <strong class="size">"{next.size}"</strong>
+        </li>
+      }
+    </ol>
+    if rest.is_empty() { <p class="more">"That's the last group tonight."</p> }
+    if rest.size > @shown.size {
+      <p class="more">"And {(rest.size - @shown.size).with_noun("more topic", "more topics")}"</p>
+    }
+  </section>
+}

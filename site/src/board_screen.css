@@ -1,0 +1,30 @@
+/* Everything on the board is sized in em, so that it grows to fill a screen on the wall. */
+.control-room {
+  display: flex;
+  flex-direction: column;
+  gap: 1em;
+  min-height: calc(100dvh - var(--look-bars, 0px));
+  padding: 1.1em 1.5em 1.5em;
+  background: #05080f;
+  font-size: max(14px, min(1.05vw, 1.8vh));
+  font-variant-numeric: tabular-nums;
+  line-height: 1.35;
+}
+
+header { display: flex; flex-wrap: wrap; align-items: center; gap: .75em 2em }
+hgroup { flex: 1 1 14em }
+h1 { font-size: 1.7em }
+hgroup p { margin: 0; font-size: 1em }
+
+.figures { display: flex; gap: clamp(1em, 3vw, 3em) }
+.figures dt { color: var(--muted-foreground); font-size: .85em }
+.figures dd { margin: 0; font-size: 2em; font-weight: 600; line-height: 1.1 }
+.figures small { color: var(--muted-foreground); font-size: .5em; font-weight: 400 }
+
+.panels { display: flex; flex: 1; flex-wrap: wrap; gap: 1em }
+.ranking { display: flex; flex: 2 1 27em; flex-direction: column; gap: 1em; min-width: 0 }
+
+.quiet { display: grid; flex: 1; place-content: center; justify-items: center; gap: .5em; text-align: center }
+.quiet :global(svg) { width: 3em; height: 3em; color: var(--muted-foreground) }
+.quiet h2 { font-size: 1.8em }
+.quiet p { color: var(--muted-foreground) }
