@@ -41,7 +41,7 @@
 /* Forms */
 .field-pair { display: grid; grid-template-columns: repeat(auto-fit, minmax(11rem, 1fr)); gap: 1rem }
 .picker { display: grid; gap: .4rem }
-.ticks { display: grid; grid-template-columns: repeat(auto-fill, minmax(12rem, 1fr)); gap: .5rem }
+.ticks { display: grid; grid-template-columns: repeat(auto-fill, minmax(10.5rem, 1fr)); gap: .5rem }
 .tick { width: auto; padding: .65rem .75rem; border: 1px solid var(--border); border-radius: var(--radius) }
 .tick:has(:checked) { border-color: var(--primary); background: color-mix(in srgb, var(--primary) 9%, transparent) }
 
@@ -61,4 +61,5 @@
 
 /* The panels on the board */
 .board-panel { padding: 1em 1.25em; border: 1px solid #1c2638; border-radius: .7em; background-color: #0b111d }
+.control-room :is(h1, h2, h3) { margin-top: 0 }
 .board-panel .eyebrow { font-size: .8em }

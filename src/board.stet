@@ -3,6 +3,7 @@ import time { Date, TimeOfDay }
 import server/backend { Now, User }
 import ./access
 import ./entries
+import ./gap_map { GapMap }
 import ./presence
 import ./ranking
 import ./state { State }
@@ -18,6 +19,7 @@ pub data Board {
   open_gaps: Int,
   closed_gaps: Int,
   suggestions: List<Suggestion>,
+  map: GapMap,
 }
 
 export query tonight(user: User, db: State, now: Now) -> Board {
@@ -40,5 +42,6 @@ export query tonight(user: User, db: State, now: Now) -> Board {
     open_gaps: here.sum(it => progress.gap_count(it)),
     closed_gaps: learners.sum(it => unhelped.gap_count(it) - progress.gap_count(it)),
     suggestions: suggestions.for_tonight(progress, classes, here),
+    map: GapMap(progress, unhelped, classes, here),
   }
 }

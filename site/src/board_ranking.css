@@ -26,7 +26,7 @@ li { margin: 0 }
 .share p { margin-top: .2em; color: var(--light); font-size: .85em }
 
 .queue { flex: 1 }
-.queue li { display: flex; align-items: center; gap: .9em; padding-block: .55em }
+.queue li { display: flex; align-items: center; gap: .9em; padding-block: .45em }
 .queue li + li { border-top: 1px solid #ffffff14 }
 .queue li > div { flex: 1; min-width: 0 }
 .queue .topic { margin-inline-end: .6em; font-size: 1.15em }

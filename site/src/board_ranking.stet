@@ -3,7 +3,7 @@ import icons { Icon }
 import ../../src/suggestions { Suggestion }
 
 // Nobody scrolls a screen on the wall, so the queue stops at what fits.
-const queue_length = 6
+const queue_length = 5
 
 pub view TopSuggestion(top: Suggestion) {
   <section class="board-panel top" class.urgent={top.is_urgent} aria-label="Teach next">

@@ -3,6 +3,7 @@ import icons { Icon }
 import locale
 import ../../src/board { Board }
 import ./board_ranking { Queue, TopSuggestion }
+import ./lamp_grid { LampGrid }
 import ./layout { Layout, Shell }
 
 view BoardScreen() at "/board" in Shell {
@@ -62,6 +63,7 @@ view ControlRoom(tonight: Board, children: view()) {
           <Quiet title="Everyone here is caught up">"The side room is free."</Quiet>
         }
       </div>
+      if tonight.present > 0 { <LampGrid map={tonight.map}/> }
     </div>
   </main>
 }
