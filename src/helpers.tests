@@ -60,6 +60,10 @@ pub fn Center.teach(self, class: Str, topic: Str, names: [Text]) -> Int {
   )
 }
 
+pub fn Center.catch_up(self, topic: Str, names: [Text]) -> Int {
+  @tina.send(Server.teaching.log_catch_up(@topic[topic], names.map(it => @learner[it])))
+}
+
 // Logs some earlier lessons, and has everyone but Cy arrive. Elm's next lesson is then Fractions,
 // which needs Division, and Oak's is Time, which needs nothing. These are the gaps:
 //

@@ -10,6 +10,7 @@ import ./people
 import ./register
 import ./reset
 import ./sample
+import ./side_room
 import ./state { database }
 import ./teaching
 import ./time_zone
@@ -31,6 +32,7 @@ pub fn add(edit router: backend.Router) {
   register.add_routes(edit router)
   reset.add_routes(edit router)
   sample.add_routes(edit router)
+  side_room.add_routes(edit router)
   teaching.add_routes(edit router)
   time_zone.add_routes(edit router)
   topics.add_routes(edit router)

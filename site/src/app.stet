@@ -11,6 +11,7 @@ import ./learners_screen
 import ./people_screen
 import ./register_screen
 import ./reset_screens
+import ./side_room_screens
 import ./sign_in { SignInForm }
 import ./time_zone_screen
 

@@ -11,7 +11,7 @@ view Home() at "/" in Screen {
 
   match @me.role {
     :learner => <h1>"Good evening, {@me.name}"</h1>
-    :volunteer => <Redirect to="/board"/>
+    :volunteer => <Redirect to="/side-room"/>
     :tutor => <Redirect to="/register"/>
     :coordinator => <CoordinatorHome/>
   }

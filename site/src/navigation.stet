@@ -14,6 +14,7 @@ pub view TopBar(me: Me) {
         if me.role is not :volunteer {
           <NavLink to="/register"><Icon name={icons.clipboard_check}/>"Register"</NavLink>
         }
+        <NavLink to="/side-room"><Icon name={icons.door_open}/>"Side room"</NavLink>
         <NavLink to="/learners"><Icon name={icons.users}/>"Learners"</NavLink>
         if me.role is :coordinator {
           <NavLink to="/setup/course" section="/setup">

@@ -1,0 +1,110 @@
+// The volunteer's screens: the groups to choose from, and the form that logs a session.
+import icons { Icon }
+import locale
+import router
+import widgets/toasts
+import ../../src/board
+import ../../src/course { TopicId }
+import ../../src/roll { LearnerId }
+import ../../src/side_room { Candidate }
+import ../../src/suggestions { Suggestion }
+import ../../src/teaching
+import ./forms { LearnerTick }
+import ./layout { Screen }
+
+view SideRoomScreen() at "/side-room" in Screen {
+  live tonight = await Server.board.tonight()
+
+  <title>"Side room"</title>
+  <hgroup>
+    <h1>"Side room"</h1><p>"The groups in the building now, with the most useful first."</p>
+  </hgroup>
+  if @tonight.suggestions.is_empty() {
+    <p class="empty">"Nobody in the building has anything to catch up on."</p>
+  }
+  <div class="groups">
+    for place, group in @tonight.suggestions { <GroupCard group={group} is_first={place == 0}/> }
+  </div>
+}
+
+view GroupCard(group: Suggestion, is_first: Bool) {
+  <article class="card group" class.first={is_first}>
+    <h2>{group.title}</h2>
+    <p class="badges">
+      <span class="badge size">{group.size.with_noun("person", "people")}</span>
+      if group.is_urgent {
+        <span class="badge gap urgent"><Icon name={icons.zap}/>"Needed next"</span>
+      }
+    </p>
+    <dl>
+      for share in group.shares {
+        <div><dt>"{share.name}, {share.room}"</dt><dd>{share.names.join(", ")}</dd></div>
+      }
+    </dl>
+    <a
+      class="button"
+      class.primary={is_first}
+      href="/side-room/{group.topic_id}"
+      aria-label="Take the {group.title} group"
+    >
+      "Take this group"
+    </a>
+  </article>
+}
+
+view CatchUpScreen(topic_id: TopicId) at "/side-room/{topic_id}" in Screen {
+  live session = await Server.side_room.catch_up(topic_id)
+
+  // This is set as the screen opens, so that someone who arrives halfway through isn't ticked.
+  var ticked = @session.candidates.filter(it => it.is_here).map(it => it.id)
+  live taught = @session.candidates.map(it => it.id).filter(id => @ticked.has(id))
+
+  <title>"Catch-up on {@session.title}"</title>
+  <hgroup><h1>"Catch-up on {@session.title}"</h1><p>{@session.summary}</p></hgroup>
+  <form
+    class="short-form"
+    on.submit={
+      _ = await Server.teaching.log_catch_up(topic_id, @taught)
+      toasts.show("The catch-up is logged.", kind: :success)
+      router.push("/side-room")
+    }
+  >
+    if @session.candidates.is_empty() {
+      <p class="empty">"Nobody needs to catch up on this now."</p>
+    }
+    <Candidates
+      legend="Who came to the side room?"
+      people={@session.candidates.filter(it => it.is_here)}
+      ticked={edit @ticked}
+    />
+    <Candidates
+      legend="Missed it too, but not in the building"
+      people={@session.candidates.filter(it => not it.is_here)}
+      ticked={edit @ticked}
+    />
+    <footer>
+      <button type="button" on.click={router.push("/side-room")}>"Back"</button>
+      <button class="primary" disabled={@taught.is_empty()}>
+        "Log the catch-up for {@taught.size.with_noun("person", "people")}"
+      </button>
+    </footer>
+  </form>
+}
+
+view Candidates(legend: Str, people: [Candidate], edit ticked: List<LearnerId>) {
+  if people.is_empty() { return }
+  <fieldset class="ticks">
+    <legend>{legend}</legend>
+    for person in people {
+      <LearnerTick id={person.id} ticked={edit @ticked}>
+        <span class="candidate">
+          <strong>"{person.name} "</strong>
+          <small>{person.place}</small>
+          if not person.groundwork.is_empty() {
+            <small class="groundwork">" Also missed {locale.list(person.groundwork)}"</small>
+          }
+        </span>
+      </LearnerTick>
+    }
+  </fieldset>
+}

@@ -1,0 +1,40 @@
+// What the volunteer needs to run a catch-up session on one topic.
+import server/backend { Now, User }
+import ./access
+import ./course { TopicId }
+import ./presence
+import ./roll { LearnerId }
+import ./state { State }
+
+// Someone who has missed the topic. `groundwork` names its prerequisites that they've missed too.
+pub data Candidate {
+  key id: LearnerId,
+  name: Text,
+  place: Text,
+  is_here: Bool,
+  groundwork: List<Text>,
+}
+
+pub data CatchUp { title: Text, summary: Text, candidates: List<Candidate> }
+
+// This also lists those who aren't here, since someone may go home before the session is logged.
+export query catch_up(user: User, db: State, now: Now, topic_id: TopicId) -> CatchUp {
+  pass = access.staff_pass(user, :volunteer)
+  topic = access.topic(db, pass, topic_id)
+  (classes, progress) = (access.classes(db, pass), access.progress(db, pass))
+  movements = presence.movements(access.entries_on(db, pass, db.clock().evening_of(now)))
+  needed = course.prerequisites(progress.topics, topic_id)
+
+  missed_it = access.learners(db, pass).filter(it => progress.has_gap(it, topic_id))
+  candidates = missed_it.map(learner => Candidate {
+    id: learner.id,
+    name: learner.name,
+    place: learner.class_in(classes).map(class => "{class.name}, {class.room}") else "",
+    is_here: presence.is_here(movements, learner.id),
+    groundwork: progress.gaps_of(learner)
+      .filter(gap => needed.has(gap.topic_id))
+      .map(gap => gap.title),
+  })
+
+  CatchUp { title: topic.title, summary: topic.summary, candidates }
+}

@@ -1,0 +1,59 @@
+import test_tabs { css }
+import server/scenarios { becomes_true, wait }
+import ./board { figures_on, ranking_on }
+import ./gap_map { lamps_on }
+import ./helpers { at_center }
+import ./people { invited }
+
+test "a catch-up puts out its lamps on the board, and the next group rises"
+    with scenarios, test_tabs {
+  at_center(center => {
+    center.start_evening()
+    (wall, phone) = (center.admin.open_tab("/display"), invited("val", :volunteer).0.open_tab("/"))
+    expect phone.texts(css(".group h2")) == ["Division", "Money", "Time"]
+    expect phone.texts(css(".group .size")) == ["2 people", "3 people", "1 person"]
+    expect phone.texts(css(".group dd")) == ["Bo", "Ed", "Ann, Bo", "Di", "Ann"]
+
+    phone.click("Take the Division group")
+    phone.click("Log the catch-up for 2 people")
+    expect phone.texts(css(".group h2")) == ["Money", "Time"]
+    expect becomes_true(5s, () => ranking_on(wall) == ["Money", "Time"])
+    expect figures_on(wall) == ["4 of 5", "4", "2"] and lamps_on(wall)[1] == "o+o+"
+  })
+}
+
+test "the group stays as the volunteer took it, whoever comes or goes meanwhile"
+    with scenarios, test_tabs {
+  at_center(center => {
+    center.start_evening()
+    phone = center.tina.open_tab("/side-room/{center.topic["Money"]}")
+    center.arrive(["Cy"])
+    center.leave("Di")
+    wait(10s)
+    phone.click("Bo Elm, Room 1")
+    phone.click("Log the catch-up for 2 people")
+
+    still = center.tina.send(Server.side_room.catch_up(center.topic["Money"]))
+    expect still.candidates.map(it => it.name) == ["Bo", "Cy"]
+  })
+}
+
+test "the volunteer is told who lacks the groundwork for a topic" with scenarios, test_tabs {
+  at_center(center => {
+    center.start_evening()
+    _ = center.teach("Elm", "Fractions", ["Cy"])
+    phone = center.tina.open_tab("/side-room/{center.topic["Fractions"]}")
+    expect phone.texts(css(".tick")) == ["Ann Elm, Room 1", "Bo Elm, Room 1 Also missed Division"]
+  })
+}
+
+test "a gap is counted as closed once, and only on the evening that it was" with scenarios {
+  at_center(center => {
+    center.start_evening()
+    for _ in 0..2 { _ = center.catch_up("Division", ["Ann", "Bo"]) }  // Ann had no such gap.
+    center.leave("Bo")
+    expect center.admin.send(Server.board.tonight()).closed_gaps == 1
+    wait(24h)
+    expect center.admin.send(Server.board.tonight()).closed_gaps == 0
+  })
+}
