@@ -71,6 +71,16 @@ pub fn entries_on(db: State, pass: StaffPass, evening: Date) -> List<Entry> {
   db.log.all_with_key(it => it.evening, evening).map(row => open(row.value(), pass.reader))
 }
 
+// Returns the nearest evenings before and after this one that have any entries.
+pub fn evenings_around(db: State, pass: StaffPass, evening: Date) -> (Date?, Date?) {
+  earlier = db.log.all_by(it => it.evening).before(evening).reversed().limit(1).values()
+  later = db.log.all_by(it => it.evening).after(evening).limit(1).values()
+  (
+    earlier.first().map(it => open(it, pass.reader).evening),
+    later.first().map(it => open(it, pass.reader).evening),
+  )
+}
+
 // Returns every lesson and catch-up that has ever been logged, with their corrections.
 pub fn all_teaching(db: State, pass: StaffPass) -> List<Entry> {
   db.log.all_by(it => it.topic).map(row => open(row.value(), pass.reader))

@@ -33,7 +33,7 @@ const for_everyone = "/_calls/account/* /_calls/reset/* /_calls/session /_calls/
 const for_volunteers = """
   {for_everyone} /_calls/classes/list /_calls/learners/list /_calls/topics/list
   /_calls/board/tonight /_calls/register/tonight /_calls/teaching/log_catch_up
-  /_calls/side_room/*
+  /_calls/side_room/* /_calls/logbook/*
   """
 
 const for_tutors = """
@@ -44,6 +44,7 @@ const staff_only: List<Text> = [
   "/_calls/board/*",
   "/_calls/classes/*",
   "/_calls/learners/*",
+  "/_calls/logbook/*",
   "/_calls/people/*",
   "/_calls/register/*",
   "/_calls/sample/*",

@@ -6,6 +6,7 @@ import ./account_mail
 import ./board
 import ./classes
 import ./learners
+import ./logbook
 import ./people
 import ./register
 import ./reset
@@ -28,6 +29,7 @@ pub fn add(edit router: backend.Router) {
   board.add_routes(edit router)
   classes.add_routes(edit router)
   learners.add_routes(edit router)
+  logbook.add_routes(edit router)
   people.add_routes(edit router)
   register.add_routes(edit router)
   reset.add_routes(edit router)

@@ -8,6 +8,7 @@ import ./course_screen
 import ./home_screen
 import ./layout { VisitorScreen }
 import ./learners_screen
+import ./log_screen
 import ./people_screen
 import ./register_screen
 import ./reset_screens

@@ -15,6 +15,7 @@ pub view TopBar(me: Me) {
           <NavLink to="/register"><Icon name={icons.clipboard_check}/>"Register"</NavLink>
         }
         <NavLink to="/side-room"><Icon name={icons.door_open}/>"Side room"</NavLink>
+        <NavLink to="/log"><Icon name={icons.scroll_text}/>"Log"</NavLink>
         <NavLink to="/learners"><Icon name={icons.users}/>"Learners"</NavLink>
         if me.role is :coordinator {
           <NavLink to="/setup/course" section="/setup">

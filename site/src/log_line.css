@@ -1,0 +1,3 @@
+.line { display: grid; justify-items: start; gap: .1rem; padding-block: .25rem; text-align: start }
+.what { font-weight: 500 }
+.taught-to, .byline { color: var(--muted-foreground) }
