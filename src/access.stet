@@ -66,6 +66,27 @@ pub fn learner(db: State, pass: StaffPass, id: LearnerId) -> Learner {
 
 // ## The log
 
+pub fn entry(db: State, pass: StaffPass, number: Int) -> Entry {
+  open(db.log.get(number) else fail calls.not_found("There's no such entry."), pass.reader)
+}
+
+pub fn StaffPass.may_correct(self, logged: Entry) -> Bool {
+  @rank >= Role.tutor.rank() or (logged.author_id == @user_id and logged.event.is_catch_up())
+}
+
+pub fn entry_to_correct(db: State, pass: StaffPass, number: Int) -> Entry {
+  original = entry(db, pass, number)
+  if not pass.may_correct(original) {
+    fail calls.forbidden("A volunteer can correct only their own catch-ups. Ask a tutor.")
+  }
+
+  if db.replacement_of(number) is some(newer) {
+    fail calls.invalid("Someone has already corrected that, in entry {newer}.")
+  }
+
+  original
+}
+
 // Returns them in the order that they were logged.
 pub fn entries_on(db: State, pass: StaffPass, evening: Date) -> List<Entry> {
   db.log.all_with_key(it => it.evening, evening).map(row => open(row.value(), pass.reader))

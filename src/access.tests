@@ -34,15 +34,17 @@ const for_volunteers = """
   {for_everyone} /_calls/classes/list /_calls/learners/list /_calls/topics/list
   /_calls/board/tonight /_calls/register/tonight /_calls/teaching/log_catch_up
   /_calls/side_room/* /_calls/logbook/*
+  /_calls/corrections/strike_out /_calls/corrections/correct_teaching
   """
 
 const for_tutors = """
-  {for_volunteers} /_calls/register/* /_calls/teaching/*
+  {for_volunteers} /_calls/register/* /_calls/teaching/* /_calls/corrections/*
   """
 
 const staff_only: List<Text> = [
   "/_calls/board/*",
   "/_calls/classes/*",
+  "/_calls/corrections/*",
   "/_calls/learners/*",
   "/_calls/logbook/*",
   "/_calls/people/*",

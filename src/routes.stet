@@ -5,6 +5,7 @@ import ./account
 import ./account_mail
 import ./board
 import ./classes
+import ./corrections
 import ./learners
 import ./logbook
 import ./people
@@ -28,6 +29,7 @@ pub fn add(edit router: backend.Router) {
   account.add_routes(edit router)
   board.add_routes(edit router)
   classes.add_routes(edit router)
+  corrections.add_routes(edit router)
   learners.add_routes(edit router)
   logbook.add_routes(edit router)
   people.add_routes(edit router)

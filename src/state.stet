@@ -209,8 +209,9 @@ pub State is saved_state.Stored {
     is_known = all_new_entries(before, after, reader, entry => after.knows(entry.event))
     tx.guard_rule("an entry names only learners, classes and topics that exist", is_known)
 
+    // An entry that was made while the clock or the zone was wrong can still be struck out.
     has_happened = all_new_entries(before, after, reader, entry => {
-      not after.is_in_future(entry.evening, entry.event, tx.now)
+      entry.is_strike_out() or not after.is_in_future(entry.evening, entry.event, tx.now)
     })
 
     tx.guard_rule("nothing is logged before it happens", has_happened)

@@ -1,0 +1,98 @@
+// Putting the log right. Each of these adds an entry that replaces an earlier one, and returns its
+// number. An entry never changes, so its number says exactly what the caller was looking at.
+import calls
+import time { Date, TimeOfDay }
+import server/backend { Tx, User }
+import ./access
+import ./course { TopicId }
+import ./entries { Correction, Direction, Entry, Event, Movement, Reason, Teaching }
+import ./roll { ClassId, LearnerId }
+import ./state { State }
+import ./teaching
+
+pub data MovementFacts { learner_id: LearnerId, direction: Direction, time: TimeOfDay }
+
+pub data TeachingFacts {
+  evening: Date,
+  topic_id: TopicId,
+  class_id: ClassId?,
+  learner_ids: List<LearnerId>,
+}
+
+export mutation strike_out(
+  user: User,
+  edit db: State,
+  edit tx: Tx,
+  number: Int,
+  reason: Reason,
+) -> Int {
+  original = access.entry_to_correct(db, access.staff_pass(user, :volunteer), number)
+  if original.is_strike_out() { fail calls.invalid("That has already been struck out.") }
+  db.append(tx, original.evening, original.event, Correction {
+    replaces: number,
+    reason,
+    is_strike_out: true,
+  })
+}
+
+export mutation correct_movement(
+  user: User,
+  edit db: State,
+  edit tx: Tx,
+  number: Int,
+  facts: MovementFacts,
+  reason: Reason,
+) -> Int {
+  pass = access.staff_pass(user, :tutor)
+  original = access.entry_to_correct(db, pass, number)
+  :movement(logged) =
+    original.event else fail calls.invalid("That isn't an arrival or a departure.")
+  learner = access.learner(db, pass, facts.learner_id)
+
+  // A form shows only the minute. If that's unchanged, the seconds still order it among the others.
+  clock = db.clock()
+  is_same_minute = facts.time == clock.time_of(logged.at)
+  at = if is_same_minute { logged.at } else { clock.moment_of(original.evening, facts.time) }
+  if at > tx.now { fail calls.invalid("That time hasn't come yet.") }
+
+  moved = Movement { learner_id: learner.id, direction: facts.direction, at }
+  supersede(edit db, tx, original, original.evening, :movement(moved), reason)
+}
+
+export mutation correct_teaching(
+  user: User,
+  edit db: State,
+  edit tx: Tx,
+  number: Int,
+  facts: TeachingFacts,
+  reason: Reason,
+) -> Int {
+  TeachingFacts { evening, topic_id, class_id, learner_ids } = facts
+  pass = access.staff_pass(user, if class_id is none { :volunteer } else { :tutor })
+  original = access.entry_to_correct(db, pass, number)
+  if original.event is not :teaching(_) { fail calls.invalid("That isn't a lesson or a catch-up.") }
+
+  taught = Teaching { topic_id, class_id, learner_ids }
+  teaching.check_valid(db, pass, tx.now, evening, taught)
+  supersede(edit db, tx, original, evening, :teaching(taught), reason)
+}
+
+fn supersede(
+  edit db: State,
+  tx: Tx,
+  original: Entry,
+  evening: Date,
+  event: Event,
+  reason: Reason,
+) -> Int {
+  // Repeating what a strike-out says puts the event back.
+  if (evening, event) == (original.evening, original.event) and not original.is_strike_out() {
+    fail calls.invalid("That's what the entry already says.")
+  }
+
+  db.append(tx, evening, event, Correction {
+    replaces: original.number,
+    reason,
+    is_strike_out: false,
+  })
+}

@@ -1,0 +1,114 @@
+import tasks
+import server/scenarios { wait }
+import ./board
+import ./helpers { Center, at_center }
+import ./logbook
+import ./people { invited }
+
+// Returns the board's groups, as in "Money: Ann Bo".
+pub fn groups(center: Center) -> List<Text> {
+  center.admin.send(Server.board.tonight()).suggestions.map(group => {
+    "{group.title}: {group.shares.flat_map(share => share.names).join(" ")}"
+  })
+}
+
+fn facts(center: Center, class: Str?, topic: Str, names: [Text]) -> TeachingFacts {
+  TeachingFacts {
+    evening: Date { year: 2027, month: 3, day: 1 },
+    topic_id: center.topic[topic],
+    class_id: class.map(it => center.class[it]),
+    learner_ids: names.map(it => center.learner[it]),
+  }
+}
+
+test "striking out a lesson takes away its gaps, and putting it back restores them" with scenarios {
+  at_center(center => {
+    center.arrive(["Ann", "Bo"])
+    lesson = center.teach("Elm", "Money", ["Ann"])
+    struck = center.tina.send(Server.corrections.strike_out(lesson, "Wrong class"))
+    expect groups(center).is_empty()
+    expect center.tina.send(Server.corrections.strike_out(struck, "Again")) fails e
+      and e.message == "That has already been struck out."
+
+    as_logged = facts(center, "Elm", "Money", ["Ann"])
+    _ = center.tina.send(Server.corrections.correct_teaching(struck, as_logged, "It was right"))
+    expect groups(center) == ["Money: Bo"]
+  })
+}
+
+test "someone whom two tutors saw arrive is here until both entries are struck out" with scenarios {
+  at_center(center => {
+    center.arrive(["Ann", "Ann"])
+    for (number, present) in [(1, 1), (2, 0)] {
+      _ = center.tina.send(Server.corrections.strike_out(number, "A slip"))
+      expect center.admin.send(Server.board.tonight()).present == present
+    }
+  })
+}
+
+test "of two people who correct one entry at once, the second is told" with scenarios {
+  at_center(center => {
+    lesson = center.teach("Elm", "Money", ["Ann"])
+    simulate(only: [], () => {
+      (staff, topics) = ([copy center.tina, copy center.admin], ["Time", "Division"])
+      replies = tasks.map_index(2, i => {
+        staff[i].post_call(
+          Server.corrections.correct_teaching(
+            lesson,
+            facts(center, "Elm", topics[i], ["Ann"]),
+            "Wrong topic",
+          )
+        )
+      })
+
+      expect replies.count(it => it.status() == 200) == 1
+      expect replies.count(it => it.contains("Someone has already corrected that, in entry 2."))
+        == 1
+      expect center.tina.send(Server.logbook.page()).lines.size == 2
+    })
+  })
+}
+
+test "a volunteer corrects only their own catch-ups, and can't make one a lesson" with scenarios {
+  at_center(center => {
+    (val, _) = invited("val", :volunteer)
+    tinas = center.catch_up("Money", ["Bo"])
+    own = val.send(Server.teaching.log_catch_up(center.topic["Money"], [center.learner["Ann"]]))
+    (as_lesson, on_time) =
+      (facts(center, "Elm", "Money", ["Ann"]), facts(center, none, "Time", ["Ann"]))
+
+    expect val.send(Server.corrections.strike_out(tinas, "No")) fails e
+      and e.message == "A volunteer can correct only their own catch-ups. Ask a tutor."
+    expect val.send(Server.corrections.correct_teaching(tinas, on_time, "No")) fails e
+      and e.kind is :forbidden
+    expect val.send(Server.corrections.correct_teaching(own, as_lesson, "No")) fails e
+      and e.kind is :forbidden
+    expect val.send(Server.corrections.correct_teaching(own, on_time, "Wrong topic")) == 3
+  })
+}
+
+test "a correction that changes nothing, or can't be true, is refused" with scenarios {
+  at_center(center => {
+    center.arrive(["Ann"])
+    lesson = center.teach("Elm", "Money", ["Ann"])
+    wait(10m)
+    nine = TimeOfDay { hour: 9, minute: 0, second: 0, ms: 0 }
+    arrival = MovementFacts { learner_id: center.learner["Ann"], direction: :arrived, time: nine }
+    later = MovementFacts { ..arrival, time: nine.plus(11m) }
+    taught = facts(center, "Elm", "Money", ["Ann"])
+    tomorrow = TeachingFacts { ..taught, evening: taught.evening.with_day(2) }
+    (call, reason) = each(
+      (Server.corrections.correct_movement(1, arrival, "?"), "That's what the entry already says."),
+      (Server.corrections.correct_movement(1, later, "?"), "That time hasn't come yet."),
+      (
+        Server.corrections.correct_movement(lesson, arrival, "?"),
+        "That isn't an arrival or a departure.",
+      ),
+      (Server.corrections.correct_teaching(1, taught, "?"), "That isn't a lesson or a catch-up."),
+      (Server.corrections.correct_teaching(lesson, tomorrow, "?"), "That evening hasn't come yet."),
+      (Server.corrections.strike_out(99, "?"), "There's no such entry."),
+    )
+
+    expect center.tina.send(call) fails e and e.message == reason
+  })
+}
