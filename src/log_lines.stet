@@ -23,6 +23,7 @@ pub data Line {
   reason: Text,
   is_strike_out: Bool,
   replaced_by: Int?,
+  may_correct: Bool,
 }
 
 pub Line is fields.Fields
@@ -30,6 +31,7 @@ pub Line is fields.Fields
 pub fn Line.new(db: State, pass: StaffPass, clock: CenterClock, entry: Entry) -> Line {
   (kind, what) = describe(db, pass, entry.event)
   taught_ids = if entry.event is :teaching(taught) { taught.learner_ids } else { [] }
+  replaced_by = db.replacement_of(entry.number)
   Line {
     number: entry.number,
     kind,
@@ -43,7 +45,8 @@ pub fn Line.new(db: State, pass: StaffPass, clock: CenterClock, entry: Entry) ->
     replaces: entry.replaces(),
     reason: entry.correction?.reason else "",
     is_strike_out: entry.is_strike_out(),
-    replaced_by: db.replacement_of(entry.number),
+    replaced_by,
+    may_correct: replaced_by is none and pass.may_correct(entry),
   }
 }
 

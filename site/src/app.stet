@@ -5,6 +5,7 @@ import ./account_screen
 import ./board_screen
 import ./classes_screen
 import ./course_screen
+import ./entry_screen
 import ./home_screen
 import ./layout { VisitorScreen }
 import ./learners_screen

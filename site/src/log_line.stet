@@ -5,9 +5,19 @@ import ../../src/log_lines { Line }
 pub view LineText(line: Line) {
   live what = if line.time is some(at) { "{line.what} at {locale.time(at)}" } else { line.what }
 
-  <div class="line">
+  <div class="line" class.void={line.is_strike_out or line.replaced_by is not none}>
     <strong class="what">{@what}</strong>
     if not line.taught_to.is_empty() { <small class="taught-to">{line.taught_to}</small> }
+    if line.replaces is some(older) {
+      <small class="note">
+        if line.is_strike_out { "Strikes out " } else { "Corrects " }
+        <a href="/log/{older}">"entry {older}"</a>
+        ": {line.reason}"
+      </small>
+    }
+    if line.replaced_by is some(newer) {
+      <small class="note">"Replaced by " <a href="/log/{newer}">"entry {newer}"</a></small>
+    }
   </div>
 }
 

@@ -16,6 +16,7 @@ view LogScreen(edit date: Date? = none) at "/log" in Screen {
     ]),
     data_table.column("kind", "Kind", filter: true, cell_class: "wide-only"),
     data_table.column("author", "Logged by"),
+    data_table.actions_column("Actions", width: 96),
   ]
   live table = data_table.table(@shown.lines, line => "{line.number}", @columns)
 
@@ -34,6 +35,9 @@ view LogScreen(edit date: Date? = none) at "/log" in Screen {
       match field {
         "what" => <LineText line={line}/>
         "author" => <Byline line={line}/>
+        "actions" => if line.may_correct {
+          <a href="/log/{line.number}" aria-label="Correct entry {line.number}">"Correct"</a>
+        }
         else => "{@table.cell_text(line, field)}"
       }
     }

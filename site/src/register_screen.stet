@@ -3,7 +3,9 @@ import avatar { Avatar }
 import icons { Icon }
 import locale
 import widgets/tabs
+import widgets/toasts
 import ../../src/account
+import ../../src/corrections
 import ../../src/register { RegisterRow, Sheet }
 import ../../src/roll { ClassId }
 import ./gap_badge { GapBadges }
@@ -87,7 +89,7 @@ view DoorButtons(row: RegisterRow) {
     <button
       aria-label={if @has_left { "{row.name} is back in" } else { "{row.name} arrived" }}
       disabled={@is_here}
-      on.click={_ = await Server.register.arrive(row.id, @has_left)}
+      on.click={offer_undo(await Server.register.arrive(row.id, @has_left), "{row.name} is here.")}
     >
       <Icon name={icons.log_in} class="wide-only"/>
       if @has_left { "Back in" } else { "Arrived" }
@@ -95,10 +97,23 @@ view DoorButtons(row: RegisterRow) {
     <button
       aria-label="{row.name} left"
       disabled={not @is_here}
-      on.click={_ = await Server.register.leave(row.id)}
+      on.click={offer_undo(await Server.register.leave(row.id), "{row.name} has left.")}
     >
       <Icon name={icons.log_out} class="wide-only"/>
       "Left"
     </button>
   </span>
+}
+
+// Only the latest entry is offered, so that toasts don't pile up as a class files in.
+action offer_undo(number: Int, message: Text) {
+  restart if running
+
+  if await toasts.show_with_button(message, "Undo") { undo(number) }
+}
+
+action undo(number: Int) {
+  overlap if running
+
+  _ = await Server.corrections.strike_out(number, "Pressed by mistake")
 }
