@@ -49,6 +49,7 @@
 :root {
   --gap-color: light-dark(#075985, #5cc8ff);
   --urgent-color: light-dark(#8a4500, #ffb938);
+  --urgent-background: light-dark(#ffe9bd, #ffb93826);
 }
 .badges { display: flex; flex-wrap: wrap; gap: .25rem }
 .badges:empty { display: none }
@@ -57,7 +58,7 @@
   background: color-mix(in srgb, currentColor 12%, transparent);
   color: var(--gap-color);
 }
-.badge.gap.urgent { background: light-dark(#ffe9bd, #ffb93826); color: var(--urgent-color) }
+.badge.gap.urgent { background: var(--urgent-background); color: var(--urgent-color) }
 
 /* The panels on the board */
 .board-panel { padding: 1em 1.25em; border: 1px solid #1c2638; border-radius: .7em; background-color: #0b111d }

@@ -8,6 +8,7 @@ import server/private_rows { Private, Reader }
 import ./course { Topic, TopicId }
 import ./entries { Entry }
 import ./gaps { Progress }
+import ./record { Record }
 import ./roles { Role }
 import ./roll { Class, ClassId, Learner, LearnerId }
 import ./state { State }
@@ -109,4 +110,20 @@ pub fn all_teaching(db: State, pass: StaffPass) -> List<Entry> {
 
 pub fn progress(db: State, pass: StaffPass) -> Progress {
   db.progress_after(all_teaching(db, pass))
+}
+
+// ## One learner's record
+
+pub fn record_of(db: State, pass: StaffPass, id: LearnerId) -> Record {
+  read_record(db, pass.reader, learner(db, pass, id))
+}
+
+fn read_record(db: State, reader: Reader, whose: Learner) -> Record {
+  movements = db.log.all_with_key(it => it.learner, whose.id).keys()
+
+  // A correction may have given one of their movements to someone else.
+  corrections =
+    movements.filter_map(it => db.replacement_of(it)).filter(it => not movements.has(it))
+  numbers = db.log.all_by(it => it.topic).keys() + movements + corrections
+  Record(db, whose, numbers.filter_map(it => db.log.get(it)).map(it => open(it, reader)))
 }

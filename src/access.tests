@@ -31,9 +31,9 @@ test "only a coordinator can tell what someone's email address is" with scenario
 const for_everyone = "/_calls/account/* /_calls/reset/* /_calls/session /_calls/sign_out"
 
 const for_volunteers = """
-  {for_everyone} /_calls/classes/list /_calls/learners/list /_calls/topics/list
+  {for_everyone} /_calls/classes/list /_calls/learners/list /_calls/learners/record_of
   /_calls/board/tonight /_calls/register/tonight /_calls/teaching/log_catch_up
-  /_calls/side_room/* /_calls/logbook/*
+  /_calls/side_room/* /_calls/logbook/* /_calls/topics/list
   /_calls/corrections/strike_out /_calls/corrections/correct_teaching
   """
 

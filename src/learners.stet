@@ -4,12 +4,20 @@ import fields
 import unicode
 import server/backend { User }
 import ./access { StaffPass }
+import ./gaps { Gap }
+import ./record { Record }
 import ./roll { Class, ClassId, Learner, LearnerId, PersonName }
 import ./state { State }
 
 pub data LearnerDetails { name: PersonName, class_id: ClassId? }
 
-pub data ListedLearner { key id: LearnerId, details: LearnerDetails, class_name: Text }
+pub data ListedLearner {
+  key id: LearnerId,
+  details: LearnerDetails,
+  class_name: Text,
+  gap_count: Int,
+  gaps: List<Gap>,
+}
 
 pub ListedLearner is fields.Fields
 
@@ -19,12 +27,18 @@ fn details_of(learner: Learner) -> LearnerDetails {
 
 export query list(user: User, db: State) -> List<ListedLearner> {
   pass = access.staff_pass(user, :volunteer)
-  classes = access.classes(db, pass)
+  (classes, progress) = (access.classes(db, pass), access.progress(db, pass))
   access.learners(db, pass).map(learner => ListedLearner {
     id: learner.id,
     details: details_of(learner),
     class_name: learner.class_in(classes)?.name else "Withdrawn",
+    gap_count: progress.gap_count(learner),
+    gaps: progress.gaps_of(learner),
   })
+}
+
+export query record_of(user: User, db: State, id: LearnerId) -> Record {
+  access.record_of(db, access.staff_pass(user, :volunteer), id)
 }
 
 export mutation add(user: User, edit db: State, details: LearnerDetails) -> LearnerId {

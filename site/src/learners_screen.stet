@@ -1,12 +1,14 @@
-// The staff's list of learners.
+// The staff's list of learners, and the screen for each one.
 import icons { Icon }
 import extra/data_table { DataTable }
 import ../../src/account
 import ../../src/classes
 import ../../src/learners
 import ../../src/roll { LearnerId }
+import ./gap_badge { GapBadges }
 import ./layout { Screen }
 import ./learner_forms { LearnerEditor, NewLearnerDialog }
+import ./record_view { RecordView }
 
 view LearnersScreen() at "/learners" in Screen {
   live me = await Server.account.me()
@@ -15,6 +17,8 @@ view LearnersScreen() at "/learners" in Screen {
   live columns = [
     data_table.column("details.name", "Name"),
     data_table.column("class_name", "Class", filter: true),
+    data_table.column("gap_count", "Gaps"),
+    data_table.column("missed", "Missed topics", cell_class: "wrap", has_data: false),
     data_table.actions_column("Actions"),
   ]
   live table = data_table.table(@listed, learner => "{learner.id}", @columns)
@@ -35,6 +39,10 @@ view LearnersScreen() at "/learners" in Screen {
   <DataTable table={@table} label="Learners" empty="There are no learners yet.">
     view cell(learner, field) {
       match field {
+        "details.name" => <a class="row-link" href="/learners/{learner.id}">
+          {learner.details.name}
+        </a>
+        "missed" => <GapBadges gaps={learner.gaps}/>
         "actions" => if @me.role is :coordinator {
           <button
             class="ghost icon"
@@ -54,4 +62,14 @@ view LearnersScreen() at "/learners" in Screen {
   if @listed.first_where(it => it.id == @edited_id) is some(learner) {
     <LearnerEditor learner={learner} choices={@class_list} on.close={@edited_id = none}/>
   }
+}
+
+view LearnerScreen(id: LearnerId) at "/learners/{id}" in Screen {
+  live shown = await Server.learners.record_of(id)
+
+  <title>{@shown.name}</title>
+  <header>
+    <hgroup><h1>{@shown.name}</h1><p>{@shown.class else "Withdrawn"}</p></hgroup>
+  </header>
+  <RecordView shown={@shown}/>
 }
