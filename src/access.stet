@@ -118,6 +118,16 @@ pub fn record_of(db: State, pass: StaffPass, id: LearnerId) -> Record {
   read_record(db, pass.reader, learner(db, pass, id))
 }
 
+// This is the only way in for someone who isn't staff. It's none if their account isn't a
+// learner's.
+pub fn own_record(db: State, user: User) -> Record? {
+  claim before read_record(_, _, whose) { whose.account_id == user.id }
+
+  reader = private_rows.read_as(state.center)
+  everyone = db.learners.all().map(row => open(row.value(), reader))
+  read_record(db, reader, try everyone.first_where(it => it.account_id == user.id))
+}
+
 fn read_record(db: State, reader: Reader, whose: Learner) -> Record {
   movements = db.log.all_with_key(it => it.learner, whose.id).keys()
 

@@ -51,6 +51,7 @@ const staff_only: List<Text> = [
   "/_calls/register/*",
   "/_calls/sample/*",
   "/_calls/side_room/*",
+  "/_calls/sign_ins/*",
   "/_calls/teaching/*",
   "/_calls/time_zone/*",
   "/_calls/topics/*",

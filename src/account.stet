@@ -1,16 +1,20 @@
 // Signing in, and a user's own account.
 import server/backend { Password, Session, User }
+import ./access
+import ./record { Record }
 import ./roles
 import ./roles { Role }
 import ./state { database, State }
 
-pub fn name_of(db: State, user_id: Str) -> Text { db.names.get(user_id) else "" }
+pub fn name_of(db: State, user_id: Str) -> Text { db.names.get(user_id) else "Unnamed" }
 
 pub data Me { name: Text, role: Role }
 
 export query me(user: User, db: State) -> Me {
   Me { name: name_of(db, user.id), role: roles.with_rank(user.role) }
 }
+
+export query my_record(user: User, db: State) -> Record? { access.own_record(db, user) }
 
 export mutation sign_in(edit session: Session, email: Text, password: Password) by anyone {
   safe to repeat

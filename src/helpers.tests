@@ -1,6 +1,6 @@
 // A small center for scenes to play in.
-import server/scenarios { TestClient }
-import ./account { signed_in }
+import server/scenarios { TestClient, anonymous, checkpoint }
+import ./account { mailed_code, signed_in }
 import ./classes { ClassDetails }
 import ./course { Title, TopicId }
 import ./learners { LearnerDetails }
@@ -8,8 +8,10 @@ import ./main { play }
 import ./people { invited }
 import ./register
 import ./roll { ClassId, ClassName, LearnerId, PersonName, Room }
+import ./sign_ins
 import ./teaching
 import ./topics { TopicDetails }
+import ./reset
 
 // Tina is a tutor. The maps give ids by name.
 pub data Center {
@@ -45,6 +47,18 @@ fn Center.add_class(edit self, name: ClassName, room: Room, members: [PersonName
   for member in members {
     @learner[member] = @admin.send(Server.learners.add(LearnerDetails { name: member, class_id }))
   }
+}
+
+// Invites a learner, and signs them in.
+pub fn Center.sign_in(self, name: Str) -> TestClient {
+  invite_learner(@admin, @learner[name], name)
+}
+
+pub fn invite_learner(admin: TestClient, id: LearnerId, name: Str) -> TestClient {
+  since = checkpoint()
+  admin.send(Server.sign_ins.invite(id, "{name.lower_ascii()}@example.com"))
+  anonymous().send(Server.reset.set_password(mailed_code(name, since), "a-password"))
+  signed_in(name.lower_ascii())
 }
 
 pub fn Center.arrive(self, names: [Text]) {

@@ -72,4 +72,5 @@ fn save(edit db: State, pass: StaffPass, learner: Learner) {
   }
 
   db.put_learner(learner)
+  if learner.account_id is some(account_id) { db.names.put(account_id, learner.name) }
 }

@@ -18,7 +18,11 @@ import ./routes
 import ./state { database }
 
 // No export can look inside a private row without going through access.stet.
-claim never uses private_rows.read_as except [access.staff_pass, state.State.rules]
+claim never uses private_rows.read_as except [
+  access.staff_pass,
+  access.own_record,
+  state.State.rules,
+]
 
 fn main() {
   system.private_file_modes()  // so that this machine's other users can't read what it saves

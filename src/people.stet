@@ -4,14 +4,15 @@
 // Nothing here sets a password or an address, since whoever can do that can sign in as anyone, and
 // read what's private to them. People choose their own passwords, by a link that's mailed to them.
 import fields
-import server/backend { After, Staff, Tx }
+import server/backend { After, Staff, Tx, User }
 import server/members
 import server/password_reset
+import ./access
 import ./account
 import ./account_mail
 import ./roles
 import ./roles { Role }
-import ./roll { PersonName }
+import ./roll { Learner, PersonName }
 import ./state { database, State }
 
 // If the role went to whoever joined first, a stranger could take over a new server. If no
@@ -77,6 +78,10 @@ Invitation is backend.Change {
 export mutation withdraw(staff: Staff, edit db: State, edit tx: Tx, id: Text) {
   members.withdraw_invitation(edit tx, id, members.as_staff(staff), database)
   db.names.remove(id)
+  if db.learner_with_account(id) is some(learner_id) {
+    learner = access.learner(db, access.staff_pass(User.of_staff(staff), :coordinator), learner_id)
+    db.put_learner(Learner { ..learner, account_id: none })
+  }
 }
 
 export mutation set_role(staff: Staff, edit _db: State, edit tx: Tx, id: Text, role: Role) {

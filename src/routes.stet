@@ -13,6 +13,7 @@ import ./register
 import ./reset
 import ./sample
 import ./side_room
+import ./sign_ins
 import ./state { database }
 import ./teaching
 import ./time_zone
@@ -37,6 +38,7 @@ pub fn add(edit router: backend.Router) {
   reset.add_routes(edit router)
   sample.add_routes(edit router)
   side_room.add_routes(edit router)
+  sign_ins.add_routes(edit router)
   teaching.add_routes(edit router)
   time_zone.add_routes(edit router)
   topics.add_routes(edit router)

@@ -74,6 +74,10 @@ pub fn State.new_id(edit self) -> Int {
   @last_id
 }
 
+pub fn State.learner_with_account(self, account_id: Str) -> LearnerId? {
+  @learners.find(it => it.account, account_id)?.0
+}
+
 pub fn State.put_learner(edit self, learner: Learner) {
   @learners.put(learner.id, Private(center, learner))
 }

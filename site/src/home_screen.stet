@@ -5,15 +5,35 @@ import widgets/dialog
 import ../../src/account
 import ../../src/sample
 import ./layout { Screen }
+import ./record_view { RecordView }
 
 view Home() at "/" in Screen {
   live me = await Server.account.me()
 
   match @me.role {
-    :learner => <h1>"Good evening, {@me.name}"</h1>
+    :learner => <Redirect to="/my-record"/>
     :volunteer => <Redirect to="/side-room"/>
     :tutor => <Redirect to="/register"/>
     :coordinator => <CoordinatorHome/>
+  }
+}
+
+view MyRecord() at "/my-record" in Screen {
+  live mine = await Server.account.my_record()
+
+  <title>"Your record"</title>
+  if @mine is some(shown) {
+    <hgroup>
+      <h1>"Hello, {shown.name}"</h1>
+      if shown.class is some(class) {
+        <p>"You're in {class}. If you've missed a topic, we'll try to fit you into a catch-up."</p>
+      } else {
+        <p>"You aren't in a class at the moment."</p>
+      }
+    </hgroup>
+    <RecordView shown={shown}/>
+  } else {
+    <p class="empty">"Your account isn't linked to a learner. Ask the coordinator to link it."</p>
   }
 }
 

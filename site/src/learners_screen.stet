@@ -9,6 +9,7 @@ import ./gap_badge { GapBadges }
 import ./layout { Screen }
 import ./learner_forms { LearnerEditor, NewLearnerDialog }
 import ./record_view { RecordView }
+import ./sign_in_panel { SignInPanel }
 
 view LearnersScreen() at "/learners" in Screen {
   live me = await Server.account.me()
@@ -65,11 +66,13 @@ view LearnersScreen() at "/learners" in Screen {
 }
 
 view LearnerScreen(id: LearnerId) at "/learners/{id}" in Screen {
+  live me = await Server.account.me()
   live shown = await Server.learners.record_of(id)
 
   <title>{@shown.name}</title>
   <header>
     <hgroup><h1>{@shown.name}</h1><p>{@shown.class else "Withdrawn"}</p></hgroup>
+    if @me.role is :coordinator { <SignInPanel id={id}/> }
   </header>
   <RecordView shown={@shown}/>
 }

@@ -1,0 +1,63 @@
+import test_tabs { css }
+import server/scenarios { anonymous, becomes_true, checkpoint }
+import ./account { mailed_code, signed_in }
+import ./helpers { at_center }
+import ./people
+import ./reset
+
+test "an invited learner sees their own gaps go, and nothing of anyone else"
+    with scenarios, test_tabs {
+  at_center(center => {
+    center.start_evening()
+    (office, since) = (center.admin.open_tab("/learners/{center.learner["Bo"]}"), checkpoint())
+    office.type("Their email", "bo@example.com")
+    office.click("Invite")
+    anonymous().send(Server.reset.set_password(mailed_code("bo", since), "a-password"))
+
+    tab = signed_in("bo").open_tab("/")
+    expect tab.texts(css(".to-catch-up strong")) == ["Division", "Money"]
+    _ = center.catch_up("Division", ["Bo", "Ed"])
+    expect becomes_true(5s, () => tab.texts(css(".to-catch-up strong")) == ["Money"])
+    expect tab.is_visible("Caught up on Division") and not tab.screen().contains("Ed")
+
+    tab.visit(each("/board", "/display", "/register", "/side-room", "/log", "/log/1", "/learners"))
+    expect tab.is_visible("That's only for the center's staff.")
+  })
+}
+
+test "an address can't be given to two learners, or be one of the staff's" with scenarios {
+  at_center(center => {
+    _ = center.sign_in("Ann")
+    (name, email, reason) = each(
+      ("Bo", "ANN@example.com", "Another learner signs in with that address."),
+      ("Bo", "tina@example.com", "That address belongs to one of the staff."),
+      ("Ann", "other@example.com", "Ann already has a sign-in. Remove that first."),
+    )
+
+    expect center.admin.send(Server.sign_ins.invite(center.learner[name], email)) fails e
+      and e.message == reason
+  })
+}
+
+test "a sign-in that's removed sees nothing, until it's given to the right learner"
+    with scenarios, test_tabs {
+  at_center(center => {
+    (admin, tab) = (center.admin, center.sign_in("Ann").open_tab("/"))
+    seen = admin.send(Server.sign_ins.of_learner(center.learner["Ann"])) else never
+    admin.send(Server.sign_ins.remove(Seen.of(seen)))
+    expect becomes_true(5s, () => not tab.screen().contains("Ann"))
+
+    admin.send(Server.sign_ins.invite(center.learner["Bo"], "ann@example.com"))
+    expect becomes_true(5s, () => tab.is_visible("Hello, Bo"))
+  })
+}
+
+test "a learner can be invited afresh once their invitation is withdrawn" with scenarios {
+  at_center(center => {
+    (admin, ann) = (center.admin, center.learner["Ann"])
+    admin.send(Server.sign_ins.invite(ann, "typo@example.com"))
+    invitee = copy (admin.send(Server.people.list()).first_where(it => it.is_invited) else never)
+    admin.send(Server.people.withdraw(invitee.id))
+    expect center.sign_in("Ann").send(Server.account.my_record())?.name == "Ann"
+  })
+}
