@@ -4,7 +4,7 @@
 @palette { color: #3f51b5; gray: cool }
 
 /* Signing in */
-.visitor { padding-top: 12vh }
+.centered { width: 100%; max-width: 30rem; margin-inline: auto; padding: 12vh 1rem 2rem; align-content: start }
 .sign-in { width: 100%; max-width: 24rem; margin-inline: auto }
 .sign-in hgroup svg { width: 2.25rem; height: 2.25rem; color: var(--primary-text) }
 .signed-out { visibility: hidden }
@@ -14,6 +14,8 @@
 .sign-in-again::backdrop { background: var(--background) }
 
 /* Layout */
+.list small { white-space: normal }
+.toasts { --toasts-inset: auto 1rem 4.5rem auto }  /* This clears a phone's bottom bar. */
 .short-form { max-width: 36rem }
 .with-aside { display: grid; grid-template-columns: minmax(0, 1fr); gap: 2rem; align-items: start }
 @media (min-width: 60rem) {

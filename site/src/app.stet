@@ -7,7 +7,7 @@ import ./classes_screen
 import ./course_screen
 import ./entry_screen
 import ./home_screen
-import ./layout { VisitorScreen }
+import ./layout { Layout }
 import ./learners_screen
 import ./log_screen
 import ./people_screen
@@ -20,13 +20,15 @@ import ./time_zone_screen
 const config = site.Config {}
 
 // This takes a screen's place if there's no such address, or if a query that the screen awaits is
-// refused.
-view ErrorPage(error: CallError) at else in VisitorScreen {
-  // If a session has just ended, the layout is already offering a sign-in.
-  if error.kind is :signed_out and not Server.session_ended {
-    <SignInForm/>
-  } else {
-    <h1>{error.message}</h1>
-    <a href="/">"Go to your first screen"</a>
-  }
+// refused. It's then drawn inside that screen's layouts, so it brings its own margins.
+view ErrorPage(error: CallError) at else in Layout {
+  <div class="centered stack">
+    // If a session has just ended, the layout is already offering a sign-in.
+    if error.kind is :signed_out and not Server.session_ended {
+      <SignInForm/>
+    } else {
+      <h1>{error.message}</h1>
+      <a href="/">"Back to the start"</a>
+    }
+  </div>
 }

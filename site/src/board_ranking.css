@@ -15,7 +15,7 @@ li { margin: 0 }
   box-shadow: 0 0 2.5em -1em var(--light);
 }
 .top header { display: flex; justify-content: space-between; gap: 1em }
-.top .topic { font-size: 2.7em; line-height: 1.15; overflow-wrap: anywhere }
+.top .topic { margin-bottom: 0; font-size: 2.7em; line-height: 1.15; overflow-wrap: anywhere }
 .count { display: grid; flex: none; align-content: start; justify-items: end; color: var(--muted-foreground) }
 .count .size { font-size: 3.2em; line-height: 1 }
 

@@ -12,7 +12,7 @@ pub view TopSuggestion(top: Suggestion) {
         <p class="why">
           if top.is_urgent {
             <Icon name={icons.zap}/>
-            "Teach next: a lesson depends on it"
+            "Teach next: a lesson needs it"
           } else {
             "Teach next: the most missed"
           }

@@ -55,6 +55,10 @@ view ControlRoom(tonight: Board, children: view()) {
         if tonight.suggestions.first() is some(top) {
           <TopSuggestion key={top.topic_id} top={top}/>
           <Queue rest={tonight.suggestions[1..]}/>
+        } else if tonight.enrolled == 0 {
+          <Quiet title="There are no learners yet">
+            "The coordinator adds classes under Setup, and then people under Learners."
+          </Quiet>
         } else if tonight.present == 0 {
           <Quiet title="Nobody is in the building">
             "Gaps light up here as tutors log arrivals."

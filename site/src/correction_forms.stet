@@ -15,6 +15,7 @@ pub view MovementForm(number: Int, logged: MovementFacts, on.save: Int) {
 
   people = @learner_list else return
 
+  // allow(unchecked-edit): An entry never changes, and the server refuses a second correction.
   <form on.submit={await on.save(await Server.corrections.correct_movement(number, form))}>
     <label>
       "Who"
@@ -51,6 +52,7 @@ pub view TeachingForm(number: Int, logged: TeachingFacts, on.save: Int) {
   class_choices = @class_list else return
   topic_choices = @topic_list else return
 
+  // allow(unchecked-edit): An entry never changes, and the server refuses a second correction.
   <form on.submit={await save(form)}>
     <label>
       "Topic"

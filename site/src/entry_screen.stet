@@ -1,6 +1,7 @@
 // One entry, with its earlier and later versions, and the forms that correct it.
 import locale
 import router
+import ../../src/log_lines { Line }
 import ../../src/logbook
 import ./correction_forms { MovementForm, StrikeOutForm, TeachingForm }
 import ./layout { Screen }
@@ -15,17 +16,8 @@ view EntryScreen(number: Int) at "/log/{number}" in Screen {
     <hgroup><h1>"Entry {number}"</h1><p>{locale.date(@line.evening, :full)}</p></hgroup>
     <a class="button" href="/log?date={@line.evening}">"Back to the log"</a>
   </header>
-  <div class="columns">
-    <ol class="list" aria-label="Versions">
-      for version in @shown.versions {
-        <li>
-          <div>
-            <small>"Entry {version.number}, logged by " <Byline line={version}/></small>
-            <LineText line={version}/>
-          </div>
-        </li>
-      }
-    </ol>
+  <div class="columns" style.align-items="start">
+    <Versions versions={@shown.versions}/>
     <div class="stack">
       if @line.replaced_by is some(newer) {
         <p class="alert">
@@ -59,5 +51,22 @@ view EntryScreen(number: Int) at "/log/{number}" in Screen {
         }
       }
     </div>
+  </div>
+}
+
+view Versions(versions: [Line]) {
+  <div class="card stack">
+    <h2>"What the log says"</h2>
+    <ol class="list">
+      for version in versions {
+        <li>
+          <div>
+            <LineText line={version}/>
+            <small>"Entry {version.number}, logged by " <Byline line={version}/></small>
+          </div>
+        </li>
+      }
+    </ol>
+    <small class="muted">"Every version stays in the log, and only the last one counts."</small>
   </div>
 }

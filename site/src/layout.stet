@@ -3,6 +3,7 @@ import router
 import widgets/dialog
 import widgets/toasts
 import ../../src/account
+import ../../src/time_zone
 import ./navigation { NavLink, TopBar }
 import ./sign_in { SignInAgain }
 import ./time_zone_screen { TimeZoneWarning }
@@ -24,7 +25,7 @@ pub view Layout(children: view()) {
 }
 
 pub view VisitorScreen(children: view()) in Layout {
-  <main class="flow narrow visitor">children()</main>
+  <main class="centered stack">children()</main>
 }
 
 // Goes around the screens that need an account, and keeps them up to date with everyone's entries.
@@ -43,6 +44,8 @@ pub view Shell(children: view()) in Layout {
 pub view Screen(children: view()) in Shell { <main class="flow">children()</main> }
 
 pub view SetupScreen(children: view()) in Screen {
+  live zone_name = await Server.time_zone.name()
+
   <h1>"Setup"</h1>
   <nav class="subnav" aria-label="Setup">
     <NavLink to="/setup/course">"Course"</NavLink>
@@ -50,6 +53,6 @@ pub view SetupScreen(children: view()) in Screen {
     <NavLink to="/setup/accounts">"Accounts"</NavLink>
     <NavLink to="/setup/time-zone">"Time zone"</NavLink>
   </nav>
-  <TimeZoneWarning/>
+  <TimeZoneWarning at_center={@zone_name}/>
   children()
 }

@@ -18,7 +18,7 @@ view LearnersScreen() at "/learners" in Screen {
   live columns = [
     data_table.column("details.name", "Name"),
     data_table.column("class_name", "Class", filter: true),
-    data_table.column("gap_count", "Gaps"),
+    data_table.column("gap_count", "Gaps", cell_class: "wide-only"),
     data_table.column("missed", "Missed topics", cell_class: "wrap", has_data: false),
     data_table.actions_column("Actions"),
   ]

@@ -10,11 +10,11 @@ import ./log_line { Byline, LineText }
 view LogScreen(edit date: Date? = none) at "/log" in Screen {
   live shown = await Server.logbook.page(@date)
   live columns = [
-    data_table.column("number", "Entry", width: 90),
     data_table.column("what", "What happened", cell_class: "wrap", also_shows: [
       "taught_to", "reason",
     ]),
     data_table.column("kind", "Kind", filter: true, cell_class: "wide-only"),
+    data_table.column("number", "Entry"),
     data_table.column("author", "Logged by"),
     data_table.actions_column("Actions", width: 96),
   ]

@@ -15,3 +15,4 @@
 .path .step-urgent_gap { --tone: var(--urgent-color); background: var(--urgent-background) }
 .path .step-to_come { --tone: var(--muted-foreground); background: none }
 .path .next { border: 1px dashed var(--primary) }
+h2 { margin: 1rem 0 0 }

@@ -15,8 +15,8 @@ pub view RecordView(shown: Record) {
     <div><dt>"Evenings attended"</dt><dd>"{shown.evenings.count(it => it.was_here)}"</dd></div>
     <div><dt>"Next lesson"</dt><dd>{shown.next_lesson else "None"}</dd></div>
   </dl>
-  <div class="columns">
-    <section class="wide">
+  <div class="with-aside">
+    <div class="stack">
       <h2>"To catch up on"</h2>
       if @missed.is_empty() { <p class="alert success">"All caught up."</p> }
       <ul class="list to-catch-up">
@@ -30,14 +30,14 @@ pub view RecordView(shown: Record) {
           <PathStep topic={topic} is_next={topic.title == shown.next_lesson}/>
         }
       </ol>
-    </section>
-    <section>
+    </div>
+    <div class="stack">
       <h2>"Attendance"</h2>
       if shown.evenings.is_empty() { <p class="empty">"No evenings have been logged yet."</p> }
       <ul class="list evenings">
         for evening in shown.evenings { <EveningRow evening={evening}/> }
       </ul>
-    </section>
+    </div>
   </div>
 }
 

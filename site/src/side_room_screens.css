@@ -1,6 +1,6 @@
 .groups { display: grid; grid-template-columns: repeat(auto-fill, minmax(min(16rem, 100%), 1fr)); gap: 1rem }
 .group { display: flex; flex-direction: column; align-items: start; gap: .75rem }
-.group h2 { margin: 0 }
+.group > * { margin: 0 }
 .group dl { display: flex; flex: 1; flex-direction: column; gap: .5rem 2.5rem }
 .group dt { color: var(--muted-foreground); font-size: .8rem }
 .group dd { margin: 0; font-weight: 500 }

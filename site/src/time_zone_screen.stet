@@ -27,12 +27,8 @@ view TimeZoneScreen() at "/setup/time-zone" in SetupScreen {
 }
 
 // In the wrong zone, the board could empty in the middle of an evening.
-pub view TimeZoneWarning() {
-  live saved = Server.time_zone.name()
-
-  if @saved is some(at_center)
-      and locale.zone_name() is some(on_device)
-      and at_center != on_device {
+pub view TimeZoneWarning(at_center: Str) {
+  if locale.zone_name() is some(on_device) and on_device != at_center {
     <p class="alert warning">
       <span>
         "The center is on {at_center} time, but this device is on {on_device} time. "
