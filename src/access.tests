@@ -1,15 +1,25 @@
+import calls { Edit }
 import server/access_test { Customer }
-import server/scenarios { anonymous }
+import server/scenarios { TestClient, anonymous }
 import server/two_worlds
 import ./account { signed_in }
+import ./classes { ClassDetails }
+import ./corrections
+import ./helpers { invite_learner, small_center }
+import ./learners { LearnerDetails }
 import ./main { play }
 import ./people { invited }
+import ./register
+import ./sample
+import ./teaching
+import ./time_zone
+import ./topics { TopicDetails }
 
 // This fails if a learner can see or change what's another's, or if anyone can use what's only for
 // a higher role. It finds each export by itself.
 test "each route keeps learners apart, and refuses the roles that it isn't for" with scenarios {
   set_time_limit(5m)
-  access_test.run(play, set_up_users, [:shared("/_calls/reset/*")])
+  access_test.run(with_course, set_up_users, [:shared("/_calls/reset/*")])
 }
 
 // This plays a scene twice, changing only a secret, and fails if any route then sends an outsider
@@ -24,7 +34,37 @@ test "only a coordinator can tell what someone's email address is" with scenario
       () => admin.post_call(Server.people.invite("Ann", "ann@example.com", :volunteer)),
       () => admin.post_call(Server.people.invite("Ann", "amy@example.com", :volunteer)),
     )
+
+    for outsider in [bo, anonymous()] { try_setup_calls(outsider) }
   })
+}
+
+test "a learner can't tell whether a classmate came, or what they were taught" with scenarios {
+  set_time_limit(10m)
+  two_worlds.run(play, worlds => {
+    center = small_center()
+    bo = center.sign_in("Bo")
+    (elm, money) = (center.class["Elm"], center.topic["Money"])
+    (ann_id, bo_id) = (center.learner["Ann"], center.learner["Bo"])
+    _ = worlds.secretly_either(
+      owner: center.tina,
+      outsiders: [bo, anonymous()],
+      () => {
+        center.arrive(["Ann"])
+        _ = center.catch_up("Time", ["Cy"])
+        center.tina.post_call(Server.teaching.log_lesson(elm, money, [ann_id, bo_id]))
+      },
+      () => center.tina.post_call(Server.teaching.log_lesson(elm, money, [bo_id])),
+    )
+
+    for outsider in [bo, anonymous()] { try_setup_calls(outsider) }
+  })
+}
+
+// The tests above can't make up arguments for these two by themselves.
+fn try_setup_calls(outsider: TestClient) {
+  expect outsider.send(Server.sample.load(false)) fails _
+  expect outsider.send(Server.time_zone.update(Edit.of("UTC", "Asia/Tokyo"))) fails _
 }
 
 // Each role is refused everything but these, so a route that's added later is tested too.
@@ -57,10 +97,23 @@ const staff_only: List<Text> = [
   "/_calls/topics/*",
 ]
 
+// Every learner sees the same course, so it's made once for the server.
+fn with_course(scene: fn()) {
+  play(() => {
+    admin = signed_in("admin")
+    var needs = List<TopicId>()
+    for title in ["Adding", "Multiplying", "Dividing"] {
+      needs.push(admin.send(Server.topics.add(TopicDetails { title, needs })))
+    }
+
+    scene()
+  })
+}
+
 // This is called for each of two learners, on one server.
 fn set_up_users(name: Str) -> Customer {
   admin = signed_in("admin")
-  ((learner, _), (signed_out, _)) = (invited(name), invited("old-{name}"))
+  (learner, (signed_out, _)) = (learner_with_history(admin, name), invited("old-{name}"))
   expect signed_out.post("/_calls/sign_out", "").status() == 204
   (tutor, _) = invited("tutor-{name}", :tutor)
   (volunteer, _) = invited("volunteer-{name}", :volunteer)
@@ -76,4 +129,14 @@ fn set_up_users(name: Str) -> Customer {
     ],
     leavers: [(leaver, admin.new_call(Server.people.set_disabled(leaver_id, true)))],
   }
+}
+
+fn learner_with_history(admin: TestClient, name: Str) -> TestClient {
+  topic_ids = admin.send(Server.topics.list()).map(it => it.id)
+  class_id = admin.send(Server.classes.add(ClassDetails { name: "{name}'s class", room: "Hall" }))
+  id = admin.send(Server.learners.add(LearnerDetails { name, class_id }))
+  _ = admin.send(Server.register.arrive(id))
+  _ = admin.send(Server.teaching.log_lesson(class_id, topic_ids[0], [id]))
+  _ = admin.send(Server.teaching.log_catch_up(topic_ids[1], [id]))
+  invite_learner(admin, id, name)
 }
