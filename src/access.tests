@@ -1,10 +1,11 @@
 import calls { Edit }
+import time
 import server/access_test { Customer }
 import server/scenarios { TestClient, anonymous }
 import server/two_worlds
 import ./account { signed_in }
 import ./classes { ClassDetails }
-import ./corrections
+import ./corrections { MovementFacts }
 import ./helpers { invite_learner, small_center }
 import ./learners { LearnerDetails }
 import ./main { play }
@@ -136,6 +137,9 @@ fn learner_with_history(admin: TestClient, name: Str) -> TestClient {
   class_id = admin.send(Server.classes.add(ClassDetails { name: "{name}'s class", room: "Hall" }))
   id = admin.send(Server.learners.add(LearnerDetails { name, class_id }))
   _ = admin.send(Server.register.arrive(id))
+  departure = admin.send(Server.register.leave(id))
+  facts = MovementFacts { learner_id: id, direction: :left, time: time.time_of_day(Moment.epoch()) }
+  _ = admin.send(Server.corrections.correct_movement(departure, facts, "Wrong time"))
   _ = admin.send(Server.teaching.log_lesson(class_id, topic_ids[0], [id]))
   _ = admin.send(Server.teaching.log_catch_up(topic_ids[1], [id]))
   invite_learner(admin, id, name)

@@ -1,8 +1,10 @@
+import calls
 import tasks
 import test_tabs { BrowserTab, css }
-import server/scenarios { becomes_true, wait }
+import server/scenarios { becomes_true, kill, start, wait }
 import ./helpers { at_center }
 import ./register
+import ./learners
 
 pub fn ranking_on(tab: BrowserTab) -> List<Text> { tab.texts(css(".topic")) }
 
@@ -56,5 +58,44 @@ test "two tutors who log the same arrival at once count one person" with scenari
       center.leave("Ann")
       expect center.admin.send(Server.board.tonight()).present == 0
     })
+  })
+}
+
+test "a display that's left on picks up again after the server restarts" with scenarios, test_tabs {
+  at_center(center => {
+    center.start_evening()
+    wall = center.admin.open_tab("/display")
+    kill()
+    wait(10s)
+    start([])
+    _ = center.catch_up("Division", ["Bo", "Ed"])
+    expect becomes_true(1m, () => ranking_on(wall) == ["Money", "Time"])
+  })
+}
+
+test "the board says so when everyone here is caught up" with scenarios, test_tabs {
+  at_center(center => {
+    center.arrive(["Ann"])
+    _ = center.teach("Elm", "Money", ["Ann"])
+    expect center.admin.open_tab("/board").is_visible("Everyone here is caught up")
+  })
+}
+
+test "gaps follow a learner who changes class, and one who withdraws isn't counted"
+    with scenarios, test_tabs {
+  at_center(center => {
+    center.start_evening()
+    listed = center.admin.send(Server.learners.list())
+    for learner in listed[..2] {
+      class_id = if learner.details.name == "Ann" { center.class["Oak"] } else { none }
+      change =
+        calls.Edit.of(learner.details, learners.LearnerDetails { ..learner.details, class_id })
+      _ = center.admin.send(Server.learners.update(learner.id, change))
+    }
+
+    // Ann is now in Oak, which hasn't covered Time, and Bo has withdrawn.
+    tab = center.admin.open_tab("/board")
+    expect ranking_on(tab) == ["Money", "Division"] and figures_on(tab) == ["3 of 4", "3", "0"]
+    expect center.arrive(["Bo"]) fails e and e.message == "Bo has withdrawn from the course."
   })
 }

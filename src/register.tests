@@ -53,3 +53,16 @@ test "a volunteer can't take the register" with scenarios {
       and e.message == "Only a tutor can do that."
   })
 }
+
+test "two tutors who tap the same name see one person, and no error" with scenarios, test_tabs {
+  at_center(center => {
+    (slow, quick) = (center.tina.open_tab("/register"), center.admin.open_tab("/register"))
+    slow.set_network(:late_request(2s))
+    slow.click("Ann arrived")
+    quick.click("Ann arrived")
+    wait(5s)
+    for tab in [slow, quick] {
+      expect tab.is_visible("Ann is here.") and tab.is_visible("Elm 1 of 3")
+    }
+  })
+}

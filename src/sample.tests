@@ -27,3 +27,18 @@ test "a real center can take the course without the made-up people" with scenari
     expect admin.send(Server.time_zone.name()) == "Europe/London"
   })
 }
+
+test "in the sample, the largest group waits behind five that are needed next"
+    with scenarios, test_tabs {
+  play(() => {
+    admin = signed_in("admin")
+    scenarios.wait(each(10h, 15h))  // The second is just after midnight.
+    admin.send(Server.sample.load(true))
+    tab = admin.open_tab("/board")
+    expect tab.texts(css(".topic"))
+      == ["Dividing", "Fractions", "Place value", "Multiplying", "Decimals", "Time and timetables"]
+    expect tab.texts(css(".size")) == ["4", "3", "1", "1", "1", "6"]
+    expect tab.texts(css(".queue .urgent .place")) == ["2", "3", "4", "5"]
+    expect tab.is_visible("And 3 more topics")
+  })
+}

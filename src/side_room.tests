@@ -4,6 +4,8 @@ import ./board { figures_on, ranking_on }
 import ./gap_map { lamps_on }
 import ./helpers { at_center }
 import ./people { invited }
+import ./logbook
+import ./teaching
 
 test "a catch-up puts out its lamps on the board, and the next group rises"
     with scenarios, test_tabs {
@@ -55,5 +57,28 @@ test "a gap is counted as closed once, and only on the evening that it was" with
     expect center.admin.send(Server.board.tonight()).closed_gaps == 1
     wait(24h)
     expect center.admin.send(Server.board.tonight()).closed_gaps == 0
+  })
+}
+
+test "a catch-up is logged once, whatever the network does" with scenarios, test_tabs {
+  at_center(center => {
+    center.start_evening()
+    phone = center.tina.open_tab("/side-room/{center.topic["Division"]}")
+    phone.set_network(each(:lost_request(1), :lost_reply(1), :repeat(5s)))
+    phone.click("Log the catch-up for 2 people")
+    wait(45s)
+    expect phone.address() == "/side-room"
+    expect center.tina.send(Server.logbook.page()).lines.count(it => it.kind is :catch_up) == 1
+  })
+}
+
+test "a catch-up is logged once, even if the server crashes or its disk fails" with scenarios {
+  set_time_limit(5m)
+  at_center(center => {
+    same_call = center.tina.with_header("idempotency-key", "the-catch-up")
+    logging = Server.teaching.log_catch_up(center.topic["Money"], [center.learner["Bo"]])
+    _ = simulate(() => same_call.post_call(logging))
+    expect same_call.send(logging) == 1
+    expect center.tina.send(Server.logbook.page()).lines.size == 1
   })
 }
