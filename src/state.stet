@@ -1,5 +1,7 @@
-// What the server saves, and the rules that it follows. Rows are held in memory, and each change is
-// synced to a log on disk before the reply is sent.
+// What the server saves. Rows are held in memory, and each change is synced to disk before the
+// reply is sent.
+part rules
+
 import time { Date }
 import server/members
 import server/private_rows { Private, Reader }
@@ -158,44 +160,26 @@ pub State is saved_state.Stored {
   // This runs after every change, whichever mutation made it. If a rule is broken, nothing is
   // saved. `stet prove` shows that no mutation can break one that has a `proved require`.
   fn rules(before: State, after: State, edit tx: saved_state.Tx) {
-    State { names, zone_name, topics, classes, plans, learners, log, last_id: _ } = after
-    is_volunteer = tx.role >= Role.volunteer.rank()
+    reader = private_rows.read_as(center)
     is_tutor = tx.role >= Role.tutor.rank()
     is_coordinator = tx.role >= Role.coordinator.rank()
 
-    only_own_name = names.all_changes(before.names, (member_id, _, _) => member_id == tx.user_id)
-    tx.guard_rule("only a coordinator sets someone else's name", only_own_name or is_coordinator)
-
-    same_setup = zone_name == before.zone_name
-      and topics == before.topics
-      and classes.all_changes(before.classes, (_, _, _) => false)
-      and learners.all_changes(before.learners, (_, _, _) => false)
-    kept_setup =
-      tx.keeps_rule("only a coordinator sets up the center", is_coordinator or same_setup)
+    may_set_up = is_coordinator or has_same_setup(before, after)
+    kept_setup = tx.keeps_rule("only a coordinator sets up the center", may_set_up)
     proved require kept_setup
 
-    same_plans = plans.all_changes(before.plans, (_, _, _) => false)
+    same_plans = after.plans.all_changes(before.plans, (_, _, _) => false)
     kept_plans = tx.keeps_rule("only a tutor chooses a next lesson", is_tutor or same_plans)
     proved require kept_plans
 
-    keeps_logged = before.topics.all(
-      topic => topics.any(it => it.id == topic.id) or not after.has_taught(topic.id)
-    )
-      and classes.all_changes(
-        before.classes,
-        (id, _, row) => row is not none or not after.has_had_lessons(id),
-      )
-    tx.guard_rule("a topic or a class that's in the log is never removed", keeps_logged)
-
-    nobody_removed = learners.all_changes(before.learners, (_, _, row) => row is not none)
+    nobody_removed = after.learners.all_changes(before.learners, (_, _, row) => row is not none)
     kept_learners = tx.keeps_rule("a learner is never removed", nobody_removed)
     proved require kept_learners
 
-    only_grows = log.all_old_rows(before.log, _ => false)
+    only_grows = after.log.all_old_rows(before.log, _ => false)
     kept_log = tx.keeps_rule("no entry is ever changed or removed", only_grows)
     proved require kept_log
 
-    reader = private_rows.read_as(center)
     is_signed = all_new_entries(before, after, reader, entry => {
       entry.author_id == tx.user_id and entry.logged_at == tx.now
     })
@@ -203,32 +187,23 @@ pub State is saved_state.Stored {
     kept_signed = tx.keeps_rule("an entry says who logged it and when", is_signed)
     proved require kept_signed
 
-    suits_role = all_new_entries(before, after, reader, entry => {
-      is_tutor or (is_volunteer and entry.event.is_catch_up())
-    })
-
+    suits_role = all_new_entries(before, after, reader, entry => may_log(tx.role, entry.event))
     kept_roles = tx.keeps_rule("a volunteer logs only catch-ups, and a learner nothing", suits_role)
     proved require kept_roles
 
     is_known = all_new_entries(before, after, reader, entry => after.knows(entry.event))
     tx.guard_rule("an entry names only learners, classes and topics that exist", is_known)
+    tx.guard_rule("a logged topic or class is never removed", keeps_what_is_logged(before, after))
 
-    // An entry that was made while the clock or the zone was wrong can still be struck out.
-    has_happened = all_new_entries(before, after, reader, entry => {
-      entry.is_strike_out() or not after.is_in_future(entry.evening, entry.event, tx.now)
-    })
+    is_past = all_new_entries(before, after, reader, entry => has_happened(after, entry))
+    tx.guard_rule("nothing is logged before it happens", is_past)
 
-    tx.guard_rule("nothing is logged before it happens", has_happened)
+    is_fair =
+      all_new_entries(before, after, reader, it => corrects_fairly(after, reader, tx.role, it))
+    tx.guard_rule("a correction replaces a like entry that its author may correct", is_fair)
 
-    corrects_fairly = all_new_entries(before, after, reader, entry => {
-      number = entry.replaces() else return true
-      stored = log.get(number) else return false
-      original = stored.read(reader) else return false
-      is_own_catch_up = original.author_id == tx.user_id and original.event.is_catch_up()
-      number < entry.number and entry.can_replace(original) and (is_tutor or is_own_catch_up)
-    })
-
-    tx.guard_rule("a correction replaces a like entry that its author may correct", corrects_fairly)
+    only_own_name = after.names.all_changes(before.names, (id, _, _) => id == tx.user_id)
+    tx.guard_rule("only a coordinator sets someone else's name", only_own_name or is_coordinator)
   }
 
   // These hold of all the rows, so a new release also tests them on the rows that it starts with.
@@ -237,16 +212,4 @@ pub State is saved_state.Stored {
     kept_order = checks.keeps_rule("a topic comes after everything that it needs", is_in_order)
     proved require kept_order
   }
-}
-
-inline fn all_new_entries(
-  before: State,
-  after: State,
-  reader: Reader,
-  rule: fn(Entry) -> Bool,
-) -> Bool {
-  after.log.all_changes(before.log, (_, _, row) => {
-    stored = row else return true
-    stored.read(reader) is some(entry) and rule(entry)
-  })
 }

@@ -1,0 +1,49 @@
+// What each rule in `State.rules` tests. Each compares the State before a change and after it.
+part of state
+
+inline fn has_same_setup(before: State, after: State) -> Bool {
+  // A new table won't compile until it's listed here, so it can't be overlooked.
+  State { zone_name, topics, classes, learners, names: _, plans: _, log: _, last_id: _ } = after
+  zone_name == before.zone_name
+    and topics == before.topics
+    and classes.all_changes(before.classes, (_, _, _) => false)
+    and learners.all_changes(before.learners, (_, _, _) => false)
+}
+
+fn keeps_what_is_logged(before: State, after: State) -> Bool {
+  removed = before.topics.filter(topic => not after.topics.any(it => it.id == topic.id))
+  if removed.any(topic => after.has_taught(topic.id)) { return false }
+  after.classes.all_changes(before.classes, (id, _, row) => {
+    row is not none or not after.has_had_lessons(id)
+  })
+}
+
+fn may_log(rank: Int, event: Event) -> Bool {
+  rank >= Role.tutor.rank() or (rank >= Role.volunteer.rank() and event.is_catch_up())
+}
+
+// An entry that was made while the clock or the zone was wrong can still be struck out.
+fn has_happened(db: State, entry: Entry) -> Bool {
+  entry.is_strike_out() or not db.is_in_future(entry.evening, entry.event, entry.logged_at)
+}
+
+fn corrects_fairly(db: State, reader: Reader, rank: Int, entry: Entry) -> Bool {
+  number = entry.replaces() else return true
+  stored = db.log.get(number) else return false
+  original = stored.read(reader) else return false
+  is_own_catch_up = original.author_id == entry.author_id and original.event.is_catch_up()
+  may_correct = rank >= Role.tutor.rank() or is_own_catch_up
+  number < entry.number and entry.can_replace(original) and may_correct
+}
+
+inline fn all_new_entries(
+  before: State,
+  after: State,
+  reader: Reader,
+  rule: fn(Entry) -> Bool,
+) -> Bool {
+  after.log.all_changes(before.log, (_, _, row) => {
+    stored = row else return true
+    stored.read(reader) is some(entry) and rule(entry)
+  })
+}
