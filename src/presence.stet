@@ -4,6 +4,12 @@ import ./roll { LearnerId }
 
 // Returns the movements that count, in the order that they were logged.
 pub fn movements(log: [Entry]) -> List<Movement> {
+  claim every moved: Movement {
+    result.has(moved) == any entry in log {
+      entries.counts(log, entry) and entry.event == :movement(moved)
+    }
+  }
+
   entries.standing(log).filter_map(entry => match entry.event {
     :movement(moved) => some(moved)
     :teaching(_) => none

@@ -11,6 +11,10 @@ pub data Group { topic: Topic, position: Size, learners: List<Learner>, is_urgen
 
 // Returns the learners who are in the building, each of them once.
 pub fn present(learners: [Learner], evening: [Movement]) -> List<Learner> {
+  // However many arrivals are logged, they never add up to more people than there are.
+  claim result.size <= learners.size
+  claim every learner in result { presence.is_here(evening, learner.id) }
+
   learners.filter(learner => learner.class_id is not none and presence.is_here(evening, learner.id))
 }
 
