@@ -1,0 +1,82 @@
+#!/usr/bin/env python3
+"""Gives the built server a large center's year of teaching, and checks the board and its speed."""
+import http.client
+import json
+import os
+import subprocess
+import time
+import uuid
+
+CLASSES, CLASS_SIZE, TOPICS, REPEATS = 10, 20, 40, 5
+PORT = int(os.environ["PORT"])
+SETTINGS = {"ADMIN_EMAIL": "admin@example.com", "ADMIN_PASSWORD": uuid.uuid4().hex, "DATA": "data"}
+
+
+class Coordinator:
+    def __init__(self):
+        self.connection = http.client.HTTPConnection("127.0.0.1", PORT, timeout=30)
+        self.headers = {"Content-Type": "application/json", "Origin": f"http://127.0.0.1:{PORT}"}
+        self.call("account/sign_in", email=SETTINGS["ADMIN_EMAIL"], password=SETTINGS["ADMIN_PASSWORD"])
+
+    def call(self, export, **arguments):
+        headers = {**self.headers, "Idempotency-Key": uuid.uuid4().hex}
+        self.connection.request("POST", f"/_calls/{export}", json.dumps(arguments), headers)
+        reply = self.connection.getresponse()
+        body = reply.read()
+        assert reply.status == 200, (export, reply.status, body)
+        if cookies := reply.headers.get_all("Set-Cookie"):
+            self.headers["Cookie"] = "; ".join(cookie.split(";")[0] for cookie in cookies)
+        return json.loads(body)
+
+
+def sign_in_once_started():
+    for _ in range(300):
+        try:
+            return Coordinator()
+        except ConnectionRefusedError:
+            time.sleep(0.1)
+    raise TimeoutError("the server didn't start")
+
+
+def add_class(user, name, topics):
+    """Everyone arrives, and each topic has been missed by one of them."""
+    class_id = user.call("classes/add", details={"name": name, "room": "Hall"})
+    members = [
+        user.call("learners/add", details={"name": f"{name}, seat {seat}", "class_id": class_id})
+        for seat in range(CLASS_SIZE)
+    ]
+    for member in members:
+        user.call("register/arrive", id=member)
+    for position, topic in list(enumerate(topics)) * REPEATS:
+        taught = [member for member in members if member != members[position % CLASS_SIZE]]
+        user.call("teaching/log_lesson", class_id=class_id, topic_id=topic, learner_ids=taught)
+
+
+def check_board(user):
+    started = time.monotonic()
+    board = user.call("board/tonight")
+    seconds = time.monotonic() - started
+    print(f"The board took {seconds * 1000:.0f} ms.")
+    assert board["present"] == CLASSES * CLASS_SIZE
+    assert [group["size"] for group in board["suggestions"]] == [CLASSES] * TOPICS
+    assert seconds < 2, "a display asks for the board every two seconds"
+
+
+server = subprocess.Popen([os.environ["PROGRAM"]], env={**os.environ, **SETTINGS}, stderr=subprocess.DEVNULL)
+try:
+    coordinator = sign_in_once_started()
+    # The building empties at midnight, so this picks a zone where it's about noon.
+    zone = f"Etc/GMT{time.gmtime().tm_hour - 12:+d}"
+    coordinator.call("sample/load", with_people=False, zone_name=zone)
+    course = [topic["id"] for topic in coordinator.call("topics/list")]
+    for number in range(len(course), TOPICS):
+        course.append(coordinator.call("topics/add", details={"title": f"Topic {number}", "needs": course[-1:]}))
+
+    # Every class's next lesson is this one, which makes the board follow a long chain of needs.
+    coordinator.call("topics/add", details={"title": "Last", "needs": course[-1:]})
+    for number in range(CLASSES):
+        add_class(coordinator, f"Class {number}", course)
+    check_board(coordinator)
+finally:
+    server.terminate()
+    server.wait()
