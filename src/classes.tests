@@ -3,7 +3,7 @@ import server/scenarios
 import ./account { signed_in }
 import ./main { play }
 
-test "a coordinator adds and edits classes, which can't share a name" with scenarios, test_tabs {
+test "a coordinator adds, edits and removes classes, with no name twice" with scenarios, test_tabs {
   play(() => {
     tab = signed_in("admin").open_tab("/setup/classes")
     for name in ["Oak", "Elm", "oak "] {
@@ -18,5 +18,9 @@ test "a coordinator adds and edits classes, which can't share a name" with scena
     tab.click("Save")
     expect tab.texts(css(".list strong")) == ["Elm", "Oak"]
     expect tab.texts(css(".list small")) == ["Hall", "Room 2"]
+
+    tab.click("Remove Elm")
+    tab.click("Remove it")
+    expect tab.texts(css(".list strong")) == ["Oak"]
   })
 }

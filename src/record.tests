@@ -1,7 +1,9 @@
 import test_tabs { css }
+import time
 import server/scenarios { wait }
 import ./corrections
 import ./helpers { at_center }
+import ./learners
 
 test "a record has the learner's gaps, most pressing first, and each of their evenings"
     with scenarios, test_tabs {
@@ -47,5 +49,19 @@ test "what has been struck out stays in a record, but isn't attendance" with sce
     expect tab.texts(css("del")) == ["Arrived at 9:00 AM", "Lesson on Money"]
     expect tab.texts(css(".stats dd")) == ["0 of 5", "0", "0", "Money"]
     expect not tab.screen().contains("Cy")
+  })
+}
+
+test "an arrival that's given to someone else moves from one record to the other" with scenarios {
+  at_center(center => {
+    center.arrive(["Bo"])
+    (ann, bo) = (center.learner["Ann"], center.learner["Bo"])
+    eight = time.TimeOfDay { hour: 8, minute: 0, second: 0, ms: 0 }
+    facts = corrections.MovementFacts { learner_id: ann, direction: :arrived, time: eight }
+    _ = center.tina.send(Server.corrections.correct_movement(1, facts, "Wrong name"))
+
+    expect center.tina.send(Server.learners.record_of(ann)).evenings[0].notes == [:arrived(eight)]
+    evening = copy center.tina.send(Server.learners.record_of(bo)).evenings[0]
+    expect not evening.was_here and evening.notes.is_empty() and evening.taken_back.size == 1
   })
 }

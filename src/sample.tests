@@ -28,6 +28,18 @@ test "a real center can take the course without the made-up people" with scenari
   })
 }
 
+test "after taking the course, the coordinator is told what to add next" with scenarios, test_tabs {
+  play(() => {
+    tab = signed_in("admin").open_tab("/")
+    tab.click("Start with this course")
+    expect tab.is_visible("There are no learners yet")
+    tab.click("Register")
+    expect tab.is_visible("The coordinator hasn't added any classes yet.")
+    tab.click("Learners")
+    expect tab.is_visible("Add a class first")
+  })
+}
+
 test "in the sample, the largest group waits behind five that are needed next"
     with scenarios, test_tabs {
   play(() => {

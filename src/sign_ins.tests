@@ -43,8 +43,9 @@ test "a sign-in that's removed sees nothing, until it's given to the right learn
     with scenarios, test_tabs {
   at_center(center => {
     (admin, tab) = (center.admin, center.sign_in("Ann").open_tab("/"))
-    seen = admin.send(Server.sign_ins.of_learner(center.learner["Ann"])) else never
-    admin.send(Server.sign_ins.remove(Seen.of(seen)))
+    office = admin.open_tab("/learners/{center.learner["Ann"]}")
+    office.click("Remove sign-in")
+    office.click("Remove it")
     expect becomes_true(5s, () => not tab.screen().contains("Ann"))
 
     admin.send(Server.sign_ins.invite(center.learner["Bo"], "ann@example.com"))

@@ -1,6 +1,7 @@
 import test_tabs { css }
-import server/scenarios { TestClient }
+import server/scenarios { TestClient, wait }
 import ./account { signed_in }
+import ./helpers { at_center }
 import ./main { play }
 
 fn titles(staff: TestClient) -> List<Text> {
@@ -45,5 +46,20 @@ test "no move, edit or removal leaves a topic ahead of one that it needs" with s
 
     admin.send(Server.topics.move(money, fractions))
     expect titles(admin) == ["Division", "Money", "Fractions"]
+  })
+}
+
+test "a topic can be moved up the list, but not above one that it needs" with scenarios, test_tabs {
+  at_center(center => {
+    tab = center.admin.open_tab("/setup/course")
+    for _ in 0..2 {
+      tab.press_in("Move topic Fractions", "space")
+      for key in ["arrowup", "space"] { tab.press(key) }
+      wait(2s)
+    }
+
+    expect tab.texts(css(".topic-row strong"))
+      == ["Money", "Division", "Fractions", "Time", "Percentages"]
+    expect tab.screen().contains("Fractions needs Division, so it has to come after it.")
   })
 }
