@@ -23,6 +23,8 @@ test "the board gathers names across classes, and puts what's needed next first"
     expect tab.texts(css(".share li")) == ["Bo", "Ed"]
     expect tab.texts(css(".share p")) == ["Needed for Fractions"]
     expect tab.texts(css(".queue .names")) == ["Ann, Bo, Di", "Ann"]
+    expect tab.texts(css(".why")) == ["Teach next: a lesson needs it"]
+    expect tab.texts(css(".urgent .topic")) == ["Division"]
   })
 }
 
@@ -38,6 +40,7 @@ test "the board follows people as they come and go, and is empty the next day"
     for name in ["Bo", "Cy"] { center.leave(name) }
     expect becomes_true(5s, () => ranking_on(tab) == ["Money", "Division", "Time"])
     expect figures_on(tab) == ["3 of 5", "4", "0"]
+    expect tab.texts(css(".why")) == ["Teach next: the most missed"]
 
     tab.hide()
     wait(15h)

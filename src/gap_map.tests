@@ -27,5 +27,12 @@ test "each person here has a lamp for each topic, which is lit if they missed it
     expect tab.texts(css(".person")) == ["Ann", "Bo", "Di", "Ed"]
     expect tab.texts(css("tbody th")) == ["Money", "Division", "Time", "Fractions", "Percentages"]
     expect lamps_on(tab) == ["xxxo", "o!ox", "xo[next]", "[next]..", "...."]
+
+    // Each lamp is drawn as what it's read out as, and stands under its own class's name.
+    for (look, symbols) in [("urgent_gap", "!"), ("gap", "xxxxx"), ("received", "oooo")] {
+      expect tab.texts(css(".cell .lamp-{look}")).map(it => Text(symbol(it))).join("") == symbols
+    }
+
+    expect tab.texts(css("[colspan='2']")) == ["Elm", "Oak", "Next", "Next"]
   })
 }

@@ -15,6 +15,7 @@ test "a catch-up puts out its lamps on the board, and the next group rises"
     expect phone.texts(css(".group h2")) == ["Division", "Money", "Time"]
     expect phone.texts(css(".group .size")) == ["2 people", "3 people", "1 person"]
     expect phone.texts(css(".group dd")) == ["Bo", "Ed", "Ann, Bo", "Di", "Ann"]
+    expect phone.texts(css(".group:has(.urgent) h2")) == ["Division"]
 
     phone.click("Take the Division group")
     phone.click("Log the catch-up for 2 people")

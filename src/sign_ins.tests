@@ -4,6 +4,7 @@ import ./account { mailed_code, signed_in }
 import ./helpers { at_center }
 import ./people
 import ./reset
+import ./learners
 
 test "an invited learner sees their own gaps go, and nothing of anyone else"
     with scenarios, test_tabs {
@@ -60,5 +61,16 @@ test "a learner can be invited afresh once their invitation is withdrawn" with s
     invitee = copy (admin.send(Server.people.list()).first_where(it => it.is_invited) else never)
     admin.send(Server.people.withdraw(invitee.id))
     expect center.sign_in("Ann").send(Server.account.my_record())?.name == "Ann"
+  })
+}
+
+test "a learner's new name reaches their account, which stays theirs" with scenarios {
+  at_center(center => {
+    ann = center.sign_in("Ann")
+    listed = copy center.admin.send(Server.learners.list())[0]
+    renamed = learners.LearnerDetails { ..listed.details, name: "Anna" }
+    _ = center.admin.send(Server.learners.update(listed.id, calls.Edit.of(listed.details, renamed)))
+    expect ann.send(Server.account.me()).name == "Anna"
+    expect ann.send(Server.account.my_record())?.name == "Anna"
   })
 }
