@@ -7,7 +7,7 @@
 - **Must a learner ever be erased?** Nothing leaves the log, so someone who stops coming is withdrawn, and can be renamed, but can't be deleted.
 
 ## Rules that always hold
-Who may see and do what. Each role may also do all that the one above it may, apart from having a learner's record.
+Who may see and do what. A tutor may also do all that a volunteer may, and a coordinator all that a tutor may.
 
 | Person | May |
 |-|-|
@@ -27,3 +27,20 @@ Who may see and do what. Each role may also do all that the one above it may, ap
 - An entry never names a learner, a class or a topic that doesn't exist.
 - A topic comes after everything that it needs, so prerequisites never go round in a circle.
 - An account belongs to at most one learner.
+
+## Other rules that a user would notice
+- An evening is one date in the center's time zone. At midnight there, everyone counts as having gone home.
+- Only arrivals and departures decide who is in the building, and the latest by its time wins. Being named in a lesson or a catch-up counts as attending that evening, but doesn't put someone on the board.
+- An arrival that's logged twice stays in the log twice, and the learner is here until they leave or both are struck out.
+- Someone who has left is only logged in again by Back in, so a screen that's out of date can't do it. Nobody can be logged out who hasn't been logged that evening.
+- Of two groups that tie, the earlier topic in the course goes first. The board shows the first six, and the side room shows them all.
+- A catch-up doesn't count as a class covering a topic. Sitting in on another class's lesson counts as receiving it.
+- A lesson or a catch-up names at least one person. A lesson can be logged for an earlier evening, and a catch-up can be corrected to one.
+- The forms for a lesson and a catch-up tick whoever is here when they open, and later arrivals aren't ticked for you.
+- "Closed tonight" counts the gaps that would be open without tonight's catch-ups, including those of people who have gone home.
+- A correction needs a reason, and has to change something. A strike-out can be put back. An arrival or a departure can't be moved to another evening.
+- A learner sees what has been taken back about them, but not the reason, which may name someone else.
+- A learner is in one class. If they move or join late, they keep what they've been taught, and have a gap for all else that the class has covered. One who is withdrawn has no gaps, isn't counted, and can still sign in.
+- No two learners, classes or topics share a name. A topic or a class can be removed only while nothing uses it.
+- A learner can't be invited at the address of another learner or of one of the staff. Removing a sign-in hides the record from that account at once.
+- The sample can only be loaded into an empty center, and sets the time zone to the coordinator's. Its entries are in the coordinator's name, and stay for good.
