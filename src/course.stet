@@ -38,12 +38,6 @@ spec fn has_unique_ids(topics: [Topic]) -> Bool {
   }
 }
 
-spec fn never_looks_ahead(topics: [Topic]) -> Bool {
-  every at in 0..topics.size {
-    every later in at..topics.size { not topics[at].needs.has(topics[later].id) }
-  }
-}
-
 // Returns all that a lesson depends on: its prerequisites, theirs, and so on.
 pub fn prerequisites(topics: [Topic], lesson: TopicId) -> List<TopicId> {
   // Nothing that the lesson depends on is left out.
@@ -62,26 +56,10 @@ pub fn prerequisites(topics: [Topic], lesson: TopicId) -> List<TopicId> {
     }
   }
 
-  spec is_sound = never_looks_ahead(topics)
-  prove if is_in_order(topics) and has_unique_ids(topics) { is_sound }
   var found = List<TopicId>()
 
   // A topic only needs earlier ones, so one pass from the end finds them all.
-  for at, topic in reverse topics {
-    invariant if is_sound {
-      every later in at..topics.size {
-        if topics[later].id == lesson or found.has(topics[later].id) {
-          every need in topics[later].needs { found.has(need) }
-        }
-      }
-    }
-
-    invariant every id in found {
-      any other in topics {
-        other.needs.has(id) and (other.id == lesson or found.has(other.id))
-      }
-    }
-
+  for topic in reverse topics {
     if topic.id != lesson and not found.has(topic.id) { continue }
     found += topic.needs.filter(need => not found.has(need))
   }

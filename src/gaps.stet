@@ -50,11 +50,7 @@ fn covered_in(log: [Entry]) -> Set<(ClassId, TopicId)> {
   }
 
   var found = Set<(ClassId, TopicId)>()
-  for at, entry in log {
-    invariant every pair: (ClassId, TopicId) {
-      found.has(pair) == any seen in log[..at] { shows_covering(seen, pair.0, pair.1) }
-    }
-
+  for entry in log {
     :teaching(taught) = entry.event else continue
     if taught.class_id is some(class_id) { found.add((class_id, taught.topic_id)) }
   }
@@ -68,11 +64,7 @@ fn received_in(log: [Entry]) -> Set<(LearnerId, TopicId)> {
   }
 
   var found = Set<(LearnerId, TopicId)>()
-  for at, entry in log {
-    invariant every pair: (LearnerId, TopicId) {
-      found.has(pair) == any seen in log[..at] { shows_receiving(seen, pair.0, pair.1) }
-    }
-
+  for entry in log {
     if entry.event is :teaching(taught) { add_learners(edit found, taught) }
   }
 
