@@ -63,6 +63,12 @@
 .badge.gap.urgent { background: var(--urgent-background); color: var(--urgent-color) }
 
 /* The panels on the board */
-.board-panel { padding: 1em 1.25em; border: 1px solid #1c2638; border-radius: .7em; background-color: #0b111d }
+.board-panel {
+  --panel-color: #0b111d;
+  padding: 1em 1.25em;
+  border: 1px solid #1c2638;
+  border-radius: .7em;
+  background-color: var(--panel-color);
+}
 .control-room :is(h1, h2, h3) { margin-top: 0 }
 .board-panel .eyebrow { font-size: .8em }

@@ -4,6 +4,7 @@ table { width: 100%; height: 100%; border: 0; font-size: 1em }
 tr, th, td { height: auto; padding: 0; border: 0; background: none; font-size: 1em; vertical-align: middle }
 th { color: var(--muted-foreground); font-weight: 400; white-space: nowrap }
 
+.corner, tbody th { position: sticky; inset-inline-start: 0; z-index: 1; background: var(--panel-color) }
 .corner { width: 1%; vertical-align: top }
 .gutter { width: .9em; min-width: .9em }
 .class-name { border-bottom: 1px solid #ffffff26; color: var(--foreground); font-weight: 600; text-align: center }

@@ -9,9 +9,23 @@ table meaning(lamp: Lamp) -> Str {
   :to_come        => "Still to come"
 }
 
+// The panel is about this many lamps wide, and the topics' titles take up some of that.
+const panel_width = 30
+const titles_width = 8
+
 pub view LampGrid(map: GapMap) {
+  // The grid shrinks on a busy night, since nobody scrolls a screen on the wall.
+  live people = map.classes.sum(class => class.columns.size)
+  live percent = min(100, 100 * panel_width / (titles_width + @people))
+
   <section class="board-panel map">
-    <div class="scroller" tabindex="0" role="group" aria-label="Who missed what">
+    <div
+      class="scroller"
+      style.font-size="max(10px, {@percent}%)"
+      tabindex="0"
+      role="group"
+      aria-label="Who missed what"
+    >
       <table>
         <thead>
           <tr>

@@ -12,6 +12,7 @@
 .path small { color: var(--tone); font-weight: 400 }
 .step-received { --tone: light-dark(#17663f, #5fd39b) }
 .step-gap { --tone: var(--gap-color) }
+.path :is(.step-gap, .step-urgent_gap) { border-color: var(--tone); box-shadow: 0 0 0 1px var(--tone); font-weight: 600 }
 .path .step-urgent_gap { --tone: var(--urgent-color); background: var(--urgent-background) }
 .path .step-to_come { --tone: var(--muted-foreground); background: none }
 .path .next { border: 1px dashed var(--primary) }
