@@ -16,6 +16,17 @@ pub fn movements(log: [Entry]) -> List<Movement> {
   })
 }
 
+// Whether each of the learner's other movements happened earlier, or at the same instant but was
+// logged earlier.
+spec fn is_last_word(evening: [Movement], position: Int) -> Bool {
+  last = evening.get(position) else return false
+  every other_position, other in evening {
+    if other.learner_id == last.learner_id {
+      other.at < last.at or (other.at == last.at and other_position <= position)
+    }
+  }
+}
+
 // Returns the movement that happened last. Of two at the same instant, that's the one logged later.
 pub fn latest(evening: [Movement], id: LearnerId) -> Movement? {
   claim (result is none) == every moved in evening { moved.learner_id != id }
@@ -25,12 +36,22 @@ pub fn latest(evening: [Movement], id: LearnerId) -> Movement? {
       and every other in evening { other.learner_id != id or other.at <= last.at }
   }
 
+  claim if result is some(last) {
+    any position, moved in evening { moved == last and is_last_word(evening, position) }
+  }
+
   var found: Movement? = none
   for moved in evening {
     if moved.learner_id == id and (found?.at else moved.at) <= moved.at { found = moved }
   }
 
   found
+}
+
+pub spec fn last_arrived(evening: [Movement], id: LearnerId) -> Bool {
+  any position, moved in evening {
+    moved.learner_id == id and moved.direction == :arrived and is_last_word(evening, position)
+  }
 }
 
 pub fn is_here(evening: [Movement], id: LearnerId) -> Bool {
@@ -51,6 +72,9 @@ pub fn is_here(evening: [Movement], id: LearnerId) -> Bool {
       result
     }
   }
+
+  // That leaves a tie, which goes to the movement that was logged later.
+  claim result == last_arrived(evening, id)
 
   latest(evening, id)?.direction == :arrived
 }
