@@ -75,6 +75,11 @@ pub fn rank(progress: Progress, here: [Learner]) -> List<Group> {
     }
   }
 
+  // A group's position is its topic's place in the course, and no topic is listed twice.
+  claim every group in result { progress.topics.get(group.position) == group.topic }
+  claim result.all_distinct(group => group.position)
+  claim if progress.topics.all_distinct(it => it.id) { result.all_distinct(it => it.topic.id) }
+
   claim every below in 0..result.size {
     every above in 0..below { may_outrank(result[above], result[below]) }
   }
@@ -90,7 +95,7 @@ pub fn rank(progress: Progress, here: [Learner]) -> List<Group> {
 spec fn may_outrank(above: Group, below: Group) -> Bool {
   if above.is_urgent != below.is_urgent { return above.is_urgent }
   if above.learners.size != below.learners.size { return above.learners.size > below.learners.size }
-  above.position <= below.position
+  above.position < below.position
 }
 
 fn group_at(progress: Progress, here: [Learner], position: Size) -> Group {
