@@ -32,16 +32,22 @@ pub fn first_out_of_order(topics: [Topic]) -> (TopicId, TopicId)? {
   none
 }
 
-spec fn has_unique_ids(topics: [Topic]) -> Bool {
-  every at in 0..topics.size {
-    every earlier in 0..at { topics[earlier].id != topics[at].id }
+// A lesson depends on each topic that it needs, and on whatever those depend on in turn.
+pub spec fn depends_on(topics: [Topic], lesson: TopicId, other: TopicId) -> Bool {
+  decreases topics.size
+
+  any at, topic in topics {
+    topic.id == lesson
+      and any need in topic.needs { need == other or depends_on(topics[..at], need, other) }
   }
 }
 
 // Returns all that a lesson depends on: its prerequisites, theirs, and so on.
 pub fn prerequisites(topics: [Topic], lesson: TopicId) -> List<TopicId> {
+  claim every id: TopicId { result.has(id) == depends_on(topics, lesson, id) }
+
   // Nothing that the lesson depends on is left out.
-  claim if is_in_order(topics) and has_unique_ids(topics) {
+  claim if is_in_order(topics) and topics.all_distinct(it => it.id) {
     every topic in topics {
       if topic.id == lesson or result.has(topic.id) {
         every need in topic.needs { result.has(need) }
@@ -59,7 +65,14 @@ pub fn prerequisites(topics: [Topic], lesson: TopicId) -> List<TopicId> {
   var found = List<TopicId>()
 
   // A topic only needs earlier ones, so one pass from the end finds them all.
-  for topic in reverse topics {
+  for at, topic in reverse topics {
+    invariant every id: TopicId {
+      depends_on(topics, lesson, id)
+        == (found.has(id)
+          or depends_on(topics[..at], lesson, id)
+          or any it in found { depends_on(topics[..at], it, id) })
+    }
+
     if topic.id != lesson and not found.has(topic.id) { continue }
     found += topic.needs.filter(need => not found.has(need))
   }

@@ -40,6 +40,23 @@ pub proof fn gap_rule(
 }
 
 pub fn Progress.new(topics: [Topic], plans: Map<ClassId, TopicId>, log: [Entry]) -> Progress {
+  claim result.topics == topics and result.plans == plans
+  claim every class_id: ClassId {
+    every topic_id: TopicId {
+      result.has_covered(class_id, topic_id) == any entry in log {
+        counts(log, entry) and shows_covering(entry, class_id, topic_id)
+      }
+    }
+  }
+
+  claim every learner_id: LearnerId {
+    every topic_id: TopicId {
+      result.has_received(learner_id, topic_id) == any entry in log {
+        counts(log, entry) and shows_receiving(entry, learner_id, topic_id)
+      }
+    }
+  }
+
   standing = entries.standing(log)
   Progress { topics, plans, covered: covered_in(standing), received: received_in(standing) }
 }
@@ -93,11 +110,31 @@ pub fn Progress.has_gap(self, learner: Learner, topic_id: TopicId) -> Bool {
   @has_covered(class_id, topic_id) and not @has_received(learner.id, topic_id)
 }
 
-// Returns the topic that a tutor chose, until that's covered, and otherwise the first that isn't.
+// A class is due the topic that a tutor chose, until that's covered or leaves the course, and
+// otherwise the first that it hasn't covered.
+spec fn Progress.is_due(self, class_id: ClassId, topic_id: TopicId) -> Bool {
+  chosen = @plans.get(class_id)
+  if any topic in @topics { topic.id == chosen and not @has_covered(class_id, topic.id) } {
+    return topic_id == chosen
+  }
+
+  any at, topic in @topics {
+    topic.id == topic_id
+      and not @has_covered(class_id, topic_id)
+      and every earlier in @topics[..at] { @has_covered(class_id, earlier.id) }
+  }
+}
+
 pub fn Progress.next_lesson(self, class_id: ClassId) -> Topic? {
   // A class is never due a lesson that it has had, and is due one until it has had them all.
   claim if result is some(next) { not @has_covered(class_id, next.id) }
   claim (result is none) == every topic in @topics { @has_covered(class_id, topic.id) }
+
+  claim if result is some(next) { @topics.has(next) }
+  claim if result is some(next) { @is_due(class_id, next.id) }
+  claim every id: TopicId {
+    if @is_due(class_id, id) { result?.id == id }
+  }
 
   to_come = @topics.filter(topic => not @has_covered(class_id, topic.id))
   to_come.first_where(topic => topic.id == @plans.get(class_id)) else try to_come.first()
@@ -108,7 +145,15 @@ pub fn Progress.next_title(self, class_id: ClassId) -> Text? {
 }
 
 // Whether the learner's next lesson depends on this topic, directly or through others.
+spec fn Progress.is_needed(self, learner: Learner, topic_id: TopicId) -> Bool {
+  learner.class_id is some(class_id) and any next in @topics {
+    @is_due(class_id, next.id) and course.depends_on(@topics, next.id, topic_id)
+  }
+}
+
 pub fn Progress.needs_next(self, learner: Learner, topic_id: TopicId) -> Bool {
+  claim result == @is_needed(learner, topic_id)
+
   class_id = learner.class_id else return false
   next = @next_lesson(class_id) else return false
   course.prerequisites(@topics, next.id).has(topic_id)
@@ -119,6 +164,8 @@ pub type Status = to_come | received | gap | urgent_gap
 
 pub fn Progress.status(self, learner: Learner, topic_id: TopicId) -> Status {
   claim (result is :gap | :urgent_gap) == @has_gap(learner, topic_id)
+  claim (result is :urgent_gap) == (@has_gap(learner, topic_id) and @is_needed(learner, topic_id))
+  claim (result is :received) == @has_received(learner.id, topic_id)
 
   if @has_received(learner.id, topic_id) { return :received }
   if not @has_gap(learner, topic_id) { return :to_come }
@@ -132,6 +179,13 @@ pub fn Progress.gap_count(self, learner: Learner) -> Int {
 pub data Gap { key topic_id: TopicId, title: Text, is_urgent: Bool }
 
 pub fn Progress.gaps_of(self, learner: Learner) -> List<Gap> {
+  claim every id: TopicId {
+    result.any(it => it.topic_id == id)
+      == (@topics.any(it => it.id == id) and @has_gap(learner, id))
+  }
+
+  claim every gap in result { gap.is_urgent == @is_needed(learner, gap.topic_id) }
+
   @topics.filter(topic => @has_gap(learner, topic.id)).map(topic => Gap {
     topic_id: topic.id,
     title: topic.title,
