@@ -32,6 +32,16 @@ pub fn first_out_of_order(topics: [Topic]) -> (TopicId, TopicId)? {
   none
 }
 
+pub fn has_unique_ids(topics: [Topic]) -> Bool {
+  claim result == topics.all_distinct(it => it.id)
+
+  for at, topic in topics {
+    if topics[..at].any(earlier => earlier.id == topic.id) { return false }
+  }
+
+  true
+}
+
 // A lesson depends on each topic that it needs, and on whatever those depend on in turn.
 pub spec fn depends_on(topics: [Topic], lesson: TopicId, other: TopicId) -> Bool {
   decreases topics.size

@@ -22,6 +22,7 @@ claim never uses private_rows.read_as except [
   access.staff_pass,
   access.own_record,
   state.State.rules,
+  state.State.invariants,
 ]
 
 fn main() {

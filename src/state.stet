@@ -1,6 +1,7 @@
 // What the server saves. Rows are held in memory, and each change is synced to disk before the
 // reply is sent.
 part rules
+part validity
 
 import time { Date }
 import server/members
@@ -204,6 +205,11 @@ pub State is saved_state.Stored {
 
     only_own_name = after.names.all_changes(before.names, (id, _, _) => id == tx.user_id)
     tx.guard_rule("only a coordinator sets someone else's name", only_own_name or is_coordinator)
+
+    // `invariants` guards this. No mutation even tries to give two topics the same id.
+    if not tx.skips_proof {
+      proved require if before.has_valid_course() { after.has_sound_topic_ids() }
+    }
   }
 
   // These hold of all the rows, so a new release also tests them on the rows that it starts with.
@@ -211,5 +217,25 @@ pub State is saved_state.Stored {
     is_in_order = after.topics == before.topics or course.is_in_order(after.topics)
     kept_order = checks.keeps_rule("a topic comes after everything that it needs", is_in_order)
     proved require kept_order
+
+    has_sound_ids = after.has_sound_topic_ids()
+    checks.guard_rule("no two topics share an id", has_sound_ids)
+
+    reader = private_rows.read_as(center)
+    checks.guard_rule("a learner's class exists", keeps_classes(before, after, reader))
+
+    // At a start, or when the sample is loaded, every row is new. A proof can only follow that many
+    // through a walk.
+    is_all_new = before.learners.size() == 0
+    are_filed = if is_all_new {
+      after.has_filed_every_row(reader)
+    } else {
+      are_changes_filed(before, after, reader)
+    }
+
+    checks.guard_rule("each row is under its own key, and corrects only its like", are_filed)
+
+    is_guarded = checks.have_passed() and is_in_order and has_sound_ids and are_filed
+    proved require if before.is_valid() and is_guarded { after.is_valid() }
   }
 }

@@ -5,11 +5,13 @@ import ./course { topic }
 import ./entries { entry, moved, taught }
 
 const oak = Class { id: ClassId(1), name: "Oak", room: "Room 1" }
-const bo = Learner { id: LearnerId(1), name: "Bo", class_id: oak.id }
+const elm = Class { id: ClassId(2), name: "Elm", room: "Room 2" }
+const bo = Learner { id: LearnerId(1), name: "Bo", class_id: elm.id }
 
+// Oak is in the log and has no learners, and Elm is the other way round.
 fn small_center() -> State {
-  var db = State { topics: [topic(1), topic(2, [1])] }
-  db.classes.insert(oak.id, oak)
+  var db = State { topics: [topic(1), topic(2, [1])], last_id: 3 }
+  for class in [oak, elm] { db.classes.insert(class.id, class) }
   db.put_learner(bo)
   db.force(entry(0, taught(1, 1, [1])))
   db.force(entry(1, moved(1, :arrived)))
@@ -105,4 +107,26 @@ test "only a tutor chooses a next lesson" {
 test "a topic or a class that's in the log is never removed" {
   expect who_may(db => db.topics.truncate(1)).is_empty()
   expect who_may(db => db.classes.remove(oak.id)).is_empty()
+}
+
+test "no two topics share an id, now or when the next one is added" {
+  id = each(2, 4)
+  expect who_may(db => db.topics.push(topic(id))).is_empty()
+}
+
+test "a learner is saved once, under their own id" {
+  expect who_may(db => db.learners.put(LearnerId(2), Private(center, bo))).is_empty()
+}
+
+test "an entry is saved under its own number" {
+  expect who_may(db => db.log.put(4, Private(center, entry(3, moved(1, :left))))).is_empty()
+}
+
+test "a learner's class exists" {
+  expect who_may(db => db.put_learner(Learner { ..bo, class_id: ClassId(9) })).is_empty()
+  expect who_may(db => db.classes.remove(elm.id)).is_empty()
+  expect is_allowed(:coordinator, db => {
+    db.put_learner(Learner { ..bo, class_id: none })
+    db.classes.remove(elm.id)
+  })
 }
