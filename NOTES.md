@@ -38,7 +38,7 @@ Who may see and do what. A tutor may also do all that a volunteer may, and a coo
 - A lesson or a catch-up names at least one person. A lesson can be logged for an earlier evening, and a catch-up can be corrected to one.
 - The forms for a lesson and a catch-up tick whoever is here when they open, and later arrivals aren't ticked for you.
 - "Closed tonight" counts the gaps that would be open without tonight's catch-ups, including those of people who have gone home.
-- A correction needs a reason, and has to change something. A strike-out can be put back. An arrival or a departure can't be moved to another evening.
+- A correction needs a reason, and has to change something. A strike-out can be put back. An arrival or a departure can't be moved to another evening. If it's corrected to the same minute as another, it stays before or after that one, as it was.
 - A learner sees what has been taken back about them, but not the reason, which may name someone else.
 - A learner is in one class. If they move or join late, they keep what they've been taught, and have a gap for all else that the class has covered. One who is withdrawn has no gaps, isn't counted, and can still sign in.
 - No two learners, classes or topics share a name. A topic or a class can be removed only while nothing uses it.

@@ -4,6 +4,7 @@ import calls
 import time { Date, TimeOfDay }
 import server/backend { Tx, User }
 import ./access
+import ./center_clock { CenterClock }
 import ./course { TopicId }
 import ./entries { Correction, Direction, Entry, Event, Movement, Reason, Teaching }
 import ./roll { ClassId, LearnerId }
@@ -49,14 +50,21 @@ export mutation correct_movement(
     original.event else fail calls.invalid("That isn't an arrival or a departure.")
   learner = access.learner(db, pass, facts.learner_id)
 
-  // A form shows only the minute. If that's unchanged, the seconds still order it among the others.
-  clock = db.clock()
-  is_same_minute = facts.time == clock.time_of(logged.at)
-  at = if is_same_minute { logged.at } else { clock.moment_of(original.evening, facts.time) }
+  at = retimed(db.clock(), logged.at, original.evening, facts.time)
   if at > tx.now { fail calls.invalid("That time hasn't come yet.") }
 
   moved = Movement { learner_id: learner.id, direction: facts.direction, at }
   supersede(edit db, tx, original, original.evening, :movement(moved), reason)
+}
+
+// A form shows only the minute, but the seconds decide which movement came last. So this returns
+// the instant in that minute that's nearest to the logged one, which passes no other movement in
+// it.
+fn retimed(clock: CenterClock, logged: Moment, evening: Date, shown: TimeOfDay) -> Moment {
+  minute = TimeOfDay { ..shown, second: 0, ms: 0 }
+  if minute == clock.time_of(logged) { return logged }
+  start = clock.moment_of(evening, minute)
+  if start > logged { start } else { start + 1m - 1ms }
 }
 
 export mutation correct_teaching(

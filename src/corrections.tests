@@ -112,3 +112,19 @@ test "a correction that changes nothing, or can't be true, is refused" with scen
     expect center.tina.send(call) fails e and e.message == reason
   })
 }
+
+test "a movement that's corrected to the minute of another keeps its side of it" with scenarios {
+  at_center(center => {
+    wait(10m + 20s)
+    center.arrive(["Ann"])
+    wait(10m + 20s)
+    center.leave("Ann")
+
+    // Ann arrived at 9:10:20 and left at 9:20:40. In truth she only put her head round the door.
+    (number, direction, minute) = each((1, Direction.arrived, 20), (2, Direction.left, 10))
+    time_of_day = TimeOfDay.of(9, minute, 0) else never
+    moved = MovementFacts { learner_id: center.learner["Ann"], direction, time: time_of_day }
+    _ = center.tina.send(Server.corrections.correct_movement(number, moved, "Wrong time"))
+    expect center.admin.send(Server.board.tonight()).present == 0
+  })
+}
