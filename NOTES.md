@@ -30,6 +30,7 @@ Who may see and do what. A tutor may also do all that a volunteer may, and a coo
 
 ## Other rules that a user would notice
 - An evening is one date in the center's time zone. At midnight there, everyone counts as having gone home.
+- An entry keeps its date if the time zone is changed. If that change gives tonight another date, whoever is here has to be logged in again, and their first arrival doesn't put them on the board on any night.
 - Only arrivals and departures decide who is in the building, and the latest by its time wins. Being named in a lesson or a catch-up counts as attending that evening, but doesn't put someone on the board.
 - An arrival that's logged twice stays in the log twice, and the learner is here until they leave or both are struck out.
 - Someone who has left is only logged in again by Back in, so a screen that's out of date can't do it. Nobody can be logged out who hasn't been logged that evening.

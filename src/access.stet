@@ -6,8 +6,9 @@ import extra/text_order
 import server/backend { User }
 import server/private_rows { Private, Reader }
 import ./course { Topic, TopicId }
-import ./entries { Entry }
+import ./entries { Entry, Movement }
 import ./gaps { Progress }
+import ./presence
 import ./record { Record }
 import ./roles { Role }
 import ./roll { Class, ClassId, Learner, LearnerId }
@@ -91,6 +92,14 @@ pub fn entry_to_correct(db: State, pass: StaffPass, number: Int) -> Entry {
 // Returns them in the order that they were logged.
 pub fn entries_on(db: State, pass: StaffPass, evening: Date) -> List<Entry> {
   db.log.all_with_key(it => it.evening, evening).map(row => open(row.value(), pass.reader))
+}
+
+// Returns tonight's arrivals and departures that count. An entry keeps the date that it was logged
+// under, so if the time zone has changed since, one under tonight's date may be from last night.
+pub fn movements_tonight(db: State, pass: StaffPass, now: Moment) -> List<Movement> {
+  clock = db.clock()
+  tonight = clock.evening_of(now)
+  presence.movements(entries_on(db, pass, tonight)).filter(it => clock.evening_of(it.at) == tonight)
 }
 
 // Returns the nearest evenings before and after this one that have any entries.

@@ -4,7 +4,6 @@ import server/backend { Now, User }
 import ./access
 import ./entries
 import ./gap_map { GapMap }
-import ./presence
 import ./ranking
 import ./state { State }
 import ./suggestions { Suggestion }
@@ -27,7 +26,7 @@ export query tonight(user: User, db: State, now: Now) -> Board {
   clock = db.clock()
   evening = clock.evening_of(now)
   (classes, learners) = (access.classes(db, pass), access.learners(db, pass))
-  here = ranking.present(learners, presence.movements(access.entries_on(db, pass, evening)))
+  here = ranking.present(learners, access.movements_tonight(db, pass, now))
 
   taught = entries.standing(access.all_teaching(db, pass))
   progress = db.progress_after(taught)

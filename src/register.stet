@@ -22,7 +22,7 @@ export query tonight(user: User, db: State, now: Now) -> Register {
   pass = access.staff_pass(user, :volunteer)
   clock = db.clock()
   evening = clock.evening_of(now)
-  movements = presence.movements(access.entries_on(db, pass, evening))
+  movements = access.movements_tonight(db, pass, now)
   learners = access.learners(db, pass)
   progress = access.progress(db, pass)
   sheets = access.classes(db, pass).map(class => Sheet {
@@ -95,8 +95,7 @@ export mutation leave(user: User, edit db: State, edit tx: Tx, id: LearnerId) ->
 }
 
 fn last_direction(db: State, pass: StaffPass, now: Moment, id: LearnerId) -> Direction? {
-  logged = access.entries_on(db, pass, db.clock().evening_of(now))
-  presence.latest(presence.movements(logged), id)?.direction
+  presence.latest(access.movements_tonight(db, pass, now), id)?.direction
 }
 
 fn log_movement(edit db: State, tx: Tx, learner_id: LearnerId, direction: Direction) -> Int {

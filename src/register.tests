@@ -1,7 +1,9 @@
 import test_tabs { css }
 import server/scenarios { becomes_true, wait }
+import ./board
 import ./helpers { Center, at_center }
 import ./people { invited }
+import ./side_room
 import ./time_zone
 
 fn ann_is(center: Center) -> Whereabouts {
@@ -64,5 +66,20 @@ test "two tutors who tap the same name see one person, and no error" with scenar
     for tab in [slow, quick] {
       expect tab.is_visible("Ann is here.") and tab.is_visible("Elm 1 of 3")
     }
+  })
+}
+
+test "putting the time zone right doesn't leave anyone in the building tomorrow" with scenarios {
+  at_center(center => {
+    _ = center.teach("Elm", "Money", ["Bo", "Cy"])
+    wait(16h)
+    center.arrive(["Ann"])  // It's 7 on Monday evening in Chicago, but Tuesday in UTC.
+    _ = center.admin.send(Server.time_zone.update(calls.Edit.of("UTC", "America/Chicago")))
+    wait(23h)
+    expect center.tina.send(Server.board.tonight()).present == 0
+    expect ann_is(center) is :not_arrived
+    expect not center.tina.send(
+      Server.side_room.catch_up(center.topic["Money"])
+    ).candidates[0].is_here
   })
 }

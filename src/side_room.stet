@@ -22,7 +22,7 @@ export query catch_up(user: User, db: State, now: Now, topic_id: TopicId) -> Cat
   pass = access.staff_pass(user, :volunteer)
   topic = access.topic(db, pass, topic_id)
   (classes, progress) = (access.classes(db, pass), access.progress(db, pass))
-  movements = presence.movements(access.entries_on(db, pass, db.clock().evening_of(now)))
+  movements = access.movements_tonight(db, pass, now)
   needed = course.prerequisites(progress.topics, topic_id)
 
   missed_it = access.learners(db, pass).filter(it => progress.has_gap(it, topic_id))
