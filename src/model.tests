@@ -1,0 +1,103 @@
+// A slow, plain model of the center, written from SPEC.md and NOTES.md. It shares no code with the
+// server. It goes by names, and a correction edits a fact in place.
+import time { Date }
+
+pub const people: List<Text> = ["Ann", "Bo", "Cy", "Di", "Ed"]
+pub const class_names: List<Text> = ["Elm", "Oak"]
+
+pub data Subject { title: Text, needs: List<Text> = [] }
+
+// `minute` counts from midnight, and `turn` orders the moves within a minute.
+pub data Move { person: Text, is_arrival: Bool, minute: Int, turn: Int }
+pub data Session { class: Text?, title: Text, people: List<Text> }
+pub type Happening = move(Move) | session(Session)
+
+// `number` is that of the newest entry about this fact.
+pub data Fact { number: Int, date: Date, what: Happening, is_struck: Bool = false }
+
+// It starts as `helpers.small_center` does.
+pub data Model {
+  date: Date = Date { year: 2027, month: 3, day: 1 },
+  minute: Int = 9 * 60,
+  course: List<Subject> = [
+    Subject { title: "Money" },
+    Subject { title: "Division" },
+    Subject { title: "Time" },
+    Subject { title: "Fractions", needs: ["Division"] },
+    Subject { title: "Percentages", needs: ["Fractions"] },
+  ],
+  class_of: Map<Text, Text> =
+    Map.of(people, it => (it, Text(if it < "Di" { "Elm" } else { "Oak" }))),
+  plans: Map<Text, Text> = Map(),
+  facts: List<Fact> = [],
+  former: List<Fact> = [],  // what each fact said before it was corrected
+  entry_count: Int = 0,
+}
+
+pub fn Model.titles(self) -> List<Text> { @course.map(it => it.title) }
+
+// Returns a person's moves on one date, in the order that they happened.
+pub fn Model.moves(self, person: Str, date: Date) -> List<Move> {
+  var found = List<Move>()
+  for fact in @facts.sorted_by(it => it.number) {
+    if fact.is_struck or fact.date != date { continue }
+    if fact.what is :move(move) and move.person == person { found.push(move) }
+  }
+
+  found.sorted_by(it => (it.minute, it.turn))
+}
+
+pub fn Model.is_here(self, person: Str) -> Bool {
+  @class_of.has(person) and @moves(person, @date).last()?.is_arrival == true
+}
+
+fn Model.any_session(self, title: Str, fits: fn(Session) -> Bool) -> Bool {
+  @facts.any(
+    it => not it.is_struck and it.what is :session(held) and held.title == title and fits(held)
+  )
+}
+
+pub fn Model.has_covered(self, class: Str, title: Str) -> Bool {
+  @any_session(title, it => it.class == class)
+}
+
+pub fn Model.has_had(self, person: Str, title: Str) -> Bool {
+  @any_session(title, it => it.people.has(person))
+}
+
+pub fn Model.has_gap(self, person: Str, title: Str) -> Bool {
+  @class_of.get(person) is some(class)
+    and @has_covered(class, title)
+    and not @has_had(person, title)
+}
+
+pub fn Model.next_lesson(self, class: Str) -> Text? {
+  if @plans.get(class) is some(chosen) and not @has_covered(class, chosen) { return chosen }
+  @titles().first_where(it => not @has_covered(class, it))
+}
+
+pub fn Model.depends_on(self, lesson: Str, title: Str) -> Bool {
+  subject = @course.first_where(it => it.title == lesson) else never
+  subject.needs.any(it => it == title or @depends_on(it, title))
+}
+
+pub fn Model.needs_next(self, person: Str, title: Str) -> Bool {
+  @next_lesson(@class_of[person]) is some(next) and @depends_on(next, title)
+}
+
+pub fn Model.group(self, title: Str) -> List<Text> {
+  people.filter(it => @is_here(it) and @has_gap(it, title))
+}
+
+pub fn Model.is_urgent(self, title: Str) -> Bool { @group(title).any(it => @needs_next(it, title)) }
+
+pub fn Model.ranking(self) -> List<Text> {
+  var ranked = List<Text>()
+  for is_urgent in [true, false] {
+    for size in reverse 1..=people.size {
+      ranked += @titles().filter(it => @group(it).size == size and @is_urgent(it) == is_urgent)
+    }
+  }
+
+  ranked
+}

@@ -1,0 +1,266 @@
+// The things that can happen in a generated evening. Each is done to both the server and the model,
+// and the server has to accept just the calls that the model does.
+import calls { Edit, Seen }
+import time { Date, TimeOfDay }
+import server/scenarios { wait }
+import ./account { signed_in }
+import ./corrections { MovementFacts, TeachingFacts }
+import ./course { Title }
+import ./helpers { Center }
+import ./learners { LearnerDetails }
+import ./model { Fact, Happening, Model, Move, Session, Subject, class_names, people }
+import ./register
+import ./teaching
+import ./topics { ListedTopic, TopicDetails }
+
+// A choice from a list, which goes round if the list is shorter.
+pub type Pick = Int where 0 <= it <= 9
+
+pub data Lesson { class: Pick?, topic: Pick, people: [Pick; 3], is_yesterday: Bool }
+
+pub type Step =
+  | arrive(person: Pick, is_back: Bool)
+  | leave(person: Pick)
+  | teach(Lesson)
+  | strike_out(is_move: Bool, fact: Pick)
+  | correct_move(fact: Pick, person: Pick?, is_flipped: Bool, minutes_ago: Pick?)
+  | correct_session(fact: Pick, lesson: Lesson)
+  | plan(class: Pick, topic: Pick)
+  | enroll(person: Pick, class: Pick?)
+  | add_topic(need: Pick)
+  | toggle_need(topic: Pick, need: Pick)
+  | move_topic(topic: Pick, place: Pick)
+  | remove_topic(topic: Pick)
+  | pass_minutes(Pick)
+  | go_to_closing
+
+fn pick<T: Copy + Owned>(choices: [T], which: Pick) -> T { choices[which % choices.size] }
+
+pub data Play { center: Center, model: Model = Model {} }
+
+pub fn Play.take_step(edit self, step: Step) {
+  titles = @model.titles()
+  match step {
+    :arrive(person, is_back) => @arrive(pick(people, person), is_back)
+    :leave(person) => @leave(pick(people, person))
+    :teach(lesson) => @teach(lesson)
+    :strike_out(is_move, fact) => @strike_out(@recent_fact(is_move, fact))
+    :correct_move(fact, person, is_flipped, minutes_ago) =>
+      @correct_move(@recent_fact(true, fact), person, is_flipped, minutes_ago)
+    :correct_session(fact, lesson) => @correct_session(@recent_fact(false, fact), lesson)
+    :plan(class, topic) => @plan(pick(class_names, class), pick(titles, topic))
+    :enroll(person, class) => @enroll(pick(people, person), class.map(it => pick(class_names, it)))
+    :add_topic(need) => @add_topic(pick(titles, need))
+    :toggle_need(topic, need) => @toggle_need(topic % titles.size, pick(titles, need))
+    :move_topic(topic, place) => @move_topic(topic % titles.size, place % titles.size)
+    :remove_topic(topic) => @remove_topic(pick(titles, topic))
+    :pass_minutes(count) => @pass(count)
+    :go_to_closing => @pass(max(23 * 60 + 58 - @model.minute, 2))  // A second passes midnight.
+  }
+}
+
+// Makes a call, which has to be refused with a reason if it isn't allowed. Returns `is_allowed`.
+fn attempt<T>(is_allowed: Bool, call: fn() -> T fails calls.CallError) -> Bool {
+  if is_allowed { expect call() succeeds } else { expect call() fails e and e.kind is :invalid }
+  is_allowed
+}
+
+fn Play.pass(edit self, minutes: Int) {
+  wait(1m * minutes)
+  total = @model.minute + minutes
+  @model.date = @model.date.plus_days(total / (24 * 60)) else never
+  @model.minute = total % (24 * 60)
+
+  // Staff sign in each day, since a long run would outlast their sessions.
+  if total >= 24 * 60 {
+    @center.admin = signed_in("admin")
+    @center.tina = signed_in("tina")
+  }
+}
+
+// ## Logging
+
+fn Play.add_fact(edit self, date: Date, what: Happening) {
+  @model.entry_count += 1
+  @model.facts.push(Fact { number: @model.entry_count, date, what })
+}
+
+fn Play.add_move(edit self, person: Str, is_arrival: Bool) {
+  move = Move { person, is_arrival, minute: @model.minute, turn: @model.entry_count }
+  @add_fact(@model.date, :move(move))
+}
+
+fn Play.arrive(edit self, person: Str, is_back: Bool) {
+  has_left = @model.moves(person, @model.date).last()?.is_arrival == false
+  is_allowed = @model.class_of.has(person) and (is_back or not has_left)
+  call = Server.register.arrive(@center.learner[person], is_back)
+  if attempt(is_allowed, () => @center.tina.send(call)) { @add_move(person, true) }
+}
+
+fn Play.leave(edit self, person: Str) {
+  is_allowed = not @model.moves(person, @model.date).is_empty()
+  call = Server.register.leave(@center.learner[person])
+  if attempt(is_allowed, () => @center.tina.send(call)) { @add_move(person, false) }
+}
+
+fn Play.session_for(self, lesson: Lesson) -> Session {
+  Session {
+    class: lesson.class.map(it => pick(class_names, it)),
+    title: pick(@model.titles(), lesson.topic),
+    people: people.filter(person => lesson.people.any(it => pick(people, it) == person)),
+  }
+}
+
+fn Play.date_for(self, lesson: Lesson) -> Date {
+  @model.date.plus_days(if lesson.is_yesterday { -1 } else { 0 }) else never
+}
+
+fn Play.teach(edit self, lesson: Lesson) {
+  session = @session_for(lesson)
+  class = session.class else {
+    _ = @center.catch_up(session.title, session.people)
+    return @add_fact(@model.date, :session(session))
+  }
+
+  (date, ids) = (@date_for(lesson), session.people.map(it => @center.learner[it]))
+  call = Server.teaching.log_lesson(@center.class[class], @center.topic[session.title], ids, date)
+  _ = @center.tina.send(call)
+  @add_fact(date, :session(session))
+}
+
+fn Play.plan(edit self, class: Str, title: Str) {
+  call = Server.teaching.choose_next_lesson(@center.class[class], @center.topic[title])
+  is_allowed = not @model.has_covered(class, title)
+  if attempt(is_allowed, () => @center.tina.send(call)) { @model.plans[class] = title }
+}
+
+// ## Corrections
+
+// Returns a fact's position. Every evening begins with some of each kind.
+fn Play.recent_fact(self, is_move: Bool, which: Pick) -> Int {
+  positions = List.filled_by(@model.facts.size, at => Int(at)).reversed()
+  pick(positions.filter(at => (@model.facts[at].what is :move(_)) == is_move), which)
+}
+
+fn Play.revise(edit self, at: Int, date: Date, take what: Happening, is_struck: Bool = false) {
+  @model.entry_count += 1
+  @model.former.push(@model.facts[at])
+  @model.facts[at] = Fact { number: @model.entry_count, date, what, is_struck }
+}
+
+fn Play.strike_out(edit self, at: Int) {
+  fact = @model.facts[at]
+  call = Server.corrections.strike_out(fact.number, "No")
+  if attempt(not fact.is_struck, () => @center.tina.send(call)) {
+    @revise(at, fact.date, fact.what, is_struck: true)
+  }
+}
+
+fn Play.correct_move(edit self, at: Int, person: Pick?, is_flipped: Bool, minutes_ago: Pick?) {
+  fact = @model.facts[at]
+  :move(was) = fact.what else never
+  var move = Move { ..was, is_arrival: was.is_arrival != is_flipped }
+  if person is some(which) { move.person = pick(people, which) }
+  if minutes_ago is some(count) { move.minute = max(@model.minute - count, 0) }
+
+  // It stays on the same side of the other moves in its new minute.
+  if move.minute != was.minute {
+    move.turn = if move.minute > was.minute { -1 } else { 9999 }
+  }
+
+  facts = MovementFacts {
+    learner_id: @center.learner[move.person],
+    direction: if move.is_arrival { :arrived } else { :left },
+    time: TimeOfDay.from_ms_since_midnight(move.minute * 60_000),
+  }
+
+  call = Server.corrections.correct_movement(fact.number, facts, "A slip")
+  if attempt(fact.is_struck or move != was, () => @center.tina.send(call)) {
+    @revise(at, fact.date, :move(move))
+  }
+}
+
+fn Play.correct_session(edit self, at: Int, lesson: Lesson) {
+  (fact, date, session) = (@model.facts[at], @date_for(lesson), @session_for(lesson))
+  facts = TeachingFacts {
+    evening: date,
+    topic_id: @center.topic[session.title],
+    class_id: session.class.map(it => @center.class[it]),
+    learner_ids: session.people.map(it => @center.learner[it]),
+  }
+
+  call = Server.corrections.correct_teaching(fact.number, facts, "A slip")
+  is_allowed = fact.is_struck or date != fact.date or fact.what != :session(session)
+  if attempt(is_allowed, () => @center.tina.send(call)) { @revise(at, date, :session(session)) }
+}
+
+// ## The coordinator's changes
+
+fn Play.enroll(edit self, person: Str, class: Text?) {
+  listed = copy (@center.admin.send(Server.learners.list())
+      .first_where(it => it.details.name == person)
+    else never)
+  details = LearnerDetails { ..listed.details, class_id: class.map(it => @center.class[it]) }
+  _ = @center.admin.send(Server.learners.update(listed.id, Edit.of(listed.details, details)))
+  if class is some(name) {
+    @model.class_of[person] = name
+  } else {
+    _ = @model.class_of.swap_remove(person)
+  }
+}
+
+fn Play.listed(self, title: Str) -> ListedTopic {
+  @center.admin.send(Server.topics.list()).first_where(it => it.details.title == title) else never
+}
+
+fn is_teachable(subjects: [Subject]) -> Bool {
+  var known = List<Text>()
+  for subject in subjects {
+    if not subject.needs.all(it => known.has(it)) { return false }
+    known.push(subject.title)
+  }
+
+  true
+}
+
+fn Play.add_topic(edit self, need: Str) {
+  title = Title.of("Topic {@center.topic.size + 1}") else never
+  details = TopicDetails { title, needs: [@center.topic[need]] }
+  @center.topic[title] = @center.admin.send(Server.topics.add(details))
+  @model.course.push(Subject { title, needs: [need] })
+}
+
+fn Play.toggle_need(edit self, at: Int, need: Str) {
+  Subject { title, needs } = @model.course[at]
+  var changed = copy @model.course
+  changed[at].needs = if needs.has(need) {
+    needs.filter(it => it != need)
+  } else {
+    needs + [Text(need)]
+  }
+
+  ListedTopic { id, details } = @listed(title)
+  edited = TopicDetails { ..details, needs: changed[at].needs.map(it => @center.topic[it]) }
+  call = Server.topics.update(id, Edit.of(details, edited))
+  if attempt(is_teachable(changed), () => @center.admin.send(call)) { @model.course = changed }
+}
+
+fn Play.move_topic(edit self, at: Int, place: Int) {
+  var changed = copy @model.course
+  moved = changed.remove(at)
+  before = changed.get(place).map(it => @center.topic[it.title])
+  call = Server.topics.move(@center.topic[moved.title], before)
+  changed.insert(place, moved)
+  if attempt(is_teachable(changed), () => @center.admin.send(call)) { @model.course = changed }
+}
+
+fn Play.remove_topic(edit self, title: Str) {
+  rest = @model.course.filter(it => it.title != title)
+  is_logged =
+    (@model.facts + @model.former).any(it => it.what is :session(held) and held.title == title)
+  call = Server.topics.remove(Seen.of(@listed(title)))
+  if attempt(is_teachable(rest) and not is_logged, () => @center.admin.send(call)) {
+    @model.course = rest
+    @model.plans.retain((_, chosen) => chosen != title)
+  }
+}
