@@ -1,15 +1,27 @@
 // Plays generated evenings against the server, and compares its replies with those of the model.
 import server/scenarios { kill, start }
-import ./corrections { groups }
+import ./account
+import ./board
 import ./helpers { at_center }
-import ./model { class_names }
+import ./learners
+import ./model { people }
+import ./model_replies
 import ./model_steps { Lesson, Play, Step }
+import ./register
+import ./side_room
 
-fn expect_agreement(play: Play) {
-  expect groups(play.center) == play.model.ranking().map(title => {
-    group = play.model.group(title).sorted_by(it => play.model.class_of[it])
-    "{title}: {group.join(" ")}"
-  })
+// Asking for every record and every catch-up would be slow, so they take turns.
+fn expect_agreement(play: Play, turn: Int) {
+  Play { center, model } = play
+  staff = center.tina
+  expect staff.send(Server.board.tonight()) == model_replies.board_of(model, center)
+  expect staff.send(Server.register.tonight()) == model_replies.register_of(model, center)
+
+  (person, title) = (people[turn % people.size], model.course[turn % model.course.size].title)
+  expect staff.send(Server.learners.record_of(center.learner[person]))
+    == model_replies.record_of(model, person)
+  expect staff.send(Server.side_room.catch_up(center.topic[title])).candidates
+    == model_replies.candidates(model, center, title)
 }
 
 test "the server matches the model after every step, and after a restart" (
@@ -20,13 +32,17 @@ test "the server matches the model after every step, and after a restart" (
   at_center(center => {
     var play = Play { center }
     for person in 0..5 { play.take_step(:arrive(person, false)) }
-    for step in earlier.map(it => Step.teach(it)) + steps {
+    for turn, step in earlier.map(it => Step.teach(it)) + steps {
       play.take_step(step)
-      expect_agreement(play)
+      expect_agreement(play, turn)
     }
 
     kill()
     start([])
-    expect_agreement(play)
+    for turn in 0..people.size { expect_agreement(play, turn) }
+    expect play.center.tina.send(Server.learners.list()).map(it => it.gaps)
+      == people.map(it => model_replies.gaps_of(play.model, play.center, it))
+    expect play.center.sign_in("Bo").send(Server.account.my_record())
+      == model_replies.record_of(play.model, "Bo")
   })
 }

@@ -71,6 +71,14 @@ pub fn Model.has_gap(self, person: Str, title: Str) -> Bool {
     and not @has_had(person, title)
 }
 
+// Whether this would be a gap, but for tonight's catch-ups.
+pub fn Model.closed_tonight(self, person: Str, title: Str) -> Bool {
+  others =
+    @facts.filter(it => not (it.date == @date and it.what is :session(held) and held.class is none))
+  unhelped = Model { class_of: @class_of, facts: others }
+  unhelped.has_gap(person, title) and not @has_gap(person, title)
+}
+
 pub fn Model.next_lesson(self, class: Str) -> Text? {
   if @plans.get(class) is some(chosen) and not @has_covered(class, chosen) { return chosen }
   @titles().first_where(it => not @has_covered(class, it))
