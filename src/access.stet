@@ -13,6 +13,7 @@ import ./record { Record }
 import ./roles { Role }
 import ./roll { Class, ClassId, Learner, LearnerId }
 import ./state { State }
+import ./whole_log
 
 // Shows that the caller works at the center. Only this module can make one, so an export can't read
 // the center's records without asking.
@@ -56,8 +57,23 @@ pub fn class(db: State, _pass: StaffPass, id: ClassId) -> Class {
 
 // ## Learners
 
+fn everyone(db: State, reader: Reader) -> List<Learner> {
+  claim if db.is_valid() { whole_log.is_roll(db, result) }
+
+  ids = db.learners.all().keys()
+  prove ids.all_distinct(id => id)
+  found = ids.map(id => open(db.learners.get(id) else panic("that key was just listed"), reader))
+  prove if db.is_valid() {
+    every at, it in found { it.id == ids[at] and whole_log.has_learner(db, it) }
+  }
+
+  found
+}
+
 pub fn learners(db: State, pass: StaffPass) -> List<Learner> {
-  var found = db.learners.all().map(row => open(row.value(), pass.reader))
+  claim if db.is_valid() { whole_log.is_roll(db, result) }
+
+  var found = everyone(db, pass.reader)
   text_order.sort_by(edit found, learner => learner.name)
   found
 }
@@ -89,17 +105,43 @@ pub fn entry_to_correct(db: State, pass: StaffPass, number: Int) -> Entry {
   original
 }
 
+fn numbered(db: State, reader: Reader, numbers: [Int]) -> List<Entry> {
+  claim if db.is_valid() {
+    result.map(it => it.number) == numbers and every it: Entry {
+      result.has(it) == (whole_log.has_entry(db, it) and numbers.has(it.number))
+    }
+  }
+
+  numbers.map(it => open(db.log.get(it) else panic("an index has only saved entries"), reader))
+}
+
 // Returns them in the order that they were logged.
 pub fn entries_on(db: State, pass: StaffPass, evening: Date) -> List<Entry> {
-  db.log.all_with_key(it => it.evening, evening).map(row => open(row.value(), pass.reader))
+  claim if db.is_valid() {
+    every it: Entry {
+      result.has(it) == (whole_log.has_entry(db, it) and it.evening == evening)
+    }
+  }
+
+  claim if db.is_valid() {
+    every at in 1..result.size { result[at - 1].number < result[at].number }
+  }
+
+  numbered(db, pass.reader, db.log.all_with_key(it => it.evening, evening).keys())
 }
 
 // Returns tonight's arrivals and departures that count. An entry keeps the date that it was logged
 // under, so if the time zone has changed since, one under tonight's date may be from last night.
 pub fn movements_tonight(db: State, pass: StaffPass, now: Moment) -> List<Movement> {
+  claim if db.is_valid() {
+    every it: Movement { result.has(it) == whole_log.moved_tonight(db, now, it) }
+  }
+
   clock = db.clock()
   tonight = clock.evening_of(now)
-  presence.movements(entries_on(db, pass, tonight)).filter(it => clock.evening_of(it.at) == tonight)
+  logged = entries_on(db, pass, tonight)
+  proof if db.is_valid() { whole_log.an_evening_is_enough(db, logged, tonight) }
+  presence.movements(logged).filter(it => clock.evening_of(it.at) == tonight)
 }
 
 // Returns the nearest evenings before and after this one that have any entries.
@@ -112,12 +154,30 @@ pub fn evenings_around(db: State, pass: StaffPass, evening: Date) -> (Date?, Dat
   )
 }
 
+fn teaching_numbers(db: State) -> List<Int> {
+  claim if db.is_valid() {
+    every number: Int {
+      result.has(number) == (db.entry_at(number)?.event is some(:teaching(_)))
+    }
+  }
+
+  db.log.all_by(it => it.topic).keys()
+}
+
 // Returns every lesson and catch-up that has ever been logged, with their corrections.
 pub fn all_teaching(db: State, pass: StaffPass) -> List<Entry> {
-  db.log.all_by(it => it.topic).map(row => open(row.value(), pass.reader))
+  claim if db.is_valid() {
+    every it: Entry {
+      result.has(it) == (whole_log.has_entry(db, it) and it.event is :teaching(_))
+    }
+  }
+
+  numbered(db, pass.reader, teaching_numbers(db))
 }
 
 pub fn progress(db: State, pass: StaffPass) -> Progress {
+  claim if db.is_valid() { whole_log.is_progress(db, result) }
+
   db.progress_after(all_teaching(db, pass))
 }
 

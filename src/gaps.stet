@@ -6,16 +6,16 @@ import ./roll { ClassId, Learner, LearnerId }
 // How far each class and learner has got. `plans` has the next lessons that tutors have chosen.
 pub type Progress {
   pub readonly topics: List<Topic>,
-  plans: Map<ClassId, TopicId>,
+  pub readonly plans: Map<ClassId, TopicId>,
   covered: Set<(ClassId, TopicId)>,
   received: Set<(LearnerId, TopicId)>,
 }
 
-spec fn shows_covering(entry: Entry, class_id: ClassId, topic_id: TopicId) -> Bool {
+pub spec fn shows_covering(entry: Entry, class_id: ClassId, topic_id: TopicId) -> Bool {
   entry.event is :teaching(it) and it.topic_id == topic_id and it.class_id == class_id
 }
 
-spec fn shows_receiving(entry: Entry, learner_id: LearnerId, topic_id: TopicId) -> Bool {
+pub spec fn shows_receiving(entry: Entry, learner_id: LearnerId, topic_id: TopicId) -> Bool {
   entry.event is :teaching(it) and it.topic_id == topic_id and it.learner_ids.has(learner_id)
 }
 

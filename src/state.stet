@@ -14,6 +14,7 @@ import ./entries { Correction, Entry, Event }
 import ./gaps { Progress }
 import ./roles { Role }
 import ./roll { Class, ClassId, Learner, LearnerId, PersonName }
+import ./whole_log
 
 // The owner of every private row. access.stet decides who may look inside them.
 pub const center = "center"
@@ -68,6 +69,14 @@ pub type State {
 pub fn State.clock(self) -> CenterClock { CenterClock(@zone_name) }
 
 pub fn State.progress_after(self, log: [Entry]) -> Progress {
+  claim if @is_valid() and whole_log.has_all_teaching(self, log) {
+    whole_log.is_progress(self, result)
+  }
+
+  proof if @is_valid() and whole_log.has_all_teaching(self, log) {
+    whole_log.the_teaching_is_enough(self, log)
+  }
+
   Progress(@topics, @plans.all().to_map(), log)
 }
 

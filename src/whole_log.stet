@@ -1,0 +1,86 @@
+// The brief's rules, said of everything that's saved. A query reads only part of the log, through
+// an index, so its claims use these to say that nothing that matters was left out.
+import time { Date }
+import ./course { TopicId }
+import ./entries { Entry, Movement }
+import ./gaps { Progress, shows_covering, shows_receiving }
+import ./roll { ClassId, Learner, LearnerId }
+import ./state { State }
+
+pub spec fn has_learner(db: State, learner: Learner) -> Bool {
+  db.learner_at(learner.id) == learner
+}
+
+// Whether the list has each saved learner once, and nobody else.
+pub spec fn is_roll(db: State, learners: [Learner]) -> Bool {
+  learners.all_distinct(it => it.id)
+    and every it: Learner { learners.has(it) == has_learner(db, it) }
+}
+
+pub spec fn has_entry(db: State, entry: Entry) -> Bool { db.entry_at(entry.number) == entry }
+
+pub spec fn counts(db: State, entry: Entry) -> Bool {
+  has_entry(db, entry) and entry.correction?.is_strike_out != true and not any other: Entry {
+    has_entry(db, other) and other.correction?.replaces == entry.number
+  }
+}
+
+pub spec fn has_covered(db: State, class_id: ClassId, topic_id: TopicId) -> Bool {
+  any entry: Entry {
+    counts(db, entry) and shows_covering(entry, class_id, topic_id)
+  }
+}
+
+pub spec fn has_received(db: State, id: LearnerId, topic_id: TopicId) -> Bool {
+  any entry: Entry { counts(db, entry) and shows_receiving(entry, id, topic_id) }
+}
+
+pub spec fn has_gap(db: State, learner: Learner, topic_id: TopicId) -> Bool {
+  learner.class_id is some(class_id)
+    and has_covered(db, class_id, topic_id)
+    and not has_received(db, learner.id, topic_id)
+}
+
+pub spec fn moved_tonight(db: State, now: Moment, moved: Movement) -> Bool {
+  tonight = db.clock().evening_of(now)
+  db.clock().evening_of(moved.at) == tonight and any entry: Entry {
+    counts(db, entry) and entry.evening == tonight and entry.event == :movement(moved)
+  }
+}
+
+// Whether `progress` is that of the saved course, plans and log.
+pub spec fn is_progress(db: State, progress: Progress) -> Bool {
+  progress.topics == db.topics
+    and (every id: ClassId { progress.plans.get(id) == db.plans.row(id) })
+    and every topic_id: TopicId {
+      (every id: ClassId {
+        progress.has_covered(id, topic_id) == has_covered(db, id, topic_id)
+      })
+        and every id: LearnerId {
+          progress.has_received(id, topic_id) == has_received(db, id, topic_id)
+        }
+    }
+}
+
+// ## Why part of the log is enough
+
+pub spec fn has_all_teaching(db: State, log: [Entry]) -> Bool {
+  (every it in log { has_entry(db, it) }) and every it: Entry {
+    if has_entry(db, it) and it.event is :teaching(_) { log.has(it) }
+  }
+}
+
+pub proof fn the_teaching_is_enough(db: State, log: [Entry]) {
+  require db.is_valid(), has_all_teaching(db, log)
+  claim every it: Entry {
+    if it.event is :teaching(_) { counts(db, it) == (log.has(it) and entries.counts(log, it)) }
+  }
+}
+
+pub proof fn an_evening_is_enough(db: State, log: [Entry], evening: Date) {
+  require db.is_valid()
+  require every it: Entry { log.has(it) == (has_entry(db, it) and it.evening == evening) }
+  claim every it in log {
+    if it.event is :movement(_) { counts(db, it) == entries.counts(log, it) }
+  }
+}
