@@ -1,10 +1,14 @@
 // The live picture of tonight's gaps.
 import time { Date, TimeOfDay }
 import server/backend { Now, User }
-import ./access
+import ./access { StaffPass }
 import ./entries
 import ./gap_map { GapMap }
+import ./gaps { Progress }
 import ./ranking
+import ./roll { Class, Learner, LearnerId }
+import ./whole_log
+import ./presence
 import ./state { State }
 import ./suggestions { Suggestion }
 
@@ -22,17 +26,32 @@ pub data Board {
 }
 
 export query tonight(user: User, db: State, now: Now) -> Board {
-  pass = access.staff_pass(user, :volunteer)
+  Board(db, access.staff_pass(user, :volunteer), now)
+}
+
+fn Board.new(db: State, pass: StaffPass, now: Moment) -> Board {
+  // The board is the ranking of everyone who is here, by all that the log says.
+  spec in_building = who_is_here(db, pass, now, access.learners(db, pass))
+  claim result.present == in_building.size
+  claim result.suggestions
+    == suggestions.for_tonight(access.progress(db, pass), access.classes(db, pass), in_building)
+
+  // Nobody is called to the side room who has gone home, or who has already had the topic.
+  claim if db.is_valid() {
+    every it in result.suggestions { calls_nobody_in_vain(db, now, it) }
+  }
+
   clock = db.clock()
   evening = clock.evening_of(now)
   (classes, learners) = (access.classes(db, pass), access.learners(db, pass))
-  here = ranking.present(learners, access.movements_tonight(db, pass, now))
+  here = who_is_here(db, pass, now, learners)
 
-  taught = entries.standing(access.all_teaching(db, pass))
-  progress = db.progress_after(taught)
+  teaching = access.all_teaching(db, pass)
+  (progress, taught) = (db.progress_after(teaching), entries.standing(teaching))
   unhelped =
     db.progress_after(taught.filter(it => it.evening != evening or not it.event.is_catch_up()))
 
+  proof if db.is_valid() { nobody_is_called_in_vain(db, now, progress, classes, here) }
   Board {
     evening,
     time: clock.time_of(now),
@@ -42,5 +61,56 @@ export query tonight(user: User, db: State, now: Now) -> Board {
     closed_gaps: learners.sum(it => unhelped.gap_count(it) - progress.gap_count(it)),
     suggestions: suggestions.for_tonight(progress, classes, here),
     map: GapMap(progress, unhelped, classes, here),
+  }
+}
+
+fn who_is_here(db: State, pass: StaffPass, now: Moment, learners: [Learner]) -> List<Learner> {
+  claim if db.is_valid() and whole_log.is_roll(db, learners) { whole_log.are_here(db, now, result) }
+
+  moves = access.movements_tonight(db, pass, now)
+  prove if db.is_valid() {
+    every id: LearnerId {
+      if presence.last_arrived(moves, id) { whole_log.has_not_left_since_arriving(db, now, id) }
+    }
+  }
+
+  prove if db.is_valid() {
+    every id: LearnerId {
+      if whole_log.has_arrived_since_leaving(db, now, id) { presence.is_here(moves, id) }
+    }
+  }
+
+  here = ranking.present(learners, moves)
+  prove every it: Learner {
+    here.has(it)
+      == (learners.has(it) and it.class_id is not none and presence.is_here(moves, it.id))
+  }
+
+  here
+}
+
+spec fn calls_nobody_in_vain(db: State, now: Moment, suggestion: Suggestion) -> Bool {
+  every name: Text {
+    if suggestion.names(name) {
+      any learner: Learner {
+        whole_log.has_learner(db, learner)
+          and learner.name == name
+          and whole_log.has_not_left_since_arriving(db, now, learner.id)
+          and whole_log.has_gap(db, learner, suggestion.topic_id)
+      }
+    }
+  }
+}
+
+proof fn nobody_is_called_in_vain(
+  db: State,
+  now: Moment,
+  progress: Progress,
+  classes: [Class],
+  here: [Learner],
+) {
+  require whole_log.is_progress(db, progress), whole_log.are_here(db, now, here)
+  claim every it in suggestions.for_tonight(progress, classes, here) {
+    calls_nobody_in_vain(db, now, it)
   }
 }

@@ -48,6 +48,46 @@ pub spec fn moved_tonight(db: State, now: Moment, moved: Movement) -> Bool {
   }
 }
 
+// Whether `here` has each enrolled learner who is in the building once, and nobody else. It leaves
+// open an arrival and a departure at the same instant, which `presence.is_here` settles.
+pub spec fn are_here(db: State, now: Moment, here: [Learner]) -> Bool {
+  here.all_distinct(it => it.id)
+    and (every it in here {
+      is_enrolled(db, it) and has_not_left_since_arriving(db, now, it.id)
+    })
+    and every it: Learner {
+      if is_enrolled(db, it) and has_arrived_since_leaving(db, now, it.id) { here.has(it) }
+    }
+}
+
+pub spec fn is_enrolled(db: State, learner: Learner) -> Bool {
+  has_learner(db, learner) and learner.class_id is not none
+}
+
+pub spec fn has_not_left_since_arriving(db: State, now: Moment, id: LearnerId) -> Bool {
+  any arrival: Movement {
+    moved_tonight(db, now, arrival)
+      and arrival.learner_id == id
+      and arrival.direction == :arrived
+      and every it: Movement {
+        if moved_tonight(db, now, it) and it.learner_id == id { it.at <= arrival.at }
+      }
+  }
+}
+
+pub spec fn has_arrived_since_leaving(db: State, now: Moment, id: LearnerId) -> Bool {
+  any arrival: Movement {
+    moved_tonight(db, now, arrival)
+      and arrival.learner_id == id
+      and arrival.direction == :arrived
+      and every it: Movement {
+        if moved_tonight(db, now, it) and it.learner_id == id and it.direction == :left {
+          it.at < arrival.at
+        }
+      }
+  }
+}
+
 // Whether `progress` is that of the saved course, plans and log.
 pub spec fn is_progress(db: State, progress: Progress) -> Bool {
   progress.topics == db.topics
