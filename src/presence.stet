@@ -82,8 +82,23 @@ pub fn is_here(evening: [Movement], id: LearnerId) -> Bool {
 // Returns a learner's comings and goings in order. One that was logged twice appears once, at the
 // earlier time.
 pub fn comings_and_goings(evening: [Movement], id: LearnerId) -> List<Movement> {
+  claim every it in result { evening.has(it) and it.learner_id == id }
+  claim every it in evening {
+    if it.learner_id == id {
+      any shown in result { shown.direction == it.direction and shown.at <= it.at }
+    }
+  }
+
+  claim every at in 1..result.size { result[at].direction != result[at - 1].direction }
+
   var found = List<Movement>()
-  for moved in evening.filter(it => it.learner_id == id).sorted_by(it => it.at) {
+  theirs = evening.filter(it => it.learner_id == id).sorted_by(it => it.at)
+  for done, moved in theirs {
+    invariant every shown in found { theirs[..done].has(shown) }
+    invariant every it in theirs[..done] {
+      any shown in found { shown.direction == it.direction and shown.at <= it.at }
+    }
+
     if found.last()?.direction != moved.direction { found.push(moved) }
   }
 
