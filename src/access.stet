@@ -184,6 +184,10 @@ pub fn progress(db: State, pass: StaffPass) -> Progress {
 // ## One learner's record
 
 pub fn record_of(db: State, pass: StaffPass, id: LearnerId) -> Record {
+  claim if succeeds and db.is_valid() {
+    db.learner_at(id) is some(whose) and record.is_true_record(db, whose, result)
+  }
+
   read_record(db, pass.reader, learner(db, pass, id))
 }
 
@@ -191,18 +195,63 @@ pub fn record_of(db: State, pass: StaffPass, id: LearnerId) -> Record {
 // learner's.
 pub fn own_record(db: State, user: User) -> Record? {
   claim before read_record(_, _, whose) { whose.account_id == user.id }
+  claim if db.is_valid() and result is some(shown) {
+    any it: Learner {
+      signs_in_as(db, it, user) and record.is_true_record(db, it, shown)
+    }
+  }
+
+  claim if db.is_valid() and result is none {
+    not any it: Learner { signs_in_as(db, it, user) }
+  }
 
   reader = private_rows.read_as(state.center)
-  everyone = db.learners.all().map(row => open(row.value(), reader))
-  read_record(db, reader, try everyone.first_where(it => it.account_id == user.id))
+  read_record(db, reader, try everyone(db, reader).first_where(it => it.account_id == user.id))
+}
+
+spec fn signs_in_as(db: State, whose: Learner, user: User) -> Bool {
+  whole_log.has_learner(db, whose) and whose.account_id == user.id
 }
 
 fn read_record(db: State, reader: Reader, whose: Learner) -> Record {
-  movements = db.log.all_with_key(it => it.learner, whose.id).keys()
+  claim if db.is_valid() { record.is_true_record(db, whose, result) }
+
+  Record(db, whose, entries_about(db, reader, whose))
+}
+
+fn entries_about(db: State, reader: Reader, whose: Learner) -> List<Entry> {
+  claim if db.is_valid() { whole_log.has_all_about(db, whose, result) }
+
+  movements = movement_numbers(db, whose.id)
 
   // A correction may have given one of their movements to someone else.
   corrections =
     movements.filter_map(it => db.replacement_of(it)).filter(it => not movements.has(it))
-  numbers = db.log.all_by(it => it.topic).keys() + movements + corrections
-  Record(db, whose, numbers.filter_map(it => db.log.get(it)).map(it => open(it, reader)))
+  spec theirs = movements
+  numbers = teaching_numbers(db) + movements + corrections
+  prove every it in theirs {
+    if db.replacement_of(it) is some(newer) { numbers.has(newer) }
+  }
+
+  found = numbered(db, reader, numbers)
+  prove if db.is_valid() {
+    every it in theirs {
+      if db.replacement_of(it) is some(newer) {
+        db.entry_at(newer) is some(other) and found.has(other) and other.replaces() == it
+      }
+    }
+  }
+
+  found
+}
+
+fn movement_numbers(db: State, id: LearnerId) -> List<Int> {
+  claim if db.is_valid() {
+    every number: Int {
+      result.has(number)
+        == (db.entry_at(number)?.event is some(:movement(it)) and it.learner_id == id)
+    }
+  }
+
+  db.log.all_with_key(it => it.learner, id).keys()
 }

@@ -125,7 +125,17 @@ pub fn State.append_all(edit self, tx: saved_state.Tx, events: [(Date, Event)]) 
 }
 
 // Returns the number of the entry that corrected this one.
-pub fn State.replacement_of(self, number: Int) -> Int? { @log.find(it => it.replaces, number)?.0 }
+pub fn State.replacement_of(self, number: Int) -> Int? {
+  claim if @is_valid() {
+    if result is some(newer) {
+      @entry_at(newer) is some(entry) and entry.replaces() == number
+    } else {
+      not whole_log.is_replaced(self, number)
+    }
+  }
+
+  @log.find(it => it.replaces, number)?.0
+}
 
 // These two also count entries that have been corrected, since those are still shown.
 pub fn State.has_taught(self, id: TopicId) -> Bool { @log.count_by(it => it.topic, id) > 0 }

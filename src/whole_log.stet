@@ -1,6 +1,7 @@
 // The brief's rules, said of everything that's saved. A query reads only part of the log, through
 // an index, so its claims use these to say that nothing that matters was left out.
 import time { Date }
+import ./attendance
 import ./course { TopicId }
 import ./entries { Entry, Movement }
 import ./gaps { Progress, shows_covering, shows_receiving }
@@ -20,8 +21,14 @@ pub spec fn is_roll(db: State, learners: [Learner]) -> Bool {
 pub spec fn has_entry(db: State, entry: Entry) -> Bool { db.entry_at(entry.number) == entry }
 
 pub spec fn counts(db: State, entry: Entry) -> Bool {
-  has_entry(db, entry) and entry.correction?.is_strike_out != true and not any other: Entry {
-    has_entry(db, other) and other.correction?.replaces == entry.number
+  has_entry(db, entry)
+    and entry.correction?.is_strike_out != true
+    and not is_replaced(db, entry.number)
+}
+
+pub spec fn is_replaced(db: State, number: Int) -> Bool {
+  any other: Entry {
+    has_entry(db, other) and other.correction?.replaces == number
   }
 }
 
@@ -123,4 +130,29 @@ pub proof fn an_evening_is_enough(db: State, log: [Entry], evening: Date) {
   claim every it in log {
     if it.event is :movement(_) { counts(db, it) == entries.counts(log, it) }
   }
+}
+
+// Whether it has all the teaching, and the learner's movements with what has replaced them.
+pub spec fn has_all_about(db: State, learner: Learner, log: [Entry]) -> Bool {
+  has_all_teaching(db, log) and every it: Entry {
+    if has_entry(db, it) and it.event is :movement(moved) and moved.learner_id == learner.id {
+      log.has(it)
+        and if is_replaced(db, it.number) {
+          any other in log { other.replaces() == it.number }
+        }
+    }
+  }
+}
+
+pub proof fn a_learners_part_is_enough(db: State, learner: Learner, log: [Entry]) {
+  require db.is_valid(), has_all_about(db, learner, log)
+  claim attendance.has_unique_numbers(log)
+  claim every it: Entry {
+    if attendance.concerns(learner, it) {
+      log.has(it) == has_entry(db, it)
+        and counts(db, it) == (log.has(it) and entries.counts(log, it))
+    }
+  }
+
+  the_teaching_is_enough(db, log)
 }
