@@ -6,7 +6,8 @@ import server/two_worlds
 import ./account { signed_in }
 import ./classes { ClassDetails }
 import ./corrections { MovementFacts }
-import ./helpers { invite_learner, small_center }
+import ./entries { Direction }
+import ./helpers { Center, invite_learner, small_center }
 import ./learners { LearnerDetails }
 import ./main { play }
 import ./people { invited }
@@ -60,6 +61,38 @@ test "a learner can't tell whether a classmate came, or what they were taught" w
 
     for outsider in [bo, anonymous()] { try_setup_calls(outsider) }
   })
+}
+
+test "a learner can't tell why an entry was taken from them, or who has it now" with scenarios {
+  set_time_limit(10m)
+  two_worlds.run(play, worlds => {
+    center = small_center()
+    bo = center.sign_in("Bo")
+    center.arrive(["Bo"])
+    _ = worlds.secretly_either(
+      owner: center.tina,
+      outsiders: [bo],
+      () => center.tina.post_call(
+        Server.corrections.correct_movement(1, moved(center, "Ann", :arrived), "Ann")
+      ),
+      () => {
+        center.change_learner("Cy", LearnerDetails { name: "Abe", class_id: none })
+        center.tina.post_call(
+          Server.corrections.correct_movement(1, moved(center, "Cy", :left), "Cy has quit")
+        )
+      },
+    )
+
+    try_setup_calls(bo)
+  })
+}
+
+fn moved(center: Center, name: Str, direction: Direction) -> MovementFacts {
+  MovementFacts {
+    learner_id: center.learner[name],
+    direction,
+    time: time.time_of_day(Moment.epoch()),
+  }
 }
 
 // The tests above can't make up arguments for these two by themselves.
@@ -133,7 +166,9 @@ fn set_up_users(name: Str) -> Customer {
 }
 
 fn learner_with_history(admin: TestClient, name: Str) -> TestClient {
-  topic_ids = admin.send(Server.topics.list()).map(it => it.id)
+  listed = admin.send(Server.topics.list())
+  topic_ids = listed.map(it => it.id)
+  _ = admin.send(Server.topics.update(topic_ids[2], Edit.of(listed[2].details, listed[2].details)))
   class_id = admin.send(Server.classes.add(ClassDetails { name: "{name}'s class", room: "Hall" }))
   id = admin.send(Server.learners.add(LearnerDetails { name, class_id }))
   _ = admin.send(Server.register.arrive(id))

@@ -14,7 +14,12 @@ export query me(user: User, db: State) -> Me {
   Me { name: name_of(db, user.id), role: roles.with_rank(user.role) }
 }
 
-export query my_record(user: User, db: State) -> Record? { access.own_record(db, user) }
+export query my_record(user: User, db: State) -> Record? {
+  // It's never refused, so there's no refusal to give anything away.
+  claim succeeds and result == access.own_record(db, user)
+
+  access.own_record(db, user)
+}
 
 export mutation sign_in(edit session: Session, email: Text, password: Password) by anyone {
   safe to repeat

@@ -1,4 +1,5 @@
 // A small center for scenes to play in.
+import calls { Edit }
 import server/scenarios { TestClient, anonymous, checkpoint }
 import ./account { mailed_code, signed_in }
 import ./classes { ClassDetails }
@@ -47,6 +48,12 @@ fn Center.add_class(edit self, name: ClassName, room: Room, members: [PersonName
   for member in members {
     @learner[member] = @admin.send(Server.learners.add(LearnerDetails { name: member, class_id }))
   }
+}
+
+pub fn Center.change_learner(self, name: Str, details: LearnerDetails) {
+  id = @learner[name]
+  listed = copy (@admin.send(Server.learners.list()).first_where(it => it.id == id) else never)
+  _ = @admin.send(Server.learners.update(id, Edit.of(listed.details, details)))
 }
 
 // Invites a learner, and signs them in.

@@ -10,6 +10,7 @@ import ./helpers { Center }
 import ./learners { LearnerDetails }
 import ./model { Fact, Happening, Model, Move, Session, Subject, class_names, people }
 import ./register
+import ./roll { PersonName }
 import ./teaching
 import ./topics { ListedTopic, TopicDetails }
 
@@ -197,11 +198,12 @@ fn Play.correct_session(edit self, at: Int, lesson: Lesson) {
 // ## The coordinator's changes
 
 fn Play.enroll(edit self, person: Str, class: Text?) {
-  listed = copy (@center.admin.send(Server.learners.list())
-      .first_where(it => it.details.name == person)
-    else never)
-  details = LearnerDetails { ..listed.details, class_id: class.map(it => @center.class[it]) }
-  _ = @center.admin.send(Server.learners.update(listed.id, Edit.of(listed.details, details)))
+  details = LearnerDetails {
+    name: PersonName.of(person) else never,
+    class_id: class.map(it => @center.class[it]),
+  }
+
+  @center.change_learner(person, details)
   if class is some(name) {
     @model.class_of[person] = name
   } else {

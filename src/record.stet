@@ -27,6 +27,7 @@ pub spec fn is_true_record(db: State, learner: Learner, shown: Record) -> Bool {
 spec fn has_true_gaps(db: State, learner: Learner, shown: [RecordTopic]) -> Bool {
   shown.size == db.topics.size and every at, topic in db.topics {
     shown[at].title == topic.title
+      and shown[at].summary == topic.summary
       and (shown[at].status is :gap | :urgent_gap) == whole_log.has_gap(db, learner, topic.id)
       and (shown[at].status is :received) == whole_log.has_received(db, learner.id, topic.id)
   }
