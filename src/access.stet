@@ -93,6 +93,17 @@ pub fn StaffPass.may_correct(self, logged: Entry) -> Bool {
 }
 
 pub fn entry_to_correct(db: State, pass: StaffPass, number: Int) -> Entry {
+  // An entry is corrected at most once, and a volunteer corrects only their own catch-ups.
+  claim if db.is_valid() {
+    succeeds
+      == (db.entry_at(number) is some(it)
+        and not whole_log.is_replaced(db, number)
+        and (pass.rank >= Role.tutor.rank()
+          or (it.author_id == pass.user_id and it.event.is_catch_up())))
+  }
+
+  claim if db.is_valid() and succeeds { db.entry_at(number) == result }
+
   original = entry(db, pass, number)
   if not pass.may_correct(original) {
     fail calls.forbidden("A volunteer can correct only their own catch-ups. Ask a tutor.")

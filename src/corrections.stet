@@ -10,6 +10,7 @@ import ./entries { Correction, Direction, Entry, Event, Movement, Reason, Teachi
 import ./roll { ClassId, LearnerId }
 import ./state { State }
 import ./teaching
+import ./whole_log
 
 pub data MovementFacts { learner_id: LearnerId, direction: Direction, time: TimeOfDay }
 
@@ -20,6 +21,12 @@ pub data TeachingFacts {
   learner_ids: List<LearnerId>,
 }
 
+spec fn is_first_correction(before: State, after: State, original: Int, added: Int) -> Bool {
+  not whole_log.is_replaced(before, original)
+    and after.entry_at(added) is some(it)
+    and it.replaces() == original
+}
+
 export mutation strike_out(
   user: User,
   edit db: State,
@@ -27,6 +34,8 @@ export mutation strike_out(
   number: Int,
   reason: Reason,
 ) -> Int {
+  claim if succeeds and (old db).is_valid() { is_first_correction(old db, db, number, result) }
+
   original = access.entry_to_correct(db, access.staff_pass(user, :volunteer), number)
   if original.is_strike_out() { fail calls.invalid("That has already been struck out.") }
   db.append(tx, original.evening, original.event, Correction {
@@ -44,6 +53,8 @@ export mutation correct_movement(
   facts: MovementFacts,
   reason: Reason,
 ) -> Int {
+  claim if succeeds and (old db).is_valid() { is_first_correction(old db, db, number, result) }
+
   pass = access.staff_pass(user, :tutor)
   original = access.entry_to_correct(db, pass, number)
   :movement(logged) =
@@ -75,6 +86,8 @@ export mutation correct_teaching(
   facts: TeachingFacts,
   reason: Reason,
 ) -> Int {
+  claim if succeeds and (old db).is_valid() { is_first_correction(old db, db, number, result) }
+
   TeachingFacts { evening, topic_id, class_id, learner_ids } = facts
   pass = access.staff_pass(user, if class_id is none { :volunteer } else { :tutor })
   original = access.entry_to_correct(db, pass, number)

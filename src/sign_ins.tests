@@ -1,3 +1,4 @@
+import tasks
 import test_tabs { css }
 import server/scenarios { anonymous, becomes_true, checkpoint }
 import ./account { mailed_code, signed_in }
@@ -72,5 +73,22 @@ test "a learner's new name reaches their account, which stays theirs" with scena
     _ = center.admin.send(Server.learners.update(listed.id, calls.Edit.of(listed.details, renamed)))
     expect ann.send(Server.account.me()).name == "Anna"
     expect ann.send(Server.account.my_record())?.name == "Anna"
+  })
+}
+
+test "of two learners who are invited at one address at once, only one gets it" with scenarios {
+  at_center(center => {
+    simulate(only: [], () => {
+      (admin, ids) = (center.admin, [center.learner["Ann"], center.learner["Bo"]])
+      replies =
+        tasks.map_index(2, i => admin.post_call(Server.sign_ins.invite(ids[i], "home@example.com")))
+      expect replies.count(it => it.contains("Another learner signs in with that address.")) == 1
+      for i, id in ids {
+        expect (admin.send(Server.sign_ins.of_learner(id)) is not none)
+          == (replies[i].status() == 200)
+      }
+
+      expect replies.count(it => it.status() == 200) == 1
+    })
   })
 }

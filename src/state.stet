@@ -102,6 +102,13 @@ pub fn State.append(
   event: Event,
   correction: Correction? = none,
 ) -> Int {
+  claim @entry_at(result) is some(added)
+    and added.number == result
+    and added.evening == evening
+    and added.event == event
+    and added.correction == correction
+  claim (old self).log.row(result) is none and @log.differs_only_at(old @log, result)
+
   number = @log.size() + 1
   entry = Entry { number, evening, event, author_id: tx.user_id, logged_at: tx.now, correction }
   @log.insert(number, Private(center, entry))

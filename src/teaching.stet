@@ -7,6 +7,7 @@ import ./course { TopicId }
 import ./entries { Teaching }
 import ./roll { ClassId, LearnerId }
 import ./state { State }
+import ./whole_log
 
 // The evening may be an earlier one, for a lesson that nobody logged at the time. Some of the
 // learners may have sat in from other classes.
@@ -30,6 +31,11 @@ export mutation log_catch_up(
   topic_id: TopicId,
   learner_ids: List<LearnerId>,
 ) -> Int {
+  // Those gaps go dark.
+  claim if succeeds and (old db).is_valid() {
+    every id in learner_ids { whole_log.has_received(db, id, topic_id) }
+  }
+
   pass = access.staff_pass(user, :volunteer)
   log(edit db, tx, pass, none, Teaching { topic_id, class_id: none, learner_ids })
 }

@@ -1,9 +1,11 @@
 import calls { Seen }
+import tasks
 import test_tabs { css }
 import server/scenarios
 import ./helpers { at_center }
 import ./people { invited }
 import ./classes
+import ./logbook
 import ./topics
 
 test "a lesson goes to whoever is here, and leaves gaps for the rest" with scenarios, test_tabs {
@@ -76,5 +78,23 @@ test "a topic or a class that's in the log can't be removed" with scenarios {
       and e.message == "Money can't be removed, since it's in the log."
     expect admin.send(Server.classes.remove(Seen.of(admin.send(Server.classes.list())[0]))) fails e
       and e.message == "Ash can't be removed, since it's in the log."
+  })
+}
+
+test "if a topic is removed just as it's logged, one of the two is refused" with scenarios {
+  at_center(center => {
+    money = copy center.admin.send(Server.topics.list())[0]
+    simulate(only: [], () => {
+      replies = tasks.map_index(2, i => if i == 0 {
+        center.admin.post_call(Server.topics.remove(Seen.of(money)))
+      } else {
+        center.tina.post_call(Server.teaching.log_catch_up(money.id, [center.learner["Ann"]]))
+      })
+
+      is_kept = center.admin.send(Server.topics.list()).has(money)
+      expect replies[0].contains("Money can't be removed, since it's in the log.") == is_kept
+      expect replies[1].contains("That topic has been removed.") != is_kept
+      expect center.tina.send(Server.logbook.page()).lines.size == Int(is_kept)
+    })
   })
 }
