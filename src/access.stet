@@ -61,13 +61,7 @@ fn everyone(db: State, reader: Reader) -> List<Learner> {
   claim if db.is_valid() { whole_log.is_roll(db, result) }
 
   ids = db.learners.all().keys()
-  prove ids.all_distinct(id => id)
-  found = ids.map(id => open(db.learners.get(id) else panic("that key was just listed"), reader))
-  prove if db.is_valid() {
-    every at, it in found { it.id == ids[at] and whole_log.has_learner(db, it) }
-  }
-
-  found
+  ids.map(id => open(db.learners.get(id) else panic("that key was just listed"), reader))
 }
 
 pub fn learners(db: State, pass: StaffPass) -> List<Learner> {
@@ -239,12 +233,8 @@ fn entries_about(db: State, reader: Reader, whose: Learner) -> List<Entry> {
   corrections =
     movements.filter_map(it => db.replacement_of(it)).filter(it => not movements.has(it))
   spec theirs = movements
-  numbers = teaching_numbers(db) + movements + corrections
-  prove every it in theirs {
-    if db.replacement_of(it) is some(newer) { numbers.has(newer) }
-  }
 
-  found = numbered(db, reader, numbers)
+  found = numbered(db, reader, teaching_numbers(db) + movements + corrections)
   prove if db.is_valid() {
     every it in theirs {
       if db.replacement_of(it) is some(newer) {

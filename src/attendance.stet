@@ -46,17 +46,14 @@ pub fn evenings(
   }
 
   groups = by_evening(learner, log)
-  found =
-    groups.map(((date, logged)) => { Evening(learner, date, logged, counting, topics, clock) })
+  found = groups.map(((date, logged)) => Evening(learner, date, logged, counting, topics, clock))
 
-  prove every at, evening in found { evening.date == groups[at].0 }
   prove every at, evening in found {
     if has_unique_numbers(log) { is_faithful(evening, learner, log, standing, topics, clock) }
   } by {
     (date, logged) = groups[at]
     counted = logged.filter(it => counting.has(it.number))
     prove is_their_part(logged, log, learner, date)
-    prove is_their_part(counted, standing, learner, date)
     prove is_faithful(evening, learner, logged, counted, topics, clock)
     their_entries_are_enough(evening, learner, log, standing, logged, counted, topics, clock)
   }
@@ -67,12 +64,6 @@ pub fn evenings(
     }
   } by {
     prove every it in groups[at].1 { it.evening == groups[at].0 and concerns(learner, it) }
-  }
-
-  prove every it in log {
-    if concerns(learner, it) {
-      any at, evening in found { evening.date == it.evening and groups[at].1.has(it) }
-    }
   }
 
   prove every at in 0..found.size {

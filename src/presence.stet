@@ -95,9 +95,6 @@ pub fn comings_and_goings(evening: [Movement], id: LearnerId) -> List<Movement> 
   theirs = evening.filter(it => it.learner_id == id).sorted_by(it => it.at)
   for done, moved in theirs {
     invariant every shown in found { theirs[..done].has(shown) }
-    invariant every it in theirs[..done] {
-      any shown in found { shown.direction == it.direction and shown.at <= it.at }
-    }
 
     if found.last()?.direction != moved.direction { found.push(moved) }
   }

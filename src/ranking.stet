@@ -55,8 +55,6 @@ pub proof fn a_second_arrival_changes_nothing(
   prove every id: LearnerId {
     presence.last_arrived(after, id) == presence.last_arrived(before, id)
   }
-
-  filter_same(learners, it => is_counted(it, after), it => is_counted(it, before))
 }
 
 // Returns a group for each topic that someone here has missed, with the most useful first.

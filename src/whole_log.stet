@@ -153,6 +153,4 @@ pub proof fn a_learners_part_is_enough(db: State, learner: Learner, log: [Entry]
         and counts(db, it) == (log.has(it) and entries.counts(log, it))
     }
   }
-
-  the_teaching_is_enough(db, log)
 }
