@@ -25,6 +25,7 @@ fn expect_agreement(play: Play, turn: Int) {
 }
 
 test "the server matches the model after every step, and after a restart" (
+  is_mid_course: Bool,
   earlier: [Lesson; 5],
   steps: List<Step>,
 ) with scenarios {
@@ -32,6 +33,7 @@ test "the server matches the model after every step, and after a restart" (
   at_center(center => {
     var play = Play { center }
     for person in 0..5 { play.take_step(:arrive(person, false)) }
+    if is_mid_course { play.reach_mid_course() }
     for turn, step in earlier.map(it => Step.teach(it)) + steps {
       play.take_step(step)
       expect_agreement(play, turn)

@@ -60,6 +60,15 @@ pub fn Play.take_step(edit self, step: Step) {
   }
 }
 
+// Generated lessons seldom get both classes this far. Only Ann has had Division, which Elm's next
+// lesson needs and Oak's doesn't.
+pub fn Play.reach_mid_course(edit self) {
+  lessons: List<(Pick, Pick)> = [(0, 0), (0, 1), (0, 2), (1, 0), (1, 1)]
+  for (class, topic) in lessons {
+    @teach(Lesson { class, topic, people: [0; 3], is_yesterday: true })
+  }
+}
+
 // Makes a call, which has to be refused with a reason if it isn't allowed. Returns `is_allowed`.
 fn attempt<T>(is_allowed: Bool, call: fn() -> T fails calls.CallError) -> Bool {
   if is_allowed { expect call() succeeds } else { expect call() fails e and e.kind is :invalid }

@@ -94,6 +94,16 @@ fn share_of(progress: Progress, group: Group, class: Class) -> ClassShare? {
     }
   }
 
+  // It names the class's next lesson exactly when that depends on the topic.
+  claim if result is some(share) {
+    if progress.next_lesson(class.id) is some(next)
+        and course.depends_on(progress.topics, next.id, group.topic.id) {
+      share.needed_for == next.title
+    } else {
+      share.needed_for is none
+    }
+  }
+
   members = group.learners.filter(learner => learner.class_id == class.id)
   is_needed = progress.needs_next(try members.first(), group.topic.id)
   ClassShare {
