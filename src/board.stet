@@ -5,12 +5,13 @@ import ./access { StaffPass }
 import ./entries
 import ./gap_map { GapMap }
 import ./gaps { Progress }
-import ./ranking
-import ./roll { Class, Learner, LearnerId }
-import ./whole_log
 import ./presence
+import ./ranking
+import ./roles { Role }
+import ./roll { Class, Learner, LearnerId }
 import ./state { State }
 import ./suggestions { Suggestion }
+import ./whole_log
 
 // `open_gaps` counts only those of people who are here. `closed_gaps` counts all that tonight's
 // catch-ups have closed, even for people who have since gone home.
@@ -26,6 +27,8 @@ pub data Board {
 }
 
 export query tonight(user: User, db: State, now: Now) -> Board {
+  claim succeeds == (user.role >= Role.volunteer.rank())
+
   Board(db, access.staff_pass(user, :volunteer), now)
 }
 

@@ -21,6 +21,7 @@ pub fn present(learners: [Learner], evening: [Movement]) -> List<Learner> {
 
   // Everyone who is here is counted, unless they've withdrawn, and nobody else is.
   claim result == learners.filter(it => is_counted(it, evening))
+  claim every learner in result { presence.is_here(evening, learner.id) }
 
   learners.filter(learner => learner.class_id is not none and presence.is_here(evening, learner.id))
 }
