@@ -4,6 +4,7 @@
 - **Does a lesson depend on the prerequisites of its prerequisites?** We take it that it does. If Percentages needs Fractions, and Fractions needs Division, a gap in Division goes first too.
 - **Whose next lesson puts a topic first?** That of someone who is here and missed the topic. One such person is enough to put it above a larger group that nobody's next lesson needs.
 - **What is a class's next lesson?** The topic that a tutor has chosen for it, until that's covered. Otherwise it's the first topic of the course that the class hasn't covered.
+- **Should a record remember a learner's earlier class?** It doesn't. The evenings marked Away and the lessons marked Missed are those of the class that they're in now, even from before they joined it.
 - **Must a learner ever be erased?** Nothing leaves the log, so someone who stops coming is withdrawn, and can be renamed, but can't be deleted.
 
 ## Rules that always hold
@@ -39,7 +40,7 @@ Who may see and do what. A tutor may also do all that a volunteer may, and a coo
 - A lesson or a catch-up names at least one person. A lesson can be logged for an earlier evening, and a catch-up can be corrected to one.
 - The forms for a lesson and a catch-up tick whoever is here when they open, and later arrivals aren't ticked for you.
 - "Closed tonight" counts the gaps that would be open without tonight's catch-ups, including those of people who have gone home.
-- A correction needs a reason, and has to change something. A strike-out can be put back. An arrival or a departure can't be moved to another evening. If it's corrected to the same minute as another, it stays before or after that one, as it was.
+- A correction needs a reason, and has to change something. A strike-out can be put back. An arrival or a departure can't be moved to another evening. If it's corrected to the minute in which another was logged, it stays before or after that one, as it was. Of two that are both moved forward to one minute, or both back, the later correction comes last.
 - A learner sees what has been taken back about them, but not the reason, which may name someone else.
 - A learner is in one class. If they move or join late, they keep what they've been taught, and have a gap for all else that the class has covered. One who is withdrawn has no gaps, isn't counted, and can still sign in.
 - No two learners, classes or topics share a name. A topic or a class can be removed only while nothing uses it.
