@@ -166,9 +166,7 @@ fn set_up_users(name: Str) -> Customer {
 }
 
 fn learner_with_history(admin: TestClient, name: Str) -> TestClient {
-  listed = admin.send(Server.topics.list())
-  topic_ids = listed.map(it => it.id)
-  _ = admin.send(Server.topics.update(topic_ids[2], Edit.of(listed[2].details, listed[2].details)))
+  topic_ids = admin.send(Server.topics.list()).map(it => it.id)
   class_id = admin.send(Server.classes.add(ClassDetails { name: "{name}'s class", room: "Hall" }))
   id = admin.send(Server.learners.add(LearnerDetails { name, class_id }))
   _ = admin.send(Server.register.arrive(id))
