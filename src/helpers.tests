@@ -7,6 +7,7 @@ import ./course { Title, TopicId }
 import ./learners { LearnerDetails }
 import ./main { play }
 import ./people { invited }
+import ./record { Record }
 import ./register
 import ./roll { ClassId, ClassName, LearnerId, PersonName, Room }
 import ./sign_ins
@@ -43,17 +44,28 @@ fn Center.add_topic(edit self, title: Title, needs: [Text]) {
 }
 
 fn Center.add_class(edit self, name: ClassName, room: Room, members: [PersonName]) {
-  class_id = @admin.send(Server.classes.add(ClassDetails { name, room }))
-  @class[name] = class_id
-  for member in members {
-    @learner[member] = @admin.send(Server.learners.add(LearnerDetails { name: member, class_id }))
-  }
+  @class[name] = @admin.send(Server.classes.add(ClassDetails { name, room }))
+  for member in members { @add_learner(member, name) }
+}
+
+pub fn Center.add_learner(edit self, name: PersonName, class: Str) {
+  details = LearnerDetails { name, class_id: @class[class] }
+  @learner[name] = @admin.send(Server.learners.add(details))
 }
 
 pub fn Center.change_learner(self, name: Str, details: LearnerDetails) {
   id = @learner[name]
   listed = copy (@admin.send(Server.learners.list()).first_where(it => it.id == id) else never)
   _ = @admin.send(Server.learners.update(id, Edit.of(listed.details, details)))
+}
+
+// With no class, this withdraws them.
+pub fn Center.move(self, name: PersonName, class: Text?) {
+  @change_learner(name, LearnerDetails { name, class_id: class.map(it => @class[it]) })
+}
+
+pub fn Center.record_of(self, name: Str) -> Record {
+  @tina.send(Server.learners.record_of(@learner[name]))
 }
 
 // Invites a learner, and signs them in.
