@@ -6,7 +6,7 @@ import ./helpers { at_center }
 import ./learners
 import ./model { people }
 import ./model_replies
-import ./model_steps { Lesson, Play, Step }
+import ./model_steps { Lesson, Pick, Play, Step }
 import ./register
 import ./side_room
 
@@ -46,5 +46,34 @@ test "the server matches the model after every step, and after a restart" (
       == people.map(it => model_replies.gaps_of(play.model, play.center, it))
     expect play.center.sign_in("Bo").send(Server.account.my_record())
       == model_replies.record_of(play.model, "Bo")
+  })
+}
+
+// The test above seldom passes midnight, or moves one person twice. These days are all about Ann.
+data Day {
+  lessons: [Lesson; 2],
+  classes: [Pick?; 2],
+  change_count: ChangeCount,
+  correction: (Pick, Lesson)?,
+}
+
+type ChangeCount = Int where 0 <= it <= 2
+
+test "a record goes by the class of each evening, however often that changes" (days: [Day; 5])
+    with scenarios {
+  set_time_limit(10m)
+  at_center(center => {
+    var play = Play { center }
+    for day in days {
+      var steps = day.lessons.map(it => Step.teach(it))
+      steps += day.classes[..day.change_count].map(it => Step.enroll(0, it))
+      if day.correction is some((fact, lesson)) { steps.push(:correct_session(fact, lesson)) }
+      for step in steps {
+        play.take_step(step)
+        expect play.center.record_of("Ann") == model_replies.record_of(play.model, "Ann")
+      }
+
+      play.pass(24 * 60)
+    }
   })
 }

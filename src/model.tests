@@ -15,9 +15,16 @@ pub type Happening = move(Move) | session(Session)
 // `number` is that of the newest entry about this fact.
 pub data Fact { number: Int, date: Date, what: Happening, is_struck: Bool = false }
 
+// Someone was added to a class, moved to it or brought back. With none, they were withdrawn.
+pub data Enrollment { person: Text, class: Text?, date: Date }
+
+const first_date = Date { year: 2027, month: 3, day: 1 }
+
+fn first_class(person: Str) -> Text { if person < "Di" { "Elm" } else { "Oak" } }
+
 // It starts as `helpers.small_center` does.
 pub data Model {
-  date: Date = Date { year: 2027, month: 3, day: 1 },
+  date: Date = first_date,
   minute: Int = 9 * 60,
   course: List<Subject> = [
     Subject { title: "Money" },
@@ -26,8 +33,9 @@ pub data Model {
     Subject { title: "Fractions", needs: ["Division"] },
     Subject { title: "Percentages", needs: ["Fractions"] },
   ],
-  class_of: Map<Text, Text> =
-    Map.of(people, it => (it, Text(if it < "Di" { "Elm" } else { "Oak" }))),
+  class_of: Map<Text, Text> = Map.of(people, it => (it, first_class(it))),
+  enrollments: List<Enrollment> =
+    people.map(it => Enrollment { person: it, class: first_class(it), date: first_date }),
   plans: Map<Text, Text> = Map(),
   facts: List<Fact> = [],
   former: List<Fact> = [],  // what each fact said before it was corrected
@@ -35,6 +43,10 @@ pub data Model {
 }
 
 pub fn Model.titles(self) -> List<Text> { @course.map(it => it.title) }
+
+pub fn Model.was_in(self, person: Str, class: Str, date: Date) -> Bool {
+  @enrollments.last_where(it => it.person == person and it.date <= date)?.class == class
+}
 
 // Returns a person's moves on one date, in the order that they happened.
 pub fn Model.moves(self, person: Str, date: Date) -> List<Move> {

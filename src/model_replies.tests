@@ -191,7 +191,7 @@ fn evening_of(model: Model, person: Str, date: Date) -> Evening {
     door_notes(model, person, date) + true_notes.filter(it => it is :lesson(_) | :catch_up(_))
   for fact in still_said {
     :session(held) = fact.what else continue
-    is_their_class = held.class is some(class) and model.class_of.get(person) == class
+    is_their_class = held.class is some(class) and model.was_in(person, class, date)
     is_noted =
       [Note.lesson(held.title), :catch_up(held.title), :missed(held.title)].any(it => notes.has(it))
     if is_their_class and not is_noted { notes.push(:missed(held.title)) }

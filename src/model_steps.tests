@@ -4,11 +4,11 @@ import calls { Edit, Seen }
 import time { Date, TimeOfDay }
 import server/scenarios { wait }
 import ./account { signed_in }
+import ./attendance { Evening }
 import ./corrections { MovementFacts, TeachingFacts }
 import ./course { Title }
 import ./helpers { Center }
-import ./learners { LearnerDetails }
-import ./model { Fact, Happening, Model, Move, Session, Subject, class_names, people }
+import ./model { Enrollment, Fact, Happening, Model, Move, Session, Subject, class_names, people }
 import ./register
 import ./roll { PersonName }
 import ./teaching
@@ -75,7 +75,7 @@ fn attempt<T>(is_allowed: Bool, call: fn() -> T fails calls.CallError) -> Bool {
   is_allowed
 }
 
-fn Play.pass(edit self, minutes: Int) {
+pub fn Play.pass(edit self, minutes: Int) {
   wait(1m * minutes)
   total = @model.minute + minutes
   @model.date = @model.date.plus_days(total / (24 * 60)) else never
@@ -207,17 +207,21 @@ fn Play.correct_session(edit self, at: Int, lesson: Lesson) {
 // ## The coordinator's changes
 
 fn Play.enroll(edit self, person: Str, class: Text?) {
-  details = LearnerDetails {
-    name: PersonName.of(person) else never,
-    class_id: class.map(it => @center.class[it]),
-  }
+  // Whatever the model says, this must leave their earlier evenings alone.
+  before = @earlier_evenings(person)
+  @center.move(PersonName.of(person) else never, class)
+  expect @earlier_evenings(person) == before
 
-  @center.change_learner(person, details)
+  @model.enrollments.push(Enrollment { person, class, date: @model.date })
   if class is some(name) {
     @model.class_of[person] = name
   } else {
     _ = @model.class_of.swap_remove(person)
   }
+}
+
+fn Play.earlier_evenings(self, person: Str) -> List<Evening> {
+  @center.record_of(person).evenings.filter(it => it.date < @model.date)
 }
 
 fn Play.listed(self, title: Str) -> ListedTopic {
