@@ -1,11 +1,7 @@
 # Notes
 
 ## Open questions for the owner
-- **Does a lesson depend on the prerequisites of its prerequisites?** We take it that it does. If Percentages needs Fractions, and Fractions needs Division, a gap in Division goes first too.
-- **Whose next lesson puts a topic first?** That of someone who is here and missed the topic. One such person is enough to put it above a larger group that nobody's next lesson needs.
-- **What is a class's next lesson?** The topic that a tutor has chosen for it, until that's covered. Otherwise it's the first topic of the course that the class hasn't covered.
-- **Should a record remember a learner's earlier class?** It doesn't. The evenings marked Away and the lessons marked Missed are those of the class that they're in now, even from before they joined it.
-- **Must a learner ever be erased?** Nothing leaves the log, so someone who stops coming is withdrawn, and can be renamed, but can't be deleted.
+- **Should an evening be marked Away if all that it has is an entry that was taken back?** It is, even if the learner was in no class that evening, since an entry that names them shows the same way whatever their class. No lesson is marked Missed for it.
 
 ## Rules that always hold
 Who may see and do what. A tutor may also do all that a volunteer may, and a coordinator all that a tutor may.
@@ -19,6 +15,8 @@ Who may see and do what. A tutor may also do all that a volunteer may, and a coo
 | A coordinator | Change the course, the classes, the learners and the time zone. See email addresses, invite people and give roles |
 
 - A learner has a gap exactly when their class has covered a topic and no entry shows them receiving it.
+- Moving, withdrawing or bringing back a learner never changes what their record says of an earlier evening.
+- Nobody is marked as missing a lesson of a class that they weren't in that evening.
 - The board ranks topics by how many people in the building missed them, across all classes, and puts first any topic that one of those people's next lesson depends on.
 - Nobody is suggested for a catch-up who has gone home, or who has already had the topic.
 - Two tutors logging the same arrival count one person.
@@ -27,6 +25,7 @@ Who may see and do what. A tutor may also do all that a volunteer may, and a coo
 - Every entry says who logged it and when, and nothing is logged for a time that hasn't come yet.
 - An entry never names a learner, a class or a topic that doesn't exist.
 - A topic comes after everything that it needs, so prerequisites never go round in a circle.
+- A learner is never erased. Someone who stops coming is withdrawn, and can be renamed.
 - An account belongs to at most one learner.
 
 ## Other rules that a user would notice
@@ -35,6 +34,9 @@ Who may see and do what. A tutor may also do all that a volunteer may, and a coo
 - Only arrivals and departures decide who is in the building, and the latest by its time wins. Being named in a lesson or a catch-up counts as attending that evening, but doesn't put someone on the board.
 - An arrival that's logged twice stays in the log twice, and the learner is here until they leave or both are struck out.
 - Someone who has left is only logged in again by Back in, so a screen that's out of date can't do it. Nobody can be logged out who hasn't been logged that evening.
+- A class's next lesson is the topic that a tutor has chosen for it, until that's covered. Otherwise it's the first topic of the course that the class hasn't covered.
+- A lesson depends on its prerequisites, and on theirs, all the way back.
+- One person who is here, missed a topic and needs it for their next lesson is enough to put it above a larger group that nobody's next lesson needs.
 - Of two groups that tie, the earlier topic in the course goes first. The board shows the first six, and the side room shows them all.
 - A catch-up doesn't count as a class covering a topic. Sitting in on another class's lesson counts as receiving it.
 - A lesson or a catch-up names at least one person. A lesson can be logged for an earlier evening, and a catch-up can be corrected to one.
@@ -43,6 +45,9 @@ Who may see and do what. A tutor may also do all that a volunteer may, and a coo
 - A correction needs a reason, and has to change something. A strike-out can be put back. An arrival or a departure can't be moved to another evening. If it's corrected to the minute in which another was logged, it stays before or after that one, as it was. Of two that are both moved forward to one minute, or both back, the later correction comes last.
 - A learner sees what has been taken back about them, but not the reason, which may name someone else.
 - A learner is in one class. If they move or join late, they keep what they've been taught, and have a gap for all else that the class has covered. One who is withdrawn has no gaps, isn't counted, and can still sign in.
-- No two learners, classes or topics share a name. A topic or a class can be removed only while nothing uses it.
+- A record's evenings go by the class that the learner was in on each. Before they were added, and while they're withdrawn, they're in none. A lesson that's logged late, or corrected, goes by the evening on which it was taught.
+- Adding, moving, withdrawing or bringing back a learner counts from the evening on which it's done, for that whole evening. Of several changes in one evening, the last stands. Like an entry, a change keeps its date if the time zone is changed.
+- The sample's learners, and those saved before changes of class were kept, count as having been from the start in the class that they had then. For one who had already withdrawn, that's none.
+- No two learners, classes or topics share a name. A topic or a class can be removed only while nothing uses it. Having once had a learner doesn't keep a class.
 - A learner can't be invited at the address of another learner or of one of the staff. Removing a sign-in hides the record from that account at once.
 - The sample can only be loaded into an empty center, and sets the time zone to the coordinator's. Its entries are in the coordinator's name, and stay for good.

@@ -1,4 +1,5 @@
-// One learner's evenings, told without a word about anyone else.
+// One learner's evenings, told without a word about anyone else. "Their class" is always the one
+// that they were in on that evening.
 part attendance_rules
 
 import time { Date, TimeOfDay }
@@ -135,7 +136,9 @@ fn Evening.new(
 fn names(entry: Entry, learner: Learner) -> Bool { entry.event.learner_ids().has(learner.id) }
 
 fn is_for_class(entry: Entry, learner: Learner) -> Bool {
-  entry.event is :teaching(taught) and taught.class_id is some(id) and id == learner.class_id
+  entry.event is :teaching(taught)
+    and taught.class_id is some(id)
+    and id == learner.class_on(entry.evening)
 }
 
 fn door_notes(

@@ -93,7 +93,8 @@ pub spec fn is_named(learner: Learner, entry: Entry) -> Bool {
 }
 
 spec fn is_class_lesson(learner: Learner, entry: Entry) -> Bool {
-  learner.class_id is not none and entry.event is :teaching(it) and it.class_id == learner.class_id
+  class_id = learner.class_on(entry.evening)
+  class_id is not none and entry.event is :teaching(it) and it.class_id == class_id
 }
 
 pub spec fn has_unique_numbers(log: [Entry]) -> Bool {

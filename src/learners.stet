@@ -2,7 +2,7 @@
 import calls { Edit }
 import fields
 import unicode
-import server/backend { User }
+import server/backend { Tx, User }
 import ./access { StaffPass }
 import ./gaps { Gap }
 import ./record { Record }
@@ -41,28 +41,31 @@ export query record_of(user: User, db: State, id: LearnerId) -> Record {
   access.record_of(db, access.staff_pass(user, :volunteer), id)
 }
 
-export mutation add(user: User, edit db: State, details: LearnerDetails) -> LearnerId {
+export mutation add(user: User, edit db: State, edit tx: Tx, details: LearnerDetails) -> LearnerId {
   pass = access.staff_pass(user, :coordinator)
   id = LearnerId(db.new_id())
-  save(edit db, pass, Learner { id, name: details.name, class_id: details.class_id })
+  save(edit db, pass, tx.now, Learner { id, name: details.name, class_id: none }, details.class_id)
   id
 }
 
 export mutation update(
   user: User,
   edit db: State,
+  edit tx: Tx,
   id: LearnerId,
   change: Edit<LearnerDetails>,
 ) -> LearnerDetails {
   pass = access.staff_pass(user, :coordinator)
   saved = access.learner(db, pass, id)
   details = change.over(details_of(saved))
-  save(edit db, pass, Learner { ..saved, name: details.name, class_id: details.class_id })
+  save(edit db, pass, tx.now, Learner { ..saved, name: details.name }, details.class_id)
   details
 }
 
-fn save(edit db: State, pass: StaffPass, learner: Learner) {
-  if learner.class_id is some(class_id) { _ = access.class(db, pass, class_id) }
+// Saves the learner, who is in `class_id` from tonight.
+fn save(edit db: State, pass: StaffPass, now: Moment, take learner: Learner, class_id: ClassId?) {
+  if class_id is some(id) { _ = access.class(db, pass, id) }
+  learner.move_to(class_id, db.clock().evening_of(now))
 
   // Tutors go by names, so two learners who shared one would get each other's entries.
   name_key = unicode.name_key(learner.name)

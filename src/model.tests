@@ -20,7 +20,9 @@ pub data Enrollment { person: Text, class: Text?, date: Date }
 
 const first_date = Date { year: 2027, month: 3, day: 1 }
 
-fn first_class(person: Str) -> Text { if person < "Di" { "Elm" } else { "Oak" } }
+fn first_class(person: Str) -> Text {
+  if person < "Di" { "Elm" } else { "Oak" }
+}
 
 // It starts as `helpers.small_center` does.
 pub data Model {
