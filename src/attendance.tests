@@ -1,15 +1,25 @@
 // What a record says of a learner who joins, moves, withdraws or comes back.
+import calls { Edit, Seen }
 import test_tabs { css }
-import server/scenarios
+import server/scenarios { kill, start, wait }
 import ./account { signed_in }
 import ./classes
+import ./corrections { TeachingFacts }
+import ./course { Title, topic }
+import ./entries { entry, taught }
 import ./helpers { Center, invite_learner }
-import ./learners
+import ./learners { LearnerDetails }
 import ./main { play }
+import ./roll { ClassId, LearnerId }
 import ./sample
+import ./time_zone
 import ./topics
+import ./teaching
 
 const monday = Date { year: 2027, month: 3, day: 1 }
+const tuesday = Date { ..monday, day: 2 }
+const wednesday = Date { ..monday, day: 3 }
+const thursday = Date { ..monday, day: 4 }
 
 fn away(date: Date, title: Str) -> Evening {
   Evening { date, was_here: false, notes: [:missed(title)], taken_back: [] }
@@ -74,5 +84,147 @@ test "a new learner has their class's gaps, but wasn't away before tonight" with
 
     _ = center.teach("Ash", "Fractions", ["Hung Tran"])
     expect center.record_of("Ann").evenings == [away(monday, "Fractions")]
+  })
+}
+
+// On Monday, Ann is added to Red. Bo is in Blue, and sits in on every lesson.
+fn red_and_blue() -> Center {
+  admin = signed_in("admin")
+  var center = Center { admin, tina: admin }
+  titles: List<Title> = ["A", "B", "C", "D"]
+  for title in titles { center.add_topic(title, []) }
+  center.add_class("Red", "Room 1", ["Ann"])
+  center.add_class("Blue", "Room 2", ["Bo"])
+  center
+}
+
+fn teach_both(center: Center, red: Str, blue: Str) {
+  _ = center.teach("Red", red, ["Bo"])
+  _ = center.teach("Blue", blue, ["Bo"])
+}
+
+test "a move counts for the whole of its evening, and outlasts a restart" with scenarios {
+  play(() => {
+    center = red_and_blue()
+    teach_both(center, "A", "B")
+    wait(24h)
+    teach_both(center, "B", "C")
+    center.move("Ann", "Blue")
+    shown = center.record_of("Ann")
+    expect shown.evenings == [away(tuesday, "C"), away(monday, "A")]
+    expect gaps_of(center, "Ann") == ["B", "C"]
+
+    kill()
+    start([])
+    expect center.record_of("Ann") == shown
+  })
+}
+
+test "a learner misses nothing while they're withdrawn, but comes back to the gaps" with scenarios {
+  play(() => {
+    center = red_and_blue()
+    _ = center.teach("Red", "A", ["Bo"])
+    wait(24h)
+    _ = center.teach("Red", "B", ["Bo"])
+    center.move("Ann", none)
+    wait(24h)
+    _ = center.teach("Red", "C", ["Bo"])
+    wait(24h)
+    _ = center.teach("Red", "D", ["Bo"])
+    center.move("Ann", "Red")
+    expect center.record_of("Ann").evenings == [away(thursday, "D"), away(monday, "A")]
+    expect gaps_of(center, "Ann") == ["A", "B", "C", "D"]
+  })
+}
+
+test "a lesson that's logged late or corrected goes by the evening it was taught" with scenarios {
+  play(() => {
+    center = red_and_blue()
+    wait(48h)
+    center.move("Ann", "Blue")
+    wait(24h)
+    (red, blue) = (center.class["Red"], center.class["Blue"])
+    (a, b) = (center.topic["A"], center.topic["B"])
+    (ann, bo) = (center.learner["Ann"], center.learner["Bo"])
+    red_lesson = center.tina.send(Server.teaching.log_lesson(red, a, [bo], monday))
+    blue_lesson = center.tina.send(Server.teaching.log_lesson(blue, b, [bo], monday))
+    expect center.record_of("Ann").evenings == [away(monday, "A")]
+
+    later = TeachingFacts { evening: wednesday, topic_id: a, class_id: red, learner_ids: [bo] }
+    _ = center.tina.send(Server.corrections.correct_teaching(red_lesson, later, "Wrong day"))
+    expect center.record_of("Ann").evenings == []
+
+    both = TeachingFacts { evening: monday, topic_id: b, class_id: blue, learner_ids: [ann, bo] }
+    _ = center.tina.send(Server.corrections.correct_teaching(blue_lesson, both, "Ann sat in"))
+    expect center.record_of("Ann").evenings
+      == [Evening { date: monday, was_here: true, notes: [:lesson("B")], taken_back: [] }]
+  })
+}
+
+test "of several changes in one evening, the last stands" with scenarios {
+  play(() => {
+    center = red_and_blue()
+    wait(24h)
+    teach_both(center, "A", "B")
+    center.move("Ann", "Blue")
+    center.move("Ann", "Red")
+    expect center.record_of("Ann").evenings == [away(tuesday, "A")]
+  })
+}
+
+test "a class that a learner has left can be removed" with scenarios {
+  play(() => {
+    center = red_and_blue()
+    wait(24h)
+    center.move("Ann", "Blue")
+    listed = center.admin.send(Server.classes.list())
+    red = listed.first_where(it => it.details.name == "Red") else never
+    center.admin.send(Server.classes.remove(Seen.of(red)))
+    expect center.record_of("Ann").class == "Blue, Room 2"
+    expect center.record_of("Ann").evenings == []
+  })
+}
+
+test "a learner who was saved without past stays has always been in their class" {
+  var ann = Learner { id: LearnerId(1), name: "Ann", class_id: ClassId(1) }
+  log = [entry(1, taught(1, 1, [2])), entry(2, taught(2, 2, [2]))]
+  (subjects, clock) = ([topic(1), topic(2)], CenterClock("UTC"))
+  shown = evenings(ann, log, subjects, clock)
+  expect shown == [away(log[0].evening, subjects[0].title)]
+
+  ann.move_to(each(some(ClassId(2)), none), monday)
+  expect evenings(ann, log, subjects, clock) == shown
+}
+
+test "an entry that names a learner shows even if they were in no class" with scenarios {
+  play(() => {
+    center = red_and_blue()
+    center.move("Ann", none)
+    number = center.teach("Red", "A", ["Ann"])
+    expect center.record_of("Ann").evenings
+      == [Evening { date: monday, was_here: true, notes: [:lesson("A")], taken_back: [] }]
+
+    _ = center.tina.send(Server.corrections.strike_out(number, "That was Bo"))
+    expect center.record_of("Ann").evenings
+      == [Evening { date: monday, was_here: false, notes: [], taken_back: [:lesson("A")] }]
+  })
+}
+
+test "the last move stands, though a new time zone has put the date back" with scenarios {
+  play(() => {
+    center = red_and_blue()
+    teach_both(center, "A", "B")
+    wait(16h)  // It's 7 on Monday evening in Chicago, but Tuesday in UTC.
+    center.move("Ann", none)
+    _ = center.admin.send(Server.time_zone.update(Edit.of("UTC", "America/Chicago")))
+
+    // A new name isn't a move, so the withdrawal keeps its date.
+    center.change_learner("Ann", LearnerDetails { name: "Annie", class_id: none })
+    expect center.record_of("Ann").evenings == [away(monday, "A")]
+
+    center.move("Ann", "Blue")
+    wait(24h)
+    teach_both(center, "C", "D")
+    expect center.record_of("Ann").evenings == [away(tuesday, "D"), away(monday, "B")]
   })
 }

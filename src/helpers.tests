@@ -38,12 +38,12 @@ pub fn small_center() -> Center {
   center
 }
 
-fn Center.add_topic(edit self, title: Title, needs: [Text]) {
+pub fn Center.add_topic(edit self, title: Title, needs: [Text]) {
   details = TopicDetails { title, needs: needs.map(it => @topic[it]) }
   @topic[title] = @admin.send(Server.topics.add(details))
 }
 
-fn Center.add_class(edit self, name: ClassName, room: Room, members: [PersonName]) {
+pub fn Center.add_class(edit self, name: ClassName, room: Room, members: [PersonName]) {
   @class[name] = @admin.send(Server.classes.add(ClassDetails { name, room }))
   for member in members { @add_learner(member, name) }
 }
