@@ -8,7 +8,7 @@ import ./course { Topic, TopicId }
 import ./entries { Entry, Event, Teaching }
 import ./gaps { shows_receiving }
 import ./presence
-import ./roll { Learner }
+import ./roll { ClassId, Learner }
 
 pub type Note = arrived(TimeOfDay) | left(TimeOfDay) | lesson(Text) | catch_up(Text) | missed(Text)
 
@@ -25,6 +25,22 @@ pub fn evenings(
   spec standing = entries.standing(log)
   claim if has_unique_numbers(log) {
     every evening in result { is_faithful(evening, learner, log, standing, topics, clock) }
+  }
+
+  // Nobody is marked as missing a lesson of a class that they weren't in that evening.
+  claim if has_unique_numbers(log) {
+    every evening in result {
+      every title: Text {
+        if evening.notes.has(:missed(title)) {
+          learner.class_on(evening.date) is some(class_id) and any it in standing {
+            it.evening == evening.date
+              and it.event is :teaching(taught)
+              and taught.class_id == class_id
+              and is_titled(topics, taught.topic_id, title)
+          }
+        }
+      }
+    }
   }
 
   // No evening is left out on which they were named or their class had a lesson, and none comes

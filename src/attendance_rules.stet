@@ -113,6 +113,28 @@ spec fn is_their_part(portion: [Entry], log: [Entry], learner: Learner, date: Da
   }
 }
 
+// Moving, withdrawing or bringing back a learner doesn't change what an earlier evening has to say.
+pub proof fn a_move_keeps_earlier_evenings(
+  evening: Evening,
+  learner: Learner,
+  class_id: ClassId?,
+  tonight: Date,
+  log: [Entry],
+  topics: [Topic],
+  clock: CenterClock,
+) {
+  require evening.date < tonight
+
+  spec standing = entries.standing(log)
+  claim is_faithful(evening, after_move(learner, class_id, tonight), log, standing, topics, clock)
+    == is_faithful(evening, learner, log, standing, topics, clock)
+}
+
+fn after_move(take learner: Learner, class_id: ClassId?, tonight: Date) -> Learner {
+  learner.move_to(class_id, tonight)
+  learner
+}
+
 proof fn their_entries_are_enough(
   evening: Evening,
   learner: Learner,
