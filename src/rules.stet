@@ -18,6 +18,24 @@ fn keeps_what_is_logged(before: State, after: State) -> Bool {
   })
 }
 
+fn keeps_past_classes(before: State, after: State, reader: Reader, now: Moment) -> Bool {
+  // The sample fills an empty center with learners who have been there from the start.
+  if before.classes.size() == 0 and before.learners.size() == 0 { return true }
+
+  after.learners.all_changes(before.learners, (_, old_row, row) => {
+    learner = row?.read(reader) else return true
+    was = old_row?.read(reader) else Learner { id: learner.id, name: learner.name, class_id: none }
+    has_same_past(was, learner, before.clock().evening_of(now))
+  })
+}
+
+// A class only changes where a stay ends, so it's enough to compare each stay's last evening.
+fn has_same_past(one: Learner, other: Learner, tonight: Date) -> Bool {
+  ends = (one.past_stays + other.past_stays).map(it => it.until).filter(it => it < tonight)
+  last_evenings = (ends + [tonight]).filter_map(it => it.plus_days(-1))
+  last_evenings.all(it => one.class_on(it) == other.class_on(it))
+}
+
 fn may_log(rank: Int, event: Event) -> Bool {
   rank >= Role.tutor.rank() or (rank >= Role.volunteer.rank() and event.is_catch_up())
 }

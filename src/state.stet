@@ -203,6 +203,9 @@ pub State is saved_state.Stored {
     kept_learners = tx.keeps_rule("a learner is never removed", nobody_removed)
     proved require kept_learners
 
+    same_past = keeps_past_classes(before, after, reader, tx.now)
+    tx.guard_rule("a change of class is never backdated", same_past)
+
     only_grows = after.log.all_old_rows(before.log, _ => false)
     kept_log = tx.keeps_rule("no entry is ever changed or removed", only_grows)
     proved require kept_log

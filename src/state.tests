@@ -3,10 +3,19 @@
 
 import ./course { topic }
 import ./entries { entry, moved, taught }
+import ./roll { Stay }
 
 const oak = Class { id: ClassId(1), name: "Oak", room: "Room 1" }
 const elm = Class { id: ClassId(2), name: "Elm", room: "Room 2" }
 const bo = Learner { id: LearnerId(1), name: "Bo", class_id: elm.id }
+
+// This is tonight for the edits below.
+const tonight = time.date(Moment.epoch())
+
+fn State.move(edit self, take learner: Learner, class_id: ClassId?, evening: Date = tonight) {
+  learner.move_to(class_id, evening)
+  @put_learner(learner)
+}
 
 // Oak is in the log and has no learners, and Elm is the other way round.
 fn small_center() -> State {
@@ -115,7 +124,8 @@ test "no two topics share an id, now or when the next one is added" {
 }
 
 test "a learner is saved once, under their own id" {
-  expect who_may(db => db.learners.put(LearnerId(2), Private(center, bo))).is_empty()
+  double = Learner { ..bo, class_id: none }
+  expect who_may(db => db.learners.put(LearnerId(2), Private(center, double))).is_empty()
 }
 
 test "an entry is saved under its own number" {
@@ -123,10 +133,23 @@ test "an entry is saved under its own number" {
 }
 
 test "a learner's class exists" {
-  expect who_may(db => db.put_learner(Learner { ..bo, class_id: ClassId(9) })).is_empty()
+  expect who_may(db => db.move(bo, ClassId(9))).is_empty()
   expect who_may(db => db.classes.remove(elm.id)).is_empty()
   expect is_allowed(:coordinator, db => {
-    db.put_learner(Learner { ..bo, class_id: none })
+    db.move(bo, none)
     db.classes.remove(elm.id)
   })
+}
+
+test "a change of class is never backdated" {
+  newcomer = Learner { id: LearnerId(2), name: "Cy", class_id: none }
+  (learner, class_id) =
+    each<(Learner, ClassId?)>((bo, some(oak.id)), (bo, none), (newcomer, some(oak.id)))
+  yesterday = time.date(Moment.epoch() - 24h)
+  expect who_may(db => db.move(learner, class_id)) == [:coordinator]
+  expect who_may(db => db.move(learner, class_id, yesterday)).is_empty()
+  expect who_may(db => db.put_learner(Learner { ..learner, class_id })).is_empty()
+
+  made_up = Stay { class_id, until: yesterday }
+  expect who_may(db => db.put_learner(Learner { ..learner, past_stays: [made_up] })).is_empty()
 }
