@@ -2,6 +2,7 @@
 
 ## Open questions for the owner
 - **Should an evening be marked Away if all that it has is an entry that was taken back?** It is, even if the learner was in no class that evening, since an entry that names them shows the same way whatever their class. No lesson is marked Missed for it.
+- **Should a record's list of the course call every gap "Missed"?** It does, even for a topic that the class covered before the learner joined, since gaps go by the present class. Only Attendance goes by the class of each evening.
 
 ## Rules that always hold
 Who may see and do what. A tutor may also do all that a volunteer may, and a coordinator all that a tutor may.
