@@ -92,3 +92,15 @@ test "of two learners who are invited at one address at once, only one gets it" 
     })
   })
 }
+
+test "staff can't be invited at the address of a learner who hasn't accepted yet" with scenarios {
+  at_center(center => {
+    (admin, since) = (center.admin, checkpoint())
+    admin.send(Server.sign_ins.invite(center.learner["Ann"], "home@example.com"))
+    expect admin.send(Server.people.invite("Val", "Home@example.com", :volunteer)) fails e
+      and e.message == "That address belongs to a learner."
+
+    anonymous().send(Server.reset.set_password(mailed_code("home", since), "a-password"))
+    expect signed_in("home").send(Server.learners.list()) fails e and e.kind is :forbidden
+  })
+}
