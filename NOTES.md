@@ -50,5 +50,5 @@ Who may see and do what. A tutor may also do all that a volunteer may, and a coo
 - Adding, moving, withdrawing or bringing back a learner counts from the evening on which it's done, for that whole evening. Of several changes in one evening, the last stands. Like an entry, a change keeps its date if the time zone is changed.
 - The sample's learners, and those saved before changes of class were kept, count as having been from the start in the class that they had then. For one who had already withdrawn, that's none.
 - No two learners, classes or topics share a name. A topic or a class can be removed only while nothing uses it. Having once had a learner doesn't keep a class.
-- A learner can't be invited at the address of another learner or of one of the staff. Removing a sign-in hides the record from that account at once.
+- A learner can't be invited at the address of another learner or of one of the staff, and staff can't be invited at a learner's. A learner joins the staff by being given a role under Accounts. Removing a sign-in hides the record from that account at once.
 - The sample can only be loaded into an empty center, and sets the time zone to the coordinator's. Its entries are in the coordinator's name, and stay for good.

@@ -3,6 +3,7 @@
 //
 // Nothing here sets a password or an address, since whoever can do that can sign in as anyone, and
 // read what's private to them. People choose their own passwords, by a link that's mailed to them.
+import calls
 import fields
 import server/backend { After, Staff, Tx, User }
 import server/members
@@ -68,6 +69,13 @@ data Invitation { name: PersonName, email: Text, role: Role }
 
 Invitation is backend.Change {
   fn save(self, staff: Staff, edit db: State, edit tx: Tx) {
+    // An open invitation can be sent again, which would give a learner's sign-in this role.
+    if tx.members.by_name(@email) is some(taken)
+        and taken.role == Role.learner.rank()
+        and db.learner_with_account(taken.id) is not none {
+      fail calls.invalid("That address belongs to a learner.")
+    }
+
     member = password_reset.invite(edit tx, @email, members.as_staff(staff), database)
     members.set_role(edit tx, member.id, @role.rank(), members.as_staff(staff), database)
     db.names.put(member.id, @name)
