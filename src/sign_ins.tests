@@ -3,9 +3,11 @@ import test_tabs { css }
 import server/scenarios { anonymous, becomes_true, checkpoint }
 import ./account { mailed_code, signed_in }
 import ./helpers { at_center }
-import ./people
+import ./logbook
+import ./people { invited }
 import ./reset
 import ./learners
+import ./teaching
 
 test "an invited learner sees their own gaps go, and nothing of anyone else"
     with scenarios, test_tabs {
@@ -102,5 +104,21 @@ test "staff can't be invited at the address of a learner who hasn't accepted yet
 
     anonymous().send(Server.reset.set_password(mailed_code("home", since), "a-password"))
     expect signed_in("home").send(Server.learners.list()) fails e and e.kind is :forbidden
+  })
+}
+
+test "the log still names a volunteer whose account is given to a learner, and taken back"
+    with scenarios {
+  at_center(center => {
+    (admin, bo, (val, id)) = (center.admin, center.learner["Bo"], invited("val", :volunteer))
+    _ = val.send(Server.teaching.log_catch_up(center.topic["Money"], [center.learner["Ann"]]))
+    admin.send(Server.people.set_role(id, :learner))
+    admin.send(Server.sign_ins.invite(bo, "val@example.com"))
+    expect admin.send(Server.logbook.history(1)).line.author == "val"
+
+    admin.send(
+      Server.sign_ins.remove(Seen.of(admin.send(Server.sign_ins.of_learner(bo)) else never))
+    )
+    expect admin.send(Server.logbook.history(1)).line.author == "val"
   })
 }
