@@ -1,12 +1,15 @@
 // Plays generated changes to one address, which Ann, Bo and the staff all have a use for. Any of
 // them may be refused, and none may do harm on the side.
-import calls { Seen }
+import calls { Edit, Seen }
 import server/scenarios
-import ./helpers { Center, at_center }
+import ./helpers { Center, at_center, invite_learner }
+import ./learners { LearnerDetails }
+import ./logbook
 import ./people { Person }
 import ./roles { Role }
-import ./roll { LearnerId }
+import ./roll { LearnerId, PersonName }
 import ./sign_ins
+import ./teaching
 
 const address = "home@example.com"
 
@@ -18,11 +21,21 @@ table Who | first_name: Str {
 type Change =
   | invite_learner(Who)
   | remove_sign_in(Who)
+  | rename(Who)
   | invite_staff(Role)
   | withdraw_invitation
   | set_role(Role)
 
 fn id_of(center: Center, who: Who) -> LearnerId { center.learner[who.first_name] }
+
+fn details_of(center: Center, who: Who) -> LearnerDetails {
+  listed = center.admin.send(Server.learners.list())
+  listed.first_where(it => it.id == id_of(center, who))?.details else never
+}
+
+fn has_sign_in(center: Center, who: Who) -> Bool {
+  center.admin.send(Server.sign_ins.of_learner(id_of(center, who))) is not none
+}
 
 fn its_account(center: Center) -> Person? {
   center.admin.send(Server.people.list()).first_where(it => it.email == address)
@@ -36,6 +49,11 @@ fn attempt(center: Center, change: Change) {
       sign_in = admin.send(Server.sign_ins.of_learner(id_of(center, who))) else return
       admin.post_call(Server.sign_ins.remove(Seen.of(sign_in)))
     }
+    :rename(who) => {
+      details = details_of(center, who)
+      renamed = LearnerDetails { ..details, name: PersonName.of("{details.name}a") else never }
+      admin.post_call(Server.learners.update(id_of(center, who), Edit.of(details, renamed)))
+    }
     :invite_staff(role) => admin.post_call(Server.people.invite("Val", address, role))
     :withdraw_invitation =>
       admin.post_call(Server.people.withdraw(its_account(center)?.id else return))
@@ -47,10 +65,7 @@ fn attempt(center: Center, change: Change) {
 }
 
 fn is_only_a_learners(center: Center) -> Bool {
-  its_account(center)?.role == :learner
-    and Who.all.any(
-      it => center.admin.send(Server.sign_ins.of_learner(id_of(center, it))) is not none
-    )
+  its_account(center)?.role == :learner and Who.all.any(it => has_sign_in(center, it))
 }
 
 test "a learner's sign-in only joins the staff by being given a role" (changes: [Change; 8])
@@ -67,6 +82,28 @@ test "a learner's sign-in only joins the staff by being given a role" (changes: 
       } else if was_learners {
         expect role == :learner
       }
+    }
+  })
+}
+
+test "the name on an entry only changes when its author is renamed" (changes: [Change; 8])
+    with scenarios {
+  set_time_limit(5m)
+  at_center(center => {
+    // Ann helps out for one evening.
+    ann = invite_learner(center.admin, center.learner["Ann"], "home")
+    attempt(center, :set_role(:volunteer))
+    _ = ann.send(Server.teaching.log_catch_up(center.topic["Money"], [center.learner["Cy"]]))
+    attempt(center, :set_role(:learner))
+
+    var author = "Ann"
+    for change in changes {
+      is_renamed = change is :rename(who)
+        and has_sign_in(center, who)
+        and details_of(center, who).name == author
+      attempt(center, change)
+      if is_renamed { author = details_of(center, :ann).name }
+      expect center.admin.send(Server.logbook.history(1)).line.author == author
     }
   })
 }
