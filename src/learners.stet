@@ -59,6 +59,12 @@ export mutation update(
   saved = access.learner(db, pass, id)
   details = change.over(details_of(saved))
   save(edit db, pass, tx.now, Learner { ..saved, name: details.name }, details.class_id)
+
+  // An account that logged entries under another name keeps that one.
+  if saved.account_id is some(account_id) and db.names.get(account_id) == saved.name {
+    db.names.put(account_id, details.name)
+  }
+
   details
 }
 
@@ -75,5 +81,4 @@ fn save(edit db: State, pass: StaffPass, now: Moment, take learner: Learner, cla
   }
 
   db.put_learner(learner)
-  if learner.account_id is some(account_id) { db.names.put(account_id, learner.name) }
 }

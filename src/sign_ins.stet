@@ -47,7 +47,7 @@ Invitation is backend.Change {
       else => password_reset.invite(edit tx, @email, members.as_staff(staff), database)
     }
 
-    db.names.put(member.id, learner.name)
+    if not db.is_author(member.id) { db.names.put(member.id, learner.name) }
     db.put_learner(Learner { ..learner, account_id: member.id })
   }
 }
@@ -69,9 +69,10 @@ export mutation remove(staff: Staff, edit db: State, edit tx: Tx, seen: Seen<Sig
   seen.check_unchanged(SignIn(learner.id, member))
   db.put_learner(Learner { ..learner, account_id: none })
 
-  // A learner who has since joined the staff keeps their account, and their name on its entries.
+  // A learner who has since joined the staff keeps their account, and one who has ever logged an
+  // entry keeps their name on it.
   if member.role != Role.learner.rank() { return }
-  db.names.remove(member.id)
+  if not db.is_author(member.id) { db.names.remove(member.id) }
   if member.invited {
     members.withdraw_invitation(edit tx, member.id, members.as_staff(staff), database)
   }

@@ -34,12 +34,14 @@ pub data EntryIndexes {
   topic: store.Index<TopicId>,
   class: store.Index<ClassId>,
   replaces: store.Index<Int>,
+  author: store.Index<Text>,
 }
 
 pub EntryIndexes is store.Indexes<Int, Private<Entry>> {
   fn add_keys(edit self, _number: Int, stored: Private<Entry>) {
     entry = stored.read_for_index(@evening)
     @evening.add(entry.evening)
+    @author.add(entry.author_id)
     match entry.event {
       :movement(moved) => @learner.add(moved.learner_id)
       :teaching(taught) => {
@@ -144,7 +146,8 @@ pub fn State.replacement_of(self, number: Int) -> Int? {
   @log.find(it => it.replaces, number)?.0
 }
 
-// These two also count entries that have been corrected, since those are still shown.
+// These three also count entries that have been corrected, since those are still shown.
+pub fn State.is_author(self, account_id: Str) -> Bool { @log.count_by(it => it.author, account_id) > 0 }
 pub fn State.has_taught(self, id: TopicId) -> Bool { @log.count_by(it => it.topic, id) > 0 }
 pub fn State.has_had_lessons(self, id: ClassId) -> Bool { @log.count_by(it => it.class, id) > 0 }
 
