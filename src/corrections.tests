@@ -4,6 +4,7 @@ import ./board
 import ./helpers { Center, at_center }
 import ./logbook
 import ./people { invited }
+import ./time_zone
 
 // Returns the board's groups, as in "Money: Ann Bo".
 pub fn groups(center: Center) -> List<Text> {
@@ -125,6 +126,20 @@ test "a movement that's corrected to the minute of another keeps its side of it"
     time_of_day = TimeOfDay.of(9, minute, 0) else never
     moved = MovementFacts { learner_id: center.learner["Ann"], direction, time: time_of_day }
     _ = center.tina.send(Server.corrections.correct_movement(number, moved, "Wrong time"))
+    expect center.admin.send(Server.board.tonight()).present == 0
+  })
+}
+
+test "retiming an arrival from before the time zone was put right leaves it on its own night"
+    with scenarios {
+  at_center(center => {
+    wait(16h)
+    center.arrive(["Ann"])  // It's 7 on Monday evening in Chicago, but Tuesday in UTC.
+    _ = center.admin.send(Server.time_zone.update(calls.Edit.of("UTC", "America/Chicago")))
+    wait(each(24h, 1m))
+    earlier = TimeOfDay.of(18, 30, 0) else never
+    moved = MovementFacts { learner_id: center.learner["Ann"], direction: :arrived, time: earlier }
+    _ = center.tina.send(Server.corrections.correct_movement(1, moved, "She was early"))
     expect center.admin.send(Server.board.tonight()).present == 0
   })
 }
