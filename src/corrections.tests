@@ -1,5 +1,6 @@
 import tasks
 import server/scenarios { wait }
+import ./attendance { Note }
 import ./board
 import ./helpers { Center, at_center }
 import ./logbook
@@ -140,6 +141,44 @@ test "retiming an arrival from before the time zone was put right leaves it on i
     earlier = TimeOfDay.of(18, 30, 0) else never
     moved = MovementFacts { learner_id: center.learner["Ann"], direction: :arrived, time: earlier }
     _ = center.tina.send(Server.corrections.correct_movement(1, moved, "She was early"))
+    expect center.admin.send(Server.board.tonight()).present == 0
+  })
+}
+
+type Hour = Int where 0 <= it <= 23
+
+// These run from 11 hours ahead of UTC to 12 behind.
+fn zone_named(hour: Hour) -> Text {
+  if hour < 11 { "Etc/GMT-{11 - hour}" } else { "Etc/GMT+{hour - 11}" }
+}
+
+test "after any change of zone, retiming a movement puts it where its time says" (
+  zone: Hour,
+  hours_in: Hour,
+  chosen_hour: Hour,
+  is_next_day: Bool,
+) with scenarios {
+  set_time_limit(5m)
+  at_center(center => {
+    wait(1h * hours_in + 30m)
+    center.arrive(["Ann"])
+    center.leave("Ann")
+    _ = center.admin.send(Server.time_zone.update(calls.Edit.of("UTC", zone_named(zone))))
+    if is_next_day { wait(24h) }
+
+    left_at = center.tina.send(Server.logbook.history(2)).line.time else never
+    chosen = TimeOfDay.of(chosen_hour, 0, 0) else never
+    moved = MovementFacts { learner_id: center.learner["Ann"], direction: :arrived, time: chosen }
+    call = Server.corrections.correct_movement(1, moved, "Wrong time")
+    if chosen > left_at and not is_next_day {
+      expect center.tina.send(call) fails e and e.message == "That time hasn't come yet."
+      return
+    }
+
+    _ = center.tina.send(call)
+    in_and_out: List<Note> = [:arrived(chosen), :left(left_at)]
+    expect center.record_of("Ann").evenings[0].notes
+      == if chosen < left_at { in_and_out } else { in_and_out.reversed() }
     expect center.admin.send(Server.board.tonight()).present == 0
   })
 }
