@@ -61,7 +61,7 @@ export mutation correct_movement(
     original.event else fail calls.invalid("That isn't an arrival or a departure.")
   learner = access.learner(db, pass, facts.learner_id)
 
-  at = retimed(db.clock(), logged.at, original.evening, facts.time)
+  at = retimed(db.clock(), logged.at, facts.time)
   if at > tx.now { fail calls.invalid("That time hasn't come yet.") }
 
   moved = Movement { learner_id: learner.id, direction: facts.direction, at }
@@ -71,10 +71,12 @@ export mutation correct_movement(
 // A form shows only the minute, but the seconds decide which movement came last. So this returns
 // the instant in that minute that's nearest to the logged one, which passes no other movement in
 // it.
-fn retimed(clock: CenterClock, logged: Moment, evening: Date, shown: TimeOfDay) -> Moment {
+fn retimed(clock: CenterClock, logged: Moment, shown: TimeOfDay) -> Moment {
   minute = TimeOfDay { ..shown, second: 0, ms: 0 }
   if minute == clock.time_of(logged) { return logged }
-  start = clock.moment_of(evening, minute)
+
+  // The entry's own date may be a day out, if the time zone has changed since.
+  start = clock.moment_of(clock.evening_of(logged), minute)
   if start > logged { start } else { start + 1m - 1ms }
 }
 
