@@ -1,7 +1,7 @@
 import calls { Seen }
 import tasks
 import test_tabs { css }
-import server/scenarios
+import server/scenarios { wait }
 import ./helpers { at_center }
 import ./people { invited }
 import ./classes
@@ -96,5 +96,30 @@ test "if a topic is removed just as it's logged, one of the two is refused" with
       expect replies[1].contains("That topic has been removed.") != is_kept
       expect center.tina.send(Server.logbook.page()).lines.size == Int(is_kept)
     })
+  })
+}
+
+test "a lesson that's being logged stays with its class when another is added"
+    with scenarios, test_tabs {
+  at_center(center => {
+    tab = center.tina.open_tab("/register")
+    tab.click("Log a lesson")
+    tab.click("Bo")
+    _ = center.admin.send(Server.classes.add(classes.ClassDetails { name: "Ash", room: "Hall" }))
+    wait(5s)
+    expect tab.is_visible("Log a lesson for Elm") and tab.is_checked("Bo")
+  })
+}
+
+test "a lesson isn't logged for someone who has dropped off its form" with scenarios, test_tabs {
+  at_center(center => {
+    center.arrive(["Ann", "Bo"])
+    tab = center.tina.open_tab("/register")
+    tab.click("Log a lesson")
+    center.move("Ann", none)
+    wait(5s)
+    expect not tab.has_text(css("dialog"), "Ann")
+    tab.click(css("dialog .primary"))
+    expect center.tina.send(Server.logbook.page()).lines[0].taught_to == "Bo"
   })
 }
