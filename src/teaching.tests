@@ -6,6 +6,7 @@ import ./helpers { at_center }
 import ./people { invited }
 import ./classes
 import ./logbook
+import ./roll { PersonName }
 import ./topics
 
 test "a lesson goes to whoever is here, and leaves gaps for the rest" with scenarios, test_tabs {
@@ -121,5 +122,47 @@ test "a lesson isn't logged for someone who has dropped off its form" with scena
     expect not tab.has_text(css("dialog"), "Ann")
     tab.click(css("dialog .primary"))
     expect center.tina.send(Server.logbook.page()).lines[0].taught_to == "Bo"
+  })
+}
+
+type ClassNumber = Int where 0 <= it <= 1
+type LearnerNumber = Int where 0 <= it <= 4
+
+test "a lesson is logged for just the people on its form, whoever is moved meanwhile" (
+  moves: [(LearnerNumber, ClassNumber?); 4],
+  is_class_added: Bool,
+) with scenarios, test_tabs {
+  set_time_limit(5m)
+  at_center(center => {
+    center.arrive(["Ann", "Bo"])
+    tab = center.tina.open_tab("/register")
+    tab.click("Log a lesson")
+    tab.type("From other classes", "Di")
+    tab.click(css("[role=option]", text: "Di"))
+
+    var changed = copy center, withdrawn = List<Text>()
+    if is_class_added { changed.add_class("Ash", "Hall", []) }
+    changed.add_learner("Flo", "Oak")
+    for (learner, class) in moves {
+      name = PersonName.of(center.learner.keys()[learner]) else never
+      center.move(name, class.map(it => center.class.keys()[it]))
+      withdrawn.retain(it => it != name)
+      if class is none { withdrawn.push(name) }
+    }
+
+    wait(5s)
+    tab.type("From other classes", "Flo")
+    tab.click(css("[role=option]", text: "Flo"))
+    tab.press("tab")  // This closes the list of names, which leaves only the chosen ones.
+    chosen: List<Text> = ["Ann", "Bo", "Di", "Flo"]
+    taught = chosen.filter(it => not withdrawn.has(it))
+    in_class = tab.texts(css(".tick"))
+    expect taught == changed.learner.keys().filter(name => {
+      if in_class.has(name) { tab.is_checked(name) } else { tab.has_text(css(".picker"), name) }
+    })
+
+    tab.click(css("dialog .primary"))
+    line = copy center.tina.send(Server.logbook.page()).lines[0]
+    expect line.what == "Elm's lesson on Money" and line.taught_to == taught.join(", ")
   })
 }
