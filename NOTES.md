@@ -41,7 +41,7 @@ Who may see and do what. A tutor may also do all that a volunteer may, and a coo
 - Of two groups that tie, the earlier topic in the course goes first. The board shows the first six, and the side room shows them all.
 - A catch-up doesn't count as a class covering a topic. Sitting in on another class's lesson counts as receiving it.
 - A lesson or a catch-up names at least one person. A lesson can be logged for an earlier evening, and a catch-up can be corrected to one.
-- The forms for a lesson and a catch-up tick whoever is here when they open, and later arrivals aren't ticked for you.
+- The forms for a lesson and a catch-up tick whoever is here when they open, and later arrivals aren't ticked for you. Someone who is withdrawn meanwhile drops off the form, and isn't logged.
 - "Closed tonight" counts the gaps that would be open without tonight's catch-ups, including those of people who have gone home.
 - A correction needs a reason, and has to change something. A strike-out can be put back. An arrival or a departure can't be moved to another evening. If it's corrected to the minute in which another was logged, it stays before or after that one, as it was. Of two that are both moved forward to one minute, or both back, the later correction comes last.
 - A learner sees what has been taken back about them, but not the reason, which may name someone else.

@@ -28,7 +28,8 @@ pub view LearnerTick(id: LearnerId, edit ticked: List<LearnerId>, children: view
   </label>
 }
 
-// Picks learners by typing their names. Each option's value is a learner's id.
+// Picks learners by typing their names. Each option's value is a learner's id. Anyone in `chosen`
+// who isn't among the options is left as they are.
 pub view LearnerPicker(label: Str, options: [Option], edit chosen: List<LearnerId>) {
   var typed = ""
 
@@ -41,7 +42,8 @@ pub view LearnerPicker(label: Str, options: [Option], edit chosen: List<LearnerI
       chosen={@chosen.filter_map(id => options.first_where(option => option.value == "{id}"))}
       on.search={@typed = value}
       on.change={
-        @chosen = value.filter_map(option => option.value.to_int()).map(id => LearnerId(id))
+        @chosen.retain(id => not options.any(option => option.value == "{id}"))
+        @chosen += value.filter_map(option => option.value.to_int()).map(id => LearnerId(id))
       }
     />
   </div>

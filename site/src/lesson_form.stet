@@ -18,13 +18,15 @@ pub view LessonDialog(sheet: Sheet, tonight: Register, on.close) {
   var topic_id: TopicId? = sheet.topics.first_where(topic => topic.is_next)?.id
   var evening: Date? = tonight.evening
   var ticked = sheet.rows.filter(row => row.whereabouts is :here(_)).map(row => row.id)
-  var visitors: List<LearnerId> = []
+
+  // Someone who is moved meanwhile shows under their new class, and one who is withdrawn drops out.
+  live learner_ids = (sheet.rows + @others).map(row => row.id).filter(id => @ticked.has(id))
 
   <dialog.Dialog aria-label="Lesson" on.close={on.close()}>
     <form
       on.submit={
         taught = @topic_id else return
-        _ = await Server.teaching.log_lesson(sheet.id, taught, @ticked + @visitors, @evening)
+        _ = await Server.teaching.log_lesson(sheet.id, taught, @learner_ids, @evening)
         toasts.show("The lesson is logged.", kind: :success)
         on.close()
       }
@@ -49,9 +51,9 @@ pub view LessonDialog(sheet: Sheet, tonight: Register, on.close) {
           <LearnerTick id={row.id} ticked={edit @ticked}>{row.name}</LearnerTick>
         }
       </fieldset>
-      <LearnerPicker label="From other classes" options={@options} chosen={edit @visitors}/>
+      <LearnerPicker label="From other classes" options={@options} chosen={edit @ticked}/>
       <DialogButtons
-        submit="Log for {(@ticked.size + @visitors.size).with_noun("person", "people")}"
+        submit="Log for {@learner_ids.size.with_noun("person", "people")}"
         on.cancel={on.close()}
       />
     </form>

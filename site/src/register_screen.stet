@@ -20,7 +20,10 @@ view RegisterScreen(edit class: ClassId? = none) at "/register" in Screen {
   live tonight = await Server.register.tonight()
   live may_log = @me.role is not :volunteer
   live sheets = @tonight.sheets
-  live wanted = if @class is none { @last_class } else { @class }
+
+  // This is set as the screen opens, so that a class that's added or renamed can't take its place.
+  var first_class = @sheets.first()?.id
+  live wanted = [@class, @last_class, @first_class].filter_map(it => it).first()
   live shown = @sheets.find_where(it => it.id == @wanted) else 0
 
   <title>"Register"</title>
