@@ -63,3 +63,17 @@ test "a topic can be moved up the list, but not above one that it needs" with sc
     expect tab.screen().contains("Fractions needs Division, so it has to come after it.")
   })
 }
+
+test "a topic can still be added after one that was ticked for it is removed"
+    with scenarios, test_tabs {
+  at_center(center => {
+    (admin, tab) = (center.admin, center.admin.open_tab("/setup/course"))
+    tab.type("New topic", "Wages")
+    for title in ["Money", "Time"] { tab.click(title) }
+    admin.send(Server.topics.remove(Seen.of(admin.send(Server.topics.list())[2])))
+    wait(5s)
+    tab.click("Add topic")
+    expect admin.send(Server.topics.list()).last()?.details
+      == TopicDetails { title: "Wages", needs: [center.topic["Money"]] }
+  })
+}
