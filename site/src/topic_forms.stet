@@ -6,6 +6,14 @@ import ./forms { DialogButtons, Field }
 
 pub view NewTopicForm(earlier: [ListedTopic]) {
   var draft = Draft<TopicDetails>.blank()
+  live offered = earlier.map(it => it.id)
+
+  // A topic that has been removed has no box left to untick.
+  task untick_removed {
+    restart on @offered
+
+    @draft.needs.retain(need => @offered.any(id => need.value() == id))
+  }
 
   <form
     class="card"
