@@ -77,3 +77,13 @@ test "a topic can still be added after one that was ticked for it is removed"
       == TopicDetails { title: "Wages", needs: [center.topic["Money"]] }
   })
 }
+
+test "a topic can't be dropped before one that has just been removed" with scenarios {
+  at_center(center => {
+    admin = center.admin
+    admin.send(Server.topics.remove(Seen.of(admin.send(Server.topics.list())[2])))
+    expect admin.send(Server.topics.move(center.topic["Money"], center.topic["Time"])) fails e
+      and e.message == "The course has changed. Move that topic again."
+    expect titles(admin) == ["Money", "Division", "Fractions", "Percentages"]
+  })
+}
