@@ -147,7 +147,10 @@ pub fn State.replacement_of(self, number: Int) -> Int? {
 }
 
 // These three also count entries that have been corrected, since those are still shown.
-pub fn State.is_author(self, account_id: Str) -> Bool { @log.count_by(it => it.author, account_id) > 0 }
+pub fn State.is_author(self, account_id: Str) -> Bool {
+  @log.count_by(it => it.author, account_id) > 0
+}
+
 pub fn State.has_taught(self, id: TopicId) -> Bool { @log.count_by(it => it.topic, id) > 0 }
 pub fn State.has_had_lessons(self, id: ClassId) -> Bool { @log.count_by(it => it.class, id) > 0 }
 

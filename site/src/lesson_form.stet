@@ -5,7 +5,6 @@ import widgets/dialog
 import widgets/toasts
 import ../../src/course { TopicId }
 import ../../src/register { Register, Sheet }
-import ../../src/roll { LearnerId }
 import ../../src/teaching
 import ./forms { DialogButtons, Field, LearnerPicker, LearnerTick }
 
