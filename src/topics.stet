@@ -45,6 +45,11 @@ export mutation update(
 
 // Puts a topic just before another, or else last.
 export mutation move(user: User, edit db: State, id: TopicId, before: TopicId?) {
+  // It never lands anywhere but where it was dropped.
+  claim if succeeds {
+    any at, topic in db.topics { topic.id == id and db.topics.get(at + 1)?.id == before }
+  }
+
   pass = access.staff_pass(user, :coordinator)
   var topics = access.topics(db, pass).filter(it => it.id != id)
   place = topics.find_where(it => it.id == before) else topics.size
