@@ -52,7 +52,13 @@ export mutation move(user: User, edit db: State, id: TopicId, before: TopicId?) 
 
   pass = access.staff_pass(user, :coordinator)
   var topics = access.topics(db, pass).filter(it => it.id != id)
-  place = topics.find_where(it => it.id == before) else topics.size
+  place = if before is none {
+    topics.size
+  } else {
+    topics.find_where(it => it.id == before)
+      else fail calls.invalid("The course has changed. Move that topic again.")
+  }
+
   topics.insert(place, access.topic(db, pass, id))
   save(edit db, pass, topics)
 }
