@@ -182,3 +182,12 @@ test "after any change of zone, retiming a movement puts it where its time says"
     expect center.admin.send(Server.board.tonight()).present == 0
   })
 }
+
+test "listing the same people in another order isn't a correction" with scenarios {
+  at_center(center => {
+    lesson = center.teach("Elm", "Money", ["Ann", "Bo"])
+    same = facts(center, "Elm", "Money", ["Bo", "Ann"])
+    expect center.tina.send(Server.corrections.correct_teaching(lesson, same, "?")) fails e
+      and e.message == "That's what the entry already says."
+  })
+}
