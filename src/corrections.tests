@@ -191,3 +191,25 @@ test "listing the same people in another order isn't a correction" with scenario
       and e.message == "That's what the entry already says."
   })
 }
+
+test "a correction of who was taught is saved just if the people differ" with scenarios {
+  at_center(center => {
+    lists: List<List<Text>> = [
+      ["Ann"],
+      ["Ann", "Bo"],
+      ["Bo", "Ann"],
+      ["Cy", "Ann"],
+      ["Bo", "Cy", "Ann"],
+      ["Cy", "Ann", "Bo"],
+    ]
+    for logged in lists {
+      for corrected in lists {
+        number = center.catch_up("Money", logged)
+        call =
+          Server.corrections.correct_teaching(number, facts(center, none, "Money", corrected), "?")
+        is_change = (logged + corrected).any(it => logged.has(it) != corrected.has(it))
+        expect center.tina.post_call(call).status() == if is_change { 200 } else { 400 }
+      }
+    }
+  })
+}
