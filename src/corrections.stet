@@ -109,7 +109,9 @@ fn supersede(
   reason: Reason,
 ) -> Int {
   // Repeating what a strike-out says puts the event back.
-  if (evening, event) == (original.evening, original.event) and not original.is_strike_out() {
+  if evening == original.evening
+      and says_the_same(event, original.event)
+      and not original.is_strike_out() {
     fail calls.invalid("That's what the entry already says.")
   }
 
@@ -118,4 +120,10 @@ fn supersede(
     reason,
     is_strike_out: false,
   })
+}
+
+fn says_the_same(one: Event, other: Event) -> Bool {
+  (:teaching(first), :teaching(second)) = (one, other) else return one == other
+  Teaching { ..first, learner_ids: first.learner_ids.sorted() }
+    == Teaching { ..second, learner_ids: second.learner_ids.sorted() }
 }
