@@ -41,3 +41,14 @@ test "a class can be removed only while it's empty, and then takes no learners" 
       and e.message == "That class has been removed."
   })
 }
+
+test "a second space doesn't make a name different" with scenarios {
+  play(() => {
+    admin = signed_in("admin")
+    _ = admin.send(Server.learners.add(LearnerDetails { name: "Ann Lee", class_id: none }))
+    expect admin.send(Server.learners.add(LearnerDetails {
+      name: "Ann  Lee",
+      class_id: none,
+    })) fails e and e.message == "Another learner has that name. Add something to tell them apart."
+  })
+}
