@@ -49,7 +49,7 @@ Who may see and do what. A tutor may also do all that a volunteer may, and a coo
 - A record's evenings go by the class that the learner was in on each. Before they were added, and while they're withdrawn, they're in none. A lesson that's logged late, or corrected, goes by the evening on which it was taught.
 - Adding, moving, withdrawing or bringing back a learner counts from the evening on which it's done, for that whole evening. Of several changes in one evening, the last stands. Like an entry, a change keeps its date if the time zone is changed.
 - The sample's learners, and those saved before changes of class were kept, count as having been from the start in the class that they had then. For one who had already withdrawn, that's none.
-- No two learners, classes or topics share a name. A topic or a class can be removed only while nothing uses it. Having once had a learner doesn't keep a class.
+- No two learners, classes or topics share a name, and case, extra spaces and invisible characters don't make one different. A topic or a class can be removed only while nothing uses it. Having once had a learner doesn't keep a class.
 - A learner can't be invited at the address of another learner or of one of the staff, and staff can't be invited at a learner's. A learner joins the staff by being given a role under Accounts. Removing a sign-in hides the record from that account at once.
 - An account that has logged an entry keeps its name, even if it's given to a learner or taken from one. Renaming a learner also renames their account, if it has their name.
 - The sample can only be loaded into an empty center, and sets the time zone to the coordinator's. Its entries are in the coordinator's name, and stay for good.

@@ -1,8 +1,8 @@
 // The list of classes, which the coordinator keeps.
 import calls { Edit, Seen }
-import unicode
 import server/backend { User }
 import ./access
+import ./names
 import ./roll { Class, ClassId, ClassName, Room }
 import ./state { State }
 
@@ -53,8 +53,7 @@ export mutation remove(user: User, edit db: State, seen: Seen<ListedClass>) {
 }
 
 fn save(edit db: State, pass: access.StaffPass, id: ClassId, details: ClassDetails) {
-  name_key = unicode.name_key(details.name)
-  if access.classes(db, pass).any(it => it.id != id and unicode.name_key(it.name) == name_key) {
+  if access.classes(db, pass).any(it => it.id != id and names.read_alike(it.name, details.name)) {
     fail calls.invalid("There's already a class with that name.", field: "name")
   }
 

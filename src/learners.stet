@@ -1,10 +1,10 @@
 // The list of learners, which staff read and the coordinator keeps.
 import calls { Edit }
 import fields
-import unicode
 import server/backend { Tx, User }
 import ./access { StaffPass }
 import ./gaps { Gap }
+import ./names
 import ./record { Record }
 import ./roll { Class, ClassId, Learner, LearnerId, PersonName }
 import ./state { State }
@@ -74,9 +74,8 @@ fn save(edit db: State, pass: StaffPass, now: Moment, take learner: Learner, cla
   learner.move_to(class_id, db.clock().evening_of(now))
 
   // Tutors go by names, so two learners who shared one would get each other's entries.
-  name_key = unicode.name_key(learner.name)
   others = access.learners(db, pass).filter(it => it.id != learner.id)
-  if others.any(it => unicode.name_key(it.name) == name_key) {
+  if others.any(it => names.read_alike(it.name, learner.name)) {
     fail calls.invalid("Another learner has that name. Add something to tell them apart.")
   }
 

@@ -1,9 +1,9 @@
 // The coordinator's changes to the course.
 import calls { Edit, Seen }
-import unicode
 import server/backend { User }
 import ./access { StaffPass }
 import ./course { Summary, Title, Topic, TopicId }
+import ./names
 import ./state { State }
 
 pub data TopicDetails { title: Title, summary: Summary = "", needs: List<TopicId> = [] }
@@ -26,6 +26,7 @@ export query list(user: User, db: State) -> List<ListedTopic> {
 export mutation add(user: User, edit db: State, details: TopicDetails) -> TopicId {
   pass = access.staff_pass(user, :coordinator)
   id = TopicId(db.new_id())
+  check_title_is_free(db, pass, id, details.title)
   save(edit db, pass, access.topics(db, pass) + [details.with_id(id)])
   id
 }
@@ -38,6 +39,7 @@ export mutation update(
 ) -> TopicDetails {
   pass = access.staff_pass(user, :coordinator)
   details = change.over(listed(access.topic(db, pass, id)).details)
+  check_title_is_free(db, pass, id, details.title)
   edited = details.with_id(id)
   save(edit db, pass, access.topics(db, pass).map(it => if it.id == id { edited } else { it }))
   details
@@ -79,11 +81,13 @@ export mutation remove(user: User, edit db: State, seen: Seen<ListedTopic>) {
   save(edit db, pass, others)
 }
 
-fn save(edit db: State, pass: StaffPass, take topics: List<Topic>) {
-  if Set.of(topics.map(it => unicode.name_key(it.title))).size < topics.size {
+fn check_title_is_free(db: State, pass: StaffPass, id: TopicId, title: Title) {
+  if access.topics(db, pass).any(it => it.id != id and names.read_alike(it.title, title)) {
     fail calls.invalid("There's already a topic with that title.")
   }
+}
 
+fn save(edit db: State, pass: StaffPass, take topics: List<Topic>) {
   if course.first_out_of_order(topics) is some((id, need)) {
     needed = access.topic(db, pass, need)
     early = access.topic(db, pass, id)
