@@ -228,3 +228,28 @@ test "the last move stands, though a new time zone has put the date back" with s
     expect center.record_of("Ann").evenings == [away(tuesday, "D"), away(monday, "B")]
   })
 }
+
+test "a slip that's struck out doesn't leave someone who was in no class Away"
+    with scenarios, test_tabs {
+  play(() => {
+    center = red_and_blue()
+    center.move("Ann", none)
+    number = center.teach("Red", "A", ["Ann"])
+    _ = center.tina.send(Server.corrections.strike_out(number, "That was Bo"))
+    tab = center.sign_in("Ann").open_tab("/")
+    expect tab.texts(css(".evenings li")) == ["Monday, March 1, 2027 Lesson on A (corrected)"]
+  })
+}
+
+test "a new learner isn't told that they missed a lesson from before they joined"
+    with scenarios, test_tabs {
+  play(() => {
+    var center = red_and_blue()
+    _ = center.teach("Red", "A", ["Ann"])
+    wait(24h)
+    center.add_learner("Cy", "Red")
+    tab = center.sign_in("Cy").open_tab("/")
+    expect tab.texts(css(".to-catch-up strong")) == ["A"]
+    expect not tab.screen().contains("Missed")
+  })
+}
