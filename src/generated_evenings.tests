@@ -1,6 +1,8 @@
 // Plays generated evenings against the server, and compares its replies with those of the model.
+import test_tabs
 import server/scenarios { kill, start }
 import ./account
+import ./attendance { Evening }
 import ./board
 import ./helpers { at_center }
 import ./learners
@@ -59,16 +61,20 @@ data Day {
 
 type ChangeCount = Int where 0 <= it <= 2
 
+fn Day.steps(self) -> List<Step> {
+  var steps = @lessons.map(it => Step.teach(it))
+  steps += @classes[..@change_count].map(it => Step.enroll(0, it))
+  if @correction is some((fact, lesson)) { steps.push(:correct_session(fact, lesson)) }
+  steps
+}
+
 test "a record goes by the class of each evening, however often that changes" (days: [Day; 5])
     with scenarios {
   set_time_limit(10m)
   at_center(center => {
     var play = Play { center }
     for day in days {
-      var steps = day.lessons.map(it => Step.teach(it))
-      steps += day.classes[..day.change_count].map(it => Step.enroll(0, it))
-      if day.correction is some((fact, lesson)) { steps.push(:correct_session(fact, lesson)) }
-      for step in steps {
+      for step in day.steps() {
         play.take_step(step)
         expect play.center.record_of("Ann") == model_replies.record_of(play.model, "Ann")
       }
@@ -77,3 +83,26 @@ test "a record goes by the class of each evening, however often that changes" (d
     }
   })
 }
+
+test "a record's screen says Away and Missed only of the lessons of that evening's class" (
+  days: [Day; 3],
+) with scenarios, test_tabs {
+  set_time_limit(10m)
+  at_center(center => {
+    var play = Play { center }
+    for day in days {
+      for step in day.steps() { play.take_step(step) }
+      play.pass(24 * 60)
+    }
+
+    evenings = model_replies.record_of(play.model, "Ann").evenings
+    absences = evenings.count(it => not it.was_here and missed_count(it) > 0)
+    screen = play.center.tina.open_tab("/learners/{center.learner["Ann"]}").screen()
+    expect times_said(screen, "Away") == absences
+    expect times_said(screen, "Missed") == evenings.sum(missed_count)
+    expect times_said(screen, "Came") == evenings.count(it => it.was_here)
+  })
+}
+
+fn missed_count(evening: Evening) -> Int { evening.notes.count(it => it is :missed(_)) }
+fn times_said(screen: Str, word: Str) -> Int { screen.split_text(word).list().size - 1 }
