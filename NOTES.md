@@ -1,8 +1,7 @@
 # Notes
 
 ## Open questions for the owner
-- **Should an evening be marked Away if all that it has is an entry that was taken back?** It is, even if the learner was in no class that evening, since an entry that names them shows the same way whatever their class. No lesson is marked Missed for it.
-- **Should a record's list of the course call every gap "Missed"?** It does, even for a topic that the class covered before the learner joined, since gaps go by the present class. Only Attendance goes by the class of each evening.
+None.
 
 ## Rules that always hold
 Who may see and do what. A tutor may also do all that a volunteer may, and a coordinator all that a tutor may.
@@ -47,6 +46,7 @@ Who may see and do what. A tutor may also do all that a volunteer may, and a coo
 - A learner sees what has been taken back about them, but not the reason, which may name someone else.
 - A learner is in one class. If they move or join late, they keep what they've been taught, and have a gap for all else that the class has covered. One who is withdrawn has no gaps, isn't counted, and can still sign in.
 - A record's evenings go by the class that the learner was in on each. Before they were added, and while they're withdrawn, they're in none. A lesson that's logged late, or corrected, goes by the evening on which it was taught.
+- An evening is marked Away only if the learner missed a lesson on it, so one with nothing but entries that were taken back has no badge. A record's list of the course calls a gap "To catch up on".
 - Adding, moving, withdrawing or bringing back a learner counts from the evening on which it's done, for that whole evening. Of several changes in one evening, the last stands. Like an entry, a change keeps its date if the time zone is changed.
 - The sample's learners, and those saved before changes of class were kept, count as having been from the start in the class that they had then. For one who had already withdrawn, that's none.
 - No two learners, classes or topics share a name, and case, extra spaces and invisible characters don't make one different. A topic or a class can be removed only while nothing uses it. Having once had a learner doesn't keep a class.

@@ -27,7 +27,7 @@ test "a record has the learner's gaps, most pressing first, and each of their ev
     expect tab.texts(css(".to-catch-up strong")) == ["Division", "Money"]
     expect tab.texts(css(".to-catch-up .urgent")) == ["Needed for Fractions"]
     expect tab.texts(css(".path small"))
-      == ["Missed", "Missed", "Done", "Next lesson", "Still to come"]
+      == ["To catch up on", "To catch up on", "Done", "Next lesson", "Still to come"]
     expect tab.texts(css(".evenings strong"))
       == ["Wednesday, March 3, 2027", "Monday, March 1, 2027"]
     expect tab.texts(css(".evenings .badge")) == ["Came", "Away"]

@@ -56,7 +56,7 @@ view PathStep(topic: RecordTopic, is_next: Bool) {
     <small>
       match topic.status {
         :received => "Done"
-        :gap | :urgent_gap => "Missed"
+        :gap | :urgent_gap => "To catch up on"  // It may have been taught before they joined.
         :to_come => if is_next { "Next lesson" } else { "Still to come" }
       }
     </small>
@@ -72,9 +72,11 @@ view EveningRow(evening: Evening) {
         <small><del>{wording(note)}</del> " (corrected)"</small>
       }
     </div>
-    <span class="badge" class.success={evening.was_here}>
-      if evening.was_here { "Came" } else { "Away" }
-    </span>
+    if evening.was_here {
+      <span class="badge success">"Came"</span>
+    } else if evening.notes.any(it => it is :missed(_)) {
+      <span class="badge">"Away"</span>
+    }
   </li>
 }
 
