@@ -200,6 +200,7 @@ pub fn record_of(db: State, pass: StaffPass, id: LearnerId) -> Record {
 // learner's.
 pub fn own_record(db: State, user: User) -> Record? {
   claim before read_record(_, _, whose) { whose.account_id == user.id }
+  claim if result is some(shown) { read_record(db: db) returned shown }
   claim if db.is_valid() and result is some(shown) {
     any it: Learner {
       signs_in_as(db, it, user) and record.is_true_record(db, it, shown)
@@ -220,6 +221,7 @@ spec fn signs_in_as(db: State, whose: Learner, user: User) -> Bool {
 
 fn read_record(db: State, reader: Reader, whose: Learner) -> Record {
   claim if db.is_valid() { record.is_true_record(db, whose, result) }
+  claim result == Record(db, whose, entries_about(db, reader, whose))
 
   Record(db, whose, entries_about(db, reader, whose))
 }

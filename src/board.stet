@@ -29,6 +29,9 @@ pub data Board {
 export query tonight(user: User, db: State, now: Now) -> Board {
   claim succeeds == (user.role >= Role.volunteer.rank())
 
+  // What's sent is the board for this moment, with nothing changed on the way.
+  claim if succeeds { Board.new(db: db, now: now) returned result }
+
   Board(db, access.staff_pass(user, :volunteer), now)
 }
 
