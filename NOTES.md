@@ -1,7 +1,11 @@
 # Notes
 
 ## Open questions for the owner
-None.
+- **Should a lesson that's logged for an earlier evening tick the people who came on that evening?** It ticks whoever is here tonight. If the tutor doesn't change the ticks, someone who was away is marked as having come and had the lesson, and has no gap.
+- **Should a departure count as attending once its arrival is struck out?** It does, so the record says Came until both are struck out. A correction can also give a departure to someone who never arrived, which the register refuses. The alternative is to ignore a departure with no arrival.
+- **Should a corrected time ask first, if it would put someone who has left back in the building?** It doesn't, and that can happen unawares in two ways: a departure and then its arrival are both corrected to one minute, or a departure is corrected in an hour that the clocks repeat, where the first reading is taken. Pressing Left puts it right.
+- **Should a new center have to choose its time zone before anything is logged?** With Write my own it's on UTC, and only Setup warns of that. Entries keep their dates once it's put right, so one evening can count as two in a record, and its catch-ups as "Closed tonight" on the next.
+- **Should there be an earliest date for a lesson?** There's none, so one whose year is typed as 27 is saved. It can be corrected, but stays in its learners' records as taken back.
 
 ## Rules that always hold
 Who may see and do what. A tutor may also do all that a volunteer may, and a coordinator all that a tutor may.
