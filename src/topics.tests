@@ -87,3 +87,12 @@ test "a topic can't be dropped before one that has just been removed" with scena
     expect titles(admin) == ["Money", "Division", "Fractions", "Percentages"]
   })
 }
+
+test "a topic can't be given another's title" with scenarios {
+  at_center(center => {
+    money = copy center.admin.send(Server.topics.list())[0]
+    change = Edit.of(money.details, TopicDetails { title: "time" })
+    expect center.admin.send(Server.topics.update(money.id, change)) fails e
+      and e.message == "There's already a topic with that title."
+  })
+}
