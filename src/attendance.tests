@@ -7,11 +7,10 @@ import ./classes
 import ./corrections { TeachingFacts }
 import ./course { Title, topic }
 import ./entries { entry, taught }
-import ./helpers { Center, invite_learner }
+import ./helpers { Center, invite_learner, sample_center }
 import ./learners { LearnerDetails }
 import ./main { play }
 import ./roll { ClassId, LearnerId }
-import ./sample
 import ./time_zone
 import ./topics
 import ./teaching
@@ -23,18 +22,6 @@ const thursday = Date { ..monday, day: 4 }
 
 fn away(date: Date, title: Str) -> Evening {
   Evening { date, was_here: false, notes: [:missed(title)], taken_back: [] }
-}
-
-fn sample_center() -> Center {
-  admin = signed_in("admin")
-  admin.send(Server.sample.load(true))
-  Center {
-    admin,
-    tina: admin,
-    topic: Map.of(admin.send(Server.topics.list()), it => (Text(it.details.title), it.id)),
-    class: Map.of(admin.send(Server.classes.list()), it => (Text(it.details.name), it.id)),
-    learner: Map.of(admin.send(Server.learners.list()), it => (Text(it.details.name), it.id)),
-  }
 }
 
 fn gaps_of(center: Center, name: Str) -> List<Text> {

@@ -1,7 +1,8 @@
 // A small center for scenes to play in.
 import calls { Edit }
-import server/scenarios { TestClient, anonymous, checkpoint }
+import server/scenarios { TestClient, anonymous, checkpoint, wait }
 import ./account { mailed_code, signed_in }
+import ./board
 import ./classes { ClassDetails }
 import ./course { Title, TopicId }
 import ./learners { LearnerDetails }
@@ -10,6 +11,7 @@ import ./people { invited }
 import ./record { Record }
 import ./register
 import ./roll { ClassId, ClassName, LearnerId, PersonName, Room }
+import ./sample
 import ./sign_ins
 import ./teaching
 import ./topics { TopicDetails }
@@ -36,6 +38,26 @@ pub fn small_center() -> Center {
   center.add_class("Elm", "Room 1", ["Ann", "Bo", "Cy"])
   center.add_class("Oak", "Room 2", ["Di", "Ed"])
   center
+}
+
+// Plays a scene that begins as the sample is loaded, at 19:00 on Monday 1 March 2027.
+pub fn at_sample_center(scene: fn(Center)) {
+  play(() => {
+    wait(10h)
+    scene(sample_center())
+  })
+}
+
+pub fn sample_center() -> Center {
+  admin = signed_in("admin")
+  admin.send(Server.sample.load(true))
+  Center {
+    admin,
+    tina: invited("tina", :tutor).0,
+    topic: Map.of(admin.send(Server.topics.list()), it => (Text(it.details.title), it.id)),
+    class: Map.of(admin.send(Server.classes.list()), it => (Text(it.details.name), it.id)),
+    learner: Map.of(admin.send(Server.learners.list()), it => (Text(it.details.name), it.id)),
+  }
 }
 
 pub fn Center.add_topic(edit self, title: Title, needs: [Text]) {
@@ -67,6 +89,8 @@ pub fn Center.move(self, name: PersonName, class: Text?) {
 pub fn Center.record_of(self, name: Str) -> Record {
   @tina.send(Server.learners.record_of(@learner[name]))
 }
+
+pub fn Center.head_count(self) -> Int { @tina.send(Server.board.tonight()).present }
 
 // Invites a learner, and signs them in.
 pub fn Center.sign_in(self, name: Str) -> TestClient {
