@@ -51,7 +51,47 @@ test "the server matches the model after every step, and after a restart" (
   })
 }
 
-// The test above seldom passes midnight, or moves one person twice. These days are all about Ann.
+// The test above seldom corrects one person's movements twice. These steps are all about the door,
+// and nearly all about Ann.
+type DoorStep =
+  | arrive(is_back: Bool)
+  | leave
+  | strike_out(fact: Pick)
+  | retime(fact: Pick, minutes_ago: Pick)
+  | correct(fact: Pick, is_bo: Bool, is_flipped: Bool, minutes_ago: Pick?)
+  | pass_a_minute
+
+fn DoorStep.step(self) -> Step {
+  match self {
+    :arrive(is_back) => :arrive(0, is_back)
+    :leave => :leave(0)
+    :strike_out(fact) => :strike_out(true, fact)
+    :retime(fact, minutes_ago) => :correct_move(fact, none, false, minutes_ago)
+    :correct(fact, is_bo, is_flipped, minutes_ago) =>
+      :correct_move(fact, Pick(is_bo), is_flipped, minutes_ago)
+    :pass_a_minute => :pass_minutes(1)
+  }
+}
+
+test "the register and a record match the model, however movements are corrected" (
+  steps: [DoorStep; 12],
+) with scenarios {
+  set_time_limit(10m)
+  at_center(center => {
+    var play = Play { center }
+    visit: List<Step> = [:arrive(0, false), :pass_minutes(2), :leave(0), :pass_minutes(2)]
+    for step in visit + steps.map(it => it.step()) {
+      play.take_step(step)
+      expect center.tina.send(Server.register.tonight())
+        == model_replies.register_of(play.model, center)
+      for person in people[..2] {
+        expect center.record_of(person) == model_replies.record_of(play.model, person)
+      }
+    }
+  })
+}
+
+// The first test seldom passes midnight, or moves one person twice. These days are all about Ann.
 data Day {
   lessons: [Lesson; 2],
   classes: [Pick?; 2],

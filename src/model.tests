@@ -50,7 +50,8 @@ pub fn Model.was_in(self, person: Str, class: Str, date: Date) -> Bool {
   @enrollments.last_where(it => it.person == person and it.date <= date)?.class == class
 }
 
-// Returns a person's moves on one date, in the order that they happened.
+// Returns a person's moves on one date, in the order that they happened. Nothing counts until their
+// first arrival.
 pub fn Model.moves(self, person: Str, date: Date) -> List<Move> {
   var found = List<Move>()
   for fact in @facts.sorted_by(it => it.number) {
@@ -58,7 +59,14 @@ pub fn Model.moves(self, person: Str, date: Date) -> List<Move> {
     if fact.what is :move(move) and move.person == person { found.push(move) }
   }
 
-  found.sorted_by(it => (it.minute, it.turn))
+  found.sort_by(it => (it.minute, it.turn))
+  found[(found.find_where(it => it.is_arrival) else return [])..]
+}
+
+pub fn Model.counts(self, fact: Fact) -> Bool {
+  if fact.is_struck or not @facts.has(fact) { return false }
+  :move(move) = fact.what else return true
+  @moves(move.person, fact.date).has(move)
 }
 
 pub fn Model.is_here(self, person: Str) -> Bool {

@@ -184,7 +184,7 @@ pub fn record_of(model: Model, person: Str) -> Record {
 
 fn evening_of(model: Model, person: Str, date: Date) -> Evening {
   ever_said = (model.facts + model.former).filter(it => it.date == date).sorted_by(it => it.number)
-  still_said = ever_said.filter(it => model.facts.has(it) and not it.is_struck)
+  still_said = ever_said.filter(it => model.counts(it))
   true_notes = notes_about(person, still_said)
 
   var notes =

@@ -35,9 +35,7 @@ spec fn has_true_gaps(db: State, learner: Learner, shown: [RecordTopic]) -> Bool
 
 spec fn has_true_attendance(db: State, learner: Learner, shown: [Evening]) -> Bool {
   every date: Date {
-    (any it in shown { it.date == date and it.was_here }) == any entry: Entry {
-      whole_log.counts(db, entry) and entry.evening == date and attendance.is_named(learner, entry)
-    }
+    (any it in shown { it.date == date and it.was_here }) == whole_log.came(db, learner.id, date)
   }
 }
 

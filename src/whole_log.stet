@@ -48,6 +48,20 @@ pub spec fn has_gap(db: State, learner: Learner, topic_id: TopicId) -> Bool {
     and not has_received(db, learner.id, topic_id)
 }
 
+// Only an arrival, a lesson or a catch-up shows that someone came. A departure never does.
+pub spec fn came(db: State, id: LearnerId, evening: Date) -> Bool {
+  any entry: Entry {
+    counts(db, entry) and entry.evening == evening and shows_coming(entry, id)
+  }
+}
+
+pub spec fn shows_coming(entry: Entry, id: LearnerId) -> Bool {
+  match entry.event {
+    :movement(it) => it.learner_id == id and it.direction == :arrived
+    :teaching(it) => it.learner_ids.has(id)
+  }
+}
+
 pub spec fn moved_tonight(db: State, now: Moment, moved: Movement) -> Bool {
   tonight = db.clock().evening_of(now)
   db.clock().evening_of(moved.at) == tonight and any entry: Entry {
