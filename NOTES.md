@@ -2,7 +2,6 @@
 
 ## Open questions for the owner
 - **Should a lesson that's logged for an earlier evening tick the people who came on that evening?** It ticks whoever is here tonight. If the tutor doesn't change the ticks, someone who was away is marked as having come and had the lesson, and has no gap.
-- **Should a departure count as attending once its arrival is struck out?** It does, so the record says Came until both are struck out. A correction can also give a departure to someone who never arrived, which the register refuses. The alternative is to ignore a departure with no arrival.
 - **Should a corrected time ask first, if it would put someone who has left back in the building?** It doesn't, and that can happen unawares in two ways: a departure and then its arrival are both corrected to one minute, or a departure is corrected in an hour that the clocks repeat, where the first reading is taken. Pressing Left puts it right.
 - **Should a new center have to choose its time zone before anything is logged?** With Write my own it's on UTC, and only Setup warns of that. Entries keep their dates once it's put right, so one evening can count as two in a record, and its catch-ups as "Closed tonight" on the next.
 - **Should there be an earliest date for a lesson?** There's none, so one whose year is typed as 27 is saved. It can be corrected, but stays in its learners' records as taken back.
@@ -24,6 +23,7 @@ Who may see and do what. A tutor may also do all that a volunteer may, and a coo
 - The board ranks topics by how many people in the building missed them, across all classes, and puts first any topic that one of those people's next lesson depends on.
 - Nobody is suggested for a catch-up who has gone home, or who has already had the topic.
 - Two tutors logging the same arrival count one person.
+- A departure alone never makes a record say Came.
 - No entry is ever changed or removed. A correction is a new entry, the original stays visible, and only the correction counts.
 - An entry is corrected at most once. After that, it's the correction that can be corrected.
 - Every entry says who logged it and when, and nothing is logged for a time that hasn't come yet.
@@ -37,7 +37,8 @@ Who may see and do what. A tutor may also do all that a volunteer may, and a coo
 - An entry keeps its date if the time zone is changed. If that change gives tonight another date, whoever is here has to be logged in again, and their first arrival doesn't put them on the board on any night.
 - Only arrivals and departures decide who is in the building, and the latest by its time wins. Being named in a lesson or a catch-up counts as attending that evening, but doesn't put someone on the board.
 - An arrival that's logged twice stays in the log twice, and the learner is here until they leave or both are struck out.
-- Someone who has left is only logged in again by Back in, so a screen that's out of date can't do it. Nobody can be logged out who hasn't been logged that evening.
+- Someone who has left is only logged in again by Back in, so a screen that's out of date can't do it. Nobody can be logged out who has no arrival that evening.
+- A departure counts only while an arrival of that learner, which itself counts, comes before it on that evening. Of two movements at one instant, the one that was logged or corrected later comes last. A departure that doesn't count stays in the log as it is, the register ignores it, and the record shows it as taken back.
 - A class's next lesson is the topic that a tutor has chosen for it, until that's covered. Otherwise it's the first topic of the course that the class hasn't covered.
 - A lesson depends on its prerequisites, and on theirs, all the way back.
 - One person who is here, missed a topic and needs it for their next lesson is enough to put it above a larger group that nobody's next lesson needs.

@@ -146,7 +146,15 @@ pub fn movements_tonight(db: State, pass: StaffPass, now: Moment) -> List<Moveme
   tonight = clock.evening_of(now)
   logged = entries_on(db, pass, tonight)
   proof if db.is_valid() { whole_log.an_evening_is_enough(db, logged, tonight) }
-  presence.movements(logged).filter(it => clock.evening_of(it.at) == tonight)
+  standing = entries.standing(logged)
+    .filter(it => it.event is :movement(moved) and clock.evening_of(moved.at) == tonight)
+  prove if db.is_valid() {
+    every it: Entry {
+      standing.has(it) == whole_log.is_tonights_movement(db, now, it)
+    }
+  }
+
+  presence.movements(standing)
 }
 
 // Returns the nearest evenings before and after this one that have any entries.

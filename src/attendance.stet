@@ -12,7 +12,8 @@ import ./roll { ClassId, Learner }
 
 pub type Note = arrived(TimeOfDay) | left(TimeOfDay) | lesson(Text) | catch_up(Text) | missed(Text)
 
-// `taken_back` is what the log once said about them, before it was corrected.
+// `taken_back` is what the log once said about them, before it was corrected, and any
+// departure with no arrival before it.
 pub data Evening { key date: Date, was_here: Bool, notes: List<Note>, taken_back: List<Note> }
 
 // Returns the evenings on which they came or their class had a lesson, newest first.
@@ -22,7 +23,7 @@ pub fn evenings(
   topics: [Topic],
   clock: CenterClock,
 ) -> List<Evening> {
-  spec standing = entries.standing(log)
+  spec standing = presence.without_strays(entries.standing(log))
   claim if has_unique_numbers(log) {
     every evening in result { is_faithful(evening, learner, log, standing, topics, clock) }
   }
@@ -55,7 +56,7 @@ pub fn evenings(
 
   claim every at in 1..result.size { result[at].date < result[at - 1].date }
 
-  counting = Set.of(entries.standing(log).map(it => it.number))
+  counting = Set.of(presence.without_strays(entries.standing(log)).map(it => it.number))
   prove if has_unique_numbers(log) {
     every it: Entry {
       standing.has(it) == (log.has(it) and counting.has(it.number))

@@ -12,7 +12,6 @@ import ./learners { LearnerDetails }
 import ./main { play }
 import ./roll { ClassId, LearnerId }
 import ./time_zone
-import ./topics
 import ./teaching
 
 const monday = Date { year: 2027, month: 3, day: 1 }

@@ -113,6 +113,26 @@ spec fn is_their_part(portion: [Entry], log: [Entry], learner: Learner, date: Da
   }
 }
 
+// A departure only counts after an arrival, so it never makes the difference between Came and Away.
+pub proof fn a_departure_is_not_attendance(learner: Learner, log: [Entry], shown: [Evening]) {
+  spec standing = entries.standing(log)
+  spec counted = presence.without_strays(standing)
+
+  require every evening in shown {
+    evening.was_here == any it in counted { it.evening == evening.date and is_named(learner, it) }
+  }
+
+  require every entry in log {
+    if is_named(learner, entry) { shown.any(it => it.date == entry.evening) }
+  }
+
+  claim every date: Date {
+    (any it in shown { it.date == date and it.was_here }) == any it in standing {
+      it.evening == date and is_named(learner, it) and not it.event.is_departure()
+    }
+  }
+}
+
 // Moving, withdrawing or bringing back a learner doesn't change what an earlier evening has to say.
 pub proof fn a_move_keeps_earlier_evenings(
   evening: Evening,
@@ -125,7 +145,7 @@ pub proof fn a_move_keeps_earlier_evenings(
 ) {
   require evening.date < tonight
 
-  spec standing = entries.standing(log)
+  spec standing = presence.without_strays(entries.standing(log))
   claim is_faithful(evening, after_move(learner, class_id, tonight), log, standing, topics, clock)
     == is_faithful(evening, learner, log, standing, topics, clock)
 }

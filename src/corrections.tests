@@ -177,8 +177,9 @@ test "after any change of zone, retiming a movement puts it where its time says"
 
     _ = center.tina.send(call)
     in_and_out: List<Note> = [:arrived(chosen), :left(left_at)]
-    expect center.record_of("Ann").evenings[0].notes
-      == if chosen < left_at { in_and_out } else { in_and_out.reversed() }
+    evening = copy center.record_of("Ann").evenings[0]
+    expect evening.notes == if chosen < left_at { in_and_out } else { [:arrived(chosen)] }
+    expect evening.taken_back.has(:left(left_at)) == (chosen > left_at)
     expect center.admin.send(Server.board.tonight()).present == 0
   })
 }

@@ -1,11 +1,13 @@
 // A departure counts only while an arrival comes before it.
+import calls { Edit }
 import test_tabs { css }
 import time { TimeOfDay }
 import server/scenarios { wait }
 import ./corrections { MovementFacts }
-import ./helpers { Center, at_sample_center }
+import ./helpers { Center, at_center, at_sample_center }
 import ./logbook
 import ./register
+import ./time_zone
 
 fn past_seven(minute: Int) -> TimeOfDay { TimeOfDay.of(19, minute, 0) else never }
 
@@ -87,5 +89,19 @@ test "a departure needs one arrival, of the same learner" with scenarios, test_t
     expect on_register(center, "Ash", "Olena Bondar") == "Here since 7:05 PM"
     expect on_register(center, "Elm", "Terry Walsh") == "Not here yet"
     expect monday_of(center, "Terry Walsh") == "Left at 7:10 PM (corrected)"
+  })
+}
+
+test "last night's arrival, under tonight's date, doesn't make the register say Left"
+    with scenarios {
+  at_center(center => {
+    wait(16h)
+    center.arrive(["Ann"])  // It's 7 on Monday evening in Chicago, but Tuesday in UTC.
+    _ = center.admin.send(Server.time_zone.update(Edit.of("UTC", "America/Chicago")))
+    wait(23h)
+    center.arrive(["Ann"])
+    center.leave("Ann")
+    _ = center.tina.send(Server.corrections.strike_out(2, "A slip"))
+    expect center.tina.send(Server.register.tonight()).sheets[0].rows[0].whereabouts is :not_arrived
   })
 }

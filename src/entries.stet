@@ -15,6 +15,8 @@ pub type Event = movement(Movement) | teaching(Teaching)
 
 pub fn Event.is_catch_up(self) -> Bool { self is :teaching(taught) and taught.class_id is none }
 
+pub fn Event.is_departure(self) -> Bool { self is :movement(moved) and moved.direction is :left }
+
 pub fn Event.learner_ids(self) -> List<LearnerId> {
   match self {
     :movement(moved) => [moved.learner_id]

@@ -2,15 +2,40 @@
 import ./entries { Entry, Movement }
 import ./roll { LearnerId }
 
-// Returns the movements that count, in the order that they were logged.
-pub fn movements(log: [Entry]) -> List<Movement> {
-  claim every moved: Movement {
-    result.has(moved) == any entry in log {
-      entries.counts(log, entry) and entry.event == :movement(moved)
-    }
+// Whether `arrival` is an arrival of the same learner, earlier that evening. Of two movements at
+// the same instant, the one that was logged first is the earlier.
+pub fn arrives_before(arrival: Entry, departure: Entry) -> Bool {
+  (:movement(came), :movement(went)) = (arrival.event, departure.event) else return false
+  came.direction == :arrived
+    and came.learner_id == went.learner_id
+    and arrival.evening == departure.evening
+    and (came.at, arrival.number) < (went.at, departure.number)
+}
+
+// A departure counts only while an arrival that counts comes before it, so this drops the others.
+// `standing` has only entries that haven't been corrected or struck out.
+pub fn without_strays(standing: [Entry]) -> List<Entry> {
+  claim every entry: Entry {
+    result.has(entry)
+      == (standing.has(entry)
+        and if entry.event.is_departure() {
+          any other in standing { arrives_before(other, entry) }
+        })
   }
 
-  entries.standing(log).filter_map(entry => match entry.event {
+  moves = standing.filter(it => it.event is :movement(_))
+  standing.filter(
+    entry => not entry.event.is_departure() or moves.any(it => arrives_before(it, entry))
+  )
+}
+
+// Returns the movements that count, in the order that they were logged.
+pub fn movements(standing: [Entry]) -> List<Movement> {
+  claim every moved: Movement {
+    result.has(moved) == any entry in without_strays(standing) { entry.event == :movement(moved) }
+  }
+
+  without_strays(standing).filter_map(entry => match entry.event {
     :movement(moved) => some(moved)
     :teaching(_) => none
   })

@@ -1,9 +1,27 @@
+import time
 import ./entries { entry, moved }
 
 test "it's the time of a movement that matters, and not when it was logged" {
   evening =
     movements([entry(1, moved(1, :left, minute: 50)), entry(2, moved(1, :arrived, minute: 5))])
   expect not is_here(evening, LearnerId(1))
+}
+
+test "a departure counts after an arrival, and at the same instant if it was logged later" {
+  (arrived, left) = (moved(1, :arrived, minute: 5), moved(1, :left, minute: 5))
+  expect movements([entry(1, arrived), entry(2, left)]).size == 2
+  expect movements([entry(1, left), entry(2, arrived)]).map(it => it.direction) == [:arrived]
+}
+
+test "an arrival on another evening, or someone else's, doesn't make a departure count" {
+  yesterday = Moment.epoch() - 24h
+  last_night = Entry {
+    ..entry(1, moved(1, :arrived, minute: -24 * 60)),
+    evening: time.date(yesterday),
+  }
+
+  arrival = each(last_night, entry(1, moved(2, :arrived)))
+  expect without_strays([arrival, entry(2, moved(1, :left, minute: 5))]) == [arrival]
 }
 
 test "an arrival that's logged twice appears once, and one departure ends it" {

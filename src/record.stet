@@ -52,8 +52,10 @@ pub fn Record.new(db: State, learner: Learner, log: [Entry]) -> Record {
 
   claim result.evenings == attendance.evenings(learner, log, db.topics, db.clock())
 
+  evenings = attendance.evenings(learner, log, db.topics, db.clock())
   proof if db.is_valid() and whole_log.has_all_about(db, learner, log) {
     whole_log.a_learners_part_is_enough(db, learner, log)
+    attendance.a_departure_is_not_attendance(learner, log, evenings)
   }
 
   progress = db.progress_after(log)
@@ -67,6 +69,6 @@ pub fn Record.new(db: State, learner: Learner, log: [Entry]) -> Record {
       summary: topic.summary,
       status: progress.status(learner, topic.id),
     }),
-    evenings: attendance.evenings(learner, log, db.topics, db.clock()),
+    evenings,
   }
 }

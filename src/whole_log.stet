@@ -5,6 +5,7 @@ import ./attendance
 import ./course { TopicId }
 import ./entries { Entry, Movement }
 import ./gaps { Progress, shows_covering, shows_receiving }
+import ./presence
 import ./roll { ClassId, Learner, LearnerId }
 import ./state { State }
 
@@ -62,11 +63,25 @@ pub spec fn shows_coming(entry: Entry, id: LearnerId) -> Bool {
   }
 }
 
+// A departure needs an arrival before it.
 pub spec fn moved_tonight(db: State, now: Moment, moved: Movement) -> Bool {
-  tonight = db.clock().evening_of(now)
-  db.clock().evening_of(moved.at) == tonight and any entry: Entry {
-    counts(db, entry) and entry.evening == tonight and entry.event == :movement(moved)
+  any entry: Entry {
+    is_tonights_movement(db, now, entry)
+      and entry.event == :movement(moved)
+      and if moved.direction == :left {
+        any it: Entry {
+          is_tonights_movement(db, now, it) and presence.arrives_before(it, entry)
+        }
+      }
   }
+}
+
+pub spec fn is_tonights_movement(db: State, now: Moment, entry: Entry) -> Bool {
+  tonight = db.clock().evening_of(now)
+  counts(db, entry)
+    and entry.evening == tonight
+    and entry.event is :movement(moved)
+    and db.clock().evening_of(moved.at) == tonight
 }
 
 // Whether `here` has each enrolled learner who is in the building once, and nobody else. It leaves
