@@ -1,0 +1,102 @@
+// Correcting only a time never puts someone who has left back in the building.
+import calls { Edit }
+import test_tabs { css }
+import time { TimeOfDay }
+import server/scenarios { wait }
+import ./account { signed_in }
+import ./corrections { MovementFacts }
+import ./helpers { Center, at_center, at_sample_center }
+import ./logbook
+import ./register
+import ./time_zone
+
+fn facts_of(center: Center, number: Int) -> MovementFacts {
+  :movement(logged) = center.tina.send(Server.logbook.history(number)).facts else never
+  logged
+}
+
+fn retime(center: Center, number: Int, hour: Int, minute: Int) -> Int {
+  facts = MovementFacts {
+    ..facts_of(center, number),
+    time: TimeOfDay.of(hour, minute, 0) else never,
+  }
+
+  center.tina.send(Server.corrections.correct_movement(number, facts, "Wrong time"))
+}
+
+fn refusal(name: Str) -> Text {
+  "That would put {name} back in the building. Check the other time, or press Back in if they're really here."
+}
+
+// Olena is logged in at 19:05 and out at 19:10, and then it's 19:20. Returns both entries' numbers.
+fn olena_visits(center: Center) -> (Int, Int) {
+  olena = center.learner["Olena Bondar"]
+  wait(5m)
+  arrival = center.tina.send(Server.register.arrive(olena))
+  wait(5m)
+  departure = center.tina.send(Server.register.leave(olena))
+  wait(10m)
+  (arrival, departure)
+}
+
+test "a time that would put someone back on the board is refused" with scenarios, test_tabs {
+  at_sample_center(center => {
+    (arrival, departure) = olena_visits(center)
+    tab = center.tina.open_tab("/log/{departure}")
+    tab.type("Time", "19:00")
+    tab.type("Reason for the change", "Wrong time")
+    tab.click("Save the correction")
+    expect center.head_count() == 16 and tab.is_visible(refusal("Olena Bondar"))
+    expect retime(center, arrival, 19, 15) fails e and e.message == refusal("Olena Bondar")
+    expect center.head_count() == 16
+    expect center.tina.send(Server.logbook.page()).lines[0].number == departure
+
+    for number in [arrival, departure] {
+      _ = retime(center, number, 19, 0)
+      expect center.head_count() == 16
+    }
+
+    seven = TimeOfDay.of(19, 0, 0) else never
+    expect center.record_of("Olena Bondar").evenings[0].notes == [:arrived(seven), :left(seven)]
+  })
+}
+
+test "in an hour that the clocks repeat, the first reading is taken and refused" with scenarios {
+  at_center(small => {
+    _ = small.admin.send(Server.time_zone.update(Edit.of("UTC", "America/Chicago")))
+    wait((time.parse("2027-11-07T01:50:00-05:00") else never) - Clock.now())
+    center = Center { ..small, tina: signed_in("tina") }
+    center.arrive(["Ann"])
+    wait(30m)
+    center.leave("Ann")
+    expect [1, 2].map(it => "{facts_of(center, it).time}") == ["01:50:00", "01:20:00"]
+    expect retime(center, 2, 1, 15) fails e and e.message == refusal("Ann")
+    expect center.head_count() == 0
+  })
+}
+
+test "every other correction may still put someone back in the building" with scenarios {
+  at_sample_center(center => {
+    (arrival, departure) = olena_visits(center)
+    (arrived, left) = (facts_of(center, arrival), facts_of(center, departure))
+    call = match each("struck out", "put back", "who", "what") {
+      "struck out" => Server.corrections.strike_out(departure, "A slip")
+      "put back" => {
+        struck = center.tina.send(Server.corrections.strike_out(arrival, "A slip"))
+        later = MovementFacts { ..arrived, time: arrived.time.plus(10m) }
+        Server.corrections.correct_movement(struck, later, "She came later")
+      }
+      "who" => {
+        ivans = MovementFacts { ..arrived, learner_id: center.learner["Ivan Petrov"] }
+        Server.corrections.correct_movement(arrival, ivans, "Ivan came back")
+      }
+      else => {
+        flipped = MovementFacts { ..left, direction: :arrived, time: left.time.plus(1m) }
+        Server.corrections.correct_movement(departure, flipped, "Wrong button")
+      }
+    }
+
+    _ = center.tina.send(call)
+    expect center.head_count() == 17
+  })
+}
