@@ -69,8 +69,11 @@ pub fn Model.counts(self, fact: Fact) -> Bool {
   @moves(move.person, fact.date).has(move)
 }
 
+// It's none if they haven't come tonight.
+pub fn Model.last_moved_in(self, person: Str) -> Bool? { @moves(person, @date).last()?.is_arrival }
+
 pub fn Model.is_here(self, person: Str) -> Bool {
-  @class_of.has(person) and @moves(person, @date).last()?.is_arrival == true
+  @class_of.has(person) and @last_moved_in(person) == true
 }
 
 fn Model.any_session(self, title: Str, fits: fn(Session) -> Bool) -> Bool {

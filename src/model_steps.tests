@@ -101,7 +101,7 @@ fn Play.add_move(edit self, person: Str, is_arrival: Bool) {
 }
 
 fn Play.arrive(edit self, person: Str, is_back: Bool) {
-  has_left = @model.moves(person, @model.date).last()?.is_arrival == false
+  has_left = @model.last_moved_in(person) == false
   is_allowed = @model.class_of.has(person) and (is_back or not has_left)
   call = Server.register.arrive(@center.learner[person], is_back)
   if attempt(is_allowed, () => @center.tina.send(call)) { @add_move(person, true) }
@@ -185,9 +185,12 @@ fn Play.correct_move(edit self, at: Int, person: Pick?, is_flipped: Bool, minute
   }
 
   call = Server.corrections.correct_movement(fact.number, facts, "A slip")
-  if attempt(fact.is_struck or move != was, () => @center.tina.send(call)) {
-    @revise(at, fact.date, :move(move))
-  }
+  var after = copy self
+  after.revise(at, fact.date, :move(move))
+  is_only_time = not fact.is_struck and move.person == was.person and not is_flipped
+  is_brought_back = @model.last_moved_in(was.person) == false and after.model.last_moved_in(was.person) == true
+  is_allowed = (fact.is_struck or move != was) and not (is_only_time and is_brought_back)
+  if attempt(is_allowed, () => @center.tina.send(call)) { @model = after.model }
 }
 
 fn Play.correct_session(edit self, at: Int, lesson: Lesson) {

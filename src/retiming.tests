@@ -1,5 +1,6 @@
 // Correcting only a time never puts someone who has left back in the building.
 import calls { Edit }
+import tasks
 import test_tabs { css }
 import time { TimeOfDay }
 import server/scenarios { wait }
@@ -61,11 +62,23 @@ test "a time that would put someone back on the board is refused" with scenarios
   })
 }
 
+table Night        | zone: Str         | start: Str {
+  ordinary         | "America/Chicago" | "2027-03-02T01:50:00-06:00"
+  hour_repeated    | "America/Chicago" | "2027-11-07T01:50:00-05:00"
+  hour_skipped     | "America/Chicago" | "2027-03-14T01:50:00-06:00"
+  midnight_skipped | "America/Havana"  | "2027-03-14T01:00:00-04:00"
+}
+
+fn on_night(night: Night, scene: fn(Center)) {
+  at_center(center => {
+    _ = center.admin.send(Server.time_zone.update(Edit.of("UTC", Text(night.zone))))
+    wait((time.parse(night.start) else never) - Clock.now())
+    scene(Center { ..center, admin: signed_in("admin"), tina: signed_in("tina") })
+  })
+}
+
 test "in an hour that the clocks repeat, the first reading is taken and refused" with scenarios {
-  at_center(small => {
-    _ = small.admin.send(Server.time_zone.update(Edit.of("UTC", "America/Chicago")))
-    wait((time.parse("2027-11-07T01:50:00-05:00") else never) - Clock.now())
-    center = Center { ..small, tina: signed_in("tina") }
+  on_night(:hour_repeated, center => {
     center.arrive(["Ann"])
     wait(30m)
     center.leave("Ann")
@@ -98,5 +111,74 @@ test "every other correction may still put someone back in the building" with sc
 
     _ = center.tina.send(call)
     expect center.head_count() == 17
+  })
+}
+
+table Pause | length: Duration {
+  instant   | 0s
+  seconds   | 20s
+  minutes   | 10m
+  half_hour | 30m
+}
+
+// This counts back from the last movement.
+type Position = Int where 0 <= it <= 3
+
+// In tens of minutes since midnight, so that times often meet.
+type Tens = Int where 0 <= it <= 20
+
+test "no time that's given to a movement puts someone who has left on the board" (
+  night: Night,
+  pauses: [Pause; 4],
+  times: [(Position, Tens); 6],
+) with scenarios {
+  set_time_limit(5m)
+  on_night(night, center => {
+    ann = center.learner["Ann"]
+    var numbers = List<Int>()
+    for turn, pause in pauses {
+      call = if turn % 2 == 0 {
+        Server.register.arrive(ann, true)
+      } else {
+        Server.register.leave(ann)
+      }
+
+      numbers.insert(0, center.tina.send(call))
+      wait(pause.length)
+    }
+
+    wait(3h)
+    for (position, tens) in times {
+      numbers[position] = retime(center, numbers[position], tens / 6, tens % 6 * 10) catch e {
+        expect [refusal("Ann"), "That's what the entry already says."].has(e.message)
+        continue
+      }
+
+      expect center.head_count() == 0
+    }
+
+    expect center.tina.send(Server.logbook.page()).lines[0].number == numbers.max()
+  })
+}
+
+test "of two corrections at once that would cross, the second is refused" with scenarios {
+  at_sample_center(center => {
+    (arrival, departure) = olena_visits(center)
+    changes = [(center.tina, arrival, 8), (center.admin, departure, 7)]
+    simulate(only: [], () => {
+      replies = tasks.map_index(2, i => {
+        (tutor, number, minute) = changes[i]
+        facts = MovementFacts {
+          ..facts_of(center, number),
+          time: TimeOfDay.of(19, minute, 0) else never,
+        }
+
+        tutor.post_call(Server.corrections.correct_movement(number, facts, "Wrong time"))
+      })
+
+      expect replies.count(it => it.status() == 200) == 1
+      expect replies.count(it => it.contains(refusal("Olena Bondar"))) == 1
+      expect center.head_count() == 16
+    })
   })
 }
