@@ -2,7 +2,6 @@
 
 ## Open questions for the owner
 - **Should a lesson that's logged for an earlier evening tick the people who came on that evening?** It ticks whoever is here tonight. If the tutor doesn't change the ticks, someone who was away is marked as having come and had the lesson, and has no gap.
-- **Should a corrected time ask first, if it would put someone who has left back in the building?** It doesn't, and that can happen unawares in two ways: a departure and then its arrival are both corrected to one minute, or a departure is corrected in an hour that the clocks repeat, where the first reading is taken. Pressing Left puts it right.
 - **Should a new center have to choose its time zone before anything is logged?** With Write my own it's on UTC, and only Setup warns of that. Entries keep their dates once it's put right, so one evening can count as two in a record, and its catch-ups as "Closed tonight" on the next.
 - **Should there be an earliest date for a lesson?** There's none, so one whose year is typed as 27 is saved. It can be corrected, but stays in its learners' records as taken back.
 
@@ -24,6 +23,7 @@ Who may see and do what. A tutor may also do all that a volunteer may, and a coo
 - Nobody is suggested for a catch-up who has gone home, or who has already had the topic.
 - Two tutors logging the same arrival count one person.
 - A departure alone never makes a record say Came.
+- Correcting only a time never puts someone who has left back in the building.
 - No entry is ever changed or removed. A correction is a new entry, the original stays visible, and only the correction counts.
 - An entry is corrected at most once. After that, it's the correction that can be corrected.
 - Every entry says who logged it and when, and nothing is logged for a time that hasn't come yet.
@@ -48,6 +48,7 @@ Who may see and do what. A tutor may also do all that a volunteer may, and a coo
 - The forms for a lesson and a catch-up tick whoever is here when they open, and later arrivals aren't ticked for you. Someone who is withdrawn meanwhile drops off the form, and isn't logged.
 - "Closed tonight" counts the gaps that would be open without tonight's catch-ups, including those of people who have gone home.
 - A correction needs a reason, and has to change something. A strike-out can be put back. An arrival or a departure can't be moved to another evening. If it's corrected to the minute in which another was logged, it stays before or after that one, as it was. Of two that are both moved forward to one minute, or both back, the later correction comes last.
+- A correction of only a time is refused if it would put someone who has left back in the building tonight, even if they've been withdrawn since. Striking out, putting back at any time, and correcting who it was or what they did may all do that. On an earlier evening, a departure can be corrected to before its arrival, and then doesn't count.
 - A learner sees what has been taken back about them, but not the reason, which may name someone else.
 - A learner is in one class. If they move or join late, they keep what they've been taught, and have a gap for all else that the class has covered. One who is withdrawn has no gaps, isn't counted, and can still sign in.
 - A record's evenings go by the class that the learner was in on each. Before they were added, and while they're withdrawn, they're in none. A lesson that's logged late, or corrected, goes by the evening on which it was taught.

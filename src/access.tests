@@ -169,10 +169,15 @@ fn learner_with_history(admin: TestClient, name: Str) -> TestClient {
   topic_ids = admin.send(Server.topics.list()).map(it => it.id)
   class_id = admin.send(Server.classes.add(ClassDetails { name: "{name}'s class", room: "Hall" }))
   id = admin.send(Server.learners.add(LearnerDetails { name, class_id }))
-  _ = admin.send(Server.register.arrive(id))
-  departure = admin.send(Server.register.leave(id))
-  facts = MovementFacts { learner_id: id, direction: :left, time: time.time_of_day(Moment.epoch()) }
-  _ = admin.send(Server.corrections.correct_movement(departure, facts, "Wrong time"))
+  arrival = admin.send(Server.register.arrive(id))
+  _ = admin.send(Server.register.leave(id))
+  facts = MovementFacts {
+    learner_id: id,
+    direction: :arrived,
+    time: time.time_of_day(Moment.epoch()),
+  }
+
+  _ = admin.send(Server.corrections.correct_movement(arrival, facts, "Wrong time"))
   _ = admin.send(Server.teaching.log_lesson(class_id, topic_ids[0], [id]))
   _ = admin.send(Server.teaching.log_catch_up(topic_ids[1], [id]))
   invite_learner(admin, id, name)

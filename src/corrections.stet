@@ -7,6 +7,7 @@ import ./access
 import ./center_clock { CenterClock }
 import ./course { TopicId }
 import ./entries { Correction, Direction, Entry, Event, Movement, Reason, Teaching }
+import ./register
 import ./roll { ClassId, LearnerId }
 import ./state { State }
 import ./teaching
@@ -65,7 +66,18 @@ export mutation correct_movement(
   if at > tx.now { fail calls.invalid("That time hasn't come yet.") }
 
   moved = Movement { learner_id: learner.id, direction: facts.direction, at }
-  supersede(edit db, tx, original, original.evening, :movement(moved), reason)
+  is_only_time = moved == Movement { ..logged, at } and not original.is_strike_out()
+  had_left = register.last_direction(db, pass, tx.now, learner.id) == :left
+  added = supersede(edit db, tx, original, original.evening, :movement(moved), reason)
+
+  // This asks the corrected log, which isn't saved if the call fails.
+  is_in = register.last_direction(db, pass, tx.now, learner.id) == :arrived
+  if is_only_time and had_left and is_in {
+    advice = "Check the other time, or press Back in if they're really here."
+    fail calls.invalid("That would put {learner.name} back in the building. {advice}")
+  }
+
+  added
 }
 
 // A form shows only the minute, but the seconds decide which movement came last. So this returns

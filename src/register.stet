@@ -94,7 +94,7 @@ export mutation leave(user: User, edit db: State, edit tx: Tx, id: LearnerId) ->
   log_movement(edit db, tx, id, :left)
 }
 
-fn last_direction(db: State, pass: StaffPass, now: Moment, id: LearnerId) -> Direction? {
+pub fn last_direction(db: State, pass: StaffPass, now: Moment, id: LearnerId) -> Direction? {
   presence.latest(access.movements_tonight(db, pass, now), id)?.direction
 }
 

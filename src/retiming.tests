@@ -162,23 +162,26 @@ test "no time that's given to a movement puts someone who has left on the board"
 }
 
 test "of two corrections at once that would cross, the second is refused" with scenarios {
-  at_sample_center(center => {
-    (arrival, departure) = olena_visits(center)
-    changes = [(center.tina, arrival, 8), (center.admin, departure, 7)]
-    simulate(only: [], () => {
-      replies = tasks.map_index(2, i => {
-        (tutor, number, minute) = changes[i]
-        facts = MovementFacts {
-          ..facts_of(center, number),
-          time: TimeOfDay.of(19, minute, 0) else never,
-        }
+  at_center(center => {
+    center.arrive(["Ann"])
+    wait(10m)
+    center.leave("Ann")
 
-        tutor.post_call(Server.corrections.correct_movement(number, facts, "Wrong time"))
+    // Her arrival at 9:00 is put six minutes on, and her departure at 9:10 six minutes back.
+    corrected = [(1, 6m), (2, -6m)].map(((number, shift)) => {
+      logged = facts_of(center, number)
+      MovementFacts { ..logged, time: logged.time.plus(shift) }
+    })
+
+    simulate(only: [], () => {
+      tutors = [copy center.tina, copy center.admin]
+      replies = tasks.map_index(2, i => {
+        tutors[i].post_call(Server.corrections.correct_movement(i + 1, corrected[i], "Wrong time"))
       })
 
       expect replies.count(it => it.status() == 200) == 1
-      expect replies.count(it => it.contains(refusal("Olena Bondar"))) == 1
-      expect center.head_count() == 16
+      expect replies.count(it => it.contains(refusal("Ann"))) == 1
+      expect center.head_count() == 0
     })
   })
 }
