@@ -2,9 +2,12 @@
 import test_tabs { BrowserTab, css }
 import time { Date }
 import server/scenarios { wait }
-import ./helpers { Center, at_sample_center }
+import ./helpers { Center, at_center, at_sample_center }
 import ./learners
 import ./logbook
+import ./model { class_names, people }
+import ./model_replies
+import ./model_steps { Lesson, Pick, Play, Step }
 
 const monday = Date { year: 2027, month: 3, day: 1 }
 
@@ -87,5 +90,76 @@ test "the ticks go by who was in the class that evening" with scenarios, test_ta
     tab.click("Log for 3 people")
     expect center.tina.send(Server.logbook.page(monday)).lines[0].taught_to
       == "Amina Yusuf, Carlos Mendes, Denise Carter"
+  })
+}
+
+test "while an evening's ticks can't be fetched, there are none, and nothing can be saved"
+    with scenarios, test_tabs {
+  at_center(center => {
+    center.arrive(["Ann"])
+    wait(24h)
+    center.arrive(["Bo"])
+    tab = open_form(center, "Elm")
+    tab.set_network(:offline)
+    tab.type("Evening", "2027-03-01")
+    wait(each(1s, 2m))
+    expect ticks_on(tab) == [] and tab.is_disabled("Cy") and tab.is_disabled("From other classes")
+    expect tab.is_disabled(css("dialog .primary"))
+    tab.press_in("Evening", "enter")
+
+    tab.set_network(:ok)
+    wait(1m)
+    expect ticks_on(tab) == ["Ann"]
+    expect center.tina.send(Server.logbook.page(monday)).lines.size == 1
+  })
+}
+
+// All that can decide who came to a class on one evening.
+data Day {
+  arrivals: [Pick; 3],
+  leaver: Pick,
+  lesson: Lesson,
+  struck: (Bool, Pick)?,
+  corrected: (Pick, Lesson)?,
+  enrolled: (Pick, Pick?)?,
+}
+
+fn Day.steps(self) -> List<Step> {
+  var steps = @arrivals.map(it => Step.arrive(it, false))
+  steps += [Step.leave(@leaver), :teach(@lesson)]
+  if @struck is some((is_move, fact)) { steps.push(:strike_out(is_move, fact)) }
+  if @corrected is some((fact, lesson)) { steps.push(:correct_session(fact, lesson)) }
+  if @enrolled is some((person, class)) { steps.push(:enroll(person, class)) }
+  steps
+}
+
+test "the form ticks just who came to that class, on whichever evening it shows" (days: [Day; 3])
+    with scenarios, test_tabs {
+  set_time_limit(10m)
+  at_center(small => {
+    var play = Play { center: small }
+    for turn, day in days {
+      if turn > 0 { play.pass(24 * 60) }
+      for step in day.steps() { play.take_step(step) }
+    }
+
+    Play { center, model } = play
+    for class in class_names {
+      tab = open_form(center, class)
+      for days_ago in [1, 0, 2, 3, -1] {
+        date = model.date.plus_days(-days_ago) else never
+        tab.type("Evening", "{date}")
+        ticked = (ticks_on(tab) + visitors_on(tab, center)).sorted()
+        came = people.filter(person => {
+          model_replies.record_of(model, person).evenings.any(it => it.date == date and it.was_here)
+        })
+
+        expect ticked.all(it => came.has(it))
+        expect ticked == came.filter(it => {
+          model.was_in(it, class, date)
+            and if days_ago == 0 { model.is_here(it) } else { model.class_of.has(it) }
+        })
+      }
+    }
   })
 }
