@@ -1,7 +1,6 @@
 # Notes
 
 ## Open questions for the owner
-- **Should a lesson that's logged for an earlier evening tick the people who came on that evening?** It ticks whoever is here tonight. If the tutor doesn't change the ticks, someone who was away is marked as having come and had the lesson, and has no gap.
 - **Should a new center have to choose its time zone before anything is logged?** With Write my own it's on UTC, and only Setup warns of that. Entries keep their dates once it's put right, so one evening can count as two in a record, and its catch-ups as "Closed tonight" on the next.
 - **Should there be an earliest date for a lesson?** There's none, so one whose year is typed as 27 is saved. It can be corrected, but stays in its learners' records as taken back.
 
@@ -22,6 +21,7 @@ Who may see and do what. A tutor may also do all that a volunteer may, and a coo
 - The board ranks topics by how many people in the building missed them, across all classes, and puts first any topic that one of those people's next lesson depends on.
 - Nobody is suggested for a catch-up who has gone home, or who has already had the topic.
 - Two tutors logging the same arrival count one person.
+- The lesson form never ticks, by itself, anyone who didn't come on the evening that it shows.
 - A departure alone never makes a record say Came.
 - Correcting only a time never puts someone who has left back in the building.
 - No entry is ever changed or removed. A correction is a new entry, the original stays visible, and only the correction counts.
@@ -46,6 +46,7 @@ Who may see and do what. A tutor may also do all that a volunteer may, and a coo
 - A catch-up doesn't count as a class covering a topic. Sitting in on another class's lesson counts as receiving it.
 - A lesson or a catch-up names at least one person. A lesson can be logged for an earlier evening, and a catch-up can be corrected to one.
 - The forms for a lesson and a catch-up tick whoever is here when they open, and later arrivals aren't ticked for you. Someone who is withdrawn meanwhile drops off the form, and isn't logged.
+- Changing the lesson form's evening sets its ticks afresh, and drops whoever was picked from other classes. For tonight it ticks those of the class who are here. For any other evening it ticks those who were in the class then and whose record says Came, unless they're now withdrawn. It names that evening, and can't be ticked or saved until they've been fetched. The form that corrects an entry keeps its people.
 - "Closed tonight" counts the gaps that would be open without tonight's catch-ups, including those of people who have gone home.
 - A correction needs a reason, and has to change something. A strike-out can be put back. An arrival or a departure can't be moved to another evening. If it's corrected to the minute in which another was logged, it stays before or after that one, as it was. Of two that are both moved forward to one minute, or both back, the later correction comes last.
 - A correction of only a time is refused if it would put someone who has left back in the building tonight, even if they've been withdrawn since. Striking out, putting back at any time, and correcting who it was or what they did may all do that. On an earlier evening, a departure can be corrected to before its arrival, and then doesn't count.

@@ -135,6 +135,19 @@ pub fn entries_on(db: State, pass: StaffPass, evening: Date) -> List<Entry> {
   numbered(db, pass.reader, db.log.all_with_key(it => it.evening, evening).keys())
 }
 
+// Leaves out what has been corrected or struck out. A lesson's correction may be under another
+// evening, so this evening's own entries can't tell.
+pub fn standing_on(db: State, pass: StaffPass, evening: Date) -> List<Entry> {
+  claim if db.is_valid() {
+    every it: Entry {
+      result.has(it) == (whole_log.counts(db, it) and it.evening == evening)
+    }
+  }
+
+  entries_on(db, pass, evening)
+    .filter(it => not it.is_strike_out() and db.replacement_of(it.number) is none)
+}
+
 // Returns tonight's arrivals and departures that count. An entry keeps the date that it was logged
 // under, so if the time zone has changed since, one under tonight's date may be from last night.
 pub fn movements_tonight(db: State, pass: StaffPass, now: Moment) -> List<Movement> {

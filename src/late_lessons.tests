@@ -163,3 +163,58 @@ test "the form ticks just who came to that class, on whichever evening it shows"
     }
   })
 }
+
+test "a slow reply about one evening doesn't tick the next that's chosen"
+    with scenarios, test_tabs {
+  at_center(center => {
+    for name in ["Ann", "Bo"] {
+      center.arrive([name])
+      wait(24h)
+    }
+
+    center.arrive(["Cy"])
+    tab = open_form(center, "Elm")
+    tab.set_network(:late_reply(1s), only: "who_came")
+    tab.type("Evening", "2027-03-01")
+    expect tab.is_visible("Finding who came on Monday, March 1, 2027…") and ticks_on(tab) == []
+    (chosen, came) = each(("2027-03-02", "Bo"), ("2027-03-03", "Cy"))
+    tab.type("Evening", chosen)
+    wait(10s)
+    expect ticks_on(tab) == [came]
+  })
+}
+
+test "with no evening, nobody is ticked and nothing can be saved" with scenarios, test_tabs {
+  at_center(center => {
+    center.arrive(["Ann"])
+    tab = open_form(center, "Elm")
+    tab.type("Evening", "")
+    expect ticks_on(tab) == [] and tab.is_disabled(css("dialog .primary"))
+    tab.type("Evening", "2027-03-01")
+    expect ticks_on(tab) == ["Ann"]
+  })
+}
+
+test "a form that's open at midnight keeps its evening and its ticks" with scenarios, test_tabs {
+  at_center(center => {
+    wait(14h + 59m)
+    center.arrive(["Ann", "Bo"])
+    tab = open_form(center, "Elm")
+    tab.click("Bo")
+    wait(2m)
+    tab.click("Log for 1 person")
+    expect center.tina.send(Server.logbook.page(monday)).lines[0].taught_to == "Ann"
+  })
+}
+
+test "the form that corrects a lesson keeps its people" with scenarios, test_tabs {
+  at_center(center => {
+    center.arrive(["Ann"])
+    wait(24h)
+    tab = center.tina.open_tab("/log/{center.teach("Elm", "Money", ["Bo"])}")
+    tab.type("Evening", "2027-03-01")
+    tab.type("Reason for the change", "Wrong day")
+    tab.click("Save the correction")
+    expect center.tina.send(Server.logbook.page(monday)).lines[0].taught_to == "Bo"
+  })
+}

@@ -188,7 +188,8 @@ fn Play.correct_move(edit self, at: Int, person: Pick?, is_flipped: Bool, minute
   var after = copy self
   after.revise(at, fact.date, :move(move))
   is_only_time = not fact.is_struck and move.person == was.person and not is_flipped
-  is_brought_back = @model.last_moved_in(was.person) == false and after.model.last_moved_in(was.person) == true
+  is_brought_back =
+    @model.last_moved_in(was.person) == false and after.model.last_moved_in(was.person) == true
   is_allowed = (fact.is_struck or move != was) and not (is_only_time and is_brought_back)
   if attempt(is_allowed, () => @center.tina.send(call)) { @model = after.model }
 }

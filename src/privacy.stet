@@ -8,10 +8,11 @@ import ./learners
 import ./logbook
 import ./register
 import ./roles { Role }
-import ./roll { LearnerId }
+import ./roll { ClassId, LearnerId }
 import ./sample
 import ./side_room
 import ./state { State }
+import ./teaching
 import ./time_zone
 import ./topics
 
@@ -20,6 +21,7 @@ pub type StaffQuery =
   | board
   | register
   | catch_up(TopicId)
+  | who_came(ClassId, Date)
   | log_page(Date?)
   | entry_history(Int)
   | learner_list
@@ -34,6 +36,7 @@ fn ask(user: User, db: State, now: Now, asked: StaffQuery) {
     :board => _ = board.tonight(user, db, now)
     :register => _ = register.tonight(user, db, now)
     :catch_up(id) => _ = side_room.catch_up(user, db, now, id)
+    :who_came(id, evening) => _ = teaching.who_came(user, db, id, evening)
     :log_page(date) => _ = logbook.page(user, db, now, date)
     :entry_history(number) => _ = logbook.history(user, db, number)
     :learner_list => _ = learners.list(user, db)

@@ -5,9 +5,45 @@ import server/backend { Tx, User }
 import ./access { StaffPass }
 import ./course { TopicId }
 import ./entries { Teaching }
+import ./roles { Role }
 import ./roll { ClassId, LearnerId }
 import ./state { State }
 import ./whole_log
+
+// Returns whom to tick for a lesson that's logged late: those who were in the class that evening
+// and came, unless they've withdrawn since.
+export query who_came(user: User, db: State, class_id: ClassId, evening: Date) -> List<LearnerId> {
+  claim succeeds == (user.role >= Role.tutor.rank())
+  claim if succeeds and db.is_valid() {
+    every id: LearnerId {
+      result.has(id)
+        == (db.learner_at(id) is some(learner)
+          and learner.class_id is not none
+          and learner.class_on(evening) == class_id
+          and whole_log.came(db, id, evening))
+    }
+  }
+
+  pass = access.staff_pass(user, :tutor)
+  came = everyone_who_came(db, pass, evening)
+  access.learners(db, pass)
+    .filter(it => it.class_id is not none and it.class_on(evening) == class_id and came.has(it.id))
+    .map(it => it.id)
+}
+
+fn everyone_who_came(db: State, pass: StaffPass, evening: Date) -> Set<LearnerId> {
+  claim if db.is_valid() {
+    every id: LearnerId { result.has(id) == whole_log.came(db, id, evening) }
+  }
+
+  signs = access.standing_on(db, pass, evening).filter(it => not it.event.is_departure())
+  ids = signs.flat_map(it => it.event.learner_ids())
+  prove every id: LearnerId {
+    ids.has(id) == any it in signs { whole_log.shows_coming(it, id) }
+  }
+
+  Set.of(ids)
+}
 
 // The evening may be an earlier one, for a lesson that nobody logged at the time. Some of the
 // learners may have sat in from other classes.

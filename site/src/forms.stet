@@ -7,10 +7,10 @@ import ../../src/roll { LearnerId }
 // the div.
 pub view Field(label: Str, ...input) {<div><label>{label} <input .../></label></div>}
 
-pub view DialogButtons(submit: Str = "Save", on.cancel) {
+pub view DialogButtons(submit: Str = "Save", is_ready: Bool = true, on.cancel) {
   <footer>
     <button type="button" on.click={on.cancel()}>"Cancel"</button>
-    <button class="primary">{submit}</button>
+    <button class="primary" disabled={not is_ready}>{submit}</button>
   </footer>
 }
 

@@ -1,10 +1,12 @@
 // The dialog in which a tutor logs which topic they taught, and to whom.
+import locale
 import time { Date }
 import widgets/combobox { Option }
 import widgets/dialog
 import widgets/toasts
 import ../../src/course { TopicId }
 import ../../src/register { Register, Sheet }
+import ../../src/roll { ClassId, LearnerId }
 import ../../src/teaching
 import ./forms { DialogButtons, Field, LearnerPicker, LearnerTick }
 
@@ -16,7 +18,23 @@ pub view LessonDialog(sheet: Sheet, tonight: Register, on.close) {
   // logged.
   var topic_id: TopicId? = sheet.topics.first_where(topic => topic.is_next)?.id
   var evening: Date? = tonight.evening
-  var ticked = sheet.rows.filter(row => row.whereabouts is :here(_)).map(row => row.id)
+  var ticked = who_is_here(sheet)
+
+  // The evening that the ticks were set for. It's none while they're being fetched.
+  var ticked_for: Date? = tonight.evening
+  live is_ready = @evening is not none and @ticked_for == @evening
+
+  // The register has tonight's people. FindWhoCame fetches any other evening's.
+  task tick_afresh {
+    restart on @evening
+
+    if @is_ready { return }
+    (@ticked, @ticked_for) = if @evening == tonight.evening {
+      (who_is_here(sheet), @evening)
+    } else {
+      ([], none)
+    }
+  }
 
   // Someone who is moved meanwhile shows under their new class, and one who is withdrawn drops out.
   live learner_ids = (sheet.rows + @others).map(row => row.id).filter(id => @ticked.has(id))
@@ -24,6 +42,7 @@ pub view LessonDialog(sheet: Sheet, tonight: Register, on.close) {
   <dialog.Dialog aria-label="Lesson" on.close={on.close()}>
     <form
       on.submit={
+        if not @is_ready { return }
         taught = @topic_id else return
         _ = await Server.teaching.log_lesson(sheet.id, taught, @learner_ids, @evening)
         toasts.show("The lesson is logged.", kind: :success)
@@ -44,17 +63,59 @@ pub view LessonDialog(sheet: Sheet, tonight: Register, on.close) {
         </label>
         <Field label="Evening" type="date" value={edit @evening} required/>
       </div>
-      <fieldset class="ticks">
+      <fieldset class="stack" disabled={not @is_ready}>
         <legend>"Who was taught?"</legend>
-        for row in sheet.rows {
-          <LearnerTick id={row.id} ticked={edit @ticked}>{row.name}</LearnerTick>
-        }
+        <small class="muted" role="status">
+          match @evening {
+            none => "Choose an evening."
+            some(shown) if not @is_ready => <FindWhoCame
+              key={shown}
+              class_id={sheet.id}
+              evening={shown}
+              on.find={(@ticked, @ticked_for) = (value, shown)}
+            />
+            some(shown)
+              if shown
+                == tonight.evening => "The ticks come from who is here on {locale.date(shown, :full)}."
+            some(shown) => "The ticks come from who came on {locale.date(shown, :full)}."
+          }
+        </small>
+        <div class="ticks">
+          for row in sheet.rows {
+            <LearnerTick id={row.id} ticked={edit @ticked}>{row.name}</LearnerTick>
+          }
+        </div>
+        <LearnerPicker
+          key={@evening}
+          label="From other classes"
+          options={@options}
+          chosen={edit @ticked}
+        />
       </fieldset>
-      <LearnerPicker label="From other classes" options={@options} chosen={edit @ticked}/>
       <DialogButtons
         submit="Log for {@learner_ids.size.with_noun("person", "people")}"
+        is_ready={@is_ready}
         on.cancel={on.close()}
       />
     </form>
   </dialog.Dialog>
+}
+
+fn who_is_here(sheet: Sheet) -> List<LearnerId> {
+  sheet.rows.filter(row => row.whereabouts is :here(_)).map(row => row.id)
+}
+
+// The query is tried again until it's answered, but only while this is drawn. So a late reply can't
+// tick another evening.
+view FindWhoCame(class_id: ClassId, evening: Date, on.find: List<LearnerId>) {
+  live came = Server.teaching.who_came(class_id, evening)
+
+  task report {
+    restart on @came
+
+    if @came is some(ids) { on.find(ids) }
+  }
+
+  "Finding who came on {locale.date(evening, :full)}…"
+  if @came.failure is some(refusal) { " {refusal.message}" }
 }
