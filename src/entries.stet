@@ -24,6 +24,9 @@ pub fn Event.learner_ids(self) -> List<LearnerId> {
   }
 }
 
+// An earlier date for a lesson or a catch-up is a slip in the year.
+pub const earliest_evening = Date { year: 2000, month: 1, day: 1 }
+
 pub type Reason = Text
   where not it.is_blank() and it.char_count() <= 200, "Say why, in up to 200 characters."
 

@@ -1,9 +1,7 @@
+pub const new_year = time.parse("2027-01-01T00:00:00Z") else never
+
 pub fn moved(learner: Int, direction: Direction, minute: Int = 0) -> Event {
-  :movement(Movement {
-    learner_id: LearnerId(learner),
-    direction,
-    at: Moment.epoch() + 1m * minute,
-  })
+  :movement(Movement { learner_id: LearnerId(learner), direction, at: new_year + 1m * minute })
 }
 
 pub fn taught(topic: Int, class: Int?, learners: List<Int>) -> Event {
@@ -14,7 +12,7 @@ pub fn taught(topic: Int, class: Int?, learners: List<Int>) -> Event {
   })
 }
 
-// Returns an entry that Ann logged at the start of 1970.
+// Returns an entry that Ann logged at the start of 2027.
 pub fn entry(
   number: Int,
   event: Event,
@@ -23,10 +21,10 @@ pub fn entry(
 ) -> Entry {
   Entry {
     number,
-    evening: time.date(Moment.epoch()),
+    evening: time.date(new_year),
     event,
     author_id: "ann",
-    logged_at: Moment.epoch(),
+    logged_at: new_year,
     correction: replaces.map(it => Correction { replaces: it, reason: "A slip", is_strike_out }),
   }
 }

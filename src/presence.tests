@@ -1,5 +1,5 @@
 import time
-import ./entries { entry, moved }
+import ./entries { entry, moved, new_year }
 
 test "it's the time of a movement that matters, and not when it was logged" {
   evening =
@@ -14,7 +14,7 @@ test "a departure counts after an arrival, and at the same instant if it was log
 }
 
 test "an arrival on another evening, or someone else's, doesn't make a departure count" {
-  yesterday = Moment.epoch() - 24h
+  yesterday = new_year - 24h
   last_night = Entry {
     ..entry(1, moved(1, :arrived, minute: -24 * 60)),
     evening: time.date(yesterday),
@@ -41,7 +41,7 @@ test "the register and the board agree on who is here" (
   evening = steps.map(((is_ann, direction, minute)) => Movement {
     learner_id: LearnerId(if is_ann { 1 } else { 2 }),
     direction,
-    at: Moment.epoch() + 1m * (minute % 4),  // Few times, so that there are ties.
+    at: new_year + 1m * (minute % 4),  // Few times, so that there are ties.
   })
 
   on_register = comings_and_goings(evening, LearnerId(1)).last()?.direction == :arrived

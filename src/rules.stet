@@ -45,6 +45,11 @@ fn has_happened(db: State, entry: Entry) -> Bool {
   entry.is_strike_out() or not db.is_in_future(entry.evening, entry.event, entry.logged_at)
 }
 
+// One that was saved before there was an earliest evening can still be struck out.
+fn has_likely_year(entry: Entry) -> Bool {
+  entry.is_strike_out() or entry.event is :movement(_) or entry.evening >= entries.earliest_evening
+}
+
 fn corrects_fairly(db: State, reader: Reader, rank: Int, entry: Entry) -> Bool {
   number = entry.replaces() else return true
   stored = db.log.get(number) else return false

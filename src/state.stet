@@ -234,6 +234,9 @@ pub State is saved_state.Stored {
     is_past = all_new_entries(before, after, reader, entry => has_happened(after, entry))
     tx.guard_rule("nothing is logged before it happens", is_past)
 
+    is_likely = all_new_entries(before, after, reader, entry => has_likely_year(entry))
+    tx.guard_rule("no teaching is logged for an evening before 2000", is_likely)
+
     is_fair =
       all_new_entries(before, after, reader, it => corrects_fairly(after, reader, tx.role, it))
     tx.guard_rule("a correction replaces a like entry that its author may correct", is_fair)

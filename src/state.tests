@@ -2,7 +2,7 @@
 // rule were weakened or removed.
 
 import ./course { topic }
-import ./entries { entry, moved, taught }
+import ./entries { entry, moved, new_year, taught }
 import ./roll { Stay }
 
 const oak = Class { id: ClassId(1), name: "Oak", room: "Room 1" }
@@ -10,7 +10,7 @@ const elm = Class { id: ClassId(2), name: "Elm", room: "Room 2" }
 const bo = Learner { id: LearnerId(1), name: "Bo", class_id: elm.id }
 
 // This is tonight for the edits below.
-const tonight = time.date(Moment.epoch())
+const tonight = time.date(new_year)
 
 fn State.move(edit self, take learner: Learner, class_id: ClassId?, evening: Date = tonight) {
   learner.move_to(class_id, evening)
@@ -34,7 +34,7 @@ fn State.force(edit self, added: Entry) { @log.put(added.number, Private(center,
 // Returns whether the rules let Ann, in this role, make an edit to the small center.
 fn is_allowed(role: Role, make_edit: fn(edit State)) -> Bool {
   before = small_center()
-  var after = copy before, tx = saved_state.fake_tx("ann", Moment.epoch(), role.rank())
+  var after = copy before, tx = saved_state.fake_tx("ann", new_year, role.rank())
   make_edit(edit after)
   saved_state.run_rules(before, after, edit tx)
   tx.broken_rule is none
@@ -71,7 +71,7 @@ test "no entry is ever changed or removed" {
 test "an entry says who logged it and when" {
   honest = entry(4, moved(1, :left))
   expect who_may(db => db.force(Entry { ..honest, author_id: "cy" })).is_empty()
-  expect who_may(db => db.force(Entry { ..honest, logged_at: Moment.epoch() - 1h })).is_empty()
+  expect who_may(db => db.force(Entry { ..honest, logged_at: new_year - 1h })).is_empty()
 }
 
 test "a volunteer logs only catch-ups, and a learner nothing" {
@@ -88,9 +88,28 @@ test "an entry names only learners, classes and topics that exist" {
 
 test "nothing is logged before it happens" {
   expect who_may(db => db.force(entry(4, moved(1, :left, minute: 1)))).is_empty()
-  tomorrow = time.date(Moment.epoch() + 24h)
+  tomorrow = time.date(new_year + 24h)
   expect who_may(db => db.force(Entry { ..entry(4, taught(1, 1, [1])), evening: tomorrow }))
     .is_empty()
+}
+
+test "no teaching is logged for an evening before 2000, though it can be struck out" (
+  evening: Date,
+) {
+  if evening > tonight { return }
+  (class, replaces, is_strike_out) = each<(Int?, Int?, Bool)>(
+    (1, none, false),
+    (none, none, false),
+    (1, 0, false),
+    (none, 2, false),
+    (1, 0, true),
+  )
+  added = Entry {
+    ..entry(4, taught(1, class, [1]), replaces: replaces, is_strike_out: is_strike_out),
+    evening,
+  }
+
+  expect is_allowed(:tutor, db => db.force(added)) == (evening.year >= 2000 or is_strike_out)
 }
 
 test "a volunteer corrects only their own catch-ups" {
@@ -104,7 +123,7 @@ test "a correction replaces an earlier entry of the same kind" {
   expect is_allowed(:tutor, db => db.force(entry(4, moved(1, :left), replaces: 1)))
   unlike = entry(4, moved(1, :left), replaces: each(2, 4, 9))
   expect who_may(db => db.force(unlike)).is_empty()
-  yesterday = time.date(Moment.epoch() - 24h)
+  yesterday = time.date(new_year - 24h)
   shifted = Entry { ..entry(4, moved(1, :left), replaces: 1), evening: yesterday }
   expect who_may(db => db.force(shifted)).is_empty()
 }
@@ -145,7 +164,7 @@ test "a change of class is never backdated" {
   newcomer = Learner { id: LearnerId(2), name: "Cy", class_id: none }
   (learner, class_id) =
     each<(Learner, ClassId?)>((bo, some(oak.id)), (bo, none), (newcomer, some(oak.id)))
-  yesterday = time.date(Moment.epoch() - 24h)
+  yesterday = time.date(new_year - 24h)
   expect who_may(db => db.move(learner, class_id)) == [:coordinator]
   expect who_may(db => db.move(learner, class_id, yesterday)).is_empty()
   expect who_may(db => db.put_learner(Learner { ..learner, class_id })).is_empty()
