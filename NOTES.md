@@ -2,7 +2,6 @@
 
 ## Open questions for the owner
 - **Should a new center have to choose its time zone before anything is logged?** With Write my own it's on UTC, and only Setup warns of that. Entries keep their dates once it's put right, so one evening can count as two in a record, and its catch-ups as "Closed tonight" on the next.
-- **Should there be an earliest date for a lesson?** There's none, so one whose year is typed as 27 is saved. It can be corrected, but stays in its learners' records as taken back.
 
 ## Rules that always hold
 Who may see and do what. A tutor may also do all that a volunteer may, and a coordinator all that a tutor may.
@@ -44,7 +43,7 @@ Who may see and do what. A tutor may also do all that a volunteer may, and a coo
 - One person who is here, missed a topic and needs it for their next lesson is enough to put it above a larger group that nobody's next lesson needs.
 - Of two groups that tie, the earlier topic in the course goes first. The board shows the first six, and the side room shows them all.
 - A catch-up doesn't count as a class covering a topic. Sitting in on another class's lesson counts as receiving it.
-- A lesson or a catch-up names at least one person. A lesson can be logged for an earlier evening, and a catch-up can be corrected to one.
+- A lesson or a catch-up names at least one person. A lesson can be logged for an earlier evening, and a catch-up can be corrected to one, but never before 1 January 2000. One that was already saved with such a date can be struck out, or corrected to an evening that's allowed, but not put back as it was.
 - The forms for a lesson and a catch-up tick whoever is here when they open, and later arrivals aren't ticked for you. Someone who is withdrawn meanwhile drops off the form, and isn't logged.
 - Changing the lesson form's evening sets its ticks afresh, and drops whoever was picked from other classes. For tonight it ticks those of the class who are here. For any other evening it ticks those who were in the class then and whose record says Came, unless they're now withdrawn. It names that evening, and can't be ticked or saved until they've been fetched. The form that corrects an entry keeps its people.
 - "Closed tonight" counts the gaps that would be open without tonight's catch-ups, including those of people who have gone home.

@@ -83,16 +83,21 @@ fn log(edit db: State, tx: Tx, pass: StaffPass, chosen_evening: Date?, taught: T
 }
 
 pub fn check_valid(db: State, pass: StaffPass, now: Moment, evening: Date, taught: Teaching) {
+  // The date comes first, since the form ticks nobody for one that's wrong.
+  if evening < entries.earliest_evening {
+    fail calls.invalid("That evening is before {entries.earliest_evening.year}. Check the year.")
+  }
+
+  if db.is_in_future(evening, :teaching(taught), now) {
+    fail calls.invalid("That evening hasn't come yet.")
+  }
+
   if taught.learner_ids.is_empty() {
     fail calls.invalid("Choose at least one person who was taught.")
   }
 
   if Set.of(taught.learner_ids).size < taught.learner_ids.size {
     fail calls.invalid("Someone is listed twice.")
-  }
-
-  if db.is_in_future(evening, :teaching(taught), now) {
-    fail calls.invalid("That evening hasn't come yet.")
   }
 
   _ = access.topic(db, pass, taught.topic_id)

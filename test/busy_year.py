@@ -1,41 +1,10 @@
 #!/usr/bin/env python3
 """Gives the built server a large center's year of teaching, and checks the board and its speed."""
-import http.client
-import json
-import os
-import subprocess
 import time
-import uuid
+
+from client import running_server
 
 CLASSES, CLASS_SIZE, TOPICS, REPEATS = 10, 20, 40, 5
-PORT = int(os.environ["PORT"])
-SETTINGS = {"ADMIN_EMAIL": "admin@example.com", "ADMIN_PASSWORD": uuid.uuid4().hex, "DATA": "data"}
-
-
-class Coordinator:
-    def __init__(self):
-        self.connection = http.client.HTTPConnection("127.0.0.1", PORT, timeout=30)
-        self.headers = {"Content-Type": "application/json", "Origin": f"http://127.0.0.1:{PORT}"}
-        self.call("account/sign_in", email=SETTINGS["ADMIN_EMAIL"], password=SETTINGS["ADMIN_PASSWORD"])
-
-    def call(self, export, **arguments):
-        headers = {**self.headers, "Idempotency-Key": uuid.uuid4().hex}
-        self.connection.request("POST", f"/_calls/{export}", json.dumps(arguments), headers)
-        reply = self.connection.getresponse()
-        body = reply.read()
-        assert reply.status == 200, (export, reply.status, body)
-        if cookies := reply.headers.get_all("Set-Cookie"):
-            self.headers["Cookie"] = "; ".join(cookie.split(";")[0] for cookie in cookies)
-        return json.loads(body)
-
-
-def sign_in_once_started():
-    for _ in range(300):
-        try:
-            return Coordinator()
-        except ConnectionRefusedError:
-            time.sleep(0.1)
-    raise TimeoutError("the server didn't start")
 
 
 def add_class(user, name, topics):
@@ -62,9 +31,7 @@ def check_board(user):
     assert seconds < 2, "a display asks for the board every two seconds"
 
 
-server = subprocess.Popen([os.environ["PROGRAM"]], env={**os.environ, **SETTINGS}, stderr=subprocess.DEVNULL)
-try:
-    coordinator = sign_in_once_started()
+with running_server() as coordinator:
     # The building empties at midnight, so this picks a zone where it's about noon.
     zone = f"Etc/GMT{time.gmtime().tm_hour - 12:+d}"
     coordinator.call("sample/load", with_people=False, zone_name=zone)
@@ -77,6 +44,3 @@ try:
     for number in range(CLASSES):
         add_class(coordinator, f"Class {number}", course)
     check_board(coordinator)
-finally:
-    server.terminate()
-    server.wait()

@@ -67,7 +67,7 @@ pub view LessonDialog(sheet: Sheet, tonight: Register, on.close) {
         <legend>"Who was taught?"</legend>
         <small class="muted" role="status">
           match @evening {
-            none => "Choose an evening."
+            none => "Choose an evening, and check the year."  // A year below 1000 reads as none.
             some(shown) if not @is_ready => <FindWhoCame
               key={shown}
               class_id={sheet.id}
