@@ -1,6 +1,7 @@
-import test_tabs { css }
+import test_tabs { BrowserTab, css, open_blank_tab }
 import server/scenarios
-import ./account { signed_in }
+import ./account { sign_in_by_form, signed_in }
+import ./helpers { Center }
 import ./main { play }
 import ./topics
 import ./learners
@@ -52,5 +53,34 @@ test "in the sample, the largest group waits behind five that are needed next"
     expect tab.texts(css(".size")) == ["4", "3", "1", "1", "1", "6"]
     expect tab.texts(css(".queue .urgent .place")) == ["2", "3", "4", "5"]
     expect tab.is_visible("And 3 more topics")
+  })
+}
+
+// Signs the coordinator in on a device in that zone.
+fn first_screen_in(zone: Str) -> BrowserTab {
+  tab = open_blank_tab()
+  tab.set_time_zone(zone)
+  tab.visit("/")
+  sign_in_by_form(tab, "admin", "a-password")
+  tab
+}
+
+test "a center that writes its own course doesn't empty at midnight in UTC"
+    with scenarios, test_tabs {
+  play(() => {
+    tab = first_screen_in("America/Chicago")
+    tab.click("Write my own")
+    expect tab.address() == "/setup/course" and tab.is_visible("The course has no topics yet.")
+    admin = signed_in("admin")
+    expect admin.send(Server.time_zone.name()) == "America/Chicago"
+    expect tab.count(css(".alert")) == 0
+    tab.close()
+
+    var center = Center { admin, tina: admin }
+    center.add_class("Elm", "Room 1", ["Ann"])
+    scenarios.wait(14h + 30m)  // It's 17:30 in Chicago.
+    center.arrive(["Ann"])
+    scenarios.wait(1h)
+    expect center.head_count() == 1
   })
 }
