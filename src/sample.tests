@@ -84,3 +84,18 @@ test "a center that writes its own course doesn't empty at midnight in UTC"
     expect center.head_count() == 1
   })
 }
+
+test "every way to begin takes the time zone of the coordinator's device"
+    with scenarios, test_tabs {
+  play(() => {
+    zone = each("America/Chicago", "Asia/Tokyo")
+    tab = first_screen_in(zone)
+
+    // These are read off the screen, so that a way that's added later can't be overlooked.
+    ways = tab.texts(css("main button, main a"))
+    expect ways.size == 3
+    tab.click(ways[each(0..3)])
+    if tab.is_visible("Load it") { tab.click("Load it") }
+    expect signed_in("admin").send(Server.time_zone.name()) == zone
+  })
+}
