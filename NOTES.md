@@ -1,7 +1,6 @@
 # Notes
 
 ## Open questions for the owner
-- **Should a new center have to choose its time zone before anything is logged?** With Write my own it's on UTC, and only Setup warns of that. Entries keep their dates once it's put right, so one evening can count as two in a record, and its catch-ups as "Closed tonight" on the next.
 
 ## Rules that always hold
 Who may see and do what. A tutor may also do all that a volunteer may, and a coordinator all that a tutor may.
@@ -58,4 +57,5 @@ Who may see and do what. A tutor may also do all that a volunteer may, and a coo
 - No two learners, classes or topics share a name, and case, extra spaces and invisible characters don't make one different. A topic or a class can be removed only while nothing uses it. Having once had a learner doesn't keep a class.
 - A learner can't be invited at the address of another learner or of one of the staff, and staff can't be invited at a learner's. A learner joins the staff by being given a role under Accounts. Removing a sign-in hides the record from that account at once.
 - An account that has logged an entry keeps its name, even if it's given to a learner or taken from one. Renaming a learner also renames their account, if it has their name.
-- The sample can only be loaded into an empty center, and sets the time zone to the coordinator's. Its entries are in the coordinator's name, and stay for good.
+- Each of the three ways to begin sets the time zone to that of the coordinator's device. A center that has a topic, a class or a learner is in use, and keeps its zone.
+- The sample can only be loaded into an empty center. Its entries are in the coordinator's name, and stay for good.

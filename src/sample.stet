@@ -38,6 +38,13 @@ export mutation load(
   db.append_all(tx, history(ids, db.clock(), tx.now))
 }
 
+// For a coordinator who will write their own course. Someone else may have begun since their screen
+// was drawn, and a center that's in use keeps its zone.
+export mutation skip(user: User, edit db: State, zone_name: Text?) {
+  _ = access.staff_pass(user, :coordinator)
+  if is_empty(db) and zone_name is some(name) { time_zone.set(edit db, name) }
+}
+
 fn is_empty(db: State) -> Bool {
   db.topics.is_empty() and db.classes.size() == 0 and db.learners.size() == 0
 }

@@ -99,3 +99,18 @@ test "every way to begin takes the time zone of the coordinator's device"
     expect signed_in("admin").send(Server.time_zone.name()) == zone
   })
 }
+
+test "a center that's in use keeps its zone, though a screen still offers Write my own"
+    with scenarios, test_tabs {
+  play(() => {
+    tab = first_screen_in("America/Chicago")
+    tab.set_network(:late_request(1s))
+    tab.click("Write my own")
+    admin = signed_in("admin")
+    admin.send(Server.sample.load(false, "Europe/London"))
+    scenarios.wait(5s)
+    expect admin.send(Server.time_zone.name()) == "Europe/London"
+    tab.visit("/setup/course")
+    expect tab.has_text(css(".alert"), "The center is on Europe/London time")
+  })
+}

@@ -82,7 +82,15 @@ view Welcome() {
         <button on.click={await Server.sample.load(false, locale.zone_name())}>
           "Start with this course"
         </button>
-        <a class="button ghost" href="/setup/course">"Write my own"</a>
+        <button
+          class="ghost"
+          on.click={
+            await Server.sample.skip(locale.zone_name())
+            router.push("/setup/course")
+          }
+        >
+          "Write my own"
+        </button>
       </div>
     </div>
   </div>
