@@ -1,5 +1,5 @@
 #!/usr/bin/env python3
-"""Gives the built server a large center's year of teaching, and checks the board and its speed."""
+"""Gives the built server a large center's year of teaching, and checks the replies and their speed."""
 import time
 
 from client import running_server
@@ -19,16 +19,34 @@ def add_class(user, name, topics):
     for position, topic in list(enumerate(topics)) * REPEATS:
         taught = [member for member in members if member != members[position % CLASS_SIZE]]
         user.call("teaching/log_lesson", class_id=class_id, topic_id=topic, learner_ids=taught)
+    return class_id, members
+
+
+def timed(user, export, **arguments):
+    started = time.monotonic()
+    reply = user.call(export, **arguments)
+    seconds = time.monotonic() - started
+    print(f"{export} took {seconds * 1000:.0f} ms.")
+    assert seconds < 2, "a screen asks again every two seconds"
+    return reply
 
 
 def check_board(user):
-    started = time.monotonic()
-    board = user.call("board/tonight")
-    seconds = time.monotonic() - started
-    print(f"The board took {seconds * 1000:.0f} ms.")
+    board = timed(user, "board/tonight")
     assert board["present"] == CLASSES * CLASS_SIZE
     assert [group["size"] for group in board["suggestions"]] == [CLASSES] * TOPICS
-    assert seconds < 2, "a display asks for the board every two seconds"
+
+
+def check_going_home(user, classes):
+    for _, members in classes:
+        for member in members:
+            user.call("register/leave", id=member)
+    board = timed(user, "board/tonight")
+    assert board["present"] == 0
+
+    class_id, members = classes[-1]
+    assert sorted(timed(user, "teaching/who_came", class_id=class_id, evening=board["evening"])) == members
+    assert timed(user, "learners/record_of", id=members[-1])["evenings"][0]["was_here"]
 
 
 with running_server() as coordinator:
@@ -41,6 +59,6 @@ with running_server() as coordinator:
 
     # Every class's next lesson is this one, which makes the board follow a long chain of needs.
     coordinator.call("topics/add", details={"title": "Last", "needs": course[-1:]})
-    for number in range(CLASSES):
-        add_class(coordinator, f"Class {number}", course)
+    classes = [add_class(coordinator, f"Class {number}", course) for number in range(CLASSES)]
     check_board(coordinator)
+    check_going_home(coordinator, classes)
