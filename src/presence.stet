@@ -4,7 +4,7 @@ import ./roll { LearnerId }
 
 // Whether `arrival` is an arrival of the same learner, earlier that evening. Of two movements at
 // the same instant, the one that was logged first is the earlier.
-pub fn arrives_before(arrival: Entry, departure: Entry) -> Bool {
+fn arrives_before(arrival: Entry, departure: Entry) -> Bool {
   (:movement(came), :movement(went)) = (arrival.event, departure.event) else return false
   came.direction == :arrived
     and came.learner_id == went.learner_id

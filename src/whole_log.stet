@@ -5,7 +5,6 @@ import ./attendance
 import ./course { TopicId }
 import ./entries { Entry, Movement }
 import ./gaps { Progress, shows_covering, shows_receiving }
-import ./presence
 import ./roll { ClassId, Learner, LearnerId }
 import ./state { State }
 
@@ -70,10 +69,17 @@ pub spec fn moved_tonight(db: State, now: Moment, moved: Movement) -> Bool {
       and entry.event == :movement(moved)
       and if moved.direction == :left {
         any it: Entry {
-          is_tonights_movement(db, now, it) and presence.arrives_before(it, entry)
+          is_tonights_movement(db, now, it) and is_earlier_arrival(it, moved, entry.number)
         }
       }
   }
+}
+
+spec fn is_earlier_arrival(entry: Entry, departure: Movement, number: Int) -> Bool {
+  entry.event is :movement(it)
+    and it.learner_id == departure.learner_id
+    and it.direction == :arrived
+    and (it.at < departure.at or (it.at == departure.at and entry.number < number))
 }
 
 pub spec fn is_tonights_movement(db: State, now: Moment, entry: Entry) -> Bool {

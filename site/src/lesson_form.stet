@@ -74,10 +74,10 @@ pub view LessonDialog(sheet: Sheet, tonight: Register, on.close) {
               evening={shown}
               on.find={(@ticked, @ticked_for) = (value, shown)}
             />
-            some(shown)
-              if shown
-                == tonight.evening => "The ticks come from who is here on {locale.date(shown, :full)}."
-            some(shown) => "The ticks come from who came on {locale.date(shown, :full)}."
+            some(shown) => {
+              source = if shown == tonight.evening { "who is here" } else { "who came" }
+              "The ticks come from {source} on {locale.date(shown, :full)}."
+            }
           }
         </small>
         <div class="ticks">
