@@ -1,6 +1,8 @@
 # Notes
 
 ## Open questions for the owner
+- **Should a catch-up form that's left open past midnight be logged for the evening on which it was opened?** It has no evening of its own, so it's logged for the new date with the old ticks, and those learners' records say Came for that date. Correcting the entry's evening puts it right.
+- **Should a coordinator who goes straight to Setup, without pressing one of the three ways to begin, get their device's time zone too?** That center stays on UTC, with Setup's warning.
 
 ## Rules that always hold
 Who may see and do what. A tutor may also do all that a volunteer may, and a coordinator all that a tutor may.
@@ -47,7 +49,7 @@ Who may see and do what. A tutor may also do all that a volunteer may, and a coo
 - Changing the lesson form's evening sets its ticks afresh, and drops whoever was picked from other classes. For tonight it ticks those of the class who are here. For any other evening it ticks those who were in the class then and whose record says Came, unless they're now withdrawn. It names that evening, and can't be ticked or saved until they've been fetched. The form that corrects an entry keeps its people.
 - "Closed tonight" counts the gaps that would be open without tonight's catch-ups, including those of people who have gone home.
 - A correction needs a reason, and has to change something. A strike-out can be put back. An arrival or a departure can't be moved to another evening. If it's corrected to the minute in which another was logged, it stays before or after that one, as it was. Of two that are both moved forward to one minute, or both back, the later correction comes last.
-- A correction of only a time is refused if it would put someone who has left back in the building tonight, even if they've been withdrawn since. Striking out, putting back at any time, and correcting who it was or what they did may all do that. On an earlier evening, a departure can be corrected to before its arrival, and then doesn't count.
+- A correction of only a time is refused if it would put someone who has left back in the building tonight, even if they've been withdrawn since. Striking out, putting back even with another time, and correcting who it was or what they did may all do that. On an earlier evening, a departure can be corrected to before its arrival, and then doesn't count.
 - A learner sees what has been taken back about them, but not the reason, which may name someone else.
 - A learner is in one class. If they move or join late, they keep what they've been taught, and have a gap for all else that the class has covered. One who is withdrawn has no gaps, isn't counted, and can still sign in.
 - A record's evenings go by the class that the learner was in on each. Before they were added, and while they're withdrawn, they're in none. A lesson that's logged late, or corrected, goes by the evening on which it was taught.
