@@ -1,8 +1,7 @@
 # Notes
 
 ## Open questions for the owner
-- **Should a catch-up form that's left open past midnight be logged for the evening on which it was opened?** It has no evening of its own, so it's logged for the new date with the old ticks, and those learners' records say Came for that date. Correcting the entry's evening puts it right.
-- **Should a coordinator who goes straight to Setup, without pressing one of the three ways to begin, get their device's time zone too?** That center stays on UTC, with Setup's warning.
+- **Should Finish tick someone whose Left was pressed by mistake and undone?** They lose their seat at once, and the undo doesn't give it back. The log no longer says that they went home, so Finish lists them unticked, as it does someone whose arrival was struck out. They can be added again, or ticked by hand.
 
 ## Rules that always hold
 Who may see and do what. A tutor may also do all that a volunteer may, and a coordinator all that a tutor may.
@@ -10,10 +9,10 @@ Who may see and do what. A tutor may also do all that a volunteer may, and a coo
 | Person | May |
 |-|-|
 | A visitor | Sign in, or ask for a link to reset a password. Nobody joins without an invitation |
-| A learner | See their own attendance and gaps, and nothing about any other learner |
-| A volunteer | See the board, the log and the learners. Log catch-up sessions, and correct their own |
+| A learner | See their own attendance and gaps, and nothing about any other learner or about a side-room session |
+| A volunteer | See the board, the log and the learners. Start, change, finish or cancel any side-room session. Log catch-ups, and correct their own |
 | A tutor | Log arrivals, departures and lessons for any class, correct any entry, and choose a class's next lesson |
-| A coordinator | Change the course, the classes, the learners and the time zone. See email addresses, invite people and give roles |
+| A coordinator | Change the course, the classes, the learners, the side room's seats and the time zone. See email addresses, invite people and give roles |
 
 - A learner has a gap exactly when their class has covered a topic and no entry shows them receiving it.
 - Moving, withdrawing or bringing back a learner never changes what their record says of an earlier evening.
@@ -22,6 +21,9 @@ Who may see and do what. A tutor may also do all that a volunteer may, and a coo
 - Nobody is suggested for a catch-up who has gone home, or who has already had the topic.
 - Two tutors logging the same arrival count one person.
 - The lesson form never ticks, by itself, anyone who didn't come on the evening that it shows.
+- Tonight's lesson form never ticks, by itself, anyone who is in the side room as its ticks are set.
+- There's never more than one open session, and nobody is shown in the side room who isn't in the building.
+- A session closes no gap until it's finished, and logs at most one catch-up.
 - A departure alone never makes a record say Came.
 - Correcting only a time never puts someone who has left back in the building.
 - No entry is ever changed or removed. A correction is a new entry, the original stays visible, and only the correction counts.
@@ -45,8 +47,8 @@ Who may see and do what. A tutor may also do all that a volunteer may, and a coo
 - Of two groups that tie, the earlier topic in the course goes first. The board shows the first six, and the side room shows them all.
 - A catch-up doesn't count as a class covering a topic. Sitting in on another class's lesson counts as receiving it.
 - A lesson or a catch-up names at least one person. A lesson can be logged for an earlier evening, and a catch-up can be corrected to one, but never before 1 January 2000. One that was already saved with such a date can be struck out, or corrected to an evening that's allowed, but not put back as it was.
-- The forms for a lesson and a catch-up tick whoever is here when they open, and later arrivals aren't ticked for you. Someone who is withdrawn meanwhile drops off the form, and isn't logged.
-- Changing the lesson form's evening sets its ticks afresh, and drops whoever was picked from other classes. For tonight it ticks those of the class who are here. For any other evening it ticks those who were in the class then and whose record says Came, unless they're now withdrawn. It names that evening, and can't be ticked or saved until they've been fetched. The form that corrects an entry keeps its people.
+- The forms for a lesson and a catch-up tick whoever is here when they open, apart from the side room's people on a lesson's. Later arrivals aren't ticked for you. A form that's left open past midnight is logged for the evening on which it was opened. Someone who is withdrawn meanwhile drops off the form, and isn't logged.
+- Changing the lesson form's evening sets its ticks afresh, and drops whoever was picked from other classes. For tonight it ticks those of the class who are here and not in the side room. For any other evening it ticks those who were in the class then and whose record says Came, unless they're now withdrawn. It names that evening, and can't be ticked or saved until they've been fetched. The form that corrects an entry keeps its people.
 - "Closed tonight" counts the gaps that would be open without tonight's catch-ups, including those of people who have gone home.
 - A correction needs a reason, and has to change something. A strike-out can be put back. An arrival or a departure can't be moved to another evening. If it's corrected to the minute in which another was logged, it stays before or after that one, as it was. Of two that are both moved forward to one minute, or both back, the later correction comes last.
 - A correction of only a time is refused if it would put someone who has left back in the building tonight, even if they've been withdrawn since. Striking out, putting back even with another time, and correcting who it was or what they did may all do that. On an earlier evening, a departure can be corrected to before its arrival, and then doesn't count.
@@ -59,5 +61,19 @@ Who may see and do what. A tutor may also do all that a volunteer may, and a coo
 - No two learners, classes or topics share a name, and case, extra spaces and invisible characters don't make one different. A topic or a class can be removed only while nothing uses it. Having once had a learner doesn't keep a class.
 - A learner can't be invited at the address of another learner or of one of the staff, and staff can't be invited at a learner's. A learner joins the staff by being given a role under Accounts. Removing a sign-in hides the record from that account at once.
 - An account that has logged an entry keeps its name, even if it's given to a learner or taken from one. Renaming a learner also renames their account, if it has their name.
-- Each of the three ways to begin sets the time zone to that of the coordinator's device. A center that has a topic, a class or a learner is in use, and keeps its zone.
+- Each of the three ways to begin sets the time zone to that of the coordinator's device. A center that has a topic, a class or a learner is in use, and keeps its zone. A coordinator who goes straight to Setup stays on UTC, with its warning.
 - The sample can only be loaded into an empty center. Its entries are in the coordinator's name, and stay for good.
+
+### The side room
+- A session has one topic, and starts with at least one person, from a group on the side-room screen or the board. The wall display only shows it. While one is open, even an unfinished one, starting another is refused with its topic.
+- Only someone who is here, with a gap for the topic, can be taken or added, and only while there's a seat for them. The room has 6 seats, or the 1 to 30 that a coordinator sets. Lowering the number turns nobody out.
+- The form that starts a session ticks people until the seats are full: first those whose next lesson needs the topic, and within each kind by their first arrival tonight. It skips anyone with a gap for a prerequisite, however far back, and says why. They can still be ticked, or added later.
+- The board, the wall display and the side-room screen show the topic, who started it and when, and who is in the room. The register marks those people "In the side room". The board marks the topic so too, and doesn't say "Teach next" of it. The ranking, the lamps, the figures and the records don't change.
+- Whoever stops being here, by leaving, a correction or withdrawal, loses their seat at once, and coming back doesn't restore it. Someone whose gap closes stays, and an empty session stays open.
+- Tonight's lesson form says who is in the side room, and the tutor can still tick them. Beside anyone who was there earlier tonight, even in a cancelled session, it gives the times of each visit. A visit ends when the seat is lost, and correcting the log doesn't move those times.
+- Finish lists everyone who has been in the session, unless they're now withdrawn, and takes nobody else. It ticks those in the room, and those who went home from it, whom it marks. Of several visits, the last decides. It logs one ordinary catch-up, in the finisher's name and for the session's evening, and needs at least one person.
+- The ticks of the lesson form, the start form and Finish are set as each opens. Someone who enters or leaves the room after that keeps their tick as it was.
+- Cancel asks first, and logs nothing. A session that has ended can't be changed, finished or cancelled, and correcting its catch-up doesn't reopen it.
+- Once its evening is over, a session has nobody in the room and takes nobody. It shows as unfinished, with its date, and the board treats its topic like any other. Those who still had a seat count as having gone home from it.
+- A session keeps its date if the time zone is changed. If that gives tonight another date, it shows as unfinished, and if its own date is then still to come, it can be cancelled but not yet finished.
+- A catch-up can be logged without a session, whatever the seats, and whether or not one is open.
