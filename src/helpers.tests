@@ -1,5 +1,6 @@
 // A small center for scenes to play in.
 import calls { Edit }
+import time { Date }
 import server/scenarios { TestClient, anonymous, checkpoint, wait }
 import ./account { mailed_code, signed_in }
 import ./board
@@ -16,6 +17,9 @@ import ./sign_ins
 import ./teaching
 import ./topics { TopicDetails }
 import ./reset
+
+// Each scene begins on this date.
+pub const monday = Date { year: 2027, month: 3, day: 1 }
 
 // Tina is a tutor. The maps give ids by name.
 pub data Center {

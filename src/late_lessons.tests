@@ -1,15 +1,12 @@
 // Whom the lesson form ticks when its evening is changed.
 import test_tabs { BrowserTab, css }
-import time { Date }
 import server/scenarios { wait }
-import ./helpers { Center, at_center, at_sample_center }
+import ./helpers { Center, at_center, at_sample_center, monday }
 import ./learners
 import ./logbook
 import ./model { class_names, people }
 import ./model_replies
 import ./model_steps { Lesson, Pick, Play, Step }
-
-const monday = Date { year: 2027, month: 3, day: 1 }
 
 fn open_form(center: Center, class: Str) -> BrowserTab {
   tab = center.tina.open_tab("/register?class={center.class[class]}")

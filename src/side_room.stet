@@ -1,4 +1,5 @@
 // What the volunteer needs to run a catch-up session on one topic.
+import time { Date }
 import server/backend { Now, User }
 import ./access
 import ./course { TopicId }
@@ -15,7 +16,7 @@ pub data Candidate {
   groundwork: List<Text>,
 }
 
-pub data CatchUp { title: Text, summary: Text, candidates: List<Candidate> }
+pub data CatchUp { title: Text, summary: Text, evening: Date, candidates: List<Candidate> }
 
 // This also lists those who aren't here, since someone may go home before the session is logged.
 export query catch_up(user: User, db: State, now: Now, topic_id: TopicId) -> CatchUp {
@@ -36,5 +37,6 @@ export query catch_up(user: User, db: State, now: Now, topic_id: TopicId) -> Cat
       .map(gap => gap.title),
   })
 
-  CatchUp { title: topic.title, summary: topic.summary, candidates }
+  evening = db.clock().evening_of(now)
+  CatchUp { title: topic.title, summary: topic.summary, evening, candidates }
 }

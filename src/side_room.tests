@@ -2,7 +2,7 @@ import test_tabs { css }
 import server/scenarios { becomes_true, wait }
 import ./board { figures_on, ranking_on }
 import ./gap_map { lamps_on }
-import ./helpers { at_center }
+import ./helpers { at_center, at_sample_center, monday }
 import ./people { invited }
 import ./logbook
 import ./teaching
@@ -38,6 +38,22 @@ test "the group stays as the volunteer took it, whoever comes or goes meanwhile"
 
     still = center.tina.send(Server.side_room.catch_up(center.topic["Money"]))
     expect still.candidates.map(it => it.name) == ["Bo", "Cy"]
+  })
+}
+
+test "a catch-up form that's saved after midnight logs for the evening on which it was opened"
+    with scenarios, test_tabs {
+  at_sample_center(center => {
+    wait(4h + 55m)
+    phone = center.tina.open_tab("/side-room/{center.topic["Dividing"]}")
+    wait(10m)
+    expect phone.is_visible("This will be logged for Monday, March 1, 2027.")
+    phone.click("Log the catch-up for 4 people")
+
+    expect center.tina.send(Server.logbook.page(monday)).lines[0].taught_to
+      == "Amina Yusuf, Farid Rahimi, Grace Okafor, Kofi Mensah"
+    expect center.tina.send(Server.logbook.page()).lines.is_empty()
+    expect center.record_of("Kofi Mensah").evenings[0].date == monday
   })
 }
 

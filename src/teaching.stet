@@ -60,12 +60,14 @@ export mutation log_lesson(
   log(edit db, tx, pass, evening, Teaching { topic_id, class_id, learner_ids })
 }
 
+// The evening is the one on which the form was opened, which may have ended since.
 export mutation log_catch_up(
   user: User,
   edit db: State,
   edit tx: Tx,
   topic_id: TopicId,
   learner_ids: List<LearnerId>,
+  evening: Date? = none,
 ) -> Int {
   // Those gaps go dark.
   claim if succeeds and (old db).is_valid() {
@@ -73,7 +75,7 @@ export mutation log_catch_up(
   }
 
   pass = access.staff_pass(user, :volunteer)
-  log(edit db, tx, pass, none, Teaching { topic_id, class_id: none, learner_ids })
+  log(edit db, tx, pass, evening, Teaching { topic_id, class_id: none, learner_ids })
 }
 
 fn log(edit db: State, tx: Tx, pass: StaffPass, chosen_evening: Date?, taught: Teaching) -> Int {

@@ -51,6 +51,10 @@ test "teaching that can't have happened is refused, with the reason" with scenar
         "That evening hasn't come yet.",
       ),
       (Server.teaching.log_lesson(ClassId(99), money, [ann]), "That class has been removed."),
+      (
+        Server.teaching.log_catch_up(money, [ann], Date.of(2027, 3, 2)),
+        "That evening hasn't come yet.",
+      ),
       (Server.teaching.log_catch_up(money, [ann, ann]), "Someone is listed twice."),
       (Server.teaching.log_catch_up(money, [LearnerId(99)]), "There's no such learner."),
       (Server.teaching.log_catch_up(TopicId(99), [ann]), "That topic has been removed."),

@@ -55,7 +55,9 @@ view GroupCard(group: Suggestion, is_first: Bool) {
 view CatchUpScreen(topic_id: TopicId) at "/side-room/{topic_id}" in Screen {
   live session = await Server.side_room.catch_up(topic_id)
 
-  // This is set as the screen opens, so that someone who arrives halfway through isn't ticked.
+  // These are set as the screen opens, so that midnight doesn't change the evening, and someone who
+  // arrives halfway through isn't ticked.
+  var evening = @session.evening
   var ticked = @session.candidates.filter(it => it.is_here).map(it => it.id)
   live taught = @session.candidates.map(it => it.id).filter(id => @ticked.has(id))
 
@@ -64,11 +66,14 @@ view CatchUpScreen(topic_id: TopicId) at "/side-room/{topic_id}" in Screen {
   <form
     class="short-form"
     on.submit={
-      _ = await Server.teaching.log_catch_up(topic_id, @taught)
+      _ = await Server.teaching.log_catch_up(topic_id, @taught, @evening)
       toasts.show("The catch-up is logged.", kind: :success)
       router.push("/side-room")
     }
   >
+    if @evening != @session.evening {
+      <p class="alert">"This will be logged for {locale.date(@evening, :full)}."</p>
+    }
     if @session.candidates.is_empty() {
       <p class="empty">"Nobody needs to catch up on this now."</p>
     }
