@@ -124,6 +124,7 @@ const staff_only: List<Text> = [
   "/_calls/people/*",
   "/_calls/register/*",
   "/_calls/sample/*",
+  "/_calls/seats/*",
   "/_calls/side_room/*",
   "/_calls/sign_ins/*",
   "/_calls/teaching/*",

@@ -10,6 +10,7 @@ import ./register
 import ./roles { Role }
 import ./roll { ClassId, LearnerId }
 import ./sample
+import ./seats
 import ./side_room
 import ./state { State }
 import ./teaching
@@ -29,6 +30,7 @@ pub type StaffQuery =
   | class_list
   | topic_list
   | zone_name
+  | seat_count
   | can_load_sample
 
 fn ask(user: User, db: State, now: Now, asked: StaffQuery) {
@@ -44,6 +46,7 @@ fn ask(user: User, db: State, now: Now, asked: StaffQuery) {
     :class_list => _ = classes.list(user, db)
     :topic_list => _ = topics.list(user, db)
     :zone_name => _ = time_zone.name(user, db)
+    :seat_count => _ = seats.count(user, db)
     :can_load_sample => _ = sample.can_load(user, db)
   }
 }

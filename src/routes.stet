@@ -12,6 +12,7 @@ import ./people
 import ./register
 import ./reset
 import ./sample
+import ./seats
 import ./side_room
 import ./sign_ins
 import ./state { database }
@@ -37,6 +38,7 @@ pub fn add(edit router: backend.Router) {
   register.add_routes(edit router)
   reset.add_routes(edit router)
   sample.add_routes(edit router)
+  seats.add_routes(edit router)
   side_room.add_routes(edit router)
   sign_ins.add_routes(edit router)
   teaching.add_routes(edit router)

@@ -3,8 +3,10 @@ part of state
 
 inline fn has_same_setup(before: State, after: State) -> Bool {
   // A new table won't compile until it's listed here, so it can't be overlooked.
-  State { zone_name, topics, classes, learners, names: _, plans: _, log: _, last_id: _ } = after
+  State { zone_name, seats, topics, classes, learners, names: _, plans: _, log: _, last_id: _ } =
+    after
   zone_name == before.zone_name
+    and seats == before.seats
     and topics == before.topics
     and classes.all_changes(before.classes, (_, _, _) => false)
     and learners.all_changes(before.learners, (_, _, _) => false)

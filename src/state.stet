@@ -14,6 +14,7 @@ import ./entries { Correction, Entry, Event }
 import ./gaps { Progress }
 import ./roles { Role }
 import ./roll { Class, ClassId, Learner, LearnerId, PersonName }
+import ./seating { Seats }
 import ./whole_log
 
 // The owner of every private row. access.stet decides who may look inside them.
@@ -66,6 +67,7 @@ pub type State {
     store.Table(),
   pub log: store.Table<Int, Private<Entry>, store.InMemory, EntryIndexes> = store.Table(),
   last_id: Int = 0,
+  pub seats: Seats = 6,  // in the side room
 }
 
 pub fn State.clock(self) -> CenterClock { CenterClock(@zone_name) }

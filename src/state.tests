@@ -53,6 +53,7 @@ test "only a coordinator sets someone else's name" {
 test "only a coordinator sets up the center" {
   expect who_may(db => db.classes.put(oak.id, Class { ..oak, room: "Hall" })) == [:coordinator]
   expect who_may(db => db.zone_name = "Asia/Tokyo") == [:coordinator]
+  expect who_may(db => db.seats = 7) == [:coordinator]
   expect who_may(db => db.topics.push(topic(3))) == [:coordinator]
   expect who_may(db => db.put_learner(Learner { ..bo, account_id: "ann" })) == [:coordinator]
 }

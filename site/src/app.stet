@@ -13,6 +13,7 @@ import ./log_screen
 import ./people_screen
 import ./register_screen
 import ./reset_screens
+import ./seats_screen
 import ./side_room_screens
 import ./sign_in { SignInForm }
 import ./time_zone_screen

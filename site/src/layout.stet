@@ -50,6 +50,7 @@ pub view SetupScreen(children: view()) in Screen {
   <nav class="subnav" aria-label="Setup">
     <NavLink to="/setup/course">"Course"</NavLink>
     <NavLink to="/setup/classes">"Classes"</NavLink>
+    <NavLink to="/setup/seats">"Seats"</NavLink>
     <NavLink to="/setup/accounts">"Accounts"</NavLink>
     <NavLink to="/setup/time-zone">"Time zone"</NavLink>
   </nav>
