@@ -12,6 +12,7 @@ import ./presence
 import ./record { Record }
 import ./roles { Role }
 import ./roll { Class, ClassId, Learner, LearnerId }
+import ./seating { Session, SessionId }
 import ./state { State }
 import ./whole_log
 
@@ -205,6 +206,29 @@ pub fn progress(db: State, pass: StaffPass) -> Progress {
   claim if db.is_valid() { whole_log.is_progress(db, result) }
 
   db.progress_after(all_teaching(db, pass))
+}
+
+// ## The side room
+
+pub fn open_session(db: State, pass: StaffPass) -> Session? {
+  open(try db.open_session, pass.reader)
+}
+
+// Returns the open session, unless its evening is over.
+pub fn running_session(db: State, pass: StaffPass, now: Moment) -> Session? {
+  session = try open_session(db, pass)
+  if session.is_tonights(db.clock(), now) { session } else { none }
+}
+
+// The id says which session the caller was looking at, so that they can't change a later one.
+pub fn session_to_change(db: State, pass: StaffPass, id: SessionId) -> Session {
+  if open_session(db, pass) is some(session) and session.id == id { return session }
+  fail calls.invalid("That session has already ended.")
+}
+
+pub fn title_of(db: State, _pass: StaffPass, session: Session) -> Text {
+  db.topics.first_where(it => it.id == session.topic_id)?.title
+    else panic("a topic that someone has missed is in the log, and so is never removed")
 }
 
 // ## One learner's record

@@ -107,7 +107,7 @@ const for_everyone = "/_calls/account/* /_calls/reset/* /_calls/session /_calls/
 const for_volunteers = """
   {for_everyone} /_calls/classes/list /_calls/learners/list /_calls/learners/record_of
   /_calls/board/tonight /_calls/register/tonight /_calls/teaching/log_catch_up
-  /_calls/side_room/* /_calls/logbook/* /_calls/topics/list
+  /_calls/sessions/* /_calls/side_room/* /_calls/logbook/* /_calls/topics/list
   /_calls/corrections/strike_out /_calls/corrections/correct_teaching
   """
 
@@ -125,6 +125,7 @@ const staff_only: List<Text> = [
   "/_calls/register/*",
   "/_calls/sample/*",
   "/_calls/seats/*",
+  "/_calls/sessions/*",
   "/_calls/side_room/*",
   "/_calls/sign_ins/*",
   "/_calls/teaching/*",

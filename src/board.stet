@@ -5,6 +5,7 @@ import ./access { StaffPass }
 import ./entries
 import ./gap_map { GapMap }
 import ./gaps { Progress }
+import ./occupancy { OpenSession }
 import ./presence
 import ./ranking
 import ./roles { Role }
@@ -24,6 +25,7 @@ pub data Board {
   closed_gaps: Int,
   suggestions: List<Suggestion>,
   map: GapMap,
+  session: OpenSession?,
 }
 
 export query tonight(user: User, db: State, now: Now) -> Board {
@@ -67,10 +69,11 @@ fn Board.new(db: State, pass: StaffPass, now: Moment) -> Board {
     closed_gaps: learners.sum(it => unhelped.gap_count(it) - progress.gap_count(it)),
     suggestions: suggestions.for_tonight(progress, classes, here),
     map: GapMap(progress, unhelped, classes, here),
+    session: occupancy.open_session(db, pass, now),
   }
 }
 
-fn who_is_here(db: State, pass: StaffPass, now: Moment, learners: [Learner]) -> List<Learner> {
+pub fn who_is_here(db: State, pass: StaffPass, now: Moment, learners: [Learner]) -> List<Learner> {
   claim if db.is_valid() and whole_log.is_roll(db, learners) { whole_log.are_here(db, now, result) }
 
   moves = access.movements_tonight(db, pass, now)

@@ -8,11 +8,15 @@ import ./classes { ClassDetails }
 import ./course { Title, TopicId }
 import ./learners { LearnerDetails }
 import ./main { play }
+import ./occupancy { OpenSession }
 import ./people { invited }
 import ./record { Record }
 import ./register
 import ./roll { ClassId, ClassName, LearnerId, PersonName, Room }
 import ./sample
+import ./seating { Seats, SessionId }
+import ./seats
+import ./sessions
 import ./sign_ins
 import ./teaching
 import ./topics { TopicDetails }
@@ -124,6 +128,23 @@ pub fn Center.teach(self, class: Str, topic: Str, names: [Text]) -> Int {
 pub fn Center.catch_up(self, topic: Str, names: [Text]) -> Int {
   @tina.send(Server.teaching.log_catch_up(@topic[topic], names.map(it => @learner[it])))
 }
+
+pub fn Center.ids(self, names: [Text]) -> List<LearnerId> { names.map(it => @learner[it]) }
+
+pub fn Center.set_seats(self, count: Seats) {
+  _ = @admin.send(Server.seats.update(Edit.of(@admin.send(Server.seats.count()), count)))
+}
+
+// In the sample, these are here and have missed Dividing.
+pub const dividing_group: List<Text> = ["Amina Yusuf", "Kofi Mensah", "Grace Okafor", "Farid Rahimi"]
+
+pub fn Center.start_session(self, topic: Str, names: [Text]) -> SessionId {
+  @tina.send(Server.sessions.start(@topic[topic], @ids(names)))
+}
+
+pub fn Center.session(self) -> OpenSession? { @tina.send(Server.board.tonight()).session }
+
+pub fn Center.in_room(self) -> List<Text> { (@session() else never).occupants.map(it => it.name) }
 
 // Logs some earlier lessons, and has everyone but Cy arrive. Elm's next lesson is then Fractions,
 // which needs Division, and Oak's is Time, which needs nothing. These are the gaps:

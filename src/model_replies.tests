@@ -52,6 +52,7 @@ pub fn board_of(model: Model, center: Center) -> Board {
     closed_gaps: people.sum(person => model.titles().count(it => model.closed_tonight(person, it))),
     suggestions: model.ranking().map(title => suggestion(model, center, title)),
     map: GapMap { titles: model.titles(), classes: columns.filter(it => it.columns.size > 0) },
+    session: none,
   }
 }
 

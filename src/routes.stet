@@ -13,6 +13,7 @@ import ./register
 import ./reset
 import ./sample
 import ./seats
+import ./sessions
 import ./side_room
 import ./sign_ins
 import ./state { database }
@@ -39,6 +40,7 @@ pub fn add(edit router: backend.Router) {
   reset.add_routes(edit router)
   sample.add_routes(edit router)
   seats.add_routes(edit router)
+  sessions.add_routes(edit router)
   side_room.add_routes(edit router)
   sign_ins.add_routes(edit router)
   teaching.add_routes(edit router)

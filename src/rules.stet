@@ -3,13 +3,39 @@ part of state
 
 inline fn has_same_setup(before: State, after: State) -> Bool {
   // A new table won't compile until it's listed here, so it can't be overlooked.
-  State { zone_name, seats, topics, classes, learners, names: _, plans: _, log: _, last_id: _ } =
-    after
+  State {
+    zone_name,
+    seats,
+    topics,
+    classes,
+    learners,
+    names: _,
+    plans: _,
+    log: _,
+    last_id: _,
+    open_session: _,
+    ended_sessions: _,
+  } = after
+
   zone_name == before.zone_name
     and seats == before.seats
     and topics == before.topics
     and classes.all_changes(before.classes, (_, _, _) => false)
     and learners.all_changes(before.learners, (_, _, _) => false)
+}
+
+inline fn has_same_sessions(before: State, after: State) -> Bool {
+  after.open_session == before.open_session
+    and after.ended_sessions.all_changes(before.ended_sessions, (_, _, _) => false)
+}
+
+// A session only opens in a free room, and under an id that has never been given out.
+inline fn stays_ended(before: State, after: State, reader: Reader) -> Bool {
+  (was, now) = (before.open_session?.read(reader)?.id, after.open_session?.read(reader)?.id)
+  is_new = was is none and now is some(id) and before.last_id < Int(id) <= after.last_id
+  (now is none or now == was or is_new)
+    and after.last_id >= before.last_id
+    and after.ended_sessions.all_old_rows(before.ended_sessions, _ => false)
 }
 
 fn keeps_what_is_logged(before: State, after: State) -> Bool {

@@ -19,6 +19,12 @@ fn learner_for(db: State, staff: Staff, id: LearnerId) -> Learner {
   access.learner(db, access.staff_pass(User.of_staff(staff), :coordinator), id)
 }
 
+// Whether the account's name is shown on an entry, or on the side room's session.
+fn is_named(db: State, staff: Staff, account_id: Str) -> Bool {
+  pass = access.staff_pass(User.of_staff(staff), :coordinator)
+  db.is_author(account_id) or access.open_session(db, pass)?.starter_id == account_id
+}
+
 export query of_learner(staff: Staff, id: LearnerId) -> SignIn? {
   account_id = try learner_for(database.state(), staff, id).account_id
   SignIn(id, try database.members().get(account_id))
@@ -47,7 +53,7 @@ Invitation is backend.Change {
       else => password_reset.invite(edit tx, @email, members.as_staff(staff), database)
     }
 
-    if not db.is_author(member.id) { db.names.put(member.id, learner.name) }
+    if not is_named(db, staff, member.id) { db.names.put(member.id, learner.name) }
     db.put_learner(Learner { ..learner, account_id: member.id })
   }
 }
@@ -72,7 +78,7 @@ export mutation remove(staff: Staff, edit db: State, edit tx: Tx, seen: Seen<Sig
   // A learner who has since joined the staff keeps their account, and one who has ever logged an
   // entry keeps their name on it.
   if member.role != Role.learner.rank() { return }
-  if not db.is_author(member.id) { db.names.remove(member.id) }
+  if not is_named(db, staff, member.id) { db.names.remove(member.id) }
   if member.invited {
     members.withdraw_invitation(edit tx, member.id, members.as_staff(staff), database)
   }

@@ -14,7 +14,7 @@ import ./entries { Correction, Entry, Event }
 import ./gaps { Progress }
 import ./roles { Role }
 import ./roll { Class, ClassId, Learner, LearnerId, PersonName }
-import ./seating { Seats }
+import ./seating { Seats, Session, SessionId }
 import ./whole_log
 
 // The owner of every private row. access.stet decides who may look inside them.
@@ -68,6 +68,8 @@ pub type State {
   pub log: store.Table<Int, Private<Entry>, store.InMemory, EntryIndexes> = store.Table(),
   last_id: Int = 0,
   pub seats: Seats = 6,  // in the side room
+  pub open_session: Private<Session>? = none,
+  pub ended_sessions: store.Table<(Date, SessionId), Private<Session>> = store.Table(),
 }
 
 pub fn State.clock(self) -> CenterClock { CenterClock(@zone_name) }
@@ -96,6 +98,15 @@ pub fn State.learner_with_account(self, account_id: Str) -> LearnerId? {
 
 pub fn State.put_learner(edit self, learner: Learner) {
   @learners.put(learner.id, Private(center, learner))
+}
+
+pub fn State.put_session(edit self, session: Session) { @open_session = Private(center, session) }
+
+// Frees the room. The session is kept for the times that each person was in it.
+pub fn State.end_session(edit self, take session: Session, now: Moment) {
+  for id in session.seated() { session.unseat(id, now) }
+  @ended_sessions.insert((session.evening, session.id), Private(center, session))
+  @open_session = none
 }
 
 // Adds an entry in the caller's name, and returns its number.
@@ -213,6 +224,14 @@ pub State is saved_state.Stored {
 
     same_past = keeps_past_classes(before, after, reader, tx.now)
     tx.guard_rule("a change of class is never backdated", same_past)
+
+    may_run_room = tx.role >= Role.volunteer.rank() or has_same_sessions(before, after)
+    kept_room = tx.keeps_rule("only staff run the side room", may_run_room)
+    proved require kept_room
+
+    kept_sessions =
+      tx.keeps_rule("an ended session stays ended", stays_ended(before, after, reader))
+    proved require kept_sessions
 
     only_grows = after.log.all_old_rows(before.log, _ => false)
     kept_log = tx.keeps_rule("no entry is ever changed or removed", only_grows)

@@ -26,7 +26,18 @@ fn small_center() -> State {
   db.force(entry(1, moved(1, :arrived)))
   db.force(entry(2, taught(1, none, [1])))
   db.force(Entry { ..entry(3, taught(2, none, [1])), author_id: "cy" })
+  db.end_session(session(1), new_year)
   db
+}
+
+fn session(id: Int) -> Session {
+  Session {
+    id: SessionId(id),
+    topic_id: TopicId(1),
+    evening: tonight,
+    starter_id: "ann",
+    started_at: new_year,
+  }
 }
 
 fn State.force(edit self, added: Entry) { @log.put(added.number, Private(center, added)) }
@@ -172,4 +183,16 @@ test "a change of class is never backdated" {
 
   made_up = Stay { class_id, until: yesterday }
   expect who_may(db => db.put_learner(Learner { ..learner, past_stays: [made_up] })).is_empty()
+}
+
+test "only staff run the side room" {
+  staff = [Role.volunteer, :tutor, :coordinator]
+  expect who_may(db => db.put_session(session(db.new_id()))) == staff
+  expect who_may(db => db.end_session(session(2), new_year)) == staff
+}
+
+test "an ended session stays ended" {
+  expect who_may(db => db.put_session(session(1))).is_empty()
+  expect who_may(db => db.put_session(session(4))).is_empty()  // This id would be given out again.
+  expect who_may(db => db.ended_sessions.remove((tonight, SessionId(1)))).is_empty()
 }

@@ -1,0 +1,59 @@
+// Running a session in the side room. Any of the staff may do all of this.
+import calls
+import server/backend { Tx, User }
+import ./access { StaffPass }
+import ./board
+import ./course { TopicId }
+import ./occupancy
+import ./roll { LearnerId }
+import ./seating { Session, SessionId }
+import ./state { State }
+
+export mutation start(
+  user: User,
+  edit db: State,
+  edit tx: Tx,
+  topic_id: TopicId,
+  learner_ids: List<LearnerId>,
+) -> SessionId {
+  pass = access.staff_pass(user, :volunteer)
+  if access.open_session(db, pass) is some(other) {
+    title = access.title_of(db, pass, other)
+    fail calls.invalid("The session on {title} is still open. Finish or cancel that first.")
+  }
+
+  if learner_ids.is_empty() { fail calls.invalid("Choose at least one person to take.") }
+  check_can_take(db, pass, tx.now, topic_id, learner_ids)
+
+  id = SessionId(db.new_id())
+  evening = db.clock().evening_of(tx.now)
+  var session = Session { id, topic_id, evening, starter_id: tx.user_id, started_at: tx.now }
+  session.seat(learner_ids, tx.now)
+  db.put_session(session)
+  id
+}
+
+fn check_can_take(db: State, pass: StaffPass, now: Moment, topic_id: TopicId, ids: [LearnerId]) {
+  if Set.of(ids).size < ids.size { fail calls.invalid("Someone is listed twice.") }
+
+  (topic, progress) = (access.topic(db, pass, topic_id), access.progress(db, pass))
+  here = board.who_is_here(db, pass, now, access.learners(db, pass))
+  for id in ids {
+    learner = access.learner(db, pass, id)
+    if not here.has(learner) { fail calls.invalid("{learner.name} isn't in the building.") }
+    if not progress.has_gap(learner, topic_id) {
+      fail calls.invalid("{learner.name} has no gap for {topic.title}.")
+    }
+  }
+
+  wanted = occupancy.in_room(db, pass, now).size + ids.size
+  if wanted > db.seats {
+    seats = Int(db.seats).with_noun("seat", "seats")
+    fail calls.invalid("That would make {wanted} people, and the side room has {seats}.")
+  }
+}
+
+export mutation cancel(user: User, edit db: State, edit tx: Tx, id: SessionId) {
+  session = access.session_to_change(db, access.staff_pass(user, :volunteer), id)
+  db.end_session(session, tx.now)
+}
