@@ -3,7 +3,7 @@
 import calls
 import time { Date }
 import extra/text_order
-import server/backend { User }
+import server/backend { Tx, User }
 import server/private_rows { Private, Reader }
 import ./course { Topic, TopicId }
 import ./entries { Entry, Movement }
@@ -30,6 +30,14 @@ pub fn staff_pass(user: User, least: Role) -> StaffPass {
 
   if user.role < least.rank() { fail calls.forbidden("Only a {least.name} can do that.") }
   StaffPass { user_id: user.id, rank: user.role, reader: private_rows.read_as(state.center) }
+}
+
+// For work that follows every change. It's none unless one of the staff made the change.
+pub fn pass_for_change(tx: Tx) -> StaffPass? {
+  claim (result is not none) == (tx.role >= Role.volunteer.rank())
+
+  if tx.role < Role.volunteer.rank() { return none }
+  StaffPass { user_id: tx.user_id, rank: tx.role, reader: private_rows.read_as(state.center) }
 }
 
 fn open<T: Copy>(stored: Private<T>, reader: Reader) -> T {

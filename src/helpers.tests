@@ -1,12 +1,15 @@
 // A small center for scenes to play in.
 import calls { Edit }
-import time { Date }
+import time { Date, TimeOfDay }
 import server/scenarios { TestClient, anonymous, checkpoint, wait }
 import ./account { mailed_code, signed_in }
 import ./board
 import ./classes { ClassDetails }
+import ./corrections { MovementFacts }
 import ./course { Title, TopicId }
+import ./entries { Direction }
 import ./learners { LearnerDetails }
+import ./logbook
 import ./main { play }
 import ./occupancy { OpenSession }
 import ./people { invited }
@@ -24,6 +27,10 @@ import ./reset
 
 // Each scene begins on this date.
 pub const monday = Date { year: 2027, month: 3, day: 1 }
+
+pub fn at(hour: Int, minute: Int) -> TimeOfDay {
+  TimeOfDay.from_ms_since_midnight((hour * 60 + minute) * 60_000)
+}
 
 // Tina is a tutor. The maps give ids by name.
 pub data Center {
@@ -140,6 +147,33 @@ pub const dividing_group: List<Text> = ["Amina Yusuf", "Kofi Mensah", "Grace Oka
 
 pub fn Center.start_session(self, topic: Str, names: [Text]) -> SessionId {
   @tina.send(Server.sessions.start(@topic[topic], @ids(names)))
+}
+
+pub fn Center.add_to(self, id: SessionId, name: Str) {
+  @tina.send(Server.sessions.add(id, @learner[name]))
+}
+
+pub fn Center.send_back(self, id: SessionId, name: Str) {
+  @tina.send(Server.sessions.send_back(id, @learner[name]))
+}
+
+// Returns the number of tonight's newest entry that reads so, as in "Ann left".
+pub fn Center.entry_for(self, what: Str) -> Int {
+  @tina.send(Server.logbook.page()).lines.first_where(it => it.what == what)?.number else never
+}
+
+pub fn Center.strike_out(self, what: Str) {
+  _ = @tina.send(Server.corrections.strike_out(@entry_for(what), "A slip"))
+}
+
+// Corrects a movement to this one, which puts back one that was struck out.
+pub fn Center.correct_to(self, what: Str, name: Str, direction: Direction, time: TimeOfDay) {
+  facts = MovementFacts { learner_id: @learner[name], direction, time }
+  _ = @tina.send(Server.corrections.correct_movement(@entry_for(what), facts, "A slip"))
+}
+
+pub fn Center.come_back(self, name: Str) {
+  _ = @tina.send(Server.register.arrive(@learner[name], true))
 }
 
 pub fn Center.session(self) -> OpenSession? { @tina.send(Server.board.tonight()).session }

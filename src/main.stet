@@ -21,6 +21,7 @@ import ./state { database }
 // No export can look inside a private row without going through access.stet.
 claim never uses private_rows.read_as except [
   access.staff_pass,
+  access.pass_for_change,
   access.own_record,
   state.State.rules,
   state.State.invariants,

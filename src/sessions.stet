@@ -33,6 +33,22 @@ export mutation start(
   id
 }
 
+export mutation add(user: User, edit db: State, edit tx: Tx, id: SessionId, learner_id: LearnerId) {
+  pass = access.staff_pass(user, :volunteer)
+  var session = access.session_to_change(db, pass, id)
+  if not session.is_tonights(db.clock(), tx.now) {
+    fail calls.invalid("That session's evening is over. Finish or cancel it.")
+  }
+
+  if session.seated().has(learner_id) {
+    fail calls.invalid("{access.learner(db, pass, learner_id).name} is already in the side room.")
+  }
+
+  check_can_take(db, pass, tx.now, session.topic_id, [learner_id])
+  session.seat([learner_id], tx.now)
+  db.put_session(session)
+}
+
 fn check_can_take(db: State, pass: StaffPass, now: Moment, topic_id: TopicId, ids: [LearnerId]) {
   if Set.of(ids).size < ids.size { fail calls.invalid("Someone is listed twice.") }
 
@@ -51,6 +67,33 @@ fn check_can_take(db: State, pass: StaffPass, now: Moment, topic_id: TopicId, id
     seats = Int(db.seats).with_noun("seat", "seats")
     fail calls.invalid("That would make {wanted} people, and the side room has {seats}.")
   }
+}
+
+export mutation send_back(
+  user: User,
+  edit db: State,
+  edit tx: Tx,
+  id: SessionId,
+  learner_id: LearnerId,
+) {
+  pass = access.staff_pass(user, :volunteer)
+  var session = access.session_to_change(db, pass, id)
+  learner = access.learner(db, pass, learner_id)
+  if not occupancy.in_room(db, pass, tx.now).has(learner) {
+    fail calls.invalid("{learner.name} isn't in the side room.")
+  }
+
+  session.unseat(learner_id, tx.now)
+  db.put_session(session)
+}
+
+// Takes the seat of anyone who is no longer here. That's saved, and not worked out afresh, so that
+// coming back doesn't restore it.
+pub fn free_lost_seats(edit db: State, pass: StaffPass, now: Moment) {
+  var session = access.running_session(db, pass, now) else return
+  staying = occupancy.in_room(db, pass, now).map(it => it.id)
+  for id in session.seated().filter(it => not staying.has(it)) { session.unseat(id, now) }
+  db.put_session(session)
 }
 
 export mutation cancel(user: User, edit db: State, edit tx: Tx, id: SessionId) {

@@ -8,6 +8,7 @@ import server/members
 import server/private_rows { Private, Reader }
 import server/saved_state
 import server/store
+import ./access
 import ./center_clock { CenterClock }
 import ./course { Topic, TopicId }
 import ./entries { Correction, Entry, Event }
@@ -15,6 +16,7 @@ import ./gaps { Progress }
 import ./roles { Role }
 import ./roll { Class, ClassId, Learner, LearnerId, PersonName }
 import ./seating { Seats, Session, SessionId }
+import ./sessions
 import ./whole_log
 
 // The owner of every private row. access.stet decides who may look inside them.
@@ -202,6 +204,13 @@ pub State is saved_state.Stored {
   keeps_members = true
   keeps_jobs = true
   staff_role = Role.coordinator.rank()  // An export that takes `Staff` manages accounts.
+
+  // A departure, a correction, a withdrawal or another time zone can each leave a seat empty.
+  fn add_to_change(_before: State, edit after: State, edit tx: saved_state.Tx) {
+    if access.pass_for_change(tx) is some(pass) {
+      sessions.free_lost_seats(edit after, pass, tx.now)
+    }
+  }
 
   // This runs after every change, whichever mutation made it. If a rule is broken, nothing is
   // saved. `stet prove` shows that no mutation can break one that has a `proved require`.
