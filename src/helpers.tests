@@ -176,6 +176,18 @@ pub fn Center.come_back(self, name: Str) {
   _ = @tina.send(Server.register.arrive(@learner[name], true))
 }
 
+pub fn Center.finish(self, id: SessionId, names: [Text]) -> Int {
+  @tina.send(Server.sessions.finish(id, @ids(names)))
+}
+
+pub fn Center.log_size(self) -> Int { @tina.send(Server.logbook.page()).lines.size }
+
+// Returns the people here who have missed a topic, as the board lists them.
+pub fn Center.group(self, title: Str) -> List<Text> {
+  groups = @tina.send(Server.board.tonight()).suggestions.filter(it => it.title == title)
+  groups.flat_map(it => it.shares).flat_map(it => it.names)
+}
+
 pub fn Center.session(self) -> OpenSession? { @tina.send(Server.board.tonight()).session }
 
 pub fn Center.in_room(self) -> List<Text> { (@session() else never).occupants.map(it => it.name) }

@@ -4,8 +4,9 @@ import ./access { StaffPass }
 import ./account
 import ./board
 import ./course { TopicId }
+import ./presence
 import ./roll { Learner, LearnerId }
-import ./seating { SessionId }
+import ./seating { Session, SessionId }
 import ./state { State }
 
 // Returns them in the order that they took their seats.
@@ -44,4 +45,31 @@ pub fn open_session(db: State, pass: StaffPass, now: Moment) -> OpenSession? {
     seats: db.seats,
     occupants: in_room(db, pass, now).map(it => Occupant { id: it.id, name: it.name }),
   }
+}
+
+// Someone is taken out by being sent back to class, by a correction or by withdrawal.
+pub type Whereabouts = in_room | went_home | taken_out
+
+pub data Attendee { key id: LearnerId, name: Text, whereabouts: Whereabouts }
+
+// Returns everyone who has been in the open session and isn't now withdrawn, with those who are in
+// the room first.
+pub fn attendees(db: State, pass: StaffPass, now: Moment, session: Session) -> List<Attendee> {
+  inside = in_room(db, pass, now)
+  movements = presence.movements(access.standing_on(db, pass, session.evening))
+  ids = Set.of(session.visits.map(it => it.learner_id)).into_list()
+  enrolled = ids.map(id => access.learner(db, pass, id)).filter(it => it.class_id is not none)
+  found = enrolled.map(learner => Attendee {
+    id: learner.id,
+    name: learner.name,
+    whereabouts: if inside.has(learner) {
+      :in_room
+    } else if session.went_home_from(learner.id, movements) {
+      :went_home
+    } else {
+      :taken_out
+    },
+  })
+
+  found.sorted_by(it => Int(it.whereabouts))
 }

@@ -2,13 +2,14 @@
 import time { Date }
 import ./center_clock { CenterClock }
 import ./course { TopicId }
+import ./entries { Movement }
 import ./roll { LearnerId }
 
 pub type Seats = Int where 1 <= it <= 30, "Enter a number from 1 to 30."
 pub type SessionId = distinct Int
 
 // One spell in the room. Someone who is sent back and then added again has two.
-pub data Visit { learner_id: LearnerId, from: Moment, until: Moment? = none }
+pub data Visit { learner_id: LearnerId, from: Moment, until: Moment? = none, ended_by_leaving: Bool = false }
 
 pub data Session {
   id: SessionId,
@@ -33,8 +34,20 @@ pub fn Session.seat(edit self, ids: [LearnerId], now: Moment) {
   @visits += ids.map(learner_id => Visit { learner_id, from: now })
 }
 
-pub fn Session.unseat(edit self, id: LearnerId, now: Moment) {
+pub fn Session.unseat(edit self, id: LearnerId, now: Moment, has_left: Bool = false) {
   for edit visit in @visits {
-    if visit.learner_id == id and visit.until is none { visit.until = now }
+    if visit.learner_id == id and visit.until is none {
+      (visit.until, visit.ended_by_leaving) = (now, has_left)
+    }
   }
+}
+
+// For someone who isn't in the room now. `evening` has the movements that still count.
+pub fn Session.went_home_from(self, id: LearnerId, evening: [Movement]) -> Bool {
+  visit = @visits.last_where(it => it.learner_id == id) else return false
+  theirs = evening.filter(it => it.learner_id == id)
+
+  // They kept their seat until midnight, when everyone counts as having gone home.
+  if visit.until is none { return not theirs.is_empty() }
+  visit.ended_by_leaving and theirs.any(it => it.direction == :left and it.at >= visit.from)
 }

@@ -4,10 +4,13 @@ import server/backend { Tx, User }
 import ./access { StaffPass }
 import ./board
 import ./course { TopicId }
+import ./entries { Teaching }
 import ./occupancy
+import ./register
 import ./roll { LearnerId }
 import ./seating { Session, SessionId }
 import ./state { State }
+import ./teaching
 
 export mutation start(
   user: User,
@@ -92,8 +95,33 @@ export mutation send_back(
 pub fn free_lost_seats(edit db: State, pass: StaffPass, now: Moment) {
   var session = access.running_session(db, pass, now) else return
   staying = occupancy.in_room(db, pass, now).map(it => it.id)
-  for id in session.seated().filter(it => not staying.has(it)) { session.unseat(id, now) }
+  for id in session.seated().filter(it => not staying.has(it)) {
+    session.unseat(id, now, has_left: register.last_direction(db, pass, now, id) == :left)
+  }
+
   db.put_session(session)
+}
+
+// Returns the number of the catch-up's entry.
+export mutation finish(
+  user: User,
+  edit db: State,
+  edit tx: Tx,
+  id: SessionId,
+  learner_ids: List<LearnerId>,
+) -> Int {
+  pass = access.staff_pass(user, :volunteer)
+  session = access.session_to_change(db, pass, id)
+  listed = occupancy.attendees(db, pass, tx.now, session).map(it => it.id)
+  if learner_ids.first_where(it => not listed.has(it)) is some(other) {
+    name = access.learner(db, pass, other).name
+    fail calls.invalid("{name} wasn't in this session, or has withdrawn.")
+  }
+
+  taught = Teaching { topic_id: session.topic_id, class_id: none, learner_ids }
+  number = teaching.log(edit db, tx, pass, session.evening, taught)
+  db.end_session(session, tx.now)
+  number
 }
 
 export mutation cancel(user: User, edit db: State, edit tx: Tx, id: SessionId) {

@@ -3,6 +3,7 @@ import time { Date }
 import server/backend { Now, User }
 import ./access
 import ./course { TopicId }
+import ./occupancy { Attendee, OpenSession }
 import ./presence
 import ./roll { LearnerId }
 import ./state { State }
@@ -39,4 +40,15 @@ export query catch_up(user: User, db: State, now: Now, topic_id: TopicId) -> Cat
 
   evening = db.clock().evening_of(now)
   CatchUp { title: topic.title, summary: topic.summary, evening, candidates }
+}
+
+pub data CurrentSession { shown: OpenSession, attendees: List<Attendee> }
+
+export query current(user: User, db: State, now: Now) -> CurrentSession? {
+  pass = access.staff_pass(user, :volunteer)
+  session = try access.open_session(db, pass)
+  CurrentSession {
+    shown: try occupancy.open_session(db, pass, now),
+    attendees: occupancy.attendees(db, pass, now, session),
+  }
 }
