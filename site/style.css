@@ -46,12 +46,16 @@
 .ticks { display: grid; grid-template-columns: repeat(auto-fill, minmax(10.5rem, 1fr)); gap: .5rem }
 .tick { width: auto; padding: .65rem .75rem; border: 1px solid var(--border); border-radius: var(--radius) }
 .tick:has(:checked) { border-color: var(--primary); background: color-mix(in srgb, var(--primary) 9%, transparent) }
+.tick-label { display: grid }
+.tick-label small { color: var(--muted-foreground) }
+.tick-label .caution { color: var(--urgent-color) }
 
-/* A gap is blue on every screen, and amber if the next lesson depends on it. */
+/* A gap is blue on every screen, and amber if the next lesson depends on it. The side room is violet. */
 :root {
   --gap-color: light-dark(#075985, #5cc8ff);
   --urgent-color: light-dark(#8a4500, #ffb938);
   --urgent-background: light-dark(#ffe9bd, #ffb93826);
+  --room-color: light-dark(#6b21a8, #d3a8ff);
 }
 .badges { display: flex; flex-wrap: wrap; gap: .25rem }
 .badges:empty { display: none }

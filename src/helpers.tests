@@ -1,5 +1,6 @@
 // A small center for scenes to play in.
 import calls { Edit }
+import test_tabs { BrowserTab, css }
 import time { Date, TimeOfDay }
 import server/scenarios { TestClient, anonymous, checkpoint, wait }
 import ./account { mailed_code, signed_in }
@@ -30,6 +31,14 @@ pub const monday = Date { year: 2027, month: 3, day: 1 }
 
 pub fn at(hour: Int, minute: Int) -> TimeOfDay {
   TimeOfDay.from_ms_since_midnight((hour * 60 + minute) * 60_000)
+}
+
+pub fn ticks_on(tab: BrowserTab) -> List<Text> {
+  tab.texts(css(".tick")).filter(it => tab.is_checked(it))
+}
+
+pub fn unticked_on(tab: BrowserTab) -> List<Text> {
+  tab.texts(css(".tick")).filter(it => not tab.is_checked(it))
 }
 
 // Tina is a tutor. The maps give ids by name.

@@ -1,7 +1,7 @@
 // Whom the lesson form ticks when its evening is changed.
 import test_tabs { BrowserTab, css }
 import server/scenarios { wait }
-import ./helpers { Center, at_center, at_sample_center, monday }
+import ./helpers { Center, at_center, at_sample_center, monday, ticks_on }
 import ./learners
 import ./logbook
 import ./model { class_names, people }
@@ -12,10 +12,6 @@ fn open_form(center: Center, class: Str) -> BrowserTab {
   tab = center.tina.open_tab("/register?class={center.class[class]}")
   tab.click("Log a lesson")
   tab
-}
-
-fn ticks_on(tab: BrowserTab) -> List<Text> {
-  tab.texts(css(".tick")).filter(it => tab.is_checked(it))
 }
 
 // Returns those who are chosen under "From other classes".

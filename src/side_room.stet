@@ -1,7 +1,7 @@
 // What the volunteer needs to run a catch-up session on one topic.
 import time { Date }
 import server/backend { Now, User }
-import ./access
+import ./access { StaffPass }
 import ./course { TopicId }
 import ./occupancy { Attendee, OpenSession }
 import ./presence
@@ -23,12 +23,21 @@ pub data CatchUp { title: Text, summary: Text, evening: Date, candidates: List<C
 export query catch_up(user: User, db: State, now: Now, topic_id: TopicId) -> CatchUp {
   pass = access.staff_pass(user, :volunteer)
   topic = access.topic(db, pass, topic_id)
+  CatchUp {
+    title: topic.title,
+    summary: topic.summary,
+    evening: db.clock().evening_of(now),
+    candidates: candidates(db, pass, now, topic_id),
+  }
+}
+
+fn candidates(db: State, pass: StaffPass, now: Moment, topic_id: TopicId) -> List<Candidate> {
   (classes, progress) = (access.classes(db, pass), access.progress(db, pass))
   movements = access.movements_tonight(db, pass, now)
   needed = course.prerequisites(progress.topics, topic_id)
 
   missed_it = access.learners(db, pass).filter(it => progress.has_gap(it, topic_id))
-  candidates = missed_it.map(learner => Candidate {
+  missed_it.map(learner => Candidate {
     id: learner.id,
     name: learner.name,
     place: learner.class_in(classes).map(class => "{class.name}, {class.room}") else "",
@@ -37,18 +46,20 @@ export query catch_up(user: User, db: State, now: Now, topic_id: TopicId) -> Cat
       .filter(gap => needed.has(gap.topic_id))
       .map(gap => gap.title),
   })
-
-  evening = db.clock().evening_of(now)
-  CatchUp { title: topic.title, summary: topic.summary, evening, candidates }
 }
 
-pub data CurrentSession { shown: OpenSession, attendees: List<Attendee> }
+// `waiting` has the people who could be added, if there are seats for them.
+pub data CurrentSession { shown: OpenSession, attendees: List<Attendee>, waiting: List<Candidate> }
 
 export query current(user: User, db: State, now: Now) -> CurrentSession? {
   pass = access.staff_pass(user, :volunteer)
   session = try access.open_session(db, pass)
+  waiting = candidates(db, pass, now, session.topic_id)
+    .filter(it => it.is_here and not session.seated().has(it.id))
+  shown = try occupancy.open_session(db, pass, now)
   CurrentSession {
-    shown: try occupancy.open_session(db, pass, now),
+    waiting: if shown.is_running { waiting } else { [] },
     attendees: occupancy.attendees(db, pass, now, session),
+    shown,
   }
 }

@@ -9,7 +9,3 @@
 .first h2 { font-size: 1.75rem }
 .first dl { flex-flow: row wrap }
 .first dd { font-size: 1.1rem }
-
-.candidate { display: grid }
-.candidate small { color: var(--muted-foreground) }
-.candidate .groundwork { color: var(--urgent-color) }

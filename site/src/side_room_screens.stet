@@ -9,16 +9,20 @@ import ../../src/roll { LearnerId }
 import ../../src/side_room { Candidate }
 import ../../src/suggestions { Suggestion }
 import ../../src/teaching
+import ./candidate_label { CandidateLabel }
 import ./forms { LearnerTick }
 import ./layout { Screen }
+import ./session_panel { SessionPanel }
 
 view SideRoomScreen() at "/side-room" in Screen {
   live tonight = await Server.board.tonight()
+  live current = await Server.side_room.current()
 
   <title>"Side room"</title>
   <hgroup>
     <h1>"Side room"</h1><p>"The groups in the building now, with the most useful first."</p>
   </hgroup>
+  if @current is some(current) { <SessionPanel key={current.shown.id} current={current}/> }
   if @tonight.suggestions.is_empty() {
     <p class="empty">"Nobody in the building has anything to catch up on."</p>
   }
@@ -102,13 +106,7 @@ view Candidates(legend: Str, people: [Candidate], edit ticked: List<LearnerId>) 
     <legend>{legend}</legend>
     for person in people {
       <LearnerTick id={person.id} ticked={edit @ticked}>
-        <span class="candidate">
-          <strong>"{person.name} "</strong>
-          <small>{person.place}</small>
-          if not person.groundwork.is_empty() {
-            <small class="groundwork">" Also missed {locale.list(person.groundwork)}"</small>
-          }
-        </span>
+        <CandidateLabel person={person}/>
       </LearnerTick>
     }
   </fieldset>
