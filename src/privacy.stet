@@ -22,6 +22,7 @@ pub type StaffQuery =
   | board
   | register
   | catch_up(TopicId)
+  | group_to_take(TopicId)
   | current_session
   | who_came(ClassId, Date)
   | log_page(Date?)
@@ -39,6 +40,7 @@ fn ask(user: User, db: State, now: Now, asked: StaffQuery) {
     :board => _ = board.tonight(user, db, now)
     :register => _ = register.tonight(user, db, now)
     :catch_up(id) => _ = side_room.catch_up(user, db, now, id)
+    :group_to_take(id) => _ = side_room.group(user, db, now, id)
     :current_session => _ = side_room.current(user, db, now)
     :who_came(id, evening) => _ = teaching.who_came(user, db, id, evening)
     :log_page(date) => _ = logbook.page(user, db, now, date)

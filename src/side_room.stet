@@ -48,6 +48,45 @@ fn candidates(db: State, pass: StaffPass, now: Moment, topic_id: TopicId) -> Lis
   })
 }
 
+// `queue` has the people here who missed the topic, in the order that they get seats. `open_title`
+// is the topic of any session that's in the way.
+pub data GroupToTake {
+  title: Text,
+  summary: Text,
+  seats: Int,
+  queue: List<Candidate>,
+  first_picks: List<LearnerId>,
+  open_title: Text?,
+}
+
+export query group(user: User, db: State, now: Now, topic_id: TopicId) -> GroupToTake {
+  pass = access.staff_pass(user, :volunteer)
+  topic = access.topic(db, pass, topic_id)
+  progress = access.progress(db, pass)
+
+  // A learner's first movement that counts is always an arrival.
+  movements = access.movements_tonight(db, pass, now).sorted_by(it => it.at)
+  queue = candidates(db, pass, now, topic_id)
+    .filter(it => it.is_here)
+    .sorted_by(
+      person => (
+        not progress.needs_next(access.learner(db, pass, person.id), topic_id),
+        movements.find_where(it => it.learner_id == person.id)
+          else panic("they're here, so they came"),
+      )
+    )
+
+  ready = queue.filter(it => it.groundwork.is_empty()).map(it => it.id)
+  GroupToTake {
+    title: topic.title,
+    summary: topic.summary,
+    seats: db.seats,
+    queue,
+    first_picks: ready[..min(ready.size, db.seats)],
+    open_title: access.open_session(db, pass).map(it => access.title_of(db, pass, it)),
+  }
+}
+
 // `waiting` has the people who could be added, if there are seats for them.
 pub data CurrentSession { shown: OpenSession, attendees: List<Attendee>, waiting: List<Candidate> }
 

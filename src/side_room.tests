@@ -17,7 +17,7 @@ test "a catch-up puts out its lamps on the board, and the next group rises"
     expect phone.texts(css(".group dd")) == ["Bo", "Ed", "Ann, Bo", "Di", "Ann"]
     expect phone.texts(css(".group:has(.urgent) h2")) == ["Division"]
 
-    phone.click("Take the Division group")
+    phone.click("Log a catch-up on Division without a session")
     phone.click("Log the catch-up for 2 people")
     expect phone.texts(css(".group h2")) == ["Money", "Time"]
     expect becomes_true(5s, () => ranking_on(wall) == ["Money", "Time"])
@@ -54,6 +54,21 @@ test "a catch-up form that's saved after midnight logs for the evening on which 
       == "Amina Yusuf, Farid Rahimi, Grace Okafor, Kofi Mensah"
     expect center.tina.send(Server.logbook.page()).lines.is_empty()
     expect center.record_of("Kofi Mensah").evenings[0].date == monday
+  })
+}
+
+test "a catch-up is logged without a session, whatever the seats" with scenarios, test_tabs {
+  at_sample_center(center => {
+    center.set_seats(1)
+    is_busy = each(false, true)
+    if is_busy {
+      _ = center.start_session("Time and timetables", ["Sean Doyle"])
+    }
+
+    phone = center.tina.open_tab("/side-room")
+    phone.click("Log a catch-up on Time and timetables without a session")
+    phone.click("Log the catch-up for 6 people")
+    expect center.group("Time and timetables") == [] and (center.session() is not none) == is_busy
   })
 }
 

@@ -16,6 +16,7 @@ import ./reset_screens
 import ./seats_screen
 import ./side_room_screens
 import ./sign_in { SignInForm }
+import ./start_screen
 import ./time_zone_screen
 
 const config = site.Config {}

@@ -2,6 +2,7 @@
 import locale
 import widgets/dialog
 import widgets/toasts
+import ../../src/course { TopicId }
 import ../../src/occupancy { OpenSession }
 import ../../src/sessions
 import ../../src/side_room { CurrentSession }
@@ -42,6 +43,10 @@ pub view SessionPanel(current: CurrentSession) {
     </div>
   </section>
   if @is_finishing { <FinishDialog current={current} on.close={@is_finishing = false}/> }
+}
+
+pub fn running_topic(session: OpenSession?) -> TopicId? {
+  if session?.is_running == true { session?.topic_id } else { none }
 }
 
 pub fn state_of(session: OpenSession) -> Text {

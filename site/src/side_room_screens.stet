@@ -1,4 +1,5 @@
-// The volunteer's screens: the groups to choose from, and the form that logs a session.
+// The volunteer's screens: the groups to choose from, and the form that logs a catch-up
+// without a session.
 import icons { Icon }
 import locale
 import router
@@ -12,7 +13,7 @@ import ../../src/teaching
 import ./candidate_label { CandidateLabel }
 import ./forms { LearnerTick }
 import ./layout { Screen }
-import ./session_panel { SessionPanel }
+import ./session_panel { SessionPanel, running_topic }
 
 view SideRoomScreen() at "/side-room" in Screen {
   live tonight = await Server.board.tonight()
@@ -27,15 +28,22 @@ view SideRoomScreen() at "/side-room" in Screen {
     <p class="empty">"Nobody in the building has anything to catch up on."</p>
   }
   <div class="groups">
-    for place, group in @tonight.suggestions { <GroupCard group={group} is_first={place == 0}/> }
+    for place, group in @tonight.suggestions {
+      <GroupCard
+        group={group}
+        is_first={place == 0 and @tonight.session is none}
+        is_running={group.topic_id == running_topic(@tonight.session)}
+      />
+    }
   </div>
 }
 
-view GroupCard(group: Suggestion, is_first: Bool) {
+view GroupCard(group: Suggestion, is_first: Bool, is_running: Bool) {
   <article class="card group" class.first={is_first}>
     <h2>{group.title}</h2>
     <p class="badges">
       <span class="badge size">{group.size.with_noun("person", "people")}</span>
+      if is_running { <span class="badge in-room">"In the side room"</span> }
       if group.is_urgent {
         <span class="badge gap urgent"><Icon name={icons.zap}/>"Needed next"</span>
       }
@@ -45,14 +53,24 @@ view GroupCard(group: Suggestion, is_first: Bool) {
         <div><dt>"{share.name}, {share.room}"</dt><dd>{share.names.join(", ")}</dd></div>
       }
     </dl>
-    <a
-      class="button"
-      class.primary={is_first}
-      href="/side-room/{group.topic_id}"
-      aria-label="Take the {group.title} group"
-    >
-      "Take this group"
-    </a>
+    <div class="row">
+      if not is_running {
+        <a
+          class="button"
+          class.primary={is_first}
+          href="/side-room/{group.topic_id}/start"
+          aria-label="Take the {group.title} group"
+        >
+          "Take this group"
+        </a>
+      }
+      <a
+        href="/side-room/{group.topic_id}"
+        aria-label="Log a catch-up on {group.title} without a session"
+      >
+        "Log without a session"
+      </a>
+    </div>
   </article>
 }
 
@@ -100,7 +118,7 @@ view CatchUpScreen(topic_id: TopicId) at "/side-room/{topic_id}" in Screen {
   </form>
 }
 
-view Candidates(legend: Str, people: [Candidate], edit ticked: List<LearnerId>) {
+pub view Candidates(legend: Str, people: [Candidate], edit ticked: List<LearnerId>) {
   if people.is_empty() { return }
   <fieldset class="ticks">
     <legend>{legend}</legend>
