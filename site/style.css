@@ -64,7 +64,7 @@
   background: color-mix(in srgb, currentColor 12%, transparent);
   color: var(--gap-color);
 }
-.badge.in-room { border-color: currentColor; background: none; color: var(--room-color) }
+.badge.in-room { background: color-mix(in srgb, currentColor 12%, transparent); color: var(--room-color) }
 .badge.gap.urgent { background: var(--urgent-background); color: var(--urgent-color) }
 
 /* The panels on the board */

@@ -1,11 +1,13 @@
 .top, .queue li { --light: var(--gap-color) }
 .top.urgent, .queue li.urgent { --light: var(--urgent-color) }
+.top.in-room, .why.in-room { --light: var(--room-color) }
 ul, ol { margin: 0; padding: 0; list-style: none }
 li { margin: 0 }
 
 .why { display: inline-flex; align-items: center; gap: .3em; color: var(--light); font-weight: 600 }
 .why :global(svg) { width: 1em; height: 1em }
 .size { color: var(--light) }
+.take { flex: none; justify-self: start }
 
 .top {
   display: grid;
@@ -30,7 +32,7 @@ li { margin: 0 }
 .queue li + li { border-top: 1px solid #ffffff14 }
 .queue li > div { flex: 1; min-width: 0 }
 .queue .topic { margin-inline-end: .6em; font-size: 1.15em }
-.queue .why { font-size: .85em }
+.queue .why { margin-inline-end: .6em; font-size: .85em }
 .queue .size { font-size: 1.7em }
 .place, .names, .more { color: var(--muted-foreground); font-size: .92em }
 

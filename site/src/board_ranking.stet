@@ -1,16 +1,28 @@
 // The board's ranking: the most useful group in full, and then the ones that follow it.
 import icons { Icon }
+import ../../src/course { TopicId }
 import ../../src/suggestions { Suggestion }
 
 // Nobody scrolls a screen on the wall, so the queue stops at what fits.
 const queue_length = 5
 
-pub view TopSuggestion(top: Suggestion) {
-  <section class="board-panel top" class.urgent={top.is_urgent} aria-label="Teach next">
+// `running` is the topic that's being taught in the side room.
+pub view TopSuggestion(top: Suggestion, running: TopicId?, may_take: Bool) {
+  live is_running = top.topic_id == running
+
+  <section
+    class="board-panel top"
+    class.urgent={top.is_urgent}
+    class.in-room={@is_running}
+    aria-label={if @is_running { "In the side room" } else { "Teach next" }}
+  >
     <header>
       <div>
         <p class="why">
-          if top.is_urgent {
+          if @is_running {
+            <Icon name={icons.door_open}/>
+            "In the side room"
+          } else if top.is_urgent {
             <Icon name={icons.zap}/>
             "Teach next: a lesson needs it"
           } else {
@@ -32,10 +44,21 @@ pub view TopSuggestion(top: Suggestion) {
         </div>
       }
     </div>
+    if may_take and not @is_running { <TakeLink group={top}>"Take this group"</TakeLink> }
   </section>
 }
 
-pub view Queue(rest: [Suggestion]) {
+view TakeLink(group: Suggestion, children: view()) {
+  <a
+    class="button small take"
+    href="/side-room/{group.topic_id}/start"
+    aria-label="Take the {group.title} group"
+  >
+    children()
+  </a>
+}
+
+pub view Queue(rest: [Suggestion], running: TopicId?, may_take: Bool) {
   live shown = rest[..min(rest.size, queue_length)]
 
   <section class="board-panel queue">
@@ -46,11 +69,15 @@ pub view Queue(rest: [Suggestion]) {
           <span class="place">"{place + 2}"</span>
           <div>
             <strong class="topic">{next.title}</strong>
+            if next.topic_id == running {
+              <span class="why in-room"><Icon name={icons.door_open}/>"In the side room"</span>
+            }
             if next.is_urgent {
               <span class="why"><Icon name={icons.zap}/>"Needed next"</span>
             }
             <p class="names">{next.shares.flat_map(share => share.names).join(", ")}</p>
           </div>
+          if may_take and next.topic_id != running { <TakeLink group={next}>"Take"</TakeLink> }
           <strong class="size">"{next.size}"</strong>
         </li>
       }

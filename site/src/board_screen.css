@@ -21,6 +21,13 @@ hgroup p { margin: 0; font-size: 1em }
 .figures dd { margin: 0; font-size: 2em; font-weight: 600; line-height: 1.1 }
 .figures small { color: var(--muted-foreground); font-size: .5em; font-weight: 400 }
 
+.session { display: flex; flex-wrap: wrap; align-items: center; gap: .5em 3em; padding-block: .6em; border-color: var(--room-color) }
+.session > div { display: flex; flex-wrap: wrap; align-items: baseline; gap: .1em 1em }
+.session .eyebrow { margin: 0; color: var(--room-color) }
+.session h2 { margin-bottom: 0; font-size: 1.5em; overflow-wrap: anywhere }
+.session ul { display: flex; flex: 1 1 16em; flex-wrap: wrap; gap: .1em 1.5em; margin: 0; padding: 0; list-style: none }
+.session li { margin: 0; font-size: 1.2em; font-weight: 600 }
+
 .panels { display: flex; flex: 1; flex-wrap: wrap; gap: 1em }
 .ranking { display: flex; flex: 2 1 27em; flex-direction: column; gap: 1em; min-width: 0 }
 

@@ -2,14 +2,16 @@
 import icons { Icon }
 import locale
 import ../../src/board { Board }
+import ../../src/occupancy { OpenSession }
 import ./board_ranking { Queue, TopSuggestion }
 import ./lamp_grid { LampGrid }
 import ./layout { Layout, Shell }
+import ./session_panel { StartedBy, running_topic, state_of }
 
 view BoardScreen() at "/board" in Shell {
   live tonight = await Server.board.tonight()
 
-  <ControlRoom tonight={@tonight}>
+  <ControlRoom tonight={@tonight} may_take={true}>
     <a
       class="button ghost icon wide-only"
       href="/display"
@@ -25,14 +27,16 @@ view WallDisplay() at "/display" in Layout {
 
   task live { await Server.follow_changes() }
 
-  <ControlRoom tonight={@tonight}>
+  <ControlRoom tonight={@tonight} may_take={false}>
     <a class="button ghost icon" href="/board" aria-label="Show the menu">
       <Icon name={icons.minimize}/>
     </a>
   </ControlRoom>
 }
 
-view ControlRoom(tonight: Board, children: view()) {
+view ControlRoom(tonight: Board, may_take: Bool, children: view()) {
+  live running = running_topic(tonight.session)
+
   <title>"Board"</title>
   <main class="control-room dark">
     <header>
@@ -50,11 +54,12 @@ view ControlRoom(tonight: Board, children: view()) {
       </dl>
       children()
     </header>
+    if tonight.session is some(session) { <SessionStrip session={session}/> }
     <div class="panels">
       <div class="ranking">
         if tonight.suggestions.first() is some(top) {
-          <TopSuggestion key={top.topic_id} top={top}/>
-          <Queue rest={tonight.suggestions[1..]}/>
+          <TopSuggestion key={top.topic_id} top={top} running={@running} may_take={may_take}/>
+          <Queue rest={tonight.suggestions[1..]} running={@running} may_take={may_take}/>
         } else if tonight.enrolled == 0 {
           <Quiet title="There are no learners yet">
             "The coordinator adds classes under Setup, and then people under Learners."
@@ -64,12 +69,31 @@ view ControlRoom(tonight: Board, children: view()) {
             "Gaps light up here as tutors log arrivals."
           </Quiet>
         } else {
-          <Quiet title="Everyone here is caught up">"The side room is free."</Quiet>
+          <Quiet title="Everyone here is caught up">
+            if tonight.session is none { "The side room is free." }
+          </Quiet>
         }
       </div>
       if tonight.present > 0 { <LampGrid map={tonight.map}/> }
     </div>
   </main>
+}
+
+view SessionStrip(session: OpenSession) {
+  <section class="board-panel session" aria-label="Side room">
+    <div>
+      <p class="eyebrow">{state_of(session)}</p>
+      <h2>{session.title}</h2>
+      <p class="muted"><StartedBy session={session}/></p>
+    </div>
+    if session.occupants.is_empty() {
+      <p class="muted">"Nobody is in the room."</p>
+    } else {
+      <ul>
+        for person in session.occupants { <li>{person.name}</li> }
+      </ul>
+    }
+  </section>
 }
 
 view Quiet(title: Str, children: view()) {
