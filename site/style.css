@@ -48,6 +48,7 @@
 .tick:has(:checked) { border-color: var(--primary); background: color-mix(in srgb, var(--primary) 9%, transparent) }
 .tick-label { display: grid }
 .tick-label small { color: var(--muted-foreground) }
+.tick-label .in-room { color: var(--room-color) }
 .tick-label .caution { color: var(--urgent-color) }
 
 /* A gap is blue on every screen, and amber if the next lesson depends on it. The side room is violet. */

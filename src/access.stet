@@ -228,6 +228,14 @@ pub fn running_session(db: State, pass: StaffPass, now: Moment) -> Session? {
   if session.is_tonights(db.clock(), now) { session } else { none }
 }
 
+// Returns all of tonight's, whether they're open, finished or cancelled, with the oldest first.
+pub fn sessions_tonight(db: State, pass: StaffPass, now: Moment) -> List<Session> {
+  clock = db.clock()
+  var found = db.ended_sessions.all().under(clock.evening_of(now)).values().map(it => open(it, pass.reader))
+  if open_session(db, pass) is some(session) { found.push(session) }
+  found.filter(it => it.is_tonights(clock, now))
+}
+
 // The id says which session the caller was looking at, so that they can't change a later one.
 pub fn session_to_change(db: State, pass: StaffPass, id: SessionId) -> Session {
   if open_session(db, pass) is some(session) and session.id == id { return session }

@@ -113,6 +113,8 @@ pub fn register_of(model: Model, center: Center) -> Register {
       name,
       whereabouts: whereabouts(model, name),
       gaps: gaps_of(model, center, name),
+      is_in_side_room: false,
+      earlier_visits: [],
     }),
     topics: model.titles().map(title => ClassTopic {
       id: center.topic[title],

@@ -7,13 +7,26 @@ import ./center_clock { CenterClock }
 import ./course { TopicId }
 import ./entries { Direction, Movement }
 import ./gaps { Gap, Progress }
+import ./occupancy
 import ./presence
 import ./roll { ClassId, LearnerId }
+import ./seating { Visit }
 import ./state { State }
 
 pub type Whereabouts = not_arrived | here(since: TimeOfDay) | left(at: TimeOfDay)
 
-pub data RegisterRow { key id: LearnerId, name: Text, whereabouts: Whereabouts, gaps: List<Gap> }
+pub data VisitTimes { from: TimeOfDay, until: TimeOfDay }
+
+// `earlier_visits` has the spells in the side room tonight that are over.
+pub data RegisterRow {
+  key id: LearnerId,
+  name: Text,
+  whereabouts: Whereabouts,
+  gaps: List<Gap>,
+  is_in_side_room: Bool,
+  earlier_visits: List<VisitTimes>,
+}
+
 pub data ClassTopic { key id: TopicId, title: Text, is_covered: Bool, is_next: Bool }
 pub data Sheet { key id: ClassId, name: Text, rows: List<RegisterRow>, topics: List<ClassTopic> }
 pub data Register { evening: Date, sheets: List<Sheet> }
@@ -25,6 +38,8 @@ export query tonight(user: User, db: State, now: Now) -> Register {
   movements = access.movements_tonight(db, pass, now)
   learners = access.learners(db, pass)
   progress = access.progress(db, pass)
+  in_room = occupancy.in_room(db, pass, now)
+  visits = access.sessions_tonight(db, pass, now).flat_map(it => it.visits)
   sheets = access.classes(db, pass).map(class => Sheet {
     id: class.id,
     name: class.name,
@@ -33,6 +48,8 @@ export query tonight(user: User, db: State, now: Now) -> Register {
       name: learner.name,
       whereabouts: whereabouts(clock, movements, learner.id),
       gaps: progress.gaps_of(learner),
+      is_in_side_room: in_room.has(learner),
+      earlier_visits: earlier_visits(clock, visits, learner.id),
     }),
     topics: class_topics(progress, class.id),
   })
@@ -57,6 +74,12 @@ fn whereabouts(clock: CenterClock, movements: [Movement], id: LearnerId) -> Wher
     :arrived => :here(clock.time_of(last.at))
     :left => :left(clock.time_of(last.at))
   }
+}
+
+fn earlier_visits(clock: CenterClock, visits: [Visit], id: LearnerId) -> List<VisitTimes> {
+  visits.filter(it => it.learner_id == id).filter_map(visit => {
+    some(VisitTimes { from: clock.time_of(visit.from), until: clock.time_of(try visit.until) })
+  })
 }
 
 // An arrival that another tutor has logged already is saved too. It counts for nothing more, but if

@@ -78,7 +78,13 @@ export mutation log_catch_up(
   log(edit db, tx, pass, evening, Teaching { topic_id, class_id: none, learner_ids })
 }
 
-pub fn log(edit db: State, tx: Tx, pass: StaffPass, chosen_evening: Date?, taught: Teaching) -> Int {
+pub fn log(
+  edit db: State,
+  tx: Tx,
+  pass: StaffPass,
+  chosen_evening: Date?,
+  taught: Teaching,
+) -> Int {
   evening = chosen_evening else db.clock().evening_of(tx.now)
   check_valid(db, pass, tx.now, evening, taught)
   db.append(tx, evening, :teaching(taught))

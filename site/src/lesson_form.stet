@@ -5,7 +5,7 @@ import widgets/combobox { Option }
 import widgets/dialog
 import widgets/toasts
 import ../../src/course { TopicId }
-import ../../src/register { Register, Sheet }
+import ../../src/register { Register, RegisterRow, Sheet }
 import ../../src/roll { ClassId, LearnerId }
 import ../../src/teaching
 import ./forms { DialogButtons, Field, LearnerPicker, LearnerTick }
@@ -18,7 +18,7 @@ pub view LessonDialog(sheet: Sheet, tonight: Register, on.close) {
   // logged.
   var topic_id: TopicId? = sheet.topics.first_where(topic => topic.is_next)?.id
   var evening: Date? = tonight.evening
-  var ticked = who_is_here(sheet)
+  var ticked = who_is_in_class(sheet)
 
   // The evening that the ticks were set for. It's none while they're being fetched.
   var ticked_for: Date? = tonight.evening
@@ -30,7 +30,7 @@ pub view LessonDialog(sheet: Sheet, tonight: Register, on.close) {
 
     if @is_ready { return }
     (@ticked, @ticked_for) = if @evening == tonight.evening {
-      (who_is_here(sheet), @evening)
+      (who_is_in_class(sheet), @evening)
     } else {
       ([], none)
     }
@@ -82,7 +82,12 @@ pub view LessonDialog(sheet: Sheet, tonight: Register, on.close) {
         </small>
         <div class="ticks">
           for row in sheet.rows {
-            <LearnerTick id={row.id} ticked={edit @ticked}>{row.name}</LearnerTick>
+            <LearnerTick id={row.id} ticked={edit @ticked}>
+              <span class="tick-label">
+                {row.name}
+                if @evening == tonight.evening { <SideRoomNote row={row}/> }
+              </span>
+            </LearnerTick>
           }
         </div>
         <LearnerPicker
@@ -101,8 +106,15 @@ pub view LessonDialog(sheet: Sheet, tonight: Register, on.close) {
   </dialog.Dialog>
 }
 
-fn who_is_here(sheet: Sheet) -> List<LearnerId> {
-  sheet.rows.filter(row => row.whereabouts is :here(_)).map(row => row.id)
+fn who_is_in_class(sheet: Sheet) -> List<LearnerId> {
+  sheet.rows.filter(row => row.whereabouts is :here(_) and not row.is_in_side_room).map(row => row.id)
+}
+
+view SideRoomNote(row: RegisterRow) {
+  live times = row.earlier_visits.map(it => "{locale.time(it.from)} to {locale.time(it.until)}")
+
+  if row.is_in_side_room { <small class="in-room">" In the side room"</small> }
+  if not @times.is_empty() { <small>" Side room, {locale.list(@times)}"</small> }
 }
 
 // The query is tried again until it's answered, but only while this is drawn. So a late reply can't

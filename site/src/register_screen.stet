@@ -76,6 +76,9 @@ view LearnerRow(row: RegisterRow, may_log: Bool) {
           :left(at) => "Left at {locale.time(at)}"
         }
       </small>
+      if row.is_in_side_room {
+        <span class="badges"><span class="badge in-room">"In the side room"</span></span>
+      }
       <GapBadges gaps={row.gaps}/>
     </div>
     if may_log { <DoorButtons row={row}/> }

@@ -1,0 +1,120 @@
+// What the register and the lesson form say of the side room.
+import test_tabs { BrowserTab, css }
+import server/scenarios { becomes_true, kill, start, wait }
+import ./board { ranking_on }
+import ./helpers { Center, at_sample_center, dividing_group, ticks_on, unticked_on }
+import ./logbook
+import ./sessions
+
+fn register_for(center: Center, class: Str) -> BrowserTab {
+  center.tina.open_tab("/register?class={center.class[class]}")
+}
+
+fn form_for(center: Center, class: Str) -> BrowserTab {
+  tab = register_for(center, class)
+  tab.click("Log a lesson")
+  tab
+}
+
+fn marked_on(tab: BrowserTab) -> List<Text> { tab.texts(css("li:has(.in-room) strong")) }
+
+const rest_of_ash: List<Text> = ["Carlos Mendes", "Denise Carter", "Hung Tran"]
+
+test "the register marks who is in the side room, without a reload and after a restart"
+    with scenarios, test_tabs {
+  at_sample_center(center => {
+    tab = register_for(center, "Ash")
+    _ = center.start_session("Dividing", dividing_group)
+    expect becomes_true(5s, () => marked_on(tab) == ["Amina Yusuf", "Kofi Mensah"])
+    expect tab.texts(css(".in-room")) == ["In the side room", "In the side room"]
+
+    kill()
+    start([])
+    tab.reload()
+    tab.click("Kofi Mensah left")
+    tab.click("Kofi Mensah is back in")
+    expect marked_on(tab) == ["Amina Yusuf"]
+  })
+}
+
+test "a lesson leaves a gap for those in the side room, and later gives their times"
+    with scenarios, test_tabs {
+  at_sample_center(center => {
+    wait(5m)
+    id = center.start_session("Dividing", dividing_group)
+    tab = form_for(center, "Ash")
+    expect ticks_on(tab) == rest_of_ash
+    expect unticked_on(tab) == [
+      "Amina Yusuf In the side room",
+      "Joanne Pike",
+      "Kofi Mensah In the side room",
+      "Olena Bondar",
+    ]
+    tab.click("Log for 3 people")
+
+    tab.visit("/board")
+    expect ranking_on(tab)[..2] == ["Fractions", "Dividing"]
+    expect tab.texts(css(".share li"))
+      == ["Amina Yusuf", "Kofi Mensah", "Bilal Hussain", "Grace Okafor", "Rosa Delgado"]
+    expect tab.texts(css(".queue li:has(.in-room) .topic")) == ["Dividing"]
+    tab.close()
+
+    wait(30m)
+    _ = center.finish(id, dividing_group)
+    wait(5m)
+    expect ticks_on(form_for(center, "Elm"))[1] == "Grace Okafor Side room, 7:05 PM to 7:35 PM"
+  })
+}
+
+test "the form gives each of tonight's visits, even to a cancelled session"
+    with scenarios, test_tabs {
+  at_sample_center(center => {
+    first = center.start_session("Dividing", dividing_group)
+    wait(10m)
+    center.tina.send(Server.sessions.cancel(first))
+    wait(10m)
+    second = center.start_session("Time and timetables", ["Amina Yusuf"])
+    wait(10m)
+    center.send_back(second, "Amina Yusuf")
+    tab = form_for(center, "Ash")
+    expect ticks_on(tab)[0] == "Amina Yusuf Side room, 7:00 PM to 7:10 PM and 7:20 PM to 7:30 PM"
+    tab.type("Evening", "2027-02-26")
+    expect not tab.has_text(css("dialog"), "Side room")
+  })
+}
+
+test "the tutor can still tick someone who is in the side room" with scenarios, test_tabs {
+  at_sample_center(center => {
+    _ = center.start_session("Dividing", dividing_group)
+    tab = form_for(center, "Ash")
+    tab.type("Evening", "2027-02-26")
+    tab.type("Evening", "2027-03-01")
+    expect ticks_on(tab) == rest_of_ash
+    tab.click("Amina Yusuf In the side room")
+    center.arrive(["Joanne Pike"])
+    wait(5s)
+    tab.click("Log for 4 people")
+    expect center.tina.send(Server.logbook.page()).lines[0].taught_to.starts_with("Amina Yusuf, C")
+  })
+}
+
+test "a session that starts while the form is open is noted, and changes no tick"
+    with scenarios, test_tabs {
+  at_sample_center(center => {
+    tab = form_for(center, "Ash")
+    _ = center.start_session("Dividing", dividing_group)
+    wait(5s)
+    expect tab.is_checked("Amina Yusuf In the side room") and tab.is_visible("Log for 5 people")
+  })
+}
+
+test "a forgotten session keeps nobody out of the next evening's lesson" with scenarios, test_tabs {
+  at_sample_center(center => {
+    id = center.start_session("Dividing", dividing_group)
+    wait(23h)
+    center.arrive(["Amina Yusuf"])
+    if each(false, true) { _ = center.finish(id, dividing_group) }
+    tab = form_for(center, "Ash")
+    expect marked_on(tab) == [] and ticks_on(tab) == ["Amina Yusuf"]
+  })
+}
