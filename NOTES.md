@@ -70,7 +70,7 @@ Who may see and do what. A tutor may also do all that a volunteer may, and a coo
 - The form that starts a session ticks people until the seats are full: first those whose next lesson needs the topic, and within each kind by their first arrival tonight. It skips anyone with a gap for a prerequisite, however far back, and says why. They can still be ticked, or added later.
 - The board, the wall display and the side-room screen show the topic, who started it and when, and who is in the room. The register marks those people "In the side room". The board marks the topic so too, and doesn't say "Teach next" of it. The ranking, the lamps, the figures and the records don't change.
 - Whoever stops being here, by leaving, a correction or withdrawal, loses their seat at once, and coming back doesn't restore it. Someone whose gap closes stays, and an empty session stays open.
-- Tonight's lesson form says who is in the side room, and the tutor can still tick them. Beside anyone who was there earlier tonight, even in a cancelled session, it gives the times of each visit. A visit ends when the seat is lost, and correcting the log doesn't move those times.
+- Tonight's lesson form says who is in the side room, and the tutor can still tick them. It asks the server who they are as it sets its ticks, and can't be saved until it has heard. Beside anyone who was there earlier tonight, even in a cancelled session, it gives the times of each visit. A visit ends when the seat is lost, and correcting the log doesn't move those times.
 - Finish lists everyone who has been in the session, unless they're now withdrawn, and takes nobody else. It ticks those in the room, and those who went home from it, whom it marks. Of several visits, the last decides. It logs one ordinary catch-up, in the finisher's name and for the session's evening, and needs at least one person.
 - The ticks of the lesson form, the start form and Finish are set as each opens. Someone who enters or leaves the room after that keeps their tick as it was.
 - Cancel asks first, and logs nothing. A session that has ended can't be changed, finished or cancelled, and correcting its catch-up doesn't reopen it.

@@ -23,6 +23,7 @@ pub type StaffQuery =
   | register
   | catch_up(TopicId)
   | group_to_take(TopicId)
+  | who_is_in_room
   | current_session
   | who_came(ClassId, Date)
   | log_page(Date?)
@@ -41,6 +42,7 @@ fn ask(user: User, db: State, now: Now, asked: StaffQuery) {
     :register => _ = register.tonight(user, db, now)
     :catch_up(id) => _ = side_room.catch_up(user, db, now, id)
     :group_to_take(id) => _ = side_room.group(user, db, now, id)
+    :who_is_in_room => _ = side_room.who_is_in(user, db, now)
     :current_session => _ = side_room.current(user, db, now)
     :who_came(id, evening) => _ = teaching.who_came(user, db, id, evening)
     :log_page(date) => _ = logbook.page(user, db, now, date)

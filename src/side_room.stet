@@ -87,6 +87,10 @@ export query group(user: User, db: State, now: Now, topic_id: TopicId) -> GroupT
   }
 }
 
+export query who_is_in(user: User, db: State, now: Now) -> List<LearnerId> {
+  occupancy.in_room(db, access.staff_pass(user, :volunteer), now).map(it => it.id)
+}
+
 // `waiting` has the people who could be added, if there are seats for them.
 pub data CurrentSession { shown: OpenSession, attendees: List<Attendee>, waiting: List<Candidate> }
 

@@ -118,3 +118,37 @@ test "a forgotten session keeps nobody out of the next evening's lesson" with sc
     expect marked_on(tab) == [] and ticks_on(tab) == ["Amina Yusuf"]
   })
 }
+
+test "a register that hasn't heard of the session yet doesn't get its people ticked"
+    with scenarios, test_tabs {
+  at_sample_center(center => {
+    tab = form_for(center, "Ash")
+    tab.click("Cancel")  // What the server told this form mustn't be used for the next.
+    _ = center.start_session("Dividing", dividing_group)
+    expect marked_on(tab) == []
+    tab.click("Log a lesson")
+    expect ticks_on(tab) == rest_of_ash
+  })
+}
+
+test "tonight's lesson can't be saved until the server has said who is in the side room"
+    with scenarios, test_tabs {
+  at_sample_center(center => {
+    tab = register_for(center, "Ash")
+    tab.set_network(:offline)
+    _ = center.start_session("Dividing", dividing_group)
+    before = center.log_size()
+    tab.click("Log a lesson")
+    tab.click("Olena Bondar")
+    tab.click("Hung Tran")
+    wait(each(1s, 2m))
+    expect tab.is_disabled(css("dialog .primary"))
+    expect tab.has_text(css("dialog"), "Checking who is in the side room…")
+    tab.press_in("Evening", "enter")
+
+    tab.set_network(:ok)
+    wait(1m)
+    expect ticks_on(tab) == ["Carlos Mendes", "Denise Carter", "Olena Bondar"]
+    expect center.log_size() == before and not tab.is_disabled("Log for 3 people")
+  })
+}

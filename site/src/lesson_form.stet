@@ -7,6 +7,7 @@ import widgets/toasts
 import ../../src/course { TopicId }
 import ../../src/register { Register, RegisterRow, Sheet }
 import ../../src/roll { ClassId, LearnerId }
+import ../../src/side_room
 import ../../src/teaching
 import ./forms { DialogButtons, Field, LearnerPicker, LearnerTick }
 
@@ -24,6 +25,11 @@ pub view LessonDialog(sheet: Sheet, tonight: Register, on.close) {
   var ticked_for: Date? = tonight.evening
   live is_ready = @evening is not none and @ticked_for == @evening
 
+  // The register may be out of date. So this has the ticks that came from it, until the server has
+  // said which of those people are in the side room.
+  var unconfirmed = who_is_in_class(sheet)
+  live may_save = @is_ready and @unconfirmed.is_empty()
+
   // The register has tonight's people. FindWhoCame fetches any other evening's.
   task tick_afresh {
     restart on @evening
@@ -34,6 +40,8 @@ pub view LessonDialog(sheet: Sheet, tonight: Register, on.close) {
     } else {
       ([], none)
     }
+
+    @unconfirmed = @ticked
   }
 
   // Someone who is moved meanwhile shows under their new class, and one who is withdrawn drops out.
@@ -42,7 +50,7 @@ pub view LessonDialog(sheet: Sheet, tonight: Register, on.close) {
   <dialog.Dialog aria-label="Lesson" on.close={on.close()}>
     <form
       on.submit={
-        if not @is_ready { return }
+        if not @may_save { return }
         taught = @topic_id else return
         _ = await Server.teaching.log_lesson(sheet.id, taught, @learner_ids, @evening)
         toasts.show("The lesson is logged.", kind: :success)
@@ -79,6 +87,14 @@ pub view LessonDialog(sheet: Sheet, tonight: Register, on.close) {
               "The ticks come from {source} on {locale.date(shown, :full)}."
             }
           }
+          if not @unconfirmed.is_empty() {
+            <CheckSideRoom
+              on.find={
+                @ticked.retain(id => not (value.has(id) and @unconfirmed.has(id)))
+                @unconfirmed = []
+              }
+            />
+          }
         </small>
         <div class="ticks">
           for row in sheet.rows {
@@ -99,7 +115,7 @@ pub view LessonDialog(sheet: Sheet, tonight: Register, on.close) {
       </fieldset>
       <DialogButtons
         submit="Log for {@learner_ids.size.with_noun("person", "people")}"
-        is_ready={@is_ready}
+        is_ready={@may_save}
         on.cancel={on.close()}
       />
     </form>
@@ -130,4 +146,17 @@ view FindWhoCame(class_id: ClassId, evening: Date, on.find: List<LearnerId>) {
 
   "Finding who came on {locale.date(evening, :full)}…"
   if @came.failure is some(refusal) { " {refusal.message}" }
+}
+
+view CheckSideRoom(on.find: List<LearnerId>) {
+  live inside = Server.side_room.who_is_in()
+
+  task report {
+    restart on @inside
+
+    if @inside is some(ids) { on.find(ids) }
+  }
+
+  " Checking who is in the side room…"
+  if @inside.failure is some(refusal) { " {refusal.message}" }
 }
