@@ -8,9 +8,10 @@ import ./helpers { at_center }
 import ./learners
 import ./model { people }
 import ./model_replies
-import ./model_steps { Lesson, Pick, Play, Step }
+import ./model_room
+import ./model_steps { Lesson, Pick, Play, RoomStep, Step }
 import ./register
-import ./side_room
+import ./side_room { CurrentSession }
 
 // Asking for every record and every catch-up would be slow, so they take turns.
 fn expect_agreement(play: Play, turn: Int) {
@@ -24,6 +25,23 @@ fn expect_agreement(play: Play, turn: Int) {
     == model_replies.record_of(model, person)
   expect staff.send(Server.side_room.catch_up(center.topic[title])).candidates
     == model_replies.candidates(model, center, title)
+  expect_room_agreement(play, title)
+}
+
+fn expect_room_agreement(play: Play, title: Str) {
+  Play { center, model } = play
+  staff = center.tina
+  group = staff.send(Server.side_room.group(center.topic[title]))
+  expect group.queue.map(it => it.name) == model_room.queue(model, title)
+  expect group.first_picks == center.ids(model_room.first_picks(model, title))
+  expect staff.send(Server.side_room.who_is_in()) == center.ids(model_room.in_room(model))
+
+  current = staff.send(Server.side_room.current())
+  expect (current is none) == (model.room.open is none)
+  CurrentSession { shown, attendees, waiting } = current else return
+  expect attendees.sorted_by(it => it.name) == model_replies.attendees(model, center)
+  expect waiting.map(it => it.name) == model.group(shown.title)
+    .filter(it => shown.is_running and not model_room.in_room(model).has(it))
 }
 
 test "the server matches the model after every step, and after a restart" (
@@ -87,6 +105,54 @@ test "the register and a record match the model, however movements are corrected
       for person in people[..2] {
         expect center.record_of(person) == model_replies.record_of(play.model, person)
       }
+    }
+  })
+}
+
+// The first test seldom has a session open. Each of these rounds begins by starting one, if it can.
+data Round { topic: Pick, steps: [(RoomStep, Upset); 3] }
+
+type Upset =
+  | arrive(person: Pick)
+  | leave(person: Pick)
+  | strike_out(fact: Pick)
+  | correct(fact: Pick, person: Pick?, is_flipped: Bool, minutes_ago: Pick?)
+  | enroll(person: Pick, class: Pick?)
+  | go_to_closing
+
+fn Round.all_steps(self) -> List<Step> {
+  var steps: List<Step> = [:room(:start(@topic % 3, none))]
+  for (change, upset) in @steps {
+    steps.push(:pass_minutes(1))
+    steps.push(match upset {
+      :arrive(person) => :arrive(person, true)
+      :leave(person) => :leave(person)
+      :strike_out(fact) => :strike_out(true, fact)
+      :correct(fact, person, is_flipped, ago) => :correct_move(fact, person, is_flipped, ago)
+      :enroll(person, class) => :enroll(person, class)
+      :go_to_closing => :go_to_closing
+    })
+
+    steps.push(:room(change))
+  }
+
+  steps
+}
+
+test "the side room matches the model, whoever comes and goes during a session" (rounds: [Round; 3])
+    with scenarios {
+  set_time_limit(10m)
+  at_center(center => {
+    var play = Play { center }
+    for person in reverse 0..5 { play.take_step(:arrive(person, false)) }
+    play.reach_mid_course()
+    for turn, step in rounds.flat_map(it => it.all_steps()) {
+      play.take_step(step)
+      expect_agreement(play, turn)
+
+      // Whatever the model says, nobody is in the side room who isn't in the building.
+      rows = center.tina.send(Server.register.tonight()).sheets.flat_map(it => it.rows)
+      expect rows.all(it => not it.is_in_side_room or it.whereabouts is :here(_))
     }
   })
 }

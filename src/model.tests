@@ -1,6 +1,7 @@
 // A slow, plain model of the center, written from SPEC.md and NOTES.md. It shares no code with the
 // server. It goes by names, and a correction edits a fact in place.
 import time { Date }
+import ./model_room { Room }
 
 pub const people: List<Text> = ["Ann", "Bo", "Cy", "Di", "Ed"]
 pub const class_names: List<Text> = ["Elm", "Oak"]
@@ -42,6 +43,7 @@ pub data Model {
   facts: List<Fact> = [],
   former: List<Fact> = [],  // what each fact said before it was corrected
   entry_count: Int = 0,
+  room: Room = Room {},
 }
 
 pub fn Model.titles(self) -> List<Text> { @course.map(it => it.title) }

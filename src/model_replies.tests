@@ -7,8 +7,11 @@ import ./gap_map { ClassColumns, Column, GapMap, Lamp }
 import ./gaps { Gap, Status }
 import ./helpers { Center }
 import ./model { Fact, Happening, Model, class_names, people }
+import ./model_room
+import ./occupancy { Attendee, Occupant, OpenSession }
 import ./record { Record, RecordTopic }
-import ./register { ClassTopic, Register, RegisterRow, Sheet, Whereabouts }
+import ./register { ClassTopic, Register, RegisterRow, Sheet, VisitTimes, Whereabouts }
+import ./seating { SessionId }
 import ./side_room { Candidate }
 import ./suggestions { ClassShare, Suggestion }
 
@@ -52,7 +55,7 @@ pub fn board_of(model: Model, center: Center) -> Board {
     closed_gaps: people.sum(person => model.titles().count(it => model.closed_tonight(person, it))),
     suggestions: model.ranking().map(title => suggestion(model, center, title)),
     map: GapMap { titles: model.titles(), classes: columns.filter(it => it.columns.size > 0) },
-    session: none,
+    session: open_session(model, center),
   }
 }
 
@@ -113,8 +116,8 @@ pub fn register_of(model: Model, center: Center) -> Register {
       name,
       whereabouts: whereabouts(model, name),
       gaps: gaps_of(model, center, name),
-      is_in_side_room: false,
-      earlier_visits: [],
+      is_in_side_room: model_room.in_room(model).has(name),
+      earlier_visits: earlier_visits(model, name),
     }),
     topics: model.titles().map(title => ClassTopic {
       id: center.topic[title],
@@ -163,6 +166,44 @@ pub fn candidates(model: Model, center: Center, title: Str) -> List<Candidate> {
     place: place_of(model, name) else never,
     is_here: model.is_here(name),
     groundwork: missed(model, name).filter(it => model.depends_on(title, it)),
+  })
+}
+
+fn open_session(model: Model, center: Center) -> OpenSession? {
+  booking = try model.room.open
+  OpenSession {
+    id: SessionId(booking.id),
+    topic_id: center.topic[booking.title],
+    title: booking.title,
+    starter: "tina",
+    evening: booking.date,
+    started_at: time_at(booking.minute),
+    is_running: booking.date == model.date,
+    seats: model.room.seats,
+    occupants: model_room.in_room(model).map(name => Occupant { id: center.learner[name], name }),
+  }
+}
+
+fn earlier_visits(model: Model, person: Str) -> List<VisitTimes> {
+  var bookings = copy model.room.ended
+  if model.room.open is some(booking) { bookings.push(booking) }
+  spells = bookings.filter(it => it.date == model.date).flat_map(it => it.spells)
+  spells
+    .filter(it => it.person == person and it.until is not none)
+    .map(it => VisitTimes { from: time_at(it.from), until: time_at(it.until else never) })
+}
+
+pub fn attendees(model: Model, center: Center) -> List<Attendee> {
+  model_room.listed(model).map(name => Attendee {
+    id: center.learner[name],
+    name,
+    whereabouts: if model_room.in_room(model).has(name) {
+      :in_room
+    } else if model_room.went_home(model, name) {
+      :went_home
+    } else {
+      :taken_out
+    },
   })
 }
 

@@ -9,8 +9,11 @@ import ./corrections { MovementFacts, TeachingFacts }
 import ./course { Title }
 import ./helpers { Center }
 import ./model { Enrollment, Fact, Happening, Model, Move, Session, Subject, class_names, people }
+import ./model_room { Booking }
 import ./register
 import ./roll { PersonName }
+import ./seating { Seats, SessionId }
+import ./sessions
 import ./teaching
 import ./topics { ListedTopic, TopicDetails }
 
@@ -34,6 +37,16 @@ pub type Step =
   | remove_topic(topic: Pick)
   | pass_minutes(Pick)
   | go_to_closing
+  | room(RoomStep)
+
+// With no people, a session starts or finishes with its form's own ticks.
+pub type RoomStep =
+  | start(topic: Pick, people: [Pick; 2]?)
+  | add(person: Pick)
+  | send_back(person: Pick)
+  | finish(people: [Pick; 2]?)
+  | cancel
+  | set_seats(Pick)
 
 fn pick<T: Copy + Owned>(choices: [T], which: Pick) -> T { choices[which % choices.size] }
 
@@ -57,6 +70,11 @@ pub fn Play.take_step(edit self, step: Step) {
     :remove_topic(topic) => @remove_topic(pick(titles, topic))
     :pass_minutes(count) => @pass(count)
     :go_to_closing => @pass(max(23 * 60 + 58 - @model.minute, 2))  // A second passes midnight.
+    :room(change) => @change_room(change)
+  }
+
+  for person in model_room.in_room(@model) {
+    if not @model.is_here(person) { model_room.unseat(edit @model, person) }
   }
 }
 
@@ -142,6 +160,62 @@ fn Play.plan(edit self, class: Str, title: Str) {
   call = Server.teaching.choose_next_lesson(@center.class[class], @center.topic[title])
   is_allowed = not @model.has_covered(class, title)
   if attempt(is_allowed, () => @center.tina.send(call)) { @model.plans[class] = title }
+}
+
+// ## The side room
+
+// While the room is free, each call names the session that ended last.
+fn Play.change_room(edit self, step: RoomStep) {
+  id = SessionId(@model.room.open?.id else @model.room.ended.last()?.id else 0)
+  match step {
+    :start(topic, chosen) => @start_session(pick(@model.titles(), topic), chosen.map(it => names_of(it)))
+    :add(person) => @add_to_session(id, pick(people, person))
+    :send_back(person) => @send_back(id, pick(people, person))
+    :finish(chosen) => @finish_session(id, chosen.map(it => names_of(it)))
+    :cancel => if attempt(@model.room.open is not none, () => @center.tina.send(Server.sessions.cancel(id))) {
+      model_room.end(edit @model)
+    }
+    :set_seats(count) => {
+      @model.room.seats = count % 4 + 1
+      @center.set_seats(Seats.of(@model.room.seats) else never)
+    }
+  }
+}
+
+fn names_of(picks: [Pick]) -> List<Text> { picks.map(it => pick(people, it)) }
+
+fn Play.start_session(edit self, title: Str, chosen: List<Text>?) {
+  group = chosen else model_room.first_picks(@model, title)
+  is_allowed = @model.room.open is none and group.size > 0 and model_room.may_take(@model, title, group)
+  if not attempt(is_allowed, () => @center.start_session(title, group)) { return }
+
+  id = Int((@center.session() else never).id)
+  @model.room.open = Booking { id, title, date: @model.date, minute: @model.minute }
+  for person in group { model_room.seat(edit @model, person) }
+}
+
+fn Play.add_to_session(edit self, id: SessionId, person: Str) {
+  is_allowed = @model.room.open is some(booking)
+    and booking.date == @model.date
+    and model_room.may_take(@model, booking.title, [person])
+  if attempt(is_allowed, () => @center.add_to(id, person)) { model_room.seat(edit @model, person) }
+}
+
+fn Play.send_back(edit self, id: SessionId, person: Str) {
+  is_allowed = model_room.in_room(@model).has(person)
+  if attempt(is_allowed, () => @center.send_back(id, person)) { model_room.unseat(edit @model, person) }
+}
+
+fn Play.finish_session(edit self, id: SessionId, chosen: List<Text>?) {
+  listed = model_room.listed(@model)
+  group = chosen
+    else listed.filter(it => model_room.in_room(@model).has(it) or model_room.went_home(@model, it))
+  taught = listed.filter(it => group.has(it))
+  if not attempt(group.size > 0 and taught.size == group.size, () => @center.finish(id, group)) { return }
+
+  Booking { title, date, .. } = copy (@model.room.open else never)
+  @add_fact(date, :session(Session { class: none, title, people: taught }))
+  model_room.end(edit @model)
 }
 
 // ## Corrections
