@@ -231,7 +231,8 @@ pub fn running_session(db: State, pass: StaffPass, now: Moment) -> Session? {
 // Returns all of tonight's, whether they're open, finished or cancelled, with the oldest first.
 pub fn sessions_tonight(db: State, pass: StaffPass, now: Moment) -> List<Session> {
   clock = db.clock()
-  var found = db.ended_sessions.all().under(clock.evening_of(now)).values().map(it => open(it, pass.reader))
+  var found =
+    db.ended_sessions.all().under(clock.evening_of(now)).values().map(it => open(it, pass.reader))
   if open_session(db, pass) is some(session) { found.push(session) }
   found.filter(it => it.is_tonights(clock, now))
 }

@@ -1,4 +1,4 @@
-import calls { Edit }
+import calls { Edit, Seen }
 import time
 import server/access_test { Customer }
 import server/scenarios { TestClient, anonymous }
@@ -12,10 +12,13 @@ import ./learners { LearnerDetails }
 import ./main { play }
 import ./people { invited }
 import ./register
+import ./roll { LearnerId }
 import ./sample
+import ./seating { SessionId }
 import ./teaching
 import ./time_zone
 import ./topics { TopicDetails }
+import ./sessions
 
 // This fails if a learner can see or change what's another's, or if anyone can use what's only for
 // a higher role. It finds each export by itself.
@@ -63,6 +66,27 @@ test "a learner can't tell whether a classmate came, or what they were taught" w
   })
 }
 
+test "a learner can't tell whether there's a session, even one that they're in" with scenarios {
+  set_time_limit(10m)
+  two_worlds.run(play, worlds => {
+    center = small_center()
+    center.start_evening()
+    bo = center.sign_in("Bo")
+    group = center.ids(["Bo", "Ed"])
+    _ = worlds.secretly_either(
+      owner: center.tina,
+      outsiders: [bo, anonymous()],
+      () => center.tina.post_call(Server.sessions.start(center.topic["Division"], group)),
+      () => {
+        id = center.start_session("Money", ["Ann"])
+        center.tina.post_call(Server.sessions.cancel(id))
+      },
+    )
+
+    for outsider in [bo, anonymous()] { try_setup_calls(outsider) }
+  })
+}
+
 test "a learner can't tell why an entry was taken from them, or who has it now" with scenarios {
   set_time_limit(10m)
   two_worlds.run(play, worlds => {
@@ -95,10 +119,18 @@ fn moved(center: Center, name: Str, direction: Direction) -> MovementFacts {
   }
 }
 
-// The tests above can't make up arguments for these two by themselves.
+// The tests above can't make up arguments for these by themselves.
 fn try_setup_calls(outsider: TestClient) {
   expect outsider.send(Server.sample.load(false)) fails _
   expect outsider.send(Server.time_zone.update(Edit.of("UTC", "Asia/Tokyo"))) fails _
+
+  // In the small center these are Division and Bo, and the first session's id.
+  (topic, learner, id) = (TopicId(2), LearnerId(8), SessionId(13))
+  expect outsider.send(Server.sessions.start(topic, [learner])) fails _
+  expect outsider.send(Server.sessions.add(id, learner)) fails _
+  expect outsider.send(Server.sessions.send_back(id, learner)) fails _
+  expect outsider.send(Server.sessions.finish(id, [learner])) fails _
+  expect outsider.send(Server.sessions.cancel(id)) fails _
 }
 
 // Each role is refused everything but these, so a route that's added later is tested too.
@@ -154,6 +186,8 @@ fn set_up_users(name: Str) -> Customer {
   (tutor, _) = invited("tutor-{name}", :tutor)
   (volunteer, _) = invited("volunteer-{name}", :volunteer)
   (leaver, leaver_id) = invited("left-{name}", :tutor)
+  add_and_remove_topic(admin)
+  run_sessions(admin, name)
   Customer {
     people: [learner],
     staff: [copy admin, copy tutor, copy volunteer],
@@ -183,4 +217,32 @@ fn learner_with_history(admin: TestClient, name: Str) -> TestClient {
   _ = admin.send(Server.teaching.log_lesson(class_id, topic_ids[0], [id]))
   _ = admin.send(Server.teaching.log_catch_up(topic_ids[1], [id]))
   invite_learner(admin, id, name)
+}
+
+// Without these calls to copy, the test guesses at other topics' ids.
+fn add_and_remove_topic(admin: TestClient) {
+  ids = admin.send(Server.topics.list()).map(it => it.id)
+  spare = admin.send(Server.topics.add(TopicDetails { title: "Spare", needs: ids[..2] }))
+  admin.send(Server.topics.move(spare, ids[2]))
+  admin.send(Server.topics.remove(Seen.of(admin.send(Server.topics.list())[2])))
+}
+
+// The learner misses a lesson, and goes to the side room for it. Each of these calls only works
+// once, so they have to come last in the set-up.
+fn run_sessions(admin: TestClient, name: Str) {
+  learner =
+    copy (admin.send(Server.learners.list()).first_where(it => it.details.name == name) else never)
+  (id, class_id) = (learner.id, learner.details.class_id else never)
+  topic_id = admin.send(Server.topics.list())[2].id
+  classmate =
+    admin.send(Server.learners.add(LearnerDetails { name: "{name}'s classmate", class_id }))
+  _ = admin.send(Server.teaching.log_lesson(class_id, topic_id, [classmate]))
+  _ = admin.send(Server.register.arrive(id, true))
+
+  admin.send(Server.sessions.cancel(admin.send(Server.sessions.start(topic_id, [id]))))
+  session = admin.send(Server.sessions.start(topic_id, [id]))
+  admin.send(Server.sessions.send_back(session, id))
+  admin.send(Server.sessions.add(session, id))
+  catch_up = admin.send(Server.sessions.finish(session, [id]))
+  _ = admin.send(Server.corrections.strike_out(catch_up, "A slip"))
 }

@@ -1,10 +1,12 @@
 import calls { Edit }
 import tasks
 import server/scenarios { kill, wait }
-import ./helpers { Center, at, at_sample_center, dividing_group, monday }
+import ./helpers { Center, at, at_sample_center, dividing_group, invite_learner, monday }
 import ./people { invited }
 import ./sign_ins
 import ./time_zone
+import ./account
+import ./side_room
 
 test "a session shows its topic, its starter and its people, and changes nothing else"
     with scenarios {
@@ -198,5 +200,29 @@ test "putting the time zone right doesn't leave anyone in the side room tomorrow
     wait(23h)
     center.arrive(["Amina Yusuf"])
     expect center.in_room() == [] and center.session()?.is_running == false
+  })
+}
+
+test "a learner can't ask about a session, or do anything to one" with scenarios {
+  at_sample_center(center => {
+    amina = invite_learner(center.admin, center.learner["Amina Yusuf"], "Amina")
+    (dividing, ids) = (center.topic["Dividing"], center.ids(dividing_group))
+    expect amina.send(Server.sessions.start(dividing, ids)) fails e and e.kind is :forbidden
+
+    record = amina.send(Server.account.my_record())
+    id = center.start_session("Dividing", dividing_group[..3])
+    replies = [
+      amina.post_call(Server.side_room.current()),
+      amina.post_call(Server.side_room.who_is_in()),
+      amina.post_call(Server.side_room.group(dividing)),
+      amina.post_call(Server.sessions.add(id, ids[3])),
+      amina.post_call(Server.sessions.send_back(id, ids[0])),
+      amina.post_call(Server.sessions.finish(id, ids[..1])),
+      amina.post_call(Server.sessions.cancel(id)),
+    ]
+
+    expect replies.all(it => it.contains("That's only for the center's staff."))
+    expect center.in_room() == dividing_group[..3]
+    expect amina.send(Server.account.my_record()) == record
   })
 }

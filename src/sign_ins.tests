@@ -24,7 +24,18 @@ test "an invited learner sees their own gaps go, and nothing of anyone else"
     expect becomes_true(5s, () => tab.texts(css(".to-catch-up strong")) == ["Money"])
     expect tab.is_visible("Caught up on Division") and not tab.screen().contains("Ed")
 
-    tab.visit(each("/board", "/display", "/register", "/side-room", "/log", "/log/1", "/learners"))
+    tab.visit(
+      each(
+        "/board",
+        "/display",
+        "/register",
+        "/side-room",
+        "/side-room/1/start",
+        "/log",
+        "/log/1",
+        "/learners",
+      )
+    )
     expect tab.is_visible("That's only for the center's staff.")
   })
 }
