@@ -37,6 +37,28 @@ def check_board(user):
     assert [group["size"] for group in board["suggestions"]] == [CLASSES] * TOPICS
 
 
+def check_full_room(user, classes):
+    """A new topic is missed by nearly everyone, and 30 of them go to the side room for it."""
+    topic = user.call("topics/add", details={"title": "Missed", "needs": []})
+    for class_id, members in classes:
+        user.call("teaching/log_lesson", class_id=class_id, topic_id=topic, learner_ids=members[:1])
+    user.call("seats/update", change={"was": 6, "now": 30})
+    picks = timed(user, "side_room/group", topic_id=topic)["first_picks"]
+    assert picks == [member for _, members in classes for member in members[1:]][:30]
+
+    session = timed(user, "sessions/start", topic_id=topic, learner_ids=picks)
+    timed(user, "sessions/send_back", id=session, learner_id=picks[0])
+    timed(user, "sessions/add", id=session, learner_id=picks[0])
+    timed(user, "register/leave", id=picks[1])
+    assert len(timed(user, "side_room/who_is_in")) == 29
+    assert len(timed(user, "board/tonight")["session"]["occupants"]) == 29
+    rows = [row for sheet in timed(user, "register/tonight")["sheets"] for row in sheet["rows"]]
+    assert sum(row["is_in_side_room"] for row in rows) == 29
+    assert len(timed(user, "side_room/current")["attendees"]) == 30
+    timed(user, "sessions/finish", id=session, learner_ids=picks)
+    assert user.call("board/tonight")["closed_gaps"] == 30
+
+
 def check_going_home(user, classes):
     for _, members in classes:
         for member in members:
@@ -61,4 +83,5 @@ with running_server() as coordinator:
     coordinator.call("topics/add", details={"title": "Last", "needs": course[-1:]})
     classes = [add_class(coordinator, f"Class {number}", course) for number in range(CLASSES)]
     check_board(coordinator)
+    check_full_room(coordinator, classes)
     check_going_home(coordinator, classes)
