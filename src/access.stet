@@ -18,7 +18,7 @@ import ./whole_log
 
 // Shows that the caller works at the center. Only this module can make one, so an export can't read
 // the center's records without asking.
-pub check StaffPass { user_id: Text, rank: Int, reader: Reader }
+pub check StaffPass { user_id: Text, rank: Int, reader: Reader } where reader.owner == state.center
 
 // Refuses anyone whose role is below `least`, and every learner.
 pub fn staff_pass(user: User, least: Role) -> StaffPass {
@@ -219,11 +219,20 @@ pub fn progress(db: State, pass: StaffPass) -> Progress {
 // ## The side room
 
 pub fn open_session(db: State, pass: StaffPass) -> Session? {
+  claim result == db.session() and (result is none) == (db.open_session is none)
+
   open(try db.open_session, pass.reader)
 }
 
 // Returns the open session, unless its evening is over.
 pub fn running_session(db: State, pass: StaffPass, now: Moment) -> Session? {
+  claim result
+    == if db.session() is some(it) and it.is_tonights(db.clock(), now) {
+      db.session()
+    } else {
+      none
+    }
+
   session = try open_session(db, pass)
   if session.is_tonights(db.clock(), now) { session } else { none }
 }
@@ -239,6 +248,9 @@ pub fn sessions_tonight(db: State, pass: StaffPass, now: Moment) -> List<Session
 
 // The id says which session the caller was looking at, so that they can't change a later one.
 pub fn session_to_change(db: State, pass: StaffPass, id: SessionId) -> Session {
+  claim succeeds == (db.session()?.id == id)
+  claim if succeeds { db.session() == result }
+
   if open_session(db, pass) is some(session) and session.id == id { return session }
   fail calls.invalid("That session has already ended.")
 }

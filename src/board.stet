@@ -49,6 +49,8 @@ fn Board.new(db: State, pass: StaffPass, now: Moment) -> Board {
     every it in result.suggestions { calls_nobody_in_vain(db, now, it) }
   }
 
+  claim if db.is_valid() { occupancy.shows_nobody_absent(db, now, result.session) }
+
   clock = db.clock()
   evening = clock.evening_of(now)
   (classes, learners) = (access.classes(db, pass), access.learners(db, pass))

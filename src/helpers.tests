@@ -152,7 +152,9 @@ pub fn Center.set_seats(self, count: Seats) {
 }
 
 // In the sample, these are here and have missed Dividing.
-pub const dividing_group: List<Text> = ["Amina Yusuf", "Kofi Mensah", "Grace Okafor", "Farid Rahimi"]
+pub const dividing_group: List<Text> = [
+  "Amina Yusuf", "Kofi Mensah", "Grace Okafor", "Farid Rahimi",
+]
 
 pub fn Center.start_session(self, topic: Str, names: [Text]) -> SessionId {
   @tina.send(Server.sessions.start(@topic[topic], @ids(names)))

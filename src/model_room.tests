@@ -44,7 +44,9 @@ pub fn end(edit model: Model) {
 pub fn queue(model: Model, title: Str) -> List<Text> {
   by_arrival = model.group(title).sorted_by(person => {
     first = model.moves(person, model.date)[0]
-    number = model.facts.first_where(it => not it.is_struck and it.date == model.date and it.what == :move(first))?.number
+    number = model.facts.first_where(
+      it => not it.is_struck and it.date == model.date and it.what == :move(first)
+    )?.number
     (first.minute, first.turn, number else never)
   })
 
@@ -55,7 +57,8 @@ pub fn queue(model: Model, title: Str) -> List<Text> {
 pub fn first_picks(model: Model, title: Str) -> List<Text> {
   var picks = List<Text>()
   for person in queue(model, title) {
-    is_ready = not model.titles().any(it => model.depends_on(title, it) and model.has_gap(person, it))
+    is_ready =
+      not model.titles().any(it => model.depends_on(title, it) and model.has_gap(person, it))
     if is_ready and picks.size < model.room.seats { picks.push(person) }
   }
 
@@ -65,7 +68,9 @@ pub fn first_picks(model: Model, title: Str) -> List<Text> {
 // Returns those whom Finish lists, in the order of their names.
 pub fn listed(model: Model) -> List<Text> {
   booking = model.room.open else return []
-  people.filter(person => model.class_of.has(person) and booking.spells.any(it => it.person == person))
+  people.filter(
+    person => model.class_of.has(person) and booking.spells.any(it => it.person == person)
+  )
 }
 
 pub fn went_home(model: Model, person: Str) -> Bool {

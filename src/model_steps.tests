@@ -168,11 +168,15 @@ fn Play.plan(edit self, class: Str, title: Str) {
 fn Play.change_room(edit self, step: RoomStep) {
   id = SessionId(@model.room.open?.id else @model.room.ended.last()?.id else 0)
   match step {
-    :start(topic, chosen) => @start_session(pick(@model.titles(), topic), chosen.map(it => names_of(it)))
+    :start(topic, chosen) =>
+      @start_session(pick(@model.titles(), topic), chosen.map(it => names_of(it)))
     :add(person) => @add_to_session(id, pick(people, person))
     :send_back(person) => @send_back(id, pick(people, person))
     :finish(chosen) => @finish_session(id, chosen.map(it => names_of(it)))
-    :cancel => if attempt(@model.room.open is not none, () => @center.tina.send(Server.sessions.cancel(id))) {
+    :cancel => if attempt(
+      @model.room.open is not none,
+      () => @center.tina.send(Server.sessions.cancel(id)),
+    ) {
       model_room.end(edit @model)
     }
     :set_seats(count) => {
@@ -186,7 +190,8 @@ fn names_of(picks: [Pick]) -> List<Text> { picks.map(it => pick(people, it)) }
 
 fn Play.start_session(edit self, title: Str, chosen: List<Text>?) {
   group = chosen else model_room.first_picks(@model, title)
-  is_allowed = @model.room.open is none and group.size > 0 and model_room.may_take(@model, title, group)
+  is_allowed =
+    @model.room.open is none and group.size > 0 and model_room.may_take(@model, title, group)
   if not attempt(is_allowed, () => @center.start_session(title, group)) { return }
 
   id = Int((@center.session() else never).id)
@@ -203,7 +208,9 @@ fn Play.add_to_session(edit self, id: SessionId, person: Str) {
 
 fn Play.send_back(edit self, id: SessionId, person: Str) {
   is_allowed = model_room.in_room(@model).has(person)
-  if attempt(is_allowed, () => @center.send_back(id, person)) { model_room.unseat(edit @model, person) }
+  if attempt(is_allowed, () => @center.send_back(id, person)) {
+    model_room.unseat(edit @model, person)
+  }
 }
 
 fn Play.finish_session(edit self, id: SessionId, chosen: List<Text>?) {
@@ -211,7 +218,9 @@ fn Play.finish_session(edit self, id: SessionId, chosen: List<Text>?) {
   group = chosen
     else listed.filter(it => model_room.in_room(@model).has(it) or model_room.went_home(@model, it))
   taught = listed.filter(it => group.has(it))
-  if not attempt(group.size > 0 and taught.size == group.size, () => @center.finish(id, group)) { return }
+  if not attempt(group.size > 0 and taught.size == group.size, () => @center.finish(id, group)) {
+    return
+  }
 
   Booking { title, date, .. } = copy (@model.room.open else never)
   @add_fact(date, :session(Session { class: none, title, people: taught }))

@@ -8,9 +8,32 @@ import ./presence
 import ./roll { Learner, LearnerId }
 import ./seating { Session, SessionId }
 import ./state { State }
+import ./whole_log
 
 // Returns them in the order that they took their seats.
 pub fn in_room(db: State, pass: StaffPass, now: Moment) -> List<Learner> {
+  // Nobody is in the side room who isn't in the building.
+  claim if db.is_valid() {
+    every it in result { whole_log.is_in_building(db, now, it.id) }
+  }
+
+  // Each has a seat in a session of tonight's, and nobody with one is left out while they're here.
+  claim every it in result {
+    db.session() is some(held)
+      and held.evening == db.clock().evening_of(now)
+      and held.has_seat(it.id)
+  }
+
+  claim if db.is_valid() and db.session() is some(held) and held.is_tonights(db.clock(), now) {
+    every it: Learner {
+      if held.has_seat(it.id)
+          and whole_log.is_enrolled(db, it)
+          and whole_log.has_arrived_since_leaving(db, now, it.id) {
+        result.has(it)
+      }
+    }
+  }
+
   session = access.running_session(db, pass, now) else return []
   here = board.who_is_here(db, pass, now, access.learners(db, pass))
   session.seated().filter_map(id => here.first_where(it => it.id == id))
@@ -31,7 +54,14 @@ pub data OpenSession {
   occupants: List<Occupant>,
 }
 
+pub spec fn shows_nobody_absent(db: State, now: Moment, session: OpenSession?) -> Bool {
+  shown = session else return true
+  every it in shown.occupants { whole_log.is_in_building(db, now, it.id) }
+}
+
 pub fn open_session(db: State, pass: StaffPass, now: Moment) -> OpenSession? {
+  claim if db.is_valid() { shows_nobody_absent(db, now, result) }
+
   session = try access.open_session(db, pass)
   clock = db.clock()
   OpenSession {

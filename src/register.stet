@@ -12,6 +12,7 @@ import ./presence
 import ./roll { ClassId, LearnerId }
 import ./seating { Visit }
 import ./state { State }
+import ./whole_log
 
 pub type Whereabouts = not_arrived | here(since: TimeOfDay) | left(at: TimeOfDay)
 
@@ -32,6 +33,14 @@ pub data Sheet { key id: ClassId, name: Text, rows: List<RegisterRow>, topics: L
 pub data Register { evening: Date, sheets: List<Sheet> }
 
 export query tonight(user: User, db: State, now: Now) -> Register {
+  claim if succeeds and db.is_valid() {
+    every sheet in result.sheets {
+      every row in sheet.rows {
+        if row.is_in_side_room { whole_log.is_in_building(db, now, row.id) }
+      }
+    }
+  }
+
   pass = access.staff_pass(user, :volunteer)
   clock = db.clock()
   evening = clock.evening_of(now)

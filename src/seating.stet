@@ -9,7 +9,12 @@ pub type Seats = Int where 1 <= it <= 30, "Enter a number from 1 to 30."
 pub type SessionId = distinct Int
 
 // One spell in the room. Someone who is sent back and then added again has two.
-pub data Visit { learner_id: LearnerId, from: Moment, until: Moment? = none, ended_by_leaving: Bool = false }
+pub data Visit {
+  learner_id: LearnerId,
+  from: Moment,
+  until: Moment? = none,
+  ended_by_leaving: Bool = false,
+}
 
 pub data Session {
   id: SessionId,
@@ -26,7 +31,13 @@ pub fn Session.is_tonights(self, clock: CenterClock, now: Moment) -> Bool {
   @evening == clock.evening_of(now) and clock.evening_of(@started_at) == @evening
 }
 
+pub spec fn Session.has_seat(self, id: LearnerId) -> Bool {
+  any visit in @visits { visit.learner_id == id and visit.until is none }
+}
+
 pub fn Session.seated(self) -> List<LearnerId> {
+  claim every id: LearnerId { result.has(id) == @has_seat(id) }
+
   @visits.filter(it => it.until is none).map(it => it.learner_id)
 }
 
@@ -35,11 +46,17 @@ pub fn Session.seat(edit self, ids: [LearnerId], now: Moment) {
 }
 
 pub fn Session.unseat(edit self, id: LearnerId, now: Moment, has_left: Bool = false) {
+  claim identical(self, Session { ..old self, visits: @visits })
+
   for edit visit in @visits {
     if visit.learner_id == id and visit.until is none {
       (visit.until, visit.ended_by_leaving) = (now, has_left)
     }
   }
+}
+
+pub fn Session.unseat_all(edit self, now: Moment) {
+  for id in @seated() { @unseat(id, now) }
 }
 
 // For someone who isn't in the room now. `evening` has the movements that still count.

@@ -11,6 +11,7 @@ import ./roll { LearnerId }
 import ./seating { Session, SessionId }
 import ./state { State }
 import ./teaching
+import ./whole_log
 
 export mutation start(
   user: User,
@@ -19,6 +20,20 @@ export mutation start(
   topic_id: TopicId,
   learner_ids: List<LearnerId>,
 ) -> SessionId {
+  claim identical(db.log, old db.log)
+  claim if succeeds {
+    (old db).open_session is none
+      and 1 <= learner_ids.size <= db.seats
+      and db.session() is some(it)
+      and it.id == result
+      and it.topic_id == topic_id
+      and it.visits.map(visit => visit.learner_id) == learner_ids
+  }
+
+  claim if succeeds and (old db).is_valid() {
+    every id in learner_ids { may_be_taken(old db, tx.now, id, topic_id) }
+  }
+
   pass = access.staff_pass(user, :volunteer)
   if access.open_session(db, pass) is some(other) {
     title = access.title_of(db, pass, other)
@@ -37,6 +52,13 @@ export mutation start(
 }
 
 export mutation add(user: User, edit db: State, edit tx: Tx, id: SessionId, learner_id: LearnerId) {
+  claim changes_only_its_people(old db, db)
+  claim if succeeds and (old db).is_valid() {
+    (old db).session() is some(it)
+      and it.id == id
+      and may_be_taken(old db, tx.now, learner_id, it.topic_id)
+  }
+
   pass = access.staff_pass(user, :volunteer)
   var session = access.session_to_change(db, pass, id)
   if not session.is_tonights(db.clock(), tx.now) {
@@ -52,7 +74,23 @@ export mutation add(user: User, edit db: State, edit tx: Tx, id: SessionId, lear
   db.put_session(session)
 }
 
+// In particular, the log is as it was, so no gap closes.
+spec fn changes_only_its_people(before: State, after: State) -> Bool {
+  after.differs_only_in_session(before) and after.session()?.id == before.session()?.id
+}
+
+spec fn may_be_taken(db: State, now: Moment, id: LearnerId, topic_id: TopicId) -> Bool {
+  whole_log.is_in_building(db, now, id)
+    and db.learner_at(id) is some(learner)
+    and whole_log.has_gap(db, learner, topic_id)
+}
+
 fn check_can_take(db: State, pass: StaffPass, now: Moment, topic_id: TopicId, ids: [LearnerId]) {
+  claim if succeeds { ids.size <= db.seats }
+  claim if succeeds and db.is_valid() {
+    every id in ids { may_be_taken(db, now, id, topic_id) }
+  }
+
   if Set.of(ids).size < ids.size { fail calls.invalid("Someone is listed twice.") }
 
   (topic, progress) = (access.topic(db, pass, topic_id), access.progress(db, pass))
@@ -79,6 +117,9 @@ export mutation send_back(
   id: SessionId,
   learner_id: LearnerId,
 ) {
+  claim changes_only_its_people(old db, db)
+  claim if succeeds { (old db).session()?.id == id }
+
   pass = access.staff_pass(user, :volunteer)
   var session = access.session_to_change(db, pass, id)
   learner = access.learner(db, pass, learner_id)
@@ -93,6 +134,8 @@ export mutation send_back(
 // Takes the seat of anyone who is no longer here. That's saved, and not worked out afresh, so that
 // coming back doesn't restore it.
 pub fn free_lost_seats(edit db: State, pass: StaffPass, now: Moment) {
+  claim changes_only_its_people(old db, db)
+
   var session = access.running_session(db, pass, now) else return
   staying = occupancy.in_room(db, pass, now).map(it => it.id)
   for id in session.seated().filter(it => not staying.has(it)) {
@@ -110,6 +153,21 @@ export mutation finish(
   id: SessionId,
   learner_ids: List<LearnerId>,
 ) -> Int {
+  // It ends the session that was open, and logs just this one catch-up.
+  claim if succeeds {
+    (old db).session() is some(held)
+      and held.id == id
+      and db.open_session is none
+      and (old db).log.row(result) is none
+      and db.log.differs_only_at(old db.log, result)
+      and db.entry_at(result) is some(added)
+      and added.evening == held.evening
+      and added.author_id == tx.user_id
+      and added.logged_at == tx.now
+      and added.event
+        == :teaching(Teaching { topic_id: held.topic_id, class_id: none, learner_ids })
+  }
+
   pass = access.staff_pass(user, :volunteer)
   session = access.session_to_change(db, pass, id)
   listed = occupancy.attendees(db, pass, tx.now, session).map(it => it.id)
@@ -125,6 +183,9 @@ export mutation finish(
 }
 
 export mutation cancel(user: User, edit db: State, edit tx: Tx, id: SessionId) {
+  claim identical(db.log, old db.log)
+  claim if succeeds { (old db).session()?.id == id and db.open_session is none }
+
   session = access.session_to_change(db, access.staff_pass(user, :volunteer), id)
   db.end_session(session, tx.now)
 }

@@ -95,6 +95,8 @@ export query who_is_in(user: User, db: State, now: Now) -> List<LearnerId> {
 pub data CurrentSession { shown: OpenSession, attendees: List<Attendee>, waiting: List<Candidate> }
 
 export query current(user: User, db: State, now: Now) -> CurrentSession? {
+  claim if succeeds and db.is_valid() { occupancy.shows_nobody_absent(db, now, result?.shown) }
+
   pass = access.staff_pass(user, :volunteer)
   session = try access.open_session(db, pass)
   waiting = candidates(db, pass, now, session.topic_id)

@@ -106,7 +106,7 @@ pub fn State.put_session(edit self, session: Session) { @open_session = Private(
 
 // Frees the room. The session is kept for the times that each person was in it.
 pub fn State.end_session(edit self, take session: Session, now: Moment) {
-  for id in session.seated() { session.unseat(id, now) }
+  session.unseat_all(now)
   @ended_sessions.insert((session.evening, session.id), Private(center, session))
   @open_session = none
 }
@@ -124,6 +124,8 @@ pub fn State.append(
     and added.evening == evening
     and added.event == event
     and added.correction == correction
+    and added.author_id == tx.user_id
+    and added.logged_at == tx.now
   claim (old self).log.row(result) is none and @log.differs_only_at(old @log, result)
 
   number = @log.size() + 1

@@ -10,6 +10,14 @@ pub spec fn State.entry_at(self, number: Int) -> Entry? {
   (try @log.row(number)).read(private_rows.read_as(center))
 }
 
+pub spec fn State.session(self) -> Session? {
+  (try @open_session).read(private_rows.read_as(center))
+}
+
+pub spec fn State.differs_only_in_session(self, other: State) -> Bool {
+  identical(self, State { ..other, open_session: @open_session })
+}
+
 pub spec fn State.is_valid(self) -> Bool {
   @has_valid_course() and @has_valid_learners() and @has_valid_log()
 }

@@ -102,6 +102,10 @@ pub spec fn are_here(db: State, now: Moment, here: [Learner]) -> Bool {
     }
 }
 
+pub spec fn is_in_building(db: State, now: Moment, id: LearnerId) -> Bool {
+  db.learner_at(id)?.class_id is not none and has_not_left_since_arriving(db, now, id)
+}
+
 pub spec fn is_enrolled(db: State, learner: Learner) -> Bool {
   has_learner(db, learner) and learner.class_id is not none
 }

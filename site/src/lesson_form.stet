@@ -123,7 +123,9 @@ pub view LessonDialog(sheet: Sheet, tonight: Register, on.close) {
 }
 
 fn who_is_in_class(sheet: Sheet) -> List<LearnerId> {
-  sheet.rows.filter(row => row.whereabouts is :here(_) and not row.is_in_side_room).map(row => row.id)
+  sheet.rows
+    .filter(row => row.whereabouts is :here(_) and not row.is_in_side_room)
+    .map(row => row.id)
 }
 
 view SideRoomNote(row: RegisterRow) {

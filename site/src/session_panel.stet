@@ -42,7 +42,9 @@ pub view SessionPanel(current: CurrentSession) {
       <button on.click={await cancel()}>"Cancel the session"</button>
     </div>
   </section>
-  if @is_finishing { <FinishDialog current={current} on.close={@is_finishing = false}/> }
+  if @is_finishing {
+    <FinishDialog current={current} on.close={@is_finishing = false}/>
+  }
 }
 
 pub fn running_topic(session: OpenSession?) -> TopicId? {
@@ -60,7 +62,9 @@ pub view StartedBy(session: OpenSession) {
 
 view Occupants(session: OpenSession) {
   <div class="occupants">
-    <h3>"In the room: {session.occupants.size}, with {session.seats.with_noun("seat", "seats")}"</h3>
+    <h3>
+      "In the room: {session.occupants.size}, with {session.seats.with_noun("seat", "seats")}"
+    </h3>
     if session.occupants.is_empty() { <p class="muted">"Nobody is in the room."</p> }
     <ul class="list">
       for person in session.occupants {

@@ -23,9 +23,13 @@ view StartScreen(topic_id: TopicId) at "/side-room/{topic_id}/start" in Screen {
     }
   >
     if @group.open_title is some(title) {
-      <p class="alert warning">"The side room isn't free until {title} is finished or cancelled."</p>
+      <p class="alert warning">
+        "The side room isn't free until {title} is finished or cancelled."
+      </p>
     }
-    if @group.queue.is_empty() { <p class="empty">"Nobody in the building has missed this."</p> }
+    if @group.queue.is_empty() {
+      <p class="empty">"Nobody in the building has missed this."</p>
+    }
     <Candidates legend="Who are you taking?" people={@group.queue} ticked={edit @ticked}/>
     <small class="muted">
       "The room has {@group.seats.with_noun("seat", "seats")}. "
