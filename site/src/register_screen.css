@@ -2,3 +2,4 @@
 .door { display: flex; gap: .5rem }
 .door button { min-height: 2.75rem }
 .door button:disabled { opacity: .3 }
+.room-mark { margin-bottom: .25rem }

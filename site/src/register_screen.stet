@@ -77,7 +77,7 @@ view LearnerRow(row: RegisterRow, may_log: Bool) {
         }
       </small>
       if row.is_in_side_room {
-        <span class="badges"><span class="badge in-room">"In the side room"</span></span>
+        <span class="badges room-mark"><span class="badge in-room">"In the side room"</span></span>
       }
       <GapBadges gaps={row.gaps}/>
     </div>
