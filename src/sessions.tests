@@ -194,9 +194,11 @@ test "putting the time zone right doesn't leave anyone in the side room tomorrow
   at_sample_center(center => {
     wait(6h)  // It's 7 on Monday evening in Chicago, but Tuesday in UTC.
     center.arrive(["Amina Yusuf"])
-    _ = center.start_session("Dividing", ["Amina Yusuf"])
+    id = center.start_session("Dividing", ["Amina Yusuf"])
     _ = center.admin.send(Server.time_zone.update(Edit.of("UTC", "America/Chicago")))
     expect center.in_room() == []
+    expect center.finish(id, ["Amina Yusuf"]) fails e
+      and e.message == "That evening hasn't come yet."
     wait(23h)
     center.arrive(["Amina Yusuf"])
     expect center.in_room() == [] and center.session()?.is_running == false
@@ -224,5 +226,17 @@ test "a learner can't ask about a session, or do anything to one" with scenarios
     expect replies.all(it => it.contains("That's only for the center's staff."))
     expect center.in_room() == dividing_group[..3]
     expect amina.send(Server.account.my_record()) == record
+  })
+}
+
+test "someone whose arrival a new time zone puts in last night loses their seat" with scenarios {
+  at_sample_center(center => {
+    wait(6h)  // It's still Monday in Chicago.
+    center.arrive(["Amina Yusuf"])
+    wait(9h)
+    _ = center.start_session("Dividing", ["Amina Yusuf"])
+    _ = center.admin.send(Server.time_zone.update(Edit.of("UTC", "America/Chicago")))
+    center.arrive(["Amina Yusuf"])
+    expect center.in_room() == [] and center.session()?.is_running == true
   })
 }

@@ -196,3 +196,12 @@ test "an ended session stays ended" {
   expect who_may(db => db.put_session(session(4))).is_empty()  // This id would be given out again.
   expect who_may(db => db.ended_sessions.remove((tonight, SessionId(1)))).is_empty()
 }
+
+test "an open session isn't replaced by another" {
+  var before = small_center(), tx = saved_state.fake_tx("ann", new_year, Role.coordinator.rank())
+  before.put_session(session(2))
+  var after = copy before
+  after.put_session(session(after.new_id()))
+  saved_state.run_rules(before, after, edit tx)
+  expect tx.broken_rule is not none
+}
