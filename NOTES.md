@@ -1,7 +1,7 @@
 # Notes
 
 ## Open questions for the owner
-- **Should Finish tick someone whose Left was pressed by mistake and undone?** They lose their seat at once, and the undo doesn't give it back. The log no longer says that they went home, so Finish lists them unticked, as it does someone whose arrival was struck out. They can be added again, or ticked by hand.
+- **Should a dismissal's Undo take back a departure that someone has corrected since?** It leaves that one as it was corrected, since a tutor who says that Rosa really left at 19:20 knows that she has gone. It can still be struck out in the log.
 
 ## Rules that always hold
 Who may see and do what. A tutor may also do all that a volunteer may, and a coordinator all that a tutor may.
@@ -11,7 +11,7 @@ Who may see and do what. A tutor may also do all that a volunteer may, and a coo
 | A visitor | Sign in, or ask for a link to reset a password. Nobody joins without an invitation |
 | A learner | See their own attendance and gaps, and nothing about any other learner or about a side-room session |
 | A volunteer | See the board, the log and the learners. Start, change, finish or cancel any side-room session. Log catch-ups, and correct their own |
-| A tutor | Log arrivals, departures and lessons for any class, correct any entry, and choose a class's next lesson |
+| A tutor | Log arrivals, departures and lessons for any class, dismiss any class and undo that, correct any entry, and choose a class's next lesson |
 | A coordinator | Change the course, the classes, the learners, the side room's seats and the time zone. See email addresses, invite people and give roles |
 
 - A learner has a gap exactly when their class has covered a topic and no entry shows them receiving it.
@@ -24,6 +24,9 @@ Who may see and do what. A tutor may also do all that a volunteer may, and a coo
 - Tonight's lesson form never ticks, by itself, anyone who is in the side room as its ticks are set.
 - There's never more than one open session, and nobody is shown in the side room who isn't in the building.
 - A session closes no gap until it's finished, and logs at most one catch-up.
+- A dismissal logs out nobody who is in the side room, in another class, or not named in its question.
+- A dismissal is saved whole or not at all.
+- Neither dismissing a class nor undoing that gives anyone a gap, or closes one.
 - A departure alone never makes a record say Came.
 - Correcting only a time never puts someone who has left back in the building.
 - No entry is ever changed or removed. A correction is a new entry, the original stays visible, and only the correction counts.
@@ -64,14 +67,22 @@ Who may see and do what. A tutor may also do all that a volunteer may, and a coo
 - Each of the three ways to begin sets the time zone to that of the coordinator's device. A center that has a topic, a class or a learner is in use, and keeps its zone. A coordinator who goes straight to Setup stays on UTC, with its warning.
 - The sample can only be loaded into an empty center. Its entries are in the coordinator's name, and stay for good.
 
+### Dismissing a class
+- "Dismiss the class" asks first. Its question names everyone in the class who is here and not in the side room, and says who is staying there. Both lists are set as it opens. With nobody to log out, the button is disabled.
+- The question warns while no lesson of that class counts for tonight. A catch-up isn't one, and nor is sitting in on another class's lesson. The warning doesn't stop a dismissal.
+- Confirming logs an ordinary departure for each person named, all at one time and in the tutor's name. It skips anyone who is by then not here, in another class or in the side room. It's refused if that leaves nobody, or if the evening on which the question was opened is over.
+- For the rest of the evening, the class's register tells all the staff when it was last dismissed, and whether that was undone. Until it's undone, any tutor is offered Undo, which is refused for an older dismissal, one that's already undone, or another evening's.
+- Undo strikes out each of the dismissal's departures that nobody has corrected, with the reason "The dismissal was undone". That includes those of people who have since come back, moved or withdrawn. It leaves any other departure, so someone who has been logged out again stays out.
+- A dismissal keeps its date if the time zone is changed. If that gives tonight another date, it's no longer shown and can't be undone.
+
 ### The side room
 - A session has one topic, and starts with at least one person, from a group on the side-room screen or the board. The wall display only shows it. While one is open, even an unfinished one, starting another is refused with its topic.
 - Only someone who is here, with a gap for the topic, can be taken or added, and only while there's a seat for them. The room has 6 seats, or the 1 to 30 that a coordinator sets. Lowering the number turns nobody out.
 - The form that starts a session ticks people until the seats are full: first those whose next lesson needs the topic, and within each kind by their first arrival tonight. It skips anyone with a gap for a prerequisite, however far back, and says why. They can still be ticked, or added later.
-- The board, the wall display and the side-room screen show the topic, who started it and when, and who is in the room. The register marks those people "In the side room". The board marks the topic so too, and doesn't say "Teach next" of it. The ranking, the lamps, the figures and the records don't change.
+- The board, the wall display and the side-room screen show the topic, who started it and when, and who is in the room. The register marks those people "In the side room". The board marks the topic so too, and doesn't say "Teach next" of it. In that topic's group, the board and the wall display mark "Waiting" each person who isn't in the room. The ranking, the lamps, the figures and the records don't change.
 - Whoever stops being here, by leaving, a correction or withdrawal, loses their seat at once, and coming back doesn't restore it. Someone whose gap closes stays, and an empty session stays open.
 - Tonight's lesson form says who is in the side room, and the tutor can still tick them. It asks the server who they are as it sets its ticks, and can't be saved until it has heard. Beside anyone who was there earlier tonight, even in a cancelled session, it gives the times of each visit. A visit ends when the seat is lost, and correcting the log doesn't move those times.
-- Finish lists everyone who has been in the session, unless they're now withdrawn, and takes nobody else. It ticks those in the room, and those who went home from it, whom it marks. Of several visits, the last decides. It logs one ordinary catch-up, in the finisher's name and for the session's evening, and needs at least one person.
+- Finish lists everyone who has been in the session, unless they're now withdrawn, and takes nobody else. It ticks those in the room, and those who went home from it, whom it marks. Someone whose Left was undone is listed unticked, even if they go home later. Of several visits, the last decides. It logs one ordinary catch-up, in the finisher's name and for the session's evening, and needs at least one person.
 - The ticks of the lesson form, the start form and Finish are set as each opens. Someone who enters or leaves the room after that keeps their tick as it was.
 - Cancel asks first, and logs nothing. A session that has ended can't be changed, finished or cancelled, and correcting its catch-up doesn't reopen it.
 - Once its evening is over, a session has nobody in the room and takes nobody. It shows as unfinished, with its date, and the board treats its topic like any other. Those who still had a seat count as having gone home from it.
