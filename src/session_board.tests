@@ -1,9 +1,9 @@
 // What the board and the wall display show of a session.
-import test_tabs { css }
+import test_tabs { BrowserTab, css }
 import server/scenarios { becomes_true, kill, start, wait }
 import ./board { figures_on, ranking_on }
 import ./gap_map { lamps_on }
-import ./helpers { at_center, at_sample_center, dividing_group }
+import ./helpers { at_center, at_sample_center, dividing_group, ticks_on, unticked_on }
 import ./people { invited }
 
 test "a session shows on everyone's board as it starts, after a restart, and until it's finished"
@@ -80,5 +80,44 @@ test "at midnight a forgotten session turns to unfinished, with its date"
     expect becomes_true(5s, () => ranking_on(tab) == ["Dividing", "Time and timetables"])
     expect tab.is_visible("Started by tina at 7:00 PM on Monday, March 1, 2027")
     expect tab.count(css(".session li")) == 0 and not tab.is_visible("In the side room")
+    expect waiting_on(tab) == []
+  })
+}
+
+fn waiting_on(tab: BrowserTab) -> List<Text> {
+  tab.texts(css(".member")).filter_map(it => it.strip_suffix(" Waiting").map(name => Text(name)))
+}
+
+test "those of the running group who aren't in the room are marked Waiting"
+    with scenarios, test_tabs {
+  at_sample_center(center => {
+    tab = center.admin.open_tab(each("/board", "/display"))
+    expect waiting_on(tab) == []
+
+    // Grace and Farid are in other groups too, where they aren't marked.
+    id = center.start_session("Dividing", ["Amina Yusuf", "Kofi Mensah"])
+    expect becomes_true(5s, () => waiting_on(tab) == ["Grace Okafor", "Farid Rahimi"])
+    expect tab.count(css(".top .waiting")) == 2
+    center.add_to(id, "Grace Okafor")
+    expect becomes_true(5s, () => waiting_on(tab) == ["Farid Rahimi"])
+
+    phone = center.tina.open_tab("/register")
+    phone.click("Amina Yusuf left")
+    phone.click("Undo")
+    expect becomes_true(5s, () => waiting_on(tab) == ["Amina Yusuf", "Farid Rahimi"])
+    phone.visit("/side-room")
+    phone.click("Finish")
+    expect ticks_on(phone) == ["Kofi Mensah", "Grace Okafor"]
+    expect unticked_on(phone) == ["Amina Yusuf"]
+  })
+}
+
+test "a running group that's lower down the board is marked too" with scenarios, test_tabs {
+  at_sample_center(center => {
+    _ = center.start_session("Fractions", ["Bilal Hussain"])
+    tab = center.admin.open_tab(each("/board", "/display"))
+    expect tab.texts(css(".queue .names"))[0]
+      == "Bilal Hussain, Grace Okafor Waiting, Rosa Delgado Waiting"
+    expect waiting_on(tab) == ["Grace Okafor", "Rosa Delgado"]
   })
 }

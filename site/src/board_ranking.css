@@ -7,6 +7,14 @@ li { margin: 0 }
 .why { display: inline-flex; align-items: center; gap: .3em; color: var(--light); font-weight: 600 }
 .why :global(svg) { width: 1em; height: 1em }
 .size { color: var(--light) }
+.waiting {
+  padding: .05em .5em;
+  border: 1px solid var(--room-color);
+  border-radius: 1em;
+  color: var(--room-color);
+  font-size: .75em;
+  font-weight: 500;
+}
 .take { flex: none; justify-self: start }
 
 .top {

@@ -1,14 +1,14 @@
 // The board's ranking: the most useful group in full, and then the ones that follow it.
 import icons { Icon }
-import ../../src/course { TopicId }
+import ../../src/occupancy { OpenSession }
 import ../../src/suggestions { Suggestion }
+import ./session_panel { running_topic }
 
 // Nobody scrolls a screen on the wall, so the queue stops at what fits.
 const queue_length = 5
 
-// `running` is the topic that's being taught in the side room.
-pub view TopSuggestion(top: Suggestion, running: TopicId?, may_take: Bool) {
-  live is_running = top.topic_id == running
+pub view TopSuggestion(top: Suggestion, session: OpenSession?, may_take: Bool) {
+  live is_running = top.topic_id == running_topic(session)
 
   <section
     class="board-panel top"
@@ -38,7 +38,7 @@ pub view TopSuggestion(top: Suggestion, running: TopicId?, may_take: Bool) {
         <div class="share">
           <h3>"{share.name}, {share.room}"</h3>
           <ul>
-            for name in share.names { <li>{name}</li> }
+            for name in share.names { <li><Member name={name} group={top} session={session}/></li> }
           </ul>
           if share.needed_for is some(lesson) { <p>"Needed for {lesson}"</p> }
         </div>
@@ -46,6 +46,18 @@ pub view TopSuggestion(top: Suggestion, running: TopicId?, may_take: Bool) {
     </div>
     if may_take and not @is_running { <TakeLink group={top}>"Take this group"</TakeLink> }
   </section>
+}
+
+// No two learners share a name, so that's enough to tell who is in the room.
+view Member(name: Str, group: Suggestion, session: OpenSession?) {
+  live is_waiting = group.topic_id == running_topic(session)
+    and session is some(held)
+    and not held.occupants.any(it => it.name == name)
+
+  <span class="member">
+    {name}
+    if @is_waiting { " " <small class="waiting">"Waiting"</small> }
+  </span>
 }
 
 view TakeLink(group: Suggestion, children: view()) {
@@ -58,7 +70,8 @@ view TakeLink(group: Suggestion, children: view()) {
   </a>
 }
 
-pub view Queue(rest: [Suggestion], running: TopicId?, may_take: Bool) {
+pub view Queue(rest: [Suggestion], session: OpenSession?, may_take: Bool) {
+  live running = running_topic(session)
   live shown = rest[..min(rest.size, queue_length)]
 
   <section class="board-panel queue">
@@ -69,15 +82,20 @@ pub view Queue(rest: [Suggestion], running: TopicId?, may_take: Bool) {
           <span class="place">"{place + 2}"</span>
           <div>
             <strong class="topic">{next.title}</strong>
-            if next.topic_id == running {
+            if next.topic_id == @running {
               <span class="why in-room"><Icon name={icons.door_open}/>"In the side room"</span>
             }
             if next.is_urgent {
               <span class="why"><Icon name={icons.zap}/>"Needed next"</span>
             }
-            <p class="names">{next.shares.flat_map(share => share.names).join(", ")}</p>
+            <p class="names">
+              for at, name in next.shares.flat_map(share => share.names) key at {
+                if at > 0 { ", " }
+                <Member name={name} group={next} session={session}/>
+              }
+            </p>
           </div>
-          if may_take and next.topic_id != running { <TakeLink group={next}>"Take"</TakeLink> }
+          if may_take and next.topic_id != @running { <TakeLink group={next}>"Take"</TakeLink> }
           <strong class="size">"{next.size}"</strong>
         </li>
       }

@@ -6,7 +6,7 @@ import ../../src/occupancy { OpenSession }
 import ./board_ranking { Queue, TopSuggestion }
 import ./lamp_grid { LampGrid }
 import ./layout { Layout, Shell }
-import ./session_panel { StartedBy, running_topic, state_of }
+import ./session_panel { StartedBy, state_of }
 
 view BoardScreen() at "/board" in Shell {
   live tonight = await Server.board.tonight()
@@ -35,8 +35,6 @@ view WallDisplay() at "/display" in Layout {
 }
 
 view ControlRoom(tonight: Board, may_take: Bool, children: view()) {
-  live running = running_topic(tonight.session)
-
   <title>"Board"</title>
   <main class="control-room dark">
     <header>
@@ -58,8 +56,8 @@ view ControlRoom(tonight: Board, may_take: Bool, children: view()) {
     <div class="panels">
       <div class="ranking">
         if tonight.suggestions.first() is some(top) {
-          <TopSuggestion key={top.topic_id} top={top} running={@running} may_take={may_take}/>
-          <Queue rest={tonight.suggestions[1..]} running={@running} may_take={may_take}/>
+          <TopSuggestion key={top.topic_id} top={top} session={tonight.session} may_take={may_take}/>
+          <Queue rest={tonight.suggestions[1..]} session={tonight.session} may_take={may_take}/>
         } else if tonight.enrolled == 0 {
           <Quiet title="There are no learners yet">
             "The coordinator adds classes under Setup, and then people under Learners."
