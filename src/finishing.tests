@@ -75,6 +75,23 @@ test "only someone whose last visit ended by going home counts as having gone ho
   })
 }
 
+test "someone whose Left was undone isn't ticked, even if they go home later" with scenarios {
+  at_sample_center(center => {
+    _ = center.start_session("Dividing", dividing_group[..3])
+    for name in dividing_group[..3] { center.leave(name) }
+    for name in dividing_group[..2] { center.strike_out("{name} left") }
+    wait(30m)
+    center.leave("Amina Yusuf")
+    expect listed(center).last() == ("Kofi Mensah", :taken_out)
+    expect listed(center).has(("Amina Yusuf", :taken_out))
+
+    // Kofi and Grace did go home from it, though later than was first logged.
+    for name in dividing_group[..3] { center.correct_to("{name} left", name, :left, at(19, 5)) }
+    expect listed(center)
+      == [("Kofi Mensah", :went_home), ("Grace Okafor", :went_home), ("Amina Yusuf", :taken_out)]
+  })
+}
+
 test "a forgotten session doesn't tick someone whose arrival is struck out next day"
     with scenarios {
   at_sample_center(center => {

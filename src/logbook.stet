@@ -42,7 +42,7 @@ export query history(user: User, db: State, number: Int) -> EntryHistory {
   }
 }
 
-fn versions_of(db: State, pass: StaffPass, entry: Entry) -> List<Entry> {
+pub fn versions_of(db: State, pass: StaffPass, entry: Entry) -> List<Entry> {
   var versions: List<Entry> = [entry]
   while versions.first()?.replaces() is some(older) {
     versions.insert(0, access.entry(db, pass, older))

@@ -2,8 +2,17 @@
 import time { Date }
 import ./model { Model, people }
 
-// Times are minutes from midnight. `turn` orders its beginning among that minute's moves.
-pub data Spell { person: Text, from: Int, turn: Int, until: Int? = none, walked_out: Bool = false }
+// Times are minutes from midnight. `turn` orders its beginning among that minute's moves, and
+// `fact_count` is how many facts there were as it ended.
+pub data Spell {
+  person: Text,
+  from: Int,
+  turn: Int,
+  until: Int? = none,
+  walked_out: Bool = false,
+  fact_count: Int = 0,
+}
+
 pub data Booking { id: Int, title: Text, date: Date, minute: Int, spells: List<Spell> = [] }
 pub data Room { seats: Int = 6, open: Booking? = none, ended: List<Booking> = [] }
 
@@ -26,10 +35,11 @@ pub fn seat(edit model: Model, person: Str) {
 
 pub fn unseat(edit model: Model, person: Str) {
   (minute, walked_out) = (model.minute, model.last_moved_in(person) == false)
+  fact_count = model.facts.size
   if edit model.room.open is some(booking) {
     for edit spell in booking.spells {
       if spell.person == person and spell.until is none {
-        spell = Spell { ..spell, until: minute, walked_out }
+        spell = Spell { ..spell, until: minute, walked_out, fact_count }
       }
     }
   }
@@ -78,6 +88,9 @@ pub fn went_home(model: Model, person: Str) -> Bool {
   spell = booking.spells.last_where(it => it.person == person) else never
   moves = model.moves(person, booking.date)
   if spell.until is none { return booking.date != model.date and moves.size > 0 }
-  spell.walked_out
-    and moves.any(it => not it.is_arrival and (it.minute, it.turn) >= (spell.from, spell.turn))
+  spell.walked_out and model.facts[..spell.fact_count].any(fact => {
+    :move(it) = fact.what else return false
+    is_their_departure = it.person == person and not it.is_arrival and fact.date == booking.date
+    is_their_departure and model.counts(fact) and (it.minute, it.turn) >= (spell.from, spell.turn)
+  })
 }

@@ -4,6 +4,8 @@ import ./access { StaffPass }
 import ./account
 import ./board
 import ./course { TopicId }
+import ./entries { Entry }
+import ./logbook
 import ./presence
 import ./roll { Learner, LearnerId }
 import ./seating { Session, SessionId }
@@ -86,7 +88,8 @@ pub data Attendee { key id: LearnerId, name: Text, whereabouts: Whereabouts }
 // the room first.
 pub fn attendees(db: State, pass: StaffPass, now: Moment, session: Session) -> List<Attendee> {
   inside = in_room(db, pass, now)
-  movements = presence.movements(access.standing_on(db, pass, session.evening))
+  standing = access.standing_on(db, pass, session.evening)
+  movements = presence.movements(standing.filter(it => not is_after_visit(db, pass, session, it)))
   ids = Set.of(session.visits.map(it => it.learner_id)).into_list()
   enrolled = ids.map(id => access.learner(db, pass, id)).filter(it => it.class_id is not none)
   found = enrolled.map(learner => Attendee {
@@ -102,4 +105,12 @@ pub fn attendees(db: State, pass: StaffPass, now: Moment, session: Session) -> L
   })
 
   found.sorted_by(it => Int(it.whereabouts))
+}
+
+// Whether this is a departure that was first logged once its learner's last visit was over. Someone
+// whose Left was undone goes home later all the same, but not from the session.
+fn is_after_visit(db: State, pass: StaffPass, session: Session, entry: Entry) -> Bool {
+  :movement(moved) = entry.event else return false
+  ended = session.visits.last_where(it => it.learner_id == moved.learner_id)?.until else return false
+  moved.direction == :left and logbook.versions_of(db, pass, entry)[0].logged_at > ended
 }
