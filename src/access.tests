@@ -145,12 +145,14 @@ const for_volunteers = """
 
 const for_tutors = """
   {for_volunteers} /_calls/register/* /_calls/teaching/* /_calls/corrections/*
+  /_calls/dismissals/*
   """
 
 const staff_only: List<Text> = [
   "/_calls/board/*",
   "/_calls/classes/*",
   "/_calls/corrections/*",
+  "/_calls/dismissals/*",
   "/_calls/learners/*",
   "/_calls/logbook/*",
   "/_calls/people/*",

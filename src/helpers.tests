@@ -8,6 +8,7 @@ import ./board
 import ./classes { ClassDetails }
 import ./corrections { MovementFacts }
 import ./course { Title, TopicId }
+import ./dismissals
 import ./entries { Direction }
 import ./learners { LearnerDetails }
 import ./logbook
@@ -192,6 +193,34 @@ pub fn Center.finish(self, id: SessionId, names: [Text]) -> Int {
 }
 
 pub fn Center.log_size(self) -> Int { @tina.send(Server.logbook.page()).lines.size }
+
+// Returns what tonight's log says after its first `count` entries, oldest first.
+pub fn Center.logged_since(self, count: Int) -> List<Text> {
+  @tina.send(Server.logbook.page()).lines.reversed()[count..].map(it => it.what)
+}
+
+// Returns the people here, their open gaps, and the gaps closed tonight.
+pub fn Center.figures(self) -> (Int, Int, Int) {
+  shown = @tina.send(Server.board.tonight())
+  (shown.present, shown.open_gaps, shown.closed_gaps)
+}
+
+// These are each class's people who are here as the sample is loaded.
+pub const ash_here: List<Text> = [
+  "Amina Yusuf", "Carlos Mendes", "Denise Carter", "Hung Tran", "Kofi Mensah",
+]
+
+pub const elm_here: List<Text> = [
+  "Bilal Hussain", "Grace Okafor", "Lucia Romero", "Marcus Bell", "Nadia Haddad",
+]
+
+pub const oak_here: List<Text> = [
+  "Esther Moyo", "Farid Rahimi", "Priya Nair", "Rosa Delgado", "Sean Doyle", "Yvonne Clarke",
+]
+
+pub fn Center.dismiss(self, class: Str, names: [Text], evening: Date = monday) {
+  @tina.send(Server.dismissals.dismiss(@class[class], evening, @ids(names)))
+}
 
 // Returns the people here who have missed a topic, as the board lists them.
 pub fn Center.group(self, title: Str) -> List<Text> {

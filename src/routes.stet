@@ -6,6 +6,7 @@ import ./account_mail
 import ./board
 import ./classes
 import ./corrections
+import ./dismissals
 import ./learners
 import ./logbook
 import ./people
@@ -33,6 +34,7 @@ pub fn add(edit router: backend.Router) {
   board.add_routes(edit router)
   classes.add_routes(edit router)
   corrections.add_routes(edit router)
+  dismissals.add_routes(edit router)
   learners.add_routes(edit router)
   logbook.add_routes(edit router)
   people.add_routes(edit router)
