@@ -125,6 +125,10 @@ pub fn register_of(model: Model, center: Center) -> Register {
       is_covered: model.has_covered(class, title),
       is_next: model.next_lesson(class) == title,
     }),
+    has_lesson_tonight: model.facts.any(fact => {
+      :session(held) = fact.what else return false
+      held.class == class and fact.date == model.date and not fact.is_struck
+    }),
   })
 
   Register { evening: model.date, sheets }

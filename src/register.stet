@@ -29,7 +29,15 @@ pub data RegisterRow {
 }
 
 pub data ClassTopic { key id: TopicId, title: Text, is_covered: Bool, is_next: Bool }
-pub data Sheet { key id: ClassId, name: Text, rows: List<RegisterRow>, topics: List<ClassTopic> }
+
+pub data Sheet {
+  key id: ClassId,
+  name: Text,
+  rows: List<RegisterRow>,
+  topics: List<ClassTopic>,
+  has_lesson_tonight: Bool,
+}
+
 pub data Register { evening: Date, sheets: List<Sheet> }
 
 export query tonight(user: User, db: State, now: Now) -> Register {
@@ -49,6 +57,7 @@ export query tonight(user: User, db: State, now: Now) -> Register {
   progress = access.progress(db, pass)
   in_room = occupancy.in_room(db, pass, now)
   visits = access.sessions_tonight(db, pass, now).flat_map(it => it.visits)
+  logged = access.standing_on(db, pass, evening)
   sheets = access.classes(db, pass).map(class => Sheet {
     id: class.id,
     name: class.name,
@@ -61,6 +70,9 @@ export query tonight(user: User, db: State, now: Now) -> Register {
       earlier_visits: earlier_visits(clock, visits, learner.id),
     }),
     topics: class_topics(progress, class.id),
+    has_lesson_tonight: logged.any(
+      it => it.event is :teaching(taught) and taught.class_id == class.id
+    ),
   })
 
   Register { evening, sheets }

@@ -122,10 +122,12 @@ pub view LessonDialog(sheet: Sheet, tonight: Register, on.close) {
   </dialog.Dialog>
 }
 
+pub fn is_in_class(row: RegisterRow) -> Bool {
+  row.whereabouts is :here(_) and not row.is_in_side_room
+}
+
 fn who_is_in_class(sheet: Sheet) -> List<LearnerId> {
-  sheet.rows
-    .filter(row => row.whereabouts is :here(_) and not row.is_in_side_room)
-    .map(row => row.id)
+  sheet.rows.filter(row => is_in_class(row)).map(row => row.id)
 }
 
 view SideRoomNote(row: RegisterRow) {

@@ -8,6 +8,7 @@ import ../../src/account
 import ../../src/corrections
 import ../../src/register { RegisterRow, Sheet }
 import ../../src/roll { ClassId }
+import ./dismissal_bar { DismissalBar }
 import ./gap_badge { GapBadges }
 import ./layout { Screen }
 import ./lesson_panel { LessonPanel }
@@ -44,6 +45,7 @@ view RegisterScreen(edit class: ClassId? = none) at "/register" in Screen {
     </tabs.Tabs>
     <tabs.Panel id="classes" class="with-aside">
       <div>
+        <DismissalBar key={sheet.id} sheet={sheet} evening={@tonight.evening} may_log={@may_log}/>
         if sheet.rows.is_empty() { <p class="empty">"Nobody is in this class yet."</p> }
         <ul class="list">
           for row in sheet.rows {
