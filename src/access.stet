@@ -6,6 +6,7 @@ import extra/text_order
 import server/backend { Tx, User }
 import server/private_rows { Private, Reader }
 import ./course { Topic, TopicId }
+import ./dismissal { Dismissal, DismissalId }
 import ./entries { Entry, Movement }
 import ./gaps { Progress }
 import ./presence
@@ -214,6 +215,36 @@ pub fn progress(db: State, pass: StaffPass) -> Progress {
   claim if db.is_valid() { whole_log.is_progress(db, result) }
 
   db.progress_after(all_teaching(db, pass))
+}
+
+// ## Dismissals
+
+// Returns the class's last dismissal, unless its evening is over.
+pub fn dismissal_tonight(db: State, pass: StaffPass, now: Moment, class_id: ClassId) -> Dismissal? {
+  last = open(try db.dismissals.get(class_id), pass.reader)
+  if last.is_tonights(db.clock(), now) { last } else { none }
+}
+
+// The id says which dismissal the caller was looking at, so that they can't undo a later one.
+pub fn dismissal_to_undo(
+  db: State,
+  pass: StaffPass,
+  now: Moment,
+  class_id: ClassId,
+  id: DismissalId,
+) -> Dismissal {
+  name = class(db, pass, class_id).name
+  last = dismissal_tonight(db, pass, now, class_id)
+    else fail calls.invalid("That was another evening's dismissal, and can no longer be undone.")
+  if last.id != id {
+    fail calls.invalid("{name} has been dismissed again since then.")
+  }
+
+  if last.is_undone {
+    fail calls.invalid("That dismissal has already been undone.")
+  }
+
+  last
 }
 
 // ## The side room

@@ -6,13 +6,15 @@ import server/two_worlds
 import ./account { signed_in }
 import ./classes { ClassDetails }
 import ./corrections { MovementFacts }
+import ./dismissal { DismissalId }
+import ./dismissals
 import ./entries { Direction }
-import ./helpers { Center, invite_learner, small_center }
+import ./helpers { Center, invite_learner, monday, small_center }
 import ./learners { LearnerDetails }
 import ./main { play }
 import ./people { invited }
 import ./register
-import ./roll { LearnerId }
+import ./roll { ClassId, LearnerId }
 import ./sample
 import ./seating { SessionId }
 import ./teaching
@@ -131,6 +133,10 @@ fn try_setup_calls(outsider: TestClient) {
   expect outsider.send(Server.sessions.send_back(id, learner)) fails _
   expect outsider.send(Server.sessions.finish(id, [learner])) fails _
   expect outsider.send(Server.sessions.cancel(id)) fails _
+
+  elm = ClassId(6)
+  expect outsider.send(Server.dismissals.dismiss(elm, monday, [learner])) fails _
+  expect outsider.send(Server.dismissals.undo(elm, DismissalId(13))) fails _
 }
 
 // Each role is refused everything but these, so a route that's added later is tested too.
@@ -189,7 +195,7 @@ fn set_up_users(name: Str) -> Customer {
   (volunteer, _) = invited("volunteer-{name}", :volunteer)
   (leaver, leaver_id) = invited("left-{name}", :tutor)
   add_and_remove_topic(admin)
-  run_sessions(admin, name)
+  run_evening(admin, name)
   Customer {
     people: [learner],
     staff: [copy admin, copy tutor, copy volunteer],
@@ -229,9 +235,9 @@ fn add_and_remove_topic(admin: TestClient) {
   admin.send(Server.topics.remove(Seen.of(admin.send(Server.topics.list())[2])))
 }
 
-// The learner misses a lesson, and goes to the side room for it. Each of these calls only works
-// once, so they have to come last in the set-up.
-fn run_sessions(admin: TestClient, name: Str) {
+// The learner misses a lesson, goes to the side room for it, and is dismissed. Each of these calls
+// only works once, so they have to come last in the set-up.
+fn run_evening(admin: TestClient, name: Str) {
   learner =
     copy (admin.send(Server.learners.list()).first_where(it => it.details.name == name) else never)
   (id, class_id) = (learner.id, learner.details.class_id else never)
@@ -247,4 +253,7 @@ fn run_sessions(admin: TestClient, name: Str) {
   admin.send(Server.sessions.add(session, id))
   catch_up = admin.send(Server.sessions.finish(session, [id]))
   _ = admin.send(Server.corrections.strike_out(catch_up, "A slip"))
+
+  last = admin.send(Server.dismissals.dismiss(class_id, monday, [id]))
+  admin.send(Server.dismissals.undo(class_id, last))
 }

@@ -50,6 +50,7 @@ export mutation remove(user: User, edit db: State, seen: Seen<ListedClass>) {
 
   db.classes.remove(id)
   db.plans.remove(id)
+  db.dismissals.remove(id)
 }
 
 fn save(edit db: State, pass: access.StaffPass, id: ClassId, details: ClassDetails) {

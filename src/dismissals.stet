@@ -1,10 +1,11 @@
-// Logging a whole class out at once.
+// Logging a whole class out at once, and taking that back.
 import calls
 import time { Date }
 import server/backend { Tx, User }
 import ./access
 import ./board
-import ./entries { Movement }
+import ./dismissal { Dismissal, DismissalId }
+import ./entries { Correction, Movement }
 import ./occupancy
 import ./roll { ClassId, LearnerId }
 import ./state { State }
@@ -17,7 +18,7 @@ export mutation dismiss(
   class_id: ClassId,
   evening: Date,
   named: List<LearnerId>,
-) {
+) -> DismissalId {
   pass = access.staff_pass(user, :tutor)
   _ = access.class(db, pass, class_id)
   if evening != db.clock().evening_of(tx.now) {
@@ -31,8 +32,29 @@ export mutation dismiss(
     fail calls.invalid("Each of those people has left, changed class or gone to the side room.")
   }
 
+  var departures = List<Int>()
   for learner in leaving {
     moved = Movement { learner_id: learner.id, direction: :left, at: tx.now }
-    _ = db.append(tx, evening, :movement(moved))
+    departures.push(db.append(tx, evening, :movement(moved)))
   }
+
+  id = DismissalId(db.new_id())
+  db.put_dismissal(class_id, Dismissal { id, evening, at: tx.now, departures })
+  id
+}
+
+const undo_reason = "The dismissal was undone"
+
+export mutation undo(user: User, edit db: State, edit tx: Tx, class_id: ClassId, id: DismissalId) {
+  pass = access.staff_pass(user, :tutor)
+  last = access.dismissal_to_undo(db, pass, tx.now, class_id, id)
+
+  // A departure that someone has corrected no longer stands, and their correction is left alone.
+  standing = access.standing_on(db, pass, last.evening).filter(it => last.departures.has(it.number))
+  for entry in standing {
+    correction = Correction { replaces: entry.number, reason: undo_reason, is_strike_out: true }
+    _ = db.append(tx, entry.evening, entry.event, correction)
+  }
+
+  db.put_dismissal(class_id, Dismissal { ..last, is_undone: true })
 }

@@ -12,7 +12,7 @@ test "a dismissal logs an ordinary departure for each person, in the tutor's nam
   at_sample_center(center => {
     wait(30m)
     before = center.log_size()
-    center.dismiss("Oak", oak_here)
+    _ = center.dismiss("Oak", oak_here)
     expect center.logged_since(before) == oak_here.map(name => "{name} left")
     expect center.tina.send(Server.logbook.page()).lines[..6]
       .all(it => it.author == "tina" and it.time == at(19, 30) and it.may_correct)
@@ -28,7 +28,7 @@ test "it skips whoever isn't named, here, in the class and out of the side room"
     center.move("Olena Bondar", none)
     _ = center.start_session("Place value", ["Hung Tran"])
     before = center.log_size()
-    center.dismiss("Ash", ash_here + ["Amina Yusuf", "Olena Bondar", "Priya Nair"])
+    _ = center.dismiss("Ash", ash_here + ["Amina Yusuf", "Olena Bondar", "Priya Nair"])
     expect center.logged_since(before) == ["Amina Yusuf left", "Kofi Mensah left"]
     expect center.in_room() == ["Hung Tran"]
 
@@ -46,7 +46,7 @@ test "a seat in last night's unfinished session keeps nobody from being dismisse
     center.arrive(["Bo"])
     expect center.dismiss("Elm", ["Bo"]) fails e
       and e.message == "That was for another evening, so nobody has been logged out."
-    center.dismiss("Elm", ["Bo"], evening: monday.plus_days(1) else never)
+    _ = center.dismiss("Elm", ["Bo"], evening: monday.plus_days(1) else never)
     expect center.logged_since(0) == ["Bo arrived", "Bo left"]
   })
 }
@@ -94,8 +94,8 @@ test "a dismissal is saved whole, and once, even if the server crashes or its di
     same_call = center.tina.with_header("idempotency-key", "the-dismissal")
     dismissing = Server.dismissals.dismiss(center.class["Elm"], monday, center.ids(["Ann", "Bo"]))
     _ = simulate(() => same_call.post_call(dismissing))
-    logged = center.logged_since(9)
-    expect logged == [] or logged == ["Ann left", "Bo left"]
+    is_dismissed = center.sheet("Elm").dismissal is not none
+    expect center.logged_since(9) == if is_dismissed { ["Ann left", "Bo left"] } else { [] }
     _ = same_call.send(dismissing)
     expect center.logged_since(9) == ["Ann left", "Bo left"]
   })

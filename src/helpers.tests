@@ -8,6 +8,7 @@ import ./board
 import ./classes { ClassDetails }
 import ./corrections { MovementFacts }
 import ./course { Title, TopicId }
+import ./dismissal { DismissalId }
 import ./dismissals
 import ./entries { Direction }
 import ./learners { LearnerDetails }
@@ -16,7 +17,7 @@ import ./main { play }
 import ./occupancy { OpenSession }
 import ./people { invited }
 import ./record { Record }
-import ./register
+import ./register { Sheet }
 import ./roll { ClassId, ClassName, LearnerId, PersonName, Room }
 import ./sample
 import ./seating { Seats, SessionId }
@@ -218,8 +219,16 @@ pub const oak_here: List<Text> = [
   "Esther Moyo", "Farid Rahimi", "Priya Nair", "Rosa Delgado", "Sean Doyle", "Yvonne Clarke",
 ]
 
-pub fn Center.dismiss(self, class: Str, names: [Text], evening: Date = monday) {
+pub fn Center.dismiss(self, class: Str, names: [Text], evening: Date = monday) -> DismissalId {
   @tina.send(Server.dismissals.dismiss(@class[class], evening, @ids(names)))
+}
+
+pub fn Center.undo(self, class: Str, id: DismissalId) {
+  @tina.send(Server.dismissals.undo(@class[class], id))
+}
+
+pub fn Center.sheet(self, class: Str) -> Sheet {
+  @tina.send(Server.register.tonight()).sheets.first_where(it => it.name == class) else never
 }
 
 // Returns the people here who have missed a topic, as the board lists them.

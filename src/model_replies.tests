@@ -129,6 +129,7 @@ pub fn register_of(model: Model, center: Center) -> Register {
       :session(held) = fact.what else return false
       held.class == class and fact.date == model.date and not fact.is_struck
     }),
+    dismissal: none,
   })
 
   Register { evening: model.date, sheets }

@@ -5,6 +5,7 @@ import server/backend { Now, Tx, User }
 import ./access { StaffPass }
 import ./center_clock { CenterClock }
 import ./course { TopicId }
+import ./dismissal { DismissalId }
 import ./entries { Direction, Movement }
 import ./gaps { Gap, Progress }
 import ./occupancy
@@ -29,6 +30,7 @@ pub data RegisterRow {
 }
 
 pub data ClassTopic { key id: TopicId, title: Text, is_covered: Bool, is_next: Bool }
+pub data LastDismissal { id: DismissalId, at: TimeOfDay, is_undone: Bool }
 
 pub data Sheet {
   key id: ClassId,
@@ -36,6 +38,7 @@ pub data Sheet {
   rows: List<RegisterRow>,
   topics: List<ClassTopic>,
   has_lesson_tonight: Bool,
+  dismissal: LastDismissal?,
 }
 
 pub data Register { evening: Date, sheets: List<Sheet> }
@@ -73,6 +76,8 @@ export query tonight(user: User, db: State, now: Now) -> Register {
     has_lesson_tonight: logged.any(
       it => it.event is :teaching(taught) and taught.class_id == class.id
     ),
+    dismissal: access.dismissal_tonight(db, pass, now, class.id)
+      .map(it => LastDismissal { id: it.id, at: clock.time_of(it.at), is_undone: it.is_undone }),
   })
 
   Register { evening, sheets }

@@ -15,6 +15,7 @@ inline fn has_same_setup(before: State, after: State) -> Bool {
     last_id: _,
     open_session: _,
     ended_sessions: _,
+    dismissals: _,
   } = after
 
   zone_name == before.zone_name

@@ -11,6 +11,7 @@ import server/store
 import ./access
 import ./center_clock { CenterClock }
 import ./course { Topic, TopicId }
+import ./dismissal { Dismissal }
 import ./entries { Correction, Entry, Event }
 import ./gaps { Progress }
 import ./roles { Role }
@@ -72,6 +73,7 @@ pub type State {
   pub seats: Seats = 6,  // in the side room
   pub open_session: Private<Session>? = none,
   pub ended_sessions: store.Table<(Date, SessionId), Private<Session>> = store.Table(),
+  pub dismissals: store.Table<ClassId, Private<Dismissal>> = store.Table(),  // each class's last
 }
 
 pub fn State.clock(self) -> CenterClock { CenterClock(@zone_name) }
@@ -109,6 +111,10 @@ pub fn State.end_session(edit self, take session: Session, now: Moment) {
   session.unseat_all(now)
   @ended_sessions.insert((session.evening, session.id), Private(center, session))
   @open_session = none
+}
+
+pub fn State.put_dismissal(edit self, class_id: ClassId, last: Dismissal) {
+  @dismissals.put(class_id, Private(center, last))
 }
 
 // Adds an entry in the caller's name, and returns its number.
@@ -228,6 +234,11 @@ pub State is saved_state.Stored {
     same_plans = after.plans.all_changes(before.plans, (_, _, _) => false)
     kept_plans = tx.keeps_rule("only a tutor chooses a next lesson", is_tutor or same_plans)
     proved require kept_plans
+
+    same_dismissals = after.dismissals.all_changes(before.dismissals, (_, _, _) => false)
+    kept_dismissals =
+      tx.keeps_rule("only a tutor dismisses a class, or undoes that", is_tutor or same_dismissals)
+    proved require kept_dismissals
 
     nobody_removed = after.learners.all_changes(before.learners, (_, _, row) => row is not none)
     kept_learners = tx.keeps_rule("a learner is never removed", nobody_removed)

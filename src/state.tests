@@ -2,6 +2,7 @@
 // rule were weakened or removed.
 
 import ./course { topic }
+import ./dismissal { DismissalId }
 import ./entries { entry, moved, new_year, taught }
 import ./roll { Stay }
 
@@ -142,6 +143,11 @@ test "a correction replaces an earlier entry of the same kind" {
 
 test "only a tutor chooses a next lesson" {
   expect who_may(db => db.plans.put(oak.id, TopicId(2))) == [:tutor, :coordinator]
+}
+
+test "only a tutor dismisses a class, or undoes that" {
+  last = Dismissal { id: DismissalId(3), evening: tonight, at: new_year, departures: [] }
+  expect who_may(db => db.put_dismissal(elm.id, last)) == [:tutor, :coordinator]
 }
 
 test "a topic or a class that's in the log is never removed" {

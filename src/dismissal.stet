@@ -1,0 +1,20 @@
+// What's kept of a class's last dismissal, since the log doesn't say which departures were part of
+// one.
+import time { Date }
+import ./center_clock { CenterClock }
+
+pub type DismissalId = distinct Int
+
+pub data Dismissal {
+  id: DismissalId,
+  evening: Date,
+  at: Moment,
+  departures: List<Int>,  // the numbers of their entries
+  is_undone: Bool = false,
+}
+
+// A dismissal keeps the date that it was logged under, so if the time zone has changed since, one
+// under tonight's date may be from last night.
+pub fn Dismissal.is_tonights(self, clock: CenterClock, now: Moment) -> Bool {
+  @evening == clock.evening_of(now) and clock.evening_of(@at) == @evening
+}
