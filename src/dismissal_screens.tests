@@ -1,6 +1,6 @@
-// Dismissing a class from its register.
+// Dismissing a class from its register, and undoing that.
 import test_tabs { BrowserTab, css }
-import server/scenarios { TestClient, becomes_true, wait }
+import server/scenarios { TestClient, becomes_true, kill, start, wait }
 import ./board { figures_on }
 import ./corrections { TeachingFacts }
 import ./helpers { Center, ash_here, at_sample_center, dividing_group, monday, oak_here }
@@ -20,6 +20,22 @@ fn Center.ask(self, class: Str) -> BrowserTab {
 }
 
 fn question_on(tab: BrowserTab) -> List<Text> { tab.texts(css("dialog p:not(.alert)")) }
+
+fn notice_on(tab: BrowserTab) -> List<Text> { tab.texts(css(".dismissal p")) }
+fn buttons_on(tab: BrowserTab) -> List<Text> { tab.texts(css(".dismissal button")) }
+
+// Opens a register that hears of no more changes until it's pressed.
+fn Center.stale_register_of(self, class: Str) -> BrowserTab {
+  tab = @register_of(class, @admin)
+  tab.set_network(:offline)
+  tab
+}
+
+fn undo_from_stale(tab: BrowserTab, class: Str, refusal: Str) {
+  tab.click("Undo {class}'s dismissal")
+  tab.set_network(:ok)
+  expect becomes_true(20s, () => tab.screen().contains(refusal))
+}
 
 fn warns(center: Center, class: Str) -> Bool {
   tab = center.ask(class)
@@ -79,6 +95,9 @@ test "a question keeps its names, and those who have moved on are skipped"
     tab.click("Log out 5 people")
     expect center.logged_since(before) == ["Amina Yusuf left", "Kofi Mensah left"]
     expect center.head_count() == 14
+
+    tab.click("Undo Ash's dismissal")
+    expect center.head_count() == 16 and center.sheet("Ash").rows[1].whereabouts is :left(_)
   })
 }
 
@@ -125,13 +144,70 @@ test "a question that's left open past midnight is refused" with scenarios, test
   })
 }
 
-test "a coordinator can dismiss a class, and a volunteer has no button" with scenarios, test_tabs {
+test "a coordinator can dismiss a class, and a volunteer has neither button"
+    with scenarios, test_tabs {
   at_sample_center(center => {
     tab = center.register_of("Oak", center.admin)
     other = center.register_of("Oak", invited("val", :volunteer).0)
-    expect not other.is_visible("Dismiss the class")
+    expect buttons_on(other) == []
     tab.click("Dismiss the class")
     tab.click("Log out 6 people")
+    expect becomes_true(5s, () => notice_on(other) == ["Oak was dismissed at 7:00 PM."])
+    expect buttons_on(other) == [] and buttons_on(tab) == ["Undo", "Dismiss the class"]
     expect center.head_count() == 10
+  })
+}
+
+test "another tutor can undo a dismissal after a restart, but only once" with scenarios, test_tabs {
+  at_sample_center(center => {
+    (tom, _) = invited("tom", :tutor)
+    wait(30m)
+    since = center.register_of("Oak", center.tina).texts(css(".whereabouts"))
+    center.ask("Oak").click("Log out 6 people")
+    kill()
+    start([])
+    wait(10m)
+    (tab, stale) = (center.register_of("Oak", tom), center.stale_register_of("Oak"))
+    expect notice_on(tab) == ["Oak was dismissed at 7:30 PM."]
+    expect notice_on(center.register_of("Elm", tom)) == []
+
+    tab.click("Undo Oak's dismissal")
+    expect center.figures() == (16, 22, 2) and tab.texts(css(".whereabouts")) == since
+    expect notice_on(tab) == ["Oak was dismissed at 7:30 PM, and that was undone."]
+    expect buttons_on(tab) == ["Dismiss the class"]
+    undo_from_stale(stale, "Oak", "That dismissal has already been undone.")
+  })
+}
+
+test "only a class's last dismissal can be undone" with scenarios, test_tabs {
+  at_sample_center(center => {
+    id = center.start_session("Dividing", dividing_group)
+    center.ask("Ash").click("Log out 3 people")
+    stale = center.stale_register_of("Ash")
+    wait(20m)
+    _ = center.finish(id, dividing_group)
+    tab = center.ask("Ash")
+    tab.click("Log out 2 people")
+    expect center.figures() == (11, 14, 6) and notice_on(tab) == ["Ash was dismissed at 7:20 PM."]
+
+    undo_from_stale(stale, "Ash", "Ash has been dismissed again since then.")
+    expect center.head_count() == 11
+    tab.click("Undo Ash's dismissal")
+    here = center.sheet("Ash").rows.filter(it => it.whereabouts is :here(_))
+    expect here.map(it => it.name) == ["Amina Yusuf", "Kofi Mensah"]
+    expect buttons_on(tab) == ["Dismiss the class"]
+  })
+}
+
+test "Monday's dismissal can't be undone on Tuesday" with scenarios, test_tabs {
+  at_sample_center(center => {
+    wait(4h + 55m)
+    _ = center.dismiss("Oak", oak_here)
+    stale = center.stale_register_of("Oak")
+    wait(10m)
+    tab = center.register_of("Oak", center.tina)
+    expect notice_on(tab) == [] and buttons_on(tab) == ["Dismiss the class"]
+    undo_from_stale(stale, "Oak", "That was another evening's dismissal")
+    expect center.tina.send(Server.logbook.page(monday)).lines.all(it => not it.is_strike_out)
   })
 }

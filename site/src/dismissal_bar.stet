@@ -1,4 +1,4 @@
-// Above a class's register: the way to log everyone out at once.
+// Above a class's register: the way to log everyone out at once, and to undo that.
 import icons { Icon }
 import locale
 import time { Date }
@@ -12,8 +12,22 @@ import ./lesson_form { is_in_class }
 pub view DismissalBar(sheet: Sheet, evening: Date, may_log: Bool) {
   var is_asking = false
 
-  if may_log {
-    <div class="row dismissal">
+  <div class="row dismissal">
+    if sheet.dismissal is some(last) {
+      <p role="status">
+        "{sheet.name} was dismissed at {locale.time(last.at)}"
+        if last.is_undone { ", and that was undone." } else { "." }
+      </p>
+      if may_log and not last.is_undone {
+        <button
+          aria-label="Undo {sheet.name}'s dismissal"
+          on.click={await Server.dismissals.undo(sheet.id, last.id)}
+        >
+          "Undo"
+        </button>
+      }
+    }
+    if may_log {
       <button
         class="end"
         disabled={not sheet.rows.any(row => is_in_class(row))}
@@ -22,8 +36,8 @@ pub view DismissalBar(sheet: Sheet, evening: Date, may_log: Bool) {
         <Icon name={icons.log_out}/>
         "Dismiss the class"
       </button>
-    </div>
-  }
+    }
+  </div>
   if @is_asking {
     <Question sheet={sheet} evening={evening} on.close={@is_asking = false}/>
   }
