@@ -7,6 +7,7 @@ li { margin: 0 }
 .why { display: inline-flex; align-items: center; gap: .3em; color: var(--light); font-weight: 600 }
 .why :global(svg) { width: 1em; height: 1em }
 .size { color: var(--light) }
+.names .member:has(.waiting) { display: inline-block }
 .waiting {
   padding: .05em .5em;
   border: 1px solid var(--room-color);
