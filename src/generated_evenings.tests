@@ -4,7 +4,8 @@ import server/scenarios { kill, start }
 import ./account
 import ./attendance { Evening }
 import ./board
-import ./helpers { at_center }
+import ./gaps { Gap }
+import ./helpers { Center, at_center }
 import ./learners
 import ./model { people }
 import ./model_replies
@@ -120,19 +121,22 @@ type Upset =
   | enroll(person: Pick, class: Pick?)
   | go_to_closing
 
+fn Upset.step(self) -> Step {
+  match self {
+    :arrive(person) => :arrive(person, true)
+    :leave(person) => :leave(person)
+    :strike_out(fact) => :strike_out(true, fact)
+    :correct(fact, person, is_flipped, ago) => :correct_move(fact, person, is_flipped, ago)
+    :enroll(person, class) => :enroll(person, class)
+    :go_to_closing => :go_to_closing
+  }
+}
+
 fn Round.all_steps(self) -> List<Step> {
   var steps: List<Step> = [:room(:start(@topic % 3, none))]
   for (change, upset) in @steps {
     steps.push(:pass_minutes(1))
-    steps.push(match upset {
-      :arrive(person) => :arrive(person, true)
-      :leave(person) => :leave(person)
-      :strike_out(fact) => :strike_out(true, fact)
-      :correct(fact, person, is_flipped, ago) => :correct_move(fact, person, is_flipped, ago)
-      :enroll(person, class) => :enroll(person, class)
-      :go_to_closing => :go_to_closing
-    })
-
+    steps.push(upset.step())
     steps.push(:room(change))
   }
 
@@ -155,6 +159,38 @@ test "the side room matches the model, whoever comes and goes during a session" 
       expect rows.all(it => not it.is_in_side_room or it.whereabouts is :here(_))
     }
   })
+}
+
+// The first test seldom undoes a dismissal. Each of these rounds tries to, after some upsets.
+data HomeTime { room: RoomStep, class: Pick, unnamed: Pick?, upsets: [Upset; 2], undone: Pick? }
+
+fn HomeTime.steps(self) -> List<Step> {
+  first: List<Step> = [:room(@room), :pass_minutes(1), :dismiss(@class, @unnamed, false)]
+  first + @upsets.map(it => it.step()) + [Step.pass_minutes(1), :undo(@class, @undone)]
+}
+
+test "dismissals match the model, whatever happens before they're undone" (rounds: [HomeTime; 3])
+    with scenarios {
+  set_time_limit(10m)
+  at_center(center => {
+    var play = Play { center }
+    for person in 0..5 { play.take_step(:arrive(person, false)) }
+    play.reach_mid_course()
+    play.take_step(:room(:start(1, [1, 4])))
+    for turn, step in rounds.flat_map(it => it.steps()) {
+      before = gaps_and_seats(center)
+      play.take_step(step)
+      expect_agreement(play, turn)
+
+      // Whatever the model says, these change nobody's gaps, and take nobody from the side room.
+      if step is :dismiss(_, _, _) | :undo(_, _) { expect gaps_and_seats(center) == before }
+    }
+  })
+}
+
+fn gaps_and_seats(center: Center) -> List<(List<Gap>, Bool)> {
+  rows = center.tina.send(Server.register.tonight()).sheets.flat_map(it => it.rows)
+  rows.map(it => (it.gaps, it.is_in_side_room))
 }
 
 // The first test seldom passes midnight, or moves one person twice. These days are all about Ann.

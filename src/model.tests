@@ -19,6 +19,16 @@ pub data Fact { number: Int, date: Date, what: Happening, is_struck: Bool = fals
 // Someone was added to a class, moved to it or brought back. With none, they were withdrawn.
 pub data Enrollment { person: Text, class: Text?, date: Date }
 
+// `numbers` are those of the facts that it added, until they're corrected.
+pub data Dismissed {
+  id: Int,
+  class: Text,
+  date: Date,
+  minute: Int,
+  numbers: List<Int>,
+  is_undone: Bool = false,
+}
+
 const first_date = Date { year: 2027, month: 3, day: 1 }
 
 fn first_class(person: Str) -> Text {
@@ -44,6 +54,7 @@ pub data Model {
   former: List<Fact> = [],  // what each fact said before it was corrected
   entry_count: Int = 0,
   room: Room = Room {},
+  dismissals: List<Dismissed> = [],
 }
 
 pub fn Model.titles(self) -> List<Text> { @course.map(it => it.title) }
@@ -76,6 +87,11 @@ pub fn Model.last_moved_in(self, person: Str) -> Bool? { @moves(person, @date).l
 
 pub fn Model.is_here(self, person: Str) -> Bool {
   @class_of.has(person) and @last_moved_in(person) == true
+}
+
+// Returns its position among the dismissals.
+pub fn Model.last_dismissal_tonight(self, class: Str) -> Int? {
+  @dismissals.find_last_where(it => it.class == class and it.date == @date)
 }
 
 fn Model.any_session(self, title: Str, fits: fn(Session) -> Bool) -> Bool {

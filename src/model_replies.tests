@@ -3,6 +3,7 @@
 import time { Date, TimeOfDay }
 import ./attendance { Evening, Note }
 import ./board { Board }
+import ./dismissal { DismissalId }
 import ./gap_map { ClassColumns, Column, GapMap, Lamp }
 import ./gaps { Gap, Status }
 import ./helpers { Center }
@@ -10,7 +11,7 @@ import ./model { Fact, Happening, Model, class_names, people }
 import ./model_room
 import ./occupancy { Attendee, Occupant, OpenSession }
 import ./record { Record, RecordTopic }
-import ./register { ClassTopic, Register, RegisterRow, Sheet, VisitTimes, Whereabouts }
+import ./register { ClassTopic, LastDismissal, Register, RegisterRow, Sheet, VisitTimes, Whereabouts }
 import ./seating { SessionId }
 import ./side_room { Candidate }
 import ./suggestions { ClassShare, Suggestion }
@@ -129,7 +130,10 @@ pub fn register_of(model: Model, center: Center) -> Register {
       :session(held) = fact.what else return false
       held.class == class and fact.date == model.date and not fact.is_struck
     }),
-    dismissal: none,
+    dismissal: model.last_dismissal_tonight(class).map(at => {
+      last = model.dismissals[at]
+      LastDismissal { id: DismissalId(last.id), at: time_at(last.minute), is_undone: last.is_undone }
+    }),
   })
 
   Register { evening: model.date, sheets }

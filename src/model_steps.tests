@@ -7,8 +7,9 @@ import ./account { signed_in }
 import ./attendance { Evening }
 import ./corrections { MovementFacts, TeachingFacts }
 import ./course { Title }
+import ./dismissal { DismissalId }
 import ./helpers { Center }
-import ./model { Enrollment, Fact, Happening, Model, Move, Session, Subject, class_names, people }
+import ./model { Dismissed, Enrollment, Fact, Happening, Model, Move, Session, Subject, class_names, people }
 import ./model_room { Booking }
 import ./register
 import ./roll { PersonName }
@@ -25,6 +26,8 @@ pub data Lesson { class: Pick?, topic: Pick, people: [Pick; 3], is_yesterday: Bo
 pub type Step =
   | arrive(person: Pick, is_back: Bool)
   | leave(person: Pick)
+  | dismiss(class: Pick, unnamed: Pick?, is_yesterday: Bool)
+  | undo(class: Pick, dismissal: Pick?)
   | teach(Lesson)
   | strike_out(is_move: Bool, fact: Pick)
   | correct_move(fact: Pick, person: Pick?, is_flipped: Bool, minutes_ago: Pick?)
@@ -57,6 +60,9 @@ pub fn Play.take_step(edit self, step: Step) {
   match step {
     :arrive(person, is_back) => @arrive(pick(people, person), is_back)
     :leave(person) => @leave(pick(people, person))
+    :dismiss(class, unnamed, is_yesterday) =>
+      @dismiss(pick(class_names, class), unnamed.map(it => pick(people, it)), is_yesterday)
+    :undo(class, which) => @undo(pick(class_names, class), which)
     :teach(lesson) => @teach(lesson)
     :strike_out(is_move, fact) => @strike_out(@recent_fact(is_move, fact))
     :correct_move(fact, person, is_flipped, minutes_ago) =>
@@ -160,6 +166,47 @@ fn Play.plan(edit self, class: Str, title: Str) {
   call = Server.teaching.choose_next_lesson(@center.class[class], @center.topic[title])
   is_allowed = not @model.has_covered(class, title)
   if attempt(is_allowed, () => @center.tina.send(call)) { @model.plans[class] = title }
+}
+
+// ## Dismissals
+
+// The question names everyone at the center, or all but one, whatever their class.
+fn Play.dismiss(edit self, class: Str, unnamed: Text?, is_yesterday: Bool) {
+  named = people.filter(it => it != unnamed)
+  going = named.filter(it => {
+    @model.class_of.get(it) == class and @model.is_here(it) and not model_room.in_room(@model).has(it)
+  })
+
+  date = @model.date.plus_days(-Int(is_yesterday)) else never
+  is_allowed = going.size > 0 and not is_yesterday
+  if not attempt(is_allowed, () => @center.dismiss(class, named, evening: date)) { return }
+
+  var numbers = List<Int>()
+  for person in going {
+    @add_move(person, false)
+    numbers.push(@model.entry_count)
+  }
+
+  id = Int((@center.sheet(class).dismissal else never).id)
+  @model.dismissals.push(Dismissed { id, class, date, minute: @model.minute, numbers })
+}
+
+// With no choice, this names the class's last dismissal, however long ago that was.
+fn Play.undo(edit self, class: Str, which: Pick?) {
+  ids = @model.dismissals.filter(it => which is not none or it.class == class).map(it => it.id)
+  id = if ids.is_empty() { 0 } else { pick(ids.reversed(), which else 0) }
+  last = @model.last_dismissal_tonight(class)
+  is_allowed =
+    last is some(at) and @model.dismissals[at].id == id and not @model.dismissals[at].is_undone
+  if not attempt(is_allowed, () => @center.undo(class, DismissalId(id))) { return }
+
+  position = last else never
+  @model.dismissals[position].is_undone = true
+  for number in copy @model.dismissals[position].numbers {
+    at = @model.facts.find_where(it => it.number == number) else continue
+    fact = @model.facts[at]
+    @revise(at, fact.date, fact.what, is_struck: true)
+  }
 }
 
 // ## The side room
