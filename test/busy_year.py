@@ -71,6 +71,22 @@ def check_going_home(user, classes):
     assert timed(user, "learners/record_of", id=members[-1])["evenings"][0]["was_here"]
 
 
+def check_dismissal(user, class_id):
+    """The whole center comes back as one class, which is dismissed, and then that's undone."""
+    learners = user.call("learners/list")
+    for learner in learners:
+        change = {"was": learner["details"], "now": {**learner["details"], "class_id": class_id}}
+        user.call("learners/update", id=learner["id"], change=change)
+        user.call("register/arrive", id=learner["id"], is_back=True)
+
+    evening, named = user.call("register/tonight")["evening"], [learner["id"] for learner in learners]
+    dismissal = timed(user, "dismissals/dismiss", class_id=class_id, evening=evening, named=named)
+    assert timed(user, "board/tonight")["present"] == 0
+    timed(user, "dismissals/undo", class_id=class_id, id=dismissal)
+    assert timed(user, "board/tonight")["present"] == CLASSES * CLASS_SIZE
+    assert timed(user, "register/tonight")["sheets"][0]["dismissal"]["is_undone"]
+
+
 with running_server() as coordinator:
     # The building empties at midnight, so this picks a zone where it's about noon.
     zone = f"Etc/GMT{time.gmtime().tm_hour - 12:+d}"
@@ -85,3 +101,4 @@ with running_server() as coordinator:
     check_board(coordinator)
     check_full_room(coordinator, classes)
     check_going_home(coordinator, classes)
+    check_dismissal(coordinator, classes[0][0])
