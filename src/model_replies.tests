@@ -11,7 +11,9 @@ import ./model { Fact, Happening, Model, class_names, people }
 import ./model_room
 import ./occupancy { Attendee, Occupant, OpenSession }
 import ./record { Record, RecordTopic }
-import ./register { ClassTopic, LastDismissal, Register, RegisterRow, Sheet, VisitTimes, Whereabouts }
+import ./register {
+  ClassTopic, LastDismissal, Register, RegisterRow, Sheet, VisitTimes, Whereabouts,
+}
 import ./seating { SessionId }
 import ./side_room { Candidate }
 import ./suggestions { ClassShare, Suggestion }
@@ -132,7 +134,11 @@ pub fn register_of(model: Model, center: Center) -> Register {
     }),
     dismissal: model.last_dismissal_tonight(class).map(at => {
       last = model.dismissals[at]
-      LastDismissal { id: DismissalId(last.id), at: time_at(last.minute), is_undone: last.is_undone }
+      LastDismissal {
+        id: DismissalId(last.id),
+        at: time_at(last.minute),
+        is_undone: last.is_undone,
+      }
     }),
   })
 

@@ -9,7 +9,9 @@ import ./corrections { MovementFacts, TeachingFacts }
 import ./course { Title }
 import ./dismissal { DismissalId }
 import ./helpers { Center }
-import ./model { Dismissed, Enrollment, Fact, Happening, Model, Move, Session, Subject, class_names, people }
+import ./model {
+  Dismissed, Enrollment, Fact, Happening, Model, Move, Session, Subject, class_names, people,
+}
 import ./model_room { Booking }
 import ./register
 import ./roll { PersonName }
@@ -174,7 +176,9 @@ fn Play.plan(edit self, class: Str, title: Str) {
 fn Play.dismiss(edit self, class: Str, unnamed: Text?, is_yesterday: Bool) {
   named = people.filter(it => it != unnamed)
   going = named.filter(it => {
-    @model.class_of.get(it) == class and @model.is_here(it) and not model_room.in_room(@model).has(it)
+    @model.class_of.get(it) == class
+      and @model.is_here(it)
+      and not model_room.in_room(@model).has(it)
   })
 
   date = @model.date.plus_days(-Int(is_yesterday)) else never

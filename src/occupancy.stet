@@ -111,6 +111,7 @@ pub fn attendees(db: State, pass: StaffPass, now: Moment, session: Session) -> L
 // whose Left was undone goes home later all the same, but not from the session.
 fn is_after_visit(db: State, pass: StaffPass, session: Session, entry: Entry) -> Bool {
   :movement(moved) = entry.event else return false
-  ended = session.visits.last_where(it => it.learner_id == moved.learner_id)?.until else return false
+  ended =
+    session.visits.last_where(it => it.learner_id == moved.learner_id)?.until else return false
   moved.direction == :left and logbook.versions_of(db, pass, entry)[0].logged_at > ended
 }

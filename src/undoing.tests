@@ -7,7 +7,6 @@ import ./dismissals
 import ./helpers { at, at_center, at_sample_center, elm_here, monday, oak_here }
 import ./logbook
 import ./people { invited }
-import ./register
 import ./time_zone
 
 const too_late = "That was another evening's dismissal, and can no longer be undone."

@@ -38,7 +38,9 @@ pub view TopSuggestion(top: Suggestion, session: OpenSession?, may_take: Bool) {
         <div class="share">
           <h3>"{share.name}, {share.room}"</h3>
           <ul>
-            for name in share.names { <li><Member name={name} group={top} session={session}/></li> }
+            for name in share.names {
+              <li><Member name={name} group={top} session={session}/></li>
+            }
           </ul>
           if share.needed_for is some(lesson) { <p>"Needed for {lesson}"</p> }
         </div>

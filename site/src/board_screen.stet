@@ -56,7 +56,12 @@ view ControlRoom(tonight: Board, may_take: Bool, children: view()) {
     <div class="panels">
       <div class="ranking">
         if tonight.suggestions.first() is some(top) {
-          <TopSuggestion key={top.topic_id} top={top} session={tonight.session} may_take={may_take}/>
+          <TopSuggestion
+            key={top.topic_id}
+            top={top}
+            session={tonight.session}
+            may_take={may_take}
+          />
           <Queue rest={tonight.suggestions[1..]} session={tonight.session} may_take={may_take}/>
         } else if tonight.enrolled == 0 {
           <Quiet title="There are no learners yet">
