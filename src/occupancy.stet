@@ -23,6 +23,7 @@ pub fn in_room(db: State, pass: StaffPass, now: Moment) -> List<Learner> {
   claim every it in result {
     db.session() is some(held)
       and held.evening == db.clock().evening_of(now)
+      and held.is_tonights(db.clock(), now)
       and held.has_seat(it.id)
   }
 
@@ -33,6 +34,13 @@ pub fn in_room(db: State, pass: StaffPass, now: Moment) -> List<Learner> {
           and whole_log.has_arrived_since_leaving(db, now, it.id) {
         result.has(it)
       }
+    }
+  }
+
+  // That holds too of someone whom the board counts, but who left and came back at one instant.
+  claim if db.is_valid() and db.session() is some(held) and held.is_tonights(db.clock(), now) {
+    every it in board.who_is_here(db, pass, now, access.learners(db, pass)) {
+      if held.has_seat(it.id) { result.has(it) }
     }
   }
 

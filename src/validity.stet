@@ -14,6 +14,14 @@ pub spec fn State.session(self) -> Session? {
   (try @open_session).read(private_rows.read_as(center))
 }
 
+pub spec fn State.dismissal_of(self, id: ClassId) -> Dismissal? {
+  (try @dismissals.row(id)).read(private_rows.read_as(center))
+}
+
+pub spec fn State.differs_only_in_log(self, other: State) -> Bool {
+  identical(self, State { ..other, log: @log })
+}
+
 pub spec fn State.differs_only_in_session(self, other: State) -> Bool {
   identical(self, State { ..other, open_session: @open_session })
 }

@@ -148,6 +148,44 @@ pub spec fn is_progress(db: State, progress: Progress) -> Bool {
     }
 }
 
+// ## What a change does
+
+pub spec fn is_added(before: State, after: State, entry: Entry) -> Bool {
+  has_entry(after, entry) and before.log.row(entry.number) is none
+}
+
+// Whether all that has changed is that the log has more entries.
+pub spec fn only_adds(before: State, after: State) -> Bool {
+  after.differs_only_in_log(before) and every number: Int {
+    before.log.row(number) is none or identical(after.log.row(number), before.log.row(number))
+  }
+}
+
+pub spec fn has_same_gaps(before: State, after: State) -> Bool {
+  identical(after.learners, before.learners) and every learner: Learner {
+    every id: TopicId { has_gap(after, learner, id) == has_gap(before, learner, id) }
+  }
+}
+
+pub proof fn new_movements_change_no_gap(before: State, after: State) {
+  require identical(after.learners, before.learners)
+  require every it: Entry {
+    if has_entry(before, it) { has_entry(after, it) }
+  }
+
+  require every it: Entry {
+    if has_entry(after, it) and not has_entry(before, it) {
+      it.event is :movement(_) and it.correction is none
+    }
+  }
+
+  claim has_same_gaps(before, after)
+
+  prove every it: Entry {
+    if it.event is :teaching(_) { counts(after, it) == counts(before, it) }
+  }
+}
+
 // ## Why part of the log is enough
 
 pub spec fn has_all_teaching(db: State, log: [Entry]) -> Bool {
