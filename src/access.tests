@@ -5,7 +5,7 @@ import server/scenarios { TestClient, anonymous }
 import server/two_worlds
 import ./account { signed_in }
 import ./classes { ClassDetails }
-import ./corrections { MovementFacts }
+import ./corrections { MovementFacts, TeachingFacts }
 import ./dismissal { DismissalId }
 import ./dismissals
 import ./entries { Direction }
@@ -137,6 +137,9 @@ fn try_setup_calls(outsider: TestClient) {
   elm = ClassId(6)
   expect outsider.send(Server.dismissals.dismiss(elm, monday, [learner])) fails _
   expect outsider.send(Server.dismissals.undo(elm, DismissalId(13))) fails _
+
+  facts = TeachingFacts { evening: monday, topic_id: topic, class_id: none, learner_ids: [learner] }
+  expect outsider.send(Server.corrections.correct_teaching(1, facts, "A slip")) fails _
 }
 
 // Each role is refused everything but these, so a route that's added later is tested too.
