@@ -1,7 +1,7 @@
 # Notes
 
 ## Open questions for the owner
-- **Should a dismissal's Undo take back a departure that someone has corrected since?** It leaves that one as it was corrected, since a tutor who says that Rosa really left at 19:20 knows that she has gone. It can still be struck out in the log.
+None.
 
 ## Rules that always hold
 Who may see and do what. A tutor may also do all that a volunteer may, and a coordinator all that a tutor may.
@@ -72,7 +72,7 @@ Who may see and do what. A tutor may also do all that a volunteer may, and a coo
 - The question warns while no lesson of that class counts for tonight. A catch-up isn't one, and nor is sitting in on another class's lesson. The warning doesn't stop a dismissal.
 - Confirming logs an ordinary departure for each person named, all at one time and in the tutor's name. It skips anyone who is by then not here, in another class or in the side room. It's refused if that leaves nobody, or if the evening on which the question was opened is over.
 - For the rest of the evening, the class's register tells all the staff when it was last dismissed, and whether that was undone. Until it's undone, any tutor is offered Undo, which is refused for an older dismissal, one that's already undone, or another evening's.
-- Undo strikes out each of the dismissal's departures that nobody has corrected, with the reason "The dismissal was undone". That includes those of people who have since come back, moved or withdrawn. It leaves any other departure, so someone who has been logged out again stays out.
+- Undo strikes out each of the dismissal's departures that nobody has corrected, with the reason "The dismissal was undone". That includes those of people who have since come back, moved or withdrawn. It leaves a corrected departure as it was corrected, and any other departure too, so someone who has been logged out again stays out.
 - A dismissal keeps its date if the time zone is changed. If that gives tonight another date, it's no longer shown and can't be undone.
 
 ### The side room
