@@ -1,0 +1,57 @@
+// Picking learners by typing their names, in the lesson form and in a correction.
+import test_tabs { BrowserTab, css }
+import server/scenarios
+import ./helpers { Center, ash_here, at_sample_center, ticks_on }
+import ./logbook
+
+const not_picked = "That name hasn't been picked. Choose it from the list, or clear it."
+
+fn lesson_form(center: Center) -> BrowserTab {
+  tab = center.tina.open_tab("/register")
+  tab.click("Log a lesson")
+  tab
+}
+
+test "a lesson isn't logged until the name that's typed in it has been picked"
+    with scenarios, test_tabs {
+  set_time_limit(5m)
+  at_sample_center(center => {
+    (tab, size) = (lesson_form(center), center.log_size())
+    way = each("tab", "click", "slip")
+    tab.type("From other classes", if way == "slip" { "Grase Okafor" } else { "Grace Okafor" })
+    if way == "tab" { tab.press("tab") }
+    if way == "slip" { tab.press("enter") } else { tab.click("Log for 5 people") }
+    expect center.log_size() == size
+    expect tab.has_text(css(".picker"), not_picked) and ticks_on(tab) == ash_here
+
+    tab.type("From other classes", "Grace Okafor")
+    tab.press("enter")
+    expect center.log_size() == size and not tab.is_visible(not_picked)
+    tab.click("Log for 6 people")
+    expect center.logged_since(size) == ["Ash's lesson on Fractions"]
+    expect center.figures() == (16, 21, 2)
+    expect center.group("Fractions") == ["Bilal Hussain", "Rosa Delgado"]
+  })
+}
+
+test "a correction isn't saved while a name is typed in it, but a space doesn't count"
+    with scenarios, test_tabs {
+  at_sample_center(center => {
+    number = center.teach("Ash", "Fractions", ash_here)
+    tab = center.tina.open_tab("/log/{number}")
+    tab.type("Evening", "2027-02-28")
+    tab.type("Reason for the change", "Wrong night")
+    tab.type("Who was taught", "Grase Okafor")
+    tab.press("enter")
+    expect center.tina.send(Server.logbook.history(number)).versions.size == 1
+    expect tab.has_text(css(".picker"), not_picked)
+    expect tab.value("Evening") == "2027-02-28"
+    expect tab.value("Reason for the change") == "Wrong night"
+
+    tab.type("Who was taught", " ")
+    if each(false, true) { tab.press("enter") } else { tab.click("Save the correction") }
+    versions = center.tina.send(Server.logbook.history(number)).versions
+    expect versions.map(it => "{it.evening}") == ["2027-03-01", "2027-02-28"]
+    expect versions[1].taught_to == ash_here.join(", ")
+  })
+}
