@@ -22,6 +22,7 @@ Who may see and do what. A tutor may also do all that a volunteer may, and a coo
 - Two tutors logging the same arrival count one person.
 - The lesson form never ticks, by itself, anyone who didn't come on the evening that it shows.
 - Tonight's lesson form never ticks, by itself, anyone who is in the side room as its ticks are set.
+- A lesson or a correction is never saved while a name is typed in it but not picked.
 - There's never more than one open session, and nobody is shown in the side room who isn't in the building.
 - A session closes no gap until it's finished, and logs at most one catch-up.
 - A dismissal logs out nobody who is in the side room, in another class, or not named in its question.
@@ -52,6 +53,7 @@ Who may see and do what. A tutor may also do all that a volunteer may, and a coo
 - A lesson or a catch-up names at least one person. A lesson can be logged for an earlier evening, and a catch-up can be corrected to one, but never before 1 January 2000. One that was already saved with such a date can be struck out, or corrected to an evening that's allowed, but not put back as it was.
 - The forms for a lesson and a catch-up tick whoever is here when they open, apart from the side room's people on a lesson's. Later arrivals aren't ticked for you. A form that's left open past midnight is logged for the evening on which it was opened. Someone who is withdrawn meanwhile drops off the form, and isn't logged.
 - Changing the lesson form's evening sets its ticks afresh, and drops whoever was picked from other classes. For tonight it ticks those of the class who are here and not in the side room. For any other evening it ticks those who were in the class then and whose record says Came, unless they're now withdrawn. It names that evening, and can't be ticked or saved until they've been fetched. The form that corrects an entry keeps its people.
+- While "From other classes" or "Who was taught" holds text that hasn't been picked, saving logs nothing, says so beside the field, and keeps the form as it is. Spaces alone count as empty, and spaces around a name don't stop it from matching. Changing the lesson form's evening empties its field.
 - "Closed tonight" counts the gaps that would be open without tonight's catch-ups, including those of people who have gone home.
 - A correction needs a reason, and has to change something. A strike-out can be put back. An arrival or a departure can't be moved to another evening. If it's corrected to the minute in which another was logged, it stays before or after that one, as it was. Of two that are both moved forward to one minute, or both back, the later correction comes last.
 - A correction of only a time is refused if it would put someone who has left back in the building tonight, even if they've been withdrawn since. Striking out, putting back even with another time, and correcting who it was or what they did may all do that. On an earlier evening, a departure can be corrected to before its arrival, and then doesn't count.

@@ -24,7 +24,8 @@ test "a lesson isn't logged until the name that's typed in it has been picked"
     expect center.log_size() == size
     expect tab.has_text(css(".picker"), not_picked) and ticks_on(tab) == ash_here
 
-    tab.type("From other classes", "Grace Okafor")
+    // A phone's keyboard may add the space.
+    tab.type("From other classes", each("Grace Okafor", "Grace Okafor "))
     tab.press("enter")
     expect center.log_size() == size and not tab.is_visible(not_picked)
     tab.click("Log for 6 people")
@@ -53,6 +54,19 @@ test "a correction isn't saved while a name is typed in it, but a space doesn't 
     versions = center.tina.send(Server.logbook.history(number)).versions
     expect versions.map(it => "{it.evening}") == ["2027-03-01", "2027-02-28"]
     expect versions[1].taught_to == ash_here.join(", ")
+  })
+}
+
+test "changing the evening empties the field, which then doesn't stop the lesson"
+    with scenarios, test_tabs {
+  at_sample_center(center => {
+    tab = lesson_form(center)
+    tab.type("From other classes", "Grase Okafor")
+    tab.press("enter")
+    tab.type("Evening", "2027-02-26")
+    expect tab.value("From other classes") == "" and not tab.is_visible(not_picked)
+    tab.click("Log for 6 people")  // Only Joanne was away.
+    expect tab.is_visible("The lesson is logged.")
   })
 }
 

@@ -8,7 +8,7 @@ import ../../src/entries { Reason }
 import ../../src/learners
 import ../../src/roll { ClassId }
 import ../../src/topics
-import ./forms { Field, LearnerPicker }
+import ./forms { Field, LearnerPicker, Unpicked }
 
 pub view MovementForm(number: Int, logged: MovementFacts, on.save: Int) {
   live learner_list = Server.learners.list()
@@ -42,8 +42,10 @@ pub view TeachingForm(number: Int, logged: TeachingFacts, on.save: Int) {
   live class_list = Server.classes.list()
   live topic_list = Server.topics.list()
   var learner_ids = logged.learner_ids
+  var unpicked = Unpicked {}
 
   fn save(evening: Date, topic_id: TopicId, class_id: ClassId?, reason: Reason) {
+    if @unpicked.stops_save() { return }
     facts = TeachingFacts { evening, topic_id, class_id, learner_ids: @learner_ids }
     await on.save(await Server.corrections.correct_teaching(number, facts, reason))
   }
@@ -76,6 +78,7 @@ pub view TeachingForm(number: Int, logged: TeachingFacts, on.save: Int) {
       label="Who was taught"
       options={people.map(it => Option { value: "{it.id}", label: it.details.name })}
       chosen={edit @learner_ids}
+      unpicked={edit @unpicked}
     />
     <ReasonAndSave/>
   </form>

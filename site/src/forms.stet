@@ -28,19 +28,49 @@ pub view LearnerTick(id: LearnerId, edit ticked: List<LearnerId>, children: view
   </label>
 }
 
+// What's typed in a LearnerPicker, and hasn't been picked.
+pub data Unpicked { text: Text = "", has_stopped_save: Bool = false }
+
+// A form asks this before it saves, since a typed name looks as if it has been entered.
+pub fn Unpicked.stops_save(edit self) -> Bool {
+  @has_stopped_save = not @text.is_blank()
+  @has_stopped_save
+}
+
 // Picks learners by typing their names. Each option's value is a learner's id. Anyone in `chosen`
 // who isn't among the options is left as they are.
-pub view LearnerPicker(label: Str, options: [Option], edit chosen: List<LearnerId>) {
-  var typed = ""
+pub view LearnerPicker(
+  label: Str,
+  options: [Option],
+  edit chosen: List<LearnerId>,
+  edit unpicked: Unpicked,
+) {
+  // Spaces alone offer nobody, or else Enter would pick the first name in place of saving.
+  live words = Text(@unpicked.text.trim())
+  live is_only_spaces = @words.is_empty() and not @unpicked.text.is_empty()
+  live offered =
+    options.filter(it => not @is_only_spaces and text_search.contains(it.label, @words))
+
+  // The field is empty whenever it's drawn afresh, as when its key changes.
+  task start_empty { @unpicked = Unpicked {} }
 
   <div class="picker">
     <label for="learner-picker">{label}</label>
+
+    // Below the field, the list of names would cover this.
+    if @unpicked.has_stopped_save {
+      <small class="field-error" role="alert">
+        "That name hasn't been picked. Choose it from the list, or clear it."
+      </small>
+    }
     <combobox.MultiSelect
       id="learner-picker"
       placeholder="Type a name"
-      options={options.filter(option => text_search.contains(option.label, @typed))}
+      aria-invalid={if @unpicked.has_stopped_save { "true" }}
+      options={@offered}
+      no_options={if @is_only_spaces { "" } else { none }}
       chosen={@chosen.filter_map(id => options.first_where(option => option.value == "{id}"))}
-      on.search={@typed = value}
+      on.search={@unpicked = Unpicked { text: value }}
       on.change={
         @chosen.retain(id => not options.any(option => option.value == "{id}"))
         @chosen += value.filter_map(option => option.value.to_int()).map(id => LearnerId(id))

@@ -9,7 +9,7 @@ import ../../src/register { Register, RegisterRow, Sheet }
 import ../../src/roll { ClassId, LearnerId }
 import ../../src/side_room
 import ../../src/teaching
-import ./forms { DialogButtons, Field, LearnerPicker, LearnerTick }
+import ./forms { DialogButtons, Field, LearnerPicker, LearnerTick, Unpicked }
 
 pub view LessonDialog(sheet: Sheet, tonight: Register, on.close) {
   live others = tonight.sheets.filter(it => it.id != sheet.id).flat_map(it => it.rows)
@@ -20,6 +20,7 @@ pub view LessonDialog(sheet: Sheet, tonight: Register, on.close) {
   var topic_id: TopicId? = sheet.topics.first_where(topic => topic.is_next)?.id
   var evening: Date? = tonight.evening
   var ticked = who_is_in_class(sheet)
+  var unpicked = Unpicked {}
 
   // The evening that the ticks were set for. It's none while they're being fetched.
   var ticked_for: Date? = tonight.evening
@@ -50,7 +51,7 @@ pub view LessonDialog(sheet: Sheet, tonight: Register, on.close) {
   <dialog.Dialog aria-label="Lesson" on.close={on.close()}>
     <form
       on.submit={
-        if not @may_save { return }
+        if not @may_save or @unpicked.stops_save() { return }
         taught = @topic_id else return
         _ = await Server.teaching.log_lesson(sheet.id, taught, @learner_ids, @evening)
         toasts.show("The lesson is logged.", kind: :success)
@@ -111,6 +112,7 @@ pub view LessonDialog(sheet: Sheet, tonight: Register, on.close) {
           label="From other classes"
           options={@options}
           chosen={edit @ticked}
+          unpicked={edit @unpicked}
         />
       </fieldset>
       <DialogButtons
