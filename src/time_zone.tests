@@ -1,7 +1,11 @@
+import calls { Edit }
 import test_tabs { css }
-import server/scenarios
+import server/scenarios { kill, start, wait }
 import ./account { signed_in }
+import ./helpers { Center, at, monday, oak_here, sample_center }
 import ./main { play }
+import ./register { Whereabouts }
+import ./side_room
 
 test "a coordinator sets the time zone, but only to a real one" with scenarios, test_tabs {
   play(() => {
@@ -14,5 +18,89 @@ test "a coordinator sets the time zone, but only to a real one" with scenarios, 
     tab.click("Save")
     expect admin.send(Server.time_zone.name()) == "America/Chicago"
     expect tab.has_text(css(".alert"), "The center is on America/Chicago time")
+  })
+}
+
+const new_york = "America/New_York"
+
+fn Center.set_zone(self, name: Str) {
+  _ = @admin.send(
+    Server.time_zone.update(Edit.of(@admin.send(Server.time_zone.name()), Text(name)))
+  )
+}
+
+// The sample is loaded on UTC at 18:50 in New York, and the scene begins at 19:05, when that's
+// Tuesday.
+fn after_utc_midnight(scene: fn(Center)) {
+  play(() => {
+    wait(14h + 50m)
+    center = sample_center()
+    wait(15m)
+    scene(center)
+  })
+}
+
+fn Center.whereabouts(self, class: Str, name: Str) -> Whereabouts {
+  @sheet(class).rows.first_where(it => it.name == name)?.whereabouts else never
+}
+
+test "putting the time zone right doesn't bring back a class that was dismissed" with scenarios {
+  after_utc_midnight(center => {
+    center.arrive(oak_here)
+    wait(25m)
+    _ = center.dismiss("Oak", oak_here, evening: monday.plus_days(1) else never)
+    wait(5m)
+    center.set_zone(new_york)
+    if each(false, true) {
+      kill()
+      start([])
+    }
+
+    expect center.admin.send(Server.time_zone.name()) == new_york
+    expect center.figures() == (10, 12, 2)
+    expect center.group("Dividing") == ["Amina Yusuf", "Kofi Mensah", "Grace Okafor"]
+    expect center.start_session("Dividing", ["Farid Rahimi"]) fails e
+      and e.message == "Farid Rahimi isn't in the building."
+    for name in oak_here { expect center.whereabouts("Oak", name) == :left(at(19, 30)) }
+
+    wait(5m)
+    expect center.arrive(["Farid Rahimi"]) fails e and e.message.contains("press Back in")
+    center.come_back("Farid Rahimi")
+    expect center.figures() == (11, 14, 2)
+    expect center.whereabouts("Oak", "Farid Rahimi") == :here(at(19, 40))
+
+    wait(23h + 35m)
+    expect center.head_count() == 0
+  })
+}
+
+test "someone who left and came back is here once the time zone is put right" with scenarios {
+  after_utc_midnight(center => {
+    center.arrive(["Farid Rahimi", "Sean Doyle"])
+    wait(15m)
+    for name in ["Farid Rahimi", "Sean Doyle"] { center.leave(name) }
+    wait(5m)
+    center.come_back("Sean Doyle")
+    wait(10m)
+    center.set_zone(new_york)
+    expect center.figures() == (15, 20, 2)
+    expect center.whereabouts("Oak", "Sean Doyle") is :here(_)
+    expect center.whereabouts("Oak", "Farid Rahimi") == :left(at(19, 20))
+    expect center.whereabouts("Elm", "Ivan Petrov") == :left(at(18, 50))
+  })
+}
+
+test "someone who went home under the other date has gone home from their session" with scenarios {
+  play(() => {
+    wait(14h + 50m)
+    center = sample_center()
+    _ = center.start_session("Dividing", ["Amina Yusuf", "Farid Rahimi"])
+    wait(15m)
+    center.arrive(["Farid Rahimi"])
+    center.leave("Farid Rahimi")
+    center.set_zone(new_york)
+    expect center.in_room() == ["Amina Yusuf"]
+    attendees = (center.tina.send(Server.side_room.current()) else never).attendees
+    expect attendees.map(it => it.whereabouts) == [:in_room, :went_home]
   })
 }
