@@ -1,8 +1,11 @@
 import calls { Edit }
 import test_tabs { css }
+import time { Date }
 import server/scenarios { kill, start, wait }
 import ./account { signed_in }
-import ./helpers { Center, at, monday, oak_here, sample_center }
+import ./corrections
+import ./helpers { Center, at, at_center, monday, oak_here, sample_center }
+import ./logbook
 import ./main { play }
 import ./register { Whereabouts }
 import ./side_room
@@ -102,5 +105,66 @@ test "someone who went home under the other date has gone home from their sessio
     expect center.in_room() == ["Amina Yusuf"]
     attendees = (center.tina.send(Server.side_room.current()) else never).attendees
     expect attendees.map(it => it.whereabouts) == [:in_room, :went_home]
+  })
+}
+
+// The two ends are 26 hours apart, so tonight can move by two dates.
+table Zone | title: Str {
+  utc      | "UTC"
+  west     | "America/New_York"
+  far_west | "Etc/GMT+12"
+  far_east | "Pacific/Kiritimati"
+}
+
+type Hours = Int where 0 <= it <= 12
+type MoveCount = Int where 1 <= it <= 3
+
+// Ann arrives under this zone, and may leave and come back. `struck` counts back through her moves.
+data Round { zone: Zone, moves: MoveCount, struck: u8?, pause: Hours }
+
+// One of Ann's movements that hasn't been struck out.
+data Move { number: Int, evening: Date, is_arrival: Bool }
+
+fn last_that_counts(moves: [Move]) -> Move? {
+  moves.last_where(
+    move => moves.any(
+      it => it.is_arrival and it.evening == move.evening and it.number <= move.number
+    )
+  )
+}
+
+fn log_move(center: Center, edit moves: List<Move>, is_arrival: Bool) {
+  ann = center.learner["Ann"]
+  call = if is_arrival { Server.register.arrive(ann, true) } else { Server.register.leave(ann) }
+  number = center.tina.send(call)
+  evening = center.tina.send(Server.logbook.history(number)).line.evening
+  moves.push(Move { number, evening, is_arrival })
+  expect center.head_count() == Int(is_arrival)
+}
+
+test "whatever the time zone is changed to, someone who has left stays out until logged in" (
+  rounds: [Round; 6],
+) with scenarios {
+  set_time_limit(10m)
+  at_center(center => {
+    var moves = List<Move>()
+    for round in rounds {
+      center.set_zone(round.zone.title)
+      for turn in 0..round.moves { log_move(center, edit moves, turn != 1) }
+      if round.struck is some(back) {
+        struck = moves.remove(moves.size - 1 - Int(back) % moves.size)
+        _ = center.tina.send(Server.corrections.strike_out(struck.number, "A slip"))
+      }
+
+      for zone in Zone.all {
+        center.set_zone(zone.title)
+        is_here = center.whereabouts("Elm", "Ann") is :here(_)
+        expect center.head_count() == Int(is_here)
+        if last_that_counts(moves)?.is_arrival != true { expect not is_here }
+        if zone == round.zone and round.struck is none { expect is_here == (round.moves != 2) }
+      }
+
+      wait(1h * round.pause)
+    }
   })
 }

@@ -3,7 +3,7 @@
 import time { Date }
 import ./attendance
 import ./course { TopicId }
-import ./entries { Entry, Movement }
+import ./entries { Direction, Entry, Movement }
 import ./gaps { Progress, shows_covering, shows_receiving }
 import ./roll { ClassId, Learner, LearnerId }
 import ./state { State }
@@ -110,8 +110,30 @@ pub spec fn is_enrolled(db: State, learner: Learner) -> Bool {
   has_learner(db, learner) and learner.class_id is not none
 }
 
+// Whether their latest movement that counts is a departure, whatever dates those were logged under.
+// It doesn't read the time zone, so changing that can't undo it.
+pub spec fn has_gone_home(db: State, now: Moment, id: LearnerId) -> Bool {
+  any entry: Entry {
+    counts(db, entry)
+      and entry.event is :movement(went)
+      and (went.learner_id, went.direction) == (id, Direction.left)
+      and went.at <= now
+      and (any it: Entry {
+        counts(db, it) and it.evening == entry.evening and arrival_of(it, id) is not none
+      })
+      and every it: Entry {
+        if counts(db, it) and arrival_of(it, id) is some(at) { at < went.at }
+      }
+  }
+}
+
+spec fn arrival_of(entry: Entry, id: LearnerId) -> Moment? {
+  :movement(moved) = entry.event else return none
+  if moved.learner_id == id and moved.direction == :arrived { moved.at } else { none }
+}
+
 pub spec fn has_not_left_since_arriving(db: State, now: Moment, id: LearnerId) -> Bool {
-  any arrival: Movement {
+  not has_gone_home(db, now, id) and any arrival: Movement {
     moved_tonight(db, now, arrival)
       and arrival.learner_id == id
       and arrival.direction == :arrived
