@@ -30,6 +30,7 @@ Who may see and do what. A tutor may also do all that a volunteer may, and a coo
 - Neither dismissing a class nor undoing that gives anyone a gap, or closes one.
 - A departure alone never makes a record say Came.
 - Correcting only a time never puts someone who has left back in the building.
+- Changing the time zone never puts someone who has left back in the building.
 - No entry is ever changed or removed. A correction is a new entry, the original stays visible, and only the correction counts.
 - An entry is corrected at most once. After that, it's the correction that can be corrected.
 - Every entry says who logged it and when, and nothing is logged for a time that hasn't come yet.
@@ -40,7 +41,7 @@ Who may see and do what. A tutor may also do all that a volunteer may, and a coo
 
 ## Other rules that a user would notice
 - An evening is one date in the center's time zone. At midnight there, everyone counts as having gone home.
-- An entry keeps its date if the time zone is changed. If that change gives tonight another date, whoever is here has to be logged in again, and their first arrival doesn't put them on the board on any night.
+- An entry keeps its date if the time zone is changed. If that change gives tonight another date, only an arrival that was logged under that date puts someone on the board, so anyone else has to be logged in again. Whoever has since left under another date, and didn't come back under it, shows as having left.
 - Only arrivals and departures decide who is in the building, and the latest by its time wins. Being named in a lesson or a catch-up counts as attending that evening, but doesn't put someone on the board.
 - An arrival that's logged twice stays in the log twice, and the learner is here until they leave or both are struck out.
 - Someone who has left is only logged in again by Back in, so a screen that's out of date can't do it. Nobody can be logged out who has no arrival that evening.

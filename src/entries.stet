@@ -8,6 +8,9 @@ pub type Direction = arrived | left
 
 pub data Movement { learner_id: LearnerId, direction: Direction, at: Moment }
 
+// Counts from the start of 1970, in no time zone.
+pub fn hour_of(at: Moment) -> Int { at.ms().floor_div(1h.ms()) }
+
 // With a class this is a lesson, in which that class covered the topic. With none it's a catch-up.
 pub data Teaching { topic_id: TopicId, class_id: ClassId?, learner_ids: List<LearnerId> }
 
@@ -16,6 +19,14 @@ pub type Event = movement(Movement) | teaching(Teaching)
 pub fn Event.is_catch_up(self) -> Bool { self is :teaching(taught) and taught.class_id is none }
 
 pub fn Event.is_departure(self) -> Bool { self is :movement(moved) and moved.direction is :left }
+
+pub fn Event.moved_at(self) -> Moment? {
+  if self is :movement(moved) { moved.at } else { none }
+}
+
+pub fn Event.is_arrival_of(self, id: LearnerId) -> Bool {
+  self is :movement(moved) and moved.direction is :arrived and moved.learner_id == id
+}
 
 pub fn Event.learner_ids(self) -> List<LearnerId> {
   match self {

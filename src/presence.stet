@@ -2,14 +2,29 @@
 import ./entries { Entry, Movement }
 import ./roll { LearnerId }
 
-// Whether `arrival` is an arrival of the same learner, earlier that evening. Of two movements at
-// the same instant, the one that was logged first is the earlier.
-fn arrives_before(arrival: Entry, departure: Entry) -> Bool {
+// Whether `arrival` is an earlier arrival of the same learner. Of two movements at the same
+// instant, the one that was logged first is the earlier.
+pub fn is_earlier_arrival(arrival: Entry, departure: Entry) -> Bool {
   (:movement(came), :movement(went)) = (arrival.event, departure.event) else return false
   came.direction == :arrived
     and came.learner_id == went.learner_id
-    and arrival.evening == departure.evening
     and (came.at, arrival.number) < (went.at, departure.number)
+}
+
+fn arrives_before(arrival: Entry, departure: Entry) -> Bool {
+  arrival.evening == departure.evening and is_earlier_arrival(arrival, departure)
+}
+
+// Whether this departure counts, and its learner didn't come back on that evening.
+pub fn is_last_departure(standing: [Entry], departure: Entry) -> Bool {
+  :movement(went) = departure.event else return false
+  went.direction == :left
+    and standing.has(departure)
+    and standing.any(it => arrives_before(it, departure))
+    and standing.all(it => {
+      is_theirs = it.evening == departure.evening and it.event.is_arrival_of(went.learner_id)
+      not is_theirs or is_earlier_arrival(it, departure)
+    })
 }
 
 // A departure counts only while an arrival that counts comes before it, so this drops the others.
@@ -29,16 +44,21 @@ pub fn without_strays(standing: [Entry]) -> List<Entry> {
   )
 }
 
-// Returns the movements that count, in the order that they were logged.
-pub fn movements(standing: [Entry]) -> List<Movement> {
+// Returns an evening's movements that count, in the order that they were logged. `elsewhere` has
+// the departures that count for it too, though they were logged under another date.
+pub fn movements(standing: [Entry], elsewhere: [Entry] = []) -> List<Movement> {
   claim every moved: Movement {
-    result.has(moved) == any entry in without_strays(standing) { entry.event == :movement(moved) }
+    result.has(moved)
+      == ((any entry in without_strays(standing) { entry.event == :movement(moved) })
+        or any entry in elsewhere { entry.event == :movement(moved) })
   }
 
-  without_strays(standing).filter_map(entry => match entry.event {
-    :movement(moved) => some(moved)
-    :teaching(_) => none
-  })
+  (without_strays(standing) + elsewhere)
+    .sorted_by(it => it.number)
+    .filter_map(entry => match entry.event {
+      :movement(moved) => some(moved)
+      :teaching(_) => none
+    })
 }
 
 // Whether each of the learner's other movements happened earlier, or at the same instant but was

@@ -31,10 +31,12 @@ pub LearnerIndexes is store.Indexes<LearnerId, Private<Learner>> {
   }
 }
 
-// `learner` finds only movements, `topic` only teaching, and `class` only lessons.
+// `learner` finds only movements, `left_in` only departures, `topic` only teaching, and `class`
+// only lessons.
 pub data EntryIndexes {
   evening: store.Index<Date>,
   learner: store.Index<LearnerId>,
+  left_in: store.Index<Int>,  // by `entries.hour_of`
   topic: store.Index<TopicId>,
   class: store.Index<ClassId>,
   replaces: store.Index<Int>,
@@ -47,7 +49,10 @@ pub EntryIndexes is store.Indexes<Int, Private<Entry>> {
     @evening.add(entry.evening)
     @author.add(entry.author_id)
     match entry.event {
-      :movement(moved) => @learner.add(moved.learner_id)
+      :movement(moved) => {
+        @learner.add(moved.learner_id)
+        if moved.direction == :left { @left_in.add(entries.hour_of(moved.at)) }
+      }
       :teaching(taught) => {
         @topic.add(taught.topic_id)
         if taught.class_id is some(class_id) { @class.add(class_id) }

@@ -5,6 +5,7 @@ import ./attendance
 import ./course { TopicId }
 import ./entries { Direction, Entry, Movement }
 import ./gaps { Progress, shows_covering, shows_receiving }
+import ./presence
 import ./roll { ClassId, Learner, LearnerId }
 import ./state { State }
 
@@ -62,17 +63,42 @@ pub spec fn shows_coming(entry: Entry, id: LearnerId) -> Bool {
   }
 }
 
-// A departure needs an arrival before it.
 pub spec fn moved_tonight(db: State, now: Moment, moved: Movement) -> Bool {
   any entry: Entry {
-    is_tonights_movement(db, now, entry)
-      and entry.event == :movement(moved)
-      and if moved.direction == :left {
-        any it: Entry {
-          is_tonights_movement(db, now, it) and is_earlier_arrival(it, moved, entry.number)
-        }
-      }
+    counts_tonight(db, now, entry) and entry.event == :movement(moved)
   }
+}
+
+// A departure needs one of tonight's arrivals before it, but may be under another date itself.
+spec fn counts_tonight(db: State, now: Moment, entry: Entry) -> Bool {
+  (is_tonights_movement(db, now, entry) or has_left_by(db, entry, now))
+    and entry.event is :movement(moved)
+    and if moved.direction == :left {
+      any it: Entry {
+        is_tonights_movement(db, now, it) and is_earlier_arrival(it, moved, entry.number)
+      }
+    }
+}
+
+pub spec fn has_left_by(db: State, entry: Entry, until: Moment) -> Bool {
+  is_last_departure(db, entry) and entry.event is :movement(went) and went.at <= until
+}
+
+// Whether it's a departure that counts, and its learner didn't come back under its date.
+pub spec fn is_last_departure(db: State, entry: Entry) -> Bool {
+  counts(db, entry)
+    and entry.event is :movement(went)
+    and went.direction == :left
+    and (any it: Entry { came_on(db, it, went.learner_id, entry.evening) })
+    and every it: Entry {
+      if came_on(db, it, went.learner_id, entry.evening) {
+        is_earlier_arrival(it, went, entry.number)
+      }
+    }
+}
+
+spec fn came_on(db: State, entry: Entry, id: LearnerId, evening: Date) -> Bool {
+  counts(db, entry) and entry.evening == evening and arrival_of(entry, id) is not none
 }
 
 spec fn is_earlier_arrival(entry: Entry, departure: Movement, number: Int) -> Bool {
@@ -118,9 +144,7 @@ pub spec fn has_gone_home(db: State, now: Moment, id: LearnerId) -> Bool {
       and entry.event is :movement(went)
       and (went.learner_id, went.direction) == (id, Direction.left)
       and went.at <= now
-      and (any it: Entry {
-        counts(db, it) and it.evening == entry.evening and arrival_of(it, id) is not none
-      })
+      and (any it: Entry { came_on(db, it, id, entry.evening) })
       and every it: Entry {
         if counts(db, it) and arrival_of(it, id) is some(at) { at < went.at }
       }
@@ -228,6 +252,26 @@ pub proof fn an_evening_is_enough(db: State, log: [Entry], evening: Date) {
   require every it: Entry { log.has(it) == (has_entry(db, it) and it.evening == evening) }
   claim every it in log {
     if it.event is :movement(_) { counts(db, it) == entries.counts(log, it) }
+  }
+}
+
+pub proof fn these_are_tonights(db: State, now: Moment, standing: [Entry], elsewhere: [Entry]) {
+  require every it: Entry { standing.has(it) == is_tonights_movement(db, now, it) }
+  require every it: Entry {
+    elsewhere.has(it)
+      == (has_left_by(db, it, now)
+        and not standing.any(own => own.number == it.number)
+        and standing.any(own => presence.is_earlier_arrival(own, it)))
+  }
+
+  claim every moved: Movement {
+    moved_tonight(db, now, moved)
+      == ((any it in presence.without_strays(standing) { it.event == :movement(moved) })
+        or any it in elsewhere { it.event == :movement(moved) })
+  }
+
+  prove every it: Entry {
+    (presence.without_strays(standing).has(it) or elsewhere.has(it)) == counts_tonight(db, now, it)
   }
 }
 
