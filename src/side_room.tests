@@ -1,8 +1,8 @@
-import test_tabs { css }
+import test_tabs { BrowserTab, css }
 import server/scenarios { becomes_true, wait }
 import ./board { figures_on, ranking_on }
 import ./gap_map { lamps_on }
-import ./helpers { at_center, at_sample_center, monday }
+import ./helpers { ash_here, at_center, at_sample_center, elm_here, monday, oak_here, unticked_on }
 import ./people { invited }
 import ./logbook
 import ./teaching
@@ -69,6 +69,43 @@ test "a catch-up is logged without a session, whatever the seats" with scenarios
     phone.click("Log a catch-up on Time and timetables without a session")
     phone.click("Log the catch-up for 6 people")
     expect center.group("Time and timetables") == [] and (center.session() is not none) == is_busy
+  })
+}
+
+pub fn form_link(title: Str) -> Text { "Log a catch-up on {title} without a session" }
+
+// Checks that the side-room screen has one link to each of these topics' forms, and no others.
+pub fn expect_forms(tab: BrowserTab, titles: [Text]) {
+  expect titles.filter(it => tab.count(form_link(it)) != 1) == []
+  expect tab.count(css("a", text: "Log without a session")) == titles.size
+}
+
+test "a catch-up can be logged once its group has gone home" with scenarios, test_tabs {
+  at_sample_center(center => {
+    center.leave("Hung Tran")
+    phone = invited("val", :volunteer).0.open_tab("/side-room")
+    expect not phone.texts(css(".group h2")).has("Place value")
+    phone.click(form_link("Place value"))
+    expect unticked_on(phone) == ["Hung Tran Ash, Library"]
+    phone.click("Back")
+
+    for (class, names) in [("Ash", ash_here), ("Elm", elm_here), ("Oak", oak_here)] {
+      _ = center.dismiss(class, names)
+    }
+
+    expect becomes_true(5s, () => phone.count(css(".group")) == 0)
+    expect_forms(phone, [
+      "Place value", "Multiplying", "Dividing", "Time and timetables", "Rounding", "Fractions",
+      "Decimals", "Money and budgets", "Measuring",
+    ])
+
+    phone.click(form_link("Dividing"))
+    expect unticked_on(phone).map(it => Text(it.cut(' ').0))
+      == ["Amina", "Farid", "Grace", "Joanne", "Kofi", "Terry"]
+    expect phone.count(css(".tick")) == 6
+    for name in ["Amina Yusuf", "Kofi Mensah"] { phone.click("{name} Ash, Library") }
+    phone.click("Log the catch-up for 2 people")
+    expect center.figures() == (0, 0, 4)
   })
 }
 
