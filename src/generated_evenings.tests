@@ -12,7 +12,7 @@ import ./model_replies
 import ./model_room
 import ./model_steps { Lesson, Pick, Play, RoomStep, Step }
 import ./register
-import ./side_room { CurrentSession }
+import ./side_room { CurrentSession, expect_forms }
 
 // Asking for every record and every catch-up would be slow, so they take turns.
 fn expect_agreement(play: Play, turn: Int) {
@@ -157,6 +157,26 @@ test "the side room matches the model, whoever comes and goes during a session" 
       // Whatever the model says, nobody is in the side room who isn't in the building.
       rows = center.tina.send(Server.register.tonight()).sheets.flat_map(it => it.rows)
       expect rows.all(it => not it.is_in_side_room or it.whereabouts is :here(_))
+    }
+  })
+}
+
+test "the side-room screen leads to the form of each topic that anyone has a gap for" (
+  lessons: [Lesson; 4],
+  steps: [Step; 6],
+) with scenarios, test_tabs {
+  set_time_limit(10m)
+  at_center(center => {
+    var play = Play { center }
+    for person in 0..3 { play.take_step(:arrive(person, false)) }
+    tab = center.tina.open_tab("/side-room")
+    for step in lessons.map(it => Step.teach(it)) + steps {
+      play.take_step(step)
+      tab.reload()
+      expect_forms(
+        tab,
+        play.model.titles().filter(title => people.any(it => play.model.has_gap(it, title))),
+      )
     }
   })
 }
