@@ -90,4 +90,4 @@ Who may see and do what. A tutor may also do all that a volunteer may, and a coo
 - Cancel asks first, and logs nothing. A session that has ended can't be changed, finished or cancelled, and correcting its catch-up doesn't reopen it.
 - Once its evening is over, a session has nobody in the room and takes nobody. It shows as unfinished, with its date, and the board treats its topic like any other. Those who still had a seat count as having gone home from it.
 - A session keeps its date if the time zone is changed. If that gives tonight another date, it shows as unfinished, and if its own date is then still to come, it can be cancelled but not yet finished.
-- A catch-up can be logged without a session, whatever the seats, and whether or not one is open.
+- A catch-up can be logged without a session, whatever the seats, and whether or not one is open. The side-room screen leads to that form for every topic that any learner has a gap for. Those with no group tonight are listed under the groups, in the course's order.

@@ -21,6 +21,7 @@ import ./topics
 pub type StaffQuery =
   | board
   | register
+  | missed_topics
   | catch_up(TopicId)
   | group_to_take(TopicId)
   | who_is_in_room
@@ -40,6 +41,7 @@ fn ask(user: User, db: State, now: Now, asked: StaffQuery) {
   match asked {
     :board => _ = board.tonight(user, db, now)
     :register => _ = register.tonight(user, db, now)
+    :missed_topics => _ = side_room.missed_topics(user, db)
     :catch_up(id) => _ = side_room.catch_up(user, db, now, id)
     :group_to_take(id) => _ = side_room.group(user, db, now, id)
     :who_is_in_room => _ = side_room.who_is_in(user, db, now)

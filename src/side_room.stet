@@ -5,8 +5,29 @@ import ./access { StaffPass }
 import ./course { TopicId }
 import ./occupancy { Attendee, OpenSession }
 import ./presence
-import ./roll { LearnerId }
+import ./roll { Learner, LearnerId }
 import ./state { State }
+import ./whole_log
+
+pub data MissedTopic { key id: TopicId, title: Text }
+
+// Returns each topic that any learner has a gap for, whether or not they're here.
+export query missed_topics(user: User, db: State) -> List<MissedTopic> {
+  claim if succeeds and db.is_valid() {
+    every id: TopicId {
+      result.any(it => it.id == id)
+        == (db.topics.any(it => it.id == id) and any learner: Learner {
+          whole_log.has_learner(db, learner) and whole_log.has_gap(db, learner, id)
+        })
+    }
+  }
+
+  pass = access.staff_pass(user, :volunteer)
+  (learners, progress) = (access.learners(db, pass), access.progress(db, pass))
+  progress.topics
+    .filter(topic => learners.any(it => progress.has_gap(it, topic.id)))
+    .map(topic => MissedTopic { id: topic.id, title: topic.title })
+}
 
 // Someone who has missed the topic. `groundwork` names its prerequisites that they've missed too.
 pub data Candidate {

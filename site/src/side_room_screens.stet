@@ -18,6 +18,9 @@ import ./session_panel { SessionPanel, running_topic }
 view SideRoomScreen() at "/side-room" in Screen {
   live tonight = await Server.board.tonight()
   live current = await Server.side_room.current()
+  live missed = await Server.side_room.missed_topics()
+  live ungrouped =
+    @missed.filter(topic => not @tonight.suggestions.any(it => it.topic_id == topic.id))
 
   <title>"Side room"</title>
   <hgroup>
@@ -36,6 +39,22 @@ view SideRoomScreen() at "/side-room" in Screen {
       />
     }
   </div>
+  if not @ungrouped.is_empty() {
+    <section>
+      <h2>"Missed by people who aren't here"</h2>
+      <ul class="list">
+        for topic in @ungrouped {
+          <li><div>{topic.title}</div><LogLink topic_id={topic.id} title={topic.title}/></li>
+        }
+      </ul>
+    </section>
+  }
+}
+
+view LogLink(topic_id: TopicId, title: Str) {
+  <a href="/side-room/{topic_id}" aria-label="Log a catch-up on {title} without a session">
+    "Log without a session"
+  </a>
 }
 
 view GroupCard(group: Suggestion, is_first: Bool, is_running: Bool) {
@@ -64,12 +83,7 @@ view GroupCard(group: Suggestion, is_first: Bool, is_running: Bool) {
           "Take this group"
         </a>
       }
-      <a
-        href="/side-room/{group.topic_id}"
-        aria-label="Log a catch-up on {group.title} without a session"
-      >
-        "Log without a session"
-      </a>
+      <LogLink topic_id={group.topic_id} title={group.title}/>
     </div>
   </article>
 }
