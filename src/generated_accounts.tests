@@ -86,6 +86,21 @@ test "a learner's sign-in only joins the staff by being given a role" (changes: 
   })
 }
 
+test "whatever is done to an account, it's never one of the staff with no name" (
+  changes: [Change; 8],
+) with scenarios {
+  set_time_limit(5m)
+  at_center(center => {
+    _ = invite_learner(center.admin, center.learner["Ann"], "home")
+    if each(true, false) { attempt(center, :remove_sign_in(:ann)) }
+    for change in changes {
+      attempt(center, change)
+      everyone = center.admin.send(Server.people.list())
+      expect everyone.all(it => it.role == :learner or it.name != "Unnamed")
+    }
+  })
+}
+
 test "the name on an entry only changes when its author is renamed" (changes: [Change; 8])
     with scenarios {
   set_time_limit(5m)

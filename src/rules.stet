@@ -65,6 +65,14 @@ fn has_same_past(one: Learner, other: Learner, tonight: Date) -> Bool {
   last_evenings.all(it => one.class_on(it) == other.class_on(it))
 }
 
+// Older data may have staff with no name, so this isn't an invariant.
+fn keeps_staff_named(before: State, after: State, accounts: members.Members) -> Bool {
+  accounts.new_roles().all(it => it.role < Role.volunteer.rank() or after.names.has(it.id))
+    and after.names.all_changes(before.names, (id, _, name) => {
+      name is not none or (accounts.get(id) else return true).role < Role.volunteer.rank()
+    })
+}
+
 fn may_log(rank: Int, event: Event) -> Bool {
   rank >= Role.tutor.rank() or (rank >= Role.volunteer.rank() and event.is_catch_up())
 }

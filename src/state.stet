@@ -292,6 +292,9 @@ pub State is saved_state.Stored {
     only_own_name = after.names.all_changes(before.names, (id, _, _) => id == tx.user_id)
     tx.guard_rule("only a coordinator sets someone else's name", only_own_name or is_coordinator)
 
+    are_named = keeps_staff_named(before, after, tx.members)
+    tx.guard_rule("nobody joins the staff without a name, or loses it", are_named)
+
     // `invariants` guards this. No mutation even tries to give two topics the same id.
     if not tx.skips_proof {
       proved require if before.has_valid_course() { after.has_sound_topic_ids() }

@@ -62,6 +62,18 @@ test "only a coordinator sets someone else's name" {
   expect who_may(db => db.names.put("bo", "Bo")) == [:coordinator]
 }
 
+test "nobody joins the staff without a name, or loses it" {
+  (role, had_name, has_name) = (each(Role.all), each(false, true), each(false, true))
+  var before = small_center(), tx = saved_state.fake_tx("ann", new_year, Role.coordinator.rank())
+  id = members.add_account(edit tx, "val@example.com", members.no_password(), database).id
+  members.set_role(edit tx, id, role.rank(), members.allowed_by_app(), database)
+  var after = copy before
+  if had_name { before.names.put(id, "Val") }
+  if has_name { after.names.put(id, "Val") }
+  saved_state.run_rules(before, after, edit tx)
+  expect (tx.broken_rule is none) == (has_name or role == :learner)
+}
+
 test "only a coordinator sets up the center" {
   expect who_may(db => db.classes.put(oak.id, Class { ..oak, room: "Hall" })) == [:coordinator]
   expect who_may(db => db.zone_name = "Asia/Tokyo") == [:coordinator]
