@@ -24,7 +24,8 @@ type Change =
   | rename(Who)
   | invite_staff(Role)
   | withdraw_invitation
-  | set_role(Role)
+  | set_role(Role, gives_name: Bool)
+  | rename_account
 
 fn id_of(center: Center, who: Who) -> LearnerId { center.learner[who.first_name] }
 
@@ -57,8 +58,16 @@ fn attempt(center: Center, change: Change) {
     :invite_staff(role) => admin.post_call(Server.people.invite("Val", address, role))
     :withdraw_invitation =>
       admin.post_call(Server.people.withdraw(its_account(center)?.id else return))
-    :set_role(role) =>
-      admin.post_call(Server.people.set_role(its_account(center)?.id else return, role))
+    :set_role(role, gives_name) => {
+      account = its_account(center) else return
+      name: PersonName? = if gives_name { account.given_name else "Val" } else { none }
+      admin.post_call(Server.people.set_role(account.id, role, name))
+    }
+    :rename_account => {
+      account = its_account(center) else return
+      renamed = PersonName.of("{account.name}z")
+      admin.post_call(Server.people.rename(account.id, Edit.of(account.given_name, renamed)))
+    }
   }
 
   expect reply.status() < 500
@@ -74,11 +83,12 @@ test "a learner's sign-in only joins the staff by being given a role" (changes: 
   at_center(center => {
     attempt(center, :invite_learner(:ann))
     for change in changes {
-      was_learners = is_only_a_learners(center)
+      (was_learners, before) = (is_only_a_learners(center), its_account(center))
       attempt(center, change)
       role = its_account(center)?.role else continue
-      if change is :set_role(given) {
-        expect role == given
+      if change is :set_role(given, gives_name) {
+        is_allowed = given == :learner or gives_name or before?.given_name is not none
+        expect role == if is_allowed { some(given) } else { before?.role }
       } else if was_learners {
         expect role == :learner
       }
@@ -107,16 +117,23 @@ test "the name on an entry only changes when its author is renamed" (changes: [C
   at_center(center => {
     // Ann helps out for one evening.
     ann = invite_learner(center.admin, center.learner["Ann"], "home")
-    attempt(center, :set_role(:volunteer))
+    attempt(center, :set_role(:volunteer, false))
     _ = ann.send(Server.teaching.log_catch_up(center.topic["Money"], [center.learner["Cy"]]))
-    attempt(center, :set_role(:learner))
+    attempt(center, :set_role(:learner, false))
 
     var author = "Ann"
     for change in changes {
       is_renamed = change is :rename(who)
         and has_sign_in(center, who)
         and details_of(center, who).name == author
+      is_staff = its_account(center)?.role != :learner
+      learners_before = center.admin.send(Server.learners.list())
       attempt(center, change)
+      if change is :rename_account {
+        if is_staff { author += "z" }
+        expect center.admin.send(Server.learners.list()) == learners_before
+      }
+
       if is_renamed { author = details_of(center, :ann).name }
       expect center.admin.send(Server.logbook.history(1)).line.author == author
     }

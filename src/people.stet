@@ -1,9 +1,9 @@
 // What coordinators do to other people's accounts. They can demote or disable each other, but
-// nobody can change their own account, so a coordinator is always left.
+// nobody can do that to their own account, so a coordinator is always left.
 //
 // Nothing here sets a password or an address, since whoever can do that can sign in as anyone, and
 // read what's private to them. People choose their own passwords, by a link that's mailed to them.
-import calls
+import calls { Edit }
 import fields
 import server/backend { After, Staff, Tx, User }
 import server/members
@@ -28,9 +28,11 @@ pub fn add_first_coordinator() {
   )
 }
 
+// `name` is what's shown, even if the account has no `given_name`.
 pub data Person {
   key id: Text,
   name: Text,
+  given_name: PersonName?,
   email: Text,
   role: Role,
   is_invited: Bool,
@@ -44,6 +46,7 @@ export query list(staff: Staff) -> List<Person> {
   database.members().list().items.map(member => Person {
     id: member.id,
     name: account.name_of(database.state(), member.id),
+    given_name: database.state().names.get(member.id),
     email: member.name,
     role: roles.with_rank(member.role),
     is_invited: member.invited,
@@ -92,8 +95,50 @@ export mutation withdraw(staff: Staff, edit db: State, edit tx: Tx, id: Text) {
   }
 }
 
-export mutation set_role(staff: Staff, edit _db: State, edit tx: Tx, id: Text, role: Role) {
+// `name` is for an account that has none, and is joining the staff. One that was taken from a
+// learner may never have been theirs, so only the coordinator can say whose it is.
+export mutation set_role(
+  staff: Staff,
+  edit db: State,
+  edit tx: Tx,
+  id: Text,
+  role: Role,
+  name: PersonName? = none,
+) {
+  claim if succeeds and role != :learner { db.names.row(id) is not none }
+
   members.set_role(edit tx, id, role.rank(), members.as_staff(staff), database)
+  if role is :learner { return }
+  if db.names.get(id) is some(saved) {
+    if name is some(typed) and typed != saved {
+      fail calls.invalid("That account has since been named {saved}.")
+    }
+  } else {
+    advice = "Give it one, so that the log can say who it is."
+    db.names.put(id, name else fail calls.invalid("That account has no name. {advice}"))
+  }
+}
+
+// An entry has only its author's id, so their earlier ones show the new name too.
+export mutation rename(
+  _: Staff,
+  edit db: State,
+  edit tx: Tx,
+  id: Text,
+  change: Edit<PersonName?>,
+) -> PersonName? {
+  // It renames no learner, and no other account.
+  claim identical(db.learners, old db.learners) and db.names.differs_only_at(old db.names, id)
+
+  member = tx.members.get(id) else fail calls.not_found("There's no such account.")
+  if member.role == Role.learner.rank() {
+    fail calls.invalid("That isn't one of the staff. A learner is renamed under Learners.")
+  }
+
+  name =
+    change.over(db.names.get(id)) else fail calls.invalid("Enter a name of up to 60 characters.")
+  db.names.put(id, name)
+  name
 }
 
 // For someone who has left. They're signed out and can't sign in, and their rows stay.
