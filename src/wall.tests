@@ -1,11 +1,15 @@
 // Nobody can scroll the wall display, so these measure it at 1920 by 1080.
+import calls { Edit }
 import test_tabs { BoundingBox, BrowserTab, css }
 import server/scenarios { becomes_true, wait }
 import ./board { Board, figures_on, ranking_on }
 import ./course { Title }
 import ./gap_map { lamps_on }
 import ./helpers { Center, at_sample_center }
-import ./roll { PersonName }
+import ./account { signed_in }
+import ./main { play }
+import ./people { invited }
+import ./roll { ClassName, PersonName, Room }
 
 fn wall_of(center: Center) -> BrowserTab {
   wall = center.admin.open_tab("/display")
@@ -133,5 +137,114 @@ test "an ordinary evening's wall leaves nothing out" with scenarios, test_tabs {
     wall = wall_of(center)
     expect_whole_wall(center, wall)
     expect wall.count(css(".member")) == 16 and not wall.screen().contains("left out")
+  })
+}
+
+// What names and titles are made of. All but the first are as long as they may be.
+table Wording | text: Str {
+  short       | ""
+  ordinary    | " Maximiliana Featherstonehaugh of Montgomery and Llanfairfechan"
+  capitals    | " MOHAMMED OWUSU-GOODWOOD MONTGOMERY AMOAKO WOODWARD DUNCOMBE"
+  widest      | "WWWWWWWWWWWWWWWWWWWWWWWWWWWWWWWWWWWWWWWWWWWWWWWWWWWWWWWWWWWW"
+  wide_words  | " mmmmmmmmmmmmmmm WWWWWWWWWW mmmmmmmmmmmmmmm WWWWWWWWWW mmmmmmm"
+  cyrillic    | " Щербакова-Шишкина Жанна Мирославовна Шашмурина Юшкевич Жамшид"
+  emoji       | "🙂🙂🙂🙂🙂🙂🙂🙂🙂🙂🙂🙂🙂🙂🙂🙂🙂🙂🙂🙂🙂🙂🙂🙂🙂🙂🙂🙂🙂🙂🙂🙂🙂🙂🙂🙂🙂🙂🙂🙂"
+}
+
+fn Wording.numbered(self, number: Int, length: Int) -> Text {
+  var text = ""
+  for letter in "No{number}{@text}".chars {
+    if text.char_count() < length { text.push_char(letter) }
+  }
+
+  Text(text.trim())
+}
+
+type ClassCount = Int where 1 <= it <= 40
+type Crowd = Int where 1 <= it <= 60
+type CourseSize = Int where 1 <= it <= 40
+type Seated = Int where 0 <= it <= 30
+
+data Night {
+  classes: ClassCount,
+  crowd: Crowd,
+  topics: CourseSize,
+  seated: Seated,
+  names: Wording,
+  titles: Wording,
+  is_forgotten: Bool = false,
+}
+
+// Each topic needs the one before. Every class has covered up to eight, and each person has missed
+// most of those.
+fn center_on(night: Night) -> Center {
+  var center = Center { admin: signed_in("admin"), tina: invited("tina", :tutor).0 }
+  for number in 0..night.topics {
+    title = Title.of(night.titles.numbered(number, 40)) else never
+    center.add_topic(title, center.topic.keys()[max(number - 1, 0)..])
+  }
+
+  for number in 0..night.classes {
+    label = night.titles.numbered(number, 30)
+    center.add_class(ClassName.of(label) else never, Room.of(label) else never, [])
+  }
+
+  (classes, topics) = (center.class.keys(), center.topic.keys())
+  for number in 0..=night.crowd {
+    name = PersonName.of(night.names.numbered(number, 60)) else never
+    center.add_learner(name, classes[number % classes.size])
+  }
+
+  // The first stays away, and so can be the only one who has had the first topic.
+  everyone = center.learner.keys()
+  for class in classes {
+    for at, topic in topics[..min(topics.size, 8)] {
+      _ = center.teach(class, topic, [everyone[at % everyone.size]])
+    }
+  }
+
+  center.arrive(everyone[1..])
+  if night.seated == 0 { return center }
+
+  tina =
+    copy (center.admin.send(Server.people.list()).first_where(it => it.name == "tina") else never)
+  starter = PersonName.of(night.names.numbered(99, 60))
+  _ = center.admin.send(Server.people.rename(tina.id, Edit.of(tina.given_name, starter)))
+  center.set_seats(30)
+  _ = center.start_session(topics[0], everyone[1..=min(night.seated, night.crowd)])
+  if night.is_forgotten {
+    wait(48h)
+    center.arrive(everyone[1..])
+  }
+
+  center
+}
+
+fn expect_to_fit(night: Night) {
+  play(() => {
+    center = center_on(night)
+    expect_whole_wall(center, wall_of(center))
+  })
+}
+
+test "whoever is here, the wall shows each thing or counts it as left out" (night: Night)
+    with scenarios, test_tabs {
+  set_time_limit(10m)
+  expect_to_fit(night)
+}
+
+test "the wall fits the most lamps that it shows, with the longest names"
+    with scenarios, test_tabs {
+  set_time_limit(10m)
+  wording = each(Wording.all)
+  (classes, is_forgotten) = each<(ClassCount, Bool)>((3, false), (40, true))
+  expect_to_fit(Night {
+    classes,
+    crowd: 40,
+    topics: 30,
+    seated: 30,
+    names: wording,
+    titles: wording,
+    is_forgotten,
   })
 }
