@@ -73,6 +73,12 @@ Who may see and do what. A tutor may also do all that a volunteer may, and a coo
 - Each of the three ways to begin sets the time zone to that of the coordinator's device. A center that has a topic, a class or a learner is in use, and keeps its zone. A coordinator who goes straight to Setup stays on UTC, with its warning.
 - The sample can only be loaded into an empty center. Its entries are in the coordinator's name, and stay for good.
 
+### The wall display
+- At 1920 by 1080, nothing runs off an edge. The figures, any session, and the topic and size of the first six groups always show. README.md gives the limits on lamps and names.
+- Past those limits, it keeps the lamps of people who have a gap before those who haven't, with the classes taking turns, and topics with a lit lamp before the rest, earliest first.
+- The session's names come first, then the first group's, and then the other groups' in order. Within a group, the classes take turns. A class with nobody named has no heading.
+- The ordinary board may scroll, and shows every name and lamp.
+
 ### Dismissing a class
 - "Dismiss the class" asks first. Its question names everyone in the class who is here and not in the side room, and says who is staying there. Both lists are set as it opens. With nobody to log out, the button is disabled.
 - The question warns while no lesson of that class counts for tonight. A catch-up isn't one, and nor is sitting in on another class's lesson. The warning doesn't stop a dismissal.

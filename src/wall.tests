@@ -140,7 +140,7 @@ test "an ordinary evening's wall leaves nothing out" with scenarios, test_tabs {
   })
 }
 
-// What names and titles are made of. All but the first are as long as they may be.
+// What names and titles are made of. All but the first can be as long as is allowed.
 table Wording | text: Str {
   short       | ""
   ordinary    | " Maximiliana Featherstonehaugh of Montgomery and Llanfairfechan"
@@ -163,6 +163,7 @@ fn Wording.numbered(self, number: Int, length: Int) -> Text {
 type ClassCount = Int where 1 <= it <= 40
 type Crowd = Int where 1 <= it <= 60
 type CourseSize = Int where 1 <= it <= 40
+type Length = Int where 5 <= it <= 60
 type Seated = Int where 0 <= it <= 30
 
 data Night {
@@ -172,6 +173,8 @@ data Night {
   seated: Seated,
   names: Wording,
   titles: Wording,
+  name_length: Length = 60,
+  title_length: Length = 60,
   is_forgotten: Bool = false,
 }
 
@@ -180,18 +183,18 @@ data Night {
 fn center_on(night: Night) -> Center {
   var center = Center { admin: signed_in("admin"), tina: invited("tina", :tutor).0 }
   for number in 0..night.topics {
-    title = Title.of(night.titles.numbered(number, 40)) else never
+    title = Title.of(night.titles.numbered(number, min(night.title_length, 40))) else never
     center.add_topic(title, center.topic.keys()[max(number - 1, 0)..])
   }
 
   for number in 0..night.classes {
-    label = night.titles.numbered(number, 30)
+    label = night.titles.numbered(number, min(night.title_length, 30))
     center.add_class(ClassName.of(label) else never, Room.of(label) else never, [])
   }
 
   (classes, topics) = (center.class.keys(), center.topic.keys())
   for number in 0..=night.crowd {
-    name = PersonName.of(night.names.numbered(number, 60)) else never
+    name = PersonName.of(night.names.numbered(number, night.name_length)) else never
     center.add_learner(name, classes[number % classes.size])
   }
 
@@ -208,7 +211,7 @@ fn center_on(night: Night) -> Center {
 
   tina =
     copy (center.admin.send(Server.people.list()).first_where(it => it.name == "tina") else never)
-  starter = PersonName.of(night.names.numbered(99, 60))
+  starter = PersonName.of(night.names.numbered(99, night.name_length))
   _ = center.admin.send(Server.people.rename(tina.id, Edit.of(tina.given_name, starter)))
   center.set_seats(30)
   _ = center.start_session(topics[0], everyone[1..=min(night.seated, night.crowd)])

@@ -45,6 +45,18 @@ li { margin: 0 }
 .queue .size { font-size: 1.7em }
 .place, .names, .more { color: var(--muted-foreground); font-size: .92em }
 
+.left-out { color: var(--foreground); font-weight: 400; white-space: nowrap }
+
+/* wall_names.stet works out the height of these panels on the wall, and has to change with them. */
+@media (min-width: 1200px) and (orientation: landscape) {
+  :global(.wall) :is(.top, .queue) { padding-block: .8em; overflow-wrap: anywhere }
+  :global(.wall) :is(.top, .queue) .topic { font-size: var(--wall-size) }
+  :global(.wall) .top { min-height: 0; overflow: hidden }
+  :global(.wall) .shares:empty { display: none }
+  :global(.wall) .top .more { margin-top: -.8em }
+  :global(.wall) .queue li { padding-block: .25em }
+}
+
 @media (prefers-reduced-motion: no-preference) {
   .top { animation: rise .8s ease-out }
 }

@@ -3,9 +3,19 @@ import icons { Icon }
 import ../../src/occupancy { OpenSession }
 import ../../src/suggestions { Suggestion }
 import ./session_panel { running_topic }
+import ./wall_names
 
 // Nobody scrolls a screen on the wall, so the queue stops at what fits.
-const queue_length = 5
+pub const queue_length = 5
+
+// The wall display is given groups with only the names that fit.
+pub fn names_left_out(group: Suggestion) -> Int {
+  group.size - group.shares.sum(it => it.names.size)
+}
+
+pub view NamesLeftOut(count: Int) {
+  <em class="left-out">"{count.with_noun("name", "names")} left out"</em>
+}
 
 pub view TopSuggestion(top: Suggestion, session: OpenSession?, may_take: Bool) {
   live is_running = top.topic_id == running_topic(session)
@@ -29,12 +39,14 @@ pub view TopSuggestion(top: Suggestion, session: OpenSession?, may_take: Bool) {
             "Teach next: the most missed"
           }
         </p>
-        <h2 class="topic">{top.title}</h2>
+        <h2 class="topic" style.--wall-size="{wall_names.top_title_size(top.title)}em">
+          {top.title}
+        </h2>
       </div>
       <p class="count"><strong class="size">"{top.size}"</strong> "missed it"</p>
     </header>
     <div class="shares">
-      for share in top.shares {
+      for share in top.shares if not share.names.is_empty() {
         <div class="share">
           <h3>"{share.name}, {share.room}"</h3>
           <ul>
@@ -46,19 +58,24 @@ pub view TopSuggestion(top: Suggestion, session: OpenSession?, may_take: Bool) {
         </div>
       }
     </div>
+    if names_left_out(top) > 0 {
+      <p class="more"><NamesLeftOut count={names_left_out(top)}/></p>
+    }
     if may_take and not @is_running { <TakeLink group={top}>"Take this group"</TakeLink> }
   </section>
 }
 
 // No two learners share a name, so that's enough to tell who is in the room.
-view Member(name: Str, group: Suggestion, session: OpenSession?) {
-  live is_waiting = group.topic_id == running_topic(session)
+pub fn is_waiting(name: Str, group: Suggestion, session: OpenSession?) -> Bool {
+  group.topic_id == running_topic(session)
     and session is some(held)
     and not held.occupants.any(it => it.name == name)
+}
 
+view Member(name: Str, group: Suggestion, session: OpenSession?) {
   <span class="member">
     {name}
-    if @is_waiting { " " <small class="waiting">"Waiting"</small> }
+    if is_waiting(name, group, session) { " " <small class="waiting">"Waiting"</small> }
   </span>
 }
 
@@ -83,7 +100,9 @@ pub view Queue(rest: [Suggestion], session: OpenSession?, may_take: Bool) {
         <li class.urgent={next.is_urgent}>
           <span class="place">"{place + 2}"</span>
           <div>
-            <strong class="topic">{next.title}</strong>
+            <strong class="topic" style.--wall-size="{wall_names.queue_title_size(next.title)}em">
+              {next.title}
+            </strong>
             if next.topic_id == @running {
               <span class="why in-room"><Icon name={icons.door_open}/>"In the side room"</span>
             }
@@ -94,6 +113,10 @@ pub view Queue(rest: [Suggestion], session: OpenSession?, may_take: Bool) {
               for at, name in next.shares.flat_map(share => share.names) key at {
                 if at > 0 { ", " }
                 <Member name={name} group={next} session={session}/>
+              }
+              if names_left_out(next) > 0 {
+                if names_left_out(next) < next.size { " · " }
+                <NamesLeftOut count={names_left_out(next)}/>
               }
             </p>
           </div>

@@ -3,15 +3,17 @@ import icons { Icon }
 import locale
 import ../../src/board { Board }
 import ../../src/occupancy { OpenSession }
-import ./board_ranking { Queue, TopSuggestion }
+import ./board_ranking { NamesLeftOut, Queue, TopSuggestion }
 import ./lamp_grid { LampGrid }
 import ./layout { Layout, Shell }
 import ./session_panel { StartedBy, state_of }
+import ./wall_lamps
+import ./wall_names
 
 view BoardScreen() at "/board" in Shell {
   live tonight = await Server.board.tonight()
 
-  <ControlRoom tonight={@tonight} may_take={true}>
+  <ControlRoom tonight={@tonight} is_wall={false}>
     <a
       class="button ghost icon wide-only"
       href="/display"
@@ -27,16 +29,25 @@ view WallDisplay() at "/display" in Layout {
 
   task live { await Server.follow_changes() }
 
-  <ControlRoom tonight={@tonight} may_take={false}>
+  <ControlRoom tonight={@tonight} is_wall={true}>
     <a class="button ghost icon" href="/board" aria-label="Show the menu">
       <Icon name={icons.minimize}/>
     </a>
   </ControlRoom>
 }
 
-view ControlRoom(tonight: Board, may_take: Bool, children: view()) {
+// Nobody can scroll a screen on the wall, so that shows only what fits, and counts the rest.
+view ControlRoom(tonight: Board, is_wall: Bool, children: view()) {
+  live groups = if is_wall {
+    wall_names.groups_that_fit(tonight.suggestions, tonight.session)
+  } else {
+    tonight.suggestions
+  }
+
+  live lamps = if is_wall { wall_lamps.that_fit(tonight.map) } else { tonight.map }
+
   <title>"Board"</title>
-  <main class="control-room dark">
+  <main class="control-room dark" class.wall={is_wall}>
     <header>
       <hgroup>
         <h1>"Tonight, {locale.time(tonight.time)}"</h1>
@@ -52,17 +63,22 @@ view ControlRoom(tonight: Board, may_take: Bool, children: view()) {
       </dl>
       children()
     </header>
-    if tonight.session is some(session) { <SessionStrip session={session}/> }
+    if tonight.session is some(session) {
+      <SessionStrip
+        session={session}
+        named={if is_wall { wall_names.occupant_count(session) } else { session.occupants.size }}
+      />
+    }
     <div class="panels">
       <div class="ranking">
-        if tonight.suggestions.first() is some(top) {
+        if @groups.first() is some(top) {
           <TopSuggestion
             key={top.topic_id}
             top={top}
             session={tonight.session}
-            may_take={may_take}
+            may_take={not is_wall}
           />
-          <Queue rest={tonight.suggestions[1..]} session={tonight.session} may_take={may_take}/>
+          <Queue rest={@groups[1..]} session={tonight.session} may_take={not is_wall}/>
         } else if tonight.enrolled == 0 {
           <Quiet title="There are no learners yet">
             "The coordinator adds classes under Setup, and then people under Learners."
@@ -77,23 +93,28 @@ view ControlRoom(tonight: Board, may_take: Bool, children: view()) {
           </Quiet>
         }
       </div>
-      if tonight.present > 0 { <LampGrid map={tonight.map}/> }
+      if tonight.present > 0 {
+        <LampGrid map={@lamps} present={tonight.present} topics={tonight.map.titles.size}/>
+      }
     </div>
   </main>
 }
 
-view SessionStrip(session: OpenSession) {
+view SessionStrip(session: OpenSession, named: Int) {
   <section class="board-panel session" aria-label="Side room">
     <div>
       <p class="eyebrow">{state_of(session)}</p>
-      <h2>{session.title}</h2>
+      <h2 style.--wall-size="{wall_names.session_title_size(session.title)}em">{session.title}</h2>
       <p class="muted"><StartedBy session={session}/></p>
     </div>
     if session.occupants.is_empty() {
       <p class="muted">"Nobody is in the room."</p>
     } else {
       <ul>
-        for person in session.occupants { <li>{person.name}</li> }
+        for person in session.occupants[..named] { <li>{person.name}</li> }
+        if named < session.occupants.size {
+          <li><NamesLeftOut count={session.occupants.size - named}/></li>
+        }
       </ul>
     }
   </section>

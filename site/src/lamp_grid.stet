@@ -1,5 +1,6 @@
 // The board's picture of who has missed what. A lit lamp is a gap.
 import ../../src/gap_map { ClassColumns, GapMap, Lamp }
+import ./text_width
 
 table meaning(lamp: Lamp) -> Str {
   :urgent_gap     => "Missed, and needed next"
@@ -13,15 +14,40 @@ table meaning(lamp: Lamp) -> Str {
 const panel_width = 30
 const titles_width = 8
 
-pub view LampGrid(map: GapMap) {
-  // The grid shrinks on a busy night, since nobody scrolls a screen on the wall.
+fn gutter_width(map: GapMap) -> F64 { min(0.9, 6.0 / F64(map.classes.size)) }
+
+// On the wall, this much of a class's name shows even if it's wider than the class's lamps.
+fn name_width(class: ClassColumns, map: GapMap) -> F64 {
+  min(text_width.bold(class.name), 24.0 / F64(map.classes.size))
+}
+
+// Returns the width in em that the grid needs besides its lamps. A small class is as wide as its
+// name, or as its mark for the next lesson.
+fn margin_width(map: GapMap) -> F64 {
+  var width = 9.0  // for the heading over the titles
+  for title in map.titles { width = max(width, text_width.bold(title)) }
+  for class in map.classes {
+    least = max(name_width(class, map), if class.columns.size < 3 { 2.3 } else { 4.8 })
+    width += gutter_width(map) + max(0.0, least - 1.25 * F64(class.columns.size))
+  }
+
+  width
+}
+
+// `present` and `topics` count all of those, though the wall's `map` may have fewer.
+pub view LampGrid(map: GapMap, present: Int, topics: Int) {
+  // The grid shrinks on a busy night. On the wall, the style sheet fits it to its panel instead.
   live people = map.classes.sum(class => class.columns.size)
   live percent = min(100, 100 * panel_width / (titles_width + @people))
 
   <section class="board-panel map">
     <div
       class="scroller"
-      style.font-size="max(10px, {@percent}%)"
+      style.--shrunk="{@percent}%"
+      style.--people="{@people}"
+      style.--rows="{map.titles.size}"
+      style.--margin="{margin_width(map)}"
+      style.--wall-gutter="{gutter_width(map)}em"
       tabindex="0"
       role="group"
       aria-label="Who missed what"
@@ -32,7 +58,9 @@ pub view LampGrid(map: GapMap) {
             <th rowspan="2" class="corner"><h2 class="eyebrow">"Who missed what"</h2></th>
             for class in map.classes {
               <td class="gutter" rowspan="2"></td>
-              <th class="class-name" scope="colgroup" colspan={class.columns.size}>{class.name}</th>
+              <th class="class-name" scope="colgroup" colspan={class.columns.size}>
+                <span style.--wall-width="{name_width(class, map)}em">{class.name}</span>
+              </th>
             }
           </tr>
           <tr>
@@ -53,6 +81,22 @@ pub view LampGrid(map: GapMap) {
         </tbody>
       </table>
     </div>
+    if @people < present or map.titles.size < topics {
+      <p class="no-room">
+        "No room for every lamp: "
+        if @people < present {
+          <em class="people-left-out">
+            "{(present - @people).with_noun("person", "people")} left out"
+          </em>
+          if map.titles.size < topics { ", and " }
+        }
+        if map.titles.size < topics {
+          <em class="topics-left-out">
+            "{(topics - map.titles.size).with_noun("topic", "topics")} left out"
+          </em>
+        }
+      </p>
+    }
     <ul class="legend">
       for lamp in Lamp.all {
         <li><span class="lamp lamp-{lamp.name}"></span>{meaning(lamp)}</li>
