@@ -35,6 +35,7 @@ def check_board(user):
     board = timed(user, "board/tonight")
     assert board["present"] == CLASSES * CLASS_SIZE
     assert [group["size"] for group in board["suggestions"]] == [CLASSES] * TOPICS
+    assert len(timed(user, "side_room/missed_topics")) == TOPICS
 
 
 def check_full_room(user, classes):
@@ -87,6 +88,20 @@ def check_dismissal(user, class_id):
     assert timed(user, "register/tonight")["sheets"][0]["dismissal"]["is_undone"]
 
 
+def check_new_zone(user, class_id, zone):
+    """Everyone is logged in and dismissed under another date, and stays out when it's put back."""
+    other = "Etc/GMT-14" if time.gmtime().tm_hour >= 11 else "Etc/GMT+12"  # Neither is near midnight.
+    user.call("time_zone/update", change={"was": zone, "now": other})
+    named = [learner["id"] for learner in user.call("learners/list")]
+    for learner in named:
+        user.call("register/arrive", id=learner, is_back=True)
+
+    user.call("dismissals/dismiss", class_id=class_id, evening=user.call("register/tonight")["evening"], named=named)
+    timed(user, "time_zone/update", change={"was": other, "now": zone})
+    assert timed(user, "board/tonight")["present"] == 0
+    assert all("left" in row["whereabouts"] for row in timed(user, "register/tonight")["sheets"][0]["rows"])
+
+
 with running_server() as coordinator:
     # The building empties at midnight, so this picks a zone where it's about noon.
     zone = f"Etc/GMT{time.gmtime().tm_hour - 12:+d}"
@@ -102,3 +117,4 @@ with running_server() as coordinator:
     check_full_room(coordinator, classes)
     check_going_home(coordinator, classes)
     check_dismissal(coordinator, classes[0][0])
+    check_new_zone(coordinator, classes[0][0], zone)
