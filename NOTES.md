@@ -67,7 +67,7 @@ Who may see and do what. A tutor may also do all that a volunteer may, and a coo
 - The sample's learners, and those saved before changes of class were kept, count as having been from the start in the class that they had then. For one who had already withdrawn, that's none.
 - No two learners, classes or topics share a name, and case, extra spaces and invisible characters don't make one different. A topic or a class can be removed only while nothing uses it. Having once had a learner doesn't keep a class.
 - A learner can't be invited at the address of another learner or of one of the staff, and staff can't be invited at a learner's. A learner joins the staff by being given a role under Accounts. Removing a sign-in hides the record from that account at once.
-- Removing a sign-in also takes the learner's name off its account, which shows as "Unnamed". Giving any staff role to an account with no name asks for one, suggests none, and is refused without it. It's also refused if someone has given the account another name meanwhile.
+- Removing a sign-in also takes the learner's name off its account, which then shows as "Unnamed", unless it's one of the staff or keeps its name as below. Giving any staff role to an account with no name asks for one, suggests none, and is refused without it. It's also refused if someone has given the account another name meanwhile.
 - A coordinator can rename any of the staff under Accounts, including themselves and anyone who is "Unnamed", but not an account whose role is learner. As in an invitation, a name has up to 60 characters, isn't only spaces, and may be someone else's too. It shows on that person's earlier entries and their session, and renames no learner.
 - An account that has logged an entry, or started the session that's open, keeps its name, even if it's given to a learner or taken from one. Renaming a learner also renames their account, if it has their name.
 - Each of the three ways to begin sets the time zone to that of the coordinator's device. A center that has a topic, a class or a learner is in use, and keeps its zone. A coordinator who goes straight to Setup stays on UTC, with its warning.
