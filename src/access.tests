@@ -17,6 +17,7 @@ import ./register
 import ./roll { ClassId, LearnerId }
 import ./sample
 import ./seating { SessionId }
+import ./seats
 import ./teaching
 import ./time_zone
 import ./topics { TopicDetails }
@@ -198,6 +199,7 @@ fn set_up_users(name: Str) -> Customer {
   (volunteer, _) = invited("volunteer-{name}", :volunteer)
   (leaver, leaver_id) = invited("left-{name}", :tutor)
   add_and_remove_topic(admin)
+  change_seats(admin)
   run_evening(admin, name)
   Customer {
     people: [learner],
@@ -236,6 +238,12 @@ fn add_and_remove_topic(admin: TestClient) {
   spare = admin.send(Server.topics.add(TopicDetails { title: "Spare", needs: ids[..2] }))
   admin.send(Server.topics.move(spare, ids[2]))
   admin.send(Server.topics.remove(Seen.of(admin.send(Server.topics.list())[2])))
+}
+
+// Without this call to copy, the test has to guess how many seats there were.
+fn change_seats(admin: TestClient) {
+  count = admin.send(Server.seats.count())
+  _ = admin.send(Server.seats.update(Edit.of(count, count)))
 }
 
 // The learner misses a lesson, goes to the side room for it, and is dismissed. Each of these calls
