@@ -1,5 +1,4 @@
 import calls { Edit, Seen }
-import time
 import server/access_test { Customer }
 import server/scenarios { TestClient, anonymous }
 import server/two_worlds
@@ -9,12 +8,11 @@ import ./corrections { MovementFacts, TeachingFacts }
 import ./dismissal { DismissalId }
 import ./dismissals
 import ./entries { Direction }
-import ./helpers { Center, invite_learner, monday, small_center }
+import ./helpers { Center, at, invite_learner, monday, small_center }
 import ./learners { LearnerDetails }
 import ./main { play }
 import ./people { invited }
 import ./register
-import ./roll { ClassId, LearnerId }
 import ./sample
 import ./seating { SessionId }
 import ./seats
@@ -35,15 +33,24 @@ test "each route keeps learners apart, and refuses the roles that it isn't for" 
 test "only a coordinator can tell what someone's email address is" with scenarios {
   set_time_limit(5m)
   two_worlds.run(play, worlds => {
-    (admin, (bo, _)) = (signed_in("admin"), invited("bo", :tutor))
+    center = small_center()
+    admin = center.admin
     _ = worlds.secretly_either(
       owner: admin,
-      outsiders: [bo, anonymous()],
+      outsiders: [center.tina, anonymous()],
       () => admin.post_call(Server.people.invite("Ann", "ann@example.com", :volunteer)),
       () => admin.post_call(Server.people.invite("Ann", "amy@example.com", :volunteer)),
     )
 
-    for outsider in [bo, anonymous()] { try_setup_calls(outsider) }
+    for outsider in [center.tina, anonymous()] { try_remaining_calls(center, outsider) }
+
+    // A tutor may run a session, so those calls have to be compared when they work too.
+    center.start_evening()
+    center.tina.send(Server.sessions.cancel(center.start_session("Division", ["Bo"])))
+    id = center.start_session("Division", ["Bo"])
+    center.add_to(id, "Ed")
+    center.send_back(id, "Ed")
+    _ = center.finish(id, ["Bo"])
   })
 }
 
@@ -65,7 +72,7 @@ test "a learner can't tell whether a classmate came, or what they were taught" w
       () => center.tina.post_call(Server.teaching.log_lesson(elm, money, [bo_id])),
     )
 
-    for outsider in [bo, anonymous()] { try_setup_calls(outsider) }
+    for outsider in [bo, anonymous()] { try_remaining_calls(center, outsider) }
   })
 }
 
@@ -82,11 +89,12 @@ test "a learner can't tell whether there's a session, even one that they're in" 
       () => center.tina.post_call(Server.sessions.start(center.topic["Division"], group)),
       () => {
         id = center.start_session("Money", ["Ann"])
+        expect id == SessionId(first_free_id(center))
         center.tina.post_call(Server.sessions.cancel(id))
       },
     )
 
-    for outsider in [bo, anonymous()] { try_setup_calls(outsider) }
+    for outsider in [bo, anonymous()] { try_remaining_calls(center, outsider) }
   })
 }
 
@@ -110,36 +118,34 @@ test "a learner can't tell why an entry was taken from them, or who has it now" 
       },
     )
 
-    try_setup_calls(bo)
+    try_remaining_calls(center, bo)
   })
 }
 
 fn moved(center: Center, name: Str, direction: Direction) -> MovementFacts {
-  MovementFacts {
-    learner_id: center.learner[name],
-    direction,
-    time: time.time_of_day(Moment.epoch()),
-  }
+  MovementFacts { learner_id: center.learner[name], direction, time: at(0, 0) }
 }
 
-// The tests above can't make up arguments for these by themselves.
-fn try_setup_calls(outsider: TestClient) {
+// All ids come from one counter, so the center's first session or dismissal gets this one.
+fn first_free_id(center: Center) -> Int { Int(center.learner.values().max() else never) + 1 }
+
+// Each of these has to be refused. `two_worlds` can't make up their arguments by itself.
+fn try_remaining_calls(center: Center, outsider: TestClient) {
   expect outsider.send(Server.sample.load(false)) fails _
   expect outsider.send(Server.time_zone.update(Edit.of("UTC", "Asia/Tokyo"))) fails _
 
-  // In the small center these are Division and Bo, and the first session's id.
-  (topic, learner, id) = (TopicId(2), LearnerId(8), SessionId(13))
-  expect outsider.send(Server.sessions.start(topic, [learner])) fails _
-  expect outsider.send(Server.sessions.add(id, learner)) fails _
-  expect outsider.send(Server.sessions.send_back(id, learner)) fails _
-  expect outsider.send(Server.sessions.finish(id, [learner])) fails _
-  expect outsider.send(Server.sessions.cancel(id)) fails _
+  (division, elm, bo) = (center.topic["Division"], center.class["Elm"], center.learner["Bo"])
+  session = SessionId(first_free_id(center))
+  expect outsider.send(Server.sessions.start(division, [bo])) fails _
+  expect outsider.send(Server.sessions.add(session, bo)) fails _
+  expect outsider.send(Server.sessions.send_back(session, bo)) fails _
+  expect outsider.send(Server.sessions.finish(session, [bo])) fails _
+  expect outsider.send(Server.sessions.cancel(session)) fails _
 
-  elm = ClassId(6)
-  expect outsider.send(Server.dismissals.dismiss(elm, monday, [learner])) fails _
-  expect outsider.send(Server.dismissals.undo(elm, DismissalId(13))) fails _
+  expect outsider.send(Server.dismissals.dismiss(elm, monday, [bo])) fails _
+  expect outsider.send(Server.dismissals.undo(elm, DismissalId(first_free_id(center)))) fails _
 
-  facts = TeachingFacts { evening: monday, topic_id: topic, class_id: none, learner_ids: [learner] }
+  facts = TeachingFacts { evening: monday, topic_id: division, class_id: none, learner_ids: [bo] }
   expect outsider.send(Server.corrections.correct_teaching(1, facts, "A slip")) fails _
 }
 
@@ -220,12 +226,7 @@ fn learner_with_history(admin: TestClient, name: Str) -> TestClient {
   id = admin.send(Server.learners.add(LearnerDetails { name, class_id }))
   arrival = admin.send(Server.register.arrive(id))
   _ = admin.send(Server.register.leave(id))
-  facts = MovementFacts {
-    learner_id: id,
-    direction: :arrived,
-    time: time.time_of_day(Moment.epoch()),
-  }
-
+  facts = MovementFacts { learner_id: id, direction: :arrived, time: at(0, 0) }
   _ = admin.send(Server.corrections.correct_movement(arrival, facts, "Wrong time"))
   _ = admin.send(Server.teaching.log_lesson(class_id, topic_ids[0], [id]))
   _ = admin.send(Server.teaching.log_catch_up(topic_ids[1], [id]))

@@ -1,5 +1,5 @@
 // What a record says of a learner who joins, moves, withdraws or comes back.
-import calls { Edit, Seen }
+import calls { Seen }
 import test_tabs { css }
 import server/scenarios { kill, start, wait }
 import ./account { signed_in }
@@ -7,14 +7,12 @@ import ./classes
 import ./corrections { TeachingFacts }
 import ./course { Title, topic }
 import ./entries { entry, taught }
-import ./helpers { Center, invite_learner, sample_center }
+import ./helpers { Center, invite_learner, monday, sample_center }
 import ./learners { LearnerDetails }
 import ./main { play }
 import ./roll { ClassId, LearnerId }
-import ./time_zone
 import ./teaching
 
-const monday = Date { year: 2027, month: 3, day: 1 }
 const tuesday = Date { ..monday, day: 2 }
 const wednesday = Date { ..monday, day: 3 }
 const thursday = Date { ..monday, day: 4 }
@@ -202,7 +200,7 @@ test "the last move stands, though a new time zone has put the date back" with s
     teach_both(center, "A", "B")
     wait(16h)  // It's 7 on Monday evening in Chicago, but Tuesday in UTC.
     center.move("Ann", none)
-    _ = center.admin.send(Server.time_zone.update(Edit.of("UTC", "America/Chicago")))
+    center.set_zone("America/Chicago")
 
     // A new name isn't a move, so the withdrawal keeps its date.
     center.change_learner("Ann", LearnerDetails { name: "Annie", class_id: none })

@@ -2,10 +2,9 @@ import tasks
 import server/scenarios { wait }
 import ./attendance { Note }
 import ./board
-import ./helpers { Center, at_center }
+import ./helpers { Center, at, at_center, monday }
 import ./logbook
 import ./people { invited }
-import ./time_zone
 
 // Returns the board's groups, as in "Money: Ann Bo".
 pub fn groups(center: Center) -> List<Text> {
@@ -16,7 +15,7 @@ pub fn groups(center: Center) -> List<Text> {
 
 fn facts(center: Center, class: Str?, topic: Str, names: [Text]) -> TeachingFacts {
   TeachingFacts {
-    evening: Date { year: 2027, month: 3, day: 1 },
+    evening: monday,
     topic_id: center.topic[topic],
     class_id: class.map(it => center.class[it]),
     learner_ids: names.map(it => center.learner[it]),
@@ -94,9 +93,13 @@ test "a correction that changes nothing, or can't be true, is refused" with scen
     center.arrive(["Ann"])
     lesson = center.teach("Elm", "Money", ["Ann"])
     wait(10m)
-    nine = TimeOfDay { hour: 9, minute: 0, second: 0, ms: 0 }
-    arrival = MovementFacts { learner_id: center.learner["Ann"], direction: :arrived, time: nine }
-    later = MovementFacts { ..arrival, time: nine.plus(11m) }
+    arrival = MovementFacts {
+      learner_id: center.learner["Ann"],
+      direction: :arrived,
+      time: at(9, 0),
+    }
+
+    later = MovementFacts { ..arrival, time: at(9, 11) }
     taught = facts(center, "Elm", "Money", ["Ann"])
     tomorrow = TeachingFacts { ..taught, evening: taught.evening.with_day(2) }
     (call, reason) = each(
@@ -124,8 +127,7 @@ test "a movement that's corrected to the minute of another keeps its side of it"
 
     // Ann arrived at 9:10:20 and left at 9:20:40. In truth she only put her head round the door.
     (number, direction, minute) = each((1, Direction.arrived, 20), (2, Direction.left, 10))
-    time_of_day = TimeOfDay.of(9, minute, 0) else never
-    moved = MovementFacts { learner_id: center.learner["Ann"], direction, time: time_of_day }
+    moved = MovementFacts { learner_id: center.learner["Ann"], direction, time: at(9, minute) }
     _ = center.tina.send(Server.corrections.correct_movement(number, moved, "Wrong time"))
     expect center.admin.send(Server.board.tonight()).present == 0
   })
@@ -136,9 +138,9 @@ test "retiming an arrival from before the time zone was put right leaves it on i
   at_center(center => {
     wait(16h)
     center.arrive(["Ann"])  // It's 7 on Monday evening in Chicago, but Tuesday in UTC.
-    _ = center.admin.send(Server.time_zone.update(calls.Edit.of("UTC", "America/Chicago")))
+    center.set_zone("America/Chicago")
     wait(each(24h, 1m))
-    earlier = TimeOfDay.of(18, 30, 0) else never
+    earlier = at(18, 30)
     moved = MovementFacts { learner_id: center.learner["Ann"], direction: :arrived, time: earlier }
     _ = center.tina.send(Server.corrections.correct_movement(1, moved, "She was early"))
     expect center.admin.send(Server.board.tonight()).present == 0
@@ -163,11 +165,11 @@ test "after any change of zone, retiming a movement puts it where its time says"
     wait(1h * hours_in + 30m)
     center.arrive(["Ann"])
     center.leave("Ann")
-    _ = center.admin.send(Server.time_zone.update(calls.Edit.of("UTC", zone_named(zone))))
+    center.set_zone(zone_named(zone))
     if is_next_day { wait(24h) }
 
     left_at = center.tina.send(Server.logbook.history(2)).line.time else never
-    chosen = TimeOfDay.of(chosen_hour, 0, 0) else never
+    chosen = at(chosen_hour, 0)
     moved = MovementFacts { learner_id: center.learner["Ann"], direction: :arrived, time: chosen }
     call = Server.corrections.correct_movement(1, moved, "Wrong time")
     if chosen > left_at and not is_next_day {

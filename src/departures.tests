@@ -1,15 +1,10 @@
 // A departure counts only while an arrival comes before it.
-import calls { Edit }
 import test_tabs { css }
-import time { TimeOfDay }
 import server/scenarios { wait }
 import ./corrections { MovementFacts }
-import ./helpers { Center, at_center, at_sample_center }
+import ./helpers { Center, at, at_center, at_sample_center }
 import ./logbook
 import ./register
-import ./time_zone
-
-fn past_seven(minute: Int) -> TimeOfDay { TimeOfDay.of(19, minute, 0) else never }
 
 // Returns what the record's screen says of the newest evening.
 fn monday_of(center: Center, name: Str) -> Text {
@@ -18,7 +13,7 @@ fn monday_of(center: Center, name: Str) -> Text {
 }
 
 fn on_register(center: Center, class: Str, name: Str) -> Text {
-  tab = center.tina.open_tab("/register?class={center.class[class]}")
+  tab = center.open_register(class)
   row = tab.texts(css(".list strong")).find(name) else never
   tab.texts(css(".whereabouts"))[row]
 }
@@ -54,7 +49,7 @@ test "a departure counts again once its arrival is put back" with scenarios, tes
   at_sample_center(center => {
     (struck, _) = strand_joanne(center)
     joanne = center.learner["Joanne Pike"]
-    as_logged = MovementFacts { learner_id: joanne, direction: :arrived, time: past_seven(5) }
+    as_logged = MovementFacts { learner_id: joanne, direction: :arrived, time: at(19, 5) }
     _ = center.tina.send(Server.corrections.correct_movement(struck, as_logged, "She did come"))
     expect monday_of(center, "Joanne Pike")
       == "Arrived at 7:05 PM Left at 7:10 PM Missed Fractions Came"
@@ -69,8 +64,8 @@ test "a later arrival is accepted, and doesn't make the departure count" with sc
     center.tina.open_tab("/register").click("Joanne Pike arrived")
     expect center.head_count() == 17
     evening = copy center.record_of("Joanne Pike").evenings[0]
-    expect evening.was_here and evening.notes == [:arrived(past_seven(30)), :missed("Fractions")]
-    expect evening.taken_back == [:arrived(past_seven(5)), :left(past_seven(10))]
+    expect evening.was_here and evening.notes == [:arrived(at(19, 30)), :missed("Fractions")]
+    expect evening.taken_back == [:arrived(at(19, 5)), :left(at(19, 10))]
   })
 }
 
@@ -84,7 +79,7 @@ test "a departure needs one arrival, of the same learner" with scenarios, test_t
     _ = center.tina.send(Server.corrections.strike_out(arrivals[each(0, 1)], "Logged twice"))
     expect monday_of(center, "Olena Bondar") == "Arrived at 7:05 PM Left at 7:10 PM Came"
 
-    terrys = MovementFacts { learner_id: terry, direction: :left, time: past_seven(10) }
+    terrys = MovementFacts { learner_id: terry, direction: :left, time: at(19, 10) }
     _ = center.tina.send(Server.corrections.correct_movement(departure, terrys, "Wrong name"))
     expect on_register(center, "Ash", "Olena Bondar") == "Here since 7:05 PM"
     expect on_register(center, "Elm", "Terry Walsh") == "Not here yet"
@@ -97,7 +92,7 @@ test "last night's arrival, under tonight's date, doesn't make the register say 
   at_center(center => {
     wait(16h)
     center.arrive(["Ann"])  // It's 7 on Monday evening in Chicago, but Tuesday in UTC.
-    _ = center.admin.send(Server.time_zone.update(Edit.of("UTC", "America/Chicago")))
+    center.set_zone("America/Chicago")
     wait(23h)
     center.arrive(["Ann"])
     center.leave("Ann")

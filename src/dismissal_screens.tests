@@ -1,6 +1,6 @@
 // Dismissing a class from its register, and undoing that.
 import test_tabs { BrowserTab, css }
-import server/scenarios { TestClient, becomes_true, kill, start, wait }
+import server/scenarios { becomes_true, kill, start, wait }
 import ./board { figures_on }
 import ./corrections { TeachingFacts }
 import ./helpers { Center, ash_here, at_sample_center, dividing_group, monday, oak_here }
@@ -8,13 +8,9 @@ import ./logbook
 import ./people { invited }
 import ./register
 
-fn Center.register_of(self, class: Str, person: TestClient) -> BrowserTab {
-  person.open_tab("/register?class={@class[class]}")
-}
-
 // Opens Tina's question.
 fn Center.ask(self, class: Str) -> BrowserTab {
-  tab = @register_of(class, @tina)
+  tab = @open_register(class)
   tab.click("Dismiss the class")
   tab
 }
@@ -26,7 +22,7 @@ fn buttons_on(tab: BrowserTab) -> List<Text> { tab.texts(css(".dismissal button"
 
 // Opens a register that hears of no more changes until it's pressed.
 fn Center.stale_register_of(self, class: Str) -> BrowserTab {
-  tab = @register_of(class, @admin)
+  tab = @open_register(class, person: @admin)
   tab.set_network(:offline)
   tab
 }
@@ -147,8 +143,8 @@ test "a question that's left open past midnight is refused" with scenarios, test
 test "a coordinator can dismiss a class, and a volunteer has neither button"
     with scenarios, test_tabs {
   at_sample_center(center => {
-    tab = center.register_of("Oak", center.admin)
-    other = center.register_of("Oak", invited("val", :volunteer).0)
+    tab = center.open_register("Oak", person: center.admin)
+    other = center.open_register("Oak", person: invited("val", :volunteer).0)
     expect buttons_on(other) == []
     tab.click("Dismiss the class")
     tab.click("Log out 6 people")
@@ -162,14 +158,14 @@ test "another tutor can undo a dismissal after a restart, but only once" with sc
   at_sample_center(center => {
     (tom, _) = invited("tom", :tutor)
     wait(30m)
-    since = center.register_of("Oak", center.tina).texts(css(".whereabouts"))
+    since = center.open_register("Oak").texts(css(".whereabouts"))
     center.ask("Oak").click("Log out 6 people")
     kill()
     start([])
     wait(10m)
-    (tab, stale) = (center.register_of("Oak", tom), center.stale_register_of("Oak"))
+    (tab, stale) = (center.open_register("Oak", person: tom), center.stale_register_of("Oak"))
     expect notice_on(tab) == ["Oak was dismissed at 7:30 PM."]
-    expect notice_on(center.register_of("Elm", tom)) == []
+    expect notice_on(center.open_register("Elm", person: tom)) == []
 
     tab.click("Undo Oak's dismissal")
     expect center.figures() == (16, 22, 2) and tab.texts(css(".whereabouts")) == since
@@ -205,7 +201,7 @@ test "Monday's dismissal can't be undone on Tuesday" with scenarios, test_tabs {
     _ = center.dismiss("Oak", oak_here)
     stale = center.stale_register_of("Oak")
     wait(10m)
-    tab = center.register_of("Oak", center.tina)
+    tab = center.open_register("Oak")
     expect notice_on(tab) == [] and buttons_on(tab) == ["Dismiss the class"]
     undo_from_stale(stale, "Oak", "That was another evening's dismissal")
     expect center.tina.send(Server.logbook.page(monday)).lines.all(it => not it.is_strike_out)

@@ -43,8 +43,7 @@ test "the lesson form says what's wrong with a date, though it has ticked nobody
     with scenarios, test_tabs {
   at_center(center => {
     center.arrive(["Ann"])
-    tab = center.tina.open_tab("/register")
-    tab.click("Log a lesson")
+    tab = center.open_lesson_form("Elm")
     (typed, reason) = each(("1999-12-31", refusal), ("2028-03-01", "That evening hasn't come yet."))
     tab.type("Evening", typed)
     tab.click("Log for 0 people")
@@ -55,8 +54,7 @@ test "the lesson form says what's wrong with a date, though it has ticked nobody
 // A date field takes a year below 1000 as half typed, so this never reaches the server.
 test "the lesson form says to check a year of 27, and can't be saved" with scenarios, test_tabs {
   at_center(center => {
-    tab = center.tina.open_tab("/register")
-    tab.click("Log a lesson")
+    tab = center.open_lesson_form("Elm")
     tab.type("Evening", "0027-01-05")
     expect tab.is_visible("Choose an evening, and check the year.")
     expect tab.is_disabled(css("dialog .primary"))

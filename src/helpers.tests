@@ -25,6 +25,7 @@ import ./seats
 import ./sessions
 import ./sign_ins
 import ./teaching
+import ./time_zone
 import ./topics { TopicDetails }
 import ./reset
 
@@ -151,6 +152,21 @@ pub fn Center.ids(self, names: [Text]) -> List<LearnerId> { names.map(it => @lea
 
 pub fn Center.set_seats(self, count: Seats) {
   _ = @admin.send(Server.seats.update(Edit.of(@admin.send(Server.seats.count()), count)))
+}
+
+pub fn Center.set_zone(self, name: Text) {
+  _ = @admin.send(Server.time_zone.update(Edit.of(@admin.send(Server.time_zone.name()), name)))
+}
+
+// It's Tina's, unless you say whose.
+pub fn Center.open_register(self, class: Str, person: TestClient? = none) -> BrowserTab {
+  (person else @tina).open_tab("/register?class={@class[class]}")
+}
+
+pub fn Center.open_lesson_form(self, class: Str) -> BrowserTab {
+  tab = @open_register(class)
+  tab.click("Log a lesson")
+  tab
 }
 
 // In the sample, these are here and have missed Dividing.

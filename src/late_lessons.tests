@@ -8,12 +8,6 @@ import ./model { class_names, people }
 import ./model_replies
 import ./model_steps { Lesson, Pick, Play, Step }
 
-fn open_form(center: Center, class: Str) -> BrowserTab {
-  tab = center.tina.open_tab("/register?class={center.class[class]}")
-  tab.click("Log a lesson")
-  tab
-}
-
 // Returns those who are chosen under "From other classes".
 fn visitors_on(tab: BrowserTab, center: Center) -> List<Text> {
   center.learner.keys().filter(it => tab.has_text(css(".picker"), it))
@@ -23,7 +17,7 @@ test "a lesson that's logged late goes to those who came that evening" with scen
   at_sample_center(center => {
     wait(24h)
     center.arrive(["Joanne Pike"])
-    tab = open_form(center, "Ash")
+    tab = center.open_lesson_form("Ash")
     expect ticks_on(tab) == ["Joanne Pike"]
     tab.type("Evening", "2027-03-01")
     expect ticks_on(tab)
@@ -47,7 +41,7 @@ test "each change of evening sets the ticks afresh" with scenarios, test_tabs {
   at_sample_center(center => {
     wait(24h)
     center.arrive(["Terry Walsh"])
-    tab = open_form(center, "Elm")
+    tab = center.open_lesson_form("Elm")
     tab.type("From other classes", "Wei")
     tab.click(css("[role=option]", text: "Wei Zhang"))
     tab.press("tab")
@@ -71,7 +65,7 @@ test "the ticks go by who was in the class that evening" with scenarios, test_ta
     center.move("Carlos Mendes", "Oak")
     center.move("Priya Nair", "Ash")
     center.move("Hung Tran", none)
-    tab = open_form(center, "Ash")
+    tab = center.open_lesson_form("Ash")
     tab.type("Evening", "2027-03-01")
     expect ticks_on(tab) == ["Amina Yusuf", "Denise Carter", "Kofi Mensah"]
     expect visitors_on(tab, center) == ["Carlos Mendes"]
@@ -92,7 +86,7 @@ test "while an evening's ticks can't be fetched, there are none, and nothing can
     center.arrive(["Ann"])
     wait(24h)
     center.arrive(["Bo"])
-    tab = open_form(center, "Elm")
+    tab = center.open_lesson_form("Elm")
     tab.set_network(:offline)
     tab.type("Evening", "2027-03-01")
     wait(each(1s, 2m))
@@ -138,7 +132,7 @@ test "the form ticks just who came to that class, on whichever evening it shows"
 
     Play { center, model } = play
     for class in class_names {
-      tab = open_form(center, class)
+      tab = center.open_lesson_form(class)
       for days_ago in [1, 0, 2, 3, -1] {
         date = model.date.plus_days(-days_ago) else never
         tab.type("Evening", "{date}")
@@ -166,7 +160,7 @@ test "a slow reply about one evening doesn't tick the next that's chosen"
     }
 
     center.arrive(["Cy"])
-    tab = open_form(center, "Elm")
+    tab = center.open_lesson_form("Elm")
     tab.set_network(:late_reply(1s), only: "who_came")
     tab.type("Evening", "2027-03-01")
     expect tab.is_visible("Finding who came on Monday, March 1, 2027…") and ticks_on(tab) == []
@@ -180,7 +174,7 @@ test "a slow reply about one evening doesn't tick the next that's chosen"
 test "with no evening, nobody is ticked and nothing can be saved" with scenarios, test_tabs {
   at_center(center => {
     center.arrive(["Ann"])
-    tab = open_form(center, "Elm")
+    tab = center.open_lesson_form("Elm")
     tab.type("Evening", "")
     expect ticks_on(tab) == [] and tab.is_disabled(css("dialog .primary"))
     tab.type("Evening", "2027-03-01")
@@ -192,7 +186,7 @@ test "a form that's open at midnight keeps its evening and its ticks" with scena
   at_center(center => {
     wait(14h + 59m)
     center.arrive(["Ann", "Bo"])
-    tab = open_form(center, "Elm")
+    tab = center.open_lesson_form("Elm")
     tab.click("Bo")
     wait(2m)
     tab.click("Log for 1 person")

@@ -32,8 +32,7 @@ test "the log lists an evening's entries, newest first, with who logged each"
 test "a lesson that's logged late goes under the evening when it was taught"
     with scenarios, test_tabs {
   at_center(center => {
-    tab = center.tina.open_tab("/register")
-    tab.click("Log a lesson")
+    tab = center.open_lesson_form("Elm")
     tab.type("Evening", "2027-02-25")
     tab.click("Cy")
     tab.click("Log for 1 person")

@@ -18,7 +18,7 @@ import ./seating { SessionId }
 import ./side_room { Candidate }
 import ./suggestions { ClassShare, Suggestion }
 
-fn time_at(minute: Int) -> TimeOfDay { TimeOfDay.from_ms_since_midnight(minute * 60_000) }
+fn time_at(minute: Int) -> TimeOfDay { helpers.at(0, minute) }
 
 fn room_of(class: Str) -> Text {
   if class == "Elm" { "Room 1" } else { "Room 2" }

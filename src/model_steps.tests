@@ -315,7 +315,7 @@ fn Play.correct_move(edit self, at: Int, person: Pick?, is_flipped: Bool, minute
   facts = MovementFacts {
     learner_id: @center.learner[move.person],
     direction: if move.is_arrival { :arrived } else { :left },
-    time: TimeOfDay.from_ms_since_midnight(move.minute * 60_000),
+    time: helpers.at(0, move.minute),
   }
 
   call = Server.corrections.correct_movement(fact.number, facts, "A slip")

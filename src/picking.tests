@@ -6,17 +6,11 @@ import ./logbook
 
 const not_picked = "That name hasn't been picked. Choose it from the list, or clear it."
 
-fn lesson_form(center: Center) -> BrowserTab {
-  tab = center.tina.open_tab("/register")
-  tab.click("Log a lesson")
-  tab
-}
-
 test "a lesson isn't logged until the name that's typed in it has been picked"
     with scenarios, test_tabs {
   set_time_limit(5m)
   at_sample_center(center => {
-    (tab, size) = (lesson_form(center), center.log_size())
+    (tab, size) = (center.open_lesson_form("Ash"), center.log_size())
     way = each("tab", "click", "slip")
     tab.type("From other classes", if way == "slip" { "Grase Okafor" } else { "Grace Okafor" })
     if way == "tab" { tab.press("tab") }
@@ -60,7 +54,7 @@ test "a correction isn't saved while a name is typed in it, but a space doesn't 
 test "changing the evening empties the field, which then doesn't stop the lesson"
     with scenarios, test_tabs {
   at_sample_center(center => {
-    tab = lesson_form(center)
+    tab = center.open_lesson_form("Ash")
     tab.type("From other classes", "Grase Okafor")
     tab.press("enter")
     tab.type("Evening", "2027-02-26")

@@ -1,8 +1,7 @@
 import test_tabs { css }
-import time
 import server/scenarios { wait }
 import ./corrections
-import ./helpers { at_center }
+import ./helpers { at, at_center }
 import ./learners
 
 test "a record has the learner's gaps, most pressing first, and each of their evenings"
@@ -56,7 +55,7 @@ test "an arrival that's given to someone else moves from one record to the other
   at_center(center => {
     center.arrive(["Bo"])
     (ann, bo) = (center.learner["Ann"], center.learner["Bo"])
-    eight = time.TimeOfDay { hour: 8, minute: 0, second: 0, ms: 0 }
+    eight = at(8, 0)
     facts = corrections.MovementFacts { learner_id: ann, direction: :arrived, time: eight }
     _ = center.tina.send(Server.corrections.correct_movement(1, facts, "Wrong name"))
 

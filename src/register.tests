@@ -4,7 +4,6 @@ import ./board
 import ./helpers { Center, at_center }
 import ./people { invited }
 import ./side_room
-import ./time_zone
 
 fn ann_is(center: Center) -> Whereabouts {
   center.tina.send(Server.register.tonight()).sheets[0].rows[0].whereabouts
@@ -37,7 +36,7 @@ test "a screen that's out of date can't bring back someone who has left" with sc
 
 test "the building empties at midnight in the center's zone, and not in UTC" with scenarios {
   at_center(center => {
-    _ = center.admin.send(Server.time_zone.update(calls.Edit.of("UTC", "America/Chicago")))
+    center.set_zone("America/Chicago")
     center.arrive(["Ann"])  // It's 3 in the morning there.
     wait(20h)
     expect ann_is(center) is :here(_)
@@ -74,7 +73,7 @@ test "putting the time zone right doesn't leave anyone in the building tomorrow"
     _ = center.teach("Elm", "Money", ["Bo", "Cy"])
     wait(16h)
     center.arrive(["Ann"])  // It's 7 on Monday evening in Chicago, but Tuesday in UTC.
-    _ = center.admin.send(Server.time_zone.update(calls.Edit.of("UTC", "America/Chicago")))
+    center.set_zone("America/Chicago")
     wait(23h)
     expect center.tina.send(Server.board.tonight()).present == 0
     expect ann_is(center) is :not_arrived

@@ -1,15 +1,13 @@
 // Correcting only a time never puts someone who has left back in the building.
-import calls { Edit }
 import tasks
 import test_tabs { css }
-import time { TimeOfDay }
+import time
 import server/scenarios { wait }
 import ./account { signed_in }
 import ./corrections { MovementFacts }
-import ./helpers { Center, at_center, at_sample_center }
+import ./helpers { Center, at, at_center, at_sample_center }
 import ./logbook
 import ./register
-import ./time_zone
 
 fn facts_of(center: Center, number: Int) -> MovementFacts {
   :movement(logged) = center.tina.send(Server.logbook.history(number)).facts else never
@@ -17,11 +15,7 @@ fn facts_of(center: Center, number: Int) -> MovementFacts {
 }
 
 fn retime(center: Center, number: Int, hour: Int, minute: Int) -> Int {
-  facts = MovementFacts {
-    ..facts_of(center, number),
-    time: TimeOfDay.of(hour, minute, 0) else never,
-  }
-
+  facts = MovementFacts { ..facts_of(center, number), time: at(hour, minute) }
   center.tina.send(Server.corrections.correct_movement(number, facts, "Wrong time"))
 }
 
@@ -57,7 +51,7 @@ test "a time that would put someone back on the board is refused" with scenarios
       expect center.head_count() == 16
     }
 
-    seven = TimeOfDay.of(19, 0, 0) else never
+    seven = at(19, 0)
     expect center.record_of("Olena Bondar").evenings[0].notes == [:arrived(seven), :left(seven)]
   })
 }
@@ -71,7 +65,7 @@ table Night        | zone: Str         | start: Str {
 
 fn on_night(night: Night, scene: fn(Center)) {
   at_center(center => {
-    _ = center.admin.send(Server.time_zone.update(Edit.of("UTC", Text(night.zone))))
+    center.set_zone(night.zone)
     wait((time.parse(night.start) else never) - Clock.now())
     scene(Center { ..center, admin: signed_in("admin"), tina: signed_in("tina") })
   })

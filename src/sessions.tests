@@ -1,10 +1,8 @@
-import calls { Edit }
 import tasks
 import server/scenarios { kill, wait }
 import ./helpers { Center, at, at_sample_center, dividing_group, invite_learner, monday }
 import ./people { invited }
 import ./sign_ins
-import ./time_zone
 import ./account
 import ./side_room
 
@@ -195,7 +193,7 @@ test "putting the time zone right doesn't leave anyone in the side room tomorrow
     wait(6h)  // It's 7 on Monday evening in Chicago, but Tuesday in UTC.
     center.arrive(["Amina Yusuf"])
     id = center.start_session("Dividing", ["Amina Yusuf"])
-    _ = center.admin.send(Server.time_zone.update(Edit.of("UTC", "America/Chicago")))
+    center.set_zone("America/Chicago")
     expect center.in_room() == []
     expect center.finish(id, ["Amina Yusuf"]) fails e
       and e.message == "That evening hasn't come yet."
@@ -235,7 +233,7 @@ test "someone whose arrival a new time zone puts in last night loses their seat"
     center.arrive(["Amina Yusuf"])
     wait(9h)
     _ = center.start_session("Dividing", ["Amina Yusuf"])
-    _ = center.admin.send(Server.time_zone.update(Edit.of("UTC", "America/Chicago")))
+    center.set_zone("America/Chicago")
     center.arrive(["Amina Yusuf"])
     expect center.in_room() == [] and center.session()?.is_running == true
   })

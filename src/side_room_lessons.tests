@@ -6,16 +6,6 @@ import ./helpers { Center, at_sample_center, dividing_group, ticks_on, unticked_
 import ./logbook
 import ./sessions
 
-fn register_for(center: Center, class: Str) -> BrowserTab {
-  center.tina.open_tab("/register?class={center.class[class]}")
-}
-
-fn form_for(center: Center, class: Str) -> BrowserTab {
-  tab = register_for(center, class)
-  tab.click("Log a lesson")
-  tab
-}
-
 fn marked_on(tab: BrowserTab) -> List<Text> { tab.texts(css("li:has(.in-room) strong")) }
 
 const rest_of_ash: List<Text> = ["Carlos Mendes", "Denise Carter", "Hung Tran"]
@@ -23,7 +13,7 @@ const rest_of_ash: List<Text> = ["Carlos Mendes", "Denise Carter", "Hung Tran"]
 test "the register marks who is in the side room, without a reload and after a restart"
     with scenarios, test_tabs {
   at_sample_center(center => {
-    tab = register_for(center, "Ash")
+    tab = center.open_register("Ash")
     _ = center.start_session("Dividing", dividing_group)
     expect becomes_true(5s, () => marked_on(tab) == ["Amina Yusuf", "Kofi Mensah"])
     expect tab.texts(css(".in-room")) == ["In the side room", "In the side room"]
@@ -42,7 +32,7 @@ test "a lesson leaves a gap for those in the side room, and later gives their ti
   at_sample_center(center => {
     wait(5m)
     id = center.start_session("Dividing", dividing_group)
-    tab = form_for(center, "Ash")
+    tab = center.open_lesson_form("Ash")
     expect ticks_on(tab) == rest_of_ash
     expect unticked_on(tab) == [
       "Amina Yusuf In the side room",
@@ -62,7 +52,8 @@ test "a lesson leaves a gap for those in the side room, and later gives their ti
     wait(30m)
     _ = center.finish(id, dividing_group)
     wait(5m)
-    expect ticks_on(form_for(center, "Elm"))[1] == "Grace Okafor Side room, 7:05 PM to 7:35 PM"
+    expect ticks_on(center.open_lesson_form("Elm"))[1]
+      == "Grace Okafor Side room, 7:05 PM to 7:35 PM"
   })
 }
 
@@ -76,7 +67,7 @@ test "the form gives each of tonight's visits, even to a cancelled session"
     second = center.start_session("Time and timetables", ["Amina Yusuf"])
     wait(10m)
     center.send_back(second, "Amina Yusuf")
-    tab = form_for(center, "Ash")
+    tab = center.open_lesson_form("Ash")
     expect ticks_on(tab)[0] == "Amina Yusuf Side room, 7:00 PM to 7:10 PM and 7:20 PM to 7:30 PM"
     tab.type("Evening", "2027-02-26")
     expect not tab.has_text(css("dialog"), "Side room")
@@ -86,7 +77,7 @@ test "the form gives each of tonight's visits, even to a cancelled session"
 test "the tutor can still tick someone who is in the side room" with scenarios, test_tabs {
   at_sample_center(center => {
     _ = center.start_session("Dividing", dividing_group)
-    tab = form_for(center, "Ash")
+    tab = center.open_lesson_form("Ash")
     tab.type("Evening", "2027-02-26")
     tab.type("Evening", "2027-03-01")
     expect ticks_on(tab) == rest_of_ash
@@ -101,7 +92,7 @@ test "the tutor can still tick someone who is in the side room" with scenarios, 
 test "a session that starts while the form is open is noted, and changes no tick"
     with scenarios, test_tabs {
   at_sample_center(center => {
-    tab = form_for(center, "Ash")
+    tab = center.open_lesson_form("Ash")
     _ = center.start_session("Dividing", dividing_group)
     wait(5s)
     expect tab.is_checked("Amina Yusuf In the side room") and tab.is_visible("Log for 5 people")
@@ -114,7 +105,7 @@ test "a forgotten session keeps nobody out of the next evening's lesson" with sc
     wait(23h)
     center.arrive(["Amina Yusuf"])
     if each(false, true) { _ = center.finish(id, dividing_group) }
-    tab = form_for(center, "Ash")
+    tab = center.open_lesson_form("Ash")
     expect marked_on(tab) == [] and ticks_on(tab) == ["Amina Yusuf"]
   })
 }
@@ -122,7 +113,7 @@ test "a forgotten session keeps nobody out of the next evening's lesson" with sc
 test "a register that hasn't heard of the session yet doesn't get its people ticked"
     with scenarios, test_tabs {
   at_sample_center(center => {
-    tab = form_for(center, "Ash")
+    tab = center.open_lesson_form("Ash")
     tab.click("Cancel")  // What the server told this form mustn't be used for the next.
     _ = center.start_session("Dividing", dividing_group)
     expect marked_on(tab) == []
@@ -134,7 +125,7 @@ test "a register that hasn't heard of the session yet doesn't get its people tic
 test "tonight's lesson can't be saved until the server has said who is in the side room"
     with scenarios, test_tabs {
   at_sample_center(center => {
-    tab = register_for(center, "Ash")
+    tab = center.open_register("Ash")
     tab.set_network(:offline)
     _ = center.start_session("Dividing", dividing_group)
     before = center.log_size()

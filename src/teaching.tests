@@ -13,8 +13,7 @@ test "a lesson goes to whoever is here, and leaves gaps for the rest" with scena
   at_center(center => {
     center.arrive(["Ann", "Bo"])
     center.leave("Bo")
-    tab = center.tina.open_tab("/register")
-    tab.click("Log a lesson")
+    tab = center.open_lesson_form("Elm")
     tab.type("From other classes", "Di")
     tab.click(css("[role=option]", text: "Di"))
     tab.click("Log for 2 people")
@@ -119,8 +118,7 @@ test "a lesson that's being logged stays with its class when another is added"
 test "a lesson isn't logged for someone who has dropped off its form" with scenarios, test_tabs {
   at_center(center => {
     center.arrive(["Ann", "Bo"])
-    tab = center.tina.open_tab("/register")
-    tab.click("Log a lesson")
+    tab = center.open_lesson_form("Elm")
     center.move("Ann", none)
     wait(5s)
     expect not tab.has_text(css("dialog"), "Ann")

@@ -1,4 +1,3 @@
-import calls { Edit }
 import test_tabs { css }
 import time { Date }
 import server/scenarios { kill, start, wait }
@@ -25,12 +24,6 @@ test "a coordinator sets the time zone, but only to a real one" with scenarios, 
 }
 
 const new_york = "America/New_York"
-
-fn Center.set_zone(self, name: Str) {
-  _ = @admin.send(
-    Server.time_zone.update(Edit.of(@admin.send(Server.time_zone.name()), Text(name)))
-  )
-}
 
 // The sample is loaded on UTC at 18:50 in New York, and the scene begins at 19:05, when that's
 // Tuesday.

@@ -1,5 +1,5 @@
 // Undoing a dismissal.
-import calls { Edit, Seen }
+import calls { Seen }
 import tasks
 import server/scenarios { wait }
 import ./classes
@@ -7,7 +7,6 @@ import ./dismissals
 import ./helpers { at, at_center, at_sample_center, elm_here, monday, oak_here }
 import ./logbook
 import ./people { invited }
-import ./time_zone
 
 const too_late = "That was another evening's dismissal, and can no longer be undone."
 
@@ -97,7 +96,7 @@ test "putting the time zone right doesn't offer tonight's Undo tomorrow" with sc
     wait(16h)  // It's 7 on Monday evening in Chicago, but Tuesday in UTC.
     center.arrive(["Ann"])
     id = center.dismiss("Elm", ["Ann"], evening: monday.plus_days(1) else never)
-    _ = center.admin.send(Server.time_zone.update(Edit.of("UTC", "America/Chicago")))
+    center.set_zone("America/Chicago")
     wait(each(0h, 23h))
     expect center.sheet("Elm").dismissal is none
     expect center.undo("Elm", id) fails e and e.message == too_late
