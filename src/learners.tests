@@ -3,6 +3,7 @@ import test_tabs { css }
 import server/scenarios
 import ./account { signed_in }
 import ./classes { ClassDetails }
+import ./helpers { at_sample_center }
 import ./main { play }
 
 test "a coordinator adds learners, who can't share a name, and withdraws one"
@@ -50,5 +51,16 @@ test "a second space doesn't make a name different" with scenarios {
       name: "Ann  Lee",
       class_id: none,
     })) fails e and e.message == "Another learner has that name. Add something to tell them apart."
+  })
+}
+
+test "the search finds a learner by name, and not by a topic that they missed"
+    with scenarios, test_tabs {
+  at_sample_center(center => {
+    tab = center.tina.open_tab("/learners")
+    tab.type(css("input[type=search]"), "Okafor")
+    expect tab.texts(css(".row-link")) == ["Grace Okafor"]
+    tab.type(css("input[type=search]"), "Dividing")
+    expect tab.texts(css(".row-link")) == []
   })
 }

@@ -1,6 +1,8 @@
 import server/scenarios
 import ./account { signed_in }
+import ./board
 import ./classes { ClassDetails }
+import ./helpers { at_sample_center }
 import ./learners { LearnerDetails }
 import ./main { play }
 import ./roll { ClassName }
@@ -33,5 +35,14 @@ test "no two learners, classes or topics have names that read alike" (spacing: [
 
       expect replies.map(it => Int(it.status())) == [status; 3]
     }
+  })
+}
+
+test "a straight apostrophe and a curly one make two names" with scenarios {
+  at_sample_center(sample => {
+    var center = copy sample
+    center.add_learner("Pat O'Neil", "Ash")
+    center.add_learner("Pat O’Neil", "Ash")
+    expect center.tina.send(Server.board.tonight()).enrolled == 23
   })
 }

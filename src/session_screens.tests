@@ -2,8 +2,10 @@
 import test_tabs { BrowserTab, css }
 import server/scenarios { wait }
 import ./board { figures_on }
+import ./corrections
 import ./helpers { at, at_sample_center, dividing_group, monday, ticks_on, unticked_on }
 import ./logbook
+import ./register
 
 fn room_on(tab: BrowserTab) -> List<Text> { tab.texts(css(".occupants strong")) }
 
@@ -121,5 +123,30 @@ test "a forgotten session shows as unfinished, and is finished for its own eveni
     expect center.tina.send(Server.logbook.page(monday)).lines[0].what == "Catch-up on Dividing"
     expect center.record_of("Kofi Mensah").evenings[0].date == monday
     expect figures_on(center.tina.open_tab("/board")) == ["1 of 21", "1", "0"]
+  })
+}
+
+test "if Left is logged twice and the first is struck out, Finish doesn't tick that person"
+    with scenarios, test_tabs {
+  at_sample_center(center => {
+    _ = center.start_session("Dividing", ["Amina Yusuf", "Kofi Mensah"])
+    wait(30m)
+    leaving = Server.register.leave(center.learner["Amina Yusuf"])
+    first = center.tina.send(leaving)
+    wait(1s)
+    _ = center.admin.send(leaving)
+    tab = center.tina.open_tab("/side-room")
+    tab.click("Finish")
+    expect ticks_on(tab) == ["Kofi Mensah", "Amina Yusuf Left the building"]
+
+    tab.click("Back")
+    _ = center.tina.send(Server.corrections.strike_out(first, "Logged twice"))
+    wait(5s)
+    tab.click("Finish")
+    expect center.head_count() == 15
+    expect ticks_on(tab) == ["Kofi Mensah"] and unticked_on(tab) == ["Amina Yusuf"]
+    tab.click("Amina Yusuf")
+    tab.click("Log the catch-up for 2 people")
+    expect center.figures() == (15, 19, 4)
   })
 }

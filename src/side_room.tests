@@ -41,6 +41,17 @@ test "the group stays as the volunteer took it, whoever comes or goes meanwhile"
   })
 }
 
+test "a reload resets the catch-up form's ticks" with scenarios, test_tabs {
+  at_sample_center(center => {
+    phone = center.tina.open_tab("/side-room/{center.topic["Dividing"]}")
+    ticked = css(".tick:has(:checked) strong")
+    for name in ["Kofi Mensah", "Joanne Pike"] { phone.click(css(".tick strong", text: name)) }
+    expect phone.texts(ticked) == ["Amina Yusuf", "Farid Rahimi", "Grace Okafor", "Joanne Pike"]
+    phone.reload()
+    expect phone.texts(ticked) == ["Amina Yusuf", "Farid Rahimi", "Grace Okafor", "Kofi Mensah"]
+  })
+}
+
 test "a catch-up form that's saved after midnight logs for the evening on which it was opened"
     with scenarios, test_tabs {
   at_sample_center(center => {

@@ -2,7 +2,7 @@
 import test_tabs { BrowserTab, css }
 import server/scenarios { becomes_true, kill, start, wait }
 import ./board { ranking_on }
-import ./helpers { Center, at_sample_center, dividing_group, ticks_on, unticked_on }
+import ./helpers { ash_here, at_sample_center, dividing_group, ticks_on, unticked_on }
 import ./logbook
 import ./sessions
 
@@ -141,5 +141,39 @@ test "tonight's lesson can't be saved until the server has said who is in the si
     wait(1m)
     expect ticks_on(tab) == ["Carlos Mendes", "Denise Carter", "Olena Bondar"]
     expect center.log_size() == before and not tab.is_disabled("Log for 3 people")
+  })
+}
+
+test "someone who is picked while the form waits stays picked, though they're in the side room"
+    with scenarios, test_tabs {
+  at_sample_center(center => {
+    tab = center.open_register("Ash")
+    tab.set_network(:offline)
+    _ = center.start_session("Dividing", dividing_group)
+    tab.click("Log a lesson")
+    tab.type("From other classes", "Grace Okafor")
+    tab.press("enter")
+    expect ticks_on(tab) == ash_here and tab.is_disabled("Log for 6 people")
+
+    tab.set_network(:ok)
+    wait(1m)
+    expect ticks_on(tab) == rest_of_ash and tab.has_text(css(".picker"), "Grace Okafor")
+    tab.click("Log for 4 people")
+    expect center.figures() == (16, 23, 2)
+    expect center.group("Fractions")
+      == ["Amina Yusuf", "Kofi Mensah", "Bilal Hussain", "Rosa Delgado"]
+  })
+}
+
+test "a form that has ticked nobody doesn't wait to hear who is in the side room"
+    with scenarios, test_tabs {
+  at_sample_center(center => {
+    _ = center.dismiss("Ash", ash_here)
+    tab = center.open_register("Ash")
+    tab.set_network(:offline)
+    tab.click("Log a lesson")
+    tab.click("Hung Tran")
+    expect not tab.is_disabled("Log for 1 person")
+    expect tab.is_visible("The ticks come from who is here on Monday, March 1, 2027.")
   })
 }

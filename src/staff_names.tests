@@ -122,6 +122,14 @@ test "a tutor can rename nobody, and a coordinator only the staff" with scenario
   })
 }
 
+test "two of the staff can share a name" with scenarios {
+  at_sample_center(center => {
+    tina = center.account("tina")
+    _ = center.admin.send(Server.people.rename(tina.id, renaming(tina, "Coordinator")))
+    expect center.admin.send(Server.people.list()).count(it => it.name == "Coordinator") == 2
+  })
+}
+
 test "renaming a volunteer who is a learner too leaves the learner's name" with scenarios {
   at_sample_center(center => {
     priya = invite_learner(center.admin, center.learner["Priya Nair"], "priya")

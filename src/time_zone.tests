@@ -2,7 +2,7 @@ import test_tabs { css }
 import time { Date }
 import server/scenarios { kill, start, wait }
 import ./account { signed_in }
-import ./corrections
+import ./corrections { MovementFacts }
 import ./helpers { Center, at, at_center, monday, oak_here, sample_center }
 import ./logbook
 import ./main { play }
@@ -83,6 +83,46 @@ test "someone who left and came back is here once the time zone is put right" wi
     expect center.whereabouts("Oak", "Sean Doyle") is :here(_)
     expect center.whereabouts("Oak", "Farid Rahimi") == :left(at(19, 20))
     expect center.whereabouts("Elm", "Ivan Petrov") == :left(at(18, 50))
+  })
+}
+
+test "a departure under the other date can be struck out, but not moved before its arrival"
+    with scenarios {
+  after_utc_midnight(center => {
+    center.arrive(["Farid Rahimi"])
+    wait(15m)
+    center.leave("Farid Rahimi")
+    departure = center.entry_for("Farid Rahimi left")
+    wait(15m)
+    center.set_zone(new_york)
+    expect center.figures() == (15, 20, 2)
+    expect center.record_of("Farid Rahimi").evenings[..2].map(it => ("{it.date}", it.was_here))
+      == [("2027-03-02", true), ("2027-03-01", true)]
+
+    farid = center.learner["Farid Rahimi"]
+    earlier = MovementFacts { learner_id: farid, direction: :left, time: at(19, 0) }
+    expect center.tina.send(
+      Server.corrections.correct_movement(departure, earlier, "A slip")
+    ) fails e and e.message.starts_with("That would put Farid Rahimi back in the building.")
+
+    _ = center.tina.send(Server.corrections.strike_out(departure, "A slip"))
+    expect center.figures() == (16, 22, 2)
+    expect center.whereabouts("Oak", "Farid Rahimi") == :here(at(18, 12))
+  })
+}
+
+test "someone who only arrived under the other date has to be logged in again" with scenarios {
+  after_utc_midnight(center => {
+    center.arrive(["Ivan Petrov", "Wei Zhang"])
+    wait(30m)
+    center.set_zone(new_york)
+    expect center.head_count() == 16
+    expect center.whereabouts("Elm", "Ivan Petrov") == :left(at(18, 50))
+    expect center.whereabouts("Oak", "Wei Zhang") == :not_arrived
+
+    center.come_back("Ivan Petrov")
+    center.arrive(["Wei Zhang"])
+    expect center.figures() == (18, 24, 2)
   })
 }
 

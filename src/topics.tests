@@ -1,8 +1,10 @@
 import test_tabs { css }
 import server/scenarios { TestClient, wait }
 import ./account { signed_in }
-import ./helpers { at_center }
+import ./board
+import ./helpers { at_center, at_sample_center }
 import ./main { play }
+import ./people { invited }
 
 fn titles(staff: TestClient) -> List<Text> {
   staff.send(Server.topics.list()).map(it => Text(it.details.title))
@@ -94,5 +96,27 @@ test "a topic can't be given another's title" with scenarios {
     change = Edit.of(money.details, TopicDetails { title: "time" })
     expect center.admin.send(Server.topics.update(money.id, change)) fails e
       and e.message == "There's already a topic with that title."
+  })
+}
+
+test "only a coordinator changes what a topic needs, and the board follows" with scenarios {
+  at_sample_center(center => {
+    ListedTopic { id, details } = copy center.admin.send(Server.topics.list())[6]
+    expect details.title == "Fractions"
+    change = Server.topics.update(id, Edit.of(details, TopicDetails { ..details, needs: [] }))
+    expect invited("lee").0.send(change) fails e
+      and e.message == "That's only for the center's staff."
+    for staff in [invited("val", :volunteer).0, center.tina] {
+      expect staff.send(change) fails e and e.message == "Only a coordinator can do that."
+    }
+
+    _ = center.admin.send(change)
+    groups = center.tina.send(Server.board.tonight()).suggestions[..4]
+    expect groups.map(it => (it.title, it.size, it.is_urgent)) == [
+      ("Fractions", 3, true),
+      ("Decimals", 1, true),
+      ("Time and timetables", 6, false),
+      ("Dividing", 4, false),
+    ]
   })
 }

@@ -131,6 +131,42 @@ test "with 76 people the wall says what it left out, and the board leaves out no
   })
 }
 
+test "the wall names as many as fit, and fewer once a session takes some of the room"
+    with scenarios, test_tabs {
+  set_time_limit(5m)
+  at_sample_center(sample => {
+    var center = copy sample
+    newcomers: List<PersonName> = [
+      "Abdi Warsame", "Jo Park", "Kasia Nowak", "Li Na", "Maria Silva", "Omar Said", "Seun Adeyemi",
+      "Tom Reed",
+    ]
+
+    for name in newcomers {
+      center.add_learner(name, "Oak")
+      center.arrive([name])
+    }
+
+    wall = wall_of(center)
+    expect wall.texts(css(".top .member"))
+      == center.group("Dividing").filter(it => it is not "Seun Adeyemi" | "Tom Reed")
+    expect wall.texts(css(".top .left-out")) == ["2 names left out"]
+    expect wall.texts(css(".queue .names"))[0]
+      == "Bilal Hussain, Grace Okafor, Abdi Warsame · 8 names left out"
+
+    _ = center.start_session("Dividing", ["Amina Yusuf", "Kofi Mensah"])
+    expect becomes_true(5s, () => wall.texts(css(".top .left-out")) == ["7 names left out"])
+    expect wall.texts(css(".top .member")) == [
+      "Amina Yusuf",
+      "Kofi Mensah",
+      "Grace Okafor Waiting",
+      "Abdi Warsame Waiting",
+      "Farid Rahimi Waiting",
+    ]
+    expect wall.texts(css(".queue li:first-child .member")) == center.group("Fractions")
+      .filter(it => it is not "Rosa Delgado" | "Seun Adeyemi" | "Tom Reed")
+  })
+}
+
 test "an ordinary evening's wall leaves nothing out" with scenarios, test_tabs {
   at_sample_center(center => {
     if each(false, true) { _ = center.start_session("Dividing", ["Amina Yusuf"]) }
