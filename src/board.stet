@@ -2,14 +2,13 @@
 import time { Date, TimeOfDay }
 import server/backend { Now, User }
 import ./access { StaffPass }
+import ./building
 import ./entries
 import ./gap_map { GapMap }
 import ./gaps { Progress }
 import ./occupancy { OpenSession }
-import ./presence
-import ./ranking
 import ./roles { Role }
-import ./roll { Class, Learner, LearnerId }
+import ./roll { Class, Learner }
 import ./state { State }
 import ./suggestions { Suggestion }
 import ./whole_log
@@ -39,7 +38,7 @@ export query tonight(user: User, db: State, now: Now) -> Board {
 
 fn Board.new(db: State, pass: StaffPass, now: Moment) -> Board {
   // The board is the ranking of everyone who is here, by all that the log says.
-  spec in_building = who_is_here(db, pass, now, access.learners(db, pass))
+  spec in_building = building.who_is_here(db, pass, now, access.learners(db, pass))
   claim result.present == in_building.size
   claim result.suggestions
     == suggestions.for_tonight(access.progress(db, pass), access.classes(db, pass), in_building)
@@ -54,7 +53,7 @@ fn Board.new(db: State, pass: StaffPass, now: Moment) -> Board {
   clock = db.clock()
   evening = clock.evening_of(now)
   (classes, learners) = (access.classes(db, pass), access.learners(db, pass))
-  here = who_is_here(db, pass, now, learners)
+  here = building.who_is_here(db, pass, now, learners)
 
   teaching = access.all_teaching(db, pass)
   (progress, taught) = (db.progress_after(teaching), entries.standing(teaching))
@@ -73,31 +72,6 @@ fn Board.new(db: State, pass: StaffPass, now: Moment) -> Board {
     map: GapMap(progress, unhelped, classes, here),
     session: occupancy.open_session(db, pass, now),
   }
-}
-
-pub fn who_is_here(db: State, pass: StaffPass, now: Moment, learners: [Learner]) -> List<Learner> {
-  claim if db.is_valid() and whole_log.is_roll(db, learners) { whole_log.are_here(db, now, result) }
-
-  moves = access.movements_tonight(db, pass, now)
-  prove if db.is_valid() {
-    every id: LearnerId {
-      if presence.last_arrived(moves, id) { whole_log.has_not_left_since_arriving(db, now, id) }
-    }
-  }
-
-  prove if db.is_valid() {
-    every id: LearnerId {
-      if whole_log.has_arrived_since_leaving(db, now, id) { presence.is_here(moves, id) }
-    }
-  }
-
-  here = ranking.present(learners, moves)
-  prove every it: Learner {
-    here.has(it)
-      == (learners.has(it) and it.class_id is not none and presence.is_here(moves, it.id))
-  }
-
-  here
 }
 
 spec fn calls_nobody_in_vain(db: State, now: Moment, suggestion: Suggestion) -> Bool {

@@ -4,10 +4,10 @@ import calls
 import time { Date, TimeOfDay }
 import server/backend { Tx, User }
 import ./access
+import ./building
 import ./center_clock { CenterClock }
 import ./course { TopicId }
 import ./entries { Correction, Direction, Entry, Event, Movement, Reason, Teaching }
-import ./register
 import ./roll { ClassId, LearnerId }
 import ./state { State }
 import ./teaching
@@ -67,11 +67,11 @@ export mutation correct_movement(
 
   moved = Movement { learner_id: learner.id, direction: facts.direction, at }
   is_only_time = moved == Movement { ..logged, at } and not original.is_strike_out()
-  had_left = register.last_direction(db, pass, tx.now, learner.id) == :left
+  had_left = building.last_direction(db, pass, tx.now, learner.id) == :left
   added = supersede(edit db, tx, original, original.evening, :movement(moved), reason)
 
   // This asks the corrected log, which isn't saved if the call fails.
-  is_in = register.last_direction(db, pass, tx.now, learner.id) == :arrived
+  is_in = building.last_direction(db, pass, tx.now, learner.id) == :arrived
   if is_only_time and had_left and is_in {
     advice = "Check the other time, or press Back in if they're really here."
     fail calls.invalid("That would put {learner.name} back in the building. {advice}")

@@ -3,7 +3,7 @@ import calls
 import time { Date }
 import server/backend { Tx, User }
 import ./access { StaffPass }
-import ./board
+import ./building
 import ./dismissal { Dismissal, DismissalId }
 import ./entries { Correction, Entry, Event, Movement }
 import ./occupancy
@@ -107,7 +107,7 @@ fn who_is_in_class(db: State, pass: StaffPass, now: Moment, class_id: ClassId) -
   }
 
   in_room = occupancy.in_room(db, pass, now)
-  here = board.who_is_here(db, pass, now, access.learners(db, pass))
+  here = building.who_is_here(db, pass, now, access.learners(db, pass))
   here.filter(it => it.class_id == class_id and not in_room.has(it)).map(it => it.id)
 }
 

@@ -2,7 +2,7 @@
 import time { Date, TimeOfDay }
 import ./access { StaffPass }
 import ./account
-import ./board
+import ./building
 import ./course { TopicId }
 import ./entries { Entry }
 import ./logbook
@@ -39,13 +39,13 @@ pub fn in_room(db: State, pass: StaffPass, now: Moment) -> List<Learner> {
 
   // That holds too of someone whom the board counts, but who left and came back at one instant.
   claim if db.is_valid() and db.session() is some(held) and held.is_tonights(db.clock(), now) {
-    every it in board.who_is_here(db, pass, now, access.learners(db, pass)) {
+    every it in building.who_is_here(db, pass, now, access.learners(db, pass)) {
       if held.has_seat(it.id) { result.has(it) }
     }
   }
 
   session = access.running_session(db, pass, now) else return []
-  here = board.who_is_here(db, pass, now, access.learners(db, pass))
+  here = building.who_is_here(db, pass, now, access.learners(db, pass))
   session.seated().filter_map(id => here.first_where(it => it.id == id))
 }
 
@@ -100,7 +100,7 @@ pub fn attendees(db: State, pass: StaffPass, now: Moment, session: Session) -> L
   last_exit = session.visits.filter_map(it => it.until).max() else session.started_at
   movements = presence.movements(
     standing.filter(it => not is_after_visit(db, pass, session, it)),
-    access.departures_elsewhere(db, pass, standing, last_exit)
+    building.departures_elsewhere(db, pass, standing, last_exit)
       .filter(it => not is_after_visit(db, pass, session, it)),
   )
 

@@ -1,6 +1,7 @@
-// Works out who is in the building from one evening's arrivals and departures.
+// The rules for who is here, given one evening's arrivals and departures. building.stet finds those
+// in the log.
 import ./entries { Entry, Movement }
-import ./roll { LearnerId }
+import ./roll { Learner, LearnerId }
 
 // Whether `arrival` is an earlier arrival of the same learner. Of two movements at the same
 // instant, the one that was logged first is the earlier.
@@ -122,6 +123,53 @@ pub fn is_here(evening: [Movement], id: LearnerId) -> Bool {
   claim result == last_arrived(evening, id)
 
   latest(evening, id)?.direction == :arrived
+}
+
+spec fn is_counted(learner: Learner, evening: [Movement]) -> Bool {
+  learner.class_id is not none and last_arrived(evening, learner.id)
+}
+
+// Returns the learners who are in the building, each of them once.
+pub fn present(learners: [Learner], evening: [Movement]) -> List<Learner> {
+  // However many arrivals are logged, they never add up to more people than there are.
+  claim result.size <= learners.size
+  claim if learners.all_distinct(it => it.id) { result.all_distinct(it => it.id) }
+
+  // Everyone who is here is counted, unless they've withdrawn, and nobody else is.
+  claim result == learners.filter(it => is_counted(it, evening))
+  claim every learner in result { is_here(evening, learner.id) }
+
+  learners.filter(learner => learner.class_id is not none and is_here(evening, learner.id))
+}
+
+// However many tutors have logged an arrival, and in whatever order, it counts exactly one person.
+pub proof fn an_arrival_counts_one_person(
+  learners: [Learner],
+  evening: [Movement],
+  learner: Learner,
+  at: Moment,
+) {
+  require learners.all_distinct(it => it.id), learners.has(learner), learner.class_id is not none
+  require evening.has(Movement { learner_id: learner.id, direction: :arrived, at })
+  require every it in evening {
+    it.learner_id != learner.id or it.direction == :arrived or it.at < at
+  }
+
+  claim present(learners, evening).count(it => it.id == learner.id) == 1
+}
+
+// Logging the arrival of someone who is already here changes nothing, whatever time it's given.
+pub proof fn a_second_arrival_changes_nothing(
+  learners: [Learner],
+  before: [Movement],
+  again: Movement,
+  after: [Movement],
+) {
+  require again.direction == :arrived, is_here(before, again.learner_id)
+  require after == before + [again]
+  claim present(learners, after) == present(learners, before)
+
+  prove every id: LearnerId { last_arrived(after, id) == last_arrived(before, id) }
 }
 
 // Returns a learner's comings and goings in order. One that was logged twice appears once, at the

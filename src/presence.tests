@@ -1,5 +1,6 @@
 import time
 import ./entries { entry, moved, new_year }
+import ./gaps { learner }
 
 test "it's the time of a movement that matters, and not when it was logged" {
   evening =
@@ -46,4 +47,9 @@ test "the register and the board agree on who is here" (
 
   on_register = comings_and_goings(evening, LearnerId(1)).last()?.direction == :arrived
   expect is_here(evening, LearnerId(1)) == on_register
+}
+
+test "someone who is withdrawn during the evening is no longer counted" {
+  evening = movements([entry(1, moved(1, :arrived)), entry(2, moved(2, :arrived))])
+  expect present([learner(1, none), learner(2, 1)], evening) == [learner(2, 1)]
 }

@@ -1,62 +1,11 @@
 // Decides which catch-up session would help the most people in the building.
 import ./course { Topic }
-import ./entries { Movement }
 import ./gaps { Progress }
-import ./presence
-import ./roll { Learner, LearnerId }
+import ./roll { Learner }
 
 // The people here who missed one topic, from any class. `position` is the topic's in the course,
 // and it's urgent if the next lesson of one of them depends on it.
 pub data Group { topic: Topic, position: Size, learners: List<Learner>, is_urgent: Bool }
-
-spec fn is_counted(learner: Learner, evening: [Movement]) -> Bool {
-  learner.class_id is not none and presence.last_arrived(evening, learner.id)
-}
-
-// Returns the learners who are in the building, each of them once.
-pub fn present(learners: [Learner], evening: [Movement]) -> List<Learner> {
-  // However many arrivals are logged, they never add up to more people than there are.
-  claim result.size <= learners.size
-  claim if learners.all_distinct(it => it.id) { result.all_distinct(it => it.id) }
-
-  // Everyone who is here is counted, unless they've withdrawn, and nobody else is.
-  claim result == learners.filter(it => is_counted(it, evening))
-  claim every learner in result { presence.is_here(evening, learner.id) }
-
-  learners.filter(learner => learner.class_id is not none and presence.is_here(evening, learner.id))
-}
-
-// However many tutors have logged an arrival, and in whatever order, it counts exactly one person.
-pub proof fn an_arrival_counts_one_person(
-  learners: [Learner],
-  evening: [Movement],
-  learner: Learner,
-  at: Moment,
-) {
-  require learners.all_distinct(it => it.id), learners.has(learner), learner.class_id is not none
-  require evening.has(Movement { learner_id: learner.id, direction: :arrived, at })
-  require every it in evening {
-    it.learner_id != learner.id or it.direction == :arrived or it.at < at
-  }
-
-  claim present(learners, evening).count(it => it.id == learner.id) == 1
-}
-
-// Logging the arrival of someone who is already here changes nothing, whatever time it's given.
-pub proof fn a_second_arrival_changes_nothing(
-  learners: [Learner],
-  before: [Movement],
-  again: Movement,
-  after: [Movement],
-) {
-  require again.direction == :arrived, presence.is_here(before, again.learner_id)
-  require after == before + [again]
-  claim present(learners, after) == present(learners, before)
-
-  prove every id: LearnerId {
-    presence.last_arrived(after, id) == presence.last_arrived(before, id)
-  }
-}
 
 // Returns a group for each topic that someone here has missed, with the most useful first.
 pub fn rank(progress: Progress, here: [Learner]) -> List<Group> {

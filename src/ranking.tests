@@ -1,5 +1,5 @@
 import ./course { topic }
-import ./entries { Entry, entry, moved, taught }
+import ./entries { Entry, entry, taught }
 import ./gaps { learner }
 
 // Both classes have covered topics 1 to 3, with only learner 9 in the room. Class 1's next lesson
@@ -30,9 +30,4 @@ test "one person whose next lesson needs a topic puts it above larger groups" {
 test "the next lesson of someone who didn't miss a topic doesn't put it first" {
   here = [learner(1, 1), learner(3, 2), learner(4, 2)]
   expect ranked(here, [entry(1, taught(3, none, [1]))]) == [(1, 3), (2, 3), (3, 2)]
-}
-
-test "someone who is withdrawn during the evening is no longer counted" {
-  evening = presence.movements([entry(1, moved(1, :arrived)), entry(2, moved(2, :arrived))])
-  expect present([learner(1, none), learner(2, 1)], evening) == [learner(2, 1)]
 }

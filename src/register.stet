@@ -3,6 +3,7 @@ import calls
 import time { Date, TimeOfDay }
 import server/backend { Now, Tx, User }
 import ./access { StaffPass }
+import ./building
 import ./center_clock { CenterClock }
 import ./course { TopicId }
 import ./dismissal { DismissalId }
@@ -55,7 +56,7 @@ export query tonight(user: User, db: State, now: Now) -> Register {
   pass = access.staff_pass(user, :volunteer)
   clock = db.clock()
   evening = clock.evening_of(now)
-  movements = access.movements_tonight(db, pass, now)
+  movements = building.movements_tonight(db, pass, now)
   learners = access.learners(db, pass)
   progress = access.progress(db, pass)
   in_room = occupancy.in_room(db, pass, now)
@@ -126,7 +127,7 @@ export mutation arrive(
     fail calls.invalid("{learner.name} has withdrawn from the course.")
   }
 
-  if last_direction(db, pass, tx.now, id) == :left and not is_back {
+  if building.last_direction(db, pass, tx.now, id) == :left and not is_back {
     fail calls.invalid("{learner.name} has already come and gone. If they're back, press Back in.")
   }
 
@@ -136,15 +137,11 @@ export mutation arrive(
 export mutation leave(user: User, edit db: State, edit tx: Tx, id: LearnerId) -> Int {
   pass = access.staff_pass(user, :tutor)
   learner = access.learner(db, pass, id)
-  if last_direction(db, pass, tx.now, id) is none {
+  if building.last_direction(db, pass, tx.now, id) is none {
     fail calls.invalid("Nobody has logged {learner.name} arriving tonight.")
   }
 
   log_movement(edit db, tx, id, :left)
-}
-
-pub fn last_direction(db: State, pass: StaffPass, now: Moment, id: LearnerId) -> Direction? {
-  presence.latest(access.movements_tonight(db, pass, now), id)?.direction
 }
 
 fn log_movement(edit db: State, tx: Tx, learner_id: LearnerId, direction: Direction) -> Int {

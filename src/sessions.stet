@@ -2,11 +2,10 @@
 import calls
 import server/backend { Tx, User }
 import ./access { StaffPass }
-import ./board
+import ./building
 import ./course { TopicId }
 import ./entries { Teaching }
 import ./occupancy
-import ./register
 import ./roll { LearnerId }
 import ./seating { Session, SessionId }
 import ./state { State }
@@ -94,7 +93,7 @@ fn check_can_take(db: State, pass: StaffPass, now: Moment, topic_id: TopicId, id
   if Set.of(ids).size < ids.size { fail calls.invalid("Someone is listed twice.") }
 
   (topic, progress) = (access.topic(db, pass, topic_id), access.progress(db, pass))
-  here = board.who_is_here(db, pass, now, access.learners(db, pass))
+  here = building.who_is_here(db, pass, now, access.learners(db, pass))
   for id in ids {
     learner = access.learner(db, pass, id)
     if not here.has(learner) { fail calls.invalid("{learner.name} isn't in the building.") }
@@ -139,7 +138,7 @@ pub fn free_lost_seats(edit db: State, pass: StaffPass, now: Moment) {
   var session = access.running_session(db, pass, now) else return
   staying = occupancy.in_room(db, pass, now).map(it => it.id)
   for id in session.seated().filter(it => not staying.has(it)) {
-    session.unseat(id, now, has_left: register.last_direction(db, pass, now, id) == :left)
+    session.unseat(id, now, has_left: building.last_direction(db, pass, now, id) == :left)
   }
 
   db.put_session(session)

@@ -5,6 +5,7 @@ import ./people { invited }
 import ./sign_ins
 import ./account
 import ./side_room
+import ./board
 
 test "a session shows its topic, its starter and its people, and changes nothing else"
     with scenarios {

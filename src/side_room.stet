@@ -2,6 +2,7 @@
 import time { Date }
 import server/backend { Now, User }
 import ./access { StaffPass }
+import ./building
 import ./course { TopicId }
 import ./occupancy { Attendee, OpenSession }
 import ./presence
@@ -54,7 +55,7 @@ export query catch_up(user: User, db: State, now: Now, topic_id: TopicId) -> Cat
 
 fn candidates(db: State, pass: StaffPass, now: Moment, topic_id: TopicId) -> List<Candidate> {
   (classes, progress) = (access.classes(db, pass), access.progress(db, pass))
-  movements = access.movements_tonight(db, pass, now)
+  movements = building.movements_tonight(db, pass, now)
   needed = course.prerequisites(progress.topics, topic_id)
 
   missed_it = access.learners(db, pass).filter(it => progress.has_gap(it, topic_id))
@@ -86,7 +87,7 @@ export query group(user: User, db: State, now: Now, topic_id: TopicId) -> GroupT
   progress = access.progress(db, pass)
 
   // A learner's first movement that counts is always an arrival.
-  movements = access.movements_tonight(db, pass, now).sorted_by(it => it.at)
+  movements = building.movements_tonight(db, pass, now).sorted_by(it => it.at)
   queue = candidates(db, pass, now, topic_id)
     .filter(it => it.is_here)
     .sorted_by(
