@@ -131,6 +131,12 @@ fn numbered(db: State, reader: Reader, numbers: [Int]) -> List<Entry> {
 
 // For numbers that one of the log's indexes has given.
 pub fn entries_numbered(db: State, pass: StaffPass, numbers: [Int]) -> List<Entry> {
+  claim if db.is_valid() {
+    every it: Entry {
+      result.has(it) == (whole_log.has_entry(db, it) and numbers.has(it.number))
+    }
+  }
+
   numbered(db, pass.reader, numbers)
 }
 

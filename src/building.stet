@@ -10,6 +10,7 @@ pub fn who_is_here(db: State, pass: StaffPass, now: Moment, learners: [Learner])
   claim if db.is_valid() and whole_log.is_roll(db, learners) { whole_log.are_here(db, now, result) }
 
   moves = movements_tonight(db, pass, now)
+  proof whole_log.going_home_comes_last(db, now)
   prove if db.is_valid() {
     every id: LearnerId {
       if presence.last_arrived(moves, id) { whole_log.has_not_left_since_arriving(db, now, id) }
@@ -36,8 +37,7 @@ pub fn last_direction(db: State, pass: StaffPass, now: Moment, id: LearnerId) ->
   presence.latest(movements_tonight(db, pass, now), id)?.direction
 }
 
-// Returns tonight's arrivals and departures that count. An entry keeps the date that it was logged
-// under, so if the time zone has changed since, one under tonight's date may be from last night.
+// Returns tonight's arrivals and departures that count, in the order that they were logged.
 pub fn movements_tonight(db: State, pass: StaffPass, now: Moment) -> List<Movement> {
   claim if db.is_valid() {
     every it: Movement { result.has(it) == whole_log.moved_tonight(db, now, it) }
@@ -48,22 +48,34 @@ pub fn movements_tonight(db: State, pass: StaffPass, now: Moment) -> List<Moveme
   logged = access.entries_on(db, pass, tonight)
   proof if db.is_valid() { whole_log.an_evening_is_enough(db, logged, tonight) }
   standing = entries.standing(logged)
-    .filter(it => it.event is :movement(moved) and clock.evening_of(moved.at) == tonight)
+    .filter(it => it.event is :movement(moved) and clock.belongs_to(tonight, it.evening, moved.at))
   prove if db.is_valid() {
     every it: Entry {
       standing.has(it) == whole_log.is_tonights_movement(db, now, it)
     }
   }
 
-  elsewhere = departures_elsewhere(db, pass, standing, now)
-  proof if db.is_valid() { whole_log.these_are_tonights(db, now, standing, elsewhere) }
-  presence.movements(standing, elsewhere)
+  counting = entries_that_count(db, pass, standing, now)
+  proof if db.is_valid() { whole_log.these_are_tonights(db, now, standing, counting) }
+  presence.movements(counting)
+}
+
+// Takes an evening's entries that haven't been corrected or struck out, and settles its departures.
+// It drops each that follows no arrival, and adds those up to `until` that are under another date.
+pub fn entries_that_count(
+  db: State,
+  pass: StaffPass,
+  standing: [Entry],
+  until: Moment,
+) -> List<Entry> {
+  claim if db.is_valid() { whole_log.are_counting(db, standing, until, result) }
+
+  presence.without_strays(standing) + departures_elsewhere(db, pass, standing, until)
 }
 
 // Someone who arrived under one date may have gone home under another, if the time zone was
-// changed. This returns each such departure, up to `until`, that follows an arrival among an
-// evening's `standing` entries.
-pub fn departures_elsewhere(
+// changed. This returns each such departure that follows one of the `standing` arrivals.
+fn departures_elsewhere(
   db: State,
   pass: StaffPass,
   standing: [Entry],
@@ -71,10 +83,7 @@ pub fn departures_elsewhere(
 ) -> List<Entry> {
   claim if db.is_valid() {
     every it: Entry {
-      result.has(it)
-        == (whole_log.has_left_by(db, it, until)
-          and not standing.any(own => own.number == it.number)
-          and standing.any(own => presence.is_earlier_arrival(own, it)))
+      result.has(it) == whole_log.is_departure_elsewhere(db, standing, until, it)
     }
   }
 
@@ -84,11 +93,7 @@ pub fn departures_elsewhere(
   found = access.entries_numbered(db, pass, numbers.filter(it => not own.has(it)))
   prove if db.is_valid() {
     every it: Entry {
-      if whole_log.has_left_by(db, it, until)
-          and not standing.any(one => one.number == it.number)
-          and standing.any(one => presence.is_earlier_arrival(one, it)) {
-        found.has(it)
-      }
+      if whole_log.is_departure_elsewhere(db, standing, until, it) { found.has(it) }
     }
   }
 
@@ -101,6 +106,7 @@ pub fn departures_elsewhere(
   last_departures(db, pass, later)
 }
 
+// Returns the numbers of all the departures in those hours, whichever date each is under.
 fn departure_numbers(db: State, first_hour: Int, last_hour: Int) -> List<Int> {
   claim if db.is_valid() {
     every number: Int {

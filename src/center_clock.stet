@@ -14,6 +14,13 @@ pub fn CenterClock.new(zone_name: Str) -> CenterClock {
 
 pub fn CenterClock.evening_of(self, moment: Moment) -> Date { @zone.to_local(moment).date }
 
+// Whether something belongs to this evening, both by the date that it was logged under and by when
+// it happened. It keeps that date if the time zone is changed, so one that's under tonight's date
+// may be from last night.
+pub fn CenterClock.belongs_to(self, evening: Date, logged_under: Date, at: Moment) -> Bool {
+  logged_under == evening and @evening_of(at) == evening
+}
+
 // Rounds down to the minute.
 pub fn CenterClock.time_of(self, moment: Moment) -> TimeOfDay {
   TimeOfDay { ..@zone.to_local(moment).time, second: 0, ms: 0 }

@@ -13,8 +13,6 @@ pub data Dismissal {
   is_undone: Bool = false,
 }
 
-// A dismissal keeps the date that it was logged under, so if the time zone has changed since, one
-// under tonight's date may be from last night.
 pub fn Dismissal.is_tonights(self, clock: CenterClock, now: Moment) -> Bool {
-  @evening == clock.evening_of(now) and clock.evening_of(@at) == @evening
+  clock.belongs_to(clock.evening_of(now), @evening, @at)
 }

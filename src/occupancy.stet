@@ -98,11 +98,8 @@ pub fn attendees(db: State, pass: StaffPass, now: Moment, session: Session) -> L
   inside = in_room(db, pass, now)
   standing = access.standing_on(db, pass, session.evening)
   last_exit = session.visits.filter_map(it => it.until).max() else session.started_at
-  movements = presence.movements(
-    standing.filter(it => not is_after_visit(db, pass, session, it)),
-    building.departures_elsewhere(db, pass, standing, last_exit)
-      .filter(it => not is_after_visit(db, pass, session, it)),
-  )
+  counting = building.entries_that_count(db, pass, standing, last_exit)
+  movements = presence.movements(counting.filter(it => not is_after_visit(db, pass, session, it)))
 
   ids = Set.of(session.visits.map(it => it.learner_id)).into_list()
   enrolled = ids.map(id => access.learner(db, pass, id)).filter(it => it.class_id is not none)

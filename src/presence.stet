@@ -45,21 +45,16 @@ pub fn without_strays(standing: [Entry]) -> List<Entry> {
   )
 }
 
-// Returns an evening's movements that count, in the order that they were logged. `elsewhere` has
-// the departures that count for it too, though they were logged under another date.
-pub fn movements(standing: [Entry], elsewhere: [Entry] = []) -> List<Movement> {
+// Returns the movements of entries that count, in the order that they were logged.
+pub fn movements(counting: [Entry]) -> List<Movement> {
   claim every moved: Movement {
-    result.has(moved)
-      == ((any entry in without_strays(standing) { entry.event == :movement(moved) })
-        or any entry in elsewhere { entry.event == :movement(moved) })
+    result.has(moved) == any entry in counting { entry.event == :movement(moved) }
   }
 
-  (without_strays(standing) + elsewhere)
-    .sorted_by(it => it.number)
-    .filter_map(entry => match entry.event {
-      :movement(moved) => some(moved)
-      :teaching(_) => none
-    })
+  counting.sorted_by(it => it.number).filter_map(entry => match entry.event {
+    :movement(moved) => some(moved)
+    :teaching(_) => none
+  })
 }
 
 // Whether each of the learner's other movements happened earlier, or at the same instant but was

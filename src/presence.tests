@@ -3,15 +3,15 @@ import ./entries { entry, moved, new_year }
 import ./gaps { learner }
 
 test "it's the time of a movement that matters, and not when it was logged" {
-  evening =
-    movements([entry(1, moved(1, :left, minute: 50)), entry(2, moved(1, :arrived, minute: 5))])
-  expect not is_here(evening, LearnerId(1))
+  evening = [entry(1, moved(1, :left, minute: 50)), entry(2, moved(1, :arrived, minute: 5))]
+  expect not is_here(movements(without_strays(evening)), LearnerId(1))
 }
 
 test "a departure counts after an arrival, and at the same instant if it was logged later" {
   (arrived, left) = (moved(1, :arrived, minute: 5), moved(1, :left, minute: 5))
-  expect movements([entry(1, arrived), entry(2, left)]).size == 2
-  expect movements([entry(1, left), entry(2, arrived)]).map(it => it.direction) == [:arrived]
+  expect movements(without_strays([entry(1, arrived), entry(2, left)])).size == 2
+  expect movements(without_strays([entry(1, left), entry(2, arrived)])).map(it => it.direction)
+    == [:arrived]
 }
 
 test "an arrival on another evening, or someone else's, doesn't make a departure count" {

@@ -25,10 +25,8 @@ pub data Session {
   visits: List<Visit> = [],  // oldest first
 }
 
-// A session keeps the date that it began under, so if the time zone has changed since, one under
-// tonight's date may be from last night.
 pub fn Session.is_tonights(self, clock: CenterClock, now: Moment) -> Bool {
-  @evening == clock.evening_of(now) and clock.evening_of(@started_at) == @evening
+  clock.belongs_to(clock.evening_of(now), @evening, @started_at)
 }
 
 pub spec fn Session.has_seat(self, id: LearnerId) -> Bool {

@@ -33,6 +33,10 @@ pub LearnerIndexes is store.Indexes<LearnerId, Private<Learner>> {
 
 // `learner` finds only movements, `left_in` only departures, `topic` only teaching, and `class`
 // only lessons.
+//
+// `left_in` finds tonight's departures that a change of time zone has left under another date. It
+// goes by the hour since that's the same in every zone, unlike a date. An evening then takes only a
+// few lookups, and they read almost nothing of other evenings.
 pub data EntryIndexes {
   evening: store.Index<Date>,
   learner: store.Index<LearnerId>,

@@ -180,6 +180,19 @@ pub spec fn has_arrived_since_leaving(db: State, now: Moment, id: LearnerId) -> 
   }
 }
 
+// Someone who has gone home left after each of tonight's arrivals, and that counts tonight.
+pub proof fn going_home_comes_last(db: State, now: Moment) {
+  claim every arrival: Movement {
+    if moved_tonight(db, now, arrival)
+        and arrival.direction == :arrived
+        and has_gone_home(db, now, arrival.learner_id) {
+      any it: Movement {
+        moved_tonight(db, now, it) and it.learner_id == arrival.learner_id and it.at > arrival.at
+      }
+    }
+  }
+}
+
 // Whether `progress` is that of the saved course, plans and log.
 pub spec fn is_progress(db: State, progress: Progress) -> Bool {
   progress.topics == db.topics
@@ -255,24 +268,35 @@ pub proof fn an_evening_is_enough(db: State, log: [Entry], evening: Date) {
   }
 }
 
-pub proof fn these_are_tonights(db: State, now: Moment, standing: [Entry], elsewhere: [Entry]) {
+// Whether it's a departure that isn't among an evening's `standing` entries, but ends a stay that
+// one of them began.
+pub spec fn is_departure_elsewhere(
+  db: State,
+  standing: [Entry],
+  until: Moment,
+  entry: Entry,
+) -> Bool {
+  has_left_by(db, entry, until)
+    and not standing.any(own => own.number == entry.number)
+    and standing.any(own => presence.is_earlier_arrival(own, entry))
+}
+
+pub spec fn are_counting(db: State, standing: [Entry], until: Moment, counting: [Entry]) -> Bool {
+  every it: Entry {
+    counting.has(it)
+      == (presence.without_strays(standing).has(it)
+        or is_departure_elsewhere(db, standing, until, it))
+  }
+}
+
+pub proof fn these_are_tonights(db: State, now: Moment, standing: [Entry], counting: [Entry]) {
   require every it: Entry { standing.has(it) == is_tonights_movement(db, now, it) }
-  require every it: Entry {
-    elsewhere.has(it)
-      == (has_left_by(db, it, now)
-        and not standing.any(own => own.number == it.number)
-        and standing.any(own => presence.is_earlier_arrival(own, it)))
-  }
-
+  require are_counting(db, standing, now, counting)
   claim every moved: Movement {
-    moved_tonight(db, now, moved)
-      == ((any it in presence.without_strays(standing) { it.event == :movement(moved) })
-        or any it in elsewhere { it.event == :movement(moved) })
+    moved_tonight(db, now, moved) == any it in counting { it.event == :movement(moved) }
   }
 
-  prove every it: Entry {
-    (presence.without_strays(standing).has(it) or elsewhere.has(it)) == counts_tonight(db, now, it)
-  }
+  prove every it: Entry { counting.has(it) == counts_tonight(db, now, it) }
 }
 
 // Whether it has all the teaching, and the learner's movements with what has replaced them.
