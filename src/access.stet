@@ -6,12 +6,12 @@ import extra/text_order
 import server/backend { Tx, User }
 import server/private_rows { Private, Reader }
 import ./course { Topic, TopicId }
-import ./dismissal { Dismissal, DismissalId }
 import ./entries { Entry }
 import ./gaps { Progress }
 import ./record { Record }
 import ./roles { Role }
 import ./roll { Class, ClassId, Learner, LearnerId }
+import ./saved_dismissal { Dismissal, DismissalId }
 import ./seating { Session, SessionId }
 import ./state { State }
 import ./whole_log

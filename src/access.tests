@@ -5,7 +5,6 @@ import server/two_worlds
 import ./account { signed_in }
 import ./classes { ClassDetails }
 import ./corrections { MovementFacts, TeachingFacts }
-import ./dismissal { DismissalId }
 import ./dismissals
 import ./entries { Direction }
 import ./helpers { Center, at, invite_learner, monday, small_center }
@@ -14,6 +13,7 @@ import ./main { play }
 import ./people { invited }
 import ./register
 import ./sample
+import ./saved_dismissal { DismissalId }
 import ./seating { SessionId }
 import ./seats
 import ./teaching

@@ -4,10 +4,10 @@ import time { Date }
 import server/backend { Tx, User }
 import ./access { StaffPass }
 import ./building
-import ./dismissal { Dismissal, DismissalId }
 import ./entries { Correction, Entry, Event, Movement }
 import ./occupancy
 import ./roll { ClassId, Learner, LearnerId }
+import ./saved_dismissal { Dismissal, DismissalId }
 import ./state { State }
 import ./whole_log { has_same_gaps, is_added, only_adds }
 
@@ -29,7 +29,7 @@ export mutation dismiss(
         any id in named {
           is_departure_of(it, id, evening, tx.now)
             and whole_log.is_in_building(old db, tx.now, id)
-            and is_in_class(old db, tx.now, id, class_id)
+            and is_unseated_member(old db, tx.now, id, class_id)
         }
       }
     }
@@ -39,7 +39,7 @@ export mutation dismiss(
   claim if succeeds and (old db).is_valid() {
     every id in named {
       if whole_log.has_arrived_since_leaving(old db, tx.now, id)
-          and is_in_class(old db, tx.now, id, class_id) {
+          and is_unseated_member(old db, tx.now, id, class_id) {
         any it: Entry {
           is_added(old db, db, it) and is_departure_of(it, id, evening, tx.now)
         }
@@ -67,7 +67,7 @@ export mutation dismiss(
     fail calls.invalid("That was for another evening, so nobody has been logged out.")
   }
 
-  leaving = who_is_in_class(db, pass, tx.now, class_id).filter(id => named.has(id))
+  leaving = who_is_in_classroom(db, pass, tx.now, class_id).filter(id => named.has(id))
   if leaving.is_empty() {
     fail calls.invalid("Each of those people has left, changed class or gone to the side room.")
   }
@@ -85,22 +85,30 @@ spec fn is_departure_of(entry: Entry, id: LearnerId, evening: Date, at: Moment) 
     and entry.correction is none
 }
 
-// Whether they belong to the class, and have no seat in a session that's running.
-spec fn is_in_class(db: State, now: Moment, id: LearnerId, class_id: ClassId) -> Bool {
+// Whether they belong to the class, and have no seat in a session that's running. They may not be
+// here at all.
+spec fn is_unseated_member(db: State, now: Moment, id: LearnerId, class_id: ClassId) -> Bool {
   db.learner_at(id)?.class_id == class_id
     and not (db.session() is some(it) and it.is_tonights(db.clock(), now) and it.has_seat(id))
 }
 
-fn who_is_in_class(db: State, pass: StaffPass, now: Moment, class_id: ClassId) -> List<LearnerId> {
+// Returns those of the class who are here, and aren't in the side room.
+fn who_is_in_classroom(
+  db: State,
+  pass: StaffPass,
+  now: Moment,
+  class_id: ClassId,
+) -> List<LearnerId> {
   claim if db.is_valid() {
     every id in result {
-      whole_log.is_in_building(db, now, id) and is_in_class(db, now, id, class_id)
+      whole_log.is_in_building(db, now, id) and is_unseated_member(db, now, id, class_id)
     }
   }
 
   claim if db.is_valid() {
     every id: LearnerId {
-      if whole_log.has_arrived_since_leaving(db, now, id) and is_in_class(db, now, id, class_id) {
+      if whole_log.has_arrived_since_leaving(db, now, id)
+          and is_unseated_member(db, now, id, class_id) {
         result.has(id)
       }
     }

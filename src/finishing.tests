@@ -4,13 +4,13 @@ import server/scenarios { wait }
 import ./board
 import ./helpers { Center, at, at_center, at_sample_center, dividing_group }
 import ./logbook
-import ./occupancy { Whereabouts }
+import ./occupancy { SeatStatus }
 import ./people { invited }
 import ./sessions
 import ./side_room
 import ./corrections
 
-fn listed(center: Center) -> List<(Text, Whereabouts)> {
+fn listed(center: Center) -> List<(Text, SeatStatus)> {
   current = center.tina.send(Server.side_room.current()) else never
   current.attendees.map(it => (it.name, it.whereabouts))
 }

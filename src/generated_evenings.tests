@@ -226,7 +226,7 @@ type ChangeCount = Int where 0 <= it <= 2
 fn Day.steps(self) -> List<Step> {
   var steps = @lessons.map(it => Step.teach(it))
   steps += @classes[..@change_count].map(it => Step.enroll(0, it))
-  if @correction is some((fact, lesson)) { steps.push(:correct_session(fact, lesson)) }
+  if @correction is some((fact, lesson)) { steps.push(:correct_teaching(fact, lesson)) }
   steps
 }
 

@@ -8,7 +8,6 @@ import ./board
 import ./classes { ClassDetails }
 import ./corrections { MovementFacts }
 import ./course { Title, TopicId }
-import ./dismissal { DismissalId }
 import ./dismissals
 import ./entries { Direction }
 import ./learners { LearnerDetails }
@@ -20,6 +19,7 @@ import ./record { Record }
 import ./register { Sheet }
 import ./roll { ClassId, ClassName, LearnerId, PersonName, Room }
 import ./sample
+import ./saved_dismissal { DismissalId }
 import ./seating { Seats, SessionId }
 import ./seats
 import ./sessions

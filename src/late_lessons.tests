@@ -115,7 +115,7 @@ fn Day.steps(self) -> List<Step> {
   var steps = @arrivals.map(it => Step.arrive(it, false))
   steps += [Step.leave(@leaver), :teach(@lesson)]
   if @struck is some((is_move, fact)) { steps.push(:strike_out(is_move, fact)) }
-  if @corrected is some((fact, lesson)) { steps.push(:correct_session(fact, lesson)) }
+  if @corrected is some((fact, lesson)) { steps.push(:correct_teaching(fact, lesson)) }
   if @enrolled is some((person, class)) { steps.push(:enroll(person, class)) }
   steps
 }

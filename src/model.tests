@@ -10,8 +10,11 @@ pub data Subject { title: Text, needs: List<Text> = [] }
 
 // `minute` counts from midnight, and `turn` orders the moves within a minute.
 pub data Move { person: Text, is_arrival: Bool, minute: Int, turn: Int }
-pub data Session { class: Text?, title: Text, people: List<Text> }
-pub type Happening = move(Move) | session(Session)
+
+// It's a lesson if it has a class, and otherwise a catch-up.
+pub data Teaching { class: Text?, title: Text, people: List<Text> }
+
+pub type Happening = move(Move) | teaching(Teaching)
 
 // `number` is that of the newest entry about this fact.
 pub data Fact { number: Int, date: Date, what: Happening, is_struck: Bool = false }
@@ -94,18 +97,21 @@ pub fn Model.last_dismissal_tonight(self, class: Str) -> Int? {
   @dismissals.find_last_where(it => it.class == class and it.date == @date)
 }
 
-fn Model.any_session(self, title: Str, fits: fn(Session) -> Bool) -> Bool {
+fn Model.any_teaching(self, title: Str, fits: fn(Teaching) -> Bool) -> Bool {
   @facts.any(
-    it => not it.is_struck and it.what is :session(held) and held.title == title and fits(held)
+    it => not it.is_struck
+      and it.what is :teaching(taught)
+      and taught.title == title
+      and fits(taught)
   )
 }
 
 pub fn Model.has_covered(self, class: Str, title: Str) -> Bool {
-  @any_session(title, it => it.class == class)
+  @any_teaching(title, it => it.class == class)
 }
 
 pub fn Model.has_had(self, person: Str, title: Str) -> Bool {
-  @any_session(title, it => it.people.has(person))
+  @any_teaching(title, it => it.people.has(person))
 }
 
 pub fn Model.has_gap(self, person: Str, title: Str) -> Bool {
@@ -116,8 +122,9 @@ pub fn Model.has_gap(self, person: Str, title: Str) -> Bool {
 
 // Whether this would be a gap, but for tonight's catch-ups.
 pub fn Model.closed_tonight(self, person: Str, title: Str) -> Bool {
-  others =
-    @facts.filter(it => not (it.date == @date and it.what is :session(held) and held.class is none))
+  others = @facts.filter(
+    it => not (it.date == @date and it.what is :teaching(taught) and taught.class is none)
+  )
   unhelped = Model { class_of: @class_of, facts: others }
   unhelped.has_gap(person, title) and not @has_gap(person, title)
 }

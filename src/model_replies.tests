@@ -3,7 +3,6 @@
 import time { Date, TimeOfDay }
 import ./attendance { Evening, Note }
 import ./board { Board }
-import ./dismissal { DismissalId }
 import ./gap_map { ClassColumns, Column, GapMap, Lamp }
 import ./gaps { Gap, Status }
 import ./helpers { Center }
@@ -14,6 +13,7 @@ import ./record { Record, RecordTopic }
 import ./register {
   ClassTopic, LastDismissal, Register, RegisterRow, Sheet, VisitTimes, Whereabouts,
 }
+import ./saved_dismissal { DismissalId }
 import ./seating { SessionId }
 import ./side_room { Candidate }
 import ./suggestions { ClassShare, Suggestion }
@@ -129,8 +129,8 @@ pub fn register_of(model: Model, center: Center) -> Register {
       is_next: model.next_lesson(class) == title,
     }),
     has_lesson_tonight: model.facts.any(fact => {
-      :session(held) = fact.what else return false
-      held.class == class and fact.date == model.date and not fact.is_struck
+      :teaching(taught) = fact.what else return false
+      taught.class == class and fact.date == model.date and not fact.is_struck
     }),
     dismissal: model.last_dismissal_tonight(class).map(at => {
       last = model.dismissals[at]
@@ -161,8 +161,8 @@ fn note_on(what: Happening) -> Note {
   match what {
     :move(move) if move.is_arrival => :arrived(time_at(move.minute))
     :move(move) => :left(time_at(move.minute))
-    :session(held) if held.class is none => :catch_up(held.title)
-    :session(held) => :lesson(held.title)
+    :teaching(taught) if taught.class is none => :catch_up(taught.title)
+    :teaching(taught) => :lesson(taught.title)
   }
 }
 
@@ -185,24 +185,24 @@ pub fn candidates(model: Model, center: Center, title: Str) -> List<Candidate> {
 }
 
 fn open_session(model: Model, center: Center) -> OpenSession? {
-  booking = try model.room.open
+  session = try model.room.open
   OpenSession {
-    id: SessionId(booking.id),
-    topic_id: center.topic[booking.title],
-    title: booking.title,
+    id: SessionId(session.id),
+    topic_id: center.topic[session.title],
+    title: session.title,
     starter: "tina",
-    evening: booking.date,
-    started_at: time_at(booking.minute),
-    is_running: booking.date == model.date,
+    evening: session.date,
+    started_at: time_at(session.minute),
+    is_running: session.date == model.date,
     seats: model.room.seats,
     occupants: model_room.in_room(model).map(name => Occupant { id: center.learner[name], name }),
   }
 }
 
 fn earlier_visits(model: Model, person: Str) -> List<VisitTimes> {
-  var bookings = copy model.room.ended
-  if model.room.open is some(booking) { bookings.push(booking) }
-  spells = bookings.filter(it => it.date == model.date).flat_map(it => it.spells)
+  var sessions = copy model.room.ended
+  if model.room.open is some(session) { sessions.push(session) }
+  spells = sessions.filter(it => it.date == model.date).flat_map(it => it.spells)
   spells
     .filter(it => it.person == person and it.until is not none)
     .map(it => VisitTimes { from: time_at(it.from), until: time_at(it.until else never) })
@@ -249,11 +249,12 @@ fn evening_of(model: Model, person: Str, date: Date) -> Evening {
   var notes =
     door_notes(model, person, date) + true_notes.filter(it => it is :lesson(_) | :catch_up(_))
   for fact in still_said {
-    :session(held) = fact.what else continue
-    is_their_class = held.class is some(class) and model.was_in(person, class, date)
-    is_noted =
-      [Note.lesson(held.title), :catch_up(held.title), :missed(held.title)].any(it => notes.has(it))
-    if is_their_class and not is_noted { notes.push(:missed(held.title)) }
+    :teaching(taught) = fact.what else continue
+    is_their_class = taught.class is some(class) and model.was_in(person, class, date)
+    is_noted = [Note.lesson(taught.title), :catch_up(taught.title), :missed(taught.title)].any(
+      it => notes.has(it)
+    )
+    if is_their_class and not is_noted { notes.push(:missed(taught.title)) }
   }
 
   taken_back = notes_about(person, ever_said).filter(it => not true_notes.has(it))
@@ -265,7 +266,7 @@ fn notes_about(person: Str, facts: [Fact]) -> List<Note> {
   for fact in facts {
     is_theirs = match fact.what {
       :move(move) => move.person == person
-      :session(held) => held.people.has(person)
+      :teaching(taught) => taught.people.has(person)
     }
 
     if is_theirs and not notes.has(note_on(fact.what)) { notes.push(note_on(fact.what)) }

@@ -13,13 +13,13 @@ pub data Spell {
   fact_count: Int = 0,
 }
 
-pub data Booking { id: Int, title: Text, date: Date, minute: Int, spells: List<Spell> = [] }
-pub data Room { seats: Int = 6, open: Booking? = none, ended: List<Booking> = [] }
+pub data Session { id: Int, title: Text, date: Date, minute: Int, spells: List<Spell> = [] }
+pub data Room { seats: Int = 6, open: Session? = none, ended: List<Session> = [] }
 
 pub fn in_room(model: Model) -> List<Text> {
-  booking = model.room.open else return []
-  if booking.date != model.date { return [] }
-  booking.spells.filter(it => it.until is none).map(it => it.person)
+  session = model.room.open else return []
+  if session.date != model.date { return [] }
+  session.spells.filter(it => it.until is none).map(it => it.person)
 }
 
 pub fn may_take(model: Model, title: Str, group: [Text]) -> Bool {
@@ -30,14 +30,14 @@ pub fn may_take(model: Model, title: Str, group: [Text]) -> Bool {
 
 pub fn seat(edit model: Model, person: Str) {
   spell = Spell { person, from: model.minute, turn: model.entry_count }
-  if edit model.room.open is some(booking) { booking.spells.push(spell) }
+  if edit model.room.open is some(session) { session.spells.push(spell) }
 }
 
 pub fn unseat(edit model: Model, person: Str) {
   (minute, walked_out) = (model.minute, model.last_moved_in(person) == false)
   fact_count = model.facts.size
-  if edit model.room.open is some(booking) {
-    for edit spell in booking.spells {
+  if edit model.room.open is some(session) {
+    for edit spell in session.spells {
       if spell.person == person and spell.until is none {
         spell = Spell { ..spell, until: minute, walked_out, fact_count }
       }
@@ -77,20 +77,20 @@ pub fn first_picks(model: Model, title: Str) -> List<Text> {
 
 // Returns those whom Finish lists, in the order of their names.
 pub fn listed(model: Model) -> List<Text> {
-  booking = model.room.open else return []
+  session = model.room.open else return []
   people.filter(
-    person => model.class_of.has(person) and booking.spells.any(it => it.person == person)
+    person => model.class_of.has(person) and session.spells.any(it => it.person == person)
   )
 }
 
 pub fn went_home(model: Model, person: Str) -> Bool {
-  booking = model.room.open else never
-  spell = booking.spells.last_where(it => it.person == person) else never
-  moves = model.moves(person, booking.date)
-  if spell.until is none { return booking.date != model.date and moves.size > 0 }
+  session = model.room.open else never
+  spell = session.spells.last_where(it => it.person == person) else never
+  moves = model.moves(person, session.date)
+  if spell.until is none { return session.date != model.date and moves.size > 0 }
   spell.walked_out and model.facts[..spell.fact_count].any(fact => {
     :move(it) = fact.what else return false
-    is_their_departure = it.person == person and not it.is_arrival and fact.date == booking.date
+    is_their_departure = it.person == person and not it.is_arrival and fact.date == session.date
     is_their_departure and model.counts(fact) and (it.minute, it.turn) >= (spell.from, spell.turn)
   })
 }

@@ -7,14 +7,14 @@ import ./account { signed_in }
 import ./attendance { Evening }
 import ./corrections { MovementFacts, TeachingFacts }
 import ./course { Title }
-import ./dismissal { DismissalId }
 import ./helpers { Center }
 import ./model {
-  Dismissed, Enrollment, Fact, Happening, Model, Move, Session, Subject, class_names, people,
+  Dismissed, Enrollment, Fact, Happening, Model, Move, Subject, Teaching, class_names, people,
 }
-import ./model_room { Booking }
+import ./model_room { Session }
 import ./register
 import ./roll { PersonName }
+import ./saved_dismissal { DismissalId }
 import ./seating { Seats, SessionId }
 import ./sessions
 import ./teaching
@@ -33,7 +33,7 @@ pub type Step =
   | teach(Lesson)
   | strike_out(is_move: Bool, fact: Pick)
   | correct_move(fact: Pick, person: Pick?, is_flipped: Bool, minutes_ago: Pick?)
-  | correct_session(fact: Pick, lesson: Lesson)
+  | correct_teaching(fact: Pick, lesson: Lesson)
   | plan(class: Pick, topic: Pick)
   | enroll(person: Pick, class: Pick?)
   | add_topic(need: Pick)
@@ -69,7 +69,7 @@ pub fn Play.take_step(edit self, step: Step) {
     :strike_out(is_move, fact) => @strike_out(@recent_fact(is_move, fact))
     :correct_move(fact, person, is_flipped, minutes_ago) =>
       @correct_move(@recent_fact(true, fact), person, is_flipped, minutes_ago)
-    :correct_session(fact, lesson) => @correct_session(@recent_fact(false, fact), lesson)
+    :correct_teaching(fact, lesson) => @correct_teaching(@recent_fact(false, fact), lesson)
     :plan(class, topic) => @plan(pick(class_names, class), pick(titles, topic))
     :enroll(person, class) => @enroll(pick(people, person), class.map(it => pick(class_names, it)))
     :add_topic(need) => @add_topic(pick(titles, need))
@@ -139,8 +139,8 @@ fn Play.leave(edit self, person: Str) {
   if attempt(is_allowed, () => @center.tina.send(call)) { @add_move(person, false) }
 }
 
-fn Play.session_for(self, lesson: Lesson) -> Session {
-  Session {
+fn Play.teaching_for(self, lesson: Lesson) -> Teaching {
+  Teaching {
     class: lesson.class.map(it => pick(class_names, it)),
     title: pick(@model.titles(), lesson.topic),
     people: people.filter(person => lesson.people.any(it => pick(people, it) == person)),
@@ -152,16 +152,16 @@ fn Play.date_for(self, lesson: Lesson) -> Date {
 }
 
 fn Play.teach(edit self, lesson: Lesson) {
-  session = @session_for(lesson)
-  class = session.class else {
-    _ = @center.catch_up(session.title, session.people)
-    return @add_fact(@model.date, :session(session))
+  taught = @teaching_for(lesson)
+  class = taught.class else {
+    _ = @center.catch_up(taught.title, taught.people)
+    return @add_fact(@model.date, :teaching(taught))
   }
 
-  (date, ids) = (@date_for(lesson), session.people.map(it => @center.learner[it]))
-  call = Server.teaching.log_lesson(@center.class[class], @center.topic[session.title], ids, date)
+  (date, ids) = (@date_for(lesson), taught.people.map(it => @center.learner[it]))
+  call = Server.teaching.log_lesson(@center.class[class], @center.topic[taught.title], ids, date)
   _ = @center.tina.send(call)
-  @add_fact(date, :session(session))
+  @add_fact(date, :teaching(taught))
 }
 
 fn Play.plan(edit self, class: Str, title: Str) {
@@ -246,14 +246,14 @@ fn Play.start_session(edit self, title: Str, chosen: List<Text>?) {
   if not attempt(is_allowed, () => @center.start_session(title, group)) { return }
 
   id = Int((@center.session() else never).id)
-  @model.room.open = Booking { id, title, date: @model.date, minute: @model.minute }
+  @model.room.open = Session { id, title, date: @model.date, minute: @model.minute }
   for person in group { model_room.seat(edit @model, person) }
 }
 
 fn Play.add_to_session(edit self, id: SessionId, person: Str) {
-  is_allowed = @model.room.open is some(booking)
-    and booking.date == @model.date
-    and model_room.may_take(@model, booking.title, [person])
+  is_allowed = @model.room.open is some(session)
+    and session.date == @model.date
+    and model_room.may_take(@model, session.title, [person])
   if attempt(is_allowed, () => @center.add_to(id, person)) { model_room.seat(edit @model, person) }
 }
 
@@ -273,8 +273,8 @@ fn Play.finish_session(edit self, id: SessionId, chosen: List<Text>?) {
     return
   }
 
-  Booking { title, date, .. } = copy (@model.room.open else never)
-  @add_fact(date, :session(Session { class: none, title, people: taught }))
+  Session { title, date, .. } = copy (@model.room.open else never)
+  @add_fact(date, :teaching(Teaching { class: none, title, people: taught }))
   model_room.end(edit @model)
 }
 
@@ -328,18 +328,18 @@ fn Play.correct_move(edit self, at: Int, person: Pick?, is_flipped: Bool, minute
   if attempt(is_allowed, () => @center.tina.send(call)) { @model = after.model }
 }
 
-fn Play.correct_session(edit self, at: Int, lesson: Lesson) {
-  (fact, date, session) = (@model.facts[at], @date_for(lesson), @session_for(lesson))
+fn Play.correct_teaching(edit self, at: Int, lesson: Lesson) {
+  (fact, date, taught) = (@model.facts[at], @date_for(lesson), @teaching_for(lesson))
   facts = TeachingFacts {
     evening: date,
-    topic_id: @center.topic[session.title],
-    class_id: session.class.map(it => @center.class[it]),
-    learner_ids: session.people.map(it => @center.learner[it]),
+    topic_id: @center.topic[taught.title],
+    class_id: taught.class.map(it => @center.class[it]),
+    learner_ids: taught.people.map(it => @center.learner[it]),
   }
 
   call = Server.corrections.correct_teaching(fact.number, facts, "A slip")
-  is_allowed = fact.is_struck or date != fact.date or fact.what != :session(session)
-  if attempt(is_allowed, () => @center.tina.send(call)) { @revise(at, date, :session(session)) }
+  is_allowed = fact.is_struck or date != fact.date or fact.what != :teaching(taught)
+  if attempt(is_allowed, () => @center.tina.send(call)) { @revise(at, date, :teaching(taught)) }
 }
 
 // ## The coordinator's changes
@@ -410,7 +410,7 @@ fn Play.move_topic(edit self, at: Int, place: Int) {
 fn Play.remove_topic(edit self, title: Str) {
   rest = @model.course.filter(it => it.title != title)
   is_logged =
-    (@model.facts + @model.former).any(it => it.what is :session(held) and held.title == title)
+    (@model.facts + @model.former).any(it => it.what is :teaching(taught) and taught.title == title)
   call = Server.topics.remove(Seen.of(@listed(title)))
   if attempt(is_teachable(rest) and not is_logged, () => @center.admin.send(call)) {
     @model.course = rest

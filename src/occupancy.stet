@@ -88,9 +88,9 @@ pub fn open_session(db: State, pass: StaffPass, now: Moment) -> OpenSession? {
 }
 
 // Someone is taken out by being sent back to class, by a correction or by withdrawal.
-pub type Whereabouts = in_room | went_home | taken_out
+pub type SeatStatus = in_room | went_home | taken_out
 
-pub data Attendee { key id: LearnerId, name: Text, whereabouts: Whereabouts }
+pub data Attendee { key id: LearnerId, name: Text, whereabouts: SeatStatus }
 
 // Returns everyone who has been in the open session and isn't now withdrawn, with those who are in
 // the room first.

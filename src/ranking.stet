@@ -1,4 +1,4 @@
-// Decides which catch-up session would help the most people in the building.
+// Decides which catch-up would help the most people in the building.
 import ./course { Topic }
 import ./gaps { Progress }
 import ./roll { Learner }

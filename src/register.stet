@@ -6,12 +6,12 @@ import ./access { StaffPass }
 import ./building
 import ./center_clock { CenterClock }
 import ./course { TopicId }
-import ./dismissal { DismissalId }
 import ./entries { Direction, Movement }
 import ./gaps { Gap, Progress }
 import ./occupancy
 import ./presence
 import ./roll { ClassId, LearnerId }
+import ./saved_dismissal { DismissalId }
 import ./seating { Visit }
 import ./state { State }
 import ./whole_log

@@ -1,4 +1,4 @@
-// What the volunteer needs to run a catch-up session on one topic.
+// What the volunteer needs to run a session, or to log a catch-up without one.
 import time { Date }
 import server/backend { Now, User }
 import ./access { StaffPass }
@@ -41,7 +41,8 @@ pub data Candidate {
 
 pub data CatchUp { title: Text, summary: Text, evening: Date, candidates: List<Candidate> }
 
-// This also lists those who aren't here, since someone may go home before the session is logged.
+// For the form that logs a catch-up without a session. It also lists those who aren't here, since
+// someone may go home before their catch-up is logged.
 export query catch_up(user: User, db: State, now: Now, topic_id: TopicId) -> CatchUp {
   pass = access.staff_pass(user, :volunteer)
   topic = access.topic(db, pass, topic_id)

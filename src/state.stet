@@ -11,11 +11,11 @@ import server/store
 import ./access
 import ./center_clock { CenterClock }
 import ./course { Topic, TopicId }
-import ./dismissal { Dismissal }
 import ./entries { Correction, Entry, Event }
 import ./gaps { Progress }
 import ./roles { Role }
 import ./roll { Class, ClassId, Learner, LearnerId, PersonName }
+import ./saved_dismissal { Dismissal }
 import ./seating { Seats, Session, SessionId }
 import ./sessions
 import ./whole_log

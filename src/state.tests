@@ -2,9 +2,9 @@
 // rule were weakened or removed.
 
 import ./course { topic }
-import ./dismissal { DismissalId }
 import ./entries { entry, moved, new_year, taught }
 import ./roll { Stay }
+import ./saved_dismissal { DismissalId }
 
 const oak = Class { id: ClassId(1), name: "Oak", room: "Room 1" }
 const elm = Class { id: ClassId(2), name: "Elm", room: "Room 2" }

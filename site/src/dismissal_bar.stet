@@ -5,8 +5,8 @@ import time { Date }
 import widgets/dialog
 import ../../src/dismissals
 import ../../src/register { Sheet }
+import ./classroom { who_is_in_classroom }
 import ./forms { DialogButtons }
-import ./lesson_form { is_in_class }
 
 // Draw it with the class's id as its key, so that its question can't pass to another class.
 pub view DismissalBar(sheet: Sheet, evening: Date, may_log: Bool) {
@@ -30,7 +30,7 @@ pub view DismissalBar(sheet: Sheet, evening: Date, may_log: Bool) {
     if may_log {
       <button
         class="end"
-        disabled={not sheet.rows.any(row => is_in_class(row))}
+        disabled={who_is_in_classroom(sheet).is_empty()}
         on.click={@is_asking = true}
       >
         <Icon name={icons.log_out}/>
@@ -46,7 +46,7 @@ pub view DismissalBar(sheet: Sheet, evening: Date, may_log: Bool) {
 view Question(sheet: Sheet, evening: Date, on.close) {
   // These are set as the dialog opens, so that the tutor confirms just what they've read.
   var asked_on = evening
-  var named = sheet.rows.filter(row => is_in_class(row))
+  var named = who_is_in_classroom(sheet)
   var staying = sheet.rows.filter(row => row.is_in_side_room).map(row => row.name)
 
   <dialog.Dialog aria-label="Dismiss {sheet.name}" on.close={on.close()}>

@@ -9,6 +9,7 @@ import ../../src/register { Register, RegisterRow, Sheet }
 import ../../src/roll { ClassId, LearnerId }
 import ../../src/side_room
 import ../../src/teaching
+import ./classroom { who_is_in_classroom }
 import ./forms { DialogButtons, Field, LearnerPicker, LearnerTick, Unpicked }
 
 pub view LessonDialog(sheet: Sheet, tonight: Register, on.close) {
@@ -19,7 +20,7 @@ pub view LessonDialog(sheet: Sheet, tonight: Register, on.close) {
   // logged.
   var topic_id: TopicId? = sheet.topics.first_where(topic => topic.is_next)?.id
   var evening: Date? = tonight.evening
-  var ticked = who_is_in_class(sheet)
+  var ticked = who_is_in_classroom(sheet).map(row => row.id)
   var unpicked = Unpicked {}
 
   // The evening that the ticks were set for. It's none while they're being fetched.
@@ -28,7 +29,7 @@ pub view LessonDialog(sheet: Sheet, tonight: Register, on.close) {
 
   // The register may be out of date. So this has the ticks that came from it, until the server has
   // said which of those people are in the side room.
-  var unconfirmed = who_is_in_class(sheet)
+  var unconfirmed = who_is_in_classroom(sheet).map(row => row.id)
   live may_save = @is_ready and @unconfirmed.is_empty()
 
   // The register has tonight's people. FindWhoCame fetches any other evening's.
@@ -37,7 +38,7 @@ pub view LessonDialog(sheet: Sheet, tonight: Register, on.close) {
 
     if @is_ready { return }
     (@ticked, @ticked_for) = if @evening == tonight.evening {
-      (who_is_in_class(sheet), @evening)
+      (who_is_in_classroom(sheet).map(row => row.id), @evening)
     } else {
       ([], none)
     }
@@ -122,14 +123,6 @@ pub view LessonDialog(sheet: Sheet, tonight: Register, on.close) {
       />
     </form>
   </dialog.Dialog>
-}
-
-pub fn is_in_class(row: RegisterRow) -> Bool {
-  row.whereabouts is :here(_) and not row.is_in_side_room
-}
-
-fn who_is_in_class(sheet: Sheet) -> List<LearnerId> {
-  sheet.rows.filter(row => is_in_class(row)).map(row => row.id)
 }
 
 view SideRoomNote(row: RegisterRow) {

@@ -88,17 +88,18 @@ view GroupCard(group: Suggestion, is_first: Bool, is_running: Bool) {
   </article>
 }
 
+// This is "Log without a session".
 view CatchUpScreen(topic_id: TopicId) at "/side-room/{topic_id}" in Screen {
-  live session = await Server.side_room.catch_up(topic_id)
+  live catch_up = await Server.side_room.catch_up(topic_id)
 
   // These are set as the screen opens, so that midnight doesn't change the evening, and someone who
   // arrives halfway through isn't ticked.
-  var evening = @session.evening
-  var ticked = @session.candidates.filter(it => it.is_here).map(it => it.id)
-  live taught = @session.candidates.map(it => it.id).filter(id => @ticked.has(id))
+  var evening = @catch_up.evening
+  var ticked = @catch_up.candidates.filter(it => it.is_here).map(it => it.id)
+  live taught = @catch_up.candidates.map(it => it.id).filter(id => @ticked.has(id))
 
-  <title>"Catch-up on {@session.title}"</title>
-  <hgroup><h1>"Catch-up on {@session.title}"</h1><p>{@session.summary}</p></hgroup>
+  <title>"Catch-up on {@catch_up.title}"</title>
+  <hgroup><h1>"Catch-up on {@catch_up.title}"</h1><p>{@catch_up.summary}</p></hgroup>
   <form
     class="short-form"
     on.submit={
@@ -107,20 +108,20 @@ view CatchUpScreen(topic_id: TopicId) at "/side-room/{topic_id}" in Screen {
       router.push("/side-room")
     }
   >
-    if @evening != @session.evening {
+    if @evening != @catch_up.evening {
       <p class="alert">"This will be logged for {locale.date(@evening, :full)}."</p>
     }
-    if @session.candidates.is_empty() {
+    if @catch_up.candidates.is_empty() {
       <p class="empty">"Nobody needs to catch up on this now."</p>
     }
     <Candidates
       legend="Who came to the side room?"
-      people={@session.candidates.filter(it => it.is_here)}
+      people={@catch_up.candidates.filter(it => it.is_here)}
       ticked={edit @ticked}
     />
     <Candidates
       legend="Missed it too, but not in the building"
-      people={@session.candidates.filter(it => not it.is_here)}
+      people={@catch_up.candidates.filter(it => not it.is_here)}
       ticked={edit @ticked}
     />
     <footer>
