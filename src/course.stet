@@ -56,7 +56,8 @@ pub spec fn depends_on(topics: [Topic], lesson: TopicId, other: TopicId) -> Bool
 pub fn prerequisites(topics: [Topic], lesson: TopicId) -> List<TopicId> {
   claim every id: TopicId { result.has(id) == depends_on(topics, lesson, id) }
 
-  // Nothing that the lesson depends on is left out.
+  // That's the rule. These two check `depends_on` itself, which is recursive and only looks at
+  // earlier topics. First, it leaves out nothing that the lesson depends on.
   claim if is_in_order(topics) and topics.all_distinct(it => it.id) {
     every topic in topics {
       if topic.id == lesson or result.has(topic.id) {
@@ -65,7 +66,7 @@ pub fn prerequisites(topics: [Topic], lesson: TopicId) -> List<TopicId> {
     }
   }
 
-  // Nothing else is put in.
+  // Second, it puts in nothing else.
   claim every id in result {
     any topic in topics {
       topic.needs.has(id) and (topic.id == lesson or result.has(topic.id))

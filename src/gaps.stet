@@ -126,15 +126,12 @@ spec fn Progress.is_due(self, class_id: ClassId, topic_id: TopicId) -> Bool {
 }
 
 pub fn Progress.next_lesson(self, class_id: ClassId) -> Topic? {
-  // A class is never due a lesson that it has had, and is due one until it has had them all.
-  claim if result is some(next) { not @has_covered(class_id, next.id) }
-  claim (result is none) == every topic in @topics { @has_covered(class_id, topic.id) }
-
+  // It's the topic that's due, as the course has it, and none if no topic is due.
+  claim every id: TopicId { (result?.id == id) == @is_due(class_id, id) }
   claim if result is some(next) { @topics.has(next) }
-  claim if result is some(next) { @is_due(class_id, next.id) }
-  claim every id: TopicId {
-    if @is_due(class_id, id) { result?.id == id }
-  }
+
+  // This checks `is_due` itself: a class is due a lesson until it has had them all.
+  claim (result is none) == every topic in @topics { @has_covered(class_id, topic.id) }
 
   to_come = @topics.filter(topic => not @has_covered(class_id, topic.id))
   to_come.first_where(topic => topic.id == @plans.get(class_id)) else try to_come.first()

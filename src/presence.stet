@@ -89,6 +89,8 @@ pub fn latest(evening: [Movement], id: LearnerId) -> Movement? {
   found
 }
 
+// `building.who_is_here` checks this against the log, in other words: nobody is here who has left
+// since they arrived, and everyone is who arrived after they last left.
 pub spec fn last_arrived(evening: [Movement], id: LearnerId) -> Bool {
   any position, moved in evening {
     moved.learner_id == id and moved.direction == :arrived and is_last_word(evening, position)
@@ -96,25 +98,6 @@ pub spec fn last_arrived(evening: [Movement], id: LearnerId) -> Bool {
 }
 
 pub fn is_here(evening: [Movement], id: LearnerId) -> Bool {
-  // Nobody is here who never arrived, or who has left since.
-  claim if result {
-    any arrival in evening {
-      arrival.learner_id == id
-        and arrival.direction == :arrived
-        and every other in evening { other.learner_id != id or other.at <= arrival.at }
-    }
-  }
-
-  // Everyone is here who arrived after they last left, however many tutors logged it.
-  claim every arrival in evening {
-    if arrival.learner_id == id and arrival.direction == :arrived and every other in evening {
-      other.learner_id != id or other.direction == :arrived or other.at < arrival.at
-    } {
-      result
-    }
-  }
-
-  // That leaves a tie, which goes to the movement that was logged later.
   claim result == last_arrived(evening, id)
 
   latest(evening, id)?.direction == :arrived
@@ -126,13 +109,8 @@ spec fn is_counted(learner: Learner, evening: [Movement]) -> Bool {
 
 // Returns the learners who are in the building, each of them once.
 pub fn present(learners: [Learner], evening: [Movement]) -> List<Learner> {
-  // However many arrivals are logged, they never add up to more people than there are.
-  claim result.size <= learners.size
-  claim if learners.all_distinct(it => it.id) { result.all_distinct(it => it.id) }
-
   // Everyone who is here is counted, unless they've withdrawn, and nobody else is.
   claim result == learners.filter(it => is_counted(it, evening))
-  claim every learner in result { is_here(evening, learner.id) }
 
   learners.filter(learner => learner.class_id is not none and is_here(evening, learner.id))
 }
