@@ -47,7 +47,7 @@ li { margin: 0 }
 
 .left-out { color: var(--foreground); font-weight: 400; white-space: nowrap }
 
-/* wall_names.stet works out the height of these panels on the wall, and has to change with them. */
+/* wall_sizes.stet works out the height of these panels on the wall, and has to change with them. */
 @media (min-width: 1200px) and (orientation: landscape) {
   :global(.wall) :is(.top, .queue) { padding-block: .8em; overflow-wrap: anywhere }
   :global(.wall) :is(.top, .queue) .topic { font-size: var(--wall-size) }

@@ -2,16 +2,9 @@
 import icons { Icon }
 import ../../src/occupancy { OpenSession }
 import ../../src/suggestions { Suggestion }
+import ./board_groups { is_waiting, names_left_out, queue_length }
 import ./session_panel { running_topic }
-import ./wall_names
-
-// Nobody scrolls a screen on the wall, so the queue stops at what fits.
-pub const queue_length = 5
-
-// The wall display is given groups with only the names that fit.
-pub fn names_left_out(group: Suggestion) -> Int {
-  group.size - group.shares.sum(it => it.names.size)
-}
+import ./wall_sizes
 
 pub view NamesLeftOut(count: Int) {
   <em class="left-out">"{count.with_noun("name", "names")} left out"</em>
@@ -39,7 +32,7 @@ pub view TopSuggestion(top: Suggestion, session: OpenSession?, may_take: Bool) {
             "Teach next: the most missed"
           }
         </p>
-        <h2 class="topic" style.--wall-size="{wall_names.top_title_size(top.title)}em">
+        <h2 class="topic" style.--wall-size="{wall_sizes.top_title_size(top.title)}em">
           {top.title}
         </h2>
       </div>
@@ -63,13 +56,6 @@ pub view TopSuggestion(top: Suggestion, session: OpenSession?, may_take: Bool) {
     }
     if may_take and not @is_running { <TakeLink group={top}>"Take this group"</TakeLink> }
   </section>
-}
-
-// No two learners share a name, so that's enough to tell who is in the room.
-pub fn is_waiting(name: Str, group: Suggestion, session: OpenSession?) -> Bool {
-  group.topic_id == running_topic(session)
-    and session is some(held)
-    and not held.occupants.any(it => it.name == name)
 }
 
 view Member(name: Str, group: Suggestion, session: OpenSession?) {
@@ -100,7 +86,7 @@ pub view Queue(rest: [Suggestion], session: OpenSession?, may_take: Bool) {
         <li class.urgent={next.is_urgent}>
           <span class="place">"{place + 2}"</span>
           <div>
-            <strong class="topic" style.--wall-size="{wall_names.queue_title_size(next.title)}em">
+            <strong class="topic" style.--wall-size="{wall_sizes.queue_title_size(next.title)}em">
               {next.title}
             </strong>
             if next.topic_id == @running {

@@ -36,7 +36,7 @@ hgroup p { margin: 0; font-size: 1em }
 .quiet h2 { font-size: 1.8em }
 .quiet p { color: var(--muted-foreground) }
 
-/* wall_names.stet relies on this font, and on at least 98.7em by 55.5em. A small window scrolls. */
+/* wall_sizes.stet relies on this font, and on at least 98.7em by 55.5em. A small window scrolls. */
 @media (min-width: 1200px) and (orientation: landscape) {
   .wall, .wall :global(*) { font-family: Arial, "Liberation Sans", Helvetica, Roboto, sans-serif }
   .wall { height: 100dvh; font-size: min(1.0125vw, 1.8vh) }

@@ -9,6 +9,7 @@ import ./layout { Layout, Shell }
 import ./session_panel { StartedBy, state_of }
 import ./wall_lamps
 import ./wall_names
+import ./wall_sizes
 
 view BoardScreen() at "/board" in Shell {
   live tonight = await Server.board.tonight()
@@ -104,7 +105,7 @@ view SessionStrip(session: OpenSession, named: Int) {
   <section class="board-panel session" aria-label="Side room">
     <div>
       <p class="eyebrow">{state_of(session)}</p>
-      <h2 style.--wall-size="{wall_names.session_title_size(session.title)}em">{session.title}</h2>
+      <h2 style.--wall-size="{wall_sizes.session_title_size(session.title)}em">{session.title}</h2>
       <p class="muted"><StartedBy session={session}/></p>
     </div>
     if session.occupants.is_empty() {

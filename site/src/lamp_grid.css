@@ -55,7 +55,8 @@ tr:has(.lamp-gap, .lamp-urgent_gap) th { color: var(--foreground); font-weight: 
 .no-room { margin: 0; color: var(--muted-foreground); font-size: .92em }
 .no-room em { color: var(--foreground) }
 
-/* On the wall, a row or a column takes at least 1.25em, and the headings 9.8em. */
+/* On the wall, a row or a column takes at least 1.25em, and the headings 9.8em. The widths in
+   lamp_grid.stet have to change with these rules. */
 @media (min-width: 1200px) and (orientation: landscape) {
   :global(.wall) .scroller { container-type: size; font-size: 1em }
   :global(.wall) table {

@@ -14,21 +14,35 @@ table meaning(lamp: Lamp) -> Str {
 const panel_width = 30
 const titles_width = 8
 
-fn gutter_width(map: GapMap) -> F64 { min(0.9, 6.0 / F64(map.classes.size)) }
+// The wall's sizes are in em, and each names the rule in lamp_grid.css or the words that it
+// follows.
+const widest_gutter = 0.9          // the width of `.gutter`
+const room_for_gutters = 6.0       // all of them together, which many classes have to share
+const room_for_class_names = 24.0  // likewise, for `.class-name`
+const least_lamp_width = 1.25      // what `--people` is multiplied by, in the font-size of `table`
+const corner_width = 9.0           // "Who missed what", in `.corner`
+const short_mark_width = 2.3       // "Next", in `.next`
+const long_mark_width = 4.8        // "Next lesson", in `.next`
+
+// The mark for the next lesson spans its class's lamps.
+fn has_short_mark(class: ClassColumns) -> Bool { class.columns.size < 3 }
+
+fn gutter_width(map: GapMap) -> F64 { min(widest_gutter, room_for_gutters / F64(map.classes.size)) }
 
 // On the wall, this much of a class's name shows even if it's wider than the class's lamps.
 fn name_width(class: ClassColumns, map: GapMap) -> F64 {
-  min(text_width.bold(class.name), 24.0 / F64(map.classes.size))
+  min(text_width.bold(class.name), room_for_class_names / F64(map.classes.size))
 }
 
-// Returns the width in em that the grid needs besides its lamps. A small class is as wide as its
-// name, or as its mark for the next lesson.
+// Returns the width that the grid needs besides its lamps. A small class is as wide as its name, or
+// as its mark for the next lesson.
 fn margin_width(map: GapMap) -> F64 {
-  var width = 9.0  // for the heading over the titles
+  var width = corner_width
   for title in map.titles { width = max(width, text_width.bold(title)) }
   for class in map.classes {
-    least = max(name_width(class, map), if class.columns.size < 3 { 2.3 } else { 4.8 })
-    width += gutter_width(map) + max(0.0, least - 1.25 * F64(class.columns.size))
+    mark_width = if has_short_mark(class) { short_mark_width } else { long_mark_width }
+    least = max(name_width(class, map), mark_width)
+    width += gutter_width(map) + max(0.0, least - least_lamp_width * F64(class.columns.size))
   }
 
   width
@@ -110,7 +124,7 @@ view ClassLamps(class: ClassColumns, row: Int) {
   if class.next_row == row {
     <td class="cell" colspan={class.columns.size}>
       <span class="next">
-        if class.columns.size < 3 { "Next" } else { "Next lesson" }
+        if has_short_mark(class) { "Next" } else { "Next lesson" }
       </span>
     </td>
   } else {

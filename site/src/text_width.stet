@@ -1,6 +1,8 @@
 // Estimates the room that text takes in the wall's font, Arial. The widths are in em, and err on
 // the wide side.
 
+pub const space_width = 0.3
+
 fn letter_width(letter: Char) -> F64 {
   match letter {
     ' ' | 'i' | 'j' | 'l' | 'f' | 't' | 'I' | '.' | ',' | '\'' => 0.3
@@ -24,7 +26,7 @@ pub fn plain(text: Str) -> F64 {
 pub fn bold(text: Str) -> F64 { plain(text) * 1.1 }
 
 // Returns the lines that pieces of these widths wrap to. One that's wider than a line is broken.
-pub fn lines(pieces: [F64], line: F64, gap: F64 = 0.3) -> F64 {
+pub fn lines(pieces: [F64], line: F64, gap: F64 = space_width) -> F64 {
   var count = 0.0, used = line
   for piece in pieces {
     if used + gap + piece <= line {
