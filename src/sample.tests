@@ -1,7 +1,8 @@
 import test_tabs { BrowserTab, css, open_blank_tab }
 import server/scenarios
 import ./account { sign_in_by_form, signed_in }
-import ./helpers { Center }
+import ./board { figures_on }
+import ./helpers { Center, dividing_group }
 import ./main { play }
 import ./topics
 import ./learners
@@ -16,6 +17,26 @@ test "the sample fills an empty center, once" with scenarios, test_tabs {
     expect tab.texts(css("[role=tab]")) == ["Ash 5 of 7", "Elm 5 of 7", "Oak 6 of 7"]
     expect admin.send(Server.sample.load(true)) fails e
       and e.message == "The sample can only be loaded into an empty center."
+  })
+}
+
+test "README.md's example goes as it says" with scenarios, test_tabs {
+  play(() => {
+    tab = first_screen_in("Europe/London")
+    tab.click("Load the sample evening")
+    tab.click("Load it")
+    first_group = css(".top .topic, .top .size")
+    expect figures_on(tab) == ["16 of 21", "22", "2"]
+      and tab.texts(first_group) == ["Dividing", "4"]
+
+    tab.click(css("a", text: "Take this group"))
+    tab.click("Start with 4 people")
+    expect tab.texts(css(".occupants strong")) == dividing_group
+    tab.click("Finish")
+    tab.click("Log the catch-up for 4 people")
+    tab.click("Board")
+    expect figures_on(tab) == ["16 of 21", "18", "6"]
+      and tab.texts(first_group) == ["Fractions", "3"]
   })
 }
 
