@@ -240,6 +240,7 @@ pub proof fn new_movements_change_no_gap(before: State, after: State) {
 
   claim has_same_gaps(before, after)
 
+  // Gaps go by teaching alone, and the same teaching counts as before.
   prove every it: Entry {
     if it.event is :teaching(_) { counts(after, it) == counts(before, it) }
   }
